@@ -1,0 +1,125 @@
+// Works backward from the loaves that are ordered to tonight's starter feed.
+import ./book { Allowance, Book, Bread, Kind, Line, Prep, Starter, hundred_percent, starter_id }
+import ./bowls { Bake, Bowl, BowlId, Row }
+import ./shares { is_near_share, share_out }
+
+pub fn plan_bake(book: Book) -> Bake {
+  // Every levain gets its starter, and what's kept back for tomorrow is still there.
+  claim result.feed.total - book.tub_scrapings - drawn(result.bowls, :starter) >= book.starter.kept
+
+  loads = book.breads.flat_map(bread => plan_loads(book, bread))
+  bowls = loads + book.preps.map(prep => plan_prep(book, prep, loads))
+  Bake { feed: plan_feed(book, bowls), bowls }
+}
+
+// The dough for one loaf, before the oven takes its share.
+pub fn piece_weight(bread: Bread) -> Int {
+  spec left = hundred_percent - bread.loss
+
+  // No loaf comes out light, and a gram less would.
+  claim (result - 1) * left < bread.baked * hundred_percent <= result * left
+  claim result >= 1
+
+  (bread.baked * hundred_percent).ceil_div(hundred_percent - bread.loss)
+}
+
+pub fn fits_mixer(book: Book, bread: Bread) -> Bool {
+  piece_weight(bread) + book.bowl_scrapings <= book.mixer
+}
+
+// A loaf is never split between loads, so one that's too large for the mixer is a load by itself.
+pub fn most_per_load(book: Book, bread: Bread) -> Int {
+  claim result >= 1
+  claim if fits_mixer(book, bread) {
+    result * piece_weight(bread) + book.bowl_scrapings <= book.mixer
+  }
+
+  max(1, (book.mixer - book.bowl_scrapings) / piece_weight(bread))
+}
+
+// Spreads an order evenly over as few loads as will hold it.
+pub fn loaves_by_load(book: Book, bread: Bread) -> List<Int> {
+  claim result.sum() == bread.ordered
+  claim every loaves in result { 0 <= loaves <= most_per_load(book, bread) }
+
+  if bread.ordered == 0 { return [] }
+  loads = bread.ordered.ceil_div(most_per_load(book, bread))
+  share_out(bread.ordered, List.filled(loads, 1))
+}
+
+fn plan_loads(book: Book, bread: Bread) -> List<Bowl> {
+  // What comes out of the mixer is exactly the dough that the order needs.
+  claim result.sum(load => load.total - book.bowl_scrapings) == bread.ordered * piece_weight(bread)
+  claim if fits_mixer(book, bread) {
+    every load in result { load.total <= book.mixer }
+  }
+
+  piece = piece_weight(bread)
+  counts = loaves_by_load(book, bread)
+  var loads = List<Bowl>()
+  for at, loaves in counts {
+    invariant loads.sum(load => load.total - book.bowl_scrapings) == counts[..at].sum() * piece
+
+    total = loaves * piece + book.bowl_scrapings
+    id = BowlId { formula: bread.id, load: at + 1 }
+    loads.push(Bowl(id, total, weigh_up(total, bread.lines)))
+  }
+
+  loads
+}
+
+fn plan_prep(book: Book, prep: Prep, loads: [Bowl]) -> Bowl {
+  spec wanted = drawn(loads, :prep(prep.id))
+  claim if wanted > 0 { result.total - book.tub_scrapings >= wanted } else { result.total == 0 }
+
+  needed = drawn(loads, :prep(prep.id))
+  total = if needed == 0 { 0 } else { needed + margin(needed, prep.spare) + book.tub_scrapings }
+  Bowl(BowlId { formula: prep.id }, total, weigh_up(total, prep.lines))
+}
+
+// If the jar is low, the feed takes more flour and water, and never makes less.
+fn plan_feed(book: Book, bowls: [Bowl]) -> Bowl {
+  claim result.total - book.tub_scrapings - drawn(bowls, :starter) >= book.starter.kept
+  claim result.rows[0].planned <= book.starter.in_jar
+
+  starter = book.starter
+  needed = drawn(bowls, :starter)
+  total = needed + margin(needed, starter.spare) + book.tub_scrapings + starter.kept
+  seed = min(usual_seed(starter, total), starter.in_jar)
+  rows = [Row(starter.lines[0], seed)] + weigh_up(total - seed, starter.lines[1..])
+  Bowl(BowlId { formula: starter_id }, total, rows)
+}
+
+// The old starter that a feed of `total` grams takes, if the jar has that much.
+pub fn usual_seed(starter: Starter, total: Int) -> Int {
+  require total >= 0
+  claim 0 <= result <= total
+
+  seed = starter.lines[0].percent
+  (total * seed).ceil_div(seed + total_percent(starter.lines[1..]))
+}
+
+pub fn total_percent(lines: [Line]) -> Int { lines.sum(line => line.percent) }
+
+pub fn drawn(bowls: [Bowl], kind: Kind) -> Int {
+  claim result >= 0
+
+  bowls.sum(bowl => bowl.planned_of(kind))
+}
+
+pub fn margin(needed: Int, spare: Allowance) -> Int { (needed * spare).ceil_div(hundred_percent) }
+
+fn weigh_up(total: Int, lines: [Line]) -> List<Row> {
+  require total >= 0 and lines.size > 0
+  claim result.size == lines.size and result.sum(row => row.planned) == total
+  claim every at, row in result {
+    row.line == lines[at]
+      and is_near_share(row.planned, total, row.line.percent, total_percent(lines))
+  }
+
+  shares = share_out(total, lines.map(line => Int(line.percent)))
+  var rows = List<Row>()
+  for at, grams in shares { rows.push(Row(lines[at], grams)) }
+
+  rows
+}
