@@ -1,5 +1,5 @@
 // A bowl is anything that's weighed up in one go: a mixer load, a levain, a soaker or the feed.
-import ./book { Id, Kind, Line }
+import ./book { Grams, Id, Kind, Line }
 
 // Loads count from 1, and only a bread has more than one.
 pub data BowlId { formula: Id, load: Int = 1 }
@@ -10,18 +10,28 @@ pub data BowlId { formula: Id, load: Int = 1 }
 pub type Row {
   pub readonly line: Line,
   pub readonly planned: Int,
-  pub readonly written: Int?,
+  pub readonly written: Grams?,
   pub readonly wanted: Int,
   pub readonly target: Int,
 }
   // Nothing ever has to come out, whether it went in as planned or as she wrote.
   claim 0 <= @planned <= @target <= @wanted
-  claim if @written is some(grams) { 0 <= grams <= @target }
+  claim if @written is some(grams) { grams <= @target }
 
 pub fn Row.new(line: Line, grams: Int) -> Row {
   proved require grams >= 0
 
   Row { line, planned: grams, written: none, wanted: grams, target: grams }
+}
+
+pub fn Row.with_written(self, written: Grams?) -> Row {
+  least = max(@planned, written else 0)
+  Row { ..self, written, wanted: least, target: least }
+}
+
+pub fn Row.raised_to(self, grams: Int) -> Row {
+  wanted = max(@wanted, grams)
+  Row { ..self, wanted, target: wanted }
 }
 
 // A box that's empty is taken to have been weighed as planned.

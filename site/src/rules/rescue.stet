@@ -1,0 +1,58 @@
+// Restores the formula of a bowl in which something was overpoured, by adding to everything else.
+import ./bowls { Bowl, Row }
+import ./weighings { Weighing, written_in }
+
+pub fn rescue(bowl: Bowl, weighings: [Weighing]) -> Bowl {
+  claim result.id == bowl.id and result.total == bowl.total and result.rows.size == bowl.rows.size
+  claim every at, row in result.rows {
+    row.line == bowl.rows[at].line
+      and row.planned == bowl.rows[at].planned
+      and row.written == written_in(weighings, bowl.id, row.line.id)
+  }
+
+  rows = bowl.rows.map(row => row.with_written(written_in(weighings, bowl.id, row.line.id)))
+  Bowl(bowl.id, bowl.total, catch_up(rows))
+}
+
+// The row that's furthest ahead of the formula. It sets the size of the rescued bowl.
+pub fn furthest_over(rows: [Row]) -> Row? {
+  claim (result is none) == (every row in rows { not row.is_overpoured() })
+  claim if result is some(lead) {
+    rows.has(lead)
+      and lead.is_overpoured()
+      and every row in rows { not (row.is_overpoured() and is_ahead(row, lead)) }
+  }
+
+  var furthest: Row? = none
+  for row in rows {
+    if not row.is_overpoured() { continue }
+    if furthest is some(lead) and not is_ahead(row, lead) { continue }
+    furthest = row
+  }
+
+  furthest
+}
+
+fn is_ahead(row: Row, other: Row) -> Bool {
+  row.in_bowl() * other.line.percent > other.in_bowl() * row.line.percent
+}
+
+fn catch_up(rows: [Row]) -> List<Row> {
+  proved require every row in rows { row.wanted == row.spoken_for() }
+  claim if furthest_over(rows) is none {
+    every row in result { row.wanted == row.planned }
+  }
+
+  // Every row comes to the formula's proportion with the overpoured one, rounded down to a gram,
+  // and no further. Only its planned weight can hold it above that.
+  claim if furthest_over(rows) is some(lead) {
+    every row in result {
+      row.wanted == max(row.planned, lead.in_bowl() * row.line.percent / lead.line.percent)
+    }
+  }
+
+  lead = furthest_over(rows) else return rows
+
+  // Rounding up would make each row a small overpour of its own, and the rescue would never end.
+  rows.map(row => row.raised_to(lead.in_bowl() * row.line.percent / lead.line.percent))
+}

@@ -1,0 +1,18 @@
+// The actual weights that she has written in the sheet's boxes, oldest first.
+import ./book { Grams, Id }
+import ./bowls { BowlId }
+
+pub data Weighing { bowl: BowlId, line: Id, grams: Grams }
+
+// A box that has been written in twice holds the later weight.
+pub fn written_in(weighings: [Weighing], bowl: BowlId, line: Id) -> Grams? {
+  weighings.last_where(it => it.bowl == bowl and it.line == line)?.grams
+}
+
+pub fn without_box(weighings: [Weighing], bowl: BowlId, line: Id) -> List<Weighing> {
+  weighings.filter(it => it.bowl != bowl or it.line != line)
+}
+
+pub fn without_bowl(weighings: [Weighing], bowl: BowlId) -> List<Weighing> {
+  weighings.filter(it => it.bowl != bowl)
+}
