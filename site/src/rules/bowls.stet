@@ -34,6 +34,13 @@ pub fn Row.raised_to(self, grams: Int) -> Row {
   Row { ..self, wanted, target: wanted }
 }
 
+// Cuts what a rescue adds, beyond what's spoken for, to at most `extra` grams.
+pub fn Row.rationed_to(self, extra: Int) -> Row {
+  proved require extra >= 0
+
+  Row { ..self, target: min(@target, @spoken_for() + extra) }
+}
+
 // A box that's empty is taken to have been weighed as planned.
 pub fn Row.in_bowl(self) -> Int { @written else @planned }
 
@@ -47,6 +54,8 @@ pub fn Row.is_overpoured(self) -> Bool { @in_bowl() > @planned }
 
 // What no other bowl may take. A row that's only partly weighed is still owed its planned weight.
 pub fn Row.spoken_for(self) -> Int { max(@planned, @in_bowl()) }
+
+pub fn Row.extra(self) -> Int { @target - @spoken_for() }
 
 pub fn Row.shortfall(self) -> Int { @wanted - @target }
 
@@ -62,12 +71,53 @@ pub fn Bowl.new(id: BowlId, total: Int, take rows: List<Row>) -> Bowl {
 }
 
 // What it makes in the end, with any rescue.
-pub fn Bowl.made(self) -> Int { @rows.sum(row => row.target) }
+pub fn Bowl.made(self) -> Int {
+  claim result >= @total
+
+  @rows.sum(row => row.target)
+}
 
 pub fn Bowl.has_writing(self) -> Bool { @rows.any(row => row.written is not none) }
 
-pub fn Bowl.planned_of(self, kind: Kind) -> Int {
-  @rows.sum(row => if row.line.kind == kind { row.planned } else { 0 })
+// A row's target is in three parts: what's planned, what was poured over that, and what a rescue
+// adds.
+pub type Part = planned | over | extra
+
+pub fn Row.draw(self, kind: Kind, part: Part) -> Int {
+  claim result >= 0
+
+  if @line.kind != kind { return 0 }
+  match part {
+    :planned => @planned
+    :over => @spoken_for() - @planned
+    :extra => @extra()
+  }
+}
+
+pub fn Bowl.draw(self, kind: Kind, part: Part) -> Int {
+  claim result == rows_drawn(@rows, kind, part)
+
+  @rows.sum(row => row.draw(kind, part))
+}
+
+// How much of one kind of thing the bowls take between them.
+pub fn drawn(bowls: [Bowl], kind: Kind, part: Part = :planned) -> Int {
+  claim result == total_drawn(bowls, kind, part)
+
+  bowls.sum(bowl => bowl.draw(kind, part))
+}
+
+// The same sums for claims, in which they can't overflow.
+pub spec fn total_drawn(bowls: [Bowl], kind: Kind, part: Part) -> Int {
+  claim result >= 0
+
+  bowls.sum(bowl => rows_drawn(bowl.rows, kind, part))
+}
+
+pub spec fn rows_drawn(rows: [Row], kind: Kind, part: Part) -> Int {
+  claim result >= 0
+
+  rows.sum(row => row.draw(kind, part))
 }
 
 // `bowls` has the mixer loads, the levains and the soakers, in no particular order.

@@ -1,11 +1,12 @@
 // Works backward from the loaves that are ordered to tonight's starter feed.
 import ./book { Allowance, Book, Bread, Kind, Line, Prep, Starter, hundred_percent, starter_id }
-import ./bowls { Bake, Bowl, BowlId, Row }
+import ./bowls { Bake, Bowl, BowlId, Row, drawn, total_drawn }
 import ./shares { is_near_share, share_out }
 
 pub fn plan_bake(book: Book) -> Bake {
   // Every levain gets its starter, and what's kept back for tomorrow is still there.
-  claim result.feed.total - book.tub_scrapings - drawn(result.bowls, :starter) >= book.starter.kept
+  claim result.feed.total - book.tub_scrapings - total_drawn(result.bowls, :starter, :planned)
+    >= book.starter.kept
 
   loads = book.breads.flat_map(bread => plan_loads(book, bread))
   bowls = loads + book.preps.map(prep => plan_prep(book, prep, loads))
@@ -69,7 +70,7 @@ fn plan_loads(book: Book, bread: Bread) -> List<Bowl> {
 }
 
 fn plan_prep(book: Book, prep: Prep, loads: [Bowl]) -> Bowl {
-  spec wanted = drawn(loads, :prep(prep.id))
+  spec wanted = total_drawn(loads, :prep(prep.id), :planned)
   claim if wanted > 0 { result.total - book.tub_scrapings >= wanted } else { result.total == 0 }
 
   needed = drawn(loads, :prep(prep.id))
@@ -79,7 +80,8 @@ fn plan_prep(book: Book, prep: Prep, loads: [Bowl]) -> Bowl {
 
 // If the jar is low, the feed takes more flour and water, and never makes less.
 fn plan_feed(book: Book, bowls: [Bowl]) -> Bowl {
-  claim result.total - book.tub_scrapings - drawn(bowls, :starter) >= book.starter.kept
+  claim result.total - book.tub_scrapings - total_drawn(bowls, :starter, :planned)
+    >= book.starter.kept
   claim result.rows[0].planned <= book.starter.in_jar
 
   starter = book.starter
@@ -100,12 +102,6 @@ pub fn usual_seed(starter: Starter, total: Int) -> Int {
 }
 
 pub fn total_percent(lines: [Line]) -> Int { lines.sum(line => line.percent) }
-
-pub fn drawn(bowls: [Bowl], kind: Kind) -> Int {
-  claim result >= 0
-
-  bowls.sum(bowl => bowl.planned_of(kind))
-}
 
 pub fn margin(needed: Int, spare: Allowance) -> Int { (needed * spare).ceil_div(hundred_percent) }
 

@@ -1,9 +1,14 @@
 // Restores the formula of a bowl in which something was overpoured, by adding to everything else.
-import ./bowls { Bowl, Row }
+import ./book { Kind }
+import ./bowls { Bowl, Row, rows_drawn }
 import ./weighings { Weighing, written_in }
 
 pub fn rescue(bowl: Bowl, weighings: [Weighing]) -> Bowl {
   claim result.id == bowl.id and result.total == bowl.total and result.rows.size == bowl.rows.size
+  claim every kind: Kind {
+    rows_drawn(result.rows, kind, :planned) == rows_drawn(bowl.rows, kind, :planned)
+  }
+
   claim every at, row in result.rows {
     row.line == bowl.rows[at].line
       and row.planned == bowl.rows[at].planned

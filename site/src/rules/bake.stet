@@ -1,0 +1,83 @@
+// Works the whole sheet out: backward to the plan, and then forward through what was weighed.
+import ./book { Book, Kind }
+import ./bowls { Bake, Bowl, BowlId, Part, drawn, total_drawn }
+import ./plan { plan_bake }
+import ./rations { ration }
+import ./rescue { rescue }
+import ./weighings { Weighing, without_bowl }
+
+// Each stage is settled before the next, since a rescued levain has more to give to the doughs.
+pub fn work_out(book: Book, weighings: [Weighing]) -> Bake {
+  spec left = starter_left(book, result)
+
+  // The starter that's kept back is all there, unless the scales say that someone has poured too
+  // much starter. Even then, the sheet gives no more away.
+  claim left >= book.starter.kept - total_drawn(result.bowls, :starter, :over)
+  claim left >= book.starter.kept or total_drawn(result.bowls, :starter, :extra) == 0
+
+  plan = plan_bake(book)
+  feed = share([rescue(plan.feed, weighings)], :jar, book.starter.in_jar)[0]
+  var bowls =
+    share(rescue_in_turn(plan.bowls, weighings), :starter, usable(book, feed) - book.starter.kept)
+  prove feed.total == plan.feed.total
+  spec seeded = bowls
+  for prep in book.preps {
+    invariant every part: Part {
+      total_drawn(bowls, :starter, part) == total_drawn(seeded, :starter, part)
+    }
+
+    tub = bowls.first_where(bowl => bowl.id.formula == prep.id) else panic("a prep has no bowl")
+    bowls = share(bowls, :prep(prep.id), usable(book, tub))
+  }
+
+  Bake { feed, bowls }
+}
+
+// The fed starter that's there once every bowl has had all that the sheet gives it.
+pub spec fn starter_left(book: Book, bake: Bake) -> Int {
+  bake.feed.made()
+    - book.tub_scrapings
+    - total_drawn(bake.bowls, :starter, :planned)
+    - total_drawn(bake.bowls, :starter, :over)
+    - total_drawn(bake.bowls, :starter, :extra)
+}
+
+// Whatever she writes in a bowl's boxes, rubbing it out leaves the sheet as it was before.
+pub proof fn undoing_restores_the_sheet(
+  book: Book,
+  before: [Weighing],
+  writing: [Weighing],
+  after: [Weighing],
+  bowl: BowlId,
+) {
+  require every weighing in before { weighing.bowl != bowl }
+  require every weighing in writing { weighing.bowl == bowl }
+  require after == before + writing
+  claim identical(work_out(book, without_bowl(after, bowl)), work_out(book, before))
+}
+
+// What can be got out of a tub.
+fn usable(book: Book, tub: Bowl) -> Int { max(0, tub.made() - book.tub_scrapings) }
+
+// Rescues only get what's left of `supply` when every bowl has had its own weight.
+fn share(bowls: [Bowl], kind: Kind, supply: Int) -> List<Bowl> {
+  ration(bowls, kind, supply - drawn(bowls, kind, :planned) - drawn(bowls, kind, :over))
+}
+
+// The bowls come back in the order that their overpours were written, so that a later rescue
+// doesn't take levain that an earlier one has been told to use.
+fn rescue_in_turn(bowls: [Bowl], weighings: [Weighing]) -> List<Bowl> {
+  claim total_drawn(result, :starter, :planned) == total_drawn(bowls, :starter, :planned)
+
+  bowls.map(bowl => rescue(bowl, weighings)).sorted_by(bowl => turn(bowl, weighings))
+}
+
+fn turn(bowl: Bowl, weighings: [Weighing]) -> Int {
+  weighings.find_where(it => is_overpour(it, bowl)) else weighings.size
+}
+
+fn is_overpour(weighing: Weighing, bowl: Bowl) -> Bool {
+  weighing.bowl == bowl.id and bowl.rows.any(row => {
+    row.line.id == weighing.line and row.is_overpoured() and weighing.grams > row.planned
+  })
+}

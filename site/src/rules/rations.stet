@@ -1,0 +1,64 @@
+// Shares what's spare of a levain, a soaker or the starter among the rescues that want more of it.
+import ./book { Kind }
+import ./bowls { Bowl, Part, Row, rows_drawn, total_drawn }
+
+// Bowls are served in order, until `spare` runs out.
+pub fn ration(bowls: [Bowl], kind: Kind, spare: Int) -> List<Bowl> {
+  claim result.size == bowls.size
+  claim every at, bowl in result { bowl.id == bowls[at].id and bowl.total == bowls[at].total }
+
+  // No more is given than is spare, and nobody goes short while some is.
+  claim total_drawn(result, kind, :extra) == min(total_drawn(bowls, kind, :extra), max(spare, 0))
+  claim every other: Kind, part: Part {
+    if other != kind or part != :extra {
+      total_drawn(result, other, part) == total_drawn(bowls, other, part)
+    }
+  }
+
+  var served = List<Bowl>(), left = max(spare, 0)
+  for at, bowl in bowls {
+    invariant left >= 0 and left == max(spare, 0) - total_drawn(served, kind, :extra)
+    invariant total_drawn(served, kind, :extra)
+      == min(total_drawn(bowls[..at], kind, :extra), max(spare, 0))
+    invariant every other: Kind, part: Part {
+      if other != kind or part != :extra {
+        total_drawn(served, other, part) == total_drawn(bowls[..at], other, part)
+      }
+    }
+
+    rationed = ration_bowl(bowl, kind, left)
+    left -= rationed.draw(kind, :extra)
+    served.push(rationed)
+  }
+
+  served
+}
+
+fn ration_bowl(bowl: Bowl, kind: Kind, spare: Int) -> Bowl {
+  proved require spare >= 0
+  claim result.total == bowl.total
+  claim rows_drawn(result.rows, kind, :extra) == min(rows_drawn(bowl.rows, kind, :extra), spare)
+  claim every other: Kind, part: Part {
+    if other != kind or part != :extra {
+      rows_drawn(result.rows, other, part) == rows_drawn(bowl.rows, other, part)
+    }
+  }
+
+  var rows = List<Row>(), left = spare
+  for at, row in bowl.rows {
+    invariant left >= 0 and left == spare - rows_drawn(rows, kind, :extra)
+    invariant spare - left == min(rows_drawn(bowl.rows[..at], kind, :extra), spare)
+    invariant rows.sum(it => it.planned) == bowl.rows[..at].sum(it => it.planned)
+    invariant every other: Kind, part: Part {
+      if other != kind or part != :extra {
+        rows_drawn(rows, other, part) == rows_drawn(bowl.rows[..at], other, part)
+      }
+    }
+
+    rationed = if row.line.kind == kind { row.rationed_to(left) } else { row }
+    left -= rationed.draw(kind, :extra)
+    rows.push(rationed)
+  }
+
+  Bowl(bowl.id, bowl.total, rows)
+}
