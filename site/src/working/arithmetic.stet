@@ -1,0 +1,59 @@
+// Exact arithmetic, done one line after another as on an adding machine.
+import ../rules/amounts { Amount, Unit }
+
+pub table Operation | sign: Str {
+  plus              | "+"
+  minus             | "−"
+  times             | "×"
+  over              | "÷"
+  at_most           | "at most"
+  at_least          | "at least"
+}
+
+// A figure that's `shared` goes up or down, whichever makes it and its fellows add up.
+pub type Rounding = up | down | nearest | shared
+
+pub data Fraction { top: i128, bottom: i128 } where bottom > 0
+
+pub const zero = Fraction { top: 0, bottom: 1 }
+
+pub fn Fraction.apply(self, operation: Operation, amount: Amount) -> Fraction {
+  other = Fraction { top: amount.number, bottom: amount.unit.scale }
+  match operation {
+    :plus => @plus(other)
+    :minus => @plus(Fraction { ..other, top: -other.top })
+    :times => Fraction { top: @top * other.top, bottom: @bottom * other.bottom }
+    :over => Fraction { top: @top * other.bottom, bottom: @bottom * other.top }
+    :at_most => if @is_below(other) { self } else { other }
+    :at_least => if @is_below(other) { other } else { self }
+  }
+}
+
+// A column of like amounts keeps its denominator, however long it is.
+fn Fraction.plus(self, other: Fraction) -> Fraction {
+  if @bottom == other.bottom { return Fraction { ..self, top: @top + other.top } }
+  Fraction { top: @top * other.bottom + other.top * @bottom, bottom: @bottom * other.bottom }
+}
+
+fn Fraction.is_below(self, other: Fraction) -> Bool { @top * other.bottom < other.top * @bottom }
+
+pub fn Fraction.floor(self, unit: Unit) -> Int { Int((@top * unit.scale).floor_div(@bottom)) }
+
+pub fn Fraction.ceiling(self, unit: Unit) -> Int { -Fraction { ..self, top: -@top }.floor(unit) }
+
+pub fn Fraction.rounded(self, unit: Unit, rounding: Rounding) -> Int {
+  match rounding {
+    :up => @ceiling(unit)
+    :down => @floor(unit)
+    :nearest | :shared => Int((2 * @top * unit.scale + @bottom).floor_div(2 * @bottom))
+  }
+}
+
+// The result before it's rounded, such as "1,022.72… g". It's none if there's nothing to round.
+pub fn Fraction.unrounded_text(self, unit: Unit) -> Text? {
+  if @floor(unit) == @ceiling(unit) { return none }
+  scaled = @top * (if unit.scale == 1 { 100 } else { 100_00 })
+  hundredths = Int(scaled / @bottom)
+  more = if scaled % @bottom == 0 { "" } else { "…" }
+  "{(hundredths / 100).with_commas()}.{(hundredths % 100).zero_pad(2)}{more}{unit.sign}"
+}
