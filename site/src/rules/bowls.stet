@@ -128,3 +128,6 @@ pub fn Bake.bowls_of(self, formula: Id) -> List<Bowl> {
   if formula == @feed.id.formula { return [@feed] }
   @bowls.filter(bowl => bowl.id.formula == formula).sorted_by(bowl => bowl.id.load)
 }
+
+// The one bowl of a levain, a soaker or the starter.
+pub fn Bake.tub(self, formula: Id) -> Bowl { @bowls_of(formula)[0] }

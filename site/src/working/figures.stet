@@ -1,0 +1,36 @@
+// Every number on the sheet has a name, which stays the same when its value changes.
+import ../rules/amounts { Unit }
+import ../rules/book { Id, Kind }
+import ../rules/bowls { BowlId }
+import ../rules/fields { Cell, Field }
+
+pub type Figure =
+  | typed(Field)
+  // The plan.
+  | baked_yield(bread: Id)
+  | piece(bread: Id)
+  | most_per_load(bread: Id)
+  | loads(bread: Id)
+  | dough(bread: Id)
+  | total_percent(formula: Id)
+  | loaves(BowlId)
+  | total(BowlId)
+  | weight(Cell)
+  | needed(Kind)
+  | margin(Kind)
+  | fresh_feed
+  | fresh_percent
+  | all_loaves
+  | all_dough
+  | all_loads
+  | all_levain
+  | all_soaker
+
+pub fn Figure.unit(self) -> Unit {
+  match self {
+    :typed(field) => field.unit()
+    :baked_yield(_) | :total_percent(_) | :fresh_percent => :percent
+    :most_per_load(_) | :loads(_) | :loaves(_) | :all_loaves | :all_loads => :count
+    else => :grams
+  }
+}

@@ -1,0 +1,91 @@
+// The ledger holds each figure with the lines of arithmetic that lead to it.
+import ../rules/amounts { Amount }
+import ../rules/fields { Field }
+import ./arithmetic { Fraction, Operation, Rounding }
+import ./figures { Figure }
+
+pub type Operand = figure(Figure) | constant(name: Text, amount: Amount)
+
+pub data Step { operation: Operation, operand: Operand }
+
+pub fn plus(figure: Figure) -> Step { Step { operation: :plus, operand: :figure(figure) } }
+pub fn minus(figure: Figure) -> Step { Step { operation: :minus, operand: :figure(figure) } }
+pub fn times(figure: Figure) -> Step { Step { operation: :times, operand: :figure(figure) } }
+pub fn over(figure: Figure) -> Step { Step { operation: :over, operand: :figure(figure) } }
+pub fn at_most(figure: Figure) -> Step { Step { operation: :at_most, operand: :figure(figure) } }
+pub fn at_least(figure: Figure) -> Step { Step { operation: :at_least, operand: :figure(figure) } }
+
+pub fn constant(operation: Operation, name: Str, amount: Amount) -> Step {
+  Step { operation, operand: :constant(name, amount) }
+}
+
+// `place` is the part of the sheet that a figure belongs to, such as "Baguette, load 2".
+pub data Working { place: Text, name: Text, amount: Amount, steps: List<Step>, rounding: Rounding }
+
+pub fn Working.label(self) -> Text { "{@place}: {@name}" }
+
+pub fn Working.sources(self) -> List<Figure> {
+  @steps.filter_map(step => if step.operand is :figure(source) { some(source) } else { none })
+}
+
+// A figure is always entered after its sources, so no working can go round in a circle.
+pub type Ledger { pub readonly entries: Map<Figure, Working> = Map(), place: Text = "" }
+
+pub fn Ledger.new() -> Ledger { Ledger {} }
+
+// Says where the figures that are entered next belong.
+pub fn Ledger.turn_to(edit self, place: Str) { @place = place }
+
+pub fn Ledger.typed(edit self, field: Field, name: Str, number: Int) {
+  @record(:typed(field), name, number, [])
+}
+
+// Enters a number that the proved rules have worked out. The steps only explain it, and a test
+// holds them to the same answer.
+pub fn Ledger.record(
+  edit self,
+  figure: Figure,
+  name: Str,
+  number: Int,
+  take steps: List<Step>,
+  rounding: Rounding = :nearest,
+) {
+  require not @has(figure)
+
+  amount = Amount { number, unit: figure.unit() }
+  @entries[figure] = Working { place: @place, name, amount, steps, rounding }
+}
+
+// Enters whatever the steps come to.
+pub fn Ledger.work(
+  edit self,
+  figure: Figure,
+  name: Str,
+  take steps: List<Step>,
+  rounding: Rounding = :nearest,
+) {
+  number = @exact(steps).rounded(figure.unit(), rounding)
+  @record(figure, name, number, steps, rounding)
+}
+
+pub fn Ledger.exact(self, steps: [Step]) -> Fraction {
+  var exact = arithmetic.zero
+  for step in steps {
+    amount = match step.operand {
+      :figure(figure) => @amount(figure)
+      :constant(_, fixed) => fixed
+    }
+
+    exact = exact.apply(step.operation, amount)
+  }
+
+  exact
+}
+
+pub fn Ledger.has(self, figure: Figure) -> Bool { @entries.has(figure) }
+
+pub fn Ledger.amount(self, figure: Figure) -> Amount {
+  @entries.get(figure)?.amount else panic("a figure was used before it was worked out")
+}
+
+pub fn Ledger.number(self, figure: Figure) -> Int { @amount(figure).number }
