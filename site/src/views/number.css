@@ -1,0 +1,1 @@
+.figure { white-space: nowrap }

@@ -1,0 +1,1 @@
+.bread { display: flex; align-items: center; gap: 0.5rem; font-weight: 600 }

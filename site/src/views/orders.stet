@@ -1,0 +1,49 @@
+import fields
+import extra/data_table { column }
+import ../rules/book { Id, Shape }
+import ../state/desk
+import ./loaf { Loaf }
+import ./number { Number }
+
+data Order { id: Id, name: Text, shape: Shape }
+Order is fields.Fields
+
+pub view Orders() {
+  live orders = desk.book.breads.map(it => Order { id: it.id, name: it.name, shape: it.shape })
+  live columns = [
+    column("name", "Bread", sortable: false),
+    figure_column("ordered", "Loaves"),
+    figure_column("baked", "Baked"),
+    figure_column("loss", "Oven loss"),
+    figure_column("piece", "Dough each"),
+    figure_column("loads", "Loads"),
+    figure_column("dough", "To mix"),
+  ]
+  live table = data_table.table(@orders, order => "{order.id}", @columns)
+
+  <data_table.Table
+    table={@table}
+    label="Orders"
+    empty="There are no breads yet. Add one under Formulas."
+    class="ruled"
+  >
+    view cell(order, field) {
+      match field {
+        "name" => <span class="bread"><Loaf shape={order.shape}/>{order.name}</span>
+        "ordered" => <Number of={:typed(:ordered(order.id))}/>
+        "baked" => <Number of={:typed(:baked(order.id))}/>
+        "loss" => <Number of={:typed(:loss(order.id))}/>
+        "piece" => <Number of={:piece(order.id)}/>
+        "loads" => <Number of={:loads(order.id)}/>
+        else => <Number of={:dough(order.id)}/>
+      }
+    }
+  </data_table.Table>
+  if @table.page_count > 1 {
+    <data_table.Footer table={@table} label="Pages of orders"/>
+  }
+}
+
+fn figure_column(field: Str, label: Str) -> data_table.Column {
+  column(field, label, numeric: true, has_data: false)
+}
