@@ -34,7 +34,11 @@ h1, h2, h3, p { margin: 0 }
 h1, h2, h3 { font-family: var(--font-heading); letter-spacing: 0 }
 
 .desk {
-  max-width: 68rem;
+  display: grid;
+  grid-template-columns: minmax(0, 1fr) clamp(21rem, 25vw, 26rem);
+  align-items: start;
+  gap: 1.25rem;
+  max-width: 98rem;
   margin: 0 auto;
   padding: 1.25rem;
 }
@@ -80,6 +84,28 @@ h1, h2, h3 { font-family: var(--font-heading); letter-spacing: 0 }
   grid-template-columns: repeat(auto-fill, minmax(min(23rem, 100%), 1fr));
   align-items: start;
   gap: 1.1rem;
+}
+
+.slip { display: grid; grid-template-columns: minmax(0, 1fr); gap: 0.7rem; padding: 0 1rem 1rem; outline: 0 }
+
+.slip > header {
+  position: sticky;
+  top: 0;
+  z-index: 3;
+  display: flex;
+  justify-content: space-between;
+  align-items: center;
+  min-height: 3rem;
+  border-bottom: 2px solid var(--print);
+  background: var(--paper);
+}
+
+.slip h2 { font-size: 1.25rem }
+
+/* The slip covers the foot of the screen here, so the sheet needs room to scroll clear of it. */
+@media (width < 72rem) {
+  .desk { display: block }
+  .desk:has(aside:not(.idle)) { padding-bottom: 54dvh }
 }
 
 @media (width < 44rem) {

@@ -1,3 +1,4 @@
+import ./views/margin { Margin }
 import ./views/production { Production }
 
 view Page() {
@@ -8,5 +9,6 @@ view Page() {
       </header>
       <Production/>
     </main>
+    <Margin/>
   </div>
 }

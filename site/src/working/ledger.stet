@@ -89,3 +89,7 @@ pub fn Ledger.amount(self, figure: Figure) -> Amount {
 }
 
 pub fn Ledger.number(self, figure: Figure) -> Int { @amount(figure).number }
+
+pub fn Ledger.sources(self, figure: Figure) -> List<Figure> {
+  @entries.get(figure)?.sources() else []
+}

@@ -1,0 +1,11 @@
+import ./figures { Figure }
+
+// Why a figure is worked out as it is, where its arithmetic doesn't make that plain.
+pub table reason(figure: Figure) -> Str? {
+  :piece(_)         => "A loaf loses water in the oven, so it goes in heavier than it’s sold."
+  :most_per_load(_) => "A loaf is never split between two loads."
+  :weight(_)        => "Its share of the bowl is its share of the whole formula."
+  :margin(_)        => "A little more than is needed, which is what a rescue can draw on."
+  :fresh_feed       => "If the jar is low, flour and water make up the difference."
+  else              => none
+}
