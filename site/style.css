@@ -68,6 +68,8 @@ h1, h2, h3 { font-family: var(--font-heading); letter-spacing: 0 }
   padding-bottom: 0.8rem;
 }
 
+.tools { display: flex; flex-wrap: wrap; gap: 0.4rem }
+
 .masthead h1 { font-size: 2.2rem; line-height: 1.1; letter-spacing: -0.01em }
 .masthead h1 em { color: var(--crust); font-weight: 400; white-space: nowrap }
 
@@ -78,6 +80,8 @@ h1, h2, h3 { font-family: var(--font-heading); letter-spacing: 0 }
   letter-spacing: 0.07em;
   text-transform: uppercase;
 }
+
+.facts { display: flex; flex-wrap: wrap; gap: 0.4rem 2rem; font-size: 0.93rem }
 
 .cards {
   display: grid;

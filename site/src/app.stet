@@ -1,14 +1,58 @@
+import icons { Icon }
+import widgets/shortcuts { Command }
+import widgets/toasts
+import ./state/desk
+import ./state/reading
 import ./views/margin { Margin }
 import ./views/production { Production }
 
+type Shortcut = undo | redo | close
+
+const commands: List<Command<Shortcut>> = [
+  Command { id: Shortcut.undo, label: "Undo", keys: "mod+z" },
+  Command { id: Shortcut.redo, label: "Redo", keys: "mod+shift+z" },
+  Command { id: Shortcut.close, label: "Close the working", keys: "escape" },
+]
+
 view Page() {
-  <div class="desk">
+  var listener = shortcuts.Listener()
+
+  <div
+    class="desk"
+    on.keydown={if @listener.press(event, commands) is some(shortcut) { run(shortcut) }}
+  >
     <main class="paper">
       <header class="masthead">
         <h1>"Tomorrow’s Bake, " <em>"worked backward"</em></h1>
+        <Tools/>
       </header>
+      if desk.is_unreadable {
+        <p class="alert warning" role="alert">
+          "What this browser had saved couldn’t be read, so this is the sample bakery."
+        </p>
+      }
       <Production/>
     </main>
     <Margin/>
+    <toasts.ToastList/>
   </div>
+}
+
+view Tools() {
+  <div class="tools">
+    <button class="ghost small" disabled={not desk.can_undo} on.click={desk.step_back()}>
+      <Icon name={icons.undo_2}/>"Undo"
+    </button>
+    <button class="ghost small" disabled={not desk.can_redo} on.click={desk.step_forward()}>
+      <Icon name={icons.redo_2}/>"Redo"
+    </button>
+  </div>
+}
+
+fn run(shortcut: Shortcut) {
+  match shortcut {
+    :undo => desk.step_back()
+    :redo => desk.step_forward()
+    :close => reading.close()
+  }
 }

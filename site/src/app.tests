@@ -1,4 +1,5 @@
 import test_tabs { css, open_tab }
+import ./views/baker { fill }
 
 with test_tabs
 
@@ -19,4 +20,42 @@ test "the sheet runs from the orders back to tonight's feed" {
   expect tab.texts(css("#soakers tfoot .weight")) == ["3,604 g", "3,315 g"]
   expect tab.texts(css("#levains tfoot .weight")) == ["12,522 g", "5,104 g"]
   expect tab.texts(css("#feed .weight")) == ["157 g", "784 g", "784 g", "1,725 g"]
+}
+
+test "a change can be undone and redone, by button or by key" {
+  tab = open_tab("/")
+  fill(tab, "Baguette: Loaves ordered", "90")
+  tab.click("Undo")
+  expect tab.value("Baguette: Loaves ordered") == "80" and tab.is_disabled("Undo")
+  tab.click("Redo")
+  expect tab.value("Baguette: Loaves ordered") == "90"
+  tab.press("control+z")
+  expect tab.value("Baguette: Loaves ordered") == "80"
+}
+
+test "two tabs keep each other's changes, and neither can undo the other's" {
+  (office, bench) = (open_tab("/"), open_tab("/"))
+  office.type("Baguette: Loaves ordered", "90")
+  fill(bench, "Seeded tin: Loaves ordered", "30")
+  office.press("enter")
+  expect office.value("Seeded tin: Loaves ordered") == "30"
+  expect bench.value("Baguette: Loaves ordered") == "90" and bench.is_disabled("Undo")
+}
+
+test "a saved book whose dough names a missing levain isn't used" {
+  tab = open_tab("/")
+  fill(tab, "Baguette: Loaves ordered", "90")
+  saved = tab.stored(:local, "day") else panic("nothing was saved")
+  tab.store(:local, "day", saved.replace(`"prep":7`, `"prep":77`))
+  tab.reload()
+  expect tab.has_text(css(".alert"), "couldn’t be read")
+  expect tab.value("Baguette: Loaves ordered") == "80"
+}
+
+test "the sheet still works when the browser can't save" {
+  tab = open_tab("/")
+  tab.set_storage_full(true)
+  fill(tab, "Baguette: Loaves ordered", "90")
+  fill(tab, "Baguette: Baked weight", "200")
+  expect tab.is_visible("Baguette: Dough in all, 22,750 g")
 }

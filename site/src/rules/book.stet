@@ -1,5 +1,6 @@
 // The book is all that the baker has typed before the weighing starts: her orders, her formulas and
 // the facts of her bakehouse. Everything else is worked out from it.
+import json { Json }
 
 // Formulas and their lines draw their ids from one series, and an id is never used again.
 pub type Id = Int
@@ -61,6 +62,58 @@ pub data Book {
   next_id: Id,
 }
 
+pub Kind is Json
+pub Line is Json
+pub Shape is Json
+pub Bread is Json
+pub Prep is Json
+pub Starter is Json
+pub Book is Json
+
 pub fn Book.bread(self, id: Id) -> Bread? { @breads.first_where(bread => bread.id == id) }
 
 pub fn Book.prep(self, id: Id) -> Prep? { @preps.first_where(prep => prep.id == id) }
+
+// Whether every id is its own, and each formula draws only on the stage before it: a dough on
+// levains and soakers, a levain on the starter, and the feed on the jar.
+pub fn Book.is_sound(self) -> Bool {
+  dough_lines = @breads.flat_map(bread => bread.lines)
+  prep_lines = @preps.flat_map(prep => prep.lines)
+  ids = @breads.map(bread => bread.id)
+    + @preps.map(prep => prep.id)
+    + (dough_lines + prep_lines + @starter.lines).map(line => line.id)
+
+  Set.of(ids).size == ids.size
+    and ids.all(id => starter_id < id < @next_id)
+    and dough_lines.all(
+      line => not line.kind.is_made() or @preps.any(prep => line.kind == :prep(prep.id))
+    )
+    and prep_lines.all(line => not line.kind.is_made() or line.kind == :starter)
+    and @starter.lines[0].kind == :jar
+    and @starter.lines[1..].all(line => not line.kind.is_made())
+}
+
+pub fn Book.change_bread(edit self, id: Id, change: fn(edit Bread)) {
+  for edit bread in @breads {
+    if bread.id == id { change(edit bread) }
+  }
+}
+
+pub fn Book.change_prep(edit self, id: Id, change: fn(edit Prep)) {
+  for edit prep in @preps {
+    if prep.id == id { change(edit prep) }
+  }
+}
+
+// Goes through every line of every formula.
+pub fn Book.change_lines(edit self, change: fn(edit Line)) {
+  for edit bread in @breads {
+    for edit line in bread.lines { change(edit line) }
+  }
+
+  for edit prep in @preps {
+    for edit line in prep.lines { change(edit line) }
+  }
+
+  for edit line in @starter.lines { change(edit line) }
+}

@@ -1,5 +1,5 @@
 // The boxes in which she types a number.
-import ./amounts { Unit }
+import ./amounts { Amount, Unit }
 import ./book { Id, Kind }
 import ./bowls { Bowl, BowlId, Row }
 
@@ -33,5 +33,39 @@ pub fn Field.unit(self) -> Unit {
     :ordered(_) => :count
     :loss(_) | :percent(_) | :spare(_) => :percent
     else => :grams
+  }
+}
+
+// The least and the most that a box takes.
+pub table limits(field: Field) -> (Int, Int) {
+  :ordered(_)                       => (0, 999)
+  :baked(_)                         => (20, 5_000)
+  :loss(_) or :spare(_)             => (0, 50_00)
+  :percent(_)                       => (1, 2000_00)
+  :mixer                            => (2_000, 999_999)
+  :bowl_scrapings or :tub_scrapings => (0, 1_000)
+  :in_jar                           => (1, 999_999)
+  :kept or :written(_)              => (0, 999_999)
+}
+
+pub fn Field.takes(self, number: Int) -> Bool {
+  (least, most) = limits(self)
+  least <= number <= most
+}
+
+pub fn Field.read(self, typed: Str) -> Int? {
+  number = try @unit().read(typed)
+  if @takes(number) { number } else { none }
+}
+
+// What to tell her when a box can't take what she typed.
+pub fn Field.advice(self) -> Text {
+  (least, most) = limits(self)
+  unit = @unit()
+  range = "from {Amount { number: least, unit }.text()} to {Amount { number: most, unit }.text()}"
+  match unit {
+    :count => "Write a whole number {range}."
+    :grams => "Write whole grams {range}."
+    :percent | :hydration => "Write a percentage {range}, such as 2.25."
   }
 }

@@ -1,8 +1,10 @@
 // The actual weights that she has written in the sheet's boxes, oldest first.
+import json { Json }
 import ./book { Grams, Id }
 import ./bowls { BowlId }
 
 pub data Weighing { bowl: BowlId, line: Id, grams: Grams }
+pub Weighing is Json
 
 // A box that has been written in twice holds the later weight.
 pub fn written_in(weighings: [Weighing], bowl: BowlId, line: Id) -> Grams? {

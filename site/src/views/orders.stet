@@ -2,6 +2,7 @@ import fields
 import extra/data_table { column }
 import ../rules/book { Id, Shape }
 import ../state/desk
+import ./entry { Entry }
 import ./loaf { Loaf }
 import ./number { Number }
 
@@ -30,9 +31,9 @@ pub view Orders() {
     view cell(order, field) {
       match field {
         "name" => <span class="bread"><Loaf shape={order.shape}/>{order.name}</span>
-        "ordered" => <Number of={:typed(:ordered(order.id))}/>
-        "baked" => <Number of={:typed(:baked(order.id))}/>
-        "loss" => <Number of={:typed(:loss(order.id))}/>
+        "ordered" => <Entry field={:ordered(order.id)}/>
+        "baked" => <Entry field={:baked(order.id)}/>
+        "loss" => <Entry field={:loss(order.id)}/>
         "piece" => <Number of={:piece(order.id)}/>
         "loads" => <Number of={:loads(order.id)}/>
         else => <Number of={:dough(order.id)}/>

@@ -2,6 +2,7 @@
 import ../rules/book { Bread }
 import ../state/desk
 import ./bowl_card { BowlCard }
+import ./entry { Entry }
 import ./number { Number }
 import ./orders { Orders }
 import ./stage { Stage }
@@ -21,6 +22,10 @@ pub view Production() {
     title="Mixer loads"
     hint="Whole loaves, spread evenly over as few loads as will hold them."
   >
+    <p class="facts">
+      <span>"The mixer holds " <Entry field={:mixer}/></span>
+      <span>"Each load leaves in the bowl " <Entry field={:bowl_scrapings}/></span>
+    </p>
     <div class="cards">
       for bread in desk.book.breads { <Loads bread={bread}/> }
     </div>
@@ -31,6 +36,9 @@ pub view Production() {
     title="Soakers"
     hint="Made once, for every load that calls for them."
   >
+    <p class="facts">
+      <span>"Each soaker, levain or feed leaves in its tub " <Entry field={:tub_scrapings}/></span>
+    </p>
     <Preps are_levains={false}/>
   </Stage>
   <Stage
@@ -47,6 +55,10 @@ pub view Production() {
     title="Tonight’s starter feed"
     hint="Enough for the levains, and some that’s never spent."
   >
+    <p class="facts">
+      <span>"In the jar now " <Entry field={:in_jar}/></span>
+      <span>"Keep back for tomorrow " <Entry field={:kept}/></span>
+    </p>
     <div class="cards"><BowlCard bowl={desk.sheet.bake.feed}>"tonight"</BowlCard></div>
   </Stage>
 }

@@ -40,6 +40,8 @@ small { display: inline-block; color: var(--faint); font-size: 0.76rem }
 .amount { white-space: nowrap }
 .by-hand .amount, .typed { color: var(--pen); font-weight: 600 }
 
+.typed { display: flex; justify-content: space-between; align-items: center }
+
 .answer { margin-top: 0.2rem; border-top: 1px solid var(--print); color: var(--faint) }
 .answer .line { min-height: 1.6rem; font-size: 0.82rem }
 .answer .line:last-child .amount { color: var(--print); font-size: 1.15rem; font-weight: 700 }

@@ -5,6 +5,7 @@ import ../working/arithmetic { Rounding }
 import ../working/figures { Figure }
 import ../working/ledger { Working }
 import ../working/reasons { reason }
+import ./entry { Entry }
 
 pub view Sum(figure: Figure, depth: Int) {
   working = desk.sheet.ledger.entries.get(figure) else return
@@ -12,8 +13,10 @@ pub view Sum(figure: Figure, depth: Int) {
   <div class="sum">
     <p class="caption">{working.place}</p>
     <h3>{working.name}</h3>
-    if figure is :typed(_) {
-      <p class="typed">"You typed this: " <strong>{working.amount.text()}</strong></p>
+    if figure is :typed(field) {
+      <p class="typed">
+        "You typed this" <Entry key={working.label()} field={field} label="What you typed"/>
+      </p>
     } else {
       <Steps working={working} depth={depth}/>
       <Answer working={working}/>

@@ -1,0 +1,48 @@
+// All that she has written today, and the changes that she can make to it.
+import json { Json }
+import ./book { Allowance, Book, Bread, Id, Line, starter_id }
+import ./fields { Field }
+import ./weighings { Weighing }
+
+pub data Day { book: Book, weighings: List<Weighing> = [] }
+pub Day is Json
+
+pub type Edit = | set(Field, Int)
+
+pub fn Day.read(saved: Str) -> Day? {
+  day = try json.try_decode<Day>(saved)
+  if day.book.is_sound() { day } else { none }
+}
+
+// An edit to something that's no longer there does nothing.
+pub fn Day.apply(edit self, change: Edit) {
+  match change {
+    :set(field, number) => @set(field, number)
+  }
+}
+
+pub fn Day.after(take self, changes: [Edit]) -> Day {
+  var day = self
+  for change in changes { day.apply(change) }
+
+  day
+}
+
+fn Day.set(edit self, field: Field, number: Int) {
+  require field.takes(number)
+
+  match field {
+    :ordered(id) => @book.change_bread(id, bread => bread.ordered = number)
+    :baked(id) => @book.change_bread(id, bread => bread.baked = number)
+    :loss(id) => @book.change_bread(id, bread => bread.loss = number)
+    :percent(id) => @book.change_lines(line => if line.id == id { line.percent = number })
+    :spare(id) if id == starter_id => @book.starter.spare = number
+    :spare(id) => @book.change_prep(id, prep => prep.spare = number)
+    :mixer => @book.mixer = number
+    :bowl_scrapings => @book.bowl_scrapings = number
+    :tub_scrapings => @book.tub_scrapings = number
+    :in_jar => @book.starter.in_jar = number
+    :kept => @book.starter.kept = number
+    :written(cell) => @weighings.push(Weighing { bowl: cell.bowl, line: cell.line, grams: number })
+  }
+}

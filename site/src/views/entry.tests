@@ -1,0 +1,54 @@
+import test_tabs { css, open_tab }
+import ./baker { fill }
+
+with test_tabs
+
+test "a new order changes every stage, and is there after a reload" {
+  tab = open_tab("/")
+  fill(tab, "Baguette: Loaves ordered", "90")
+  tab.reload()
+  expect tab.value("Baguette: Loaves ordered") == "90"
+  expect tab.texts(css("#orders tbody tr:nth-child(2) .figure")) == ["350 g", "2", "32,000 g"]
+  expect tab.texts(css("#bowl-6-1 .weight")) == ["5,919 g", "5,918 g", "1,184 g", "13,021 g"]
+  expect tab.texts(css("#feed .weight")) == ["162 g", "806 g", "805 g", "1,773 g"]
+}
+
+test "each of the other boxes changes the figure that it should" {
+  tab = open_tab("/")
+  for (label, typed, shown) in [
+    ("Starter feed: Kept back for tomorrow", "300", "Starter feed: Amount to make, 1,775 g"),
+    ("Starter feed: In the jar now", "75", "Starter feed: Water, 850 g"),
+    ("Bakehouse: Tub scrapings", "100", "Rye sour: Amount to make, 5,164 g"),
+    ("Baguette: Baked weight", "300", "Baguette: Dough per loaf, 375 g"),
+    ("Baguette: Baking loss", "25", "Baguette: Dough per loaf, 400 g"),
+    ("Bakehouse: Mixer holds", "10 kg", "Baguette: Mixer loads, 4"),
+    ("Bakehouse: Bowl scrapings", "100", "Baguette: Dough in all, 32,400 g"),
+  ] {
+    fill(tab, label, typed)
+    expect tab.is_visible(shown)
+  }
+}
+
+test "a box turns down what it can't take, says why, and keeps its number" {
+  tab = open_tab("/")
+  fill(tab, "Baguette: Loaves ordered", each("", "ten", "1000", "-1", "2.5"))
+  expect tab.has_text(css(".toast"), "Write a whole number from 0 to 999.")
+  expect tab.value("Baguette: Loaves ordered") == "80" and tab.is_disabled("Undo")
+}
+
+test "what she typed can be changed at the foot of a working" {
+  tab = open_tab("/")
+  tab.click(css("#orders .figure", text: "350 g"))
+  tab.click("Follow it down to what I typed")
+  fill(tab, "What you typed", "240")
+  expect tab.value("Baguette: Baked weight") == "240"
+  expect tab.texts(css("#sum-0 .answer .amount")) == ["300 g"]
+}
+
+test "a working closes when its load is gone" {
+  tab = open_tab("/")
+  tab.click("Country loaf, load 2: Salt, 269 g")
+  expect tab.count(css(".sum")) == 1
+  fill(tab, "Country loaf: Loaves ordered", "10")
+  expect tab.count(css(".sum")) == 0
+}
