@@ -25,12 +25,26 @@ pub type Figure =
   | all_loads
   | all_levain
   | all_soaker
+  // Rescues.
+  | overpour(Cell)
+  | wanted(Cell)
+  | available(Cell)
+  | extra(Cell)
+  | target(Cell)
+  | to_add(Cell)
+  | shortfall(Cell)
+  | made(BowlId)
+  | surplus(BowlId)
+  | spare_loaves(BowlId)
+  | spare(Kind)
+  | left(Kind)
 
 pub fn Figure.unit(self) -> Unit {
   match self {
     :typed(field) => field.unit()
     :baked_yield(_) | :total_percent(_) | :fresh_percent => :percent
-    :most_per_load(_) | :loads(_) | :loaves(_) | :all_loaves | :all_loads => :count
+    :most_per_load(_) | :loads(_) | :loaves(_) | :spare_loaves(_) => :count
+    :all_loaves | :all_loads => :count
     else => :grams
   }
 }

@@ -1,5 +1,6 @@
 // The ledger holds each figure with the lines of arithmetic that lead to it.
 import ../rules/amounts { Amount }
+import ../rules/bowls { BowlId }
 import ../rules/fields { Field }
 import ./arithmetic { Fraction, Operation, Rounding }
 import ./figures { Figure }
@@ -35,6 +36,12 @@ pub fn Ledger.new() -> Ledger { Ledger {} }
 
 // Says where the figures that are entered next belong.
 pub fn Ledger.turn_to(edit self, place: Str) { @place = place }
+
+pub fn Ledger.turn_to_bowl(edit self, bowl: BowlId) { @place = @name_of(bowl) }
+
+pub fn Ledger.name_of(self, bowl: BowlId) -> Text {
+  @entries.get(:total(bowl))?.place else panic("a bowl was used before it was planned")
+}
 
 pub fn Ledger.typed(edit self, field: Field, name: Str, number: Int) {
   @record(:typed(field), name, number, [])

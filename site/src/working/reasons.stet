@@ -7,5 +7,8 @@ pub table reason(figure: Figure) -> Str? {
   :weight(_)        => "Its share of the bowl is its share of the whole formula."
   :margin(_)        => "A little more than is needed, which is what a rescue can draw on."
   :fresh_feed       => "If the jar is low, flour and water make up the difference."
+  :wanted(_)        => "Nothing can come out of the bowl, so everything catches up with the worst overpour."
+  :available(_)     => "Rescues draw on what’s spare in the order that their overpours were written."
+  :spare(:starter)  => "What’s kept back comes off first, so no rescue can reach it."
   else              => none
 }

@@ -4,6 +4,7 @@ import ../rules/book { Book }
 import ../rules/bowls { Bake }
 import ../rules/weighings { Weighing }
 import ./backward { enter_plan }
+import ./forward { enter_rescues }
 import ./ledger { Ledger }
 import ./typed { enter_typed }
 
@@ -14,5 +15,6 @@ pub fn Sheet.new(book: Book, weighings: [Weighing]) -> Sheet {
   var ledger = Ledger()
   enter_typed(edit ledger, book)
   enter_plan(edit ledger, book, bake)
+  enter_rescues(edit ledger, book, bake)
   Sheet { bake, ledger }
 }

@@ -1,4 +1,6 @@
-import ../rules/sample { bakery }
+import ../rules/book { Grams, Id, starter_id }
+import ../rules/bowls { BowlId }
+import ../rules/sample { baguette, bakery, country, white_levain }
 import ./audit { faults }
 
 test "every figure of the plan is what its steps come to" {
@@ -14,4 +16,30 @@ test "the day's totals" {
   expect ledger.number(:all_dough) == 133_961 and ledger.number(:all_loads) == 6
   expect ledger.number(:all_levain) == 12_522 + 5_104
   expect ledger.number(:all_soaker) == 3_604 + 3_315
+}
+
+fn poured(formula: Id, line: Id, grams: Grams) -> Weighing {
+  Weighing { bowl: BowlId { formula }, line, grams }
+}
+
+test "a rescue's figures, for 10,000 g of water where 9,195 g was planned" {
+  ledger = Sheet(bakery(), [poured(country, 22, 10_000)]).ledger
+  load = BowlId { formula: country }
+  expect ledger.number(:made(load)) == 11_805 + 2_083 + 10_000 + 2_777 + 305
+  expect ledger.number(:surplus(load)) == 26_970 - 24_802
+  expect ledger.number(:spare_loaves(load)) == 2
+  expect ledger.number(:left(:prep(white_levain))) == 364 - 223
+}
+
+test "every figure is what its steps come to, with a rescue at each stage" (
+  water: Grams,
+  levain: Grams,
+  flour: Grams,
+  feed: Grams,
+) {
+  weighings = [
+    poured(baguette, 31, water), poured(country, 23, levain), poured(country, 24, 300),
+    poured(white_levain, 70, flour), poured(starter_id, 11, feed),
+  ]
+  expect faults(Sheet(bakery(), weighings).ledger) == []
 }
