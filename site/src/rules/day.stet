@@ -1,13 +1,14 @@
 // All that she has written today, and the changes that she can make to it.
 import json { Json }
-import ./book { Allowance, Book, Bread, Id, Line, starter_id }
-import ./fields { Field }
-import ./weighings { Weighing }
+import ./book { Book, starter_id }
+import ./bowls { BowlId }
+import ./fields { Cell, Field }
+import ./weighings { Weighing, without_bowl, without_box }
 
 pub data Day { book: Book, weighings: List<Weighing> = [] }
 pub Day is Json
 
-pub type Edit = | set(Field, Int)
+pub type Edit = set(Field, Int) | rub_out(Cell) | rub_out_bowl(BowlId)
 
 pub fn Day.read(saved: Str) -> Day? {
   day = try json.try_decode<Day>(saved)
@@ -18,6 +19,8 @@ pub fn Day.read(saved: Str) -> Day? {
 pub fn Day.apply(edit self, change: Edit) {
   match change {
     :set(field, number) => @set(field, number)
+    :rub_out(cell) => @weighings = without_box(@weighings, cell.bowl, cell.line)
+    :rub_out_bowl(bowl) => @weighings = without_bowl(@weighings, bowl)
   }
 }
 

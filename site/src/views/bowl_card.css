@@ -21,8 +21,14 @@ thead tr { border: 0 }
 tr > :first-child { padding-left: 0.7rem; text-align: left }
 tr > :last-child { padding-right: 0.7rem }
 th[scope="row"] { width: 100%; color: inherit; font: inherit; white-space: normal }
-th.made[scope="row"] { color: var(--crust); font-weight: 600 }
+.homemade { color: var(--crust); font-weight: 600 }
 tfoot tr { border-top: 3px double var(--print) }
 
 .percent { color: var(--faint); font-size: 0.82rem }
 .weight { font-weight: 700 }
+.add, .made { color: var(--red); font-weight: 700; line-height: 1.1; white-space: nowrap }
+.add small { display: block; color: var(--faint); font-size: 0.72rem; font-weight: 400 }
+.over { --pen: var(--red); --box: color-mix(in srgb, var(--red) 9%, var(--paper)) }
+
+/* The additions need the room that the percentages had. */
+table:has(.add) tr > :nth-child(2) { display: none }

@@ -1,0 +1,123 @@
+// What the sheet says about a bowl once something has been written in its boxes.
+import ../rules/book { Kind }
+import ../rules/bowls { Bowl, Row }
+import ../rules/day { Edit }
+import ../rules/fields { Cell, Field, cell_of }
+import ../rules/rescue { furthest_over }
+import ../state/desk
+import ./number { Number }
+
+pub view RescueNote(bowl: Bowl) {
+  live lead = furthest_over(bowl.rows)
+  live is_pending = bowl.rows.any(row => row.to_add() > 0)
+
+  <div class="note" class.pending={@is_pending}>
+    <div role="status">
+      if @lead is some(row) {
+        <p>
+          <strong>
+            "{row.line.name} went " <Number of={:overpour(cell_of(bowl, row))}/> " over. "
+          </strong>
+          if @is_pending {
+            "Take nothing out, and add what’s in red."
+          } else {
+            "There’s nothing more to add."
+          }
+        </p>
+        <Surplus bowl={bowl}/>
+        for other in bowl.rows key other.line.id {
+          <Stretch row={other} cell={cell_of(bowl, other)}/>
+        }
+      } else if @is_pending {
+        <p>"Nothing is over. Top up what’s in red."</p>
+      } else {
+        <p>"What’s written is just as planned."</p>
+      }
+    </div>
+    <div class="tools">
+      if @is_pending and additions(bowl) is some(changes) {
+        <button class="small" on.click={desk.make(changes)}>"I’ve added these"</button>
+      }
+      <button class="small" on.click={desk.make([:rub_out_bowl(bowl.id)])}>
+        if @lead is none { "Clear these boxes" } else { "Undo this rescue" }
+      </button>
+    </div>
+  </div>
+}
+
+// Writes each row's final weight in its box, so that a second slip starts from what's really in the
+// bowl. It's none if a weight is too large for its box.
+fn additions(bowl: Bowl) -> List<Edit>? {
+  var changes = List<Edit>()
+  for row in bowl.rows {
+    field = Field.written(cell_of(bowl, row))
+    if not field.takes(row.target) { return none }
+    if row.to_add() > 0 { changes.push(:set(field, row.target)) }
+  }
+
+  changes
+}
+
+view Surplus(bowl: Bowl) {
+  if desk.sheet.ledger.entries.get(:spare_loaves(bowl.id))?.amount.number is some(loaves) {
+    <p>
+      "That makes " <Number of={:surplus(bowl.id)}/> " of spare dough, "
+      if loaves == 0 {
+        "which is less than a loaf."
+      } else {
+        "enough for " <Number of={:spare_loaves(bowl.id)}/>
+        if loaves == 1 { " more loaf." } else { " more loaves." }
+      }
+    </p>
+    if bowl.made() > desk.book.mixer {
+      <p class="trouble">"It’s now more than the mixer holds, so mix it in parts."</p>
+    }
+  } else {
+    <p>
+      "That makes " <Number of={:surplus(bowl.id)}/> " more than planned, which joins the spare."
+    </p>
+  }
+}
+
+// Whether there's enough of a levain, a soaker or the starter for what the rescue asks of it.
+view Stretch(row: Row, cell: Cell) {
+  if not row.line.kind.is_made() or row.wanted == row.planned { return }
+  if row.shortfall() > 0 {
+    <p class="trouble">
+      <strong>"{row.line.name} won’t stretch: "</strong>
+      "this bowl goes " <Number of={:shortfall(cell)}/> " short. {consolation(row.line.kind)}"
+    </p>
+  } else if not is_overdrawn(row.line.kind) {
+    <p class="fine">
+      <strong>"{row.line.name} will stretch, "</strong>
+      "with " <Number of={:left(row.line.kind)}/> " to spare."
+    </p>
+  }
+}
+
+fn consolation(kind: Kind) -> Text {
+  match kind {
+    :starter => "The starter that’s kept back isn’t touched, so give it longer."
+    :prep(id) if desk.book.prep(id)?.is_levain() == false => "The dough will be a little plainer."
+    else => "Give it longer to rise."
+  }
+}
+
+fn is_overdrawn(kind: Kind) -> Bool {
+  desk.sheet.ledger.has(:spare(kind)) and desk.sheet.ledger.number(:spare(kind)) < 0
+}
+
+// Warns every bowl that shares a tub when more has been poured from it than it can give.
+pub view Overdrawn(row: Row) {
+  kind = row.line.kind
+
+  if not is_overdrawn(kind) { return }
+  <p class="note pending trouble overdrawn">
+    <strong>"{row.line.name} is overdrawn, at " <Number of={:spare(kind)}/> ". "</strong>
+    match kind {
+      :jar => "That’s more than you said the jar held."
+      :starter => "Set the kept-back starter aside first, and let the last levain that’s weighed go short."
+      else => "The last dough that’s weighed will go short."
+    }
+  </p>
+}

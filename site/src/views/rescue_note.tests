@@ -1,0 +1,95 @@
+import test_tabs { css, open_tab }
+import ./baker { fill }
+
+with test_tabs
+
+const water = "Country loaf, load 1: Water, actual"
+
+test "an overpour says what to add, what's spare and that the levain will stretch" {
+  tab = open_tab("/")
+  fill(tab, water, "10,000")
+  expect tab.texts(css(".add"))
+    == ["+949 g to 11,805 g", "+167 g to 2,083 g", "", "+223 g to 2,777 g", "+24 g to 305 g"]
+  expect tab.texts(css("#bowl-1-1 .made")) == ["in the end 26,970 g"]
+  expect tab.texts(css(".note p")) == [
+    "Water went 805 g over. Take nothing out, and add what’s in red.",
+    "That makes 2,168 g of spare dough, enough for 2 more loaves.",
+    "White levain will stretch, with 141 g to spare.",
+  ]
+}
+
+test "a bad overpour outruns the levain and the mixer" {
+  tab = open_tab("/")
+  fill(tab, water, "14400")
+  expect tab.texts(css(".trouble")) == [
+    "It’s now more than the mixer holds, so mix it in parts.",
+    "White levain won’t stretch: this bowl goes 1,082 g short. Give it longer to rise.",
+  ]
+}
+
+test "each way of undoing a rescue restores every figure" {
+  tab = open_tab("/")
+  before = tab.texts(css("main section"))
+  fill(tab, water, "14400")
+  expect tab.texts(css("main section")) != before
+  match each(0..4) {
+    0 => tab.click("Undo this rescue")
+    1 => tab.click("Undo")
+    2 => fill(tab, water, "")
+    else => {
+      tab.click("I’ve added these")
+      tab.reload()
+      tab.click("Undo this rescue")
+    }
+  }
+
+  expect tab.texts(css("main section")) == before and tab.value(water) == ""
+}
+
+test "a second slip starts from what the first rescue put in the bowl" {
+  tab = open_tab("/")
+  fill(tab, water, "10000")
+  tab.click("I’ve added these")
+  expect tab.count(css(".add")) == 0 and tab.value("Country loaf, load 1: Salt, actual") == "305"
+  fill(tab, "Country loaf, load 1: Salt, actual", "308")
+  expect tab.texts(css(".add > .figure")) == ["95 g", "17 g", "80 g", "23 g"]
+}
+
+test "a short pour is topped up, and an exact one needs nothing" {
+  tab = open_tab("/")
+  fill(tab, water, "9000")
+  expect tab.texts(css(".add > .figure")) == ["195 g"]
+  fill(tab, water, "9195")
+  expect tab.texts(css(".note p")) == ["What’s written is just as planned."]
+}
+
+test "a levain's rescue leaves the kept-back starter alone" {
+  tab = open_tab("/")
+  fill(tab, "White levain: White flour, actual", "7000")
+  expect tab.texts(css(".add > .figure")) == ["1,308 g", "42 g"]
+  expect tab.has_text(css(".trouble"), "Starter won’t stretch: this bowl goes 220 g short.")
+}
+
+test "overpoured starter is flagged on every levain that shares it" {
+  tab = open_tab("/")
+  fill(tab, "Rye sour: Starter, actual", "297")
+  expect tab.count(css(".overdrawn")) == 0
+  fill(tab, "Rye sour: Starter, actual", "400")
+  expect tab.texts(css(".overdrawn .figure")) == ["−103 g", "−103 g"]
+  expect tab.count(css(".fine")) == 0
+}
+
+test "a weight that's in the bowl stays there when the order shrinks" {
+  tab = open_tab("/")
+  fill(tab, "Baguette: White flour, actual", "14584")
+  fill(tab, "Baguette: Loaves ordered", "70")
+
+  // The formula asks for 3,497 g more in all, and the levain runs 102 g short of its part.
+  expect tab.is_visible("Baguette: More than planned, 3,395 g")
+}
+
+test "words in a box are turned down" {
+  tab = open_tab("/")
+  fill(tab, water, "lots")
+  expect tab.value(water) == "" and tab.has_text(css(".toast"), "Write whole grams")
+}
