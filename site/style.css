@@ -15,6 +15,7 @@
   --box: light-dark(#f1f5fd, #232a39);
   --red: light-dark(#b02a1c, #ff9a8a);
   --green: light-dark(#356a2c, #a3d391);
+  --water: light-dark(#1f7482, #7ccbd8);
   --marker: light-dark(#ffe58a, #66521a);
 
   --radius: 3px;

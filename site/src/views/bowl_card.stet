@@ -2,6 +2,7 @@ import ../rules/bowls { Bowl, Row }
 import ../rules/fields { Cell, cell_of }
 import ../state/desk
 import ./entry { NumberBox, write }
+import ./hydration { Hydration, Tucked }
 import ./number { Number }
 import ./rescue_note { Overdrawn, RescueNote }
 
@@ -28,6 +29,7 @@ pub view BowlCard(bowl: Bowl, children: view()) {
             <Ingredient row={row} cell={cell_of(bowl, row)} place={place}/>
             if has_additions { <Addition row={row} cell={cell_of(bowl, row)}/> }
           </tr>
+          <Tucked cell={cell_of(bowl, row)}/>
         }
       </tbody>
       <tfoot>
@@ -41,6 +43,7 @@ pub view BowlCard(bowl: Bowl, children: view()) {
         </tr>
       </tfoot>
     </table>
+    <Hydration bowl={bowl.id}/>
     for row in bowl.rows key row.line.id { <Overdrawn row={row}/> }
     if bowl.has_writing() { <RescueNote bowl={bowl}/> }
   </article>

@@ -4,6 +4,11 @@ import ../rules/book { Id, Kind }
 import ../rules/bowls { BowlId }
 import ../rules/fields { Cell, Field }
 
+pub table Traced | kind: Kind | title: Str {
+  flour          | :flour     | "Flour"
+  water          | :water     | "Water"
+}
+
 pub type Figure =
   | typed(Field)
   // The plan.
@@ -38,6 +43,13 @@ pub type Figure =
   | spare_loaves(BowlId)
   | spare(Kind)
   | left(Kind)
+  // Hydration.
+  | food_poured
+  | poured(BowlId, Traced)
+  | tucked(Cell, Traced)
+  | held(BowlId, Traced)
+  | poured_hydration(BowlId)
+  | true_hydration(BowlId)
 
 pub fn Figure.unit(self) -> Unit {
   match self {
@@ -45,6 +57,7 @@ pub fn Figure.unit(self) -> Unit {
     :baked_yield(_) | :total_percent(_) | :fresh_percent => :percent
     :most_per_load(_) | :loads(_) | :loaves(_) | :spare_loaves(_) => :count
     :all_loaves | :all_loads => :count
+    :poured_hydration(_) | :true_hydration(_) => :hydration
     else => :grams
   }
 }

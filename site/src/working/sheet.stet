@@ -5,6 +5,7 @@ import ../rules/bowls { Bake }
 import ../rules/weighings { Weighing }
 import ./backward { enter_plan }
 import ./forward { enter_rescues }
+import ./hydration { enter_hydration }
 import ./ledger { Ledger }
 import ./typed { enter_typed }
 
@@ -16,5 +17,6 @@ pub fn Sheet.new(book: Book, weighings: [Weighing]) -> Sheet {
   enter_typed(edit ledger, book)
   enter_plan(edit ledger, book, bake)
   enter_rescues(edit ledger, book, bake)
+  enter_hydration(edit ledger, book, bake)
   Sheet { bake, ledger }
 }

@@ -1,0 +1,50 @@
+import ../rules/bowls { BowlId }
+import ../rules/fields { Cell }
+import ../state/desk
+import ../working/figures { Traced }
+import ./number { Number }
+
+// The flour and water that come into a bowl inside one of its ingredients.
+pub view Tucked(cell: Cell) {
+  inside = Traced.all.filter(traced => desk.sheet.ledger.has(:tucked(cell, traced)))
+
+  if inside.is_empty() { return }
+
+  <tr class="tucked">
+    <td colspan="4">
+      "holds "
+      for at, traced in inside key at {
+        if at > 0 { " and " }
+        <Number of={:tucked(cell, traced)}/> " {traced.name}"
+      }
+    </td>
+  </tr>
+}
+
+pub view Hydration(bowl: BowlId) {
+  if not desk.sheet.ledger.has(:true_hydration(bowl)) { return }
+
+  longest = max(
+    desk.sheet.ledger.number(:held(bowl, :flour)),
+    desk.sheet.ledger.number(:held(bowl, :water)),
+  )
+
+  <div class="hydration">
+    <div class="bars">
+      for traced in Traced.all {
+        poured = desk.sheet.ledger.number(:poured(bowl, traced))
+        tucked = desk.sheet.ledger.number(:held(bowl, traced)) - poured
+        <span>{traced.name}</span>
+        <span class="bar bar-{traced.name}" aria-hidden="true">
+          <span style.width="{poured * 100 / longest}%"></span>
+          <span class="hatched" style.width="{tucked * 100 / longest}%"></span>
+        </span>
+        <span class="held"><Number of={:held(bowl, traced)}/></span>
+      }
+    </div>
+    <p><span class="caption">"Poured "</span><Number of={:poured_hydration(bowl)}/></p>
+    <p class="true">
+      <span class="caption">"True hydration "</span><Number of={:true_hydration(bowl)}/>
+    </p>
+  </div>
+}

@@ -1,0 +1,44 @@
+import test_tabs { css, open_tab }
+import ./baker { fill }
+
+with test_tabs
+
+test "a levain of half flour and half water makes a dough wetter than it's poured" {
+  tab = open_tab("/")
+  expect tab.texts(css("#bowl-1-1 .tucked")) == ["holds 1,277 g flour and 1,277 g water"]
+
+  // That's 9,195 + 1,277 g of water, in 10,856 + 1,916 + 1,277 g of flour.
+  expect tab.texts(css("#bowl-1-1 .hydration .figure"))
+    == ["14,049 g", "10,472 g", "72.0%", "74.5%"]
+}
+
+test "the starter inside a levain is traced too, and the bars are to scale" {
+  tab = open_tab("/")
+
+  // The 5,104 g of sour has 2,552 + 128 g of flour and 2,297 + 127 g of water.
+  expect tab.texts(css("#bowl-4-1 .tucked")) == ["holds 2,581 g flour and 2,335 g water"]
+  expect tab.is_visible("Caraway rye: True hydration, 76.7%")
+  expect tab.attribute(css("#bowl-4-1 .bar-flour .hatched"), "style") == "width: 25%;"
+  expect tab.attribute(css("#bowl-4-1 .bar-water :first-child"), "style") == "width: 53%;"
+}
+
+test "an odd weight of levain isn't said to hold more than it weighs" {
+  tab = open_tab("/")
+  expect tab.is_visible("Country loaf, load 2: White levain, 2,449 g")
+  expect tab.texts(css("#bowl-1-2 .tucked")) == ["holds 1,225 g flour and 1,224 g water"]
+}
+
+test "a soaker brings water but no flour, and has no hydration of its own" {
+  tab = open_tab("/")
+  expect tab.texts(css("#bowl-5-1 .tucked"))[1] == "holds 2,064 g water"
+  expect tab.texts(css("#bowl-5-1 .hydration p .figure")) == ["58.0%", "86.4%"]
+  expect tab.count(css("#soakers .hydration")) == 0
+}
+
+test "a rescue that goes short of levain changes the true hydration" {
+  tab = open_tab("/")
+  fill(tab, "Country loaf, load 1: Water, actual", "14400")
+
+  // That's 14,400 + 1,459 g of water, in 20,000 + 1,459 g of flour.
+  expect tab.texts(css("#bowl-1-1 .hydration p .figure")) == ["72.0%", "73.9%"]
+}
