@@ -8,6 +8,7 @@
   color: inherit;
   font: inherit;
   white-space: nowrap;
+  vertical-align: baseline;
   text-decoration: underline dotted color-mix(in srgb, currentColor 45%, transparent) 1px;
   text-underline-offset: 0.25em;
   cursor: pointer;

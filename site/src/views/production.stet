@@ -1,11 +1,17 @@
 // The production form, in the order that it's worked: from the loaves back to the starter.
-import ../rules/book { Bread }
+import ../rules/book { Bread, Kind }
+import ../rules/plan { fits_mixer }
 import ../state/desk
 import ./bowl_card { BowlCard }
 import ./entry { Entry }
+import ./feed { Feed }
 import ./number { Number }
 import ./orders { Orders }
 import ./stage { Stage }
+import ./stores { Stores }
+
+// A slip in the mixer's size can ask for hundreds of loads, which would bury the rest of the form.
+const loads_at_a_time = 12
 
 pub view Production() {
   <Stage
@@ -26,6 +32,9 @@ pub view Production() {
       <span>"The mixer holds " <Entry field={:mixer}/></span>
       <span>"Each load leaves in the bowl " <Entry field={:bowl_scrapings}/></span>
     </p>
+    if desk.book.breads.all(bread => bread.ordered == 0) {
+      <p class="nothing">"Nothing is ordered yet, so there’s nothing to mix."</p>
+    }
     <div class="cards">
       for bread in desk.book.breads { <Loads bread={bread}/> }
     </div>
@@ -55,27 +64,51 @@ pub view Production() {
     title="Tonight’s starter feed"
     hint="Enough for the levains, and some that’s never spent."
   >
-    <p class="facts">
-      <span>"In the jar now " <Entry field={:in_jar}/></span>
-      <span>"Keep back for tomorrow " <Entry field={:kept}/></span>
-    </p>
-    <div class="cards"><BowlCard bowl={desk.sheet.bake.feed}>"tonight"</BowlCard></div>
+    <Feed/>
+  </Stage>
+  <Stage
+    id="stores"
+    number={6}
+    title="From the stores"
+    hint="All that’s poured above, with any rescues."
+  >
+    <Stores/>
   </Stage>
 }
 
 view Loads(bread: Bread) {
-  for load in desk.sheet.bake.bowls_of(bread.id) key load.id.load {
+  var shown = loads_at_a_time
+  live loads = desk.sheet.bake.bowls_of(bread.id)
+
+  if bread.ordered > 0 and not fits_mixer(desk.book, bread) {
+    <p class="alert warning">
+      "One {bread.name} is more than the mixer holds, so each is a load to mix by hand."
+    </p>
+  }
+  for load in @loads.filter(it => it.id.load <= @shown or it.has_writing()) key load.id.load {
     <BowlCard bowl={load}>
       "divide " <Number of={:loaves(load.id)}/> " × " <Number of={:piece(bread.id)}/>
     </BowlCard>
   }
+  if @loads.size > @shown {
+    <button on.click={@shown += loads_at_a_time}>
+      "Show more of the {@loads.size} loads of {bread.name}"
+    </button>
+  }
 }
 
 view Preps(are_levains: Bool) {
+  live tubs = desk.book.preps
+    .filter(prep => prep.is_levain() == are_levains)
+    .map(prep => desk.sheet.bake.tub(prep.id))
+    .filter(tub => tub.total > 0 or tub.has_writing())
+
+  if @tubs.is_empty() { <p class="nothing">"Tomorrow’s doughs need none."</p> }
   <div class="cards">
-    for prep in desk.book.preps.filter(it => it.is_levain() == are_levains) {
-      <BowlCard bowl={desk.sheet.bake.tub(prep.id)}>
-        "the doughs need " <Number of={:needed(:prep(prep.id))}/>
+    for tub in @tubs key tub.id.formula {
+      kind = Kind.prep(tub.id.formula)
+      <BowlCard bowl={tub}>
+        <Number of={:needed(kind)}/> " needed, " <Number of={:left(kind)}/> " spare"
       </BowlCard>
     }
   </div>

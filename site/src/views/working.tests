@@ -42,7 +42,7 @@ test "tonight's feed leads all the way back to an order, with the upper sums fol
 
 test "a figure can be followed forward to what's made of it" {
   tab = open_tab("/")
-  tab.click("Rye sour: Starter, 255 g")
+  tab.click(css("#levains .figure", text: "255 g"))
   tab.click("→ Needed by the levains Starter feed 1,393 g")
   expect tab.texts(css(".sum .amount")) == ["1,138 g", "255 g", "1,393 g"]
 }

@@ -50,6 +50,8 @@ pub type Figure =
   | held(BowlId, Traced)
   | poured_hydration(BowlId)
   | true_hydration(BowlId)
+  // What comes from the stores.
+  | stores(folded_name: Text)
 
 pub fn Figure.unit(self) -> Unit {
   match self {

@@ -7,6 +7,7 @@ import ./backward { enter_plan }
 import ./forward { enter_rescues }
 import ./hydration { enter_hydration }
 import ./ledger { Ledger }
+import ./stores { enter_stores }
 import ./typed { enter_typed }
 
 pub data Sheet { bake: Bake, ledger: Ledger }
@@ -18,5 +19,6 @@ pub fn Sheet.new(book: Book, weighings: [Weighing]) -> Sheet {
   enter_plan(edit ledger, book, bake)
   enter_rescues(edit ledger, book, bake)
   enter_hydration(edit ledger, book, bake)
+  enter_stores(edit ledger, book, bake)
   Sheet { bake, ledger }
 }

@@ -1,0 +1,51 @@
+// Tonight's starter feed, and where every gram of it goes.
+import icons { Icon }
+import ../rules/fields { cells_of }
+import ../rules/plan { usual_seed }
+import ../state/desk
+import ../working/forward { final_total, final_weight }
+import ./bowl_card { BowlCard }
+import ./entry { Entry }
+import ./number { Number }
+
+pub view Feed() {
+  feed = desk.sheet.bake.feed
+
+  <p class="facts">
+    <span>"In the jar now " <Entry field={:in_jar}/></span>
+    <span>"Keep back for tomorrow " <Entry field={:kept}/></span>
+  </p>
+  if usual_seed(desk.book.starter, feed.total) > desk.book.starter.in_jar {
+    <p class="alert warning">
+      "The jar has less than this feed usually takes, so flour and water make up the weight. "
+      "Start it earlier, or keep it warmer."
+    </p>
+  }
+  <div class="cards">
+    <BowlCard bowl={feed}>"leaves " <Number of={:left(:jar)}/> " of the old"</BowlCard>
+    <Accounts/>
+  </div>
+}
+
+view Accounts() {
+  tubs = desk.book.preps.map(prep => desk.sheet.bake.tub(prep.id)).filter(tub => tub.made() > 0)
+
+  <dl class="accounts" aria-label="Where the feed goes">
+    <div class="kept">
+      <dt><Icon name={icons.lock}/>"Set aside first, and never spent "</dt>
+      <dd><Number of={:typed(:kept)}/></dd>
+    </div>
+    for cell in cells_of(tubs, :starter) key cell.line {
+      <div>
+        <dt>"To {desk.sheet.ledger.name_of(cell.bowl)} "</dt>
+        <dd><Number of={final_weight(desk.sheet.ledger, cell)}/></dd>
+      </div>
+    }
+    <div><dt>"Spare, for a rescue "</dt><dd><Number of={:left(:starter)}/></dd></div>
+    <div><dt>"Left on the tub "</dt><dd><Number of={:typed(:tub_scrapings)}/></dd></div>
+    <div class="total">
+      <dt>"The whole feed "</dt>
+      <dd><Number of={final_total(desk.sheet.ledger, desk.sheet.bake.feed.id)}/></dd>
+    </div>
+  </dl>
+}

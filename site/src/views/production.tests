@@ -1,0 +1,56 @@
+import test_tabs { css, open_tab }
+import ./baker { fill }
+
+with test_tabs
+
+test "every gram of the feed is accounted for, before and after a levain's rescue" {
+  tab = open_tab("/")
+  expect tab.texts(css(".accounts > div")) == [
+    "Set aside first, and never spent 250 g", "To White levain 1,138 g", "To Rye sour 255 g",
+    "Spare, for a rescue 42 g", "Left on the tub 40 g", "The whole feed 1,725 g",
+  ]
+  expect tab.texts(css("#bowl-6-1 header p")) == ["12,118 g needed, 364 g spare"]
+  fill(tab, "White levain: White flour, actual", "7000")
+  expect tab.texts(css(".accounts dd")) == ["250 g", "1,180 g", "255 g", "0 g", "40 g", "1,725 g"]
+  expect tab.texts(css("#bowl-6-1 header p")) == ["12,118 g needed, 3,022 g spare"]
+}
+
+test "the stores add up each ingredient, and count a rescue" {
+  tab = open_tab("/")
+  expect tab.texts(css("#stores tbody td"))[..10] == [
+    "White flour", "59,193 g", "Water", "56,338 g", "Whole wheat flour", "7,635 g", "Rye flour",
+    "6,712 g", "Salt", "1,492 g",
+  ]
+  expect tab.count(css("#stores tbody tr")) == 12
+  fill(tab, "Country loaf, load 1: Water, actual", "10000")
+  expect tab.is_visible("Stores: Salt, 1,516 g")
+}
+
+test "a low jar is pointed out" {
+  tab = open_tab("/")
+  expect tab.texts(css("#bowl-0-1 header p")) == ["leaves 93 g of the old"]
+  fill(tab, "Starter feed: In the jar now", "157")
+  expect tab.count(css("#feed .alert")) == 0
+  fill(tab, "Starter feed: In the jar now", "156")
+  expect tab.has_text(css("#feed .alert"), "The jar has less")
+}
+
+test "a levain that nothing needs leaves the sheet, unless it has been weighed" {
+  tab = open_tab("/")
+  fill(tab, "Rye sour: Rye flour, actual", "2552")
+  fill(tab, "Caraway rye: Loaves ordered", "0")
+  expect tab.texts(css("#levains h3")) == ["White levain", "Rye sour"]
+  tab.click("Undo this rescue")
+  expect tab.texts(css("#levains h3")) == ["White levain"]
+}
+
+test "a small mixer's many loads come a dozen at a time, and a loaf that won't fit is pointed out" {
+  set_time_limit(120s)
+  tab = open_tab("/")
+  fill(tab, "Bakehouse: Mixer holds", "4000")
+  expect tab.count(css(`[id^="bowl-1-"]`)) == 12 and tab.count(css("#loads .alert")) == 0
+  tab.click("Show more of the 16 loads of Country loaf")
+  expect tab.count(css(`[id^="bowl-1-"]`)) == 16
+  fill(tab, "Honey oat: Baked weight", "4000")
+  expect tab.has_text(css("#loads .alert"), "One Honey oat is more than the mixer holds")
+}

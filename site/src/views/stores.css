@@ -1,0 +1,1 @@
+.stores { max-width: 28rem }
