@@ -16,6 +16,7 @@
   --red: light-dark(#b02a1c, #ff9a8a);
   --green: light-dark(#356a2c, #a3d391);
   --water: light-dark(#1f7482, #7ccbd8);
+  --pencil: light-dark(#6b3fa0, #cdb0f5);
   --marker: light-dark(#ffe58a, #66521a);
 
   --radius: 3px;
@@ -68,6 +69,10 @@ h1, h2, h3 { font-family: var(--font-heading); letter-spacing: 0 }
   gap: 0.6rem 1rem;
   padding-bottom: 0.8rem;
 }
+
+button.small:not(.ghost, .primary) { border: 1px solid var(--rule); background: var(--paper) }
+button.small:not(.ghost, .primary):hover { border-color: currentColor }
+button.pencil { color: var(--pencil) }
 
 .tools { display: flex; flex-wrap: wrap; gap: 0.4rem }
 

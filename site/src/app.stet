@@ -5,6 +5,7 @@ import ./state/desk
 import ./state/reading
 import ./views/margin { Margin }
 import ./views/production { Production }
+import ./views/what_if { start_what_if }
 
 type Shortcut = undo | redo | close
 
@@ -40,6 +41,9 @@ view Page() {
 
 view Tools() {
   <div class="tools">
+    <button class="ghost small pencil" disabled={desk.is_in_pencil} on.click={start_what_if()}>
+      <Icon name={icons.pencil}/>"What if…"
+    </button>
     <button class="ghost small" disabled={not desk.can_undo} on.click={desk.step_back()}>
       <Icon name={icons.undo_2}/>"Undo"
     </button>

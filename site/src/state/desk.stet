@@ -1,8 +1,9 @@
-// What's on the baker's desk: the day as it's saved, and the way back through her changes.
+// What's on the baker's desk: the day in ink, any changes in pencil, and the way back through them.
 import storage
 import extra/undo
 import ../rules/day { Day, Edit }
 import ../rules/sample
+import ../working/ledger { Ledger }
 import ../working/sheet { Sheet }
 
 var history = undo.History<Day>.new()
@@ -15,26 +16,59 @@ live saved = storage.slot(
   on.outside_change: @history.clear(),
 )
 
-pub live book = @saved.value.book
-pub live sheet = Sheet(@book, @saved.value.weighings)
-pub live can_undo = @history.can_undo()
-pub live can_redo = @history.can_redo()
+// Changes that she's only trying out. They lie over the saved day, and aren't saved themselves.
+var pencil: List<Edit>? = none
+
+live today = @saved.value.after(@pencil else [])
+
+pub live book = @today.book
+pub live sheet = Sheet(@today.book, @today.weighings)
+pub live is_in_pencil = @pencil is not none
+
+// The figures that are under the pencil.
+pub live inked: Ledger? = if @is_in_pencil {
+  Sheet(@saved.value.book, @saved.value.weighings).ledger
+} else {
+  none
+}
+
+pub live can_undo = if @pencil is some(changes) {
+  not changes.is_empty()
+} else {
+  @history.can_undo()
+}
+
+pub live can_redo = not @is_in_pencil and @history.can_redo()
 pub live is_unreadable = @saved.is_unreadable
 
 // Makes the changes as one step.
 pub fn make(changes: [Edit]) {
-  before = copy @saved.value
+  before = copy @today
   if before.after(changes) == before { return }
+  if edit @pencil is some(tried) { return tried.extend(changes) }
   @saved.change(it => it = it.after(changes))
   @history.record(before)
 }
 
 pub fn step_back() {
-  var today = copy @saved.value
-  if @history.undo(edit today) { @saved.set(today) }
+  if edit @pencil is some(tried) {
+    _ = tried.pop()
+    return
+  }
+
+  var earlier = copy @saved.value
+  if @history.undo(edit earlier) { @saved.set(earlier) }
 }
 
 pub fn step_forward() {
-  var today = copy @saved.value
-  if @history.redo(edit today) { @saved.set(today) }
+  var later = copy @saved.value
+  if @can_redo and @history.redo(edit later) { @saved.set(later) }
 }
+
+pub fn take_up_pencil() {
+  if @pencil is none { @pencil = [] }
+}
+
+pub fn rub_out_pencil() { @pencil = none }
+
+pub fn ink_in() { make(@pencil.take() else return) }

@@ -19,3 +19,4 @@ input {
 }
 
 input.open { background: var(--marker) }
+input.penciled { --pen: var(--pencil); --box: color-mix(in srgb, var(--pencil) 14%, transparent) }

@@ -18,10 +18,14 @@ pub view Entry(field: Field, label: Str? = none) {
 // weights for half a number.
 pub view NumberBox(field: Field, on.write: Text, ...input) {
   live digits = desk.sheet.ledger.entries.get(:typed(field))?.amount.digits() else ""
+  live inked_digits = desk.inked?.entries.get(:typed(field))?.amount.digits() else ""
 
   <input
     class.open={reading.trail.has(:typed(field))}
     inputmode={if field.unit() == :percent { "decimal" } else { "numeric" }}
+    class.penciled={desk.is_in_pencil and @digits != @inked_digits}
+    // What's in a bowl is a fact, which mustn't be rubbed out along with a guess.
+    disabled={desk.is_in_pencil and field is :written(_)}
     autocomplete="off"
     value={@digits}
     on.change={on.write(value)}

@@ -14,6 +14,12 @@
   cursor: pointer;
 }
 
+.figure.penciled { background: color-mix(in srgb, var(--pencil) 11%, transparent); color: var(--pencil); text-align: right }
+
+/* The old figure only has room in a column. In a sentence, the color alone marks the change. */
+del { display: none; color: var(--faint); font-size: 0.7rem; font-weight: 400; line-height: 1 }
+:global(td:not([colspan])) > .figure del { display: block }
+
 .figure:hover { background: color-mix(in srgb, var(--marker) 50%, transparent) }
 .figure.open { background: var(--marker) }
 .figure.source { box-shadow: inset 0 0 0 2px var(--marker) }

@@ -5,16 +5,20 @@ import ../working/figures { Figure }
 // A figure as it stands on the sheet. Touching it opens its working.
 pub view Number(of: Figure) {
   working = desk.sheet.ledger.entries.get(of) else return
+  was = desk.inked?.entries.get(of)?.amount
+  is_penciled = desk.is_in_pencil and was != working.amount
 
   <button
     type="button"
     class="figure plain"
+    class.penciled={is_penciled}
     class.open={reading.trail.has(of)}
     class.source={reading.sources.has(of)}
     aria-label="{working.label()}, {working.amount.text()}"
     aria-controls="working"
     on.click={reading.open(of)}
   >
+    if is_penciled and was is some(amount) { <del>"{amount.text()} "</del> }
     {working.amount.text()}
   </button>
 }

@@ -5,6 +5,7 @@ import ../state/desk
 import ./entry { Entry }
 import ./loaf { Loaf }
 import ./number { Number }
+import ./what_if { try_ten_more }
 
 data Order { id: Id, name: Text, shape: Shape }
 Order is fields.Fields
@@ -14,6 +15,7 @@ pub view Orders() {
   live columns = [
     column("name", "Bread", sortable: false),
     figure_column("ordered", "Loaves"),
+    figure_column("more", "What if"),
     figure_column("baked", "Baked"),
     figure_column("loss", "Oven loss"),
     figure_column("piece", "Dough each"),
@@ -32,6 +34,13 @@ pub view Orders() {
       match field {
         "name" => <span class="bread"><Loaf shape={order.shape}/>{order.name}</span>
         "ordered" => <Entry field={:ordered(order.id)}/>
+        "more" => <button
+          class="small pencil"
+          aria-label="Try ten more of {order.name}"
+          on.click={try_ten_more(order.id)}
+        >
+          "+10"
+        </button>
         "baked" => <Entry field={:baked(order.id)}/>
         "loss" => <Entry field={:loss(order.id)}/>
         "piece" => <Number of={:piece(order.id)}/>

@@ -34,7 +34,7 @@ pub view RescueNote(bowl: Bowl) {
         <p>"What’s written is just as planned."</p>
       }
     </div>
-    <div class="tools">
+    <div class="tools" hidden={desk.is_in_pencil}>
       if @is_pending and additions(bowl) is some(changes) {
         <button class="small" on.click={desk.make(changes)}>"I’ve added these"</button>
       }
