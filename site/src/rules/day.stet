@@ -1,14 +1,24 @@
 // All that she has written today, and the changes that she can make to it.
 import json { Json }
-import ./book { Book, starter_id }
+import ./book { Book, Id, Shape, starter_id }
 import ./bowls { BowlId }
 import ./fields { Cell, Field }
+import ./formulas { Ingredient, Template }
 import ./weighings { Weighing, without_bowl, without_box }
 
 pub data Day { book: Book, weighings: List<Weighing> = [] }
 pub Day is Json
 
-pub type Edit = set(Field, Int) | rub_out(Cell) | rub_out_bowl(BowlId)
+pub type Edit =
+  | set(Field, Int)
+  | rub_out(Cell)
+  | rub_out_bowl(BowlId)
+  | add_formula(Template)
+  | remove_formula(Id)
+  | rename(formula: Id, name: Text)
+  | reshape(bread: Id, shape: Shape)
+  | add_line(formula: Id, ingredient: Ingredient)
+  | remove_line(formula: Id, line: Id)
 
 pub fn Day.read(saved: Str) -> Day? {
   day = try json.try_decode<Day>(saved)
@@ -21,6 +31,12 @@ pub fn Day.apply(edit self, change: Edit) {
     :set(field, number) => @set(field, number)
     :rub_out(cell) => @weighings = without_box(@weighings, cell.bowl, cell.line)
     :rub_out_bowl(bowl) => @weighings = without_bowl(@weighings, bowl)
+    :add_formula(template) => formulas.add_formula(edit @book, template)
+    :remove_formula(id) => formulas.remove_formula(edit @book, id)
+    :rename(id, name) => formulas.rename(edit @book, id, name)
+    :reshape(id, shape) => @book.change_bread(id, bread => bread.shape = shape)
+    :add_line(id, ingredient) => formulas.add_line(edit @book, id, ingredient)
+    :remove_line(id, line) => formulas.remove_line(edit @book, id, line)
   }
 }
 

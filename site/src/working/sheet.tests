@@ -1,6 +1,9 @@
-import ../rules/book { Grams, Id, starter_id }
+import json
+import ../rules/book { Grams, Id, Kind, starter_id }
 import ../rules/bowls { BowlId }
+import ../rules/day { Day }
 import ../rules/sample { baguette, bakery, country, white_levain }
+import ./any_day { Choice, day_after }
 import ./audit { faults }
 
 test "every figure of the plan is what its steps come to" {
@@ -42,4 +45,30 @@ test "every figure is what its steps come to, with a rescue at each stage" (
     poured(white_levain, 70, flour), poured(starter_id, 11, feed),
   ]
   expect faults(Sheet(bakery(), weighings).ledger) == []
+}
+
+test "after any edits, the day can be saved and every figure is what its steps come to" (
+  choices: List<Choice>,
+) {
+  set_time_limit(120s)
+  today = day_after(choices)
+  expect Day.read(json.encode(today)) == today
+  expect faults(Sheet(today.book, today.weighings).ledger) == []
+}
+
+test "after any edits, no rescue overdraws a tub, or goes short while it has some" (
+  choices: List<Choice>,
+) {
+  set_time_limit(120s)
+  today = day_after(choices)
+  sheet = Sheet(today.book, today.weighings)
+  rows = sheet.bake.feed.rows + sheet.bake.bowls.flat_map(bowl => bowl.rows)
+  for kind in today.book.preps.map(prep => Kind.prep(prep.id)) + [Kind.starter, :jar] {
+    left = sheet.ledger.number(:left(kind))
+    takers = rows.filter(row => row.line.kind == kind)
+    if left > 0 { expect takers.all(row => row.shortfall() == 0) }
+    if left < 0 {
+      expect takers.all(row => row.extra() == 0) and takers.any(row => row.is_overpoured())
+    }
+  }
 }

@@ -1,0 +1,37 @@
+import ./sample { baguette, bakery, rye, rye_sour, white_levain }
+
+fn names(book: Book, formula: Id) -> List<Text> {
+  (lines_of(book, formula) else return []).map(line => line.name)
+}
+
+test "a new bread has a name of its own, and the first levain" {
+  var book = bakery()
+  add_formula(edit book, :bread)
+  add_formula(edit book, :bread)
+  expect book.breads[5..].map(bread => bread.name) == ["New bread", "New bread 2"]
+  expect names(book, book.breads[6].id) == ["White flour", "Water", "White levain", "Salt"]
+}
+
+test "a levain can only go once no dough calls for it" {
+  var book = bakery()
+  remove_formula(edit book, rye_sour)
+  expect book == bakery()
+  remove_formula(edit book, rye)
+  remove_formula(edit book, rye_sour)
+  expect book.prep(rye_sour) is none
+}
+
+test "a levain keeps its starter and its last flour" {
+  var book = bakery()
+  for line in 70..=72 { remove_line(edit book, white_levain, line) }
+
+  expect names(book, white_levain) == ["White flour", "Starter"]
+}
+
+test "only a dough is offered levains, and nothing is offered twice" {
+  expect offers(bakery(), baguette, "rye sour")
+    == [Ingredient { name: "Rye sour", kind: :prep(rye_sour) }]
+  expect offers(bakery(), white_levain, "").all(it => not it.kind.is_made())
+  expect offers(bakery(), baguette, " SALT ") == []
+  expect offers(bakery(), baguette, "Spelt").map(it => it.kind) == [:flour, :water, :other]
+}
