@@ -96,6 +96,22 @@ button.pencil { color: var(--pencil) }
   gap: 1.1rem;
 }
 
+.ruled-box { border: 1px solid var(--print); break-inside: avoid; overflow-x: auto }
+
+.ruled-box > header {
+  display: flex;
+  flex-wrap: wrap;
+  justify-content: space-between;
+  align-items: center;
+  gap: 0.2rem 0.8rem;
+  padding: 0.45rem 0.7rem;
+  border-bottom: 1px solid var(--print);
+  background: var(--tint);
+}
+
+.ruled-box h3 { font-size: 1.15rem; overflow-wrap: anywhere }
+.homemade { color: var(--crust); font-weight: 600 }
+
 .slip { display: grid; grid-template-columns: minmax(0, 1fr); gap: 0.7rem; padding: 0 1rem 1rem; outline: 0 }
 
 .slip > header {

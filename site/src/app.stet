@@ -1,11 +1,19 @@
 import icons { Icon }
+import widgets/dialog
 import widgets/shortcuts { Command }
+import widgets/tabs
 import widgets/toasts
 import ./state/desk
 import ./state/reading
+import ./views/formula_book { FormulaBook }
 import ./views/margin { Margin }
 import ./views/production { Production }
 import ./views/what_if { start_what_if }
+
+table Side   | title: Str {
+  production | "Production sheet"
+  formulas   | "Formulas"
+}
 
 type Shortcut = undo | redo | close
 
@@ -16,6 +24,7 @@ const commands: List<Command<Shortcut>> = [
 ]
 
 view Page() {
+  var side = Side.production
   var listener = shortcuts.Listener()
 
   <div
@@ -32,10 +41,25 @@ view Page() {
           "What this browser had saved couldn’t be read, so this is the sample bakery."
         </p>
       }
-      <Production/>
+      <tabs.Tabs
+        id="sides"
+        aria-label="Sides of the sheet"
+        items={Side.all}
+        selected={@side}
+        on.select={@side = value}
+      >
+        view label(tab) { {tab.title} }
+      </tabs.Tabs>
+      <tabs.Panel id="sides">
+        match @side {
+          :production => <Production/>
+          :formulas => <FormulaBook/>
+        }
+      </tabs.Panel>
     </main>
     <Margin/>
     <toasts.ToastList/>
+    <dialog.ConfirmDialog/>
   </div>
 }
 

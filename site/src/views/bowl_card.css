@@ -1,17 +1,3 @@
-article { border: 1px solid var(--print); break-inside: avoid; overflow-x: auto }
-
-header {
-  display: flex;
-  flex-wrap: wrap;
-  justify-content: space-between;
-  align-items: center;
-  gap: 0.2rem 0.8rem;
-  padding: 0.45rem 0.7rem;
-  border-bottom: 1px solid var(--print);
-  background: var(--tint);
-}
-
-h3 { font-size: 1.15rem; overflow-wrap: anywhere }
 header p { display: flex; align-items: center; gap: 0.25rem; font-size: 0.85rem }
 
 table { width: 100%; margin: 0; border-collapse: collapse; font-size: 0.93rem }
@@ -21,7 +7,6 @@ thead tr { border: 0 }
 tr > :first-child { padding-left: 0.7rem; text-align: left }
 tr > :last-child { padding-right: 0.7rem }
 th[scope="row"] { width: 100%; color: inherit; font: inherit; white-space: normal }
-.homemade { color: var(--crust); font-weight: 600 }
 tfoot tr { border-top: 3px double var(--print) }
 
 .percent { color: var(--faint); font-size: 0.82rem }

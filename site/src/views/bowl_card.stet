@@ -11,7 +11,7 @@ pub view BowlCard(bowl: Bowl, children: view()) {
   place = desk.sheet.ledger.entries.get(:total(bowl.id))?.place else return
   has_additions = bowl.rows.any(row => row.to_add() > 0)
 
-  <article id="bowl-{bowl.id.formula}-{bowl.id.load}" aria-label={place}>
+  <article class="ruled-box" id="bowl-{bowl.id.formula}-{bowl.id.load}" aria-label={place}>
     <header><h3>{place}</h3><p>children()</p></header>
     <table>
       <thead>

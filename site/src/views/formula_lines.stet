@@ -1,0 +1,79 @@
+import icons { Icon }
+import widgets/combobox
+import ../rules/amounts { Amount }
+import ../rules/book { Id, Kind, Line }
+import ../rules/bowls { BowlId }
+import ../rules/formulas { Ingredient, can_remove_line, offers }
+import ../rules/plan { total_percent }
+import ../state/desk
+import ./entry { Entry }
+import ./hydration { Hydration }
+
+// A formula's ingredients, with the hydration that they give its first bowl on the sheet.
+pub view FormulaLines(formula: Id, name: Str, lines: [Line]) {
+  flour = Amount {
+    number: total_percent(lines.filter(line => line.kind == :flour)),
+    unit: :percent,
+  }
+
+  is_soaker = desk.book.prep(formula)?.is_levain() == false
+
+  <ul tabindex="-1">
+    for line in lines {
+      <li>
+        <span class="ingredient" class.homemade={line.kind.is_made()}>{line.name}</span>
+        <Entry field={:percent(line.id)}/>
+        <button
+          class="ghost icon small"
+          aria-label="Take {line.name} out of {name}"
+          disabled={not can_remove_line(desk.book, formula, line)}
+          on.click={desk.make([:remove_line(formula, line.id)])}
+        >
+          <Icon name={icons.x}/>
+        </button>
+      </li>
+    }
+  </ul>
+  <AddIngredient formula={formula} name={name}/>
+  if not is_soaker and flour.number != book.hundred_percent {
+    <p class="flours">
+      "The flours come to {flour.text()}, and not 100%. The sheet keeps these proportions as they stand."
+    </p>
+  }
+  <Hydration bowl={BowlId { formula }}/>
+}
+
+view AddIngredient(formula: Id, name: Str) {
+  var typed = ""
+  live options = offers(desk.book, formula, @typed)
+
+  fn add(ingredient: Ingredient) {
+    desk.make([:add_line(formula, ingredient)])
+    @typed = ""
+  }
+
+  <div class="adding">
+    <combobox.Combobox
+      aria-label="Add to {name}"
+      placeholder="Add an ingredient…"
+      maxlength="40"
+      text={@typed}
+      options={@options}
+      mode={:auto_highlight}
+      no_options="That’s here already, or can’t go in this."
+      on.input={@typed = value}
+      on.pick={add(value)}
+    >
+      view row(ingredient) {
+        "{ingredient.name} " <small>{counts_as(ingredient.kind)}</small>
+      }
+    </combobox.Combobox>
+  </div>
+}
+
+table counts_as(kind: Kind) -> Str {
+  :flour => "counts as flour"
+  :water => "counts as water"
+  :other => "neither flour nor water"
+  else   => "made here"
+}
