@@ -89,6 +89,8 @@ button.pencil { color: var(--pencil) }
 
 .facts { display: flex; flex-wrap: wrap; gap: 0.4rem 2rem; font-size: 0.93rem }
 
+.totals { justify-content: end }
+
 .cards {
   display: grid;
   grid-template-columns: repeat(auto-fill, minmax(min(23rem, 100%), 1fr));

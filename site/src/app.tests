@@ -13,6 +13,8 @@ test "the sheet runs from the orders back to tonight's feed" {
     "Caraway rye",
     "Honey oat",
   ]
+  expect tab.texts(css(".totals > span"))
+    == ["Dough 133,961 g", "Mixer loads 6", "Soakers 6,919 g", "Levains 17,626 g"]
   expect tab.texts(css("#bowl-1-2 header p")) == ["divide 23 × 1,023 g"]
   expect tab.texts(css("#bowl-1-2 .weight"))
     == ["10,408 g", "1,837 g", "8,816 g", "2,449 g", "269 g", "23,779 g"]

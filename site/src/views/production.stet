@@ -7,6 +7,7 @@ import ./entry { Entry }
 import ./feed { Feed }
 import ./number { Number }
 import ./orders { Orders }
+import ./overview { Overview }
 import ./stage { Stage }
 import ./stores { Stores }
 
@@ -14,6 +15,7 @@ import ./stores { Stores }
 const loads_at_a_time = 12
 
 pub view Production() {
+  <Overview/>
   <Stage
     id="orders"
     number={1}
@@ -21,6 +23,12 @@ pub view Production() {
     hint="What has to come out of the oven, and the dough that takes."
   >
     <Orders/>
+    <p class="facts totals">
+      <span>"Dough " <strong><Number of={:all_dough}/></strong></span>
+      <span>"Mixer loads " <strong><Number of={:all_loads}/></strong></span>
+      <span>"Soakers " <strong><Number of={:all_soaker}/></strong></span>
+      <span>"Levains " <strong><Number of={:all_levain}/></strong></span>
+    </p>
   </Stage>
   <Stage
     id="loads"

@@ -1,0 +1,71 @@
+// The head of the sheet, which runs from tomorrow's loaves back to what she has to do tonight.
+import ../rules/bowls { BowlId }
+import ../rules/fields { cell_of }
+import ../state/desk
+import ../state/reading
+import ../working/flow { Flow, Strand }
+import ../working/forward { final_total, final_weight }
+import ./loaf { Loaf }
+import ./number { Number }
+
+pub view Overview() {
+  live map = Flow(desk.book, desk.sheet)
+
+  <section class="overview" aria-label="At a glance">
+    <p class="caption loaves">"Tomorrow’s loaves: " <Number of={:all_loaves}/></p>
+    <ul class="breads">
+      for bread in @map.breads {
+        <li>
+          <Loaf shape={bread.shape}/>
+          <a href="#bowl-{bread.id}-1">"{bread.name} "</a>
+          <Number of={:typed(:ordered(bread.id))}/>
+        </li>
+      }
+    </ul>
+    <Strands map={@map} strands={@map.to_tubs}/>
+    <p class="caption draw-on">"draw on"</p>
+    <ul class="tubs">
+      for formula in @map.tubs {
+        tub = BowlId { formula }
+        <li>
+          <a href="#bowl-{formula}-1">"{desk.book.prep(formula)?.name else ""} "</a>
+          <Number of={final_total(desk.sheet.ledger, tub)}/>
+        </li>
+      }
+    </ul>
+    <Strands map={@map} strands={@map.to_feed}/>
+    <Tonight/>
+  </section>
+}
+
+// A strand lights up while the open working passes along it.
+view Strands(map: Flow, strands: [Strand]) {
+  <div class="strands">
+    <svg viewBox="0 0 100 100" preserveAspectRatio="none" aria-hidden="true">
+      for at, strand in strands key at {
+        <path
+          d="M0 {strand.from} C50 {strand.from} 50 {strand.to} 100 {strand.to}"
+          stroke-width="{map.width_of(strand)}"
+          class.lit={strand.cells.any(cell => reading.trail.has(:weight(cell)))}
+        />
+      }
+    </svg>
+  </div>
+}
+
+view Tonight() {
+  feed = desk.sheet.bake.feed
+
+  <div class="tonight">
+    <h2><a href="#feed">"So tonight, feed"</a></h2>
+    for row in feed.rows key row.line.id {
+      <p>
+        <strong><Number of={final_weight(desk.sheet.ledger, cell_of(feed, row))}/></strong>
+        <span>
+          if row.line.kind == :jar { " Starter" } else { " {row.line.name}" }
+        </span>
+      </p>
+    }
+    <small>"and keep " <Number of={:typed(:kept)}/> " of it back"</small>
+  </div>
+}
