@@ -1,6 +1,6 @@
 // All that she has written today, and the changes that she can make to it.
 import json { Json }
-import ./book { Book, Id, Shape, starter_id }
+import ./book { Book, Id, JarWeight, Shape, starter_id }
 import ./bowls { BowlId }
 import ./fields { Cell, Field }
 import ./formulas { Ingredient, Template }
@@ -19,6 +19,7 @@ pub type Edit =
   | reshape(bread: Id, shape: Shape)
   | add_line(formula: Id, ingredient: Ingredient)
   | remove_line(formula: Id, line: Id)
+  | new_day
 
 pub fn Day.read(saved: Str) -> Day? {
   day = try json.try_decode<Day>(saved)
@@ -37,6 +38,7 @@ pub fn Day.apply(edit self, change: Edit) {
     :reshape(id, shape) => @book.change_bread(id, bread => bread.shape = shape)
     :add_line(id, ingredient) => formulas.add_line(edit @book, id, ingredient)
     :remove_line(id, line) => formulas.remove_line(edit @book, id, line)
+    :new_day => @turn_over()
   }
 }
 
@@ -45,6 +47,12 @@ pub fn Day.after(take self, changes: [Edit]) -> Day {
   for change in changes { day.apply(change) }
 
   day
+}
+
+// If she kept nothing back, the jar is left for her to fill in.
+fn Day.turn_over(edit self) {
+  @weighings = []
+  @book.starter.in_jar = JarWeight.of(@book.starter.kept) else return
 }
 
 fn Day.set(edit self, field: Field, number: Int) {

@@ -18,3 +18,13 @@ pub fn without_box(weighings: [Weighing], bowl: BowlId, line: Id) -> List<Weighi
 pub fn without_bowl(weighings: [Weighing], bowl: BowlId) -> List<Weighing> {
   weighings.filter(it => it.bowl != bowl)
 }
+
+// Each bowl that has been written on, once.
+pub fn bowls_written(weighings: [Weighing]) -> List<BowlId> {
+  var written = List<BowlId>()
+  for weighing in weighings {
+    if not written.has(weighing.bowl) { written.push(weighing.bowl) }
+  }
+
+  written
+}

@@ -3,6 +3,7 @@ import storage
 import extra/undo
 import ../rules/day { Day, Edit }
 import ../rules/sample
+import ../rules/weighings { bowls_written }
 import ../working/ledger { Ledger }
 import ../working/sheet { Sheet }
 
@@ -23,6 +24,7 @@ live today = @saved.value.after(@pencil else [])
 
 pub live book = @today.book
 pub live sheet = Sheet(@today.book, @today.weighings)
+pub live written_bowls = bowls_written(@today.weighings)
 pub live is_in_pencil = @pencil is not none
 
 // The figures that are under the pencil.

@@ -10,12 +10,14 @@ import ./orders { Orders }
 import ./overview { Overview }
 import ./stage { Stage }
 import ./stores { Stores }
+import ./weighed { Weighed }
 
 // A slip in the mixer's size can ask for hundreds of loads, which would bury the rest of the form.
 const loads_at_a_time = 12
 
 pub view Production() {
   <Overview/>
+  <Weighed/>
   <Stage
     id="orders"
     number={1}
