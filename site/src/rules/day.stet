@@ -20,6 +20,7 @@ pub type Edit =
   | add_line(formula: Id, ingredient: Ingredient)
   | remove_line(formula: Id, line: Id)
   | new_day
+  | replace(Day)
 
 pub fn Day.read(saved: Str) -> Day? {
   day = try json.try_decode<Day>(saved)
@@ -39,6 +40,7 @@ pub fn Day.apply(edit self, change: Edit) {
     :add_line(id, ingredient) => formulas.add_line(edit @book, id, ingredient)
     :remove_line(id, line) => formulas.remove_line(edit @book, id, line)
     :new_day => @turn_over()
+    :replace(other) => self = other
   }
 }
 

@@ -8,6 +8,7 @@ import ../state/desk
 import ../working/typed { feed_place }
 import ./entry { Entry }
 import ./formula_lines { FormulaLines }
+import ./keeping { Keeping }
 import ./loaf { Loaf }
 import ./stage { Stage }
 
@@ -42,6 +43,13 @@ pub view FormulaBook() {
         <footer><span>"Make a margin of " <Entry field={:spare(starter_id)}/></span></footer>
       </article>
     </div>
+  </Stage>
+  <Stage
+    number={5}
+    title="Safekeeping"
+    hint="Your book is saved in this browser, and nowhere else."
+  >
+    <Keeping/>
   </Stage>
 }
 
