@@ -77,6 +77,7 @@ button.pencil { color: var(--pencil) }
 .tools { display: flex; flex-wrap: wrap; gap: 0.4rem }
 
 .masthead h1 { font-size: 2.2rem; line-height: 1.1; letter-spacing: -0.01em }
+.masthead .hint { display: none; width: 100%; color: var(--faint); font-size: 0.87rem }
 .masthead h1 em { color: var(--crust); font-weight: 400; white-space: nowrap }
 
 .caption, .paper th[scope="col"] {
@@ -89,6 +90,7 @@ button.pencil { color: var(--pencil) }
 
 .facts { display: flex; flex-wrap: wrap; gap: 0.4rem 2rem; font-size: 0.93rem }
 
+.nothing { color: var(--faint); font-style: italic }
 .totals { justify-content: end }
 
 .cards {
@@ -133,6 +135,7 @@ button.pencil { color: var(--pencil) }
 /* The slip covers the foot of the screen here, so the sheet needs room to scroll clear of it. */
 @media (width < 72rem) {
   .desk { display: block }
+  .masthead .hint { display: block }
   .desk:has(aside:not(.idle)) { padding-bottom: 54dvh }
 }
 
@@ -141,4 +144,13 @@ button.pencil { color: var(--pencil) }
   .paper { padding: 1rem 0.75rem 2rem }
   .paper::before { content: none }
   .masthead h1 { font-size: 1.7rem }
+}
+
+/* On paper, the Actual boxes are left to fill in by hand. */
+@media print {
+  html, body, .paper { background: none; box-shadow: none }
+  html { font-size: 12px; --font-size: 12px }
+  .desk.desk, .desk:has(aside:not(.idle)) { display: block; padding: 0 }
+  .cards { grid-template-columns: 1fr 1fr }
+  .tools, .masthead .hint, [role="tablist"], button.small { display: none }
 }

@@ -35,6 +35,9 @@ view Page() {
       <header class="masthead">
         <h1>"Tomorrow’s Bake, " <em>"worked backward"</em></h1>
         <Tools/>
+        <p class="hint">
+          "Write in the blue boxes, and touch any dotted figure to see where it came from."
+        </p>
       </header>
       if desk.is_unreadable {
         <p class="alert warning" role="alert">
@@ -73,6 +76,9 @@ view Tools() {
     </button>
     <button class="ghost small" disabled={not desk.can_redo} on.click={desk.step_forward()}>
       <Icon name={icons.redo_2}/>"Redo"
+    </button>
+    <button class="ghost small" on.click={Window.print()}>
+      <Icon name={icons.printer}/>"Print"
     </button>
   </div>
 }

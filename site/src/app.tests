@@ -61,3 +61,31 @@ test "the sheet still works when the browser can't save" {
   fill(tab, "Baguette: Baked weight", "200")
   expect tab.is_visible("Baguette: Dough in all, 22,750 g")
 }
+
+test "the guide's buttons do what they say" {
+  tab = open_tab("/")
+  tab.resize(1440, 900)
+  tab.click("Trace tonight’s feed back")
+  expect tab.value("What you typed") == "47"
+  tab.press("escape")
+  tab.click("Baguette: what about ten more?")
+  expect tab.value("Baguette: Loaves ordered") == "90" and tab.is_visible("In pencil")
+}
+
+test "a rescue and its working fit a phone" {
+  set_time_limit(120s)
+  tab = open_tab("/")
+  tab.resize(360, 740)
+  fill(tab, "Country loaf, load 1: Water, actual", "14400")
+  tab.click("Country loaf, load 1: Salt to add, 159 g")
+  expect not tab.overflows_horizontally(css("html"))
+    and not tab.overflows_horizontally(css("#bowl-1-1"))
+  tab.press("escape")
+  tab.click("Formulas")
+  expect not tab.overflows_horizontally(css("html"))
+}
+
+test "clicking and typing at random breaks nothing" {
+  set_time_limit(120s)
+  open_tab("/").run_random_steps(60)
+}

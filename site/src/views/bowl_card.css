@@ -12,6 +12,7 @@ tfoot tr { border-top: 3px double var(--print) }
 .percent { color: var(--faint); font-size: 0.82rem }
 .weight { font-weight: 700 }
 .add, .made { color: var(--red); font-weight: 700; line-height: 1.1; white-space: nowrap }
+.add > :global(.figure) { margin-left: 0 }
 .add small { display: block; color: var(--faint); font-size: 0.72rem; font-weight: 400 }
 .over { --pen: var(--red); --box: color-mix(in srgb, var(--red) 9%, var(--paper)) }
 

@@ -1,7 +1,7 @@
 import ../rules/bowls { Bowl, Row }
 import ../rules/fields { Cell, cell_of }
 import ../state/desk
-import ./entry { NumberBox, write }
+import ./entry { NumberBox }
 import ./hydration { Hydration, Tucked }
 import ./number { Number }
 import ./rescue_note { Overdrawn, RescueNote }
@@ -54,16 +54,8 @@ view Ingredient(row: Row, cell: Cell, place: Str) {
   <td class="percent"><Number of={:typed(:percent(cell.line))}/></td>
   <td class="weight"><Number of={:weight(cell)}/></td>
   <td>
-    <NumberBox
-      field={:written(cell)}
-      aria-label="{place}: {row.line.name}, actual"
-      on.write={weigh(cell, value)}
-    />
+    <NumberBox field={:written(cell)} aria-label="{place}: {row.line.name}, actual"/>
   </td>
-}
-
-fn weigh(cell: Cell, typed: Str) {
-  if typed.is_blank() { desk.make([:rub_out(cell)]) } else { write(:written(cell), typed) }
 }
 
 view Addition(row: Row, cell: Cell) {

@@ -1,4 +1,4 @@
-import test_tabs { css, open_tab }
+import test_tabs { BrowserTab, css, open_blank_tab, open_tab }
 import ./baker { fill }
 
 with test_tabs
@@ -51,4 +51,34 @@ test "a working closes when its load is gone" {
   expect tab.count(css(".sum")) == 1
   fill(tab, "Country loaf: Loaves ordered", "10")
   expect tab.count(css(".sum")) == 0
+}
+
+test "a box that's left by a press takes effect before that press, and doesn't make it miss" {
+  set_time_limit(120s)
+  tab = open_blank_tab()
+  by_touch = each(false, true)
+  if by_touch { tab.add_touch_screen() }
+  tab.visit("/")
+
+  // Asking about layout moves the test to a real browser.
+  expect not tab.overflows_horizontally(css("html"))
+
+  tab.type("Seeded tin: White flour, actual", "6000")
+  press(tab, "Seeded tin: Salt, 233 g", by_touch)
+  expect tab.texts(css(".sum h3")) == ["Salt"] and tab.count(css(".note")) == 1
+  tab.type("Baguette: Loaves ordered", "50")
+  press(tab, "Try ten more of Baguette", by_touch)
+  expect tab.value("Baguette: Loaves ordered") == "60"
+  tab.type("Baguette: Loaves ordered", "70")
+  press(tab, "Rub it out", by_touch)
+  expect tab.value("Baguette: Loaves ordered") == "50"
+  press(tab, "What if…", by_touch)
+  tab.type("Baguette: Loaves ordered", "40")
+  press(tab, "Ink it in", by_touch)
+  tab.reload()
+  expect tab.value("Baguette: Loaves ordered") == "40"
+}
+
+fn press(tab: BrowserTab, label: Str, by_touch: Bool) {
+  if by_touch { tab.tap(label) } else { tab.click(label) }
 }

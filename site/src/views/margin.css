@@ -8,9 +8,6 @@ aside {
   box-shadow: 0 1px 2px #0003, 0 10px 30px #3b230f22;
 }
 
-.guide p { color: var(--faint); font-size: 0.92rem }
-.guide strong { display: block; color: var(--print) }
-
 @media (width < 72rem) {
   aside {
     position: fixed;
@@ -23,4 +20,8 @@ aside {
   }
 
   aside.idle { display: none }
+}
+
+@media print {
+  aside { display: none }
 }

@@ -1,6 +1,7 @@
 // What lies beside the sheet, or on a narrow screen slides up over the foot of it.
 import ../state/desk
 import ../state/reading
+import ./guide { Guide }
 import ./what_if { WhatIf }
 import ./working { WorkingSlip }
 
@@ -12,14 +13,4 @@ pub view Margin() {
     if desk.is_in_pencil { <WhatIf/> }
     if not reading.trail.is_empty() { <WorkingSlip/> }
   </aside>
-}
-
-view Guide() {
-  <section class="slip guide">
-    <header><h2>"How to use this sheet"</h2></header>
-    <p>
-      <strong>"Touch any dotted figure. "</strong>
-      "Its arithmetic unfolds here, line by line, down to something that you typed."
-    </p>
-  </section>
 }

@@ -23,3 +23,7 @@ del { display: none; color: var(--faint); font-size: 0.7rem; font-weight: 400; l
 .figure:hover { background: color-mix(in srgb, var(--marker) 50%, transparent) }
 .figure.open { background: var(--marker) }
 .figure.source { box-shadow: inset 0 0 0 2px var(--marker) }
+
+@media print {
+  .figure { text-decoration: none }
+}

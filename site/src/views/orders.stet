@@ -28,7 +28,8 @@ pub view Orders() {
     table={@table}
     label="Orders"
     empty="There are no breads yet. Add one under Formulas."
-    class="ruled"
+    cards={false}
+    class="pin-first"
   >
     view cell(order, field) {
       match field {

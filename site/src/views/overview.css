@@ -3,7 +3,7 @@
   grid-template-columns: fit-content(26%) minmax(2rem, 3fr) fit-content(26%) minmax(2rem, 2fr) auto;
   grid-template-rows: auto 1fr;
   gap: 0.2rem 0.6rem;
-  margin-top: 0.6rem;
+  margin-top: 1rem;
 }
 
 ul, .strands { grid-row: 2 }

@@ -36,7 +36,10 @@ pub view RescueNote(bowl: Bowl) {
     </div>
     <div class="tools" hidden={desk.is_in_pencil}>
       if @is_pending and additions(bowl) is some(changes) {
-        <button class="small" on.click={desk.make(changes)}>"I’ve added these"</button>
+        // The key drops a press that began before the weights changed, since she hasn't seen these.
+        <button class="small" key={bowl.made()} on.click={desk.make(changes)}>
+          "I’ve added these"
+        </button>
       }
       <button class="small" on.click={desk.make([:rub_out_bowl(bowl.id)])}>
         if @lead is none { "Clear these boxes" } else { "Undo this rescue" }

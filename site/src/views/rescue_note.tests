@@ -93,3 +93,17 @@ test "words in a box are turned down" {
   fill(tab, water, "lots")
   expect tab.value(water) == "" and tab.has_text(css(".toast"), "Write whole grams")
 }
+
+test "a press on “I’ve added these” doesn't vouch for weights that changed under it" {
+  set_time_limit(120s)
+  tab = open_tab("/")
+
+  // Asking about layout moves the test to a real browser.
+  expect not tab.overflows_horizontally(css("html"))
+  fill(tab, water, "10000")
+  tab.type("Country loaf, load 1: Salt, actual", "400")
+  tab.hover("I’ve added these")
+  tab.pointer_down()
+  tab.pointer_up()
+  expect tab.value(water) == "10,000" and tab.count(css(".add > .figure")) == 4
+}

@@ -2,6 +2,7 @@ section { display: grid; grid-template-columns: minmax(0, 1fr); gap: 0.8rem; mar
 
 header {
   position: relative;
+  break-after: avoid;
   display: flex;
   flex-wrap: wrap;
   align-items: baseline;

@@ -34,9 +34,7 @@ pub view WhatIf() {
       <h2>"In pencil"</h2>
       <div class="tools">
         <button class="small" on.click={desk.rub_out_pencil()}>"Rub it out"</button>
-        <button class="small primary" disabled={not desk.can_undo} on.click={desk.ink_in()}>
-          "Ink it in"
-        </button>
+        <button class="small primary" on.click={desk.ink_in()}>"Ink it in"</button>
       </div>
     </header>
     if @changed.is_empty() {

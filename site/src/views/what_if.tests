@@ -35,7 +35,7 @@ test "pencil that's rubbed out, or left at a reload, changes nothing" {
 test "several pencil marks are undone one by one, and inked in as one step" {
   tab = open_tab("/")
   tab.click("What if…")
-  expect tab.is_disabled("Ink it in")
+  expect tab.is_disabled("Undo")
   fill(tab, "Starter feed: Kept back for tomorrow", "300")
   for _ in 0..3 { tab.click("Try ten more of Baguette") }
 
