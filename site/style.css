@@ -78,6 +78,7 @@ button.pencil { color: var(--pencil) }
 
 .masthead h1 { font-size: 2.2rem; line-height: 1.1; letter-spacing: -0.01em }
 .masthead .hint { display: none; width: 100%; color: var(--faint); font-size: 0.87rem }
+.pencil-stamp { display: none; color: var(--pencil); font-weight: 700 }
 .masthead h1 em { color: var(--crust); font-weight: 400; white-space: nowrap }
 
 .caption, .paper th[scope="col"] {
@@ -149,7 +150,8 @@ button.pencil { color: var(--pencil) }
 /* On paper, the Actual boxes are left to fill in by hand. */
 @media print {
   html, body, .paper { background: none; box-shadow: none }
-  html { font-size: 12px; --font-size: 12px }
+  html, body { font-size: 12px }
+  .paper .pencil-stamp { display: block }
   .desk.desk, .desk:has(aside:not(.idle)) { display: block; padding: 0 }
   .cards { grid-template-columns: 1fr 1fr }
   .tools, .masthead .hint, [role="tablist"], button.small { display: none }

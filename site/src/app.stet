@@ -35,6 +35,9 @@ view Page() {
       <header class="masthead">
         <h1>"Tomorrow’s Bake, " <em>"worked backward"</em></h1>
         <Tools/>
+        if desk.is_in_pencil {
+          <p class="pencil-stamp">"This is a trial, and hasn’t been inked in."</p>
+        }
         <p class="hint">
           "Write in the blue boxes, and touch any dotted figure to see where it came from."
         </p>

@@ -14,3 +14,4 @@ dd { margin: 0; font-weight: 700 }
 .accounts > .kept { border: 1px solid var(--green); color: var(--green); font-weight: 600 }
 .accounts > .kept + div { border: 0 }
 .accounts > .total { border-top: 3px double var(--print) }
+.short { color: var(--red) }

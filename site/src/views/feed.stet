@@ -29,6 +29,7 @@ pub view Feed() {
 
 view Accounts() {
   tubs = desk.book.preps.map(prep => desk.sheet.bake.tub(prep.id)).filter(tub => tub.made() > 0)
+  is_short = desk.sheet.ledger.number(:left(:starter)) < 0
 
   <dl class="accounts" aria-label="Where the feed goes">
     <div class="kept">
@@ -41,7 +42,12 @@ view Accounts() {
         <dd><Number of={final_weight(desk.sheet.ledger, cell)}/></dd>
       </div>
     }
-    <div><dt>"Spare, for a rescue "</dt><dd><Number of={:left(:starter)}/></dd></div>
+    <div class.short={is_short}>
+      <dt>
+        if is_short { "Overpoured, so the last levain goes short " } else { "Spare, for a rescue " }
+      </dt>
+      <dd><Number of={:left(:starter)}/></dd>
+    </div>
     <div><dt>"Left on the tub "</dt><dd><Number of={:typed(:tub_scrapings)}/></dd></div>
     <div class="total">
       <dt>"The whole feed "</dt>

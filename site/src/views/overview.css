@@ -52,7 +52,7 @@ h2 { margin-bottom: 0.8rem; font-size: 1.15rem; font-style: italic; line-height:
 strong { min-width: 4rem; font-size: 1.3rem; text-align: right }
 small { color: var(--green) }
 
-@media (width < 52rem) {
+@media screen and (width < 52rem) {
   .overview { grid-template-columns: auto minmax(1.5rem, 1fr) auto; column-gap: 0.4rem }
   .tubs + .strands { display: none }
   .tubs li { flex-direction: column; justify-content: center; align-items: start; gap: 0; min-height: 2.5rem }

@@ -77,6 +77,7 @@ test "overpoured starter is flagged on every levain that shares it" {
   fill(tab, "Rye sour: Starter, actual", "400")
   expect tab.texts(css(".overdrawn .figure")) == ["−103 g", "−103 g"]
   expect tab.count(css(".fine")) == 0
+  expect tab.texts(css(".accounts .short")) == ["Overpoured, so the last levain goes short −103 g"]
 }
 
 test "a weight that's in the bowl stays there when the order shrinks" {
@@ -106,4 +107,12 @@ test "a press on “I’ve added these” doesn't vouch for weights that changed
   tab.pointer_down()
   tab.pointer_up()
   expect tab.value(water) == "10,000" and tab.count(css(".add > .figure")) == 4
+}
+
+test "the working of an addition leads down to the overpour" {
+  tab = open_tab("/")
+  fill(tab, water, "10000")
+  tab.click("Country loaf, load 1: White levain to add, 223 g")
+  tab.click("Follow it down to what I typed")
+  expect tab.value("What you typed") == "10,000"
 }

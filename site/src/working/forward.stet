@@ -125,7 +125,7 @@ fn enter_outcome(edit ledger: Ledger, book: Book, bowl: Bowl) {
 fn enter_addition(edit ledger: Ledger, cell: Cell, row: Row) {
   name = row.line.name
   steps: List<Step> = if ledger.has(:extra(cell)) {
-    [plus(spoken_for(ledger, cell)), plus(:extra(cell))]
+    [plus(:extra(cell)), plus(spoken_for(ledger, cell))]
   } else {
     [plus(if ledger.has(:wanted(cell)) { :wanted(cell) } else { :weight(cell) })]
   }

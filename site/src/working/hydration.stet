@@ -27,8 +27,9 @@ fn enter_bowl(edit ledger: Ledger, bowl: Bowl) {
   ledger.turn_to_bowl(id)
   for traced in Traced.all { enter_contents(edit ledger, bowl, traced) }
 
-  // Without flour there's no hydration to speak of, as in a soaker of seeds.
-  if ledger.number(:poured(id, :flour)) == 0 { return }
+  // Without flour there's no hydration to speak of, as in a soaker of seeds. The feed is just as
+  // wet as it's poured, so a second figure there would only show rounding.
+  if id == feed_id or ledger.number(:poured(id, :flour)) == 0 { return }
   as_poured = [plus(:poured(id, :water)), over(:poured(id, :flour))]
   ledger.work(:poured_hydration(id), "Hydration as poured", as_poured)
   in_truth = [plus(:held(id, :water)), over(:held(id, :flour))]
