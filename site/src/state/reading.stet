@@ -5,6 +5,9 @@ import ./desk
 
 var opened: List<Figure> = []
 
+// The element that gets the focus back, if she came to the working by the keyboard.
+var came_from: Text? = none
+
 pub live trail = still_standing(desk.sheet.ledger, @opened)
 
 // What the deepest open figure is made of, which the sheet points out.
@@ -14,9 +17,22 @@ pub live sources: List<Figure> = if @trail.last() is some(last) {
   []
 }
 
-pub fn open(figure: Figure) { @opened = [figure] }
+pub fn open(figure: Figure) {
+  @opened = [figure]
+  @came_from = none
+}
 
-pub fn close() { @opened = [] }
+// The working comes after hundreds of figures, which is too far to Tab.
+pub fn open_by_key(figure: Figure, element: Str) {
+  open(figure)
+  @came_from = element
+  Window.focus("working")
+}
+
+pub fn close() {
+  @opened = []
+  if @came_from.take() is some(element) { Window.focus(element) }
+}
 
 pub fn back_to(depth: Int) { @opened.truncate(depth + 1) }
 

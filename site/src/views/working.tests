@@ -46,3 +46,11 @@ test "a figure can be followed forward to what's made of it" {
   tab.click("→ Needed by the levains Starter feed 1,393 g")
   expect tab.texts(css(".sum .amount")) == ["1,138 g", "255 g", "1,393 g"]
 }
+
+test "Enter takes the focus to the working, and Escape brings it back" {
+  tab = open_tab("/")
+  tab.press_in("Baguette: Salt, 321 g", "enter")
+  expect tab.is_focused(css("#working"))
+  tab.press("escape")
+  expect tab.is_focused("Baguette: Salt, 321 g") and tab.count(css(".sum")) == 0
+}
