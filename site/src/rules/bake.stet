@@ -4,7 +4,7 @@ import ./bowls { Bake, Bowl, BowlId, Part, drawn, total_drawn }
 import ./plan { plan_bake }
 import ./rations { ration }
 import ./rescue { rescue }
-import ./weighings { Weighing, without_bowl }
+import ./weighings { Weighing, without_bowl, written_in }
 
 // Each stage is settled before the next, since a rescued levain has more to give to the doughs.
 pub fn work_out(book: Book, weighings: [Weighing]) -> Bake {
@@ -15,6 +15,10 @@ pub fn work_out(book: Book, weighings: [Weighing]) -> Bake {
   claim left >= book.starter.kept - total_drawn(result.bowls, :starter, :over)
   claim left >= book.starter.kept or total_drawn(result.bowls, :starter, :extra) == 0
 
+  // No bowl is to end with less of anything than she has written that it holds.
+  claim holds_all_that_is_written(result.feed, weighings)
+  claim every bowl in result.bowls { holds_all_that_is_written(bowl, weighings) }
+
   plan = plan_bake(book)
   feed = share([rescue(plan.feed, weighings)], :jar, book.starter.in_jar)[0]
   var bowls =
@@ -22,6 +26,7 @@ pub fn work_out(book: Book, weighings: [Weighing]) -> Bake {
   prove feed.total == plan.feed.total
   spec seeded = bowls
   for prep in book.preps {
+    invariant every bowl in bowls { holds_all_that_is_written(bowl, weighings) }
     invariant every part: Part {
       total_drawn(bowls, :starter, part) == total_drawn(seeded, :starter, part)
     }
@@ -31,6 +36,13 @@ pub fn work_out(book: Book, weighings: [Weighing]) -> Bake {
   }
 
   Bake { feed, bowls }
+}
+
+pub spec fn holds_all_that_is_written(bowl: Bowl, weighings: [Weighing]) -> Bool {
+  every row in bowl.rows {
+    row.written == written_in(weighings, bowl.id, row.line.id)
+      and row.target >= (row.written else 0)
+  }
 }
 
 // The fed starter that's there once every bowl has had all that the sheet gives it.

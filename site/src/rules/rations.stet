@@ -5,7 +5,7 @@ import ./bowls { Bowl, Part, Row, rows_drawn, total_drawn }
 // Bowls are served in order, until `spare` runs out.
 pub fn ration(bowls: [Bowl], kind: Kind, spare: Int) -> List<Bowl> {
   claim result.size == bowls.size
-  claim every at, bowl in result { bowl.id == bowls[at].id and bowl.total == bowls[at].total }
+  claim every at, bowl in result { differs_only_in_targets(bowl, bowls[at]) }
 
   // No more is given than is spare, and nobody goes short while some is.
   claim total_drawn(result, kind, :extra) == min(total_drawn(bowls, kind, :extra), max(spare, 0))
@@ -34,9 +34,21 @@ pub fn ration(bowls: [Bowl], kind: Kind, spare: Int) -> List<Bowl> {
   served
 }
 
+pub spec fn differs_only_in_targets(bowl: Bowl, other: Bowl) -> Bool {
+  bowl.id == other.id
+    and bowl.total == other.total
+    and bowl.rows.size == other.rows.size
+    and every at, row in bowl.rows {
+      row.line == other.rows[at].line
+        and row.planned == other.rows[at].planned
+        and row.written == other.rows[at].written
+        and row.wanted == other.rows[at].wanted
+    }
+}
+
 fn ration_bowl(bowl: Bowl, kind: Kind, spare: Int) -> Bowl {
   proved require spare >= 0
-  claim result.total == bowl.total
+  claim differs_only_in_targets(result, bowl)
   claim rows_drawn(result.rows, kind, :extra) == min(rows_drawn(bowl.rows, kind, :extra), spare)
   claim every other: Kind, part: Part {
     if other != kind or part != :extra {
