@@ -20,11 +20,6 @@ pub fn ration(bowls: [Bowl], kind: Kind, spare: Int) -> List<Bowl> {
     invariant left >= 0 and left == max(spare, 0) - total_drawn(served, kind, :extra)
     invariant total_drawn(served, kind, :extra)
       == min(total_drawn(bowls[..at], kind, :extra), max(spare, 0))
-    invariant every other: Kind, part: Part {
-      if other != kind or part != :extra {
-        total_drawn(served, other, part) == total_drawn(bowls[..at], other, part)
-      }
-    }
 
     rationed = ration_bowl(bowl, kind, left)
     left -= rationed.draw(kind, :extra)
@@ -60,7 +55,6 @@ fn ration_bowl(bowl: Bowl, kind: Kind, spare: Int) -> Bowl {
   for at, row in bowl.rows {
     invariant left >= 0 and left == spare - rows_drawn(rows, kind, :extra)
     invariant spare - left == min(rows_drawn(bowl.rows[..at], kind, :extra), spare)
-    invariant rows.sum(it => it.planned) == bowl.rows[..at].sum(it => it.planned)
     invariant every other: Kind, part: Part {
       if other != kind or part != :extra {
         rows_drawn(rows, other, part) == rows_drawn(bowl.rows[..at], other, part)

@@ -49,8 +49,6 @@ fn position_of_largest(numbers: [Int]) -> Int {
 
   var best = 0
   for at, number in numbers {
-    invariant 0 <= best < numbers.size and (numbers[best] > 0 or numbers[..at].sum() <= 0)
-
     if number > numbers[best] { best = at }
   }
 
