@@ -73,3 +73,10 @@ test "with every bread removed, the sheet says so and still feeds the starter" {
     and tab.count(css(".nothing")) == 3
   expect tab.texts(css("#feed .weight")) == ["27 g", "132 g", "131 g", "290 g"]
 }
+
+test "a bread takes another shape" {
+  tab = open_formulas()
+  tab.type("Shape of Honey oat", "tin")
+  expect tab.attribute(css("#formula-5 .crust"), "d")
+    == tab.attribute(css("#formula-3 .crust"), "d")
+}

@@ -42,3 +42,9 @@ test "a rescue that goes short of levain changes the true hydration" {
   // That's 14,400 + 1,459 g of water, in 20,000 + 1,459 g of flour.
   expect tab.texts(css("#bowl-1-1 .hydration p .figure")) == ["72.0%", "73.9%"]
 }
+
+test "a scoop of a levain that grew in a rescue holds what it did before" {
+  tab = open_tab("/")
+  fill(tab, "White levain: White flour, actual", "7000")
+  expect tab.texts(css("#bowl-1-1 .tucked")) == ["holds 1,277 g flour and 1,277 g water"]
+}

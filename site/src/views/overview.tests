@@ -29,3 +29,11 @@ test "a working lights the strands that it passes along, which are as thick as t
   expect tab.attribute(levain, "stroke-width") == "12"
   expect tab.attribute(starter, "stroke-width") == "4"
 }
+
+test "the map and the jar follow a rescue" {
+  tab = open_tab("/")
+  fill(tab, "White levain: White flour, actual", "7000")
+  expect tab.texts(css(".tubs li"))[0] == "White levain 15,180 g"
+  fill(tab, "Starter feed: White flour, actual", "1000")
+  expect tab.texts(css(".tonight strong")) == ["200 g", "1,000 g", "1,000 g"]
+}

@@ -116,3 +116,20 @@ test "the working of an addition leads down to the overpour" {
   tab.click("Follow it down to what I typed")
   expect tab.value("What you typed") == "10,000"
 }
+
+test "spare dough only counts as whole loaves" {
+  tab = open_tab("/")
+  fill(tab, water, "9800")
+  expect tab.texts(css(".note p"))[1]
+    == "That makes 1,629 g of spare dough, enough for 1 more loaf."
+}
+
+test "emptying a box leaves its neighbors, and the same box of another load" {
+  tab = open_tab("/")
+  others = ["Country loaf, load 1: Salt, actual", "Country loaf, load 2: Water, actual"]
+  for box in others { fill(tab, box, "300") }
+
+  fill(tab, water, "10000")
+  fill(tab, water, "")
+  for box in others { expect tab.value(box) == "300" }
+}

@@ -72,3 +72,9 @@ test "after any edits, no rescue overdraws a tub, or goes short while it has som
     }
   }
 }
+
+test "the stores take no notice of capitals" {
+  var book = bakery()
+  book.breads[1].lines[3].name = "SALT"
+  expect Sheet(book, []).ledger.number(:stores("salt")) == 1_492
+}
