@@ -96,7 +96,7 @@ button.pencil { color: var(--pencil) }
 
 .cards {
   display: grid;
-  grid-template-columns: repeat(auto-fill, minmax(min(23rem, 100%), 1fr));
+  grid-template-columns: repeat(auto-fill, minmax(min(21rem, 100%), 1fr));
   align-items: start;
   gap: 1.1rem;
 }
