@@ -31,6 +31,8 @@ These are proved, for every calculation that finishes. It isn't proved that none
 These are only tested.
 
 - Each figure equals the arithmetic that's shown for it, and no working goes round in a circle. That's checked on generated bakeries and overpours.
+- That the proved steps are joined up rightly. The rules on shares, the order and the rescue's formula are proved of each step by itself, and not of the finished sheet.
+- Finding the weight that was last written in a box.
 - How much of a levain, a soaker or the jar is spare, and which rescue gets it first.
 - Hydration, spare dough, the stores' totals and the list of what would change.
 - All that the page draws and does, including that undoing a rescue restores every figure on it, and Undo, saving and editing formulas.
@@ -52,10 +54,9 @@ The print styles have been looked at on a screen, but not on paper.
 
 In site/src, `rules/` has the book, the plan and the rescues, with their claims. `working/` enters each figure in a ledger with its arithmetic. Neither has any vars or views. `state/` holds what's saved, penciled and open, and `views/` draws it. Tests are beside what they test.
 
-It uses Stet's look, data_table (orders and stores), undo, tabs, dialog, toasts, combobox, shortcuts and icons. These parts were left:
+It uses Stet's look, data_table (orders and stores), undo, tabs, dialog, toasts, combobox, shortcuts, the file button of uploads, and icons. These parts were left:
 
 - **data_table, for a bowl and for the changes.** A bowl needs a totals row and a second line under a levain. For the changes it was tried, but it put the groups in order of name, and was too wide for the slip.
 - **tree_view, for the working.** That can be twenty sums deep, which leaves no room to indent, and a sum's answer has to come under its lines.
 - **panes.** The sheet scrolls and prints as one long page, while panes fill their parent.
 - **dialog's Sheet, for the working on a phone.** It's modal, and the figures behind have to stay touchable.
-- **uploads.** Opening a copy reads one small file, and sends nothing.
