@@ -1,9 +1,11 @@
-import test_tabs { css, open_tab }
+import test_tabs { BrowserTab, css, open_tab }
 import ./baker { fill }
 
 with test_tabs
 
+const flour = "Country loaf, load 1: White flour, actual"
 const water = "Country loaf, load 1: Water, actual"
+const salt = "Country loaf, load 1: Salt, actual"
 
 test "an overpour says what to add, what's spare and that the levain will stretch" {
   tab = open_tab("/")
@@ -132,4 +134,88 @@ test "emptying a box leaves its neighbors, and the same box of another load" {
   fill(tab, water, "10000")
   fill(tab, water, "")
   for box in others { expect tab.value(box) == "300" }
+}
+
+fn boxes(tab: BrowserTab) -> List<Text> {
+  ["White flour", "Whole wheat flour", "Water", "White levain", "Salt"].map(
+    name => tab.value("Country loaf, load 1: {name}, actual")
+  )
+}
+
+fn make_first_rescue(tab: BrowserTab) {
+  fill(tab, water, "10,000")
+  tab.click("I’ve added these")
+}
+
+fn expect_first_rescue(tab: BrowserTab) {
+  expect boxes(tab) == ["11,805", "2,083", "10,000", "2,777", "305"]
+  expect tab.texts(css("#bowl-1-1 .made")) == ["in the end 26,970 g"]
+  expect tab.texts(css("#bowl-1-1 .note p")) == [
+    "Water went 805 g over. There’s nothing more to add.",
+    "That makes 2,168 g of spare dough, enough for 2 more loaves.",
+    "White levain will stretch, with 141 g to spare.",
+  ]
+}
+
+test "undoing a second rescue keeps the first, and doesn't offer its levain again" {
+  tab = open_tab("/")
+  make_first_rescue(tab)
+  fill(tab, salt, "330")
+  tab.click("Undo this rescue")
+  expect_first_rescue(tab)
+  expect tab.texts(css(".stores .figure"))[0] == "60,142 g"
+  fill(tab, "Baguette: Water, actual", "10,560")
+  expect tab.is_visible("Baguette: White levain to add, 141 g")
+  expect tab.has_text(css("#bowl-2-1"), "White levain won’t stretch: this bowl goes 213 g short.")
+}
+
+test "undoing again takes back the rescue before" {
+  tab = open_tab("/")
+  sample = tab.texts(css("main section"))
+  make_first_rescue(tab)
+  fill(tab, salt, "330")
+  tab.click("Undo this rescue")
+  tab.click("Undo this rescue")
+  expect boxes(tab) == ["", "", "", "", ""] and tab.texts(css("main section")) == sample
+}
+
+test "undoing a rescue after a reload takes its additions with it, and no others" {
+  tab = open_tab("/")
+  make_first_rescue(tab)
+  fill(tab, salt, "330")
+  tab.click("I’ve added these")
+  expect tab.texts(css("#bowl-1-1 .made")) == ["in the end 29,048 g"]
+  tab.reload()
+  tab.click("Undo this rescue")
+  expect_first_rescue(tab)
+  expect tab.texts(css(".stores .figure"))[0] == "60,142 g"
+}
+
+test "undoing a rescue keeps a short pour from before it" {
+  tab = open_tab("/")
+  fill(tab, flour, "10,000")
+  fill(tab, water, "10,000")
+  tab.click("Undo this rescue")
+  expect boxes(tab) == ["10,000", "", "", "", ""]
+  expect tab.texts(css(".add")) == ["+856 g to 10,856 g", "", "", "", ""]
+}
+
+test "undoing takes back two overpours at once if nothing was added between them" {
+  tab = open_tab("/")
+  fill(tab, water, "10,000")
+  fill(tab, salt, "330")
+  tab.click("Undo this rescue")
+  expect boxes(tab) == ["", "", "", "", ""]
+}
+
+test "undoing a rescue leaves a later one in another bowl" {
+  tab = open_tab("/")
+  make_first_rescue(tab)
+  fill(tab, salt, "330")
+  fill(tab, "Caraway rye: Water, actual", "5,544")
+  tab.click(css("#bowl-1-1 button", text: "Undo this rescue"))
+  expect_first_rescue(tab)
+  expect tab.value("Caraway rye: Water, actual") == "5,544"
+  expect tab.is_visible("Caraway rye: Rye sour to add, 89 g")
+  expect tab.has_text(css("#bowl-4-1"), "Rye sour will stretch, with 59 g to spare.")
 }
