@@ -1,6 +1,6 @@
 // All that she has written today, and the changes that she can make to it.
 import json { Json }
-import ./book { Book, Id, JarWeight, Shape, starter_id }
+import ./book { Book, Grams, Id, JarWeight, Shape, starter_id }
 import ./bowls { BowlId }
 import ./fields { Cell, Field }
 import ./formulas { Ingredient, Template }
@@ -13,6 +13,8 @@ pub type Edit =
   | set(Field, Int)
   | rub_out(Cell)
   | rub_out_bowl(BowlId)
+  | top_up(cell: Cell, to: Grams)
+  | undo_rescue(BowlId)
   | add_formula(Template)
   | remove_formula(Id)
   | rename(formula: Id, name: Text)
@@ -33,6 +35,8 @@ pub fn Day.apply(edit self, change: Edit) {
     :set(field, number) => @set(field, number)
     :rub_out(cell) => @weighings = without_box(@weighings, cell.bowl, cell.line)
     :rub_out_bowl(bowl) => @weighings = without_bowl(@weighings, bowl)
+    :top_up(cell, grams) => @set(:written(cell), grams)
+    :undo_rescue(bowl) => @weighings = without_bowl(@weighings, bowl)
     :add_formula(template) => formulas.add_formula(edit @book, template)
     :remove_formula(id) => formulas.remove_formula(edit @book, id)
     :rename(id, name) => formulas.rename(edit @book, id, name)

@@ -1,8 +1,8 @@
 // What the sheet says about a bowl once something has been written in its boxes.
-import ../rules/book { Kind }
+import ../rules/book { Grams, Kind }
 import ../rules/bowls { Bowl, Row }
 import ../rules/day { Edit }
-import ../rules/fields { Cell, Field, cell_of }
+import ../rules/fields { Cell, cell_of }
 import ../rules/rescue { furthest_over }
 import ../state/desk
 import ./number { Number }
@@ -10,6 +10,7 @@ import ./number { Number }
 pub view RescueNote(bowl: Bowl) {
   live lead = furthest_over(bowl.rows)
   live is_pending = bowl.rows.any(row => row.to_add() > 0)
+  live way_back: Edit = if @lead is none { :rub_out_bowl(bowl.id) } else { :undo_rescue(bowl.id) }
 
   <div class="note" class.pending={@is_pending}>
     <div role="status">
@@ -41,7 +42,7 @@ pub view RescueNote(bowl: Bowl) {
           "I’ve added these"
         </button>
       }
-      <button class="small" on.click={desk.make([:rub_out_bowl(bowl.id)])}>
+      <button class="small" on.click={desk.make([@way_back])}>
         if @lead is none { "Clear these boxes" } else { "Undo this rescue" }
       </button>
     </div>
@@ -53,9 +54,8 @@ pub view RescueNote(bowl: Bowl) {
 fn additions(bowl: Bowl) -> List<Edit>? {
   var changes = List<Edit>()
   for row in bowl.rows {
-    field = Field.written(cell_of(bowl, row))
-    if not field.takes(row.target) { return none }
-    if row.to_add() > 0 { changes.push(:set(field, row.target)) }
+    target = try Grams.of(row.target)
+    if row.to_add() > 0 { changes.push(:top_up(cell_of(bowl, row), target)) }
   }
 
   changes

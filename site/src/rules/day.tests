@@ -1,0 +1,147 @@
+import json
+import ./bake { work_out }
+import ./bowls { Bowl }
+import ./fields { cell_of }
+import ./sample { baguette, bakery, country, white_levain }
+
+// Two loads of one bread, another that shares their levain, and the two tubs behind them.
+const benches: List<BowlId> = [
+  BowlId { formula: country },
+  BowlId { formula: country, load: 2 },
+  BowlId { formula: baguette },
+  BowlId { formula: white_levain },
+  BowlId { formula: starter_id },
+]
+
+// `write` is for a weight from a little under the plan to well over it.
+type Act = write(row: u8, size: u8) | write_and_add(row: u8, size: u8) | empty(row: u8) | add | undo
+type Step = here(Act) | twice_here(Act, Act) | anywhere(bowl: u8, act: Act) | order(u8) | reload
+type Steps = List<Step> where it.size <= 40
+
+fn bowl_in(day: Day, id: BowlId) -> Bowl {
+  work_out(day.book, day.weighings).bowls_of(id.formula)[id.load - 1]
+}
+
+fn boxes_of(bowl: Bowl) -> List<Grams?> { bowl.rows.map(row => row.written) }
+
+// What a baker would remember of one bowl: its boxes, and how they stood before each rescue.
+data Memory { boxes: List<Grams?>, before: List<List<Grams?>> = [], is_rescuing: Bool = false }
+
+fn Memory.has_overpour(self, bowl: Bowl) -> Bool {
+  for at, box in @boxes {
+    if (box else 0) > bowl.rows[at].planned { return true }
+  }
+
+  false
+}
+
+// Does one thing as the page does, both to the day and to what she remembers.
+fn perform(edit day: Day, edit memory: Memory, id: BowlId, act: Act) {
+  bowl = bowl_in(day, id)
+  match act {
+    :write(row, size) => {
+      at = Int(row) % bowl.rows.size
+      planned = bowl.rows[at].planned
+      grams: Grams = planned * (120 - Int(size) % 7 * 5) / 100
+      day.apply(:set(:written(cell_of(bowl, bowl.rows[at])), grams))
+      if grams > planned and memory.boxes[at] != grams and not memory.is_rescuing {
+        memory.before.push(memory.boxes)
+        memory.is_rescuing = true
+      }
+
+      memory.boxes[at] = grams
+    }
+    :write_and_add(row, size) => {
+      perform(edit day, edit memory, id, :write(row, size))
+      perform(edit day, edit memory, id, :add)
+    }
+    :empty(row) => {
+      at = Int(row) % bowl.rows.size
+      day.apply(:rub_out(cell_of(bowl, bowl.rows[at])))
+      if memory.boxes[at].take() is not none and not memory.has_overpour(bowl) {
+        memory = Memory { boxes: memory.boxes }
+      }
+    }
+    :add => for at, row in bowl.rows {
+      if row.to_add() == 0 { continue }
+      target: Grams = row.target
+      day.apply(:top_up(cell_of(bowl, row), target))
+      memory.boxes[at] = target
+      memory.is_rescuing = false
+    }
+    :undo if memory.has_overpour(bowl) => {
+      day.apply(:undo_rescue(id))
+
+      // If she wrote no overpour, then an order made one, and she has nothing to remember.
+      memory.boxes = memory.before.pop() else boxes_of(bowl_in(day, id))
+      memory.is_rescuing = false
+    }
+    :undo => {
+      day.apply(:rub_out_bowl(id))
+      memory = Memory { boxes: bowl.rows.map(_ => none) }
+    }
+  }
+}
+
+// Checks every box of every bowl after each step.
+fn day_after(here: Int, steps: [Step]) -> Day {
+  var day = Day { book: bakery() }, ordered = 47
+  var memories = benches.map(id => Memory { boxes: boxes_of(bowl_in(day, id)) })
+  for step in steps {
+    match step {
+      :here(act) => perform(edit day, edit memories[here], benches[here], act)
+      :twice_here(first, second) => for act in [first, second] {
+        perform(edit day, edit memories[here], benches[here], act)
+      }
+      :anywhere(bowl, act) => {
+        there = Int(bowl) % benches.size
+        perform(edit day, edit memories[there], benches[there], act)
+      }
+      :order(loaves) => {
+        ordered = 40 + Int(loaves) % 15
+        day.apply(:set(:ordered(country), ordered))
+      }
+      :reload => day = Day.read(json.encode(day)) else panic("the day couldn't be read back")
+    }
+
+    expect day.book == Day { book: bakery() }.after([:set(:ordered(country), ordered)]).book
+    for at, id in benches { expect boxes_of(bowl_in(day, id)) == memories[at].boxes }
+  }
+
+  day
+}
+
+test "each undo puts one bowl's boxes back as they stood before its latest rescue" (
+  bowl: u8,
+  steps: Steps,
+) {
+  set_time_limit(120s)
+  _ = day_after(Int(bowl) % benches.size, steps + List.filled(4, Step.here(:undo)))
+}
+
+test "undoing a rescue restores the whole bake, whatever the bowls held before" (
+  bowl: u8,
+  steps: Steps,
+  slip: u8,
+  emptied: List<u8>,
+  is_added: Bool,
+) {
+  set_time_limit(120s)
+  here = Int(bowl) % benches.size
+  id = benches[here]
+
+  // Topping up a short pour ends any rescue that the steps left unfinished.
+  before = day_after(here, steps + [Step.here(:write_and_add(0, 6))])
+  held = bowl_in(before, id)
+  row = held.rows[Int(slip) % held.rows.size]
+  var day = before.after([:set(:written(cell_of(held, row)), row.target + 50)])
+  for at, other in bowl_in(day, id).rows {
+    if other.line == row.line { continue }
+    if emptied.any(it => Int(it) % 8 == at) { day.apply(:rub_out(cell_of(held, other))) }
+    if is_added { day.apply(:top_up(cell_of(held, other), other.target)) }
+  }
+
+  day.apply(:undo_rescue(id))
+  expect boxes_of(bowl_in(day, id)) == boxes_of(held)
+  expect work_out(day.book, day.weighings) == work_out(before.book, before.weighings)
+}
