@@ -15,6 +15,7 @@ It's written in Stet, whose pages are experimental. It has only been tried in Ch
 - **Touch any dotted figure,** and its arithmetic unfolds beside the sheet. Each line opens in turn, down to something that you typed. The deepest three sums stay open, and those above fold to a line each.
 - **Press +10, or "What if…",** to try changes in pencil. Every figure that would change is listed. Ink it in, or rub it out.
 - **After an overpour, write the weight under Actual.** The sheet says what to add, how much dough is spare and whether the levain will stretch. This works for a soaker, a levain or the feed too. "I've added these" records the additions, so that a second slip starts from what's really in the bowl.
+- **"Undo this rescue"** takes back that bowl's latest rescue, even after a reload, and leaves each of its boxes as it was just before. Press it again for the one before. A rescue begins with the first overpour written in a bowl, or the first since "I've added these" was last pressed there. It takes in all that's written, added or emptied there until another begins. With nothing over, the button is "Clear these boxes", and empties them all.
 - **"Start a new day"** wipes the actual weights, and puts the kept starter in the jar. Under Formulas you can download a copy of your book.
 
 ## The rules that it keeps
@@ -45,6 +46,8 @@ The print styles have been looked at on a screen, but not on paper.
 - A loaf is never split between loads, and an order is spread evenly over its loads.
 - Each tub is made with a margin, which is what rescues draw on, in the order that their overpours were written. A rescued tub has its surplus to give too. If there isn't enough, the bowl gets what there is, and the sheet says how short it goes.
 - An empty Actual box is taken to be weighed as planned. One that's under the plan is topped up.
+- An overpour is any new weight above the one under Weigh, even in a bowl that has been rescued.
+- Writing the right weight over an overpour doesn't end its rescue. Emptying a box does, if that leaves nothing over: the bowl then has no rescues to undo, and its next overpour begins afresh.
 - If more starter or levain is poured than its tub can spare, the sheet can't put it back. It leaves the other planned weights as they are, since they may be in their bowls already. It warns each bowl that shares the tub that the last one weighed goes short, and says to set the kept starter aside first.
 - If the jar is low, the feed takes more flour and water, and never makes less.
 - Actual weights stay when an order changes. Those of a load that leaves the sheet are pointed out, and not counted.

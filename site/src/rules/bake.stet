@@ -4,7 +4,7 @@ import ./bowls { Bake, Bowl, BowlId, Part, drawn, total_drawn }
 import ./plan { plan_bake }
 import ./rations { ration }
 import ./rescue { rescue }
-import ./weighings { Weighing, without_bowl, written_in }
+import ./weighings { Weighing, not_rubbed_out, without_bowl, written_in }
 
 // Each stage is settled before the next, since a rescued levain has more to give to the doughs.
 pub fn work_out(book: Book, weighings: [Weighing]) -> Bake {
@@ -81,7 +81,8 @@ fn share(bowls: [Bowl], kind: Kind, supply: Int) -> List<Bowl> {
 fn rescue_in_turn(bowls: [Bowl], weighings: [Weighing]) -> List<Bowl> {
   claim total_drawn(result, :starter, :planned) == total_drawn(bowls, :starter, :planned)
 
-  bowls.map(bowl => rescue(bowl, weighings)).sorted_by(bowl => turn(bowl, weighings))
+  standing = not_rubbed_out(weighings)
+  bowls.map(bowl => rescue(bowl, weighings)).sorted_by(bowl => turn(bowl, standing))
 }
 
 fn turn(bowl: Bowl, weighings: [Weighing]) -> Int {
@@ -89,7 +90,8 @@ fn turn(bowl: Bowl, weighings: [Weighing]) -> Int {
 }
 
 fn is_overpour(weighing: Weighing, bowl: Bowl) -> Bool {
+  grams = weighing.grams else return false
   weighing.bowl == bowl.id and bowl.rows.any(row => {
-    row.line.id == weighing.line and row.is_overpoured() and weighing.grams > row.planned
+    row.line.id == weighing.line and row.is_overpoured() and grams > row.planned
   })
 }

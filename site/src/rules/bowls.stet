@@ -125,6 +125,10 @@ pub spec fn rows_drawn(rows: [Row], kind: Kind, part: Part) -> Int {
 // `bowls` has the mixer loads, the levains and the soakers, in no particular order.
 pub data Bake { feed: Bowl, bowls: List<Bowl> }
 
+pub fn Bake.bowl(self, id: BowlId) -> Bowl? {
+  if id == @feed.id { @feed } else { @bowls.first_where(bowl => bowl.id == id) }
+}
+
 // A formula's bowls, in the order that they're mixed.
 pub fn Bake.bowls_of(self, formula: Id) -> List<Bowl> {
   if formula == @feed.id.formula { return [@feed] }

@@ -1,10 +1,12 @@
 // All that she has written today, and the changes that she can make to it.
 import json { Json }
 import ./book { Book, Grams, Id, JarWeight, Shape, starter_id }
-import ./bowls { BowlId }
+import ./bowls { BowlId, Row }
 import ./fields { Cell, Field }
 import ./formulas { Ingredient, Template }
-import ./weighings { Weighing, without_bowl, without_box }
+import ./plan { plan_bake }
+import ./rescue { rescue }
+import ./weighings { Role, Weighing, is_mid_rescue, latest_rescue, without_bowl, written_in }
 
 pub data Day { book: Book, weighings: List<Weighing> = [] }
 pub Day is Json
@@ -33,10 +35,10 @@ pub fn Day.read(saved: Str) -> Day? {
 pub fn Day.apply(edit self, change: Edit) {
   match change {
     :set(field, number) => @set(field, number)
-    :rub_out(cell) => @weighings = without_box(@weighings, cell.bowl, cell.line)
+    :rub_out(cell) => @rub_out(cell)
     :rub_out_bowl(bowl) => @weighings = without_bowl(@weighings, bowl)
-    :top_up(cell, grams) => @set(:written(cell), grams)
-    :undo_rescue(bowl) => @weighings = without_bowl(@weighings, bowl)
+    :top_up(cell, grams) => @record(cell, grams, :addition)
+    :undo_rescue(bowl) => @undo_rescue(bowl)
     :add_formula(template) => formulas.add_formula(edit @book, template)
     :remove_formula(id) => formulas.remove_formula(edit @book, id)
     :rename(id, name) => formulas.rename(edit @book, id, name)
@@ -76,6 +78,37 @@ fn Day.set(edit self, field: Field, number: Int) {
     :tub_scrapings => @book.tub_scrapings = number
     :in_jar => @book.starter.in_jar = number
     :kept => @book.starter.kept = number
-    :written(cell) => @weighings.push(Weighing { bowl: cell.bowl, line: cell.line, grams: number })
+    :written(cell) => @write(cell, number)
   }
+}
+
+fn Day.write(edit self, cell: Cell, grams: Grams) {
+  @record(cell, grams, if @would_begin_rescue(cell, grams) { :begins_rescue } else { :plain })
+}
+
+// Typing the weight that a box already holds isn't another overpour.
+fn Day.would_begin_rescue(self, cell: Cell, grams: Grams) -> Bool {
+  not is_mid_rescue(@weighings, cell.bowl) and @rows_of(cell.bowl).any(row => {
+    row.line.id == cell.line and grams > row.planned and grams != row.in_bowl()
+  })
+}
+
+fn Day.rub_out(edit self, cell: Cell) {
+  if written_in(@weighings, cell.bowl, cell.line) is none { return }
+  is_still_over = @rows_of(cell.bowl).any(row => row.line.id != cell.line and row.is_overpoured())
+  @record(cell, none, if is_still_over { :plain } else { :calls_off_rescues })
+}
+
+fn Day.record(edit self, cell: Cell, grams: Grams?, role: Role) {
+  @weighings.push(Weighing { bowl: cell.bowl, line: cell.line, grams, role })
+}
+
+fn Day.undo_rescue(edit self, bowl: BowlId) {
+  start = latest_rescue(@weighings, bowl) else 0
+  @weighings = @weighings[..start] + without_bowl(@weighings[start..], bowl)
+}
+
+// A bowl's rows with what's written in them, or no rows if it has left the sheet.
+fn Day.rows_of(self, id: BowlId) -> List<Row> {
+  rescue(plan_bake(@book).bowl(id) else return [], @weighings).rows
 }

@@ -3,6 +3,7 @@ import ./bake { work_out }
 import ./bowls { Bowl }
 import ./fields { cell_of }
 import ./sample { baguette, bakery, country, white_levain }
+import ./weighings { bowls_written }
 
 // Two loads of one bread, another that shares their levain, and the two tubs behind them.
 const benches: List<BowlId> = [
@@ -19,7 +20,7 @@ type Step = here(Act) | twice_here(Act, Act) | anywhere(bowl: u8, act: Act) | or
 type Steps = List<Step> where it.size <= 40
 
 fn bowl_in(day: Day, id: BowlId) -> Bowl {
-  work_out(day.book, day.weighings).bowls_of(id.formula)[id.load - 1]
+  work_out(day.book, day.weighings).bowl(id) else panic("the bowl has left the sheet")
 }
 
 fn boxes_of(bowl: Bowl) -> List<Grams?> { bowl.rows.map(row => row.written) }
@@ -144,4 +145,32 @@ test "undoing a rescue restores the whole bake, whatever the bowls held before" 
   day.apply(:undo_rescue(id))
   expect boxes_of(bowl_in(day, id)) == boxes_of(held)
   expect work_out(day.book, day.weighings) == work_out(before.book, before.weighings)
+}
+
+const load = BowlId { formula: country }
+const flour = Cell { bowl: load, line: 20 }
+const water = Cell { bowl: load, line: 22 }
+const salt = Cell { bowl: load, line: 24 }
+const baguette_water = Cell { bowl: BowlId { formula: baguette }, line: 31 }
+
+fn pour(cell: Cell, grams: Int) -> Edit { :set(:written(cell), grams) }
+
+fn sample_after(changes: [Edit]) -> Day { Day { book: bakery() }.after(changes) }
+
+test "an emptied box gives up its turn at the levain, and its bowl is no longer listed" {
+  day = sample_after([pour(water, 10_000), pour(baguette_water, 10_560), :rub_out(water)])
+  expect bowls_written(day.weighings) == [baguette_water.bowl]
+  expect bowl_in(day.after([pour(water, 10_000)]), load).rows[3].to_add() == 364 - 354
+  expect day.after([:rub_out(water)]) == day
+}
+
+test "an overpour that's rubbed out leaves no rescue for a later one to join" {
+  before = sample_after([pour(water, 10_000), :rub_out(water), pour(flour, 10_000)])
+  expect before.after([pour(salt, 330), :undo_rescue(load)]) == before
+}
+
+test "a new order or formula doesn't move the start of a rescue, and isn't undone with it" {
+  change = each(Edit.set(:ordered(country), 40), Edit.set(:percent(water.line), 90_00))
+  rescued = sample_after([pour(flour, 10_000), pour(water, 10_000), pour(salt, 330), change])
+  expect rescued.after([:undo_rescue(load)]) == sample_after([pour(flour, 10_000), change])
 }

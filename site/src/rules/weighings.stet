@@ -1,9 +1,20 @@
-// The actual weights that she has written in the sheet's boxes, oldest first.
+// What she has done to the sheet's Actual boxes, oldest first. Nothing is forgotten when a box is
+// written over or emptied, so a rescue is undone by dropping its bowl's weighings from there on.
 import json { Json }
 import ./book { Grams, Id }
 import ./bowls { BowlId }
 
-pub data Weighing { bowl: BowlId, line: Id, grams: Grams }
+// What a weighing meant to its bowl when she made it. That's saved, since the plan can change.
+pub type Role =
+  | plain
+  | begins_rescue
+  | addition  // It was written by "I've added these".
+  | calls_off_rescues  // It emptied a box, and left nothing over the plan.
+
+// `grams` is none where she emptied the box.
+pub data Weighing { bowl: BowlId, line: Id, grams: Grams?, role: Role = :plain }
+
+pub Role is Json
 pub Weighing is Json
 
 // A box that has been written in twice holds the later weight.
@@ -11,18 +22,41 @@ pub fn written_in(weighings: [Weighing], bowl: BowlId, line: Id) -> Grams? {
   weighings.last_where(it => it.bowl == bowl and it.line == line)?.grams
 }
 
-pub fn without_box(weighings: [Weighing], bowl: BowlId, line: Id) -> List<Weighing> {
-  weighings.filter(it => it.bowl != bowl or it.line != line)
+// The weights whose boxes haven't been emptied since.
+pub fn not_rubbed_out(weighings: [Weighing]) -> List<Weighing> {
+  var kept = List<Weighing>()
+  for weighing in weighings {
+    if weighing.grams is none {
+      kept.retain(it => it.bowl != weighing.bowl or it.line != weighing.line)
+    } else {
+      kept.push(weighing)
+    }
+  }
+
+  kept
 }
 
 pub fn without_bowl(weighings: [Weighing], bowl: BowlId) -> List<Weighing> {
   weighings.filter(it => it.bowl != bowl)
 }
 
+// Whether another overpour would join the bowl's latest rescue.
+pub fn is_mid_rescue(weighings: [Weighing], bowl: BowlId) -> Bool {
+  weighings.last_where(it => it.bowl == bowl and it.role != :plain)?.role == :begins_rescue
+}
+
+// The position of the weighing that began the bowl's latest rescue.
+pub fn latest_rescue(weighings: [Weighing], bowl: BowlId) -> Int? {
+  at = try weighings.find_last_where(
+    it => it.bowl == bowl and it.role is :begins_rescue | :calls_off_rescues
+  )
+  if weighings[at].role == :begins_rescue { at } else { none }
+}
+
 // Each bowl that has been written on, once.
 pub fn bowls_written(weighings: [Weighing]) -> List<BowlId> {
   var written = List<BowlId>()
-  for weighing in weighings {
+  for weighing in not_rubbed_out(weighings) {
     if not written.has(weighing.bowl) { written.push(weighing.bowl) }
   }
 

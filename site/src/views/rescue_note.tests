@@ -219,3 +219,22 @@ test "undoing a rescue leaves a later one in another bowl" {
   expect tab.is_visible("Caraway rye: Rye sour to add, 89 g")
   expect tab.has_text(css("#bowl-4-1"), "Rye sour will stretch, with 59 g to spare.")
 }
+
+test "undoing a rescue fills a box that was emptied during it" {
+  tab = open_tab("/")
+  make_first_rescue(tab)
+  fill(tab, salt, "330")
+  for box in [salt, "Country loaf, load 1: White levain, actual"] { fill(tab, box, "") }
+
+  tab.click("Undo this rescue")
+  expect_first_rescue(tab)
+}
+
+test "with nothing over, the button clears every box" {
+  tab = open_tab("/")
+  fill(tab, flour, "10,000")
+  fill(tab, water, "10,000")
+  fill(tab, water, "9,195")
+  tab.click("Clear these boxes")
+  expect boxes(tab) == ["", "", "", "", ""]
+}
