@@ -1,11 +1,12 @@
 // All that she has written today, and the changes that she can make to it.
 import json { Json }
+import ./bake { work_out }
 import ./book { Book, Grams, Id, JarWeight, Shape, starter_id }
 import ./bowls { BowlId, Row }
 import ./fields { Cell, Field }
 import ./formulas { Ingredient, Template }
 import ./plan { plan_bake }
-import ./rescue { rescue }
+import ./rescue { furthest_over, rescue }
 import ./weighings { Role, Weighing, is_mid_rescue, latest_rescue, without_bowl, written_in }
 
 pub data Day { book: Book, weighings: List<Weighing> = [] }
@@ -104,8 +105,24 @@ fn Day.record(edit self, cell: Cell, grams: Grams?, role: Role) {
 }
 
 fn Day.undo_rescue(edit self, bowl: BowlId) {
-  start = latest_rescue(@weighings, bowl) else 0
+  start = latest_rescue(@weighings, bowl) else @likely_rescue(bowl) else return
   @weighings = @weighings[..start] + without_bowl(@weighings[start..], bowl)
+}
+
+// Where a rescue is taken to have begun if no weighing says, because the plan has shrunk since or
+// the day was saved without roles. That's the last overpour that found no rescue unfinished.
+fn Day.likely_rescue(self, id: BowlId) -> Int? {
+  rows = @rows_of(id)
+  for at, weighing in reverse @weighings {
+    if weighing.bowl != id { continue }
+    grams = weighing.grams else continue
+    if not rows.any(row => row.line.id == weighing.line and grams > row.planned) { continue }
+
+    earlier = (try work_out(@book, @weighings[..at]).bowl(id)).rows
+    if furthest_over(earlier) is none or earlier.all(row => row.to_add() == 0) { return at }
+  }
+
+  none
 }
 
 // A bowl's rows with what's written in them, or no rows if it has left the sheet.

@@ -71,7 +71,9 @@ fn perform(edit day: Day, edit memory: Memory, id: BowlId, act: Act) {
       memory.is_rescuing = false
     }
     :undo if memory.has_overpour(bowl) => {
+      count = day.weighings.size
       day.apply(:undo_rescue(id))
+      expect day.weighings.size < count
 
       // If she wrote no overpour, then an order made one, and she has nothing to remember.
       memory.boxes = memory.before.pop() else boxes_of(bowl_in(day, id))
@@ -173,4 +175,11 @@ test "a new order or formula doesn't move the start of a rescue, and isn't undon
   change = each(Edit.set(:ordered(country), 40), Edit.set(:percent(water.line), 90_00))
   rescued = sample_after([pour(flour, 10_000), pour(water, 10_000), pour(salt, 330), change])
   expect rescued.after([:undo_rescue(load)]) == sample_after([pour(flour, 10_000), change])
+}
+
+test "when a smaller order makes an overpour, its rescue began with the weight that's now over" {
+  fewer = Edit.set(:ordered(country), 44)
+  day = sample_after([pour(salt, 200), pour(flour, 10_856), pour(water, 9_195), fewer])
+  expect day.after([:undo_rescue(load)]) == sample_after([pour(salt, 200), fewer])
+  expect day.after([pour(salt, 330), :undo_rescue(load)]) == day
 }

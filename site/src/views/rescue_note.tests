@@ -1,4 +1,6 @@
+import json
 import test_tabs { BrowserTab, css, open_tab }
+import ../rules/sample { bakery }
 import ./baker { fill }
 
 with test_tabs
@@ -171,12 +173,12 @@ test "undoing a second rescue keeps the first, and doesn't offer its levain agai
 
 test "undoing again takes back the rescue before" {
   tab = open_tab("/")
-  sample = tab.texts(css("main section"))
+  before = tab.texts(css("main section"))
   make_first_rescue(tab)
   fill(tab, salt, "330")
   tab.click("Undo this rescue")
   tab.click("Undo this rescue")
-  expect boxes(tab) == ["", "", "", "", ""] and tab.texts(css("main section")) == sample
+  expect boxes(tab) == ["", "", "", "", ""] and tab.texts(css("main section")) == before
 }
 
 test "undoing a rescue after a reload takes its additions with it, and no others" {
@@ -236,5 +238,26 @@ test "with nothing over, the button clears every box" {
   fill(tab, water, "10,000")
   fill(tab, water, "9,195")
   tab.click("Clear these boxes")
+  expect boxes(tab) == ["", "", "", "", ""]
+}
+
+test "a sheet that was saved without its rescues opens, and they're undone one at a time" {
+  weighings = [(22, 10_000), (20, 11_805), (21, 2_083), (23, 2_777), (24, 305), (24, 330)].map(
+    it => json.fill(`{"bowl":{"formula":1,"load":1},"line":?,"grams":?}`, it.0, it.1)
+  )
+  tab = open_tab("/")
+  tab.store(
+    :local,
+    "day",
+    "\{\"book\":{json.encode(bakery())},\"weighings\":[{weighings.join(",")}]}",
+  )
+  tab.reload()
+  expect boxes(tab) == ["11,805", "2,083", "10,000", "2,777", "330"]
+  tab.click("Undo this rescue")
+  expect_first_rescue(tab)
+  fill(tab, flour, "12,000")
+  tab.click("Undo this rescue")
+  expect_first_rescue(tab)
+  tab.click("Undo this rescue")
   expect boxes(tab) == ["", "", "", "", ""]
 }
