@@ -27,12 +27,14 @@ These are proved, for every calculation that finishes. It isn't proved that none
 - **The sheet never spends the starter that's kept back.** It's all there after every levain and every rescue, unless you write that too much starter was itself poured. Then it's short by no more than that overpour, and while it's short no rescue gets any starter.
 - **A rescue never removes anything.** No bowl is to end with less of an ingredient than was planned, or than you wrote.
 - **A rescue asks for the formula.** Each ingredient is brought into proportion with the worst overpour, rounded down to a gram, and never below its planned weight. Given what's spare of a tub, rescues get no more than that, and all of it if they need it.
-- **Undoing a rescue restores every weight.** If you write in an empty bowl's boxes and then clear the bowl, the whole bake is as it was.
+- **Undoing a rescue takes back just that rescue.** Where its beginning is on record, undoing drops all that was written in that bowl from then on, and keeps all that came before, earlier rescues included. Orders, formulas and other bowls' actual weights always stay as they are.
+- **Clearing a bowl restores every weight.** If you write in an empty bowl's boxes and then clear the bowl, the whole bake is as it was.
 
 These are only tested.
 
 - Each figure equals the arithmetic that's shown for it, and no working goes round in a circle. That's checked on generated bakeries and overpours.
 - That the proved steps are joined up rightly. The rules on shares, the order and the rescue's formula are proved of each step by itself, and not of the finished sheet.
+- Which overpours begin a rescue, and finding where one began when that isn't on record. The first is compared with a plain model on generated days.
 - Finding the weight that was last written in a box.
 - How much of a levain, a soaker or the jar is spare, and which rescue gets it first.
 - Hydration, spare dough, the stores' totals and the list of what would change.

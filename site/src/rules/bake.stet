@@ -54,8 +54,8 @@ pub spec fn starter_left(book: Book, bake: Bake) -> Int {
     - total_drawn(bake.bowls, :starter, :extra)
 }
 
-// Whatever she writes in a bowl's boxes, rubbing it out leaves the sheet as it was before.
-pub proof fn undoing_restores_the_sheet(
+// Whatever she writes in an empty bowl's boxes, clearing them leaves the sheet as it was before.
+pub proof fn clearing_restores_the_sheet(
   book: Book,
   before: [Weighing],
   writing: [Weighing],

@@ -84,6 +84,11 @@ fn Day.set(edit self, field: Field, number: Int) {
 }
 
 fn Day.write(edit self, cell: Cell, grams: Grams) {
+  spec first = Weighing { bowl: cell.bowl, line: cell.line, grams, role: :begins_rescue }
+
+  // A rescue begins on top of all that was written, which is what undoing it leaves.
+  claim if old @would_begin_rescue(cell, grams) { @weighings == old @weighings + [first] }
+
   @record(cell, grams, if @would_begin_rescue(cell, grams) { :begins_rescue } else { :plain })
 }
 
@@ -105,8 +110,24 @@ fn Day.record(edit self, cell: Cell, grams: Grams?, role: Role) {
 }
 
 fn Day.undo_rescue(edit self, bowl: BowlId) {
+  // Orders, formulas and other bowls' weights stay as they are.
+  claim identical(@book, old @book)
+  claim without_bowl(@weighings, bowl) == without_bowl(old @weighings, bowl)
+
   start = latest_rescue(@weighings, bowl) else @likely_rescue(bowl) else return
   @weighings = @weighings[..start] + without_bowl(@weighings[start..], bowl)
+}
+
+// However a rescue goes on, undoing it drops just its own weighings. Earlier rescues stay whole.
+pub proof fn undoing_keeps_all_that_came_before(
+  day: Day,
+  before: [Weighing],
+  first: Weighing,
+  since: [Weighing],
+) {
+  require day.weighings == before + [first] + since and first.role == :begins_rescue
+  require every later in since { later.bowl != first.bowl or later.role is :plain | :addition }
+  claim day.after([:undo_rescue(first.bowl)]).weighings == before + without_bowl(since, first.bowl)
 }
 
 // Where a rescue is taken to have begun if no weighing says, because the plan has shrunk since or

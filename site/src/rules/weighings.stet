@@ -8,7 +8,7 @@ import ./bowls { BowlId }
 pub type Role =
   | plain
   | begins_rescue
-  | addition  // It was written by "I've added these".
+  | addition           // It was written by "I've added these".
   | calls_off_rescues  // It emptied a box, and left nothing over the plan.
 
 // `grams` is none where she emptied the box.
