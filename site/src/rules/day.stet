@@ -34,6 +34,10 @@ pub fn Day.read(saved: Str) -> Day? {
 
 // An edit to something that's no longer there does nothing.
 pub fn Day.apply(edit self, change: Edit) {
+  claim if change is :set(:written(cell), grams) { has_filled(old self, self, cell, grams) }
+  claim if change is :top_up(cell, grams) { has_filled(old self, self, cell, grams) }
+  claim if change is :rub_out(cell) { has_filled(old self, self, cell, none) }
+
   match change {
     :set(field, number) => @set(field, number)
     :rub_out(cell) => @rub_out(cell)
@@ -49,6 +53,17 @@ pub fn Day.apply(edit self, change: Edit) {
     :new_day => @turn_over()
     :replace(other) => self = other
   }
+}
+
+// Whether one box now holds `grams`, while the book and every other box are as they were.
+pub spec fn has_filled(before: Day, after: Day, cell: Cell, grams: Int?) -> Bool {
+  identical(after.book, before.book)
+    and written_in(after.weighings, cell.bowl, cell.line) == grams
+    and every other: Cell {
+      other == cell
+        or written_in(after.weighings, other.bowl, other.line)
+          == written_in(before.weighings, other.bowl, other.line)
+    }
 }
 
 pub fn Day.after(take self, changes: [Edit]) -> Day {

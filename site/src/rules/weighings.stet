@@ -17,9 +17,24 @@ pub data Weighing { bowl: BowlId, line: Id, grams: Grams?, role: Role = :plain }
 pub Role is Json
 pub Weighing is Json
 
-// A box that has been written in twice holds the later weight.
 pub fn written_in(weighings: [Weighing], bowl: BowlId, line: Id) -> Grams? {
+  // A box holds whatever she last did to it, and is empty if she has never touched it.
+  claim every at, weighing in weighings {
+    if is_in_box(weighing, bowl, line) and is_untouched_from(weighings, at + 1, bowl, line) {
+      result == weighing.grams
+    }
+  }
+  claim if is_untouched_from(weighings, 0, bowl, line) { result is none }
+
   weighings.last_where(it => it.bowl == bowl and it.line == line)?.grams
+}
+
+pub spec fn is_in_box(weighing: Weighing, bowl: BowlId, line: Id) -> Bool {
+  weighing.bowl == bowl and weighing.line == line
+}
+
+pub spec fn is_untouched_from(weighings: [Weighing], start: Int, bowl: BowlId, line: Id) -> Bool {
+  every at, weighing in weighings { at < start or not is_in_box(weighing, bowl, line) }
 }
 
 // The weights whose boxes haven't been emptied since.
