@@ -77,6 +77,8 @@ pub fn Book.prep(self, id: Id) -> Prep? { @preps.first_where(prep => prep.id == 
 // Whether every id is its own, and each formula draws only on the stage before it: a dough on
 // levains and soakers, a levain on the starter, and the feed on the jar.
 pub fn Book.is_sound(self) -> Bool {
+  claim if result { is_well_formed(self) }
+
   dough_lines = @breads.flat_map(bread => bread.lines)
   prep_lines = @preps.flat_map(prep => prep.lines)
   ids = @breads.map(bread => bread.id)
@@ -91,6 +93,41 @@ pub fn Book.is_sound(self) -> Bool {
     and prep_lines.all(line => not line.kind.is_made() or line.kind == :starter)
     and @starter.lines[0].kind == :jar
     and @starter.lines[1..].all(line => not line.kind.is_made())
+}
+
+// As much of being sound as the claims about the sheet rely on. It leaves out the lines' ids.
+pub spec fn is_well_formed(book: Book) -> Bool {
+  has_own_ids(book)
+    and (every bread in book.breads { suits_a_dough(bread.lines, book.preps) })
+    and (every prep in book.preps { suits_a_prep(prep.lines) })
+    and suits_the_feed(book.starter.lines)
+}
+
+pub spec fn has_own_ids(book: Book) -> Bool {
+  book.breads.all_distinct(bread => bread.id)
+    and book.preps.all_distinct(prep => prep.id)
+    and (every bread in book.breads {
+      every prep in book.preps { bread.id != prep.id }
+    })
+    and (every bread in book.breads { starter_id < bread.id < book.next_id })
+    and (every prep in book.preps { starter_id < prep.id < book.next_id })
+    and starter_id < book.next_id
+}
+
+pub spec fn suits_a_dough(lines: [Line], preps: [Prep]) -> Bool {
+  every line in lines {
+    not line.kind.is_made() or any prep in preps { line.kind == :prep(prep.id) }
+  }
+}
+
+pub spec fn suits_a_prep(lines: [Line]) -> Bool {
+  every line in lines { not line.kind.is_made() or line.kind == :starter }
+}
+
+pub spec fn suits_the_feed(lines: [Line]) -> Bool {
+  every at, line in lines {
+    if at == 0 { line.kind == :jar } else { not line.kind.is_made() }
+  }
 }
 
 pub fn Book.change_bread(edit self, id: Id, change: fn(edit Bread)) {

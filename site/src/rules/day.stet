@@ -1,7 +1,7 @@
 // All that she has written today, and the changes that she can make to it.
 import json { Json }
 import ./bake { work_out }
-import ./book { Book, Grams, Id, JarWeight, Shape, starter_id }
+import ./book { Book, Grams, Id, JarWeight, Shape, is_well_formed, starter_id }
 import ./bowls { BowlId, Row }
 import ./fields { Cell, Field }
 import ./formulas { Ingredient, Template }
@@ -28,6 +28,8 @@ pub type Edit =
   | replace(Day)
 
 pub fn Day.read(saved: Str) -> Day? {
+  claim if result is some(opened) { is_well_formed(opened.book) }
+
   day = try json.try_decode<Day>(saved)
   if day.book.is_sound() { day } else { none }
 }
@@ -37,6 +39,13 @@ pub fn Day.apply(edit self, change: Edit) {
   claim if change is :set(:written(cell), grams) { has_filled(old self, self, cell, grams) }
   claim if change is :top_up(cell, grams) { has_filled(old self, self, cell, grams) }
   claim if change is :rub_out(cell) { has_filled(old self, self, cell, none) }
+
+  // No edit spoils the book, so what's proved of a well-formed one holds all day.
+  claim if change is :replace(other) {
+    identical(self, other)
+  } else if is_well_formed(old @book) {
+    is_well_formed(@book)
+  }
 
   match change {
     :set(field, number) => @set(field, number)
@@ -81,6 +90,7 @@ fn Day.turn_over(edit self) {
 
 fn Day.set(edit self, field: Field, number: Int) {
   require field.takes(number)
+  claim if is_well_formed(old @book) { is_well_formed(@book) }
 
   match field {
     :ordered(id) => @book.change_bread(id, bread => bread.ordered = number)

@@ -1,12 +1,14 @@
 // Changes to the formulas themselves. Each leaves the book sound, or does nothing.
 import text_search { fold }
-import ./book { Book, Bread, Id, Kind, Line, Lines, Percent, Prep, starter_id }
+import ./book { Book, Bread, Id, Kind, Line, Lines, Percent, Prep, is_well_formed, starter_id }
 
 pub data Ingredient { name: Text, kind: Kind }
 
 pub type Template = bread | levain | soaker
 
 pub fn add_formula(edit book: Book, template: Template) {
+  claim if is_well_formed(old book) { is_well_formed(book) }
+
   id = new_id(edit book)
   name = unused_name(book, "New {template.name}")
   var lines = List<Line>()
@@ -54,6 +56,8 @@ pub fn formula_named(book: Book, name: Str) -> Id? {
 }
 
 pub fn rename(edit book: Book, id: Id, name: Str) {
+  claim if is_well_formed(old book) { is_well_formed(book) }
+
   book.change_bread(id, bread => bread.name = name)
   book.change_prep(id, prep => prep.name = name)
   book.change_lines(line => if line.kind == :prep(id) { line.name = name })
@@ -65,6 +69,8 @@ pub fn breads_using(book: Book, prep: Id) -> List<Bread> {
 
 // A levain or a soaker stays for as long as a dough calls for it.
 pub fn remove_formula(edit book: Book, id: Id) {
+  claim if is_well_formed(old book) { is_well_formed(book) }
+
   book.breads.retain(bread => bread.id != id)
   if breads_using(book, id).is_empty() { book.preps.retain(prep => prep.id != id) }
 }
@@ -82,6 +88,8 @@ fn set_lines(edit book: Book, formula: Id, lines: Lines) {
 }
 
 pub fn add_line(edit book: Book, formula: Id, ingredient: Ingredient) {
+  claim if is_well_formed(old book) { is_well_formed(book) }
+
   var lines: List<Line> = lines_of(book, formula) else return
   (name, kind) = (ingredient.name, ingredient.kind)
   if kind.is_made() and not preps_for(book, formula).has(ingredient) { return }
@@ -112,6 +120,8 @@ pub fn can_remove_line(book: Book, formula: Id, line: Line) -> Bool {
 }
 
 pub fn remove_line(edit book: Book, formula: Id, id: Id) {
+  claim if is_well_formed(old book) { is_well_formed(book) }
+
   lines = lines_of(book, formula) else return
   kept = lines.filter(line => line.id != id or not can_remove_line(book, formula, line))
   set_lines(edit book, formula, kept)

@@ -24,6 +24,7 @@ pub fn written_in(weighings: [Weighing], bowl: BowlId, line: Id) -> Grams? {
       result == weighing.grams
     }
   }
+
   claim if is_untouched_from(weighings, 0, bowl, line) { result is none }
 
   weighings.last_where(it => it.bowl == bowl and it.line == line)?.grams
