@@ -1,10 +1,16 @@
 // Works the whole sheet out: backward to the plan, and then forward through what was weighed.
-import ./book { Book, Kind }
+import ./book { Book, Id, Kind, is_well_formed }
 import ./bowls { Bake, Bowl, BowlId, Part, drawn, total_drawn }
 import ./plan { plan_bake }
-import ./rations { ration }
+import ./promises {
+  asks_for_its_formula, fills_the_book, follows_a_formula, has_same_plan, is_feed_of,
+  leads_the_rescue, planned_yield,
+}
+import ./rations { differs_only_in_targets, ration }
 import ./rescue { rescue }
 import ./weighings { Weighing, not_rubbed_out, without_bowl, written_in }
+
+part proofs/bake
 
 // Each stage is settled before the next, since a rescued levain has more to give to the doughs.
 pub fn work_out(book: Book, weighings: [Weighing]) -> Bake {
@@ -19,20 +25,40 @@ pub fn work_out(book: Book, weighings: [Weighing]) -> Bake {
   claim holds_all_that_is_written(result.feed, weighings)
   claim every bowl in result.bowls { holds_all_that_is_written(bowl, weighings) }
 
+  // Each bowl is weighed out by its formula, and between them they fill the orders.
+  claim is_feed_of(book, result.feed)
+  claim every bowl in result.bowls { follows_a_formula(book, bowl) }
+  claim if is_well_formed(book) { fills_the_book(book, result.bowls) }
+
+  // Each rescue asks for just what restores its formula.
+  claim asks_for_its_formula(result.feed.rows)
+  claim every bowl in result.bowls { asks_for_its_formula(bowl.rows) }
+
   plan = plan_bake(book)
   feed = share([rescue(plan.feed, weighings)], :jar, book.starter.in_jar)[0]
-  var bowls =
-    share(rescue_in_turn(plan.bowls, weighings), :starter, usable(book, feed) - book.starter.kept)
+  rescued = rescue_in_turn(plan.bowls, weighings)
+  var bowls = share(rescued, :starter, usable(book, feed) - book.starter.kept)
   prove feed.total == plan.feed.total
   spec seeded = bowls
   for prep in book.preps {
-    invariant every bowl in bowls { holds_all_that_is_written(bowl, weighings) }
+    invariant differ_only_in_targets(bowls, rescued)
     invariant every part: Part {
       total_drawn(bowls, :starter, part) == total_drawn(seeded, :starter, part)
     }
 
     tub = bowls.first_where(bowl => bowl.id.formula == prep.id) else panic("a prep has no bowl")
     bowls = share(bowls, :prep(prep.id), usable(book, tub))
+  }
+
+  proof {
+    rationing_keeps_what_is_asked(feed, rescue(plan.feed, weighings))
+    prove every at, bowl in bowls { asks_for_its_formula(bowl.rows) } by {
+      rationing_keeps_what_is_asked(bowl, rescued[at])
+    }
+
+    rationing_keeps_the_plans(bowls, rescued)
+    same_plans_keep_the_promises(book, rescued, plan.bowls)
+    same_plans_keep_the_promises(book, bowls, rescued)
   }
 
   Bake { feed, bowls }
@@ -79,7 +105,10 @@ fn share(bowls: [Bowl], kind: Kind, supply: Int) -> List<Bowl> {
 // The bowls come back in the order that their overpours were written, so that a later rescue
 // doesn't take levain that an earlier one has been told to use.
 fn rescue_in_turn(bowls: [Bowl], weighings: [Weighing]) -> List<Bowl> {
-  claim total_drawn(result, :starter, :planned) == total_drawn(bowls, :starter, :planned)
+  claim have_same_plans(result, bowls)
+  claim every bowl in result {
+    holds_all_that_is_written(bowl, weighings) and asks_for_its_formula(bowl.rows)
+  }
 
   standing = not_rubbed_out(weighings)
   bowls.map(bowl => rescue(bowl, weighings)).sorted_by(bowl => turn(bowl, standing))

@@ -1,16 +1,66 @@
 // Works backward from the loaves that are ordered to tonight's starter feed.
-import ./book { Allowance, Book, Bread, Kind, Line, Prep, Starter, hundred_percent, starter_id }
-import ./bowls { Bake, Bowl, BowlId, Row, drawn, total_drawn }
-import ./shares { is_near_share, share_out }
+import ./book {
+  Allowance, Book, Bread, Id, Kind, Line, Prep, Starter, hundred_percent, has_own_ids,
+  is_well_formed, starter_id,
+}
+import ./bowls { Bake, Bowl, BowlId, Row, drawn, rows_drawn, total_drawn }
+import ./promises {
+  covers_its_doughs, fills_the_book, follows_a_formula, is_feed_of, is_load_of, is_shared_out,
+  is_tub_of, meets_order, planned_yield,
+}
+import ./shares { share_out }
 
 pub fn plan_bake(book: Book) -> Bake {
   // Every levain gets its starter, and what's kept back for tomorrow is still there.
   claim result.feed.total - book.tub_scrapings - total_drawn(result.bowls, :starter, :planned)
     >= book.starter.kept
+  claim is_feed_of(book, result.feed)
+  claim every bowl in result.bowls { follows_a_formula(book, bowl) }
+  claim if is_well_formed(book) { fills_the_book(book, result.bowls) }
 
-  loads = book.breads.flat_map(bread => plan_loads(book, bread))
-  bowls = loads + book.preps.map(prep => plan_prep(book, prep, loads))
+  loads = plan_doughs(book)
+  tubs = plan_preps(book, loads)
+  proof if is_well_formed(book) {
+    prove every bread in book.breads { planned_yield(tubs, bread.id, book.bowl_scrapings) == 0 }
+    prove every at, prep in book.preps { covers_its_doughs(book, tubs[at], loads + tubs) }
+  }
+
+  bowls = loads + tubs
   Bake { feed: plan_feed(book, bowls), bowls }
+}
+
+fn plan_doughs(book: Book) -> List<Bowl> {
+  claim every load in result {
+    any bread in book.breads { is_load_of(book, bread, load) }
+  }
+
+  claim if has_own_ids(book) { result.all_distinct(load => load.id) }
+  claim if has_own_ids(book) {
+    every bread in book.breads { meets_order(book, result, bread) }
+  }
+
+  var loads = List<Bowl>()
+  for at, bread in book.breads {
+    invariant every load in loads {
+      any done in 0..at { is_load_of(book, book.breads[done], load) }
+    }
+
+    invariant if has_own_ids(book) { loads.all_distinct(load => load.id) }
+    invariant if has_own_ids(book) {
+      every done in 0..at { meets_order(book, loads, book.breads[done]) }
+    }
+
+    more = plan_loads(book, bread)
+    prove meets_order(book, more, bread)
+    prove every other: Id {
+      other == bread.id or planned_yield(more, other, book.bowl_scrapings) == 0
+    }
+
+    prove if has_own_ids(book) { planned_yield(loads, bread.id, book.bowl_scrapings) == 0 }
+    loads.append(more)
+  }
+
+  loads
 }
 
 // The dough for one loaf, before the oven takes its share.
@@ -55,6 +105,8 @@ fn plan_loads(book: Book, bread: Bread) -> List<Bowl> {
     every load in result { load.total <= book.mixer }
   }
 
+  claim every at, load in result { is_load_of(book, bread, load) and load.id.load == at + 1 }
+
   piece = piece_weight(bread)
   counts = loaves_by_load(book, bread)
   var loads = List<Bowl>()
@@ -69,9 +121,33 @@ fn plan_loads(book: Book, bread: Bread) -> List<Bowl> {
   loads
 }
 
+fn plan_preps(book: Book, loads: [Bowl]) -> List<Bowl> {
+  claim result.size == book.preps.size
+  claim every at, tub in result {
+    is_tub_of(book.preps[at], tub) and covers_its_doughs(book, tub, loads)
+  }
+
+  claim if is_well_formed(book) {
+    every id: Id { total_drawn(result, :prep(id), :planned) == 0 }
+  }
+
+  var tubs = List<Bowl>()
+  for prep in book.preps {
+    tub = plan_prep(book, prep, loads)
+    prove if is_well_formed(book) {
+      every id: Id { rows_drawn(tub.rows, :prep(id), :planned) == 0 }
+    }
+
+    tubs.push(tub)
+  }
+
+  tubs
+}
+
 fn plan_prep(book: Book, prep: Prep, loads: [Bowl]) -> Bowl {
   spec wanted = total_drawn(loads, :prep(prep.id), :planned)
   claim if wanted > 0 { result.total - book.tub_scrapings >= wanted } else { result.total == 0 }
+  claim is_tub_of(prep, result)
 
   needed = drawn(loads, :prep(prep.id))
   total = if needed == 0 { 0 } else { needed + margin(needed, prep.spare) + book.tub_scrapings }
@@ -83,6 +159,7 @@ fn plan_feed(book: Book, bowls: [Bowl]) -> Bowl {
   claim result.total - book.tub_scrapings - total_drawn(bowls, :starter, :planned)
     >= book.starter.kept
   claim result.rows[0].planned <= book.starter.in_jar
+  claim is_feed_of(book, result)
 
   starter = book.starter
   needed = drawn(bowls, :starter)
@@ -96,6 +173,8 @@ fn plan_feed(book: Book, bowls: [Bowl]) -> Bowl {
 pub fn usual_seed(starter: Starter, total: Int) -> Int {
   require total >= 0
   claim 0 <= result <= total
+  claim result
+    == (total * starter.lines[0].percent).ceil_div(starter.lines.sum(line => line.percent))
 
   seed = starter.lines[0].percent
   (total * seed).ceil_div(seed + total_percent(starter.lines[1..]))
@@ -108,10 +187,7 @@ pub fn margin(needed: Int, spare: Allowance) -> Int { (needed * spare).ceil_div(
 fn weigh_up(total: Int, lines: [Line]) -> List<Row> {
   require total >= 0 and lines.size > 0
   claim result.size == lines.size and result.sum(row => row.planned) == total
-  claim every at, row in result {
-    row.line == lines[at]
-      and is_near_share(row.planned, total, row.line.percent, total_percent(lines))
-  }
+  claim is_shared_out(total, result, lines)
 
   shares = share_out(total, lines.map(line => Int(line.percent)))
   var rows = List<Row>()

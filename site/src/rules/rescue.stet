@@ -1,6 +1,7 @@
 // Restores the formula of a bowl in which something was overpoured, by adding to everything else.
 import ./book { Kind }
 import ./bowls { Bowl, Row, rows_drawn }
+import ./promises { asks_for_its_formula, leads_the_rescue }
 import ./weighings { Weighing, written_in }
 
 pub fn rescue(bowl: Bowl, weighings: [Weighing]) -> Bowl {
@@ -14,6 +15,8 @@ pub fn rescue(bowl: Bowl, weighings: [Weighing]) -> Bowl {
       and row.planned == bowl.rows[at].planned
       and row.written == written_in(weighings, bowl.id, row.line.id)
   }
+
+  claim asks_for_its_formula(result.rows)
 
   rows = bowl.rows.map(row => row.with_written(written_in(weighings, bowl.id, row.line.id)))
   Bowl(bowl.id, bowl.total, catch_up(rows))
@@ -53,6 +56,14 @@ fn catch_up(rows: [Row]) -> List<Row> {
   claim if furthest_over(rows) is some(lead) {
     every row in result {
       row.wanted == max(row.planned, lead.in_bowl() * row.line.percent / lead.line.percent)
+    }
+  }
+
+  claim asks_for_its_formula(result) by {
+    if furthest_over(rows) is some(lead) {
+      prove every at, row in rows {
+        if row == lead { leads_the_rescue(result[at], result) }
+      }
     }
   }
 

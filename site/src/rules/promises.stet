@@ -1,0 +1,93 @@
+// What a finished sheet promises her. Nothing here runs: these are the words of `work_out`'s
+// claims.
+import ./book { Book, Bread, Id, Line, Prep, starter_id }
+import ./bowls { Bowl, BowlId, Row, total_drawn }
+import ./plan { piece_weight }
+import ./shares { is_near_share }
+
+// The rows are the formula's lines, and each is less than a gram from its share of `total`.
+pub spec fn is_shared_out(total: Int, rows: [Row], lines: [Line]) -> Bool {
+  rows.size == lines.size and every at, row in rows {
+    row.line == lines[at]
+      and is_near_share(row.planned, total, row.line.percent, lines.sum(line => line.percent))
+  }
+}
+
+// A load fits the mixer, unless a single loaf doesn't.
+pub spec fn is_load_of(book: Book, bread: Bread, bowl: Bowl) -> Bool {
+  bowl.id.formula == bread.id
+    and is_shared_out(bowl.total, bowl.rows, bread.lines)
+    and bowl.total <= max(book.mixer, piece_weight(bread) + book.bowl_scrapings)
+}
+
+pub spec fn is_tub_of(prep: Prep, bowl: Bowl) -> Bool {
+  bowl.id == BowlId { formula: prep.id } and is_shared_out(bowl.total, bowl.rows, prep.lines)
+}
+
+// The old starter is its share rounded up, or all that the jar holds. Its food makes up the rest.
+pub spec fn is_feed_of(book: Book, bowl: Bowl) -> Bool {
+  lines = book.starter.lines
+  usual = (bowl.total * lines[0].percent).ceil_div(lines.sum(line => line.percent))
+  bowl.id == BowlId { formula: starter_id }
+    and bowl.rows.size == lines.size
+    and bowl.rows[0].line == lines[0]
+    and bowl.rows[0].planned == min(usual, book.starter.in_jar)
+    and is_shared_out(bowl.total - bowl.rows[0].planned, bowl.rows[1..], lines[1..])
+}
+
+pub spec fn follows_a_formula(book: Book, bowl: Bowl) -> Bool {
+  (any bread in book.breads { is_load_of(book, bread, bowl) })
+    or (any prep in book.preps { is_tub_of(prep, bowl) })
+}
+
+// What a formula's bowls are planned to give, when each has left its scrapings behind.
+pub spec fn planned_yield(bowls: [Bowl], formula: Id, scrapings: Int) -> Int {
+  bowls.sum(bowl => if bowl.id.formula == formula { bowl.total - scrapings } else { 0 })
+}
+
+pub spec fn meets_order(book: Book, bowls: [Bowl], bread: Bread) -> Bool {
+  planned_yield(bowls, bread.id, book.bowl_scrapings) == bread.ordered * piece_weight(bread)
+}
+
+// A tub that no dough calls for isn't made.
+pub spec fn covers_its_doughs(book: Book, tub: Bowl, bowls: [Bowl]) -> Bool {
+  needed = total_drawn(bowls, :prep(tub.id.formula), :planned)
+  if needed > 0 { tub.total - book.tub_scrapings >= needed } else { tub.total == 0 }
+}
+
+// Every order is met, every levain and soaker covers its doughs, and no bowl is there twice.
+pub spec fn fills_the_book(book: Book, bowls: [Bowl]) -> Bool {
+  (every bread in book.breads { meets_order(book, bowls, bread) })
+    and (every prep in book.preps {
+      any tub in bowls { is_tub_of(prep, tub) and covers_its_doughs(book, tub, bowls) }
+    })
+    and bowls.all_distinct(bowl => bowl.id)
+}
+
+// With nothing over, a bowl asks for its plan. Otherwise it asks for each row in proportion with
+// the worst overpour, rounded down to a gram, and never below its planned weight.
+pub spec fn asks_for_its_formula(rows: [Row]) -> Bool {
+  if every row in rows { (row.written else 0) <= row.planned } {
+    every row in rows { row.wanted == row.planned }
+  } else {
+    any lead in rows { leads_the_rescue(lead, rows) }
+  }
+}
+
+pub spec fn leads_the_rescue(lead: Row, rows: [Row]) -> Bool {
+  poured = lead.written else 0
+  poured > lead.planned and every row in rows {
+    row.wanted == max(row.planned, poured * row.line.percent / lead.line.percent)
+      and ((row.written else 0) <= row.planned
+        or (row.written else 0) * lead.line.percent <= poured * row.line.percent)
+  }
+}
+
+pub spec fn has_same_plan(bowl: Bowl, other: Bowl) -> Bool {
+  bowl.id == other.id
+    and bowl.total == other.total
+    and bowl.rows.size == other.rows.size
+    and every at, row in bowl.rows {
+      row.line == other.rows[at].line and row.planned == other.rows[at].planned
+    }
+}
