@@ -1,12 +1,13 @@
 // Works the whole sheet out: backward to the plan, and then forward through what was weighed.
-import ./book { Book, Id, Kind, is_well_formed }
-import ./bowls { Bake, Bowl, BowlId, Part, drawn, total_drawn }
+import ./book { Book, Id, Kind, is_well_formed, suits_a_prep }
+import ./bowls { Bake, Bowl, BowlId, Part, drawn, rows_drawn, total_drawn }
 import ./plan { plan_bake }
 import ./promises {
-  asks_for_its_formula, fills_the_book, follows_a_formula, has_same_plan, is_feed_of,
+  asks_for_its_formula, fills_the_book, follows_a_formula, gets_all_it_wants,
+  has_all_from_the_stores, is_rationed, stays_within_tub, tub_gives, has_same_plan, is_feed_of,
   leads_the_rescue, planned_yield,
 }
-import ./rations { differs_only_in_targets, ration }
+import ./rations { differs_only_in_targets, keeps_other_targets, ration }
 import ./rescue { rescue }
 import ./weighings { Weighing, not_rubbed_out, without_bowl, written_in }
 
@@ -34,22 +35,30 @@ pub fn work_out(book: Book, weighings: [Weighing]) -> Bake {
   claim asks_for_its_formula(result.feed.rows)
   claim every bowl in result.bowls { asks_for_its_formula(bowl.rows) }
 
+  // Rescues stay within the jar, the feed and each levain or soaker, and use them up if need be.
+  claim is_rationed([result.feed], :jar, book.starter.in_jar)
+  claim if is_well_formed(book) {
+    every bowl in result.bowls {
+      every row in bowl.rows { row.line.kind != :jar }
+    }
+  }
+
+  claim is_rationed(result.bowls, :starter, tub_gives(book, result.feed) - book.starter.kept)
+  claim if is_well_formed(book) {
+    every prep in book.preps { stays_within_tub(book, result.bowls, prep.id) }
+  }
+
+  // Nothing from the stores ever runs short.
+  claim has_all_from_the_stores(result.feed)
+  claim every bowl in result.bowls { has_all_from_the_stores(bowl) }
+
   plan = plan_bake(book)
   feed = share([rescue(plan.feed, weighings)], :jar, book.starter.in_jar)[0]
   rescued = rescue_in_turn(plan.bowls, weighings)
-  var bowls = share(rescued, :starter, usable(book, feed) - book.starter.kept)
+  seeded = share(rescued, :starter, usable(book, feed) - book.starter.kept)
+  bowls = share_tubs(book, seeded)
   prove feed.total == plan.feed.total
-  spec seeded = bowls
-  for prep in book.preps {
-    invariant differ_only_in_targets(bowls, rescued)
-    invariant every part: Part {
-      total_drawn(bowls, :starter, part) == total_drawn(seeded, :starter, part)
-    }
-
-    tub = bowls.first_where(bowl => bowl.id.formula == prep.id) else panic("a prep has no bowl")
-    bowls = share(bowls, :prep(prep.id), usable(book, tub))
-  }
-
+  prove differ_only_in_targets(bowls, rescued)
   proof {
     rationing_keeps_what_is_asked(feed, rescue(plan.feed, weighings))
     prove every at, bowl in bowls { asks_for_its_formula(bowl.rows) } by {
@@ -59,6 +68,7 @@ pub fn work_out(book: Book, weighings: [Weighing]) -> Bake {
     rationing_keeps_the_plans(bowls, rescued)
     same_plans_keep_the_promises(book, rescued, plan.bowls)
     same_plans_keep_the_promises(book, bowls, rescued)
+    if is_well_formed(book) { formulas_keep_to_their_stages(book, bowls) }
   }
 
   Bake { feed, bowls }
@@ -95,10 +105,61 @@ pub proof fn clearing_restores_the_sheet(
 }
 
 // What can be got out of a tub.
-fn usable(book: Book, tub: Bowl) -> Int { max(0, tub.made() - book.tub_scrapings) }
+fn usable(book: Book, tub: Bowl) -> Int {
+  claim result == tub_gives(book, tub)
+
+  max(0, tub.made() - book.tub_scrapings)
+}
+
+// Shares out each levain and soaker in turn.
+fn share_tubs(book: Book, seeded: [Bowl]) -> List<Bowl> {
+  proved require every id: Id {
+    every bowl in seeded { gets_all_it_wants(bowl, :prep(id)) }
+  }
+
+  claim differ_only_in_targets(result, seeded)
+  claim every kind: Kind { kind is :prep(_) or draw_alike(result, seeded, kind) }
+  claim if is_well_formed(book) and no_tub_takes_another(book, result) {
+    every prep in book.preps { stays_within_tub(book, result, prep.id) }
+  }
+
+  var bowls: List<Bowl> = seeded
+  for at, prep in book.preps {
+    invariant differ_only_in_targets(bowls, seeded)
+    invariant every kind: Kind {
+      (any done in 0..at { kind == :prep(book.preps[done].id) }) or draw_alike(bowls, seeded, kind)
+    }
+
+    invariant if is_well_formed(book) and no_tub_takes_another(book, seeded) {
+      every done in 0..at { stays_within_tub(book, bowls, book.preps[done].id) }
+    }
+
+    tub = bowls.first_where(bowl => bowl.id.formula == prep.id) else panic("a prep has no bowl")
+    spec before = bowls
+    bowls = share(bowls, :prep(prep.id), usable(book, tub))
+    proof if is_well_formed(book) and no_tub_takes_another(book, seeded) {
+      prove no_tub_takes_another(book, before)
+      prove draw_alike(before, seeded, :prep(prep.id))
+      tubs_give_as_much(book, bowls, before, prep.id)
+      prove stays_within_tub(book, bowls, prep.id)
+      prove every done in 0..at { stays_within_tub(book, bowls, book.preps[done].id) } by {
+        prove draw_alike(bowls, before, :prep(book.preps[done].id))
+      }
+    }
+  }
+
+  bowls
+}
 
 // Rescues only get what's left of `supply` when every bowl has had its own weight.
 fn share(bowls: [Bowl], kind: Kind, supply: Int) -> List<Bowl> {
+  claim differ_only_in_targets(result, bowls)
+  claim every at, bowl in result { keeps_other_targets(bowl, bowls[at], kind) }
+  claim every other: Kind { other == kind or draw_alike(result, bowls, other) }
+  claim if every bowl in bowls { gets_all_it_wants(bowl, kind) } {
+    is_rationed(result, kind, supply)
+  }
+
   ration(bowls, kind, supply - drawn(bowls, kind, :planned) - drawn(bowls, kind, :over))
 }
 
@@ -106,6 +167,10 @@ fn share(bowls: [Bowl], kind: Kind, supply: Int) -> List<Bowl> {
 // doesn't take levain that an earlier one has been told to use.
 fn rescue_in_turn(bowls: [Bowl], weighings: [Weighing]) -> List<Bowl> {
   claim have_same_plans(result, bowls)
+  claim every kind: Kind {
+    every bowl in result { gets_all_it_wants(bowl, kind) }
+  }
+
   claim every bowl in result {
     holds_all_that_is_written(bowl, weighings) and asks_for_its_formula(bowl.rows)
   }

@@ -1,6 +1,6 @@
 // What a finished sheet promises her. Nothing here runs: these are the words of `work_out`'s
 // claims.
-import ./book { Book, Bread, Id, Line, Prep, starter_id }
+import ./book { Book, Bread, Id, Kind, Line, Prep, starter_id }
 import ./bowls { Bowl, BowlId, Row, total_drawn }
 import ./plan { piece_weight }
 import ./shares { is_near_share }
@@ -90,4 +90,33 @@ pub spec fn has_same_plan(bowl: Bowl, other: Bowl) -> Bool {
     and every at, row in bowl.rows {
       row.line == other.rows[at].line and row.planned == other.rows[at].planned
     }
+}
+
+// What can be got out of a tub in the end, with any rescue of its own.
+pub spec fn tub_gives(book: Book, tub: Bowl) -> Int {
+  max(0, tub.rows.sum(row => row.target) - book.tub_scrapings)
+}
+
+pub spec fn gets_all_it_wants(bowl: Bowl, kind: Kind) -> Bool {
+  every row in bowl.rows { row.line.kind != kind or row.target == row.wanted }
+}
+
+// Rescues get only what's left of `supply` after every planned weight and every overpour, and none
+// goes short while any is left.
+pub spec fn is_rationed(bowls: [Bowl], kind: Kind, supply: Int) -> Bool {
+  spare = max(0, supply - total_drawn(bowls, kind, :planned) - total_drawn(bowls, kind, :over))
+  given = total_drawn(bowls, kind, :extra)
+  given <= spare and (given == spare or every bowl in bowls { gets_all_it_wants(bowl, kind) })
+}
+
+pub spec fn stays_within_tub(book: Book, bowls: [Bowl], prep: Id) -> Bool {
+  any tub in bowls {
+    tub.id.formula == prep and is_rationed(bowls, :prep(prep), tub_gives(book, tub))
+  }
+}
+
+pub spec fn has_all_from_the_stores(bowl: Bowl) -> Bool {
+  gets_all_it_wants(bowl, :flour)
+    and gets_all_it_wants(bowl, :water)
+    and gets_all_it_wants(bowl, :other)
 }

@@ -1,11 +1,13 @@
 // Shares what's spare of a levain, a soaker or the starter among the rescues that want more of it.
 import ./book { Kind }
 import ./bowls { Bowl, Part, Row, rows_drawn, total_drawn }
+import ./promises { gets_all_it_wants }
 
 // Bowls are served in order, until `spare` runs out.
 pub fn ration(bowls: [Bowl], kind: Kind, spare: Int) -> List<Bowl> {
   claim result.size == bowls.size
   claim every at, bowl in result { differs_only_in_targets(bowl, bowls[at]) }
+  claim every at, bowl in result { keeps_other_targets(bowl, bowls[at], kind) }
 
   // No more is given than is spare, and nobody goes short while some is.
   claim total_drawn(result, kind, :extra) == min(total_drawn(bowls, kind, :extra), max(spare, 0))
@@ -15,11 +17,22 @@ pub fn ration(bowls: [Bowl], kind: Kind, spare: Int) -> List<Bowl> {
     }
   }
 
+  claim if total_drawn(result, kind, :extra) < spare {
+    every at, bowl in result {
+      gets_all_it_wants(bowl, kind) == gets_all_it_wants(bowls[at], kind)
+    }
+  }
+
   var served = List<Bowl>(), left = max(spare, 0)
   for at, bowl in bowls {
     invariant left >= 0 and left == max(spare, 0) - total_drawn(served, kind, :extra)
     invariant total_drawn(served, kind, :extra)
       == min(total_drawn(bowls[..at], kind, :extra), max(spare, 0))
+    invariant if left > 0 {
+      every done, earlier in served {
+        gets_all_it_wants(earlier, kind) == gets_all_it_wants(bowls[done], kind)
+      }
+    }
 
     rationed = ration_bowl(bowl, kind, left)
     left -= rationed.draw(kind, :extra)
@@ -41,9 +54,15 @@ pub spec fn differs_only_in_targets(bowl: Bowl, other: Bowl) -> Bool {
     }
 }
 
+pub spec fn keeps_other_targets(bowl: Bowl, other: Bowl, kind: Kind) -> Bool {
+  bowl.rows.size == other.rows.size
+    and every at, row in bowl.rows { row.line.kind == kind or row.target == other.rows[at].target }
+}
+
 fn ration_bowl(bowl: Bowl, kind: Kind, spare: Int) -> Bowl {
   proved require spare >= 0
-  claim differs_only_in_targets(result, bowl)
+  claim differs_only_in_targets(result, bowl) and keeps_other_targets(result, bowl, kind)
+  claim if rows_drawn(result.rows, kind, :extra) < spare { result.rows == bowl.rows }
   claim rows_drawn(result.rows, kind, :extra) == min(rows_drawn(bowl.rows, kind, :extra), spare)
   claim every other: Kind, part: Part {
     if other != kind or part != :extra {
@@ -54,6 +73,7 @@ fn ration_bowl(bowl: Bowl, kind: Kind, spare: Int) -> Bowl {
   var rows = List<Row>(), left = spare
   for at, row in bowl.rows {
     invariant left >= 0 and left == spare - rows_drawn(rows, kind, :extra)
+    invariant if left > 0 { rows == bowl.rows[..at] }
     invariant spare - left == min(rows_drawn(bowl.rows[..at], kind, :extra), spare)
     invariant every other: Kind, part: Part {
       if other != kind or part != :extra {

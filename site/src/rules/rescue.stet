@@ -17,6 +17,7 @@ pub fn rescue(bowl: Bowl, weighings: [Weighing]) -> Bowl {
   }
 
   claim asks_for_its_formula(result.rows)
+  claim every row in result.rows { row.target == row.wanted }
 
   rows = bowl.rows.map(row => row.with_written(written_in(weighings, bowl.id, row.line.id)))
   Bowl(bowl.id, bowl.total, catch_up(rows))

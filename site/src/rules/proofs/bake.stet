@@ -43,3 +43,41 @@ proof fn rationing_keeps_what_is_asked(bowl: Bowl, other: Bowl) {
     if leads_the_rescue(lead, other.rows) { leads_the_rescue(bowl.rows[at], bowl.rows) }
   }
 }
+
+// Whether they take as much of one kind of thing, and the same bowls go short of it.
+spec fn draw_alike(bowls: [Bowl], others: [Bowl], kind: Kind) -> Bool {
+  bowls.size == others.size
+    and (every part: Part {
+      total_drawn(bowls, kind, part) == total_drawn(others, kind, part)
+    })
+    and every at, bowl in bowls {
+      gets_all_it_wants(bowl, kind) == gets_all_it_wants(others[at], kind)
+    }
+}
+
+spec fn no_tub_takes_another(book: Book, bowls: [Bowl]) -> Bool {
+  every prep in book.preps {
+    every tub in bowls {
+      tub.id.formula != prep.id or every row in tub.rows { row.line.kind is not :prep(_) }
+    }
+  }
+}
+
+proof fn formulas_keep_to_their_stages(book: Book, bowls: [Bowl]) {
+  require is_well_formed(book) and every bowl in bowls { follows_a_formula(book, bowl) }
+  claim no_tub_takes_another(book, bowls)
+  claim every bowl in bowls {
+    every row in bowl.rows { row.line.kind != :jar }
+  }
+}
+
+// Sharing out one tub doesn't change how much any tub holds.
+proof fn tubs_give_as_much(book: Book, bowls: [Bowl], before: [Bowl], shared: Id) {
+  require no_tub_takes_another(book, before) and differ_only_in_targets(bowls, before)
+  require every at, bowl in bowls { keeps_other_targets(bowl, before[at], :prep(shared)) }
+  claim every prep in book.preps {
+    every at, tub in before {
+      tub.id.formula != prep.id or tub_gives(book, bowls[at]) == tub_gives(book, tub)
+    }
+  }
+}
