@@ -46,7 +46,7 @@ The print styles have been looked at on a screen, but not on paper.
 
 - Percentages are of the flour that's poured. True hydration adds the flour and water inside starter, levains and soakers. An ingredient counts wholly as flour, as water or as neither.
 - A loaf is never split between loads, and an order is spread evenly over its loads.
-- Each tub is made with a margin, which is what rescues draw on, in the order that their overpours were written. A rescued tub has its surplus to give too. If there isn't enough, the bowl gets what there is, and the sheet says how short it goes.
+- Each tub is made with a margin, which is what rescues draw on, in the order that their overpours were written. A bowl's turn is that of the first overpour of its latest rescue, so a second rescue goes to the back of the queue. An overpour stops counting once its box is emptied, or while that isn't over the plan. A rescued tub has its surplus to give too. If there isn't enough, the bowl gets what there is, and the sheet says how short it goes.
 - An empty Actual box is taken to be weighed as planned. One that's under the plan is topped up.
 - An overpour is any new weight above the one under Weigh, even in a bowl that has been rescued.
 - Writing the right weight over an overpour doesn't end its rescue. Emptying a box does, if that leaves nothing over: the bowl then has no rescues to undo, and its next overpour begins afresh.

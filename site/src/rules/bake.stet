@@ -9,7 +9,8 @@ import ./promises {
 }
 import ./rations { differs_only_in_targets, keeps_other_targets, ration }
 import ./rescue { rescue }
-import ./weighings { Weighing, not_rubbed_out, without_bowl, written_in }
+import ./turns { turn }
+import ./weighings { Weighing, without_bowl, written_in }
 
 part proofs/bake
 
@@ -163,7 +164,7 @@ fn share(bowls: [Bowl], kind: Kind, supply: Int) -> List<Bowl> {
   ration(bowls, kind, supply - drawn(bowls, kind, :planned) - drawn(bowls, kind, :over))
 }
 
-// The bowls come back in the order that their overpours were written, so that a later rescue
+// The bowls come back in the order that their rescues began, so that a later rescue
 // doesn't take levain that an earlier one has been told to use.
 fn rescue_in_turn(bowls: [Bowl], weighings: [Weighing]) -> List<Bowl> {
   claim have_same_plans(result, bowls)
@@ -175,17 +176,5 @@ fn rescue_in_turn(bowls: [Bowl], weighings: [Weighing]) -> List<Bowl> {
     holds_all_that_is_written(bowl, weighings) and asks_for_its_formula(bowl.rows)
   }
 
-  standing = not_rubbed_out(weighings)
-  bowls.map(bowl => rescue(bowl, weighings)).sorted_by(bowl => turn(bowl, standing))
-}
-
-fn turn(bowl: Bowl, weighings: [Weighing]) -> Int {
-  weighings.find_where(it => is_overpour(it, bowl)) else weighings.size
-}
-
-fn is_overpour(weighing: Weighing, bowl: Bowl) -> Bool {
-  grams = weighing.grams else return false
-  weighing.bowl == bowl.id and bowl.rows.any(row => {
-    row.line.id == weighing.line and row.is_overpoured() and grams > row.planned
-  })
+  bowls.map(bowl => rescue(bowl, weighings)).sorted_by(bowl => turn(bowl, weighings))
 }

@@ -183,3 +183,22 @@ test "when a smaller order makes an overpour, its rescue began with the weight t
   expect day.after([:undo_rescue(load)]) == sample_after([pour(salt, 200), fewer])
   expect day.after([pour(salt, 330), :undo_rescue(load)]) == day
 }
+
+test "a bowl has its old turn at the levain again once its second slip is undone or emptied" {
+  levain = Cell { bowl: load, line: 23 }
+  tub_flour = Cell { bowl: BowlId { formula: white_levain }, line: 70 }
+
+  // The loaves have had all 364 g and want more, and so do the baguettes. Then the tub grows by 110
+  // g.
+  waiting = sample_after([
+    pour(water, 14_400),
+    :top_up(levain, 2_554 + 364),
+    pour(baguette_water, 10_560),
+    pour(tub_flour, 5_742),
+  ])
+  slipped = waiting.after([pour(salt, 500)])
+  expect bowl_in(waiting, load).rows[3].to_add() == 110
+  expect bowl_in(slipped, baguette_water.bowl).rows[2].to_add() == 110
+  mended = slipped.after([each(Edit.undo_rescue(load), Edit.rub_out(salt))])
+  expect bowl_in(mended, load).rows[3].to_add() == 110
+}

@@ -39,7 +39,7 @@ pub spec fn is_untouched_from(weighings: [Weighing], start: Int, bowl: BowlId, l
 }
 
 // The weights whose boxes haven't been emptied since.
-pub fn not_rubbed_out(weighings: [Weighing]) -> List<Weighing> {
+fn not_rubbed_out(weighings: [Weighing]) -> List<Weighing> {
   var kept = List<Weighing>()
   for weighing in weighings {
     if weighing.grams is none {

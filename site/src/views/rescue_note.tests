@@ -261,3 +261,15 @@ test "a sheet that was saved without its rescues opens, and they're undone one a
   tab.click("Undo this rescue")
   expect boxes(tab) == ["", "", "", "", ""]
 }
+
+test "a second rescue doesn't take the levain that another bowl was told to add before it" {
+  tab = open_tab("/")
+  make_first_rescue(tab)
+  fill(tab, "Baguette: Water, actual", "10,560")
+  expect tab.is_visible("Baguette: White levain to add, 141 g")
+  fill(tab, salt, "330")
+  expect tab.is_visible("Baguette: White levain to add, 141 g")
+
+  // 330 g of salt at 2.2% takes 3,000 g of levain, and the bowl holds 2,777 g.
+  expect tab.has_text(css("#bowl-1-1"), "White levain won’t stretch: this bowl goes 223 g short.")
+}
