@@ -3,13 +3,13 @@ import ./book { Book, Id, Kind, is_well_formed, suits_a_prep }
 import ./bowls { Bake, Bowl, BowlId, Part, drawn, rows_drawn, total_drawn }
 import ./plan { plan_bake }
 import ./promises {
-  asks_for_its_formula, fills_the_book, follows_a_formula, gets_all_it_wants,
-  has_all_from_the_stores, is_rationed, stays_within_tub, tub_gives, has_same_plan, is_feed_of,
-  leads_the_rescue, planned_yield,
+  are_served_in_order, is_served_before, asks_for_its_formula, fills_the_book, follows_a_formula,
+  gets_all_it_wants, has_all_from_the_stores, is_rationed, stays_within_tub, tub_gives,
+  has_same_plan, is_feed_of, leads_the_rescue, planned_yield,
 }
 import ./rations { differs_only_in_targets, keeps_other_targets, ration }
 import ./rescue { rescue }
-import ./turns { turn }
+import ./turns { rationing_keeps_the_turn, turn }
 import ./weighings { Weighing, without_bowl, written_in }
 
 part proofs/bake
@@ -49,6 +49,19 @@ pub fn work_out(book: Book, weighings: [Weighing]) -> Bake {
     every prep in book.preps { stays_within_tub(book, result.bowls, prep.id) }
   }
 
+  // They're served in the order that they began.
+  claim if is_well_formed(book) {
+    every kind: Kind {
+      every earlier in result.bowls {
+        every later in result.bowls {
+          if turn(earlier, weighings) < turn(later, weighings) {
+            is_served_before(earlier, later, kind)
+          }
+        }
+      }
+    }
+  }
+
   // Nothing from the stores ever runs short.
   claim has_all_from_the_stores(result.feed)
   claim every bowl in result.bowls { has_all_from_the_stores(bowl) }
@@ -67,6 +80,7 @@ pub fn work_out(book: Book, weighings: [Weighing]) -> Bake {
     }
 
     rationing_keeps_the_plans(bowls, rescued)
+    if is_well_formed(book) { order_follows_turns(bowls, rescued, weighings) }
     same_plans_keep_the_promises(book, rescued, plan.bowls)
     same_plans_keep_the_promises(book, bowls, rescued)
     if is_well_formed(book) { formulas_keep_to_their_stages(book, bowls) }
@@ -119,6 +133,10 @@ fn share_tubs(book: Book, seeded: [Bowl]) -> List<Bowl> {
   }
 
   claim differ_only_in_targets(result, seeded)
+  claim if is_well_formed(book) {
+    every id: Id { are_served_in_order(result, :prep(id)) }
+  }
+
   claim every kind: Kind { kind is :prep(_) or draw_alike(result, seeded, kind) }
   claim if is_well_formed(book) and no_tub_takes_another(book, result) {
     every prep in book.preps { stays_within_tub(book, result, prep.id) }
@@ -127,6 +145,10 @@ fn share_tubs(book: Book, seeded: [Bowl]) -> List<Bowl> {
   var bowls: List<Bowl> = seeded
   for at, prep in book.preps {
     invariant differ_only_in_targets(bowls, seeded)
+    invariant if is_well_formed(book) {
+      every id: Id { are_served_in_order(bowls, :prep(id)) }
+    }
+
     invariant every kind: Kind {
       (any done in 0..at { kind == :prep(book.preps[done].id) }) or draw_alike(bowls, seeded, kind)
     }
@@ -158,7 +180,7 @@ fn share(bowls: [Bowl], kind: Kind, supply: Int) -> List<Bowl> {
   claim every at, bowl in result { keeps_other_targets(bowl, bowls[at], kind) }
   claim every other: Kind { other == kind or draw_alike(result, bowls, other) }
   claim if every bowl in bowls { gets_all_it_wants(bowl, kind) } {
-    is_rationed(result, kind, supply)
+    is_rationed(result, kind, supply) and are_served_in_order(result, kind)
   }
 
   ration(bowls, kind, supply - drawn(bowls, kind, :planned) - drawn(bowls, kind, :over))
@@ -167,7 +189,7 @@ fn share(bowls: [Bowl], kind: Kind, supply: Int) -> List<Bowl> {
 // The bowls come back in the order that their rescues began, so that a later rescue
 // doesn't take levain that an earlier one has been told to use.
 fn rescue_in_turn(bowls: [Bowl], weighings: [Weighing]) -> List<Bowl> {
-  claim have_same_plans(result, bowls)
+  claim have_same_plans(result, bowls) and are_in_turn(result, weighings)
   claim every kind: Kind {
     every bowl in result { gets_all_it_wants(bowl, kind) }
   }

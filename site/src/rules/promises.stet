@@ -1,7 +1,7 @@
 // What a finished sheet promises her. Nothing here runs: these are the words of `work_out`'s
 // claims.
 import ./book { Book, Bread, Id, Kind, Line, Prep, starter_id }
-import ./bowls { Bowl, BowlId, Row, total_drawn }
+import ./bowls { Bowl, BowlId, Row, rows_drawn, total_drawn }
 import ./plan { piece_weight }
 import ./shares { is_near_share }
 
@@ -119,4 +119,15 @@ pub spec fn has_all_from_the_stores(bowl: Bowl) -> Bool {
   gets_all_it_wants(bowl, :flour)
     and gets_all_it_wants(bowl, :water)
     and gets_all_it_wants(bowl, :other)
+}
+
+// The later bowl's rescue gets none of it while the earlier one goes short.
+pub spec fn is_served_before(earlier: Bowl, later: Bowl, kind: Kind) -> Bool {
+  gets_all_it_wants(earlier, kind) or rows_drawn(later.rows, kind, :extra) == 0
+}
+
+pub spec fn are_served_in_order(bowls: [Bowl], kind: Kind) -> Bool {
+  every later in 0..bowls.size {
+    every earlier in 0..later { is_served_before(bowls[earlier], bowls[later], kind) }
+  }
 }

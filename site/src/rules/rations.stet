@@ -1,13 +1,19 @@
 // Shares what's spare of a levain, a soaker or the starter among the rescues that want more of it.
 import ./book { Kind }
 import ./bowls { Bowl, Part, Row, rows_drawn, total_drawn }
-import ./promises { gets_all_it_wants }
+import ./promises { are_served_in_order, gets_all_it_wants }
 
 // Bowls are served in order, until `spare` runs out.
 pub fn ration(bowls: [Bowl], kind: Kind, spare: Int) -> List<Bowl> {
   claim result.size == bowls.size
   claim every at, bowl in result { differs_only_in_targets(bowl, bowls[at]) }
   claim every at, bowl in result { keeps_other_targets(bowl, bowls[at], kind) }
+  claim every at, bowl in result {
+    every other: Kind {
+      other == kind
+        or rows_drawn(bowl.rows, other, :extra) == rows_drawn(bowls[at].rows, other, :extra)
+    }
+  }
 
   // No more is given than is spare, and nobody goes short while some is.
   claim total_drawn(result, kind, :extra) == min(total_drawn(bowls, kind, :extra), max(spare, 0))
@@ -23,6 +29,10 @@ pub fn ration(bowls: [Bowl], kind: Kind, spare: Int) -> List<Bowl> {
     }
   }
 
+  claim if every bowl in bowls { gets_all_it_wants(bowl, kind) } {
+    are_served_in_order(result, kind)
+  }
+
   var served = List<Bowl>(), left = max(spare, 0)
   for at, bowl in bowls {
     invariant left >= 0 and left == max(spare, 0) - total_drawn(served, kind, :extra)
@@ -32,6 +42,10 @@ pub fn ration(bowls: [Bowl], kind: Kind, spare: Int) -> List<Bowl> {
       every done, earlier in served {
         gets_all_it_wants(earlier, kind) == gets_all_it_wants(bowls[done], kind)
       }
+    }
+
+    invariant if every it in bowls { gets_all_it_wants(it, kind) } {
+      are_served_in_order(served, kind)
     }
 
     rationed = ration_bowl(bowl, kind, left)

@@ -47,6 +47,7 @@ proof fn rationing_keeps_what_is_asked(bowl: Bowl, other: Bowl) {
 // Whether they take as much of one kind of thing, and the same bowls go short of it.
 spec fn draw_alike(bowls: [Bowl], others: [Bowl], kind: Kind) -> Bool {
   bowls.size == others.size
+    and are_served_in_order(bowls, kind) == are_served_in_order(others, kind)
     and (every part: Part {
       total_drawn(bowls, kind, part) == total_drawn(others, kind, part)
     })
@@ -79,5 +80,31 @@ proof fn tubs_give_as_much(book: Book, bowls: [Bowl], before: [Bowl], shared: Id
     every at, tub in before {
       tub.id.formula != prep.id or tub_gives(book, bowls[at]) == tub_gives(book, tub)
     }
+  }
+}
+
+spec fn are_in_turn(bowls: [Bowl], weighings: [Weighing]) -> Bool {
+  every later in 0..bowls.size {
+    every earlier in 0..later {
+      turn(bowls[earlier], weighings) <= turn(bowls[later], weighings)
+    }
+  }
+}
+
+proof fn order_follows_turns(bowls: [Bowl], rescued: [Bowl], weighings: [Weighing]) {
+  require differ_only_in_targets(bowls, rescued) and are_in_turn(rescued, weighings)
+  require every kind: Kind { are_served_in_order(bowls, kind) }
+  claim every kind: Kind {
+    every earlier in bowls {
+      every later in bowls {
+        if turn(earlier, weighings) < turn(later, weighings) {
+          is_served_before(earlier, later, kind)
+        }
+      }
+    }
+  }
+
+  prove every at, bowl in bowls { turn(bowl, weighings) == turn(rescued[at], weighings) } by {
+    rationing_keeps_the_turn(bowl, rescued[at], weighings)
   }
 }
