@@ -32,6 +32,11 @@ pub fn work_out(book: Book, weighings: [Weighing]) -> Bake {
   claim every bowl in result.bowls { follows_a_formula(book, bowl) }
   claim if is_well_formed(book) { fills_the_book(book, result.bowls) }
 
+  // Nothing that she writes moves a planned weight.
+  claim if is_well_formed(book) {
+    every id: BowlId { shows_plan(result, plan_bake(book), id) }
+  }
+
   // Each rescue asks for just what restores its formula.
   claim asks_for_its_formula(result.feed.rows)
   claim every bowl in result.bowls { asks_for_its_formula(bowl.rows) }
@@ -87,6 +92,11 @@ pub fn work_out(book: Book, weighings: [Weighing]) -> Bake {
   }
 
   Bake { feed, bowls }
+}
+
+pub spec fn shows_plan(bake: Bake, plan: Bake, id: BowlId) -> Bool {
+  planned = plan.bowl(id) else return bake.bowl(id) is none
+  bake.bowl(id) is some(bowl) and has_same_plan(bowl, planned)
 }
 
 pub spec fn holds_all_that_is_written(bowl: Bowl, weighings: [Weighing]) -> Bool {

@@ -126,6 +126,12 @@ pub spec fn rows_drawn(rows: [Row], kind: Kind, part: Part) -> Int {
 pub data Bake { feed: Bowl, bowls: List<Bowl> }
 
 pub fn Bake.bowl(self, id: BowlId) -> Bowl? {
+  claim if result is some(found) {
+    found.id == id and (found == @feed or @bowls.has(found))
+  } else {
+    @feed.id != id and every bowl in @bowls { bowl.id != id }
+  }
+
   if id == @feed.id { @feed } else { @bowls.first_where(bowl => bowl.id == id) }
 }
 

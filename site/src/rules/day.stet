@@ -7,7 +7,9 @@ import ./fields { Cell, Field }
 import ./formulas { Ingredient, Template }
 import ./plan { plan_bake }
 import ./rescue { furthest_over, rescue }
-import ./weighings { Role, Weighing, is_mid_rescue, latest_rescue, without_bowl, written_in }
+import ./weighings {
+  Role, Weighing, is_in_box, is_mid_rescue, is_rescuing, latest_rescue, without_bowl, written_in,
+}
 
 pub data Day { book: Book, weighings: List<Weighing> = [] }
 pub Day is Json
@@ -39,6 +41,35 @@ pub fn Day.apply(edit self, change: Edit) {
   claim if change is :set(:written(cell), grams) { has_filled(old self, self, cell, grams) }
   claim if change is :top_up(cell, grams) { has_filled(old self, self, cell, grams) }
   claim if change is :rub_out(cell) { has_filled(old self, self, cell, none) }
+
+  // Each of those goes on record with what it means to its bowl's rescues.
+  claim if change is :set(:written(cell), grams) {
+    has_recorded(
+      old self,
+      self,
+      cell,
+      grams,
+      if begins_rescue(old self, cell, grams) { :begins_rescue } else { :plain },
+    )
+  }
+
+  claim if change is :top_up(cell, grams) { has_recorded(old self, self, cell, grams, :addition) }
+  claim if change is :rub_out(cell) {
+    if written_in(old @weighings, cell.bowl, cell.line) is none {
+      identical(self, old self)
+    } else {
+      has_recorded(
+        old self,
+        self,
+        cell,
+        none,
+        if is_over_beside(old self, cell) { :plain } else { :calls_off_rescues },
+      )
+    }
+  }
+
+  // Actual weights stay when an order or a formula changes.
+  claim if is_to_the_book(change) { @weighings == old @weighings }
 
   // No edit spoils the book, so what's proved of a well-formed one holds all day.
   claim if change is :replace(other) {
@@ -73,6 +104,45 @@ pub spec fn has_filled(before: Day, after: Day, cell: Cell, grams: Int?) -> Bool
         or written_in(after.weighings, other.bowl, other.line)
           == written_in(before.weighings, other.bowl, other.line)
     }
+}
+
+pub spec fn has_recorded(before: Day, after: Day, cell: Cell, grams: Int?, role: Role) -> Bool {
+  last = after.weighings.last() else return false
+  after.weighings == before.weighings + [last]
+    and is_in_box(last, cell.bowl, cell.line)
+    and last.grams == grams
+    and last.role == role
+}
+
+pub spec fn is_to_the_book(change: Edit) -> Bool {
+  change is not :set(:written(_), _)
+    | :top_up(_, _)
+    | :rub_out(_)
+    | :rub_out_bowl(_)
+    | :undo_rescue(_)
+    | :new_day
+    | :replace(_)
+}
+
+// Whether `grams` is more than the sheet says to weigh there.
+pub spec fn is_over_plan(book: Book, bowl: BowlId, line: Id, grams: Int?) -> Bool {
+  planned = plan_bake(book).bowl(bowl) else return false
+  any row in planned.rows { row.line.id == line and (grams else 0) > row.planned }
+}
+
+pub spec fn is_box_over(day: Day, bowl: BowlId, line: Id) -> Bool {
+  is_over_plan(day.book, bowl, line, written_in(day.weighings, bowl, line))
+}
+
+pub spec fn is_over_beside(day: Day, cell: Cell) -> Bool {
+  any line: Id { line != cell.line and is_box_over(day, cell.bowl, line) }
+}
+
+// A rescue begins with a new weight that's over the plan, unless one is under way in that bowl.
+pub spec fn begins_rescue(day: Day, cell: Cell, grams: Int) -> Bool {
+  is_over_plan(day.book, cell.bowl, cell.line, grams)
+    and written_in(day.weighings, cell.bowl, cell.line) != grams
+    and not is_rescuing(day.weighings, cell.bowl)
 }
 
 pub fn Day.after(take self, changes: [Edit]) -> Day {
@@ -119,6 +189,8 @@ fn Day.write(edit self, cell: Cell, grams: Grams) {
 
 // Typing the weight that a box already holds isn't another overpour.
 fn Day.would_begin_rescue(self, cell: Cell, grams: Grams) -> Bool {
+  claim result == begins_rescue(self, cell, grams)
+
   not is_mid_rescue(@weighings, cell.bowl) and @rows_of(cell.bowl).any(row => {
     row.line.id == cell.line and grams > row.planned and grams != row.in_bowl()
   })

@@ -58,7 +58,19 @@ pub fn without_bowl(weighings: [Weighing], bowl: BowlId) -> List<Weighing> {
 
 // Whether another overpour would join the bowl's latest rescue.
 pub fn is_mid_rescue(weighings: [Weighing], bowl: BowlId) -> Bool {
+  claim result == is_rescuing(weighings, bowl)
+
   weighings.last_where(it => it.bowl == bowl and it.role != :plain)?.role == :begins_rescue
+}
+
+// A rescue has begun in the bowl, and since then nothing has been added and it hasn't been called
+// off.
+pub spec fn is_rescuing(weighings: [Weighing], bowl: BowlId) -> Bool {
+  any start, first in weighings {
+    first.bowl == bowl
+      and first.role == :begins_rescue
+      and every at, later in weighings { at <= start or later.bowl != bowl or later.role == :plain }
+  }
 }
 
 // The position of the weighing that began the bowl's latest rescue.

@@ -1,0 +1,64 @@
+// Proves that undoing a rescue gives the whole bake back. The page never calls this.
+import ./bake { work_out }
+import ./book { Grams }
+import ./day { Day, Edit, begins_rescue, is_box_over, is_over_plan }
+import ./fields { Cell }
+import ./weighings { Role, Weighing }
+
+// Whatever the day held before, she overpours, goes on working at that bowl, records any additions
+// and presses "Undo this rescue".
+pub fn overpour_and_undo(
+  before: Day,
+  cell: Cell,
+  grams: Grams,
+  slips: [Edit],
+  additions: [Edit],
+) -> Day {
+  proved require begins_rescue(before, cell, grams)
+  proved require every slip in slips { leaves_it_over(before, cell, slip) }
+  proved require every addition in additions {
+    addition is :top_up(box, _) and box.bowl == cell.bowl
+  }
+
+  claim identical(result, before)
+  claim identical(work_out(result.book, result.weighings), work_out(before.book, before.weighings))
+
+  var day = before
+  day.apply(:set(:written(cell), grams))
+  for slip in slips {
+    invariant is_one_rescue_on(before, day, cell, :plain) and is_box_over(day, cell.bowl, cell.line)
+
+    day.apply(slip)
+  }
+
+  for addition in additions {
+    invariant is_one_rescue_on(before, day, cell, :addition)
+
+    day.apply(addition)
+  }
+
+  day.apply(:undo_rescue(cell.bowl))
+  day
+}
+
+// She may write in or empty any box of the bowl, so long as the overpoured one stays over.
+pub spec fn leaves_it_over(day: Day, cell: Cell, slip: Edit) -> Bool {
+  match slip {
+    :set(:written(box), grams) =>
+      box.bowl == cell.bowl and (box != cell or is_over_plan(day.book, box.bowl, box.line, grams))
+    :rub_out(box) => box.bowl == cell.bowl and box != cell
+    else => false
+  }
+}
+
+// All that's new is one rescue in the cell's bowl, whose later weighings are plain or have `role`.
+spec fn is_one_rescue_on(before: Day, day: Day, cell: Cell, role: Role) -> Bool {
+  start = before.weighings.size
+  identical(day.book, before.book)
+    and day.weighings.size > start
+    and day.weighings[..start] == before.weighings
+    and day.weighings[start].role == :begins_rescue
+    and every at, it in day.weighings {
+      (at < start or it.bowl == cell.bowl) and (at <= start or it.role == :plain or it.role == role)
+    }
+}
