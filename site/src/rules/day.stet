@@ -1,14 +1,19 @@
 // All that she has written today, and the changes that she can make to it.
 import json { Json }
-import ./bake { work_out }
+import ./bake { shows_plan, work_out }
 import ./book { Book, Grams, Id, JarWeight, Shape, is_well_formed, starter_id }
 import ./bowls { BowlId, Row }
+import ./edit_promises {
+  begins_rescue, has_filled, has_gone_back, has_overpour, has_recorded, has_undone, is_latest_start,
+  is_likely_start, is_over_beside, is_over_plan, is_settled, is_to_the_book,
+}
 import ./fields { Cell, Field }
 import ./formulas { Ingredient, Template }
 import ./plan { plan_bake }
 import ./rescue { furthest_over, rescue }
 import ./weighings {
-  Role, Weighing, is_in_box, is_mid_rescue, is_rescuing, latest_rescue, without_bowl, written_in,
+  Role, Weighing, dropping_restores_the_boxes, is_mid_rescue, latest_rescue, without_bowl,
+  written_in,
 }
 
 pub data Day { book: Book, weighings: List<Weighing> = [] }
@@ -68,6 +73,12 @@ pub fn Day.apply(edit self, change: Edit) {
     }
   }
 
+  claim if change is :undo_rescue(bowl) and is_well_formed(old @book) {
+    has_undone(old self, self, bowl)
+  }
+
+  claim if change is :rub_out_bowl(bowl) { has_gone_back(old self, self, bowl, 0) }
+
   // Actual weights stay when an order or a formula changes.
   claim if is_to_the_book(change) { @weighings == old @weighings }
 
@@ -93,56 +104,6 @@ pub fn Day.apply(edit self, change: Edit) {
     :new_day => @turn_over()
     :replace(other) => self = other
   }
-}
-
-// Whether one box now holds `grams`, while the book and every other box are as they were.
-pub spec fn has_filled(before: Day, after: Day, cell: Cell, grams: Int?) -> Bool {
-  identical(after.book, before.book)
-    and written_in(after.weighings, cell.bowl, cell.line) == grams
-    and every other: Cell {
-      other == cell
-        or written_in(after.weighings, other.bowl, other.line)
-          == written_in(before.weighings, other.bowl, other.line)
-    }
-}
-
-pub spec fn has_recorded(before: Day, after: Day, cell: Cell, grams: Int?, role: Role) -> Bool {
-  last = after.weighings.last() else return false
-  after.weighings == before.weighings + [last]
-    and is_in_box(last, cell.bowl, cell.line)
-    and last.grams == grams
-    and last.role == role
-}
-
-pub spec fn is_to_the_book(change: Edit) -> Bool {
-  change is not :set(:written(_), _)
-    | :top_up(_, _)
-    | :rub_out(_)
-    | :rub_out_bowl(_)
-    | :undo_rescue(_)
-    | :new_day
-    | :replace(_)
-}
-
-// Whether `grams` is more than the sheet says to weigh there.
-pub spec fn is_over_plan(book: Book, bowl: BowlId, line: Id, grams: Int?) -> Bool {
-  planned = plan_bake(book).bowl(bowl) else return false
-  any row in planned.rows { row.line.id == line and (grams else 0) > row.planned }
-}
-
-pub spec fn is_box_over(day: Day, bowl: BowlId, line: Id) -> Bool {
-  is_over_plan(day.book, bowl, line, written_in(day.weighings, bowl, line))
-}
-
-pub spec fn is_over_beside(day: Day, cell: Cell) -> Bool {
-  any line: Id { line != cell.line and is_box_over(day, cell.bowl, line) }
-}
-
-// A rescue begins with a new weight that's over the plan, unless one is under way in that bowl.
-pub spec fn begins_rescue(day: Day, cell: Cell, grams: Int) -> Bool {
-  is_over_plan(day.book, cell.bowl, cell.line, grams)
-    and written_in(day.weighings, cell.bowl, cell.line) != grams
-    and not is_rescuing(day.weighings, cell.bowl)
 }
 
 pub fn Day.after(take self, changes: [Edit]) -> Day {
@@ -210,9 +171,13 @@ fn Day.undo_rescue(edit self, bowl: BowlId) {
   // Orders, formulas and other bowls' weights stay as they are.
   claim identical(@book, old @book)
   claim without_bowl(@weighings, bowl) == without_bowl(old @weighings, bowl)
+  claim if is_well_formed(@book) { has_undone(old self, self, bowl) }
 
   start = latest_rescue(@weighings, bowl) else @likely_rescue(bowl) else return
+  prove if is_well_formed(@book) { is_latest_start(self, bowl, start) }
+  proof dropping_restores_the_boxes(@weighings, bowl, start)
   @weighings = @weighings[..start] + without_bowl(@weighings[start..], bowl)
+  prove has_gone_back(old self, self, bowl, start)
 }
 
 // However a rescue goes on, undoing it drops just its own weighings. Earlier rescues stay whole.
@@ -230,17 +195,55 @@ pub proof fn undoing_keeps_all_that_came_before(
 // Where a rescue is taken to have begun if no weighing says, because the plan has shrunk since or
 // the day was saved without roles. That's the last overpour that found no rescue unfinished.
 fn Day.likely_rescue(self, id: BowlId) -> Int? {
+  claim if is_well_formed(@book) and result is some(start) {
+    is_likely_start(self, id, start)
+      and every later in start + 1..@weighings.size { not is_likely_start(self, id, later) }
+  }
+
+  claim if is_well_formed(@book) and has_overpour(self, id) { result is not none }
+
   rows = @rows_of(id)
   for at, weighing in reverse @weighings {
+    invariant every later in at..@weighings.size { not is_likely_start(self, id, later) }
+    invariant if is_well_formed(@book) and has_overpour(self, id) {
+      any first in 0..at {
+        @weighings[first].bowl == id
+          and is_over_plan(@book, id, @weighings[first].line, @weighings[first].grams)
+      }
+    }
+
     if weighing.bowl != id { continue }
     grams = weighing.grams else continue
     if not rows.any(row => row.line.id == weighing.line and grams > row.planned) { continue }
-
-    earlier = (try work_out(@book, @weighings[..at]).bowl(id)).rows
-    if furthest_over(earlier) is none or earlier.all(row => row.to_add() == 0) { return at }
+    if was_settled(@book, @weighings[..at], id) { return at }
   }
 
   none
+}
+
+// Whether those weighings left the bowl with nothing over, or nothing to add.
+fn was_settled(book: Book, weighings: [Weighing], id: BowlId) -> Bool {
+  spec is_within_plan = every it in weighings {
+    it.bowl != id or not is_over_plan(book, id, it.line, it.grams)
+  }
+
+  claim result == is_settled(book, weighings, id)
+  claim if is_well_formed(book) and plan_bake(book).bowl(id) is not none and is_within_plan {
+    result
+  }
+
+  rows = (work_out(book, weighings).bowl(id) else return false).rows
+  proof if is_well_formed(book) and is_within_plan {
+    prove every line: Id {
+      not is_over_plan(book, id, line, written_in(weighings, id, line))
+    }
+
+    prove shows_plan(work_out(book, weighings), plan_bake(book), id)
+    prove every row in rows { row.written == written_in(weighings, id, row.line.id) }
+    prove every row in rows { (row.written else 0) <= row.planned }
+  }
+
+  furthest_over(rows) is none or rows.all(row => row.to_add() == 0)
 }
 
 // A bowl's rows with what's written in them, or no rows if it has left the sheet.

@@ -202,3 +202,12 @@ test "a bowl has its old turn at the levain again once its second slip is undone
   mended = slipped.after([each(Edit.undo_rescue(load), Edit.rub_out(salt))])
   expect bowl_in(mended, load).rows[3].to_add() == 110
 }
+
+test "with nothing on record, a second slip in an unfinished rescue is undone with the first" {
+  short = sample_after([pour(flour, 10_000)])
+  var day = short.after([pour(water, 10_000), pour(salt, 330)])
+  for edit weighing in day.weighings { weighing.role = :plain }
+
+  expect day.after([:undo_rescue(load)]) == short
+  expect short.after([:undo_rescue(load)]) == short
+}

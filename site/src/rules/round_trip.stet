@@ -1,7 +1,8 @@
 // Proves that undoing a rescue gives the whole bake back. The page never calls this.
 import ./bake { work_out }
 import ./book { Grams }
-import ./day { Day, Edit, begins_rescue, is_box_over, is_over_plan }
+import ./day { Day, Edit }
+import ./edit_promises { begins_rescue, is_box_over, is_over_plan }
 import ./fields { Cell }
 import ./weighings { Role, Weighing }
 

@@ -56,6 +56,17 @@ pub fn without_bowl(weighings: [Weighing], bowl: BowlId) -> List<Weighing> {
   weighings.filter(it => it.bowl != bowl)
 }
 
+// Dropping a bowl's weighings from `start` on puts its boxes back, and leaves every other bowl's.
+pub proof fn dropping_restores_the_boxes(all: [Weighing], dropped: BowlId, start: Int) {
+  require 0 <= start <= all.size
+  claim every kept: List<Weighing>, bowl: BowlId, line: Id {
+    if kept == all[..start] + all[start..].filter(it => it.bowl != dropped) {
+      written_in(kept, bowl, line)
+        == written_in(if bowl == dropped { all[..start] } else { all }, bowl, line)
+    }
+  }
+}
+
 // Whether another overpour would join the bowl's latest rescue.
 pub fn is_mid_rescue(weighings: [Weighing], bowl: BowlId) -> Bool {
   claim result == is_rescuing(weighings, bowl)
@@ -75,10 +86,25 @@ pub spec fn is_rescuing(weighings: [Weighing], bowl: BowlId) -> Bool {
 
 // The position of the weighing that began the bowl's latest rescue.
 pub fn latest_rescue(weighings: [Weighing], bowl: BowlId) -> Int? {
+  claim if result is some(start) {
+    is_recorded_start(weighings, bowl, start)
+  } else {
+    every start in 0..weighings.size { not is_recorded_start(weighings, bowl, start) }
+  }
+
   at = try weighings.find_last_where(
     it => it.bowl == bowl and it.role is :begins_rescue | :calls_off_rescues
   )
   if weighings[at].role == :begins_rescue { at } else { none }
+}
+
+// The weighing at `start` began a rescue, and since then no other has begun and none was called
+// off.
+pub spec fn is_recorded_start(weighings: [Weighing], bowl: BowlId, start: Int) -> Bool {
+  first = weighings.get(start) else return false
+  first.bowl == bowl and first.role == :begins_rescue and every at, later in weighings {
+    at <= start or later.bowl != bowl or later.role is :plain | :addition
+  }
 }
 
 // Each bowl that has been written on, once.

@@ -1,0 +1,105 @@
+// What an edit promises her. Nothing here runs: these are the words of `Day.apply`'s claims.
+import ./bake { work_out }
+import ./book { Book, Id }
+import ./bowls { BowlId }
+import ./day { Day, Edit }
+import ./fields { Cell }
+import ./plan { plan_bake }
+import ./weighings { Role, Weighing, is_in_box, is_recorded_start, is_rescuing, written_in }
+
+// Whether one box now holds `grams`, while the book and every other box are as they were.
+pub spec fn has_filled(before: Day, after: Day, cell: Cell, grams: Int?) -> Bool {
+  identical(after.book, before.book)
+    and written_in(after.weighings, cell.bowl, cell.line) == grams
+    and every other: Cell {
+      other == cell
+        or written_in(after.weighings, other.bowl, other.line)
+          == written_in(before.weighings, other.bowl, other.line)
+    }
+}
+
+pub spec fn has_recorded(before: Day, after: Day, cell: Cell, grams: Int?, role: Role) -> Bool {
+  last = after.weighings.last() else return false
+  after.weighings == before.weighings + [last]
+    and is_in_box(last, cell.bowl, cell.line)
+    and last.grams == grams
+    and last.role == role
+}
+
+pub spec fn is_to_the_book(change: Edit) -> Bool {
+  change is not :set(:written(_), _)
+    | :top_up(_, _)
+    | :rub_out(_)
+    | :rub_out_bowl(_)
+    | :undo_rescue(_)
+    | :new_day
+    | :replace(_)
+}
+
+// Whether `grams` is more than the sheet says to weigh there.
+pub spec fn is_over_plan(book: Book, bowl: BowlId, line: Id, grams: Int?) -> Bool {
+  planned = plan_bake(book).bowl(bowl) else return false
+  any row in planned.rows { row.line.id == line and (grams else 0) > row.planned }
+}
+
+pub spec fn is_box_over(day: Day, bowl: BowlId, line: Id) -> Bool {
+  is_over_plan(day.book, bowl, line, written_in(day.weighings, bowl, line))
+}
+
+pub spec fn is_over_beside(day: Day, cell: Cell) -> Bool {
+  any line: Id { line != cell.line and is_box_over(day, cell.bowl, line) }
+}
+
+// A rescue begins with a new weight that's over the plan, unless one is under way in that bowl.
+pub spec fn begins_rescue(day: Day, cell: Cell, grams: Int) -> Bool {
+  is_over_plan(day.book, cell.bowl, cell.line, grams)
+    and written_in(day.weighings, cell.bowl, cell.line) != grams
+    and not is_rescuing(day.weighings, cell.bowl)
+}
+
+pub spec fn has_overpour(day: Day, bowl: BowlId) -> Bool {
+  any line: Id { is_box_over(day, bowl, line) }
+}
+
+// Undoing goes back to where the bowl's latest rescue began. If anything is over, one did.
+pub spec fn has_undone(before: Day, after: Day, bowl: BowlId) -> Bool {
+  (any start in 0..before.weighings.size {
+    is_latest_start(before, bowl, start) and has_gone_back(before, after, bowl, start)
+  }) or (identical(after, before) and not has_overpour(before, bowl))
+}
+
+// The bowl's boxes hold what they did before the weighing at `start`, and nothing else has changed.
+pub spec fn has_gone_back(before: Day, after: Day, bowl: BowlId, start: Int) -> Bool {
+  all = before.weighings
+  0 <= start <= all.size
+    and identical(after.book, before.book)
+    and after.weighings == all[..start] + all[start..].filter(it => it.bowl != bowl)
+    and every box: Cell {
+      written_in(after.weighings, box.bowl, box.line)
+        == written_in(if box.bowl == bowl { all[..start] } else { all }, box.bowl, box.line)
+    }
+}
+
+pub spec fn is_latest_start(day: Day, bowl: BowlId, start: Int) -> Bool {
+  if any at in 0..day.weighings.size { is_recorded_start(day.weighings, bowl, at) } {
+    is_recorded_start(day.weighings, bowl, start)
+  } else {
+    is_likely_start(day, bowl, start)
+      and every later in start + 1..day.weighings.size { not is_likely_start(day, bowl, later) }
+  }
+}
+
+// A weight that's over today's plan, and was written while its bowl had nothing over or nothing to
+// add.
+pub spec fn is_likely_start(day: Day, bowl: BowlId, at: Int) -> Bool {
+  weighing = day.weighings.get(at) else return false
+  weighing.bowl == bowl
+    and is_over_plan(day.book, bowl, weighing.line, weighing.grams)
+    and is_settled(day.book, day.weighings[..at], bowl)
+}
+
+pub spec fn is_settled(book: Book, weighings: [Weighing], id: BowlId) -> Bool {
+  bowl = work_out(book, weighings).bowl(id) else return false
+  (every row in bowl.rows { (row.written else 0) <= row.planned })
+    or (every row in bowl.rows { row.target == (row.written else row.planned) })
+}
