@@ -3,9 +3,10 @@ import ./book { Book, Id, Kind, is_well_formed, suits_a_prep }
 import ./bowls { Bake, Bowl, BowlId, Part, drawn, rows_drawn, total_drawn }
 import ./plan { plan_bake }
 import ./promises {
-  are_served_in_order, is_served_before, asks_for_its_formula, fills_the_book, follows_a_formula,
-  gets_all_it_wants, has_all_from_the_stores, is_rationed, stays_within_tub, tub_gives,
-  has_same_plan, is_feed_of, leads_the_rescue, planned_yield,
+  are_served_in_order, bowl_count, covers_its_levains, is_served_before, asks_for_its_formula,
+  fills_the_book, follows_a_formula, gets_all_it_wants, has_all_from_the_stores, is_rationed,
+  stays_within_tub, tub_gives, has_same_plan, is_feed_of, is_load_of, is_tub_of, leads_the_rescue,
+  planned_yield,
 }
 import ./rations { differs_only_in_targets, keeps_other_targets, ration }
 import ./rescue { rescue }
@@ -28,7 +29,7 @@ pub fn work_out(book: Book, weighings: [Weighing]) -> Bake {
   claim every bowl in result.bowls { holds_all_that_is_written(bowl, weighings) }
 
   // Each bowl is weighed out by its formula, and between them they fill the orders.
-  claim is_feed_of(book, result.feed)
+  claim is_feed_of(book, result.feed) and covers_its_levains(book, result.feed, result.bowls)
   claim every bowl in result.bowls { follows_a_formula(book, bowl) }
   claim if is_well_formed(book) { fills_the_book(book, result.bowls) }
 
@@ -76,6 +77,8 @@ pub fn work_out(book: Book, weighings: [Weighing]) -> Bake {
   rescued = rescue_in_turn(plan.bowls, weighings)
   seeded = share(rescued, :starter, usable(book, feed) - book.starter.kept)
   bowls = share_tubs(book, seeded)
+  prove every bowl in seeded { has_all_from_the_stores(bowl) }
+  prove every bowl in bowls { has_all_from_the_stores(bowl) }
   prove feed.total == plan.feed.total
   prove differ_only_in_targets(bowls, rescued)
   proof {
@@ -88,6 +91,7 @@ pub fn work_out(book: Book, weighings: [Weighing]) -> Bake {
     if is_well_formed(book) { order_follows_turns(bowls, rescued, weighings) }
     same_plans_keep_the_promises(book, rescued, plan.bowls)
     same_plans_keep_the_promises(book, bowls, rescued)
+    if is_well_formed(book) { finds_the_same_plans(Bake { feed, bowls }, plan) }
     if is_well_formed(book) { formulas_keep_to_their_stages(book, bowls) }
   }
 

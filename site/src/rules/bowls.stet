@@ -48,6 +48,7 @@ pub fn Row.in_bowl(self) -> Int { @written else @planned }
 
 pub fn Row.to_add(self) -> Int {
   claim result >= 0
+  claim (@written else @planned) + result == @target
 
   @target - @in_bowl()
 }
@@ -94,6 +95,14 @@ pub fn Row.draw(self, kind: Kind, part: Part) -> Int {
     :over => @spoken_for() - @planned
     :extra => @extra()
   }
+}
+
+// The claims about tubs add up `draw`, so here is what it means.
+pub proof fn draws_make_up_the_target(row: Row, kind: Kind) {
+  spec taken = row.draw(kind, :planned) + row.draw(kind, :over) + row.draw(kind, :extra)
+  claim taken == if row.line.kind == kind { row.target } else { 0 }
+  claim row.draw(row.line.kind, :planned) == row.planned
+  claim row.draw(row.line.kind, :over) == max(0, (row.written else 0) - row.planned)
 }
 
 pub fn Bowl.draw(self, kind: Kind, part: Part) -> Int {

@@ -5,24 +5,26 @@ import ./book {
 }
 import ./bowls { Bake, Bowl, BowlId, Row, drawn, rows_drawn, total_drawn }
 import ./promises {
-  covers_its_doughs, fills_the_book, follows_a_formula, is_feed_of, is_load_of, is_shared_out,
-  is_tub_of, meets_order, planned_yield,
+  bowl_count, covers_its_doughs, covers_its_levains, fewest_loads, is_even_load, fills_the_book,
+  follows_a_formula, is_feed_of, is_load_of, is_shared_out, is_tub_of, meets_order, planned_yield,
 }
-import ./shares { share_out }
+import ./shares { is_near_share, share_out }
 
 pub fn plan_bake(book: Book) -> Bake {
   // Every levain gets its starter, and what's kept back for tomorrow is still there.
   claim result.feed.total - book.tub_scrapings - total_drawn(result.bowls, :starter, :planned)
     >= book.starter.kept
-  claim is_feed_of(book, result.feed)
+  claim is_feed_of(book, result.feed) and covers_its_levains(book, result.feed, result.bowls)
   claim every bowl in result.bowls { follows_a_formula(book, bowl) }
   claim if is_well_formed(book) { fills_the_book(book, result.bowls) }
 
   loads = plan_doughs(book)
   tubs = plan_preps(book, loads)
   proof if is_well_formed(book) {
+    prove every bread in book.breads { bowl_count(tubs, bread.id) == 0 }
     prove every bread in book.breads { planned_yield(tubs, bread.id, book.bowl_scrapings) == 0 }
-    prove every at, prep in book.preps { covers_its_doughs(book, tubs[at], loads + tubs) }
+    prove every bread in book.breads { meets_order(book, loads + tubs, bread) }
+    prove every at, prep in book.preps { covers_its_doughs(book, prep, tubs[at], loads + tubs) }
   }
 
   bowls = loads + tubs
@@ -51,6 +53,11 @@ fn plan_doughs(book: Book) -> List<Bowl> {
     }
 
     more = plan_loads(book, bread)
+    prove every id: Id {
+      bowl_count(more, id) == if id == bread.id { more.size } else { 0 }
+    }
+
+    prove if has_own_ids(book) { bowl_count(loads, bread.id) == 0 }
     prove meets_order(book, more, bread)
     prove every other: Id {
       other == bread.id or planned_yield(more, other, book.bowl_scrapings) == 0
@@ -92,6 +99,8 @@ pub fn most_per_load(book: Book, bread: Bread) -> Int {
 pub fn loaves_by_load(book: Book, bread: Bread) -> List<Int> {
   claim result.sum() == bread.ordered
   claim every loaves in result { 0 <= loaves <= most_per_load(book, bread) }
+  claim result.size == fewest_loads(book, bread)
+  claim every loaves in result { is_near_share(loaves, bread.ordered, 1, result.size) }
 
   if bread.ordered == 0 { return [] }
   loads = bread.ordered.ceil_div(most_per_load(book, bread))
@@ -105,6 +114,7 @@ fn plan_loads(book: Book, bread: Bread) -> List<Bowl> {
     every load in result { load.total <= book.mixer }
   }
 
+  claim result.size == fewest_loads(book, bread)
   claim every at, load in result { is_load_of(book, bread, load) and load.id.load == at + 1 }
 
   piece = piece_weight(bread)
@@ -114,6 +124,7 @@ fn plan_loads(book: Book, bread: Bread) -> List<Bowl> {
     invariant loads.sum(load => load.total - book.bowl_scrapings) == counts[..at].sum() * piece
 
     total = loaves * piece + book.bowl_scrapings
+    prove is_even_load(book, bread, total) by { unfold is_even_load(book, bread, total) }
     id = BowlId { formula: bread.id, load: at + 1 }
     loads.push(Bowl(id, total, weigh_up(total, bread.lines)))
   }
@@ -124,7 +135,7 @@ fn plan_loads(book: Book, bread: Bread) -> List<Bowl> {
 fn plan_preps(book: Book, loads: [Bowl]) -> List<Bowl> {
   claim result.size == book.preps.size
   claim every at, tub in result {
-    is_tub_of(book.preps[at], tub) and covers_its_doughs(book, tub, loads)
+    is_tub_of(book.preps[at], tub) and covers_its_doughs(book, book.preps[at], tub, loads)
   }
 
   claim if is_well_formed(book) {
@@ -147,7 +158,7 @@ fn plan_preps(book: Book, loads: [Bowl]) -> List<Bowl> {
 fn plan_prep(book: Book, prep: Prep, loads: [Bowl]) -> Bowl {
   spec wanted = total_drawn(loads, :prep(prep.id), :planned)
   claim if wanted > 0 { result.total - book.tub_scrapings >= wanted } else { result.total == 0 }
-  claim is_tub_of(prep, result)
+  claim is_tub_of(prep, result) and covers_its_doughs(book, prep, result, loads)
 
   needed = drawn(loads, :prep(prep.id))
   total = if needed == 0 { 0 } else { needed + margin(needed, prep.spare) + book.tub_scrapings }
@@ -159,7 +170,7 @@ fn plan_feed(book: Book, bowls: [Bowl]) -> Bowl {
   claim result.total - book.tub_scrapings - total_drawn(bowls, :starter, :planned)
     >= book.starter.kept
   claim result.rows[0].planned <= book.starter.in_jar
-  claim is_feed_of(book, result)
+  claim is_feed_of(book, result) and covers_its_levains(book, result, bowls)
 
   starter = book.starter
   needed = drawn(bowls, :starter)

@@ -1,6 +1,6 @@
 // What a finished sheet promises her. Nothing here runs: these are the words of `work_out`'s
 // claims.
-import ./book { Book, Bread, Id, Kind, Line, Prep, starter_id }
+import ./book { Allowance, Book, Bread, Id, Kind, Line, Prep, starter_id }
 import ./bowls { Bowl, BowlId, Row, rows_drawn, total_drawn }
 import ./plan { piece_weight }
 import ./shares { is_near_share }
@@ -13,11 +13,24 @@ pub spec fn is_shared_out(total: Int, rows: [Row], lines: [Line]) -> Bool {
   }
 }
 
-// A load fits the mixer, unless a single loaf doesn't.
+pub spec fn fewest_loads(book: Book, bread: Bread) -> Int {
+  Int(bread.ordered).ceil_div(max(1, (book.mixer - book.bowl_scrapings) / piece_weight(bread)))
+}
+
+// A load is a whole number of loaves, and an even share of the order. It fits the mixer, unless a
+// single loaf doesn't.
 pub spec fn is_load_of(book: Book, bread: Bread, bowl: Bowl) -> Bool {
   bowl.id.formula == bread.id
+    and is_even_load(book, bread, bowl.total)
     and is_shared_out(bowl.total, bowl.rows, bread.lines)
     and bowl.total <= max(book.mixer, piece_weight(bread) + book.bowl_scrapings)
+}
+
+pub spec fn is_even_load(book: Book, bread: Bread, total: Int) -> Bool {
+  opaque
+  loaves = (total - book.bowl_scrapings) / piece_weight(bread)
+  total == loaves * piece_weight(bread) + book.bowl_scrapings
+    and is_near_share(loaves, bread.ordered, 1, fewest_loads(book, bread))
 }
 
 pub spec fn is_tub_of(prep: Prep, bowl: Bowl) -> Bool {
@@ -45,21 +58,43 @@ pub spec fn planned_yield(bowls: [Bowl], formula: Id, scrapings: Int) -> Int {
   bowls.sum(bowl => if bowl.id.formula == formula { bowl.total - scrapings } else { 0 })
 }
 
-pub spec fn meets_order(book: Book, bowls: [Bowl], bread: Bread) -> Bool {
-  planned_yield(bowls, bread.id, book.bowl_scrapings) == bread.ordered * piece_weight(bread)
+pub spec fn bowl_count(bowls: [Bowl], formula: Id) -> Int {
+  bowls.count(bowl => bowl.id.formula == formula)
 }
 
-// A tub that no dough calls for isn't made.
-pub spec fn covers_its_doughs(book: Book, tub: Bowl, bowls: [Bowl]) -> Bool {
-  needed = total_drawn(bowls, :prep(tub.id.formula), :planned)
-  if needed > 0 { tub.total - book.tub_scrapings >= needed } else { tub.total == 0 }
+pub spec fn meets_order(book: Book, bowls: [Bowl], bread: Bread) -> Bool {
+  planned_yield(bowls, bread.id, book.bowl_scrapings) == bread.ordered * piece_weight(bread)
+    and bowl_count(bowls, bread.id) == fewest_loads(book, bread)
+}
+
+pub spec fn with_margin(needed: Int, spare: Allowance) -> Int {
+  claim needed < 0 or result >= needed
+
+  needed + (needed * spare).ceil_div(100_00)
+}
+
+// A tub makes what its doughs need, its margin and its scrapings. If they need none, it isn't made.
+pub spec fn covers_its_doughs(book: Book, prep: Prep, tub: Bowl, bowls: [Bowl]) -> Bool {
+  needed = total_drawn(bowls, :prep(prep.id), :planned)
+  if needed > 0 {
+    tub.total - book.tub_scrapings == with_margin(needed, prep.spare)
+  } else {
+    tub.total == 0
+  }
+}
+
+pub spec fn covers_its_levains(book: Book, feed: Bowl, bowls: [Bowl]) -> Bool {
+  feed.total - book.tub_scrapings - book.starter.kept
+    == with_margin(total_drawn(bowls, :starter, :planned), book.starter.spare)
 }
 
 // Every order is met, every levain and soaker covers its doughs, and no bowl is there twice.
 pub spec fn fills_the_book(book: Book, bowls: [Bowl]) -> Bool {
   (every bread in book.breads { meets_order(book, bowls, bread) })
     and (every prep in book.preps {
-      any tub in bowls { is_tub_of(prep, tub) and covers_its_doughs(book, tub, bowls) }
+      any tub in bowls {
+        is_tub_of(prep, tub) and covers_its_doughs(book, prep, tub, bowls)
+      }
     })
     and bowls.all_distinct(bowl => bowl.id)
 }

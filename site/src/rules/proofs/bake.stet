@@ -18,6 +18,7 @@ spec fn have_same_plans(bowls: [Bowl], others: [Bowl]) -> Bool {
     and (every kind: Kind {
       total_drawn(bowls, kind, :planned) == total_drawn(others, kind, :planned)
     })
+    and (every formula: Id { bowl_count(bowls, formula) == bowl_count(others, formula) })
     and every formula: Id, scrapings: Int {
       planned_yield(bowls, formula, scrapings) == planned_yield(others, formula, scrapings)
     }
@@ -33,6 +34,33 @@ proof fn same_plans_keep_the_promises(book: Book, bowls: [Bowl], others: [Bowl])
   require every other in others { follows_a_formula(book, other) }
   claim every bowl in bowls { follows_a_formula(book, bowl) }
   claim if fills_the_book(book, others) { fills_the_book(book, bowls) }
+
+  prove every bowl in bowls {
+    every other in others {
+      if has_same_plan(bowl, other) { follows_a_formula(book, bowl) }
+    }
+  } by {
+    same_plan_follows_the_formula(book, bowl, other)
+  }
+}
+
+proof fn same_plan_follows_the_formula(book: Book, bowl: Bowl, other: Bowl) {
+  require has_same_plan(bowl, other) and follows_a_formula(book, other)
+  claim follows_a_formula(book, bowl)
+
+  prove every bread in book.breads {
+    if is_load_of(book, bread, other) { is_load_of(book, bread, bowl) }
+  }
+
+  prove every prep in book.preps {
+    if is_tub_of(prep, other) { is_tub_of(prep, bowl) }
+  }
+}
+
+proof fn finds_the_same_plans(bake: Bake, plan: Bake) {
+  require has_same_plan(bake.feed, plan.feed) and have_same_plans(bake.bowls, plan.bowls)
+  require plan.bowls.all_distinct(bowl => bowl.id)
+  claim every id: BowlId { shows_plan(bake, plan, id) }
 }
 
 proof fn rationing_keeps_what_is_asked(bowl: Bowl, other: Bowl) {
