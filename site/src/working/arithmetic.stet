@@ -15,9 +15,44 @@ pub type Rounding = up | down | nearest | shared
 
 pub data Fraction { top: i128, bottom: i128 } where bottom > 0
 
+// The same for claims, in which it can't overflow.
+pub spec data Exact { top: Int, bottom: Int }
+
+pub spec fn Fraction.exact(self) -> Exact { Exact { top: @top, bottom: @bottom } }
+
+pub spec fn Exact.then(self, operation: Operation, amount: Amount) -> Exact {
+  (number, scale) = (amount.number, amount.unit.scale)
+  signed = if operation == :minus { -number } else { number }
+  is_less = @top * scale < number * @bottom
+  match operation {
+    :plus | :minus => if @bottom == scale {
+      Exact { top: @top + signed, bottom: scale }
+    } else {
+      Exact { top: @top * scale + signed * @bottom, bottom: @bottom * scale }
+    }
+    :times => Exact { top: @top * number, bottom: @bottom * scale }
+    :over => Exact { top: @top * scale, bottom: @bottom * number }
+    :at_most => if is_less { self } else { Exact { top: number, bottom: scale } }
+    :at_least => if is_less { Exact { top: number, bottom: scale } } else { self }
+  }
+}
+
+pub spec fn Exact.rounds_to(self, number: Int, unit: Unit, rounding: Rounding) -> Bool {
+  // What rounding took off, where `bottom` would be one whole step.
+  lost = @top * unit.scale - number * @bottom
+  match rounding {
+    :up => -@bottom < lost <= 0
+    :down => 0 <= lost < @bottom
+    :nearest => -@bottom <= 2 * lost < @bottom
+    :shared => -@bottom < lost < @bottom
+  }
+}
+
 pub const zero = Fraction { top: 0, bottom: 1 }
 
 pub fn Fraction.apply(self, operation: Operation, amount: Amount) -> Fraction {
+  claim result.exact() == @exact().then(operation, amount)
+
   other = Fraction { top: amount.number, bottom: amount.unit.scale }
   match operation {
     :plus => @plus(other)
@@ -42,6 +77,8 @@ pub fn Fraction.floor(self, unit: Unit) -> Int { Int((@top * unit.scale).floor_d
 pub fn Fraction.ceiling(self, unit: Unit) -> Int { -Fraction { ..self, top: -@top }.floor(unit) }
 
 pub fn Fraction.rounded(self, unit: Unit, rounding: Rounding) -> Int {
+  claim @exact().rounds_to(result, unit, rounding)
+
   match rounding {
     :up => @ceiling(unit)
     :down => @floor(unit)
