@@ -2,7 +2,7 @@
 import ../rules/amounts { Amount }
 import ../rules/book { Book, Kind }
 import ../rules/bowls { Bake, Bowl, BowlId, Row }
-import ../rules/fields { Cell, cell_of, cells_of }
+import ../rules/fields { Cell, cell_of }
 import ../rules/rescue { furthest_over }
 import ./figures { Figure }
 import ./ledger { Ledger, Step, at_least, at_most, constant, minus, over, plus, times }
@@ -16,12 +16,12 @@ pub fn enter_rescues(edit ledger: Ledger, book: Book, bake: Bake) {
   enter_rations(edit ledger, feed.id, :jar, in_jar, bowls)
   enter_outcome(edit ledger, book, feed)
 
-  fed = usable(ledger, feed.id) + [minus(:typed(:kept)), minus(:needed(:starter))]
+  fed = usable(feed) + [minus(:typed(:kept)), minus(:needed(:starter))]
   enter_rations(edit ledger, feed.id, :starter, fed, bowls)
   for prep in book.preps {
     (tub, kind) = (bake.tub(prep.id), Kind.prep(prep.id))
     enter_outcome(edit ledger, book, tub)
-    built = usable(ledger, tub.id) + [minus(:needed(kind))]
+    built = usable(tub) + [minus(:needed(kind))]
     enter_rations(edit ledger, tub.id, kind, built, bowls)
   }
 
@@ -39,12 +39,16 @@ pub fn final_total(ledger: Ledger, bowl: BowlId) -> Figure {
   if ledger.has(:made(bowl)) { :made(bowl) } else { :total(bowl) }
 }
 
-fn spoken_for(ledger: Ledger, cell: Cell) -> Figure {
-  if ledger.has(:overpour(cell)) { :typed(:written(cell)) } else { :weight(cell) }
+fn spoken_for(cell: Cell, row: Row) -> Figure {
+  if row.is_overpoured() { :typed(:written(cell)) } else { :weight(cell) }
 }
 
-fn usable(ledger: Ledger, tub: BowlId) -> List<Step> {
-  [plus(final_total(ledger, tub)), minus(:typed(:tub_scrapings)), not_below_zero()]
+// Whether a rescue wants more of something that there's only so much of.
+fn needs_ration(row: Row) -> Bool { row.line.kind.is_made() and row.wanted > row.spoken_for() }
+
+fn usable(tub: Bowl) -> List<Step> {
+  made: Figure = if tub.has_writing() { :made(tub.id) } else { :total(tub.id) }
+  [plus(made), minus(:typed(:tub_scrapings)), not_below_zero()]
 }
 
 fn not_below_zero() -> Step {
@@ -82,14 +86,22 @@ fn enter_writing(edit ledger: Ledger, bowl: Bowl) {
 // would be spare if every bowl were weighed as planned.
 fn enter_rations(edit ledger: Ledger, tub: BowlId, kind: Kind, supply: [Step], bowls: [Bowl]) {
   ledger.turn_to_bowl(tub)
-  overpoured = cells_of(bowls, kind).filter(cell => ledger.has(:overpour(cell)))
+  var spare: List<Step> = supply
+  for bowl in bowls {
+    for row in bowl.rows {
+      if row.line.kind == kind and row.is_overpoured() {
+        spare.push(minus(:overpour(cell_of(bowl, row))))
+      }
+    }
+  }
+
   name = if kind == :jar { "Spare in the jar" } else { "Spare" }
-  ledger.work(:spare(kind), name, supply + overpoured.map(cell => minus(:overpour(cell))))
+  ledger.work(:spare(kind), name, spare)
 
   var left: List<Step> = [plus(:spare(kind))]
   for bowl in bowls {
     for row in bowl.rows {
-      if row.line.kind != kind or row.wanted == row.spoken_for() { continue }
+      if row.line.kind != kind or not needs_ration(row) { continue }
       enter_ration(edit ledger, cell_of(bowl, row), row, left)
       left.push(minus(:extra(cell_of(bowl, row))))
     }
@@ -102,7 +114,7 @@ fn enter_rations(edit ledger: Ledger, tub: BowlId, kind: Kind, supply: [Step], b
 fn enter_ration(edit ledger: Ledger, cell: Cell, row: Row, left: [Step]) {
   ledger.turn_to_bowl(cell.bowl)
   ledger.work(:available(cell), "{row.line.name} to be had", left + [not_below_zero()])
-  steps = [plus(:wanted(cell)), minus(spoken_for(ledger, cell)), at_most(:available(cell))]
+  steps = [plus(:wanted(cell)), minus(spoken_for(cell, row)), at_most(:available(cell))]
   ledger.record(:extra(cell), "{row.line.name} for the rescue", row.extra(), steps)
 }
 
@@ -111,7 +123,10 @@ fn enter_outcome(edit ledger: Ledger, book: Book, bowl: Bowl) {
   if not bowl.has_writing() { return }
   id = bowl.id
   ledger.turn_to_bowl(id)
-  for row in bowl.rows { enter_addition(edit ledger, cell_of(bowl, row), row) }
+  is_rescued = bowl.rows.any(row => row.is_overpoured())
+  for row in bowl.rows {
+    enter_addition(edit ledger, cell_of(bowl, row), row, is_rescued)
+  }
 
   targets = bowl.rows.map(row => plus(:target(cell_of(bowl, row))))
   ledger.record(:made(id), "Makes in the end", bowl.made(), targets)
@@ -122,12 +137,12 @@ fn enter_outcome(edit ledger: Ledger, book: Book, bowl: Bowl) {
   }
 }
 
-fn enter_addition(edit ledger: Ledger, cell: Cell, row: Row) {
+fn enter_addition(edit ledger: Ledger, cell: Cell, row: Row, is_rescued: Bool) {
   name = row.line.name
-  steps: List<Step> = if ledger.has(:extra(cell)) {
-    [plus(:extra(cell)), plus(spoken_for(ledger, cell))]
+  steps: List<Step> = if needs_ration(row) {
+    [plus(:extra(cell)), plus(spoken_for(cell, row))]
   } else {
-    [plus(if ledger.has(:wanted(cell)) { :wanted(cell) } else { :weight(cell) })]
+    [plus(if is_rescued { :wanted(cell) } else { :weight(cell) })]
   }
 
   ledger.record(:target(cell), "{name} in the end", row.target, steps)
