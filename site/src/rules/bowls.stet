@@ -146,9 +146,17 @@ pub fn Bake.bowl(self, id: BowlId) -> Bowl? {
 
 // A formula's bowls, in the order that they're mixed.
 pub fn Bake.bowls_of(self, formula: Id) -> List<Bowl> {
+  claim if formula != @feed.id.formula {
+    is_permutation(result, @bowls.filter(bowl => bowl.id.formula == formula))
+  }
+
   if formula == @feed.id.formula { return [@feed] }
   @bowls.filter(bowl => bowl.id.formula == formula).sorted_by(bowl => bowl.id.load)
 }
 
 // The one bowl of a levain, a soaker or the starter.
-pub fn Bake.tub(self, formula: Id) -> Bowl { @bowls_of(formula)[0] }
+pub fn Bake.tub(self, formula: Id) -> Bowl {
+  claim if formula != @feed.id.formula { result.id.formula == formula and @bowls.has(result) }
+
+  @bowls_of(formula)[0]
+}

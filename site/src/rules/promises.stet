@@ -1,7 +1,9 @@
 // What a finished sheet promises her. Nothing here runs: these are the words of `work_out`'s
 // claims.
-import ./book { Allowance, Book, Bread, Id, Kind, Line, Prep, starter_id }
-import ./bowls { Bowl, BowlId, Row, rows_drawn, total_drawn }
+import ./book {
+  Allowance, Book, Bread, Id, Kind, Line, Prep, is_well_formed, starter_id, suits_a_prep,
+}
+import ./bowls { Bake, Bowl, BowlId, Row, rows_drawn, total_drawn }
 import ./plan { piece_weight }
 import ./shares { is_near_share }
 
@@ -165,4 +167,58 @@ pub spec fn are_served_in_order(bowls: [Bowl], kind: Kind) -> Bool {
   every later in 0..bowls.size {
     every earlier in 0..later { is_served_before(bowls[earlier], bowls[later], kind) }
   }
+}
+
+// Going through the book's formulas finds every bowl.
+pub spec fn is_laid_out(book: Book, bake: Bake) -> Bool {
+  (every bread in book.breads { bread.id != bake.feed.id.formula })
+    and (every prep in book.preps {
+      prep.id != bake.feed.id.formula and has_one_bowl(bake.bowls, prep.id)
+    })
+    and every bowl in bake.bowls {
+      (any bread in book.breads { bread.id == bowl.id.formula })
+        or (any prep in book.preps { prep.id == bowl.id.formula })
+    }
+}
+
+pub spec fn has_one_bowl(bowls: [Bowl], formula: Id) -> Bool {
+  every bowl in bowls {
+    every other in bowls {
+      if bowl.id.formula == formula and other.id.formula == formula { bowl == other }
+    }
+  }
+}
+
+// The plan's promises, as they're met by going through the book.
+pub spec fn is_planned(book: Book, bake: Bake) -> Bool {
+  is_feed_of(book, bake.feed)
+    and covers_its_levains(book, bake.feed, bake.bowls)
+    and (every bread in book.breads { has_its_loads(book, bake.bowls, bread) })
+    and (every prep in book.preps { has_its_tub(book, bake.bowls, prep) })
+}
+
+pub spec fn has_its_loads(book: Book, bowls: [Bowl], bread: Bread) -> Bool {
+  bowl_count(bowls, bread.id) == fewest_loads(book, bread)
+    and every load in bowls { load.id.formula != bread.id or is_load_of(book, bread, load) }
+}
+
+pub spec fn has_its_tub(book: Book, bowls: [Bowl], prep: Prep) -> Bool {
+  suits_a_prep(prep.lines) and every tub in bowls {
+    tub.id.formula != prep.id
+      or (is_tub_of(prep, tub) and covers_its_doughs(book, prep, tub, bowls))
+  }
+}
+
+pub proof fn promises_hold_by_formula(book: Book, bake: Bake) {
+  require is_well_formed(book) and fills_the_book(book, bake.bowls)
+  require is_feed_of(book, bake.feed) and covers_its_levains(book, bake.feed, bake.bowls)
+  require every bowl in bake.bowls { follows_a_formula(book, bowl) }
+  claim is_laid_out(book, bake)
+  claim is_planned(book, bake)
+
+  prove every prep in book.preps {
+    every tub in bake.bowls { tub.id.formula != prep.id or is_tub_of(prep, tub) }
+  }
+
+  prove every prep in book.preps { has_one_bowl(bake.bowls, prep.id) }
 }

@@ -4,29 +4,66 @@ import ../rules/book { Book, Bread, Id, Kind, Prep, hundred_percent, starter_id 
 import ../rules/bowls { Bake, Bowl, BowlId, Row }
 import ../rules/fields { cell_of, cells_of }
 import ../rules/plan
+import ../rules/promises {
+  has_its_loads, has_its_tub, is_feed_of, is_laid_out, is_load_of, is_planned, is_shared_out,
+  is_tub_of,
+}
+import ./entered {
+  shows_bakehouse, shows_book, shows_bread, shows_formula, shows_prep, shows_weight, shows_weights,
+}
 import ./figures { Figure }
 import ./ledger { Ledger, Step, at_most, constant, minus, over, plus, times }
 import ./typed { feed_place }
 
 pub fn enter_plan(edit ledger: Ledger, book: Book, bake: Bake) {
-  var earlier = List<Bowl>()
-  for bread in book.breads {
-    loads = bake.bowls_of(bread.id)
-    enter_order(edit ledger, book, bread, loads.size)
-    enter_loads(edit ledger, book, bread, loads)
-    earlier.extend(loads)
+  proved require shows_book(ledger, book) and is_laid_out(book, bake) and is_planned(book, bake)
+  claim ledger.keeps(old ledger) and shows_weights(ledger, bake.feed)
+  claim every bowl in bake.bowls { shows_weights(ledger, bowl) }
+
+  for at, bread in book.breads {
+    invariant ledger.keeps(old ledger)
+    invariant every done in book.breads[..at] { shows_bowls_of(ledger, bake, done.id) }
+
+    enter_bread(edit ledger, book, bake, bread)
   }
 
-  for prep in book.preps {
-    enter_prep(edit ledger, prep, bake.tub(prep.id), earlier)
-    earlier.push(bake.tub(prep.id))
+  takers = in_book_order(book, bake.bowls)
+  for at, prep in book.preps {
+    invariant ledger.keeps(old ledger)
+    invariant every bread in book.breads { shows_bowls_of(ledger, bake, bread.id) }
+    invariant every done in book.preps[..at] { shows_bowls_of(ledger, bake, done.id) }
+
+    enter_prep(edit ledger, prep, bake.tub(prep.id), takers)
   }
 
-  enter_feed(edit ledger, bake.feed, earlier)
+  enter_feed(edit ledger, book, bake.feed, takers)
   enter_totals(edit ledger, book)
 }
 
+spec fn shows_bowls_of(ledger: Ledger, bake: Bake, formula: Id) -> Bool {
+  every bowl in bake.bowls { bowl.id.formula != formula or shows_weights(ledger, bowl) }
+}
+
+fn in_book_order(book: Book, bowls: [Bowl]) -> List<Bowl> {
+  claim is_permutation(result, bowls)
+
+  formulas = book.breads.map(bread => bread.id) + book.preps.map(prep => prep.id)
+  bowls.sorted_by(bowl => (formulas.find(bowl.id.formula) else formulas.size, bowl.id.load))
+}
+
+fn enter_bread(edit ledger: Ledger, book: Book, bake: Bake, bread: Bread) {
+  proved require shows_bakehouse(ledger, book) and shows_bread(ledger, bread)
+  proved require has_its_loads(book, bake.bowls, bread) and bread.id != bake.feed.id.formula
+  claim ledger.keeps(old ledger) and shows_bowls_of(ledger, bake, bread.id)
+
+  loads = bake.bowls_of(bread.id)
+  enter_order(edit ledger, book, bread, loads.size)
+  enter_loads(edit ledger, book, bread, loads)
+}
+
 fn enter_order(edit ledger: Ledger, book: Book, bread: Bread, loads: Int) {
+  claim ledger.keeps(old ledger)
+
   id = bread.id
   ledger.turn_to(bread.name)
   whole = constant(:plus, "The whole loaf", Amount { number: hundred_percent, unit: :percent })
@@ -45,9 +82,17 @@ fn enter_order(edit ledger: Ledger, book: Book, bread: Bread, loads: Int) {
 }
 
 fn enter_loads(edit ledger: Ledger, book: Book, bread: Bread, loads: [Bowl]) {
+  proved require shows_bakehouse(ledger, book) and shows_bread(ledger, bread)
+  proved require every load in loads { is_load_of(book, bread, load) }
+  claim ledger.keeps(old ledger)
+  claim every load in loads { shows_weights(ledger, load) }
+
   counts = plan.loaves_by_load(book, bread)
   spreading = [plus(:typed(:ordered(bread.id))), over(:loads(bread.id))]
   for at, load in loads {
+    invariant ledger.keeps(old ledger)
+    invariant every done in loads[..at] { shows_weights(ledger, done) }
+
     ledger.turn_to(if loads.size == 1 { bread.name } else { "{bread.name}, load {load.id.load}" })
     ledger.record(:loaves(load.id), "Loaves in the load", counts[at], spreading, :shared)
     steps = [plus(:loaves(load.id)), times(:piece(bread.id)), plus(:typed(:bowl_scrapings))]
@@ -60,6 +105,9 @@ fn enter_loads(edit ledger: Ledger, book: Book, bread: Bread, loads: [Bowl]) {
 }
 
 fn enter_prep(edit ledger: Ledger, prep: Prep, tub: Bowl, takers: [Bowl]) {
+  proved require shows_prep(ledger, prep) and is_tub_of(prep, tub)
+  claim ledger.keeps(old ledger) and shows_weights(ledger, tub)
+
   ledger.turn_to(prep.name)
   var steps = enter_demand(edit ledger, prep.id, :prep(prep.id), takers)
 
@@ -69,7 +117,10 @@ fn enter_prep(edit ledger: Ledger, prep: Prep, tub: Bowl, takers: [Bowl]) {
   enter_shares(edit ledger, tub, tub.rows, :total(tub.id), :total_percent(prep.id))
 }
 
-fn enter_feed(edit ledger: Ledger, feed: Bowl, takers: [Bowl]) {
+fn enter_feed(edit ledger: Ledger, book: Book, feed: Bowl, takers: [Bowl]) {
+  proved require shows_formula(ledger, starter_id, book.starter.lines) and is_feed_of(book, feed)
+  claim ledger.keeps(old ledger) and shows_weights(ledger, feed)
+
   ledger.turn_to(feed_place)
   steps = enter_demand(edit ledger, starter_id, :starter, takers) + [plus(:typed(:kept))]
   total = Figure.total(feed.id)
@@ -88,6 +139,8 @@ fn enter_feed(edit ledger: Ledger, feed: Bowl, takers: [Bowl]) {
 
 // Enters what the takers need of a tub, and returns the steps that add up to what it has to make.
 fn enter_demand(edit ledger: Ledger, formula: Id, kind: Kind, takers: [Bowl]) -> List<Step> {
+  claim ledger.keeps(old ledger)
+
   name = if kind == :starter { "Needed by the levains" } else { "Needed by the doughs" }
   ledger.work(:needed(kind), name, cells_of(takers, kind).map(cell => plus(:weight(cell))))
   ledger.work(:margin(kind), "Margin", [plus(:needed(kind)), times(:typed(:spare(formula)))], :up)
@@ -95,13 +148,25 @@ fn enter_demand(edit ledger: Ledger, formula: Id, kind: Kind, takers: [Bowl]) ->
 }
 
 fn enter_shares(edit ledger: Ledger, bowl: Bowl, rows: [Row], total: Figure, whole: Figure) {
-  for row in rows {
+  proved require every row in rows {
+    ledger.shown(:typed(:percent(row.line.id))) == row.line.percent
+  }
+
+  claim ledger.keeps(old ledger)
+  claim every row in rows { shows_weight(ledger, bowl.id, row) }
+
+  for at, row in rows {
+    invariant ledger.keeps(old ledger)
+    invariant every done in rows[..at] { shows_weight(ledger, bowl.id, done) }
+
     steps = [plus(total), times(:typed(:percent(row.line.id))), over(whole)]
     ledger.record(:weight(cell_of(bowl, row)), row.line.name, row.planned, steps, :shared)
   }
 }
 
 fn enter_totals(edit ledger: Ledger, book: Book) {
+  claim ledger.keeps(old ledger)
+
   ledger.turn_to("Whole bake")
   ledger.work(:all_loaves, "Loaves", book.breads.map(bread => plus(:typed(:ordered(bread.id)))))
   ledger.work(:all_dough, "Dough", book.breads.map(bread => plus(:dough(bread.id))))

@@ -1,13 +1,19 @@
 // Explains the rescues, going forward from the jar to the mixer.
 import ../rules/amounts { Amount }
-import ../rules/book { Book, Kind }
+import ../rules/book { Book, Id, Kind }
 import ../rules/bowls { Bake, Bowl, BowlId, Row }
 import ../rules/fields { Cell, cell_of }
+import ../rules/promises { is_laid_out }
 import ../rules/rescue { furthest_over }
+import ./entered { shows_addition, shows_outcome }
 import ./figures { Figure }
 import ./ledger { Ledger, Step, at_least, at_most, constant, minus, over, plus, times }
 
 pub fn enter_rescues(edit ledger: Ledger, book: Book, bake: Bake) {
+  proved require is_laid_out(book, bake)
+  claim ledger.keeps(old ledger) and shows_outcome(ledger, bake.feed)
+  claim every bowl in bake.bowls { shows_outcome(ledger, bowl) }
+
   bowls = [bake.feed] + bake.bowls
   for bowl in bowls { enter_writing(edit ledger, bowl) }
 
@@ -18,16 +24,34 @@ pub fn enter_rescues(edit ledger: Ledger, book: Book, bake: Bake) {
 
   fed = usable(feed) + [minus(:typed(:kept)), minus(:needed(:starter))]
   enter_rations(edit ledger, feed.id, :starter, fed, bowls)
-  for prep in book.preps {
+  for at, prep in book.preps {
+    invariant ledger.keeps(old ledger) and shows_outcome(ledger, feed)
+    invariant every done in book.preps[..at] { shows_outcomes_of(ledger, bake, done.id) }
+
     (tub, kind) = (bake.tub(prep.id), Kind.prep(prep.id))
     enter_outcome(edit ledger, book, tub)
     built = usable(tub) + [minus(:needed(kind))]
     enter_rations(edit ledger, tub.id, kind, built, bowls)
   }
 
-  for bread in book.breads {
-    for load in bake.bowls_of(bread.id) { enter_outcome(edit ledger, book, load) }
+  for at, bread in book.breads {
+    invariant ledger.keeps(old ledger) and shows_outcome(ledger, feed)
+    invariant every prep in book.preps { shows_outcomes_of(ledger, bake, prep.id) }
+    invariant every done in book.breads[..at] { shows_outcomes_of(ledger, bake, done.id) }
+
+    spec before = ledger
+    loads = bake.bowls_of(bread.id)
+    for count, load in loads {
+      invariant ledger.keeps(before)
+      invariant every done in loads[..count] { shows_outcome(ledger, done) }
+
+      enter_outcome(edit ledger, book, load)
+    }
   }
+}
+
+spec fn shows_outcomes_of(ledger: Ledger, bake: Bake, formula: Id) -> Bool {
+  every bowl in bake.bowls { bowl.id.formula != formula or shows_outcome(ledger, bowl) }
 }
 
 // The figure for what a cell holds in the end, whether or not its bowl was rescued.
@@ -57,6 +81,8 @@ fn not_below_zero() -> Step {
 
 // Enters what's written in a bowl's boxes, and what the formula then asks for.
 fn enter_writing(edit ledger: Ledger, bowl: Bowl) {
+  claim ledger.keeps(old ledger)
+
   ledger.turn_to_bowl(bowl.id)
   for row in bowl.rows {
     (cell, name) = (cell_of(bowl, row), row.line.name)
@@ -85,6 +111,8 @@ fn enter_writing(edit ledger: Ledger, bowl: Bowl) {
 // Enters what's spare of one kind of thing, who gets it, and what's left. `supply` comes to what
 // would be spare if every bowl were weighed as planned.
 fn enter_rations(edit ledger: Ledger, tub: BowlId, kind: Kind, supply: [Step], bowls: [Bowl]) {
+  claim ledger.keeps(old ledger)
+
   ledger.turn_to_bowl(tub)
   var spare: List<Step> = supply
   for bowl in bowls {
@@ -112,6 +140,8 @@ fn enter_rations(edit ledger: Ledger, tub: BowlId, kind: Kind, supply: [Step], b
 }
 
 fn enter_ration(edit ledger: Ledger, cell: Cell, row: Row, left: [Step]) {
+  claim ledger.keeps(old ledger)
+
   ledger.turn_to_bowl(cell.bowl)
   ledger.work(:available(cell), "{row.line.name} to be had", left + [not_below_zero()])
   steps = [plus(:wanted(cell)), minus(spoken_for(cell, row)), at_most(:available(cell))]
@@ -120,11 +150,16 @@ fn enter_ration(edit ledger: Ledger, cell: Cell, row: Row, left: [Step]) {
 
 // Enters what to add to a bowl that has been written on, and what it then makes.
 fn enter_outcome(edit ledger: Ledger, book: Book, bowl: Bowl) {
+  claim ledger.keeps(old ledger) and shows_outcome(ledger, bowl)
+
   if not bowl.has_writing() { return }
   id = bowl.id
   ledger.turn_to_bowl(id)
   is_rescued = bowl.rows.any(row => row.is_overpoured())
-  for row in bowl.rows {
+  for at, row in bowl.rows {
+    invariant ledger.keeps(old ledger)
+    invariant every done in bowl.rows[..at] { shows_addition(ledger, cell_of(bowl, done), done) }
+
     enter_addition(edit ledger, cell_of(bowl, row), row, is_rescued)
   }
 
@@ -138,6 +173,8 @@ fn enter_outcome(edit ledger: Ledger, book: Book, bowl: Bowl) {
 }
 
 fn enter_addition(edit ledger: Ledger, cell: Cell, row: Row, is_rescued: Bool) {
+  claim ledger.keeps(old ledger) and shows_addition(ledger, cell, row)
+
   name = row.line.name
   steps: List<Step> = if needs_ration(row) {
     [plus(:extra(cell)), plus(spoken_for(cell, row))]

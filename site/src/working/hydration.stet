@@ -9,6 +9,8 @@ import ./ledger { Ledger, Step, minus, over, plus, times }
 const feed_id = BowlId { formula: starter_id }
 
 pub fn enter_hydration(edit ledger: Ledger, book: Book, bake: Bake) {
+  claim ledger.keeps(old ledger)
+
   feed = bake.feed
   ledger.turn_to_bowl(feed.id)
   food = feed.rows[1..].map(row => plus(final_weight(ledger, cell_of(feed, row))))
@@ -23,6 +25,8 @@ pub fn enter_hydration(edit ledger: Ledger, book: Book, bake: Bake) {
 }
 
 fn enter_bowl(edit ledger: Ledger, bowl: Bowl) {
+  claim ledger.keeps(old ledger)
+
   id = bowl.id
   ledger.turn_to_bowl(id)
   for traced in Traced.all { enter_contents(edit ledger, bowl, traced) }
@@ -37,6 +41,8 @@ fn enter_bowl(edit ledger: Ledger, bowl: Bowl) {
 }
 
 fn enter_contents(edit ledger: Ledger, bowl: Bowl, traced: Traced) {
+  claim ledger.keeps(old ledger)
+
   poured = cells_of([bowl], traced.kind).map(cell => plus(final_weight(ledger, cell)))
   ledger.work(:poured(bowl.id, traced), "{traced.title} poured", poured)
 

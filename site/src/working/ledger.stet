@@ -1,8 +1,8 @@
 // The ledger holds each figure with the lines of arithmetic that lead to it.
-import ../rules/amounts { Amount }
+import ../rules/amounts { Amount, Unit }
 import ../rules/bowls { BowlId }
 import ../rules/fields { Field }
-import ./arithmetic { Fraction, Operation, Rounding }
+import ./arithmetic { Exact, Fraction, Operation, Rounding }
 import ./figures { Figure }
 
 pub type Operand = figure(Figure) | constant(name: Text, amount: Amount)
@@ -31,19 +31,43 @@ pub fn Working.sources(self) -> List<Figure> {
 
 // A figure is always entered after its sources, so no working can go round in a circle.
 pub type Ledger { pub readonly entries: Map<Figure, Working> = Map(), place: Text = "" }
+  claim every figure, working in @entries { working.amount.unit == figure.unit() }
 
 pub fn Ledger.new() -> Ledger { Ledger {} }
 
-// Says where the figures that are entered next belong.
-pub fn Ledger.turn_to(edit self, place: Str) { @place = place }
+// The number that the page prints for a figure.
+pub spec fn Ledger.shown(self, figure: Figure) -> Int? {
+  opaque
+  @entries.get(figure)?.amount.number
+}
 
-pub fn Ledger.turn_to_bowl(edit self, bowl: BowlId) { @place = @name_of(bowl) }
+// A figure that has been entered never changes.
+pub spec fn Ledger.keeps(self, earlier: Ledger) -> Bool {
+  every figure: Figure {
+    earlier.shown(figure) is none or @shown(figure) == earlier.shown(figure)
+  }
+}
+
+// Says where the figures that are entered next belong.
+pub fn Ledger.turn_to(edit self, place: Str) {
+  claim @keeps(old self)
+
+  @place = place
+}
+
+pub fn Ledger.turn_to_bowl(edit self, bowl: BowlId) {
+  claim @keeps(old self)
+
+  @place = @name_of(bowl)
+}
 
 pub fn Ledger.name_of(self, bowl: BowlId) -> Text {
   @entries.get(:total(bowl))?.place else panic("a bowl was used before it was planned")
 }
 
 pub fn Ledger.typed(edit self, field: Field, name: Str, number: Int) {
+  claim @keeps(old self) and @shown(:typed(field)) == number
+
   @record(:typed(field), name, number, [])
 }
 
@@ -58,6 +82,7 @@ pub fn Ledger.record(
   rounding: Rounding = :nearest,
 ) {
   require not @has(figure)
+  claim @keeps(old self) and @shown(figure) == number
 
   amount = Amount { number, unit: figure.unit() }
   @entries[figure] = Working { place: @place, name, amount, steps, rounding }
@@ -71,13 +96,21 @@ pub fn Ledger.work(
   take steps: List<Step>,
   rounding: Rounding = :nearest,
 ) {
+  claim @keeps(old self)
+  claim @shown(figure) is some(answer)
+    and (old self).comes_to(old steps, answer, figure.unit(), rounding)
+
   number = @exact(steps).rounded(figure.unit(), rounding)
   @record(figure, name, number, steps, rounding)
 }
 
 pub fn Ledger.exact(self, steps: [Step]) -> Fraction {
+  claim @knows(steps) and result.exact() == @value(steps)
+
   var exact = arithmetic.zero
-  for step in steps {
+  for at, step in steps {
+    invariant @knows(steps[..at]) and exact.exact() == @value(steps[..at])
+
     amount = match step.operand {
       :figure(figure) => @amount(figure)
       :constant(_, fixed) => fixed
@@ -87,6 +120,35 @@ pub fn Ledger.exact(self, steps: [Step]) -> Fraction {
   }
 
   exact
+}
+
+pub spec fn Ledger.comes_to(
+  self,
+  steps: [Step],
+  number: Int,
+  unit: Unit,
+  rounding: Rounding,
+) -> Bool {
+  @knows(steps) and @value(steps).rounds_to(number, unit, rounding)
+}
+
+pub spec fn Ledger.knows(self, steps: [Step]) -> Bool {
+  every step in steps {
+    if step.operand is :figure(source) { @shown(source) is not none }
+  }
+}
+
+// What the steps come to from zero, with the numbers that are printed beside them.
+pub spec fn Ledger.value(self, steps: [Step]) -> Exact {
+  last = steps.last() else return Exact { top: 0, bottom: 1 }
+  @value(steps[..steps.size - 1]).then(last.operation, @printed(last.operand))
+}
+
+pub spec fn Ledger.printed(self, operand: Operand) -> Amount {
+  match operand {
+    :figure(source) => Amount { number: @shown(source) else 0, unit: source.unit() }
+    :constant(_, fixed) => fixed
+  }
 }
 
 pub fn Ledger.has(self, figure: Figure) -> Bool { @entries.has(figure) }

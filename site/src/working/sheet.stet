@@ -2,8 +2,10 @@
 import ../rules/bake { work_out }
 import ../rules/book { Book }
 import ../rules/bowls { Bake }
+import ../rules/promises { promises_hold_by_formula }
 import ../rules/weighings { Weighing }
 import ./backward { enter_plan }
+import ./entered { shows_book, shows_outcome, shows_weights }
 import ./forward { enter_rescues }
 import ./hydration { enter_hydration }
 import ./ledger { Ledger }
@@ -13,7 +15,16 @@ import ./typed { enter_typed }
 pub data Sheet { bake: Bake, ledger: Ledger }
 
 pub fn Sheet.new(book: Book, weighings: [Weighing]) -> Sheet {
+  require book.is_sound()
+
+  // The page prints the ledger's numbers, and those are the ones that the rules are proved of.
+  claim identical(result.bake, work_out(book, weighings)) and shows_book(result.ledger, book)
+  claim every bowl in [result.bake.feed] + result.bake.bowls {
+    shows_weights(result.ledger, bowl) and shows_outcome(result.ledger, bowl)
+  }
+
   bake = work_out(book, weighings)
+  proof promises_hold_by_formula(book, bake)
   var ledger = Ledger()
   enter_typed(edit ledger, book)
   enter_plan(edit ledger, book, bake)

@@ -10,6 +10,8 @@ data Pile { name: Text, steps: List<Step> = [] }
 
 // "Rye flour" and "rye flour" come from the same sack.
 pub fn enter_stores(edit ledger: Ledger, book: Book, bake: Bake) {
+  claim ledger.keeps(old ledger)
+
   formulas = book.breads.map(bread => bread.id) + book.preps.map(prep => prep.id)
   var piles = Map<Text, Pile>()
   for bowl in formulas.flat_map(id => bake.bowls_of(id)) + [bake.feed] {

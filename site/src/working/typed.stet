@@ -1,11 +1,17 @@
 // Enters what she has typed in her book, which is where every working ends.
 import ../rules/book { Book, Id, Line, starter_id }
-import ./ledger { Ledger, plus }
+import ./arithmetic { Exact }
+import ./entered { shows_book, shows_bread, shows_formula, shows_prep }
+import ./ledger { Ledger, Step, plus }
 
 pub const feed_place = "Starter feed"
 
 pub fn enter_typed(edit ledger: Ledger, book: Book) {
-  for bread in book.breads {
+  claim shows_book(ledger, book)
+
+  for at, bread in book.breads {
+    invariant every done in book.breads[..at] { shows_bread(ledger, done) }
+
     ledger.turn_to(bread.name)
     ledger.typed(:ordered(bread.id), "Loaves ordered", bread.ordered)
     ledger.typed(:baked(bread.id), "Baked weight", bread.baked)
@@ -13,7 +19,10 @@ pub fn enter_typed(edit ledger: Ledger, book: Book) {
     enter_formula(edit ledger, bread.id, bread.lines)
   }
 
-  for prep in book.preps {
+  for at, prep in book.preps {
+    invariant every bread in book.breads { shows_bread(ledger, bread) }
+    invariant every done in book.preps[..at] { shows_prep(ledger, done) }
+
     ledger.turn_to(prep.name)
     ledger.typed(:spare(prep.id), "Margin to make", prep.spare)
     enter_formula(edit ledger, prep.id, prep.lines)
@@ -32,10 +41,20 @@ pub fn enter_typed(edit ledger: Ledger, book: Book) {
 }
 
 fn enter_formula(edit ledger: Ledger, formula: Id, lines: [Line]) {
-  for line in lines {
+  claim ledger.keeps(old ledger) and shows_formula(ledger, formula, lines)
+
+  for at, line in lines {
+    invariant ledger.keeps(old ledger)
+    invariant every done in lines[..at] { ledger.shown(:typed(:percent(done.id))) == done.percent }
+
     ledger.typed(:percent(line.id), "{line.name} in the formula", line.percent)
   }
 
   percents = lines.map(line => plus(:typed(:percent(line.id))))
+  prove every count in 1..=lines.size {
+    ledger.value(percents[..count])
+      == Exact { top: lines[..count].sum(line => line.percent), bottom: 100_00 }
+  }
+
   ledger.work(:total_percent(formula), "Whole formula", percents)
 }
