@@ -5,8 +5,8 @@ import ./plan { plan_bake }
 import ./promises {
   are_served_in_order, bowl_count, covers_its_levains, is_served_before, asks_for_its_formula,
   fills_the_book, follows_a_formula, gets_all_it_wants, has_all_from_the_stores, is_rationed,
-  stays_within_tub, tub_gives, has_same_plan, is_feed_of, is_load_of, is_tub_of, leads_the_rescue,
-  planned_yield,
+  stays_within_tub, tub_gives, has_same_plan, is_feed_of, is_shared, is_load_of, is_tub_of,
+  leads_the_rescue, planned_yield,
 }
 import ./rations { differs_only_in_targets, keeps_other_targets, ration }
 import ./rescue { rescue }
@@ -43,7 +43,7 @@ pub fn work_out(book: Book, weighings: [Weighing]) -> Bake {
   claim every bowl in result.bowls { asks_for_its_formula(bowl.rows) }
 
   // Rescues stay within the jar, the feed and each levain or soaker, and use them up if need be.
-  claim is_rationed([result.feed], :jar, book.starter.in_jar)
+  claim is_shared([result.feed], :jar, book.starter.in_jar)
   claim if is_well_formed(book) {
     every bowl in result.bowls {
       every row in bowl.rows { row.line.kind != :jar }
@@ -55,7 +55,11 @@ pub fn work_out(book: Book, weighings: [Weighing]) -> Bake {
     every prep in book.preps { stays_within_tub(book, result.bowls, prep.id) }
   }
 
-  // They're served in the order that they began.
+  // They're served in the order of the list, which is the order that they began.
+  claim if is_well_formed(book) {
+    every kind: Kind { are_served_in_order(result.bowls, kind) }
+  }
+
   claim if is_well_formed(book) {
     every kind: Kind {
       every earlier in result.bowls {

@@ -164,8 +164,19 @@ pub spec fn is_served_before(earlier: Bowl, later: Bowl, kind: Kind) -> Bool {
 }
 
 pub spec fn are_served_in_order(bowls: [Bowl], kind: Kind) -> Bool {
-  every later in 0..bowls.size {
+  (every bowl in bowls { are_filled_in_order(bowl.rows, kind) }) and every later in 0..bowls.size {
     every earlier in 0..later { is_served_before(bowls[earlier], bowls[later], kind) }
+  }
+}
+
+// The same within a bowl, should its formula name one tub twice.
+pub spec fn are_filled_in_order(rows: [Row], kind: Kind) -> Bool {
+  every later in 0..rows.size {
+    every earlier in 0..later {
+      rows[earlier].line.kind != kind
+        or rows[earlier].target == rows[earlier].wanted
+        or rows[later].draw(kind, :extra) == 0
+    }
   }
 }
 
@@ -221,4 +232,85 @@ pub proof fn promises_hold_by_formula(book: Book, bake: Bake) {
   }
 
   prove every prep in book.preps { has_one_bowl(bake.bowls, prep.id) }
+}
+
+// The rescues' promises, as they're met by going forward from the jar.
+pub spec fn is_rescued(book: Book, bake: Bake) -> Bool {
+  is_restored(bake.feed)
+    and (every bowl in bake.bowls { is_restored(bowl) })
+    and is_shared([bake.feed], :jar, book.starter.in_jar)
+    and is_shared(bake.bowls, :starter, tub_gives(book, bake.feed) - book.starter.kept)
+    and every prep in book.preps {
+      stays_within_tub(book, bake.bowls, prep.id)
+        and are_served_in_order(bake.bowls, :prep(prep.id))
+    }
+}
+
+pub spec fn is_restored(bowl: Bowl) -> Bool {
+  asks_for_its_formula(bowl.rows) and has_all_from_the_stores(bowl)
+}
+
+pub spec fn is_shared(bowls: [Bowl], kind: Kind, supply: Int) -> Bool {
+  is_rationed(bowls, kind, supply) and are_served_in_order(bowls, kind)
+}
+
+// Each bowl draws only on the stage before its own.
+pub spec fn is_in_stages(book: Book, bake: Bake) -> Bool {
+  takes_only(bake.feed, :jar)
+    and bake.feed.rows.size > 0
+    and rows_drawn(bake.feed.rows, :jar, :planned) == bake.feed.rows[0].planned
+    and (every prep in book.preps {
+      every tub in bake.bowls { tub.id.formula != prep.id or takes_only(tub, :starter) }
+    })
+    and every bread in book.breads {
+      every load in bake.bowls { load.id.formula != bread.id or takes_only_preps(book, load) }
+    }
+}
+
+pub spec fn takes_only(bowl: Bowl, kind: Kind) -> Bool {
+  every row in bowl.rows { not row.line.kind.is_made() or row.line.kind == kind }
+}
+
+pub spec fn takes_only_preps(book: Book, bowl: Bowl) -> Bool {
+  every row in bowl.rows {
+    not row.line.kind.is_made() or any prep in book.preps { row.line.kind == :prep(prep.id) }
+  }
+}
+
+pub proof fn bowls_keep_to_their_stages(book: Book, bake: Bake) {
+  require is_well_formed(book) and is_planned(book, bake)
+  claim is_in_stages(book, bake)
+
+  prove every at, row in bake.feed.rows { row.line == book.starter.lines[at] }
+  prove rows_drawn(bake.feed.rows[1..], :jar, :planned) == 0
+}
+
+pub spec fn gets_its_part(row: Row, left: Int) -> Bool {
+  row.extra() == min(row.wanted - row.spoken_for(), max(0, left))
+}
+
+// Each rescue gets all that it wants, or else all that those before it have left.
+pub proof fn takes_what_is_left(bowls: [Bowl], kind: Kind, supply: Int, at: Int, count: Int) {
+  require is_shared(bowls, kind, supply)
+    and 0 <= at < bowls.size
+    and 0 <= count < bowls[at].rows.size
+  require bowls[at].rows[count].line.kind == kind
+
+  spec rows = bowls[at].rows
+  spec spare = supply - total_drawn(bowls, kind, :planned) - total_drawn(bowls, kind, :over)
+  spec given = total_drawn(bowls[..at], kind, :extra) + rows_drawn(rows[..count], kind, :extra)
+  claim gets_its_part(rows[count], spare - given)
+
+  prove total_drawn(bowls, kind, :extra)
+    == total_drawn(bowls[..at], kind, :extra)
+      + rows_drawn(rows, kind, :extra)
+      + total_drawn(bowls[at + 1..], kind, :extra)
+  prove rows_drawn(rows, kind, :extra)
+    == rows_drawn(rows[..count], kind, :extra)
+      + rows[count].extra()
+      + rows_drawn(rows[count + 1..], kind, :extra)
+  if rows[count].target < rows[count].wanted {
+    prove rows_drawn(rows[count + 1..], kind, :extra) == 0
+    prove total_drawn(bowls[at + 1..], kind, :extra) == 0
+  }
 }

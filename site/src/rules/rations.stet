@@ -1,7 +1,7 @@
 // Shares what's spare of a levain, a soaker or the starter among the rescues that want more of it.
 import ./book { Kind }
 import ./bowls { Bowl, Part, Row, rows_drawn, total_drawn }
-import ./promises { are_served_in_order, gets_all_it_wants }
+import ./promises { are_filled_in_order, are_served_in_order, gets_all_it_wants }
 
 // Bowls are served in order, until `spare` runs out.
 pub fn ration(bowls: [Bowl], kind: Kind, spare: Int) -> List<Bowl> {
@@ -77,6 +77,7 @@ fn ration_bowl(bowl: Bowl, kind: Kind, spare: Int) -> Bowl {
   proved require spare >= 0
   claim differs_only_in_targets(result, bowl) and keeps_other_targets(result, bowl, kind)
   claim if rows_drawn(result.rows, kind, :extra) < spare { result.rows == bowl.rows }
+  claim if gets_all_it_wants(bowl, kind) { are_filled_in_order(result.rows, kind) }
   claim rows_drawn(result.rows, kind, :extra) == min(rows_drawn(bowl.rows, kind, :extra), spare)
   claim every other: Kind, part: Part {
     if other != kind or part != :extra {
@@ -86,6 +87,7 @@ fn ration_bowl(bowl: Bowl, kind: Kind, spare: Int) -> Bowl {
 
   var rows = List<Row>(), left = spare
   for at, row in bowl.rows {
+    invariant if gets_all_it_wants(bowl, kind) { are_filled_in_order(rows, kind) }
     invariant left >= 0 and left == spare - rows_drawn(rows, kind, :extra)
     invariant if left > 0 { rows == bowl.rows[..at] }
     invariant spare - left == min(rows_drawn(bowl.rows[..at], kind, :extra), spare)

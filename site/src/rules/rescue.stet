@@ -42,6 +42,36 @@ pub fn furthest_over(rows: [Row]) -> Row? {
   furthest
 }
 
+// Overpours that tie ask for the same weights, so it doesn't matter which of them is found.
+pub proof fn furthest_leads_the_rescue(rows: [Row], worst: Row) {
+  require asks_for_its_formula(rows) and furthest_over(rows) == worst
+  claim leads_the_rescue(worst, rows)
+
+  if rows.first_where(row => leads_the_rescue(row, rows)) is some(lead) {
+    prove lead.in_bowl() * worst.line.percent == worst.in_bowl() * lead.line.percent
+    prove every row in rows {
+      lead.in_bowl() * row.line.percent / lead.line.percent
+        == worst.in_bowl() * row.line.percent / worst.line.percent
+    } by {
+      equal_ratios_round_alike(
+        lead.in_bowl() * row.line.percent,
+        lead.line.percent,
+        worst.in_bowl() * row.line.percent,
+        worst.line.percent,
+      )
+    }
+  }
+}
+
+proof fn equal_ratios_round_alike(top: Int, bottom: Int, other_top: Int, other_bottom: Int) {
+  require top >= 0 and other_top >= 0 and bottom > 0 and other_bottom > 0
+  require top * other_bottom == other_top * bottom
+  claim top / bottom == other_top / other_bottom
+
+  prove top / bottom * other_bottom <= other_top
+  prove other_top < (top / bottom + 1) * other_bottom
+}
+
 fn is_ahead(row: Row, other: Row) -> Bool {
   row.in_bowl() * other.line.percent > other.in_bowl() * row.line.percent
 }

@@ -1,15 +1,17 @@
 // Explains the plan, from the orders back to the feed.
 import ../rules/amounts { Amount }
-import ../rules/book { Book, Bread, Id, Kind, Prep, hundred_percent, starter_id }
-import ../rules/bowls { Bake, Bowl, BowlId, Row }
-import ../rules/fields { cell_of, cells_of }
+import ../rules/book { Allowance, Book, Bread, Id, Kind, Prep, hundred_percent, starter_id }
+import ../rules/bowls { Bake, Bowl, BowlId, Row, rows_drawn, total_drawn }
+import ../rules/fields { cell_of }
 import ../rules/plan
 import ../rules/promises {
-  has_its_loads, has_its_tub, is_feed_of, is_laid_out, is_load_of, is_planned, is_shared_out,
-  is_tub_of,
+  covers_its_doughs, covers_its_levains, fewest_loads, is_even_load, with_margin, has_its_loads,
+  has_its_tub, is_feed_of, is_laid_out, is_load_of, is_planned, is_shared_out, is_tub_of,
 }
+import ../rules/shares { is_near_share }
 import ./entered {
-  shows_bakehouse, shows_book, shows_bread, shows_formula, shows_prep, shows_weight, shows_weights,
+  shows_need, shows_bakehouse, shows_book, shows_bread, shows_formula, shows_prep, shows_weight,
+  shows_weights,
 }
 import ./figures { Figure }
 import ./ledger { Ledger, Step, at_most, constant, minus, over, plus, times }
@@ -19,6 +21,8 @@ pub fn enter_plan(edit ledger: Ledger, book: Book, bake: Bake) {
   proved require shows_book(ledger, book) and is_laid_out(book, bake) and is_planned(book, bake)
   claim ledger.keeps(old ledger) and shows_weights(ledger, bake.feed)
   claim every bowl in bake.bowls { shows_weights(ledger, bowl) }
+  claim shows_need(ledger, bake, :starter)
+  claim every prep in book.preps { shows_need(ledger, bake, :prep(prep.id)) }
 
   for at, bread in book.breads {
     invariant ledger.keeps(old ledger)
@@ -29,11 +33,12 @@ pub fn enter_plan(edit ledger: Ledger, book: Book, bake: Bake) {
 
   takers = in_book_order(book, bake.bowls)
   for at, prep in book.preps {
+    invariant every done in book.preps[..at] { shows_need(ledger, bake, :prep(done.id)) }
     invariant ledger.keeps(old ledger)
     invariant every bread in book.breads { shows_bowls_of(ledger, bake, bread.id) }
     invariant every done in book.preps[..at] { shows_bowls_of(ledger, bake, done.id) }
 
-    enter_prep(edit ledger, prep, bake.tub(prep.id), takers)
+    enter_prep(edit ledger, book, prep, bake.tub(prep.id), takers)
   }
 
   enter_feed(edit ledger, book, bake.feed, takers)
@@ -62,6 +67,9 @@ fn enter_bread(edit ledger: Ledger, book: Book, bake: Bake, bread: Bread) {
 }
 
 fn enter_order(edit ledger: Ledger, book: Book, bread: Bread, loads: Int) {
+  proved require shows_bakehouse(ledger, book) and shows_bread(ledger, bread)
+  proved require loads == fewest_loads(book, bread)
+  claim shows_order(ledger, book, bread)
   claim ledger.keeps(old ledger)
 
   id = bread.id
@@ -81,20 +89,27 @@ fn enter_order(edit ledger: Ledger, book: Book, bread: Bread, loads: Int) {
   ledger.record(:loads(id), "Mixer loads", loads, splitting, :up)
 }
 
+spec fn shows_order(ledger: Ledger, book: Book, bread: Bread) -> Bool {
+  ledger.shown(:piece(bread.id)) == plan.piece_weight(bread)
+    and ledger.shown(:loads(bread.id)) == fewest_loads(book, bread)
+}
+
 fn enter_loads(edit ledger: Ledger, book: Book, bread: Bread, loads: [Bowl]) {
+  proved require shows_order(ledger, book, bread)
   proved require shows_bakehouse(ledger, book) and shows_bread(ledger, bread)
   proved require every load in loads { is_load_of(book, bread, load) }
   claim ledger.keeps(old ledger)
   claim every load in loads { shows_weights(ledger, load) }
 
-  counts = plan.loaves_by_load(book, bread)
   spreading = [plus(:typed(:ordered(bread.id))), over(:loads(bread.id))]
   for at, load in loads {
     invariant ledger.keeps(old ledger)
     invariant every done in loads[..at] { shows_weights(ledger, done) }
 
     ledger.turn_to(if loads.size == 1 { bread.name } else { "{bread.name}, load {load.id.load}" })
-    ledger.record(:loaves(load.id), "Loaves in the load", counts[at], spreading, :shared)
+    loaves = (load.total - book.bowl_scrapings) / plan.piece_weight(bread)
+    proof unfold is_even_load(book, bread, load.total)
+    ledger.record(:loaves(load.id), "Loaves in the load", loaves, spreading, :shared)
     steps = [plus(:loaves(load.id)), times(:piece(bread.id)), plus(:typed(:bowl_scrapings))]
     ledger.record(:total(load.id), "Dough to mix", load.total, steps)
     enter_shares(edit ledger, load, load.rows, :total(load.id), :total_percent(bread.id))
@@ -104,7 +119,10 @@ fn enter_loads(edit ledger: Ledger, book: Book, bread: Bread, loads: [Bowl]) {
   ledger.work(:dough(bread.id), "Dough in all", loads.map(load => plus(:total(load.id))))
 }
 
-fn enter_prep(edit ledger: Ledger, prep: Prep, tub: Bowl, takers: [Bowl]) {
+fn enter_prep(edit ledger: Ledger, book: Book, prep: Prep, tub: Bowl, takers: [Bowl]) {
+  claim ledger.shown(:needed(:prep(prep.id))) == total_drawn(takers, :prep(prep.id), :planned)
+  proved require shows_bakehouse(ledger, book) and shows_draws(ledger, takers, :prep(prep.id))
+  proved require covers_its_doughs(book, prep, tub, takers)
   proved require shows_prep(ledger, prep) and is_tub_of(prep, tub)
   claim ledger.keeps(old ledger) and shows_weights(ledger, tub)
 
@@ -118,6 +136,9 @@ fn enter_prep(edit ledger: Ledger, prep: Prep, tub: Bowl, takers: [Bowl]) {
 }
 
 fn enter_feed(edit ledger: Ledger, book: Book, feed: Bowl, takers: [Bowl]) {
+  claim ledger.shown(:needed(:starter)) == total_drawn(takers, :starter, :planned)
+  proved require shows_bakehouse(ledger, book) and shows_draws(ledger, takers, :starter)
+  proved require covers_its_levains(book, feed, takers)
   proved require shows_formula(ledger, starter_id, book.starter.lines) and is_feed_of(book, feed)
   claim ledger.keeps(old ledger) and shows_weights(ledger, feed)
 
@@ -137,17 +158,56 @@ fn enter_feed(edit ledger: Ledger, book: Book, feed: Bowl, takers: [Bowl]) {
   enter_shares(edit ledger, feed, feed.rows[1..], :fresh_feed, :fresh_percent)
 }
 
+spec fn shows_draws(ledger: Ledger, takers: [Bowl], kind: Kind) -> Bool {
+  every bowl in takers {
+    every row in bowl.rows { row.line.kind != kind or shows_weight(ledger, bowl.id, row) }
+  }
+}
+
 // Enters what the takers need of a tub, and returns the steps that add up to what it has to make.
 fn enter_demand(edit ledger: Ledger, formula: Id, kind: Kind, takers: [Bowl]) -> List<Step> {
+  spec needed = total_drawn(takers, kind, :planned)
+  proved require shows_draws(ledger, takers, kind)
+  claim ledger.shown(:needed(kind)) == needed
+  claim every spare: Allowance {
+    if (old ledger).shown(:typed(:spare(formula))) == spare {
+      ledger.shown(:margin(kind)) == with_margin(needed, spare) - needed
+    }
+  }
+
+  claim if ledger.shown(:margin(kind)) is some(margin)
+      and ledger.shown(:typed(:tub_scrapings)) is some(scrapings) {
+    ledger.comes_to(result, needed + margin + scrapings)
+  }
+
+  claim result == [plus(:needed(kind)), plus(:margin(kind)), plus(:typed(:tub_scrapings))]
   claim ledger.keeps(old ledger)
 
   name = if kind == :starter { "Needed by the levains" } else { "Needed by the doughs" }
-  ledger.work(:needed(kind), name, cells_of(takers, kind).map(cell => plus(:weight(cell))))
+  var weights = List<Step>()
+  for at, bowl in takers {
+    invariant ledger.comes_to(weights, total_drawn(takers[..at], kind, :planned))
+
+    for count, row in bowl.rows {
+      invariant ledger.comes_to(
+        weights,
+        total_drawn(takers[..at], kind, :planned) + rows_drawn(bowl.rows[..count], kind, :planned),
+      )
+
+      if row.line.kind == kind { weights.push(plus(:weight(cell_of(bowl, row)))) }
+    }
+  }
+
+  ledger.work(:needed(kind), name, weights)
   ledger.work(:margin(kind), "Margin", [plus(:needed(kind)), times(:typed(:spare(formula)))], :up)
   [plus(:needed(kind)), plus(:margin(kind)), plus(:typed(:tub_scrapings))]
 }
 
 fn enter_shares(edit ledger: Ledger, bowl: Bowl, rows: [Row], total: Figure, whole: Figure) {
+  proved require total.unit() == :grams and whole.unit() == :percent
+  proved require ledger.shown(total) is some(grams)
+    and ledger.shown(whole) is some(percent)
+    and every row in rows { is_near_share(row.planned, grams, row.line.percent, percent) }
   proved require every row in rows {
     ledger.shown(:typed(:percent(row.line.id))) == row.line.percent
   }

@@ -1,7 +1,8 @@
 // What the ledger holds once each part of the sheet is entered. Nothing here runs.
-import ../rules/book { Book, Bread, Id, Line, Prep, starter_id }
-import ../rules/bowls { Bowl, BowlId, Row }
+import ../rules/book { Book, Bread, Id, Kind, Line, Prep, starter_id }
+import ../rules/bowls { Bake, Bowl, BowlId, Row, total_drawn }
 import ../rules/fields { Cell }
+import ../rules/promises { tub_gives }
 import ./ledger { Ledger }
 
 pub spec fn shows_book(ledger: Ledger, book: Book) -> Bool {
@@ -44,6 +45,61 @@ pub spec fn shows_weights(ledger: Ledger, bowl: Bowl) -> Bool {
 pub spec fn shows_weight(ledger: Ledger, bowl: BowlId, row: Row) -> Bool {
   ledger.shown(:weight(Cell { bowl, line: row.line.id })) == row.planned
     and ledger.shown(:typed(:percent(row.line.id))) == row.line.percent
+}
+
+pub spec fn shows_need(ledger: Ledger, bake: Bake, kind: Kind) -> Bool {
+  ledger.shown(:needed(kind)) == total_drawn(bake.bowls, kind, :planned)
+}
+
+pub spec fn shows_writing(ledger: Ledger, bowl: Bowl) -> Bool {
+  is_rescued = bowl.rows.any(row => row.is_overpoured())
+  every row in bowl.rows {
+    shows_box(ledger, Cell { bowl: bowl.id, line: row.line.id }, row, is_rescued)
+  }
+}
+
+pub spec fn shows_box(ledger: Ledger, cell: Cell, row: Row, is_rescued: Bool) -> Bool {
+  ledger.shown(:weight(cell)) == row.planned
+    and shows_actual(ledger, cell, row)
+    and if is_rescued {
+      ledger.shown(:wanted(cell)) == row.wanted
+    } else {
+      row.wanted == row.planned
+    }
+}
+
+pub spec fn shows_actual(ledger: Ledger, cell: Cell, row: Row) -> Bool {
+  (row.written is none or ledger.shown(:typed(:written(cell))) == row.in_bowl())
+    and (not row.is_overpoured() or ledger.shown(:overpour(cell)) == row.in_bowl() - row.planned)
+}
+
+pub spec fn shows_extras(ledger: Ledger, bowl: Bowl, kind: Kind) -> Bool {
+  every row in bowl.rows {
+    row.line.kind != kind or shows_extra(ledger, Cell { bowl: bowl.id, line: row.line.id }, row)
+  }
+}
+
+pub spec fn shows_extra(ledger: Ledger, cell: Cell, row: Row) -> Bool {
+  row.wanted == row.spoken_for() or ledger.shown(:extra(cell)) == row.extra()
+}
+
+// What's spare before any rescue, and what's left after them. Both are below zero if it's
+// overdrawn.
+pub spec fn shows_spare(ledger: Ledger, bowls: [Bowl], kind: Kind, supply: Int) -> Bool {
+  spare = supply - total_drawn(bowls, kind, :planned) - total_drawn(bowls, kind, :over)
+  ledger.shown(:spare(kind)) == spare
+    and ledger.shown(:left(kind)) == spare - total_drawn(bowls, kind, :extra)
+}
+
+pub spec fn shows_spare_starter(ledger: Ledger, book: Book, bake: Bake) -> Bool {
+  shows_spare(ledger, [bake.feed], :jar, book.starter.in_jar)
+    and shows_spare(ledger, bake.bowls, :starter, tub_gives(book, bake.feed) - book.starter.kept)
+}
+
+pub spec fn shows_spare_prep(ledger: Ledger, book: Book, bake: Bake, id: Id) -> Bool {
+  every tub in bake.bowls {
+    tub.id.formula != id or shows_spare(ledger, bake.bowls, :prep(id), tub_gives(book, tub))
+  }
 }
 
 // Only a bowl that has been written on has an outcome.

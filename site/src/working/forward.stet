@@ -1,53 +1,141 @@
 // Explains the rescues, going forward from the jar to the mixer.
 import ../rules/amounts { Amount }
 import ../rules/book { Book, Id, Kind }
-import ../rules/bowls { Bake, Bowl, BowlId, Row }
+import ../rules/bowls { Bake, Bowl, BowlId, Row, rows_drawn, total_drawn }
 import ../rules/fields { Cell, cell_of }
-import ../rules/promises { is_laid_out }
-import ../rules/rescue { furthest_over }
-import ./entered { shows_addition, shows_outcome }
+import ../rules/promises {
+  has_all_from_the_stores, takes_only_preps, gets_its_part, asks_for_its_formula, is_in_stages,
+  is_laid_out, is_rescued, is_shared, leads_the_rescue, takes_what_is_left, tub_gives,
+}
+import ../rules/rescue { furthest_leads_the_rescue, furthest_over }
+import ./arithmetic { Exact }
+import ./entered {
+  shows_spare_prep, shows_spare_starter, shows_actual, shows_addition, shows_bakehouse, shows_box,
+  shows_extra, shows_extras, shows_need, shows_outcome, shows_weights, shows_writing,
+}
 import ./figures { Figure }
 import ./ledger { Ledger, Step, at_least, at_most, constant, minus, over, plus, times }
+import ./sums { later_entries_change_no_sum, value_in }
 
 pub fn enter_rescues(edit ledger: Ledger, book: Book, bake: Bake) {
-  proved require is_laid_out(book, bake)
+  proved require is_laid_out(book, bake) and is_in_stages(book, bake) and is_rescued(book, bake)
+  proved require shows_bakehouse(ledger, book) and shows_weights(ledger, bake.feed)
+  proved require every bowl in bake.bowls { shows_weights(ledger, bowl) }
+  proved require shows_need(ledger, bake, :starter)
+  proved require every prep in book.preps { shows_need(ledger, bake, :prep(prep.id)) }
   claim ledger.keeps(old ledger) and shows_outcome(ledger, bake.feed)
   claim every bowl in bake.bowls { shows_outcome(ledger, bowl) }
+  claim shows_spare_starter(ledger, book, bake)
+  claim every prep in book.preps { shows_spare_prep(ledger, book, bake, prep.id) }
 
-  bowls = [bake.feed] + bake.bowls
-  for bowl in bowls { enter_writing(edit ledger, bowl) }
+  feed = bake.feed
+  enter_writing(edit ledger, feed)
+  spec begun = ledger
+  for at, bowl in bake.bowls {
+    invariant ledger.keeps(begun)
+    invariant every done in bake.bowls[..at] { shows_writing(ledger, done) }
+
+    enter_writing(edit ledger, bowl)
+  }
+
+  enter_starter(edit ledger, book, bake)
+  spec fed = ledger
+  for at, prep in book.preps {
+    invariant every done in book.preps[..at] { shows_spare_prep(ledger, book, bake, done.id) }
+    invariant ledger.keeps(fed)
+    invariant every done in book.preps[..at] {
+      shows_outcomes_of(ledger, bake, done.id) and shows_rations(ledger, bake.bowls, :prep(done.id))
+    }
+
+    enter_tub(edit ledger, book, bake, prep.id)
+  }
+
+  spec built = ledger
+  for at, bread in book.breads {
+    invariant ledger.keeps(built)
+    invariant every done in book.breads[..at] { shows_outcomes_of(ledger, bake, done.id) }
+
+    enter_doughs(edit ledger, book, bake, bread.id)
+  }
+}
+
+// Enters what the feed takes from the jar, what it makes and who gets that.
+fn enter_starter(edit ledger: Ledger, book: Book, bake: Bake) {
+  proved require is_in_stages(book, bake) and is_rescued(book, bake)
+  proved require shows_bakehouse(ledger, book) and shows_need(ledger, bake, :starter)
+  proved require shows_weights(ledger, bake.feed) and shows_writing(ledger, bake.feed)
+  proved require every bowl in bake.bowls { shows_writing(ledger, bowl) }
+  claim ledger.keeps(old ledger) and shows_outcome(ledger, bake.feed)
+  claim shows_rations(ledger, bake.bowls, :starter) and shows_spare_starter(ledger, book, bake)
 
   feed = bake.feed
   in_jar = [plus(:typed(:in_jar)), minus(:weight(cell_of(feed, feed.rows[0])))]
-  enter_rations(edit ledger, feed.id, :jar, in_jar, bowls)
+  prove ledger.comes_to(in_jar, book.starter.in_jar - total_drawn([feed], :jar, :planned))
+  enter_rations(edit ledger, feed.id, :jar, in_jar, [feed])
   enter_outcome(edit ledger, book, feed)
 
-  fed = usable(feed) + [minus(:typed(:kept)), minus(:needed(:starter))]
-  enter_rations(edit ledger, feed.id, :starter, fed, bowls)
-  for at, prep in book.preps {
-    invariant ledger.keeps(old ledger) and shows_outcome(ledger, feed)
-    invariant every done in book.preps[..at] { shows_outcomes_of(ledger, bake, done.id) }
+  fed = usable(ledger, book, feed) + [minus(:typed(:kept))] + [minus(:needed(:starter))]
+  prove ledger.comes_to(
+    fed,
+    tub_gives(book, feed) - book.starter.kept - total_drawn(bake.bowls, :starter, :planned),
+  )
+  enter_rations(edit ledger, feed.id, :starter, fed, bake.bowls)
+}
 
-    (tub, kind) = (bake.tub(prep.id), Kind.prep(prep.id))
-    enter_outcome(edit ledger, book, tub)
-    built = usable(tub) + [minus(:needed(kind))]
-    enter_rations(edit ledger, tub.id, kind, built, bowls)
+// Enters what a levain or a soaker makes, and who gets it.
+fn enter_tub(edit ledger: Ledger, book: Book, bake: Bake, id: Id) {
+  proved require shows_rations(ledger, bake.bowls, :starter)
+  proved require is_laid_out(book, bake) and is_in_stages(book, bake) and is_rescued(book, bake)
+  proved require any prep in book.preps { prep.id == id }
+  proved require shows_bakehouse(ledger, book) and shows_need(ledger, bake, :prep(id))
+  proved require every bowl in bake.bowls {
+    shows_weights(ledger, bowl) and shows_writing(ledger, bowl)
   }
 
-  for at, bread in book.breads {
-    invariant ledger.keeps(old ledger) and shows_outcome(ledger, feed)
-    invariant every prep in book.preps { shows_outcomes_of(ledger, bake, prep.id) }
-    invariant every done in book.breads[..at] { shows_outcomes_of(ledger, bake, done.id) }
+  claim ledger.keeps(old ledger) and shows_outcomes_of(ledger, bake, id)
+  claim shows_rations(ledger, bake.bowls, :prep(id)) and shows_spare_prep(ledger, book, bake, id)
 
-    spec before = ledger
-    loads = bake.bowls_of(bread.id)
-    for count, load in loads {
-      invariant ledger.keeps(before)
-      invariant every done in loads[..count] { shows_outcome(ledger, done) }
+  (tub, kind) = (bake.tub(id), Kind.prep(id))
+  enter_outcome(edit ledger, book, tub)
+  built = usable(ledger, book, tub) + [minus(:needed(kind))]
+  prove is_shared(bake.bowls, kind, tub_gives(book, tub))
+  prove ledger.comes_to(built, tub_gives(book, tub) - total_drawn(bake.bowls, kind, :planned))
+  enter_rations(edit ledger, tub.id, kind, built, bake.bowls)
+}
 
-      enter_outcome(edit ledger, book, load)
-    }
+fn enter_doughs(edit ledger: Ledger, book: Book, bake: Bake, id: Id) {
+  proved require is_laid_out(book, bake) and is_in_stages(book, bake)
+  proved require any bread in book.breads { bread.id == id }
+  proved require every bowl in bake.bowls {
+    shows_writing(ledger, bowl) and has_all_from_the_stores(bowl)
   }
+
+  proved require every prep in book.preps { shows_rations(ledger, bake.bowls, :prep(prep.id)) }
+  claim ledger.keeps(old ledger) and shows_outcomes_of(ledger, bake, id)
+
+  loads = bake.bowls_of(id)
+  prove every load in loads { bake.bowls.has(load) and takes_only_preps(book, load) }
+  prove every load in loads { is_ready(ledger, load) }
+  for at, load in loads {
+    invariant ledger.keeps(old ledger)
+    invariant every done in loads[..at] { shows_outcome(ledger, done) }
+
+    enter_outcome(edit ledger, book, load)
+  }
+}
+
+spec fn shows_rations(ledger: Ledger, bowls: [Bowl], kind: Kind) -> Bool {
+  every bowl in bowls { shows_extras(ledger, bowl, kind) }
+}
+
+// All that a bowl's outcome rests on has been entered.
+spec fn is_ready(ledger: Ledger, bowl: Bowl) -> Bool {
+  shows_writing(ledger, bowl)
+    and every row in bowl.rows { is_supplied(ledger, cell_of(bowl, row), row) }
+}
+
+spec fn is_supplied(ledger: Ledger, cell: Cell, row: Row) -> Bool {
+  if row.line.kind.is_made() { shows_extra(ledger, cell, row) } else { row.target == row.wanted }
 }
 
 spec fn shows_outcomes_of(ledger: Ledger, bake: Bake, formula: Id) -> Bool {
@@ -70,8 +158,13 @@ fn spoken_for(cell: Cell, row: Row) -> Figure {
 // Whether a rescue wants more of something that there's only so much of.
 fn needs_ration(row: Row) -> Bool { row.line.kind.is_made() and row.wanted > row.spoken_for() }
 
-fn usable(tub: Bowl) -> List<Step> {
+fn usable(ledger: Ledger, book: Book, tub: Bowl) -> List<Step> {
+  proved require shows_bakehouse(ledger, book) and shows_weights(ledger, tub)
+  proved require shows_writing(ledger, tub) and shows_outcome(ledger, tub)
+  claim ledger.comes_to(result, tub_gives(book, tub))
+
   made: Figure = if tub.has_writing() { :made(tub.id) } else { :total(tub.id) }
+  prove ledger.shown(made) == tub.rows.sum(row => row.target)
   [plus(made), minus(:typed(:tub_scrapings)), not_below_zero()]
 }
 
@@ -81,10 +174,14 @@ fn not_below_zero() -> Step {
 
 // Enters what's written in a bowl's boxes, and what the formula then asks for.
 fn enter_writing(edit ledger: Ledger, bowl: Bowl) {
-  claim ledger.keeps(old ledger)
+  proved require shows_weights(ledger, bowl) and asks_for_its_formula(bowl.rows)
+  claim ledger.keeps(old ledger) and shows_writing(ledger, bowl)
 
   ledger.turn_to_bowl(bowl.id)
-  for row in bowl.rows {
+  for at, row in bowl.rows {
+    invariant ledger.keeps(old ledger)
+    invariant every done in bowl.rows[..at] { shows_actual(ledger, cell_of(bowl, done), done) }
+
     (cell, name) = (cell_of(bowl, row), row.line.name)
     ledger.typed(:written(cell), "{name}, actual", row.written else continue)
     if row.is_overpoured() {
@@ -95,8 +192,16 @@ fn enter_writing(edit ledger: Ledger, bowl: Bowl) {
     }
   }
 
-  lead = cell_of(bowl, furthest_over(bowl.rows) else return)
-  for row in bowl.rows {
+  worst = furthest_over(bowl.rows) else return
+  proof furthest_leads_the_rescue(bowl.rows, worst)
+  lead = cell_of(bowl, worst)
+  spec written = ledger
+  for at, row in bowl.rows {
+    invariant ledger.keeps(written)
+    invariant every done in bowl.rows[..at] {
+      ledger.shown(:wanted(cell_of(bowl, done))) == done.wanted
+    }
+
     cell = cell_of(bowl, row)
     steps = [
       plus(:typed(:written(lead))),
@@ -104,66 +209,162 @@ fn enter_writing(edit ledger: Ledger, bowl: Bowl) {
       over(:typed(:percent(lead.line))),
       at_least(:weight(cell)),
     ]
+    prove value_in(ledger.entries, steps[..3]) == Exact {
+      top: worst.in_bowl() * row.line.percent * 100_00,
+      bottom: worst.line.percent * 100_00,
+    }
+
+    prove row.wanted == max(row.planned, worst.in_bowl() * row.line.percent / worst.line.percent)
+    proof proportion_rounds_down(
+      worst.in_bowl() * row.line.percent,
+      worst.line.percent,
+      row.planned,
+    )
     ledger.record(:wanted(cell), "{row.line.name} to match", row.wanted, steps, :down)
   }
+}
+
+proof fn proportion_rounds_down(product: Int, percent: Int, least: Int) {
+  require product >= 0 and percent > 0 and 0 <= least <= Int.max_value()
+
+  spec share = Exact { top: product * 100_00, bottom: percent * 100_00 }
+  claim share.then(:at_least, Amount { number: least, unit: :grams })
+    .rounds_to(max(least, product / percent), :grams, :down)
 }
 
 // Enters what's spare of one kind of thing, who gets it, and what's left. `supply` comes to what
 // would be spare if every bowl were weighed as planned.
 fn enter_rations(edit ledger: Ledger, tub: BowlId, kind: Kind, supply: [Step], bowls: [Bowl]) {
-  claim ledger.keeps(old ledger)
+  spec unplanned = value_in((old ledger).entries, supply).top
+  spec spare = unplanned - total_drawn(bowls, kind, :over)
+  spec in_all = unplanned + total_drawn(bowls, kind, :planned)
+  proved require ledger.comes_to(supply, unplanned) and is_shared(bowls, kind, in_all)
+  proved require every bowl in bowls { shows_writing(ledger, bowl) }
+  claim ledger.keeps(old ledger) and shows_rations(ledger, bowls, kind)
+  claim ledger.shown(:spare(kind)) == spare
+  claim ledger.shown(:left(kind)) == spare - total_drawn(bowls, kind, :extra)
 
   ledger.turn_to_bowl(tub)
-  var spare: List<Step> = supply
-  for bowl in bowls {
-    for row in bowl.rows {
+  proof later_entries_change_no_sum(ledger.entries, (old ledger).entries, supply)
+  name = if kind == :jar { "Spare in the jar" } else { "Spare" }
+  steps = less_overpours(ledger, supply, bowls, kind)
+  ledger.work(:spare(kind), name, steps)
+
+  spec counted = ledger
+  var left: List<Step> = [plus(:spare(kind))]
+  for at, bowl in bowls {
+    invariant ledger.keeps(counted) and shows_rations(ledger, bowls[..at], kind)
+    invariant ledger.comes_to(left, spare - total_drawn(bowls[..at], kind, :extra))
+
+    prove every count, row in bowl.rows {
+      row.line.kind != kind
+        or gets_its_part(
+          row,
+          spare
+            - total_drawn(bowls[..at], kind, :extra)
+            - rows_drawn(bowl.rows[..count], kind, :extra),
+        )
+    } by {
+      takes_what_is_left(bowls, kind, in_all, at, count)
+    }
+
+    enter_turn(edit ledger, bowl, kind, edit left)
+  }
+
+  spec served = ledger
+  ledger.turn_to_bowl(tub)
+  proof later_entries_change_no_sum(ledger.entries, served.entries, left)
+  ledger.work(:left(kind), "{name} after any rescues", left)
+}
+
+fn less_overpours(ledger: Ledger, supply: [Step], bowls: [Bowl], kind: Kind) -> List<Step> {
+  spec unplanned = value_in(ledger.entries, supply).top
+  proved require ledger.comes_to(supply, unplanned)
+  proved require every bowl in bowls { shows_writing(ledger, bowl) }
+  claim ledger.comes_to(result, unplanned - total_drawn(bowls, kind, :over))
+
+  var steps: List<Step> = supply
+  for at, bowl in bowls {
+    invariant ledger.comes_to(steps, unplanned - total_drawn(bowls[..at], kind, :over))
+
+    for count, row in bowl.rows {
+      invariant ledger.comes_to(
+        steps,
+        unplanned
+          - total_drawn(bowls[..at], kind, :over)
+          - rows_drawn(bowl.rows[..count], kind, :over),
+      )
+
       if row.line.kind == kind and row.is_overpoured() {
-        spare.push(minus(:overpour(cell_of(bowl, row))))
+        steps.push(minus(:overpour(cell_of(bowl, row))))
       }
     }
   }
 
-  name = if kind == :jar { "Spare in the jar" } else { "Spare" }
-  ledger.work(:spare(kind), name, spare)
+  steps
+}
 
-  var left: List<Step> = [plus(:spare(kind))]
-  for bowl in bowls {
-    for row in bowl.rows {
-      if row.line.kind != kind or not needs_ration(row) { continue }
-      enter_ration(edit ledger, cell_of(bowl, row), row, left)
-      left.push(minus(:extra(cell_of(bowl, row))))
-    }
+// Enters what one bowl's rescue gets, and takes that off what's `left`.
+fn enter_turn(edit ledger: Ledger, bowl: Bowl, kind: Kind, edit left: List<Step>) {
+  spec spare = value_in((old ledger).entries, old left).top
+  proved require ledger.comes_to(left, spare) and shows_writing(ledger, bowl)
+  proved require every at, row in bowl.rows {
+    row.line.kind != kind or gets_its_part(row, spare - rows_drawn(bowl.rows[..at], kind, :extra))
   }
 
-  ledger.turn_to_bowl(tub)
-  ledger.work(:left(kind), "{name} after any rescues", left)
+  claim ledger.keeps(old ledger) and shows_extras(ledger, bowl, kind)
+  claim ledger.comes_to(left, spare - rows_drawn(bowl.rows, kind, :extra))
+
+  for at, row in bowl.rows {
+    invariant ledger.keeps(old ledger)
+    invariant ledger.comes_to(left, spare - rows_drawn(bowl.rows[..at], kind, :extra))
+    invariant every done in bowl.rows[..at] {
+      done.line.kind != kind or shows_extra(ledger, cell_of(bowl, done), done)
+    }
+
+    if row.line.kind != kind or row.wanted == row.spoken_for() { continue }
+    spec before = ledger
+    enter_ration(edit ledger, cell_of(bowl, row), row, left)
+    proof later_entries_change_no_sum(ledger.entries, before.entries, left)
+    left.push(minus(:extra(cell_of(bowl, row))))
+  }
 }
 
 fn enter_ration(edit ledger: Ledger, cell: Cell, row: Row, left: [Step]) {
-  claim ledger.keeps(old ledger)
+  spec spare = value_in((old ledger).entries, left).top
+  proved require ledger.comes_to(left, spare) and gets_its_part(row, spare)
+  proved require shows_box(ledger, cell, row, true)
+  claim ledger.keeps(old ledger) and ledger.shown(:extra(cell)) == row.extra()
 
   ledger.turn_to_bowl(cell.bowl)
+  proof later_entries_change_no_sum(ledger.entries, (old ledger).entries, left)
   ledger.work(:available(cell), "{row.line.name} to be had", left + [not_below_zero()])
+  prove ledger.shown(:available(cell)) == max(0, spare)
   steps = [plus(:wanted(cell)), minus(spoken_for(cell, row)), at_most(:available(cell))]
   ledger.record(:extra(cell), "{row.line.name} for the rescue", row.extra(), steps)
 }
 
 // Enters what to add to a bowl that has been written on, and what it then makes.
 fn enter_outcome(edit ledger: Ledger, book: Book, bowl: Bowl) {
+  proved require is_ready(ledger, bowl)
   claim ledger.keeps(old ledger) and shows_outcome(ledger, bowl)
 
   if not bowl.has_writing() { return }
   id = bowl.id
   ledger.turn_to_bowl(id)
-  is_rescued = bowl.rows.any(row => row.is_overpoured())
+  is_over = bowl.rows.any(row => row.is_overpoured())
   for at, row in bowl.rows {
     invariant ledger.keeps(old ledger)
     invariant every done in bowl.rows[..at] { shows_addition(ledger, cell_of(bowl, done), done) }
 
-    enter_addition(edit ledger, cell_of(bowl, row), row, is_rescued)
+    enter_addition(edit ledger, cell_of(bowl, row), row, is_over)
   }
 
   targets = bowl.rows.map(row => plus(:target(cell_of(bowl, row))))
+  prove every count in 0..=targets.size {
+    ledger.comes_to(targets[..count], bowl.rows[..count].sum(row => row.target))
+  }
+
   ledger.record(:made(id), "Makes in the end", bowl.made(), targets)
   ledger.work(:surplus(id), "More than planned", [plus(:made(id)), minus(:total(id))])
   if book.bread(id.formula) is some(bread) {
@@ -172,14 +373,15 @@ fn enter_outcome(edit ledger: Ledger, book: Book, bowl: Bowl) {
   }
 }
 
-fn enter_addition(edit ledger: Ledger, cell: Cell, row: Row, is_rescued: Bool) {
+fn enter_addition(edit ledger: Ledger, cell: Cell, row: Row, is_over: Bool) {
+  proved require shows_box(ledger, cell, row, is_over) and is_supplied(ledger, cell, row)
   claim ledger.keeps(old ledger) and shows_addition(ledger, cell, row)
 
   name = row.line.name
   steps: List<Step> = if needs_ration(row) {
     [plus(:extra(cell)), plus(spoken_for(cell, row))]
   } else {
-    [plus(if is_rescued { :wanted(cell) } else { :weight(cell) })]
+    [plus(if is_over { :wanted(cell) } else { :weight(cell) })]
   }
 
   ledger.record(:target(cell), "{name} in the end", row.target, steps)

@@ -1,9 +1,13 @@
 // The ledger holds each figure with the lines of arithmetic that lead to it.
-import ../rules/amounts { Amount, Unit }
+import ../rules/amounts { Amount }
 import ../rules/bowls { BowlId }
 import ../rules/fields { Field }
-import ./arithmetic { Exact, Fraction, Operation, Rounding }
+import ./arithmetic { Fraction, Operation, Rounding }
 import ./figures { Figure }
+import ./sums {
+  all_add_up, follow_their_sources, has_sources, is_explained, keeps_numbers,
+  later_entries_change_no_sum, number_in, value_in, whole,
+}
 
 pub type Operand = figure(Figure) | constant(name: Text, amount: Amount)
 
@@ -29,23 +33,25 @@ pub fn Working.sources(self) -> List<Figure> {
   @steps.filter_map(step => if step.operand is :figure(source) { some(source) } else { none })
 }
 
-// A figure is always entered after its sources, so no working can go round in a circle.
-pub type Ledger { pub readonly entries: Map<Figure, Working> = Map(), place: Text = "" }
+pub type Entries = Map<Figure, Working>
+
+pub type Ledger { pub readonly entries: Entries = Map(), place: Text = "" }
   claim every figure, working in @entries { working.amount.unit == figure.unit() }
+  // Each figure equals the arithmetic that's shown for it.
+  claim all_add_up(@entries)
+  // A figure is always entered after its sources, so no working can go round in a circle.
+  claim follow_their_sources(@entries)
 
 pub fn Ledger.new() -> Ledger { Ledger {} }
 
 // The number that the page prints for a figure.
-pub spec fn Ledger.shown(self, figure: Figure) -> Int? {
-  opaque
-  @entries.get(figure)?.amount.number
-}
+pub spec fn Ledger.shown(self, figure: Figure) -> Int? { number_in(@entries, figure) }
 
 // A figure that has been entered never changes.
-pub spec fn Ledger.keeps(self, earlier: Ledger) -> Bool {
-  every figure: Figure {
-    earlier.shown(figure) is none or @shown(figure) == earlier.shown(figure)
-  }
+pub spec fn Ledger.keeps(self, earlier: Ledger) -> Bool { keeps_numbers(@entries, earlier.entries) }
+
+pub spec fn Ledger.comes_to(self, steps: [Step], number: Int) -> Bool {
+  has_sources(@entries, steps) and value_in(@entries, steps) == whole(number)
 }
 
 // Says where the figures that are entered next belong.
@@ -71,8 +77,8 @@ pub fn Ledger.typed(edit self, field: Field, name: Str, number: Int) {
   @record(:typed(field), name, number, [])
 }
 
-// Enters a number that the proved rules have worked out. The steps only explain it, and a test
-// holds them to the same answer.
+// Enters a number that the proved rules have worked out. The steps only explain it, and each
+// caller proves that they come to the same answer.
 pub fn Ledger.record(
   edit self,
   figure: Figure,
@@ -82,10 +88,18 @@ pub fn Ledger.record(
   rounding: Rounding = :nearest,
 ) {
   require not @has(figure)
+  proved require is_explained(@entries, figure, number, steps, rounding)
   claim @keeps(old self) and @shown(figure) == number
 
   amount = Amount { number, unit: figure.unit() }
   @entries[figure] = Working { place: @place, name, amount, steps, rounding }
+  prove keeps_numbers(@entries, old @entries)
+  prove every other, it in @entries {
+    is_explained(@entries, other, it.amount.number, it.steps, it.rounding)
+  } by {
+    unfold all_add_up(old @entries)
+    later_entries_change_no_sum(@entries, old @entries, it.steps)
+  }
 }
 
 // Enters whatever the steps come to.
@@ -98,18 +112,19 @@ pub fn Ledger.work(
 ) {
   claim @keeps(old self)
   claim @shown(figure) is some(answer)
-    and (old self).comes_to(old steps, answer, figure.unit(), rounding)
+    and value_in(old @entries, old steps).rounds_to(answer, figure.unit(), rounding)
 
   number = @exact(steps).rounded(figure.unit(), rounding)
   @record(figure, name, number, steps, rounding)
 }
 
 pub fn Ledger.exact(self, steps: [Step]) -> Fraction {
-  claim @knows(steps) and result.exact() == @value(steps)
+  claim has_sources(@entries, steps) and result.exact() == value_in(@entries, steps)
 
   var exact = arithmetic.zero
   for at, step in steps {
-    invariant @knows(steps[..at]) and exact.exact() == @value(steps[..at])
+    invariant has_sources(@entries, steps[..at])
+      and exact.exact() == value_in(@entries, steps[..at])
 
     amount = match step.operand {
       :figure(figure) => @amount(figure)
@@ -120,35 +135,6 @@ pub fn Ledger.exact(self, steps: [Step]) -> Fraction {
   }
 
   exact
-}
-
-pub spec fn Ledger.comes_to(
-  self,
-  steps: [Step],
-  number: Int,
-  unit: Unit,
-  rounding: Rounding,
-) -> Bool {
-  @knows(steps) and @value(steps).rounds_to(number, unit, rounding)
-}
-
-pub spec fn Ledger.knows(self, steps: [Step]) -> Bool {
-  every step in steps {
-    if step.operand is :figure(source) { @shown(source) is not none }
-  }
-}
-
-// What the steps come to from zero, with the numbers that are printed beside them.
-pub spec fn Ledger.value(self, steps: [Step]) -> Exact {
-  last = steps.last() else return Exact { top: 0, bottom: 1 }
-  @value(steps[..steps.size - 1]).then(last.operation, @printed(last.operand))
-}
-
-pub spec fn Ledger.printed(self, operand: Operand) -> Amount {
-  match operand {
-    :figure(source) => Amount { number: @shown(source) else 0, unit: source.unit() }
-    :constant(_, fixed) => fixed
-  }
 }
 
 pub fn Ledger.has(self, figure: Figure) -> Bool { @entries.has(figure) }

@@ -2,10 +2,10 @@
 import ../rules/bake { work_out }
 import ../rules/book { Book }
 import ../rules/bowls { Bake }
-import ../rules/promises { promises_hold_by_formula }
+import ../rules/promises { bowls_keep_to_their_stages, promises_hold_by_formula }
 import ../rules/weighings { Weighing }
 import ./backward { enter_plan }
-import ./entered { shows_book, shows_outcome, shows_weights }
+import ./entered { shows_spare_prep, shows_spare_starter, shows_book, shows_outcome, shows_weights }
 import ./forward { enter_rescues }
 import ./hydration { enter_hydration }
 import ./ledger { Ledger }
@@ -23,8 +23,12 @@ pub fn Sheet.new(book: Book, weighings: [Weighing]) -> Sheet {
     shows_weights(result.ledger, bowl) and shows_outcome(result.ledger, bowl)
   }
 
+  claim shows_spare_starter(result.ledger, book, result.bake)
+  claim every prep in book.preps { shows_spare_prep(result.ledger, book, result.bake, prep.id) }
+
   bake = work_out(book, weighings)
   proof promises_hold_by_formula(book, bake)
+  proof bowls_keep_to_their_stages(book, bake)
   var ledger = Ledger()
   enter_typed(edit ledger, book)
   enter_plan(edit ledger, book, bake)

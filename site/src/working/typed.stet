@@ -2,7 +2,8 @@
 import ../rules/book { Book, Id, Line, starter_id }
 import ./arithmetic { Exact }
 import ./entered { shows_book, shows_bread, shows_formula, shows_prep }
-import ./ledger { Ledger, Step, plus }
+import ./ledger { Ledger, plus }
+import ./sums { value_in }
 
 pub const feed_place = "Starter feed"
 
@@ -52,7 +53,7 @@ fn enter_formula(edit ledger: Ledger, formula: Id, lines: [Line]) {
 
   percents = lines.map(line => plus(:typed(:percent(line.id))))
   prove every count in 1..=lines.size {
-    ledger.value(percents[..count])
+    value_in(ledger.entries, percents[..count])
       == Exact { top: lines[..count].sum(line => line.percent), bottom: 100_00 }
   }
 
