@@ -4,8 +4,9 @@ import ./bake { shows_plan, work_out }
 import ./book { Book, Grams, Id, JarWeight, Shape, is_well_formed, starter_id }
 import ./bowls { BowlId, Row }
 import ./edit_promises {
-  begins_rescue, has_filled, has_gone_back, has_overpour, has_recorded, has_undone, is_latest_start,
-  is_likely_start, is_over_beside, is_over_plan, is_settled, is_to_the_book,
+  begins_rescue, has_filled, has_gone_back, has_overpour, has_recorded, has_recorded_emptying,
+  has_recorded_weight, has_undone, is_latest_start, is_likely_start, is_over_beside, is_over_plan,
+  is_settled, is_to_the_book,
 }
 import ./fields { Cell, Field }
 import ./formulas { Ingredient, Template }
@@ -49,30 +50,13 @@ pub fn Day.apply(edit self, change: Edit) {
 
   // Each of those goes on record with what it means to its bowl's rescues.
   claim if change is :set(:written(cell), grams) {
-    has_recorded(
-      old self,
-      self,
-      cell,
-      grams,
-      if begins_rescue(old self, cell, grams) { :begins_rescue } else { :plain },
-    )
+    has_recorded_weight(old self, self, cell, grams)
   }
 
   claim if change is :top_up(cell, grams) { has_recorded(old self, self, cell, grams, :addition) }
-  claim if change is :rub_out(cell) {
-    if written_in(old @weighings, cell.bowl, cell.line) is none {
-      identical(self, old self)
-    } else {
-      has_recorded(
-        old self,
-        self,
-        cell,
-        none,
-        if is_over_beside(old self, cell) { :plain } else { :calls_off_rescues },
-      )
-    }
-  }
+  claim if change is :rub_out(cell) { has_recorded_emptying(old self, self, cell) }
 
+  // Undoing takes back a bowl's latest rescue, and clearing all that's written there.
   claim if change is :undo_rescue(bowl) and is_well_formed(old @book) {
     has_undone(old self, self, bowl)
   }

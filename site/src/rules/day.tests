@@ -211,3 +211,50 @@ test "with nothing on record, a second slip in an unfinished rescue is undone wi
   expect day.after([:undo_rescue(load)]) == short
   expect short.after([:undo_rescue(load)]) == short
 }
+
+test "an overpour that begins a rescue takes nothing that another bowl was told to add" (
+  steps: Steps,
+  bowl: u8,
+  size: u8,
+) {
+  set_time_limit(120s)
+  here = Int(bowl) % 3
+
+  // This dough has finished a small rescue, and another has one under way.
+  var day = day_after(here, steps)
+  held = bowl_in(day, benches[here])
+  day.apply(pour(cell_of(held, held.rows[0]), held.rows[0].target + 100))
+  for row in bowl_in(day, held.id).rows { day.apply(:top_up(cell_of(held, row), row.target)) }
+
+  other = bowl_in(day, benches[(here + 1) % 3])
+  day.apply(pour(cell_of(other, other.rows[0]), other.rows[0].target + 1_000))
+  slipped =
+    day.after([pour(cell_of(held, held.rows[0]), held.rows[0].target + 101 + 20 * Int(size))])
+  for id in benches {
+    if id == held.id { continue }
+    told = bowl_in(day, id).rows
+    for at, row in bowl_in(slipped, id).rows {
+      // It may gain levain, if the slipped dough was still owed some and has now lost its turn.
+      expect if row.line.kind == :prep(white_levain) {
+        row.target >= told[at].target
+      } else {
+        row == told[at]
+      }
+    }
+  }
+}
+
+test "a copy doesn't open if it repeats an id, or draws on the wrong stage" {
+  var book = bakery()
+  match each(0..7) {
+    0 => book.breads[1].lines[0].id = flour.line
+    1 => book.preps[3].id = country
+    2 => book.next_id = 101
+    3 => book.breads[0].lines[3].kind = :starter
+    4 => book.preps[1].lines[2].kind = :prep(white_levain)
+    5 => book.starter.lines[0].kind = :flour
+    else => book.starter.lines[1].kind = :jar
+  }
+
+  expect Day.read(json.encode(Day { book })) is none
+}

@@ -26,6 +26,18 @@ pub spec fn has_recorded(before: Day, after: Day, cell: Cell, grams: Int?, role:
     and last.role == role
 }
 
+pub spec fn has_recorded_weight(before: Day, after: Day, cell: Cell, grams: Int) -> Bool {
+  role: Role = if begins_rescue(before, cell, grams) { :begins_rescue } else { :plain }
+  has_recorded(before, after, cell, grams, role)
+}
+
+// Emptying a box calls off its bowl's rescues, if that leaves nothing over.
+pub spec fn has_recorded_emptying(before: Day, after: Day, cell: Cell) -> Bool {
+  if written_in(before.weighings, cell.bowl, cell.line) is none { return identical(after, before) }
+  role: Role = if is_over_beside(before, cell) { :plain } else { :calls_off_rescues }
+  has_recorded(before, after, cell, none, role)
+}
+
 pub spec fn is_to_the_book(change: Edit) -> Bool {
   change is not :set(:written(_), _)
     | :top_up(_, _)

@@ -1,6 +1,7 @@
 import json
+import text_search
 import ../rules/book { Grams, Id, Kind, starter_id }
-import ../rules/bowls { BowlId }
+import ../rules/bowls { Bowl, BowlId }
 import ../rules/day { Day }
 import ../rules/sample { baguette, bakery, country, white_levain }
 import ./any_day { Choice, day_after }
@@ -77,4 +78,113 @@ test "the stores take no notice of capitals" {
   var book = bakery()
   book.breads[1].lines[3].name = "SALT"
   expect Sheet(book, []).ledger.number(:stores("salt")) == 1_492
+}
+
+// The proofs hold each figure to its steps. These check the figures whose steps could be wrong.
+test "after any edits, the stores, the totals and the spare dough are what the bowls come to" (
+  choices: List<Choice>,
+) {
+  set_time_limit(120s)
+  today = day_after(choices)
+  Sheet { bake, ledger } = Sheet(today.book, today.weighings)
+  var sacks = Map<Text, Int>(), dough = 0, loads = 0, levain = 0, soaker = 0
+  for bowl in [bake.feed] + bake.bowls {
+    for row in bowl.rows {
+      if row.line.kind is :flour | :water | :other and row.target > 0 {
+        sacks.get_or_insert(text_search.fold(row.line.name), 0) += row.target
+      }
+    }
+
+    surplus = bowl.rows.sum(row => row.target - row.planned)
+    if bowl.has_writing() { expect ledger.number(:surplus(bowl.id)) == surplus }
+    if today.book.bread(bowl.id.formula) is some(bread) {
+      dough += bowl.total
+      loads += 1
+      if bowl.has_writing() {
+        expect ledger.number(:spare_loaves(bowl.id)) == surplus / ledger.number(:piece(bread.id))
+      }
+    } else if bowl.rows.any(row => row.line.kind == :starter) {
+      levain += bowl.total
+    } else if bowl.id != bake.feed.id {
+      soaker += bowl.total
+    }
+  }
+
+  var listed = Map<Text, Int>()
+  for figure, working in ledger.entries {
+    if figure is :stores(name) { listed[name] = working.amount.number }
+  }
+
+  expect listed == sacks
+  expect ledger.number(:all_dough) == dough and ledger.number(:all_loads) == loads
+  expect ledger.number(:all_levain) == levain and ledger.number(:all_soaker) == soaker
+}
+
+// The flour or water in a bowl, traced back to the jar with no rounding.
+fn traced_in(bake: Bake, bowl: Bowl, kind: Kind) -> F64 {
+  var grams = 0.0
+  for row in bowl.rows {
+    share = match row.line.kind {
+      :prep(id) => traced_in(bake, bake.tub(id), kind) / F64(bake.tub(id).made())
+      :starter => traced_in(bake, bake.feed, kind) / F64(bake.feed.made())
+      :jar => F64(bowl.rows.filter(it => it.line.kind == kind).sum(it => it.target))
+        / F64(bowl.made() - row.target)
+      else => if row.line.kind == kind { 1.0 } else { 0.0 }
+    }
+
+    grams += F64(row.target) * share
+  }
+
+  grams
+}
+
+test "flour and water are traced to within rounding, however wet the starter and the levain" (
+  feed_water: u8,
+  levain_water: u8,
+  slips: List<(u8, u8, u8)>,
+) {
+  set_time_limit(120s)
+  var book = bakery()
+  book.starter.lines[2].percent = (20 + Int(feed_water)) * 100
+  book.preps[0].lines[1].percent = (20 + Int(levain_water)) * 100
+  plan = work_out(book, [])
+  bowls = [plan.feed] + plan.bowls
+  var weighings = List<Weighing>()
+  for (which_bowl, which_row, percent) in slips {
+    bowl = bowls[Int(which_bowl) % bowls.size]
+    row = bowl.rows[Int(which_row) % bowl.rows.size]
+
+    // A scoop that's larger than its tub would multiply the tub's rounding.
+    if row.line.kind.is_made() { continue }
+    weighings.push(Weighing {
+      bowl: bowl.id,
+      line: row.line.id,
+      grams: row.planned * percent / 100,
+    })
+  }
+
+  Sheet { bake, ledger } = Sheet(book, weighings)
+  for bowl in bake.bowls {
+    (flour, water) = (ledger.number(:held(bowl.id, :flour)), ledger.number(:held(bowl.id, :water)))
+
+    // That's half a gram each for the jar, the starter, a levain and a soaker.
+    expect (F64(flour) - traced_in(bake, bowl, :flour)).abs() <= 2.0
+    expect (F64(water) - traced_in(bake, bowl, :water)).abs() <= 2.0
+    if flour > 0 {
+      expect ledger.number(:true_hydration(bowl.id)) == (2_000 * water + flour) / (2 * flour)
+    }
+  }
+}
+
+test "typing in any box of the book changes that box, and no other" {
+  today = Day { book: bakery() }
+  before = Sheet(today.book, []).ledger
+  for figure, working in before.entries {
+    :typed(field) = figure else continue
+    after = Sheet(today.after([:set(field, working.amount.number + 1)]).book, []).ledger
+    for other, was in before.entries {
+      if other is not :typed(_) { continue }
+      expect after.number(other) - was.amount.number == if other == figure { 1 } else { 0 }
+    }
+  }
 }
