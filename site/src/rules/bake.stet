@@ -1,12 +1,12 @@
 // Works the whole sheet out: backward to the plan, and then forward through what was weighed.
-import ./book { Book, Id, Kind, is_well_formed, suits_a_prep }
-import ./bowls { Bake, Bowl, BowlId, Part, drawn, rows_drawn, total_drawn }
+import ./book { Book, Id, Kind, is_well_formed }
+import ./bowls { Bake, Bowl, BowlId, Part, drawn, total_drawn }
 import ./plan { plan_bake }
 import ./promises {
-  are_served_in_order, bowl_count, covers_its_levains, is_served_before, asks_for_its_formula,
-  fills_the_book, follows_a_formula, gets_all_it_wants, has_all_from_the_stores, is_rationed,
-  stays_within_tub, tub_gives, has_same_plan, is_feed_of, is_shared, is_load_of, is_tub_of,
-  leads_the_rescue, planned_yield,
+  are_served_in_order, asks_for_its_formula, bowl_count, covers_its_levains, fills_the_book,
+  follows_a_formula, gets_all_it_wants, has_all_from_the_stores, has_same_plan, is_feed_of,
+  is_load_of, is_rationed, is_served_before, is_shared, is_tub_of, leads_the_rescue, planned_yield,
+  stays_within_tub, tub_gives,
 }
 import ./rations { differs_only_in_targets, keeps_other_targets, ration }
 import ./rescue { rescue }
@@ -180,7 +180,6 @@ fn share_tubs(book: Book, seeded: [Bowl]) -> List<Bowl> {
     bowls = share(bowls, :prep(prep.id), usable(book, tub))
     proof if is_well_formed(book) and no_tub_takes_another(book, seeded) {
       prove no_tub_takes_another(book, before)
-      prove draw_alike(before, seeded, :prep(prep.id))
       tubs_give_as_much(book, bowls, before, prep.id)
       prove stays_within_tub(book, bowls, prep.id)
       prove every done in 0..at { stays_within_tub(book, bowls, book.preps[done].id) } by {

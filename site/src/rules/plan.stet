@@ -1,12 +1,13 @@
 // Works backward from the loaves that are ordered to tonight's starter feed.
 import ./book {
-  Allowance, Book, Bread, Id, Kind, Line, Prep, Starter, hundred_percent, has_own_ids,
-  is_well_formed, starter_id,
+  Allowance, Book, Bread, Id, Line, Prep, Starter, has_own_ids, hundred_percent, is_well_formed,
+  starter_id,
 }
 import ./bowls { Bake, Bowl, BowlId, Row, drawn, rows_drawn, total_drawn }
 import ./promises {
-  bowl_count, covers_its_doughs, covers_its_levains, fewest_loads, is_even_load, fills_the_book,
-  follows_a_formula, is_feed_of, is_load_of, is_shared_out, is_tub_of, meets_order, planned_yield,
+  bowl_count, covers_its_doughs, covers_its_levains, fewest_loads, fills_the_book,
+  follows_a_formula, is_even_load, is_feed_of, is_load_of, is_shared_out, is_tub_of, meets_order,
+  planned_yield,
 }
 import ./shares { is_near_share, share_out }
 
@@ -47,7 +48,6 @@ fn plan_doughs(book: Book) -> List<Bowl> {
       any done in 0..at { is_load_of(book, book.breads[done], load) }
     }
 
-    invariant if has_own_ids(book) { loads.all_distinct(load => load.id) }
     invariant if has_own_ids(book) {
       every done in 0..at { meets_order(book, loads, book.breads[done]) }
     }
@@ -124,7 +124,7 @@ fn plan_loads(book: Book, bread: Bread) -> List<Bowl> {
     invariant loads.sum(load => load.total - book.bowl_scrapings) == counts[..at].sum() * piece
 
     total = loaves * piece + book.bowl_scrapings
-    prove is_even_load(book, bread, total) by { unfold is_even_load(book, bread, total) }
+    prove is_even_load(book, bread, total)
     id = BowlId { formula: bread.id, load: at + 1 }
     loads.push(Bowl(id, total, weigh_up(total, bread.lines)))
   }

@@ -226,12 +226,6 @@ pub proof fn promises_hold_by_formula(book: Book, bake: Bake) {
   require every bowl in bake.bowls { follows_a_formula(book, bowl) }
   claim is_laid_out(book, bake)
   claim is_planned(book, bake)
-
-  prove every prep in book.preps {
-    every tub in bake.bowls { tub.id.formula != prep.id or is_tub_of(prep, tub) }
-  }
-
-  prove every prep in book.preps { has_one_bowl(bake.bowls, prep.id) }
 }
 
 // The rescues' promises, as they're met by going forward from the jar.
@@ -309,8 +303,4 @@ pub proof fn takes_what_is_left(bowls: [Bowl], kind: Kind, supply: Int, at: Int,
     == rows_drawn(rows[..count], kind, :extra)
       + rows[count].extra()
       + rows_drawn(rows[count + 1..], kind, :extra)
-  if rows[count].target < rows[count].wanted {
-    prove rows_drawn(rows[count + 1..], kind, :extra) == 0
-    prove total_drawn(bowls[at + 1..], kind, :extra) == 0
-  }
 }

@@ -38,15 +38,6 @@ pub fn ration(bowls: [Bowl], kind: Kind, spare: Int) -> List<Bowl> {
     invariant left >= 0 and left == max(spare, 0) - total_drawn(served, kind, :extra)
     invariant total_drawn(served, kind, :extra)
       == min(total_drawn(bowls[..at], kind, :extra), max(spare, 0))
-    invariant if left > 0 {
-      every done, earlier in served {
-        gets_all_it_wants(earlier, kind) == gets_all_it_wants(bowls[done], kind)
-      }
-    }
-
-    invariant if every it in bowls { gets_all_it_wants(it, kind) } {
-      are_served_in_order(served, kind)
-    }
 
     rationed = ration_bowl(bowl, kind, left)
     left -= rationed.draw(kind, :extra)
@@ -87,15 +78,9 @@ fn ration_bowl(bowl: Bowl, kind: Kind, spare: Int) -> Bowl {
 
   var rows = List<Row>(), left = spare
   for at, row in bowl.rows {
-    invariant if gets_all_it_wants(bowl, kind) { are_filled_in_order(rows, kind) }
     invariant left >= 0 and left == spare - rows_drawn(rows, kind, :extra)
     invariant if left > 0 { rows == bowl.rows[..at] }
     invariant spare - left == min(rows_drawn(bowl.rows[..at], kind, :extra), spare)
-    invariant every other: Kind, part: Part {
-      if other != kind or part != :extra {
-        rows_drawn(rows, other, part) == rows_drawn(bowl.rows[..at], other, part)
-      }
-    }
 
     rationed = if row.line.kind == kind { row.rationed_to(left) } else { row }
     left -= rationed.draw(kind, :extra)

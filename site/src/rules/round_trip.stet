@@ -4,7 +4,7 @@ import ./book { Grams }
 import ./day { Day, Edit }
 import ./edit_promises { begins_rescue, is_box_over, is_over_plan }
 import ./fields { Cell }
-import ./weighings { Role, Weighing }
+import ./weighings { Role }
 
 // Whatever the day held before, she overpours, goes on working at that bowl, records any additions
 // and presses "Undo this rescue".

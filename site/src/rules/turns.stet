@@ -77,8 +77,4 @@ pub spec fn is_one_rescue(bowl: BowlId, weighings: [Weighing], first: Int, last:
 pub proof fn rationing_keeps_the_turn(bowl: Bowl, other: Bowl, weighings: [Weighing]) {
   require differs_only_in_targets(bowl, other)
   claim turn(bowl, weighings) == turn(other, weighings)
-
-  prove every at in 0..weighings.size {
-    stands(bowl, weighings, at) == stands(other, weighings, at)
-  }
 }

@@ -5,12 +5,12 @@ import ../rules/bowls { Bake, Bowl, BowlId, Row, rows_drawn, total_drawn }
 import ../rules/fields { cell_of }
 import ../rules/plan
 import ../rules/promises {
-  covers_its_doughs, covers_its_levains, fewest_loads, is_even_load, with_margin, has_its_loads,
-  has_its_tub, is_feed_of, is_laid_out, is_load_of, is_planned, is_shared_out, is_tub_of,
+  covers_its_doughs, covers_its_levains, fewest_loads, has_its_loads, is_even_load, is_feed_of,
+  is_laid_out, is_load_of, is_planned, is_tub_of, with_margin,
 }
 import ../rules/shares { is_near_share }
 import ./entered {
-  shows_need, shows_bakehouse, shows_book, shows_bread, shows_formula, shows_prep, shows_weight,
+  shows_bakehouse, shows_book, shows_bread, shows_formula, shows_need, shows_prep, shows_weight,
   shows_weights,
 }
 import ./figures { Figure }
@@ -37,6 +37,11 @@ pub fn enter_plan(edit ledger: Ledger, book: Book, bake: Bake) {
     invariant ledger.keeps(old ledger)
     invariant every bread in book.breads { shows_bowls_of(ledger, bake, bread.id) }
     invariant every done in book.preps[..at] { shows_bowls_of(ledger, bake, done.id) }
+
+    // Only doughs draw on it, and their weights are all entered.
+    prove every bowl in bake.bowls {
+      shows_weights(ledger, bowl) or every row in bowl.rows { row.line.kind != :prep(prep.id) }
+    }
 
     enter_prep(edit ledger, book, prep, bake.tub(prep.id), takers)
   }
@@ -215,9 +220,8 @@ fn enter_shares(edit ledger: Ledger, bowl: Bowl, rows: [Row], total: Figure, who
   claim ledger.keeps(old ledger)
   claim every row in rows { shows_weight(ledger, bowl.id, row) }
 
-  for at, row in rows {
+  for row in rows {
     invariant ledger.keeps(old ledger)
-    invariant every done in rows[..at] { shows_weight(ledger, bowl.id, done) }
 
     steps = [plus(total), times(:typed(:percent(row.line.id))), over(whole)]
     ledger.record(:weight(cell_of(bowl, row)), row.line.name, row.planned, steps, :shared)

@@ -4,14 +4,14 @@ import ../rules/book { Book, Id, Kind }
 import ../rules/bowls { Bake, Bowl, BowlId, Row, rows_drawn, total_drawn }
 import ../rules/fields { Cell, cell_of }
 import ../rules/promises {
-  has_all_from_the_stores, takes_only_preps, gets_its_part, asks_for_its_formula, is_in_stages,
-  is_laid_out, is_rescued, is_shared, leads_the_rescue, takes_what_is_left, tub_gives,
+  asks_for_its_formula, gets_its_part, has_all_from_the_stores, is_in_stages, is_laid_out,
+  is_rescued, is_shared, takes_only_preps, takes_what_is_left, tub_gives,
 }
 import ../rules/rescue { furthest_leads_the_rescue, furthest_over }
 import ./arithmetic { Exact }
 import ./entered {
-  shows_spare_prep, shows_spare_starter, shows_actual, shows_addition, shows_bakehouse, shows_box,
-  shows_extra, shows_extras, shows_need, shows_outcome, shows_weights, shows_writing,
+  shows_actual, shows_addition, shows_bakehouse, shows_box, shows_extra, shows_extras, shows_need,
+  shows_outcome, shows_spare_prep, shows_spare_starter, shows_weights, shows_writing,
 }
 import ./figures { Figure }
 import ./ledger { Ledger, Step, at_least, at_most, constant, minus, over, plus, times }
@@ -158,13 +158,13 @@ fn spoken_for(cell: Cell, row: Row) -> Figure {
 // Whether a rescue wants more of something that there's only so much of.
 fn needs_ration(row: Row) -> Bool { row.line.kind.is_made() and row.wanted > row.spoken_for() }
 
+// What can be got out of a tub. Only the claims read `ledger` and `book`.
 fn usable(ledger: Ledger, book: Book, tub: Bowl) -> List<Step> {
   proved require shows_bakehouse(ledger, book) and shows_weights(ledger, tub)
   proved require shows_writing(ledger, tub) and shows_outcome(ledger, tub)
   claim ledger.comes_to(result, tub_gives(book, tub))
 
   made: Figure = if tub.has_writing() { :made(tub.id) } else { :total(tub.id) }
-  prove ledger.shown(made) == tub.rows.sum(row => row.target)
   [plus(made), minus(:typed(:tub_scrapings)), not_below_zero()]
 }
 
@@ -245,7 +245,6 @@ fn enter_rations(edit ledger: Ledger, tub: BowlId, kind: Kind, supply: [Step], b
   claim ledger.shown(:left(kind)) == spare - total_drawn(bowls, kind, :extra)
 
   ledger.turn_to_bowl(tub)
-  proof later_entries_change_no_sum(ledger.entries, (old ledger).entries, supply)
   name = if kind == :jar { "Spare in the jar" } else { "Spare" }
   steps = less_overpours(ledger, supply, bowls, kind)
   ledger.work(:spare(kind), name, steps)
@@ -271,12 +270,11 @@ fn enter_rations(edit ledger: Ledger, tub: BowlId, kind: Kind, supply: [Step], b
     enter_turn(edit ledger, bowl, kind, edit left)
   }
 
-  spec served = ledger
   ledger.turn_to_bowl(tub)
-  proof later_entries_change_no_sum(ledger.entries, served.entries, left)
   ledger.work(:left(kind), "{name} after any rescues", left)
 }
 
+// Takes each overpour of this kind off `supply`. Only the claims read `ledger`.
 fn less_overpours(ledger: Ledger, supply: [Step], bowls: [Bowl], kind: Kind) -> List<Step> {
   spec unplanned = value_in(ledger.entries, supply).top
   proved require ledger.comes_to(supply, unplanned)
@@ -285,8 +283,6 @@ fn less_overpours(ledger: Ledger, supply: [Step], bowls: [Bowl], kind: Kind) -> 
 
   var steps: List<Step> = supply
   for at, bowl in bowls {
-    invariant ledger.comes_to(steps, unplanned - total_drawn(bowls[..at], kind, :over))
-
     for count, row in bowl.rows {
       invariant ledger.comes_to(
         steps,
@@ -316,11 +312,7 @@ fn enter_turn(edit ledger: Ledger, bowl: Bowl, kind: Kind, edit left: List<Step>
   claim ledger.comes_to(left, spare - rows_drawn(bowl.rows, kind, :extra))
 
   for at, row in bowl.rows {
-    invariant ledger.keeps(old ledger)
     invariant ledger.comes_to(left, spare - rows_drawn(bowl.rows[..at], kind, :extra))
-    invariant every done in bowl.rows[..at] {
-      done.line.kind != kind or shows_extra(ledger, cell_of(bowl, done), done)
-    }
 
     if row.line.kind != kind or row.wanted == row.spoken_for() { continue }
     spec before = ledger
@@ -337,7 +329,6 @@ fn enter_ration(edit ledger: Ledger, cell: Cell, row: Row, left: [Step]) {
   claim ledger.keeps(old ledger) and ledger.shown(:extra(cell)) == row.extra()
 
   ledger.turn_to_bowl(cell.bowl)
-  proof later_entries_change_no_sum(ledger.entries, (old ledger).entries, left)
   ledger.work(:available(cell), "{row.line.name} to be had", left + [not_below_zero()])
   prove ledger.shown(:available(cell)) == max(0, spare)
   steps = [plus(:wanted(cell)), minus(spoken_for(cell, row)), at_most(:available(cell))]

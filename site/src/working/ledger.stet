@@ -97,7 +97,6 @@ pub fn Ledger.record(
   prove every other, it in @entries {
     is_explained(@entries, other, it.amount.number, it.steps, it.rounding)
   } by {
-    unfold all_add_up(old @entries)
     later_entries_change_no_sum(@entries, old @entries, it.steps)
   }
 }

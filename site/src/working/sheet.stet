@@ -5,7 +5,7 @@ import ../rules/bowls { Bake }
 import ../rules/promises { bowls_keep_to_their_stages, promises_hold_by_formula }
 import ../rules/weighings { Weighing }
 import ./backward { enter_plan }
-import ./entered { shows_spare_prep, shows_spare_starter, shows_book, shows_outcome, shows_weights }
+import ./entered { shows_book, shows_outcome, shows_spare_prep, shows_spare_starter, shows_weights }
 import ./forward { enter_rescues }
 import ./hydration { enter_hydration }
 import ./ledger { Ledger }
@@ -19,10 +19,10 @@ pub fn Sheet.new(book: Book, weighings: [Weighing]) -> Sheet {
 
   // The page prints the ledger's numbers, and those are the ones that the rules are proved of.
   claim identical(result.bake, work_out(book, weighings)) and shows_book(result.ledger, book)
-  claim every bowl in [result.bake.feed] + result.bake.bowls {
-    shows_weights(result.ledger, bowl) and shows_outcome(result.ledger, bowl)
-  }
-
+  claim shows_weights(result.ledger, result.bake.feed)
+    and shows_outcome(result.ledger, result.bake.feed)
+  claim every bowl in result.bake.bowls { shows_weights(result.ledger, bowl) }
+  claim every bowl in result.bake.bowls { shows_outcome(result.ledger, bowl) }
   claim shows_spare_starter(result.ledger, book, result.bake)
   claim every prep in book.preps { shows_spare_prep(result.ledger, book, result.bake, prep.id) }
 
@@ -32,8 +32,13 @@ pub fn Sheet.new(book: Book, weighings: [Weighing]) -> Sheet {
   var ledger = Ledger()
   enter_typed(edit ledger, book)
   enter_plan(edit ledger, book, bake)
+  spec planned = ledger
   enter_rescues(edit ledger, book, bake)
+  spec rescued = ledger
   enter_hydration(edit ledger, book, bake)
   enter_stores(edit ledger, book, bake)
+
+  // Nothing that's entered later changes a weight.
+  prove ledger.keeps(planned) and ledger.keeps(rescued)
   Sheet { bake, ledger }
 }
