@@ -20,25 +20,45 @@ It's written in Stet, whose pages are experimental. It has only been tried in Ch
 
 ## The rules that it keeps
 
-These are proved, for every calculation that finishes. It isn't proved that none panics.
+These are proved of the finished sheet, whatever has been written on it.
 
-- **Ingredients add up.** Every bowl's planned weights come to its total exactly. When a total is shared out by a formula, each weight is less than a gram from its exact share.
-- **The order is met.** A loaf gets the least dough that bakes to its weight. A bread's loads, less their scrapings, are exactly the dough for its order. No planned load is more than the mixer holds, unless a single loaf is. Each levain and soaker is planned to cover its doughs.
+- **Ingredients add up.** Every bowl's planned weights come to its total exactly, and each is less than a gram from its share of the formula. In the feed, the old starter is its share rounded up, or all that the jar holds, and its food shares out the rest. No actual weight moves a planned one.
+- **The order is met.** A loaf gets the least dough that bakes to its weight. A bread's loads, less their scrapings, are exactly the dough for its order, in whole loaves, spread evenly over the fewest loads. No planned load is more than the mixer holds, unless a single loaf is.
+- **Each tub covers its doughs.** A levain or a soaker is planned at what they need, plus its margin and scrapings, or at nothing if they need none. The feed covers the levains likewise, and what's kept back.
 - **The sheet never spends the starter that's kept back.** It's all there after every levain and every rescue, unless you write that too much starter was itself poured. Then it's short by no more than that overpour, and while it's short no rescue gets any starter.
-- **A rescue never removes anything.** No bowl is to end with less of an ingredient than was planned, or than you wrote.
-- **A rescue asks for the formula.** Each ingredient is brought into proportion with the worst overpour, rounded down to a gram, and never below its planned weight. Given what's spare of a tub, rescues get no more than that, and all of it if they need it.
-- **Undoing a rescue takes back just that rescue.** Where its beginning is on record, undoing drops all that was written in that bowl from then on, and keeps all that came before, earlier rescues included. Orders, formulas and other bowls' actual weights always stay as they are.
+- **A rescue never removes anything.** No bowl is to end with less of an ingredient than was planned, or than you last wrote in its box.
+- **A rescue asks for the formula.** Each ingredient is brought into proportion with the worst overpour, rounded down to a gram, and never below its planned weight. Nothing from the stores goes short.
+- **Rescues stay within each levain, each soaker, the feed and the jar.** They get only what's left after every planned weight and every overpour, and none goes short while any is left.
+- **Rescues are served in turn.** None gets any of a tub while one with an earlier turn goes short of it. Turns are as given below.
+- **Each figure equals the arithmetic that's shown for it,** rounded as it says, and no working goes round in a circle. The figures for planned weights, additions, shortfalls, what a bowl makes and what a tub has spare are the very numbers that the rules above are about.
+
+These are proved of every edit.
+
+- **A box holds what you last did to it.** Writing in one, topping it up or emptying it changes no other. Changing an order or a formula changes none.
+- **Just the right overpours begin a rescue:** a new weight that's over the plan, in a bowl that has no rescue under way.
+- **Overpouring and then undoing gives the whole bake back,** whatever the bowl held before, if that overpour began a rescue. In between you may write in or empty that bowl's boxes, so long as the overpoured one stays over, and then record additions.
+- **Undoing takes back just the latest rescue,** whatever else has happened since. The bowl's boxes hold what they did just before it began, and orders, formulas and other bowls' boxes stay as they are. If its beginning isn't on record, it's the one that the rule below gives. A bowl that's over always has one, so undoing there never does nothing.
 - **Clearing a bowl restores every weight.** If you write in an empty bowl's boxes and then clear the bowl, the whole bake is as it was.
+
+The proofs stop here.
+
+- They cover calculations that finish. It isn't proved that none panics.
+- Several need a book whose formulas have their own ids, and draw only on the stage before. It's proved that an opened copy is like that, and that no edit spoils it.
+- They end at the figures. They don't say where the page draws each one, or which edit a button makes.
+- A figure can equal its arithmetic when that's the wrong arithmetic. Only those named above are tied to a rule.
+
+These are checked each time that the sheet is worked out, and it panics if one fails.
+
+- The book is like that, and its ingredients' ids are all different too.
+- No figure is entered twice, used before it's worked out, or divided by zero.
 
 These are only tested.
 
-- Each figure equals the arithmetic that's shown for it, and no working goes round in a circle. That's checked on generated bakeries and overpours.
-- That the proved steps are joined up rightly. The rules on shares, the order and the rescue's formula are proved of each step by itself, and not of the finished sheet.
-- Which overpours begin a rescue, and finding where one began when that isn't on record. The first is compared with a plain model on generated days.
-- Finding the weight that was last written in a box.
-- How much of a levain, a soaker or the jar is spare, and which rescue gets it first.
-- Hydration, spare dough, the stores' totals and the list of what would change.
-- All that the page draws and does, including that undoing a rescue restores every figure on it, and Undo, saving and editing formulas.
+- That none of those checks fails, on generated bakeries and overpours.
+- That hydration, spare dough, the day's totals and the stores have the right arithmetic. They're compared with separate sums, on generated days.
+- The list of what would change.
+- That each box of the book sets its own number, and the reading of what's typed.
+- All that the page draws and does, including which weights "I've added these" records, and Undo, saving, reloading and editing formulas.
 
 The print styles have been looked at on a screen, but not on paper.
 
@@ -46,7 +66,7 @@ The print styles have been looked at on a screen, but not on paper.
 
 - Percentages are of the flour that's poured. True hydration adds the flour and water inside starter, levains and soakers. An ingredient counts wholly as flour, as water or as neither.
 - A loaf is never split between loads, and an order is spread evenly over its loads.
-- Each tub is made with a margin, which is what rescues draw on, in the order that their overpours were written. A bowl's turn is that of the first overpour of its latest rescue, so a second rescue goes to the back of the queue. An overpour stops counting once its box is emptied, or while that isn't over the plan. A rescued tub has its surplus to give too. If there isn't enough, the bowl gets what there is, and the sheet says how short it goes.
+- Each tub is made with a margin, which is what rescues draw on, in the order that their overpours were written. A bowl's turn is that of the first overpour of its latest rescue, so a second rescue goes to the back of the queue, and takes with it anything that the first was still owed. An overpour stops counting once its box is emptied, or while that isn't over the plan. A rescued tub has its surplus to give too. If there isn't enough, the bowl gets what there is, and the sheet says how short it goes.
 - An empty Actual box is taken to be weighed as planned. One that's under the plan is topped up.
 - An overpour is any new weight above the one under Weigh, even in a bowl that has been rescued.
 - Writing the right weight over an overpour doesn't end its rescue. Emptying a box does, if that leaves nothing over: the bowl then has no rescues to undo, and its next overpour begins afresh.
@@ -58,7 +78,7 @@ The print styles have been looked at on a screen, but not on paper.
 
 ## The code
 
-In site/src, `rules/` has the book, the plan and the rescues, with their claims. `working/` enters each figure in a ledger with its arithmetic. Neither has any vars or views. `state/` holds what's saved, penciled and open, and `views/` draws it. Tests are beside what they test.
+In site/src, `rules/` has the book, the plan and the rescues, with their claims. `working/` enters each figure in a ledger with its arithmetic. Neither has any vars or views. The main claims are on `work_out`, `Day.apply`, `overpour_and_undo`, `Sheet.new` and `Ledger`. Their terms are defined in promises, edit_promises, entered and sums, where nothing runs. `state/` holds what's saved, penciled and open, and `views/` draws it. Tests are beside what they test.
 
 It uses Stet's look, data_table (orders and stores), undo, tabs, dialog, toasts, combobox, shortcuts, the file button of uploads, and icons. These parts were left:
 
