@@ -273,3 +273,19 @@ test "a second rescue doesn't take the levain that another bowl was told to add 
   // 330 g of salt at 2.2% takes 3,000 g of levain, and the bowl holds 2,777 g.
   expect tab.has_text(css("#bowl-1-1"), "White levain won’t stretch: this bowl goes 223 g short.")
 }
+
+test "undoing a rescue keeps what was written after an overpour that came to nothing" {
+  tab = open_tab("/")
+  fill(tab, water, "9,500")
+  if each(true, false) {
+    fill(tab, water, "9,195")
+  } else {
+    fill(tab, "Country loaf: Loaves ordered", "50")
+  }
+
+  fill(tab, flour, "10,000")
+  (held, figures) = (boxes(tab), tab.texts(css("main section")))
+  fill(tab, salt, "330")
+  tab.click("Undo this rescue")
+  expect boxes(tab) == held and tab.texts(css("main section")) == figures
+}
