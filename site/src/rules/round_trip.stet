@@ -2,7 +2,7 @@
 import ./bake { work_out }
 import ./book { Grams }
 import ./day { Day, Edit }
-import ./edit_promises { begins_rescue, is_box_over, is_over_plan }
+import ./edit_promises { begins_rescue, has_overpour, is_box_over, is_over_plan }
 import ./fields { Cell }
 import ./weighings { Role }
 
@@ -40,6 +40,16 @@ pub fn overpour_and_undo(
 
   day.apply(:undo_rescue(cell.bowl))
   day
+}
+
+// A bowl with nothing over shows no rescue, so undoing the next one mustn't reach back past it.
+// This goes by what she can see, and not by the rule for where a rescue begins.
+pub fn undo_only_overpour(before: Day, cell: Cell, grams: Grams) -> Day {
+  proved require not has_overpour(before, cell.bowl)
+  proved require is_over_plan(before.book, cell.bowl, cell.line, grams)
+  claim identical(result, before)
+
+  overpour_and_undo(before, cell, grams, [], [])
 }
 
 // She may write in or empty any box of the bowl, so long as the overpoured one stays over.
