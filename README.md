@@ -15,7 +15,7 @@ It's written in Stet, whose pages are experimental. It has only been tried in Ch
 - **Touch any dotted figure,** and its arithmetic unfolds beside the sheet. Each line opens in turn, down to something that you typed. The deepest three sums stay open, and those above fold to a line each.
 - **Press +10, or "What if…",** to try changes in pencil. Every figure that would change is listed. Ink it in, or rub it out.
 - **After an overpour, write the weight under Actual.** The sheet says what to add, how much dough is spare and whether the levain will stretch. This works for a soaker, a levain or the feed too. "I've added these" records the additions, so that a second slip starts from what's really in the bowl.
-- **"Undo this rescue"** takes back that bowl's latest rescue, even after a reload, and leaves each of its boxes as it was just before. Press it again for the one before. A rescue begins with the first overpour written in a bowl, or the first since "I've added these" was last pressed there. It takes in all that's written, added or emptied there until another begins. With nothing over, the button is "Clear these boxes", and empties them all.
+- **"Undo this rescue"** takes back that bowl's latest rescue, even after a reload, and leaves each of its boxes as it was just before. Press it again for the one before. A rescue begins with an overpour in a bowl that has nothing over, or with the first since "I've added these" was last pressed there. It takes in all that's written, added or emptied there until another begins. With nothing over, the button is "Clear these boxes", and empties them all.
 - **"Start a new day"** wipes the actual weights, and puts the kept starter in the jar. Under Formulas you can download a copy of your book.
 
 ## The rules that it keeps
@@ -35,8 +35,8 @@ These are proved of the finished sheet, whatever has been written on it.
 These are proved of every edit.
 
 - **A box holds what you last did to it.** Writing in one, topping it up or emptying it changes no other. Changing an order or a formula changes none.
-- **Just the right overpours begin a rescue:** a new weight that's over the plan, in a bowl that has no rescue under way.
-- **Overpouring and then undoing gives the whole bake back,** whatever the bowl held before, if that overpour began a rescue. In between you may write in or empty that bowl's boxes, so long as the overpoured one stays over, and then record additions.
+- **Just the right overpours begin a rescue:** a new weight that's over the plan, in a bowl that has nothing over, or no rescue under way.
+- **Overpouring and then undoing gives the whole bake back,** whatever the bowl held before, if that overpour began a rescue, as it always does in a bowl with nothing over. In between you may write in or empty that bowl's boxes, so long as the overpoured one stays over, and then record additions.
 - **Undoing takes back just the latest rescue,** whatever else has happened since. The bowl's boxes hold what they did just before it began, and orders, formulas and other bowls' boxes stay as they are. If its beginning isn't on record, it's the one that the rule below gives. A bowl that's over always has one, so undoing there never does nothing.
 - **Clearing a bowl restores every weight.** If you write in an empty bowl's boxes and then clear the bowl, the whole bake is as it was.
 
@@ -69,7 +69,7 @@ The print styles have been looked at on a screen, but not on paper.
 - Each tub is made with a margin, which is what rescues draw on, in the order that their overpours were written. A bowl's turn is that of the first overpour of its latest rescue, so a second rescue goes to the back of the queue, and takes with it anything that the first was still owed. An overpour stops counting once its box is emptied, or while that isn't over the plan. A rescued tub has its surplus to give too. If there isn't enough, the bowl gets what there is, and the sheet says how short it goes.
 - An empty Actual box is taken to be weighed as planned. One that's under the plan is topped up.
 - An overpour is any new weight above the one under Weigh, even in a bowl that has been rescued.
-- Writing the right weight over an overpour doesn't end its rescue. Emptying a box does, if that leaves nothing over: the bowl then has no rescues to undo, and its next overpour begins afresh.
+- Once a corrected weight or a larger order leaves nothing over, the bowl's next overpour begins a new rescue. If it was emptying a box that left nothing over, the bowl has no earlier rescues to undo either.
 - A bowl can be over with no rescue on record, after a change of order or formula, or on a sheet that was saved before rescues were recorded. Its rescue is then taken to have begun with the last weight that's over today's plan and was written while the bowl had nothing over, or nothing to add.
 - If more starter or levain is poured than its tub can spare, the sheet can't put it back. It leaves the other planned weights as they are, since they may be in their bowls already. It warns each bowl that shares the tub that the last one weighed goes short, and says to set the kept starter aside first.
 - If the jar is low, the feed takes more flour and water, and never makes less.

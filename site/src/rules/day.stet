@@ -136,7 +136,9 @@ fn Day.write(edit self, cell: Cell, grams: Grams) {
 fn Day.would_begin_rescue(self, cell: Cell, grams: Grams) -> Bool {
   claim result == begins_rescue(self, cell, grams)
 
-  not is_mid_rescue(@weighings, cell.bowl) and @rows_of(cell.bowl).any(row => {
+  rows = @rows_of(cell.bowl)
+  is_under_way = is_mid_rescue(@weighings, cell.bowl) and rows.any(row => row.is_overpoured())
+  not is_under_way and rows.any(row => {
     row.line.id == cell.line and grams > row.planned and grams != row.in_bowl()
   })
 }

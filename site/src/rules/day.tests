@@ -45,7 +45,8 @@ fn perform(edit day: Day, edit memory: Memory, id: BowlId, act: Act) {
       planned = bowl.rows[at].planned
       grams: Grams = planned * (120 - Int(size) % 7 * 5) / 100
       day.apply(:set(:written(cell_of(bowl, bowl.rows[at])), grams))
-      if grams > planned and memory.boxes[at] != grams and not memory.is_rescuing {
+      is_under_way = memory.is_rescuing and memory.has_overpour(bowl)
+      if grams > planned and memory.boxes[at] != grams and not is_under_way {
         memory.before.push(memory.boxes)
         memory.is_rescuing = true
       }

@@ -62,11 +62,12 @@ pub spec fn is_over_beside(day: Day, cell: Cell) -> Bool {
   any line: Id { line != cell.line and is_box_over(day, cell.bowl, line) }
 }
 
-// A rescue begins with a new weight that's over the plan, unless one is under way in that bowl.
+// A rescue begins with a new weight that's over the plan, unless one is under way in that bowl
+// and something there is still over.
 pub spec fn begins_rescue(day: Day, cell: Cell, grams: Int) -> Bool {
   is_over_plan(day.book, cell.bowl, cell.line, grams)
     and written_in(day.weighings, cell.bowl, cell.line) != grams
-    and not is_rescuing(day.weighings, cell.bowl)
+    and not (is_rescuing(day.weighings, cell.bowl) and has_overpour(day, cell.bowl))
 }
 
 pub spec fn has_overpour(day: Day, bowl: BowlId) -> Bool {

@@ -67,7 +67,7 @@ pub proof fn dropping_restores_the_boxes(all: [Weighing], dropped: BowlId, start
   }
 }
 
-// Whether another overpour would join the bowl's latest rescue.
+// Whether another overpour would join the bowl's latest rescue, if something is still over.
 pub fn is_mid_rescue(weighings: [Weighing], bowl: BowlId) -> Bool {
   claim result == is_rescuing(weighings, bowl)
 
