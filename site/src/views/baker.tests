@@ -1,7 +1,22 @@
 // What a baker does at the page, for the page tests to share.
-import test_tabs { BrowserTab }
+import test_tabs { BrowserTab, css, open_tab }
 
 pub fn fill(tab: BrowserTab, label: Str, text: Str) {
   tab.type(label, text)
   tab.press("enter")
+}
+
+pub fn open_real_tab() -> BrowserTab {
+  tab = open_tab("/")
+
+  // Asking about layout moves the test to a real browser.
+  expect not tab.overflows_horizontally(css("html"))
+  tab
+}
+
+// Unlike a click, this doesn't follow a button that changes between the press and the release.
+pub fn press_in_place(tab: BrowserTab, label: Str) {
+  tab.hover(label)
+  tab.pointer_down()
+  tab.pointer_up()
 }

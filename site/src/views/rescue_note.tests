@@ -1,7 +1,7 @@
 import json
 import test_tabs { BrowserTab, css, open_tab }
 import ../rules/sample { bakery }
-import ./baker { fill }
+import ./baker { fill, open_real_tab, press_in_place }
 
 with test_tabs
 
@@ -288,4 +288,24 @@ test "undoing a rescue keeps what was written after an overpour that came to not
   fill(tab, salt, "330")
   tab.click("Undo this rescue")
   expect boxes(tab) == held and tab.texts(css("main section")) == figures
+}
+
+test "a press on “Undo this rescue” doesn't become one on “Clear these boxes”" {
+  set_time_limit(120s)
+  tab = open_real_tab()
+  fill(tab, flour, "10,000")
+  fill(tab, water, "10,000")
+  tab.type(water, "9,195")
+  press_in_place(tab, "Undo this rescue")
+  expect boxes(tab) == ["10,000", "", "9,195", "", ""]
+}
+
+test "a press on “I’ve added these” doesn't vouch for a top-up that she hasn't been shown" {
+  set_time_limit(120s)
+  tab = open_real_tab()
+  fill(tab, water, "10,000")
+  tab.type(flour, "9,000")
+  press_in_place(tab, "I’ve added these")
+  expect boxes(tab) == ["9,000", "", "10,000", "", ""]
+  expect tab.is_visible("Country loaf, load 1: White flour to add, 2,805 g")
 }
