@@ -1,5 +1,5 @@
 import test_tabs { BrowserTab, css, open_blank_tab, open_tab }
-import ./baker { fill }
+import ./baker { fill, open_real_tab, press_in_place }
 
 with test_tabs
 
@@ -81,4 +81,43 @@ test "a box that's left by a press takes effect before that press, and doesn't m
 
 fn press(tab: BrowserTab, label: Str, by_touch: Bool) {
   if by_touch { tab.tap(label) } else { tab.click(label) }
+}
+
+// What she goes by in pressing a button: that it's there, and for additions, which weights they
+// are.
+fn offer(tab: BrowserTab, button: Str) -> (Bool, List<Text>) {
+  weights: List<Text> = if button == added { tab.texts(css(".add > .figure")) } else { [] }
+  (tab.is_visible(button), weights)
+}
+
+const added = "I’ve added these"
+
+test "a press that ends an entry does what the button offered, or nothing if that has changed" {
+  set_time_limit(120s)
+  button = each(added, "Undo this rescue", "Baguette: what about ten more?")
+  (box, typed) = if button.starts_with("Baguette") {
+    ("Baguette: Loaves ordered", each("40", "70"))
+  } else {
+    each(
+      ("Seeded tin: White flour, actual", "5,100"),
+      ("Seeded tin: Water, actual", ""),
+      ("Seeded tin: Salt, actual", "300"),
+    )
+  }
+
+  tab = open_real_tab()
+  tab.resize(1440, 900)
+  fill(tab, "Seeded tin: White flour, actual", "5,000")
+  fill(tab, "Seeded tin: Water, actual", "6,500")
+  (start, offered) = (tab.stored(:local, "day"), offer(tab, button))
+
+  fill(tab, box, typed)
+  if offer(tab, button) == offered { tab.click(button) }
+  expected = (tab.stored(:local, "day"), tab.is_visible("In pencil"))
+
+  tab.store(:local, "day", start else panic("nothing was saved"))
+  tab.reload()
+  tab.type(box, typed)
+  press_in_place(tab, button)
+  expect (tab.stored(:local, "day"), tab.is_visible("In pencil")) == expected
 }
