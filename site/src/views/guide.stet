@@ -22,7 +22,7 @@ pub view Guide() {
       <strong class="penciled-words">"Try a change in pencil. "</strong>
       "See everything that it would move, and then ink it in or rub it out."
       if @example is some(bread) {
-        <button class="small pencil" on.click={try_ten_more(bread.id)}>
+        <button class="small pencil" key={bread.id} on.click={try_ten_more(bread.id)}>
           "{bread.name}: what about ten more?"
         </button>
       }

@@ -35,14 +35,18 @@ pub view RescueNote(bowl: Bowl) {
         <p>"What’s written is just as planned."</p>
       }
     </div>
+    // Each button's key is what it offers, which drops a press that began before that changed.
     <div class="tools" hidden={desk.is_in_pencil}>
       if @is_pending and additions(bowl) is some(changes) {
-        // The key drops a press that began before the weights changed, since she hasn't seen these.
-        <button class="small" key={bowl.made()} on.click={desk.make(changes)}>
+        <button
+          class="small"
+          key={bowl.rows.map(row => row.to_add())}
+          on.click={desk.make(changes)}
+        >
           "I’ve added these"
         </button>
       }
-      <button class="small" on.click={desk.make([@way_back])}>
+      <button class="small" key={@lead is none} on.click={desk.make([@way_back])}>
         if @lead is none { "Clear these boxes" } else { "Undo this rescue" }
       </button>
     </div>

@@ -101,15 +101,10 @@ test "words in a box are turned down" {
 
 test "a press on “I’ve added these” doesn't vouch for weights that changed under it" {
   set_time_limit(120s)
-  tab = open_tab("/")
-
-  // Asking about layout moves the test to a real browser.
-  expect not tab.overflows_horizontally(css("html"))
+  tab = open_real_tab()
   fill(tab, water, "10000")
   tab.type("Country loaf, load 1: Salt, actual", "400")
-  tab.hover("I’ve added these")
-  tab.pointer_down()
-  tab.pointer_up()
+  press_in_place(tab, "I’ve added these")
   expect tab.value(water) == "10,000" and tab.count(css(".add > .figure")) == 4
 }
 
