@@ -304,3 +304,15 @@ test "a press on “I’ve added these” doesn't vouch for a top-up that she ha
   expect boxes(tab) == ["9,000", "", "10,000", "", ""]
   expect tab.is_visible("Country loaf, load 1: White flour to add, 2,805 g")
 }
+
+test "the flour that she added isn't taken for the overpour" {
+  tab = open_tab("/")
+
+  // At 66%, this takes exactly 15,000 g of flour, so the two are equally far ahead.
+  fill(tab, "Baguette: Water, actual", "9,900")
+  tab.click("I’ve added these")
+  expect tab.texts(css(".note p"))[0] == "Water went 274 g over. There’s nothing more to add."
+  tab.click("Baguette: More than planned, 805 g")
+  tab.click("Follow it down to what I typed")
+  expect tab.value("What you typed") == "9,900"
+}
