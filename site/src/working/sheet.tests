@@ -3,6 +3,7 @@ import text_search
 import ../rules/book { Grams, Id, Kind, starter_id }
 import ../rules/bowls { Bowl, BowlId }
 import ../rules/day { Day }
+import ../rules/fields { Field, cell_of }
 import ../rules/sample { baguette, bakery, country, white_levain }
 import ./any_day { Choice, day_after }
 import ./audit { faults }
@@ -186,5 +187,31 @@ test "typing in any box of the book changes that box, and no other" {
       if other is not :typed(_) { continue }
       expect after.number(other) - was.amount.number == if other == figure { 1 } else { 0 }
     }
+  }
+}
+
+test "a rescue is worked from her overpour, however its additions are written down" (
+  which_bowl: u8,
+  which_row: u8,
+  too_much: u8,
+  is_by_hand: Bool,
+) {
+  plan = work_out(bakery(), [])
+  bowls = [plan.feed] + plan.bowls
+  bowl = bowls[Int(which_bowl) % bowls.size]
+  slip = bowl.rows[Int(which_row) % bowl.rows.size]
+  overpour = Field.written(cell_of(bowl, slip))
+  var today = Day { book: bakery() }.after([:set(overpour, slip.planned + 1 + too_much)])
+  rescued = work_out(today.book, today.weighings).bowl(bowl.id) else panic("the plan is the same")
+  for row in rescued.rows.filter(it => it.to_add() > 0) {
+    cell = cell_of(bowl, row)
+    today.apply(
+      if is_by_hand { :set(:written(cell), row.target) } else { :top_up(cell, row.target) }
+    )
+  }
+
+  ledger = Sheet(today.book, today.weighings).ledger
+  for row in bowl.rows {
+    expect ledger.sources(:wanted(cell_of(bowl, row)))[0] == :typed(overpour)
   }
 }
