@@ -1,6 +1,6 @@
 // Restores the formula of a bowl in which something was overpoured, by adding to everything else.
 import ./book { Kind }
-import ./bowls { Bowl, Row, rows_drawn }
+import ./bowls { Bowl, BowlId, Row, rows_drawn }
 import ./promises { asks_for_its_formula, leads_the_rescue }
 import ./weighings { Weighing, written_in }
 
@@ -26,11 +26,7 @@ pub fn rescue(bowl: Bowl, weighings: [Weighing]) -> Bowl {
 // The row that's furthest ahead of the formula. It sets the size of the rescued bowl.
 pub fn furthest_over(rows: [Row]) -> Row? {
   claim (result is none) == (every row in rows { not row.is_overpoured() })
-  claim if result is some(lead) {
-    rows.has(lead)
-      and lead.is_overpoured()
-      and every row in rows { not (row.is_overpoured() and is_ahead(row, lead)) }
-  }
+  claim if result is some(lead) { is_furthest(lead, rows) }
 
   var furthest: Row? = none
   for row in rows {
@@ -42,9 +38,30 @@ pub fn furthest_over(rows: [Row]) -> Row? {
   furthest
 }
 
-// Overpours that tie ask for the same weights, so it doesn't matter which of them is found.
+// The one that the sheet names. An addition can tie with the overpour that called for it, so a tie
+// goes to the weight that was written first.
+pub fn worst_overpour(bowl: Bowl, weighings: [Weighing]) -> Row? {
+  claim (result is none) == (every row in bowl.rows { not row.is_overpoured() })
+  claim if result is some(lead) { is_furthest(lead, bowl.rows) }
+
+  furthest_over(bowl.rows.sorted_by(row => when_written(weighings, bowl.id, row)))
+}
+
+// A box that she hasn't touched comes last.
+fn when_written(weighings: [Weighing], bowl: BowlId, row: Row) -> Int {
+  weighings.find_where(it => it.bowl == bowl and it.line == row.line.id and it.grams == row.written)
+    else weighings.size
+}
+
+pub spec fn is_furthest(lead: Row, rows: [Row]) -> Bool {
+  rows.has(lead)
+    and lead.is_overpoured()
+    and every row in rows { not (row.is_overpoured() and is_ahead(row, lead)) }
+}
+
+// Overpours that tie ask for the same weights.
 pub proof fn furthest_leads_the_rescue(rows: [Row], worst: Row) {
-  require asks_for_its_formula(rows) and furthest_over(rows) == worst
+  require asks_for_its_formula(rows) and is_furthest(worst, rows)
   claim leads_the_rescue(worst, rows)
 
   if rows.first_where(row => leads_the_rescue(row, rows)) is some(lead) {

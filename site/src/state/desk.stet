@@ -23,6 +23,7 @@ var pencil: List<Edit>? = none
 live today = @saved.value.after(@pencil else [])
 
 pub live book = @today.book
+pub live weighings = @today.weighings
 pub live sheet = Sheet(@today.book, @today.weighings)
 pub live written_bowls = bowls_written(@today.weighings)
 pub live is_in_pencil = @pencil is not none

@@ -3,12 +3,12 @@ import ../rules/book { Grams, Kind }
 import ../rules/bowls { Bowl, Row }
 import ../rules/day { Edit }
 import ../rules/fields { Cell, cell_of }
-import ../rules/rescue { furthest_over }
+import ../rules/rescue { worst_overpour }
 import ../state/desk
 import ./number { Number }
 
 pub view RescueNote(bowl: Bowl) {
-  live lead = furthest_over(bowl.rows)
+  live lead = worst_overpour(bowl, desk.weighings)
   live is_pending = bowl.rows.any(row => row.to_add() > 0)
   live way_back: Edit = if @lead is none { :rub_out_bowl(bowl.id) } else { :undo_rescue(bowl.id) }
 

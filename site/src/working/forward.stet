@@ -7,7 +7,8 @@ import ../rules/promises {
   asks_for_its_formula, gets_its_part, has_all_from_the_stores, is_in_stages, is_laid_out,
   is_rescued, is_shared, takes_only_preps, takes_what_is_left, tub_gives,
 }
-import ../rules/rescue { furthest_leads_the_rescue, furthest_over }
+import ../rules/rescue { furthest_leads_the_rescue, worst_overpour }
+import ../rules/weighings { Weighing }
 import ./arithmetic { Exact }
 import ./entered {
   shows_actual, shows_addition, shows_bakehouse, shows_box, shows_extra, shows_extras, shows_need,
@@ -17,7 +18,7 @@ import ./figures { Figure }
 import ./ledger { Ledger, Step, at_least, at_most, constant, minus, over, plus, times }
 import ./sums { later_entries_change_no_sum, value_in }
 
-pub fn enter_rescues(edit ledger: Ledger, book: Book, bake: Bake) {
+pub fn enter_rescues(edit ledger: Ledger, book: Book, bake: Bake, weighings: [Weighing]) {
   proved require is_laid_out(book, bake) and is_in_stages(book, bake) and is_rescued(book, bake)
   proved require shows_bakehouse(ledger, book) and shows_weights(ledger, bake.feed)
   proved require every bowl in bake.bowls { shows_weights(ledger, bowl) }
@@ -29,13 +30,13 @@ pub fn enter_rescues(edit ledger: Ledger, book: Book, bake: Bake) {
   claim every prep in book.preps { shows_spare_prep(ledger, book, bake, prep.id) }
 
   feed = bake.feed
-  enter_writing(edit ledger, feed)
+  enter_writing(edit ledger, feed, weighings)
   spec begun = ledger
   for at, bowl in bake.bowls {
     invariant ledger.keeps(begun)
     invariant every done in bake.bowls[..at] { shows_writing(ledger, done) }
 
-    enter_writing(edit ledger, bowl)
+    enter_writing(edit ledger, bowl, weighings)
   }
 
   enter_starter(edit ledger, book, bake)
@@ -173,7 +174,7 @@ fn not_below_zero() -> Step {
 }
 
 // Enters what's written in a bowl's boxes, and what the formula then asks for.
-fn enter_writing(edit ledger: Ledger, bowl: Bowl) {
+fn enter_writing(edit ledger: Ledger, bowl: Bowl, weighings: [Weighing]) {
   proved require shows_weights(ledger, bowl) and asks_for_its_formula(bowl.rows)
   claim ledger.keeps(old ledger) and shows_writing(ledger, bowl)
 
@@ -192,7 +193,7 @@ fn enter_writing(edit ledger: Ledger, bowl: Bowl) {
     }
   }
 
-  worst = furthest_over(bowl.rows) else return
+  worst = worst_overpour(bowl, weighings) else return
   proof furthest_leads_the_rescue(bowl.rows, worst)
   lead = cell_of(bowl, worst)
   spec written = ledger

@@ -33,7 +33,7 @@ pub fn Sheet.new(book: Book, weighings: [Weighing]) -> Sheet {
   enter_typed(edit ledger, book)
   enter_plan(edit ledger, book, bake)
   spec planned = ledger
-  enter_rescues(edit ledger, book, bake)
+  enter_rescues(edit ledger, book, bake, weighings)
   spec rescued = ledger
   enter_hydration(edit ledger, book, bake)
   enter_stores(edit ledger, book, bake)
