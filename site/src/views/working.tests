@@ -1,4 +1,5 @@
 import test_tabs { css, open_tab }
+import ./baker { fill }
 
 with test_tabs
 
@@ -53,4 +54,24 @@ test "Enter takes the focus to the working, and Escape brings it back" {
   expect tab.is_focused(css("#working"))
   tab.press("escape")
   expect tab.is_focused("Baguette: Salt, 321 g") and tab.count(css(".sum")) == 0
+}
+
+test "tonight's feed leads back to the order that calls for it, past those that are empty" {
+  tab = open_tab("/")
+  tab.resize(1440, 900)
+  for bread in ["Country loaf", "Baguette", "Seeded tin", "Honey oat"] {
+    fill(tab, "{bread}: Loaves ordered", "0")
+  }
+
+  tab.click("Trace tonight’s feed back")
+  expect tab.texts(css(".sum h3")).last() == "Loaves ordered"
+    and tab.value("What you typed") == "16"
+}
+
+test "a bread with no dough leads down to its empty order" {
+  tab = open_tab("/")
+  fill(tab, "Baguette: Loaves ordered", "0")
+  tab.click("Baguette: Dough in all, 0 g")
+  tab.click("Follow it down to what I typed")
+  expect tab.texts(css(".sum h3")).last() == "Loaves ordered" and tab.value("What you typed") == "0"
 }
