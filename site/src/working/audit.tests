@@ -1,6 +1,7 @@
 // Goes over a ledger as a wary baker would, with a calculator.
 import ./figures { Figure }
 import ./ledger { Ledger }
+import ./trails { trail_from }
 
 // Returns what's wrong: a figure that isn't what its steps come to, or that doesn't lead down to
 // what she typed.
@@ -21,6 +22,11 @@ pub fn faults(ledger: Ledger) -> List<Text> {
     }
 
     if not is_right { found.push("{working.label()} doesn't come to {number}") }
+
+    // A zero may be a sum of nothing, such as the flour in a soaker of seeds.
+    if number != 0 and trail_from(ledger, figure).last() is not some(:typed(_)) {
+      found.push("{working.label()} isn't followed down to what she typed")
+    }
   }
 
   found

@@ -10,7 +10,7 @@ import ./audit { faults }
 
 test "every figure of the plan is what its steps come to" {
   var book = bakery()
-  book.breads[3].ordered = each(0, 1, 16, 999)
+  book.breads[each(0, 3)].ordered = each(0, 1, 16, 999)
   book.starter.in_jar = each(1, 250)
   expect faults(Sheet(book, []).ledger) == []
 }
