@@ -121,7 +121,13 @@ fn enter_loads(edit ledger: Ledger, book: Book, bread: Bread, loads: [Bowl]) {
   }
 
   ledger.turn_to(bread.name)
-  ledger.work(:dough(bread.id), "Dough in all", loads.map(load => plus(:total(load.id))))
+  in_all: List<Step> = if loads.is_empty() {
+    [plus(:typed(:ordered(bread.id))), times(:piece(bread.id))]
+  } else {
+    loads.map(load => plus(:total(load.id)))
+  }
+
+  ledger.work(:dough(bread.id), "Dough in all", in_all)
 }
 
 fn enter_prep(edit ledger: Ledger, book: Book, prep: Prep, tub: Bowl, takers: [Bowl]) {

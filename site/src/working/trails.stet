@@ -12,10 +12,18 @@ pub fn uses_of(ledger: Ledger, figure: Figure) -> List<Figure> {
   uses
 }
 
-// Follows the first line of each working down to something that she typed.
+// Follows one line of each working down to something that she typed.
 pub fn trail_from(ledger: Ledger, figure: Figure) -> List<Figure> {
-  source = ledger.sources(figure).first() else return [figure]
+  source = leading_source(ledger, figure) else return [figure]
   [figure] + trail_from(ledger, source)
+}
+
+// A zero can only explain another zero, so an empty order or an unused tub is passed over.
+fn leading_source(ledger: Ledger, figure: Figure) -> Figure? {
+  sources = ledger.sources(figure)
+  first = try sources.first()
+  if ledger.number(figure) == 0 { return first }
+  sources.first_where(source => ledger.number(source) != 0) else first
 }
 
 // As much of a trail as is still true, since an edit can take a load or a rescue away.
