@@ -71,3 +71,22 @@ test "an order can't be tried past its limit" {
   tab.click("Try ten more of Baguette")
   expect tab.value(baguettes) == "990" and tab.has_text(css(".toast"), "more than one order")
 }
+
+test "a bread that's added in pencil doesn't write over one that another tab adds" {
+  (office, bench) = (open_tab("/"), open_tab("/"))
+  office.click("What if…")
+  for (tab, name, water) in [(office, "Ciabatta", "85"), (bench, "Miche", "78")] {
+    tab.click("Formulas")
+    tab.click("Add a bread")
+    fill(tab, "Name of New bread", name)
+    fill(tab, "{name}: Water in the formula", water)
+  }
+
+  fill(office, "Ciabatta: Salt in the formula", "2")
+  office.click("Ink it in")
+  expect bench.is_visible("Name of Miche")
+  for (name, water, salt) in [("Miche", "78", "2.2"), ("Ciabatta", "85", "2")] {
+    expect bench.value("{name}: Water in the formula") == water
+    expect bench.value("{name}: Salt in the formula") == salt
+  }
+}
