@@ -3,6 +3,7 @@ import storage
 import extra/undo
 import ../rules/day { Day, Edit }
 import ../rules/sample
+import ../rules/trial { Trial }
 import ../rules/weighings { bowls_written }
 import ../working/ledger { Ledger }
 import ../working/sheet { Sheet }
@@ -18,9 +19,10 @@ live saved = storage.slot(
 )
 
 // Changes that she's only trying out. They lie over the saved day, and aren't saved themselves.
-var pencil: List<Edit>? = none
+var pencil: Trial? = none
 
-live today = @saved.value.after(@pencil else [])
+live penciled: List<Edit> = @pencil?.moved_to(@saved.value).changes else []
+live today = @saved.value.after(@penciled)
 
 pub live book = @today.book
 pub live weighings = @today.weighings
@@ -35,12 +37,7 @@ pub live inked: Ledger? = if @is_in_pencil {
   none
 }
 
-pub live can_undo = if @pencil is some(changes) {
-  not changes.is_empty()
-} else {
-  @history.can_undo()
-}
-
+pub live can_undo = if @is_in_pencil { not @penciled.is_empty() } else { @history.can_undo() }
 pub live can_redo = not @is_in_pencil and @history.can_redo()
 pub live is_unreadable = @saved.is_unreadable
 
@@ -48,14 +45,18 @@ pub live is_unreadable = @saved.is_unreadable
 pub fn make(changes: [Edit]) {
   before = copy @today
   if before.after(changes) == before { return }
-  if edit @pencil is some(tried) { return tried.extend(changes) }
+  if @is_in_pencil {
+    @pencil = Trial { under: @saved.value, changes: @penciled + changes }
+    return
+  }
+
   @saved.change(it => it = it.after(changes))
   @history.record(before)
 }
 
 pub fn step_back() {
   if edit @pencil is some(tried) {
-    _ = tried.pop()
+    _ = tried.changes.pop()
     return
   }
 
@@ -69,9 +70,13 @@ pub fn step_forward() {
 }
 
 pub fn take_up_pencil() {
-  if @pencil is none { @pencil = [] }
+  if @pencil is none { @pencil = Trial { under: @saved.value } }
 }
 
 pub fn rub_out_pencil() { @pencil = none }
 
-pub fn ink_in() { make(@pencil.take() else return) }
+pub fn ink_in() {
+  changes = copy @penciled
+  rub_out_pencil()
+  make(changes)
+}
