@@ -27,3 +27,23 @@ test "a weighed load that leaves the sheet is pointed out, and comes back as it 
   expect tab.count(css(".stranded")) == 0
     and tab.value("Country loaf, load 2: Salt, actual") == "300"
 }
+
+test "kept starter that has gone into a levain isn't in tomorrow's jar" {
+  tab = open_tab("/")
+
+  // The feed gives 1,685 g, so 85 g is left even if the rye sour gets none.
+  fill(tab, "White levain: Starter, actual", "1,600")
+  tab.click("Start a new day")
+  question = tab.texts(css("dialog"))[0]
+  tab.click("Start it")
+  expect tab.value("Starter feed: In the jar now") == "85" and question.contains("just 85 g")
+}
+
+test "with nothing kept back, a new day asks her to check the jar" {
+  tab = open_tab("/")
+  fill(tab, "Starter feed: Kept back for tomorrow", "0")
+  tab.click("Start a new day")
+  expect tab.has_text(css("dialog"), "write in what the jar holds")
+  tab.click("Start it")
+  expect tab.value("Starter feed: In the jar now") == "250"
+}
