@@ -5,8 +5,8 @@ import ./book { Book, Grams, Id, JarWeight, Shape, is_well_formed, starter_id }
 import ./bowls { BowlId, Row }
 import ./edit_promises {
   begins_rescue, has_filled, has_gone_back, has_overpour, has_recorded, has_recorded_emptying,
-  has_recorded_weight, has_undone, is_latest_start, is_likely_start, is_over_plan, is_settled,
-  is_to_the_book,
+  has_recorded_weight, has_turned_over, has_undone, is_latest_start, is_likely_start, is_over_plan,
+  is_settled, is_to_the_book,
 }
 import ./fields { Cell, Field }
 import ./formulas { Ingredient, Template }
@@ -62,6 +62,8 @@ pub fn Day.apply(edit self, change: Edit) {
   }
 
   claim if change is :rub_out_bowl(bowl) { has_gone_back(old self, self, bowl, 0) }
+
+  claim if change is :new_day { has_turned_over(old self, self) }
 
   // Actual weights stay when an order or a formula changes.
   claim if is_to_the_book(change) { @weighings == old @weighings }

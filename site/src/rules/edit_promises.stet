@@ -1,10 +1,11 @@
 // What an edit promises her. Nothing here runs: these are the words of `Day.apply`'s claims.
 import ./bake { work_out }
-import ./book { Book, Id }
+import ./book { Book, Id, Starter }
 import ./bowls { BowlId }
 import ./day { Day, Edit }
 import ./fields { Cell }
 import ./plan { plan_bake }
+import ./promises { tub_gives }
 import ./weighings { Role, Weighing, is_in_box, is_recorded_start, is_rescuing, written_in }
 
 // Whether one box now holds `grams`, while the book and every other box are as they were.
@@ -36,6 +37,26 @@ pub spec fn has_recorded_emptying(before: Day, after: Day, cell: Cell) -> Bool {
   if written_in(before.weighings, cell.bowl, cell.line) is none { return identical(after, before) }
   role: Role = if is_over_beside(before, cell) { :plain } else { :calls_off_rescues }
   has_recorded(before, after, cell, none, role)
+}
+
+// A new day wipes the boxes, and changes nothing in the book but the jar. That gets the kept
+// starter, and none that she has written is in a levain, though a jar can't be put down as under a
+// gram.
+pub spec fn has_turned_over(before: Day, after: Day) -> Bool {
+  (book, jar) = (before.book, after.book.starter.in_jar)
+  bake = work_out(book, before.weighings)
+  left = tub_gives(book, bake.feed) - bake.bowls.sum(bowl => {
+    bowl.rows.sum(row => if row.line.kind == :starter { row.written else 0 } else { 0 })
+  })
+
+  after.weighings.is_empty()
+    and identical(after.book, Book { ..book, starter: Starter { ..book.starter, in_jar: jar } })
+    and jar
+      == if book.starter.kept == 0 {
+        book.starter.in_jar
+      } else {
+        max(1, min(book.starter.kept, left))
+      }
 }
 
 pub spec fn is_to_the_book(change: Edit) -> Bool {
