@@ -16,7 +16,7 @@ It's written in Stet, whose pages are experimental. It has only been tried in Ch
 - **Press +10, or "What if…",** to try changes in pencil. Every figure that would change is listed. Ink it in, or rub it out.
 - **After an overpour, write the weight under Actual.** The sheet says what to add, how much dough is spare and whether the levain will stretch. This works for a soaker, a levain or the feed too. "I've added these" records the additions, so that a second slip starts from what's really in the bowl.
 - **"Undo this rescue"** takes back that bowl's latest rescue, even after a reload, and leaves each of its boxes as it was just before. Press it again for the one before. A rescue begins with an overpour in a bowl that has nothing over, or with the first since "I've added these" was last pressed there. It takes in all that's written, added or emptied there until another begins. With nothing over, the button is "Clear these boxes", and empties them all.
-- **"Start a new day"** wipes the actual weights, and puts the kept starter in the jar. Under Formulas you can download a copy of your book.
+- **"Start a new day"** wipes the actual weights, and puts the kept starter in the jar, less any that you wrote has gone into a levain. Under Formulas you can download a copy of your book.
 
 ## The rules that it keeps
 
@@ -38,6 +38,7 @@ These are proved of every edit.
 - **Just the right overpours begin a rescue:** a new weight that's over the plan, in a bowl that has nothing over, or no rescue under way.
 - **Overpouring and then undoing gives the whole bake back,** whatever the bowl held before, if that overpour began a rescue, as it always does in a bowl with nothing over. In between you may write in or empty that bowl's boxes, so long as the overpoured one stays over, and then record additions.
 - **Undoing takes back just the latest rescue,** whatever else has happened since. The bowl's boxes hold what they did just before it began, and orders, formulas and other bowls' boxes stay as they are. If its beginning isn't on record, it's the one that the rule below gives. A bowl that's over always has one, so undoing there never does nothing.
+- **A new day wipes the boxes, and changes only the jar besides.** That gets what's kept back, but no more than the feed has left after the starter that's written in the levains, and at least 1 g. If you keep nothing back, it stays as it was.
 - **Clearing a bowl restores every weight.** If you write in an empty bowl's boxes and then clear the bowl, the whole bake is as it was.
 
 The proofs stop here.

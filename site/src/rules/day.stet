@@ -1,7 +1,7 @@
 // All that she has written today, and the changes that she can make to it.
 import json { Json }
-import ./bake { shows_plan, work_out }
-import ./book { Book, Grams, Id, JarWeight, Shape, is_well_formed, starter_id }
+import ./bake { shows_plan, starter_to_keep, work_out }
+import ./book { Book, Grams, Id, Shape, is_well_formed, starter_id }
 import ./bowls { BowlId, Row }
 import ./edit_promises {
   begins_rescue, has_filled, has_gone_back, has_overpour, has_recorded, has_recorded_emptying,
@@ -101,8 +101,11 @@ pub fn Day.after(take self, changes: [Edit]) -> Day {
 
 // If she kept nothing back, the jar is left for her to fill in.
 fn Day.turn_over(edit self) {
+  if @book.starter.kept > 0 {
+    @book.starter.in_jar = max(1, starter_to_keep(@book, work_out(@book, @weighings)))
+  }
+
   @weighings = []
-  @book.starter.in_jar = JarWeight.of(@book.starter.kept) else return
 }
 
 fn Day.set(edit self, field: Field, number: Int) {

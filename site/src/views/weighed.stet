@@ -1,5 +1,6 @@
 // Says which bowls have been written on, so that yesterday's slips aren't taken for today's.
 import widgets/dialog
+import ../rules/bake { starter_to_keep }
 import ../rules/bowls { BowlId }
 import ../state/desk
 
@@ -36,8 +37,18 @@ view Stranded(bowl: BowlId) {
 }
 
 fn begin_day() {
-  detail = "The actual weights are wiped, and the jar holds the starter that you kept back. Orders and formulas stay."
+  detail = "The actual weights are wiped, and orders and formulas stay. {about_the_jar()}"
   if await dialog.confirm("Start a new day?", detail: detail, accept: "Start it") {
     desk.make([:new_day])
   }
+}
+
+fn about_the_jar() -> Text {
+  (kept, left) = (desk.book.starter.kept, starter_to_keep(desk.book, desk.sheet.bake))
+  if kept == 0 {
+    return "You kept no starter back, so write in what the jar holds."
+  }
+
+  if left == kept { return "The jar holds the starter that you kept back." }
+  "By those weights, just {left.with_commas()} g of the kept starter is left for the jar, so check it."
 }
