@@ -137,13 +137,15 @@ pub proof fn clearing_restores_the_sheet(
   claim identical(work_out(book, without_bowl(after, bowl)), work_out(book, before))
 }
 
-// As much of the kept starter as can still be set aside, given what she has written is in the levains.
+// As much of the kept starter as can still be set aside, given what she has written is in the
+// levains.
 pub fn starter_to_keep(book: Book, bake: Bake) -> Int {
   claim 0 <= result <= book.starter.kept
 
   poured = bake.bowls.sum(bowl => {
     bowl.rows.sum(row => if row.line.kind == :starter { Int(row.written else 0) } else { 0 })
   })
+
   (usable(book, bake.feed) - poured).clamp(0, book.starter.kept)
 }
 

@@ -46,7 +46,7 @@ pub fn make(changes: [Edit]) {
   before = copy @today
   if before.after(changes) == before { return }
   if @is_in_pencil {
-    @pencil = Trial { under: @saved.value, changes: @penciled + changes }
+    @pencil = Trial { under: @saved.value, changes: @penciled + copy changes }
     return
   }
 
