@@ -47,3 +47,14 @@ test "with nothing kept back, a new day asks her to check the jar" {
   tab.click("Start it")
   expect tab.value("Starter feed: In the jar now") == "250"
 }
+
+test "a weight whose ingredient is taken out of the formula is pointed out" {
+  tab = open_tab("/")
+  fill(tab, "Baguette: White levain, actual", "4,000")
+  tab.click("Formulas")
+  tab.click("Take White levain out of Baguette")
+  tab.click("Production sheet")
+  expect tab.texts(css(".stranded")) == [
+    "Baguette has an actual weight for something that’s no longer in its formula. It isn’t counted.",
+  ]
+}
