@@ -58,3 +58,25 @@ test "a weight whose ingredient is taken out of the formula is pointed out" {
     "Baguette has an actual weight for something that’s no longer in its formula. It isn’t counted.",
   ]
 }
+
+test "however the book changes, a written weight is either in its box or pointed out" {
+  set_time_limit(120s)
+  box = each("Caraway rye: Caraway, actual", "Rye sour: Water, actual")
+  tab = open_tab("/")
+  fill(tab, box, "100")
+  tab.click("Formulas")
+  presses: List<Text> = each(
+    ["Take Caraway out of Caraway rye"],
+    ["Take Water out of Rye sour"],
+    ["Remove Caraway rye"],
+    ["Remove Caraway rye", "Remove Rye sour"],
+  )
+  for button in presses {
+    tab.click(button)
+    if button.starts_with("Remove") { tab.click(css("dialog .danger")) }
+  }
+
+  tab.click("Production sheet")
+  expect (tab.count(css(".weighed a")), tab.count(css(".stranded")))
+    == if tab.is_visible(box) { (1, 0) } else { (0, 1) }
+}
