@@ -74,7 +74,7 @@ The print styles have been looked at on a screen, but not on paper.
 - A bowl can be over with no rescue on record, after a change of order or formula, or on a sheet that was saved before rescues were recorded. Its rescue is then taken to have begun with the last weight that's over today's plan and was written while the bowl had nothing over, or nothing to add.
 - If more starter or levain is poured than its tub can spare, the sheet can't put it back. It leaves the other planned weights as they are, since they may be in their bowls already. It warns each bowl that shares the tub that the last one weighed goes short, and says to set the kept starter aside first.
 - If the jar is low, the feed takes more flour and water, and never makes less.
-- Actual weights stay when an order changes. Those of a load that leaves the sheet are pointed out, and not counted.
+- Actual weights stay when an order changes. Those of a load, an ingredient or a formula that leaves the sheet are pointed out, and not counted.
 - An order is at most 999 loaves, and a loaf at most 5 kg. Each box tells you its limits if you pass them.
 
 ## The code

@@ -4,7 +4,6 @@ import extra/undo
 import ../rules/day { Day, Edit }
 import ../rules/sample
 import ../rules/trial { Trial }
-import ../rules/weighings { bowls_written }
 import ../working/ledger { Ledger }
 import ../working/sheet { Sheet }
 
@@ -27,7 +26,6 @@ live today = @saved.value.after(@penciled)
 pub live book = @today.book
 pub live weighings = @today.weighings
 pub live sheet = Sheet(@today.book, @today.weighings)
-pub live written_bowls = bowls_written(@today.weighings)
 pub live is_in_pencil = @pencil is not none
 
 // The figures that are under the pencil.

@@ -2,11 +2,13 @@
 import widgets/dialog
 import ../rules/bake { starter_to_keep }
 import ../rules/bowls { BowlId }
+import ../rules/fields { Cell }
+import ../rules/weighings { Weighing, bowls_written }
 import ../state/desk
 
 pub view Weighed() {
-  live written = desk.written_bowls.filter(bowl => desk.sheet.ledger.has(:total(bowl)))
-  live stranded = desk.written_bowls.filter(bowl => not @written.has(bowl))
+  live written = bowls_written(desk.weighings.filter(it => has_box(it)))
+  live stranded = bowls_written(desk.weighings.filter(it => not has_box(it)))
 
   <div class="weighed">
     <p>
@@ -27,12 +29,20 @@ pub view Weighed() {
   for at, bowl in @stranded key at { <Stranded bowl={bowl}/> }
 }
 
-// A smaller order or a larger mixer can take away a load that she has begun to weigh.
-view Stranded(bowl: BowlId) {
-  bread = desk.book.bread(bowl.formula) else return
+fn has_box(weighing: Weighing) -> Bool {
+  desk.sheet.ledger.has(:weight(Cell { bowl: weighing.bowl, line: weighing.line }))
+}
 
+// A change to the book can take away a line, a load or a formula that she has begun to weigh.
+view Stranded(bowl: BowlId) {
   <p class="alert warning stranded">
-    "Load {bowl.load} of {bread.name} has actual weights, but is no longer on the sheet. They aren’t counted unless it comes back."
+    if desk.sheet.ledger.has(:total(bowl)) {
+      "{desk.sheet.ledger.name_of(bowl)} has an actual weight for something that’s no longer in its formula. It isn’t counted."
+    } else if desk.book.bread(bowl.formula) is some(bread) {
+      "Load {bowl.load} of {bread.name} has actual weights, but is no longer on the sheet. They aren’t counted unless it comes back."
+    } else {
+      "A bowl has actual weights, but its formula has been removed. They aren’t counted."
+    }
   </p>
 }
 
