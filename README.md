@@ -16,7 +16,8 @@ It's written in Stet, whose pages are experimental. It has only been tried in Ch
 - **Press +10, or "What if…",** to try changes in pencil. Every figure that would change is listed. Ink it in, or rub it out.
 - **After an overpour, write the weight under Actual.** The sheet says what to add, how much dough is spare and whether the levain will stretch. This works for a soaker, a levain or the feed too. "I've added these" records the additions, so that a second slip starts from what's really in the bowl.
 - **"Undo this rescue"** takes back that bowl's latest rescue, even after a reload, and leaves each of its boxes as it was just before. Press it again for the one before. A rescue begins with an overpour in a bowl that has nothing over, or with the first since "I've added these" was last pressed there. It takes in all that's written, added or emptied there until another begins. With nothing over, the button is "Clear these boxes", and empties them all.
-- **"Start a new day"** wipes the actual weights, and puts the kept starter in the jar, less any that you wrote has gone into a levain. Under Formulas you can download a copy of your book.
+- **"Start a new day"** wipes the actual weights, and puts the kept starter in the jar, less any that you wrote has gone into a levain.
+- **Download a copy of your book** under Formulas. It has no actual weights, and opening one wipes those on the sheet.
 
 ## The rules that it keeps
 

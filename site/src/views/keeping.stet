@@ -36,6 +36,7 @@ action open_copy(file: File) {
 fn replace_with(other: Day, name: Str) {
   if await dialog.confirm(
     "Replace your orders and formulas with {name}?",
+    detail: "Any actual weights on the sheet are wiped too.",
     accept: "Replace",
     is_destructive: true,
   ) {
