@@ -80,3 +80,26 @@ test "a bread takes another shape" {
   expect tab.attribute(css("#formula-5 .crust"), "d")
     == tab.attribute(css("#formula-3 .crust"), "d")
 }
+
+test "names that differ in their accents are different things" {
+  tab = open_formulas()
+
+  // These are Vietnamese for coconut and pineapple.
+  for (bread, fruit) in [("Baguette", "dừa"), ("Honey oat", "dứa")] {
+    tab.type("Add to {bread}", fruit)
+    tab.click("{fruit} counts as water")
+    fill(tab, "Name of {bread}", "Bánh {fruit}")
+    expect tab.is_visible("Take {fruit} out of Bánh {fruit}")
+  }
+
+  tab.click("Production sheet")
+  expect tab.is_visible("Stores: dừa, 1,387 g") and tab.is_visible("Stores: dứa, 732 g")
+}
+
+test "a wide or unbreakable space is no part of a name" {
+  tab = open_formulas()
+  space = each("\u{3000}", "\u{a0}")
+  fill(tab, "Name of Baguette", space)
+  fill(tab, "Add to Honey oat", "Malt{space}")
+  expect tab.value(css("#name-2")) == "Baguette" and tab.count(css(".flours")) == 0
+}
