@@ -1,5 +1,6 @@
 // Changes to the formulas themselves. Each leaves the book sound, or does nothing.
-import text_search { fold }
+import text_search
+import unicode { name_key }
 import ./book { Book, Bread, Id, Kind, Line, Lines, Percent, Prep, is_well_formed, starter_id }
 
 pub data Ingredient { name: Text, kind: Kind }
@@ -51,8 +52,11 @@ fn unused_name(book: Book, stem: Str) -> Text {
 }
 
 pub fn formula_named(book: Book, name: Str) -> Id? {
-  if book.breads.first_where(it => fold(it.name) == fold(name)) is some(bread) { return bread.id }
-  book.preps.first_where(it => fold(it.name) == fold(name))?.id
+  if book.breads.first_where(it => name_key(it.name) == name_key(name)) is some(bread) {
+    return bread.id
+  }
+
+  book.preps.first_where(it => name_key(it.name) == name_key(name))?.id
 }
 
 pub fn rename(edit book: Book, id: Id, name: Str) {
@@ -130,18 +134,18 @@ pub fn remove_line(edit book: Book, formula: Id, id: Id) {
 // What she might mean by `typed` that the formula doesn't have yet. A name that's new to the book
 // is offered three ways, since hydration depends on which it is.
 pub fn offers(book: Book, formula: Id, typed: Str) -> List<Ingredient> {
-  name = typed.trim()
-  var seen = Set.of((lines_of(book, formula) else return []).map(line => fold(line.name)))
+  name = unicode.trim(typed)
+  var seen = Set.of((lines_of(book, formula) else return []).map(line => name_key(line.name)))
   var offered = List<Ingredient>()
   for known in preps_for(book, formula) + pantry(book) {
-    if not seen.has(fold(known.name)) and text_search.contains(known.name, name) {
+    if not seen.has(name_key(known.name)) and text_search.contains(known.name, name) {
       offered.push(known)
     }
 
-    seen.add(fold(known.name))
+    seen.add(name_key(known.name))
   }
 
-  if name.is_empty() or seen.has(fold(name)) { return offered }
+  if name.is_empty() or seen.has(name_key(name)) { return offered }
   offered + [Kind.flour, :water, :other].map(kind => Ingredient { name, kind })
 }
 

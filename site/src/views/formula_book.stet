@@ -1,5 +1,6 @@
 // Her formulas, a card for each.
 import icons { Icon }
+import unicode
 import widgets/dialog
 import widgets/toasts
 import ../rules/book { Bread, Id, Prep, Shape, starter_id }
@@ -108,7 +109,7 @@ view Name(id: Id, name: Str) {
     maxlength="40"
     autocomplete="off"
     value={name}
-    on.change={rename(id, value.trim())}
+    on.change={rename(id, unicode.trim(value))}
   />
 }
 

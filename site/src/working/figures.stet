@@ -51,7 +51,7 @@ pub type Figure =
   | poured_hydration(BowlId)
   | true_hydration(BowlId)
   // What comes from the stores.
-  | stores(folded_name: Text)
+  | stores(name_key: Text)
 
 pub fn Figure.unit(self) -> Unit {
   match self {

@@ -1,5 +1,5 @@
 import json
-import text_search
+import unicode
 import ../rules/book { Grams, Id, Kind, starter_id }
 import ../rules/bowls { Bowl, BowlId }
 import ../rules/day { Day }
@@ -92,7 +92,7 @@ test "after any edits, the stores, the totals and the spare dough are what the b
   for bowl in [bake.feed] + bake.bowls {
     for row in bowl.rows {
       if row.line.kind is :flour | :water | :other and row.target > 0 {
-        sacks.get_or_insert(text_search.fold(row.line.name), 0) += row.target
+        sacks.get_or_insert(unicode.name_key(row.line.name), 0) += row.target
       }
     }
 

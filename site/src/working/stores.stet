@@ -1,5 +1,5 @@
 // Adds up each ingredient that has to be fetched from the stores.
-import text_search
+import unicode
 import ../rules/book { Book }
 import ../rules/bowls { Bake }
 import ../rules/fields { cell_of }
@@ -17,11 +17,11 @@ pub fn enter_stores(edit ledger: Ledger, book: Book, bake: Bake) {
   for bowl in formulas.flat_map(id => bake.bowls_of(id)) + [bake.feed] {
     for row in bowl.rows {
       if row.line.kind.is_made() or row.target == 0 { continue }
-      edit pile = piles.get_or_insert(text_search.fold(row.line.name), Pile { name: row.line.name })
+      edit pile = piles.get_or_insert(unicode.name_key(row.line.name), Pile { name: row.line.name })
       pile.steps.push(plus(final_weight(ledger, cell_of(bowl, row))))
     }
   }
 
   ledger.turn_to("Stores")
-  for folded_name, pile in piles { ledger.work(:stores(folded_name), pile.name, pile.steps) }
+  for name_key, pile in piles { ledger.work(:stores(name_key), pile.name, pile.steps) }
 }
