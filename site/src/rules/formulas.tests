@@ -35,3 +35,12 @@ test "only a dough is offered levains, and nothing is offered twice" {
   expect offers(bakery(), baguette, " SALT ") == []
   expect offers(bakery(), baguette, "Spelt").map(it => it.kind) == [:flour, :water, :other]
 }
+
+test "a feed keeps something to eat, even if none of it counts as flour" {
+  var book = bakery()
+  book.starter.lines[1].kind = :other
+  expect book.is_sound()
+  for line in 10..=12 { remove_line(edit book, starter_id, line) }
+
+  expect names(book, starter_id) == ["Starter from the jar", "Water"]
+}
