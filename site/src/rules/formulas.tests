@@ -44,3 +44,16 @@ test "a feed keeps something to eat, even if none of it counts as flour" {
 
   expect names(book, starter_id) == ["Starter from the jar", "Water"]
 }
+
+test "whatever its ingredients count as, a book stays sound when all that can go is taken out" {
+  kind = each(Kind.flour, Kind.water, Kind.other)
+  var book = bakery()
+  book.change_lines(line => if not line.kind.is_made() { line.kind = kind })
+  for formula in 0..book.next_id {
+    for line in copy (lines_of(book, formula) else continue) {
+      remove_line(edit book, formula, line.id)
+    }
+  }
+
+  expect book.is_sound()
+}
