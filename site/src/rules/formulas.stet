@@ -120,7 +120,10 @@ pub fn can_remove_line(book: Book, formula: Id, line: Line) -> Bool {
   lines = lines_of(book, formula) else return false
   is_soaker = book.prep(formula)?.is_levain() == false
   is_last_flour = line.kind == :flour and lines.count(it => it.kind == :flour) == 1
-  lines.size > 1 and line.kind is not :starter | :jar and (is_soaker or not is_last_flour)
+
+  // The feed needs one food beside its old starter.
+  fewest = if formula == starter_id { 2 } else { 1 }
+  lines.size > fewest and line.kind is not :starter | :jar and (is_soaker or not is_last_flour)
 }
 
 pub fn remove_line(edit book: Book, formula: Id, id: Id) {
