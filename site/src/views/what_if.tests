@@ -90,3 +90,15 @@ test "a bread that's added in pencil doesn't write over one that another tab add
     expect bench.value("{name}: Salt in the formula") == salt
   }
 }
+
+test "she comes back from a change's working to her place in the list" {
+  tab = open_tab("/")
+  tab.click("What if…")
+  fill(tab, "Starter feed: In the jar now", "200")
+  tab.click(css("summary", text: "Starter feed (2)"))
+  tab.press_in("Starter feed: Spare in the jar, 43 g", "enter")
+  expect not tab.is_visible("3 figures would change")
+  tab.press("escape")
+  expect tab.is_visible("3 figures would change")
+  expect tab.is_focused("Starter feed: Spare in the jar, 43 g")
+}
