@@ -41,8 +41,9 @@ pub view WhatIf() {
       <p>
         "Change any order, formula or setting, and see here all that would follow. Nothing is kept until you ink it in."
       </p>
-    } else if reading.trail.is_empty() {
-      <details open>
+    } else {
+      // It's only hidden by a working, so that she comes back to her place.
+      <details open hidden={not reading.trail.is_empty()}>
         <summary>"{@changed.size.with_noun("figure", "figures")} would change"</summary>
         for group in grouped(@changed) {
           <details class="group" open={group.is_headline}>
