@@ -54,3 +54,13 @@ test "a small mixer's many loads come a dozen at a time, and a loaf that won't f
   fill(tab, "Honey oat: Baked weight", "4000")
   expect tab.has_text(css("#loads .alert"), "One Honey oat is more than the mixer holds")
 }
+
+test "the printed sheet has every load" {
+  set_time_limit(120s)
+  tab = open_tab("/")
+  fill(tab, "Country loaf: Loaves ordered", "400")
+  tab.set_printing(true)
+  expect tab.count(css(`[id^="bowl-1-"]`)) == 14
+  tab.set_printing(false)
+  expect tab.count(css(`[id^="bowl-1-"]`)) == 12
+}
