@@ -1,4 +1,8 @@
+import json
 import test_tabs { css, open_tab }
+import ../rules/day { Day }
+import ../rules/formulas { Ingredient }
+import ../rules/sample { bakery, country }
 import ./baker { fill }
 
 with test_tabs
@@ -63,4 +67,19 @@ test "the printed sheet has every load" {
   expect tab.count(css(`[id^="bowl-1-"]`)) == 14
   tab.set_printing(false)
   expect tab.count(css(`[id^="bowl-1-"]`)) == 12
+}
+
+test "on paper, no list of a large bakery is cut short" {
+  set_time_limit(120s)
+  var day = Day { book: bakery() }.after([:set(:ordered(country), 400)])
+  for number in 0..25 {
+    spice = Ingredient { name: "Spice {number}", kind: :other }
+    day = day.after([:add_formula(:bread), :add_line(day.book.next_id, spice)])
+  }
+
+  tab = open_tab("/")
+  tab.store(:local, "day", json.encode(day))
+  tab.set_printing(true)
+  lists = ["#orders .bread", "#loads article", "#stores .figure"]
+  expect lists.map(list => tab.count(css(list))) == [5 + 25, 18 + 25, 12 + 25]
 }
