@@ -22,7 +22,9 @@ pub view Orders() {
     figure_column("loads", "Loads"),
     figure_column("dough", "To mix"),
   ]
-  live table = data_table.table(@orders, order => "{order.id}", @columns)
+  live table = data_table.table(@orders, order => "{order.id}", @columns, query: data_table.Query {
+    page_size: max(1, @orders.size),
+  })
 
   <data_table.Table
     table={@table}
@@ -50,9 +52,6 @@ pub view Orders() {
       }
     }
   </data_table.Table>
-  if @table.page_count > 1 {
-    <data_table.Footer table={@table} label="Pages of orders"/>
-  }
 }
 
 fn figure_column(field: Str, label: Str) -> data_table.Column {

@@ -2,6 +2,7 @@
 import ../rules/book { Bread, Kind }
 import ../rules/plan { fits_mixer }
 import ../state/desk
+import ../state/paper
 import ./bowl_card { BowlCard }
 import ./entry { Entry }
 import ./feed { Feed }
@@ -87,8 +88,9 @@ pub view Production() {
 }
 
 view Loads(bread: Bread) {
-  var shown = loads_at_a_time
+  var asked_for = loads_at_a_time
   live loads = desk.sheet.bake.bowls_of(bread.id)
+  live shown: Int = if paper.is_printing { @loads.size } else { @asked_for }
 
   if bread.ordered > 0 and not fits_mixer(desk.book, bread) {
     <p class="alert warning">
@@ -101,7 +103,7 @@ view Loads(bread: Bread) {
     </BowlCard>
   }
   if @loads.size > @shown {
-    <button on.click={@shown += loads_at_a_time}>
+    <button on.click={@asked_for += loads_at_a_time}>
       "Show more of the {@loads.size} loads of {bread.name}"
     </button>
   }

@@ -28,6 +28,8 @@ test "the stores add up each ingredient, and count a rescue" {
   expect tab.count(css("#stores tbody tr")) == 12
   fill(tab, "Country loaf, load 1: Water, actual", "10000")
   expect tab.is_visible("Stores: Salt, 1,516 g")
+  tab.click(css("#stores th button", text: "Ingredient"))
+  expect tab.texts(css("#stores tbody td"))[0] == "Caraway"
 }
 
 test "a low jar is pointed out" {

@@ -8,9 +8,17 @@ data Sack { id: Text, name: Text, grams: Int }
 Sack is fields.Fields
 
 pub view Stores() {
+  var sort = ""
   live rows = sacks(desk.sheet.ledger)
   live columns = [column("name", "Ingredient"), column("grams", "In all")]
-  live table = data_table.table(@rows, sack => sack.id, @columns, default_sort: "-grams")
+  live table = data_table.table(
+    @rows,
+    sack => sack.id,
+    @columns,
+    query: data_table.Query { sort: @sort, page_size: max(1, @rows.size) },
+    default_sort: "-grams",
+    on.query: @sort = value.sort,
+  )
 
   <div class="stores">
     <data_table.Table table={@table} label="Stores" empty="Nothing is needed." cards={false}>
@@ -18,9 +26,6 @@ pub view Stores() {
         if field == "name" { {sack.name} } else { <Number of={:stores(sack.id)}/> }
       }
     </data_table.Table>
-    if @table.page_count > 1 {
-      <data_table.Footer table={@table} label="Pages of stores"/>
-    }
   </div>
 }
 
