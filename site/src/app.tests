@@ -89,3 +89,10 @@ test "clicking and typing at random breaks nothing" {
   set_time_limit(120s)
   open_tab("/").run_random_steps(60)
 }
+
+// No test can kill the browser, so this asks for the storage that's documented to outlast that.
+test "what she writes is saved where a killed browser doesn't lose it" {
+  tab = open_tab("/")
+  fill(tab, "Baguette: Water, actual", "9,900")
+  expect tab.stored(:unsent, "day")?.contains(`"grams":9900`) == true
+}
