@@ -44,7 +44,7 @@ view Page() {
       </header>
       if desk.is_unreadable {
         <p class="alert warning" role="alert">
-          "What this browser had saved couldn’t be read, so this is the sample bakery."
+          "What this browser had saved couldn’t be read, so this is an older sheet or the sample bakery."
         </p>
       }
       <tabs.Tabs

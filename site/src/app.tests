@@ -1,4 +1,7 @@
-import test_tabs { css, open_tab }
+import json
+import test_tabs { TabStorageArea, css, open_tab }
+import ./rules/day { Day }
+import ./rules/sample { baguette, bakery }
 import ./views/baker { fill }
 
 with test_tabs
@@ -44,11 +47,28 @@ test "two tabs keep each other's changes, and neither can undo the other's" {
   expect bench.value("Baguette: Loaves ordered") == "90" and bench.is_disabled("Undo")
 }
 
+fn ninety_baguettes() -> Text {
+  json.encode(Day { book: bakery() }.after([:set(:ordered(baguette), 90)]))
+}
+
+test "a day that an earlier version saved is carried on from, and left where it was" {
+  tab = open_tab("/")
+  tab.store(:local, "day", ninety_baguettes())
+  if each(true, false) { tab.reload() }
+  fill(tab, "Seeded tin: Loaves ordered", "30")
+  tab.reload()
+  expect tab.value("Baguette: Loaves ordered") == "90"
+  expect tab.value("Seeded tin: Loaves ordered") == "30"
+  expect tab.stored(:local, "day") == ninety_baguettes() and tab.count(css(".alert")) == 0
+}
+
 test "a saved book whose dough names a missing levain isn't used" {
   tab = open_tab("/")
-  fill(tab, "Baguette: Loaves ordered", "90")
-  saved = tab.stored(:local, "day") else panic("nothing was saved")
-  tab.store(:local, "day", saved.replace(`"prep":7`, `"prep":77`))
+  tab.store(
+    each(TabStorageArea.unsent, TabStorageArea.local),
+    "day",
+    ninety_baguettes().replace(`"prep":7`, `"prep":77`),
+  )
   tab.reload()
   expect tab.has_text(css(".alert"), "couldn’t be read")
   expect tab.value("Baguette: Loaves ordered") == "80"

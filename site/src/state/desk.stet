@@ -9,11 +9,16 @@ import ../working/sheet { Sheet }
 
 var history = undo.History<Day>.new()
 
+// Earlier versions of the page saved here, where a killed browser can lose its last minute. This is
+// only read, and stands in until she changes something.
+live old_save = storage.slot("day", Day { book: sample.bakery() }, from_text: Day.read)
+
 // Undo mustn't erase what another tab has written.
 live saved = storage.slot(
   "day",
-  Day { book: sample.bakery() },
+  @old_save.value,
   from_text: Day.read,
+  area: :unsent,
   on.outside_change: @history.clear(),
 )
 
@@ -37,7 +42,7 @@ pub live inked: Ledger? = if @is_in_pencil {
 
 pub live can_undo = if @is_in_pencil { not @penciled.is_empty() } else { @history.can_undo() }
 pub live can_redo = not @is_in_pencil and @history.can_redo()
-pub live is_unreadable = @saved.is_unreadable
+pub live is_unreadable = @saved.is_unreadable or (@saved.found is none and @old_save.is_unreadable)
 
 // Makes the changes as one step.
 pub fn make(changes: [Edit]) {

@@ -109,15 +109,15 @@ test "a press that ends an entry does what the button offered, or nothing if tha
   tab.resize(1440, 900)
   fill(tab, "Seeded tin: White flour, actual", "5,000")
   fill(tab, "Seeded tin: Water, actual", "6,500")
-  (start, offered) = (tab.stored(:local, "day"), offer(tab, button))
+  (start, offered) = (tab.stored(:unsent, "day"), offer(tab, button))
 
   fill(tab, box, typed)
   if offer(tab, button) == offered { tab.click(button) }
-  expected = (tab.stored(:local, "day"), tab.is_visible("In pencil"))
+  expected = (tab.stored(:unsent, "day"), tab.is_visible("In pencil"))
 
-  tab.store(:local, "day", start else panic("nothing was saved"))
+  tab.store(:unsent, "day", start else panic("nothing was saved"))
   tab.reload()
   tab.type(box, typed)
   press_in_place(tab, button)
-  expect (tab.stored(:local, "day"), tab.is_visible("In pencil")) == expected
+  expect (tab.stored(:unsent, "day"), tab.is_visible("In pencil")) == expected
 }

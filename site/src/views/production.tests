@@ -80,7 +80,7 @@ test "on paper, no list of a large bakery is cut short" {
   }
 
   tab = open_tab("/")
-  tab.store(:local, "day", json.encode(day))
+  tab.store(:unsent, "day", json.encode(day))
   tab.set_printing(true)
   lists = ["#orders .bread", "#loads article", "#stores .figure"]
   expect lists.map(list => tab.count(css(list))) == [5 + 25, 18 + 25, 12 + 25]
