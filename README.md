@@ -26,7 +26,7 @@ These are proved of the finished sheet, whatever has been written on it.
 - **Ingredients add up.** Every bowl's planned weights come to its total exactly, and each is less than a gram from its share of the formula. In the feed, the old starter is its share rounded up, or all that the jar holds, and its food shares out the rest. No actual weight moves a planned one.
 - **The order is met.** A loaf gets the least dough that bakes to its weight. A bread's loads, less their scrapings, are exactly the dough for its order, in whole loaves, spread evenly over the fewest loads. No planned load is more than the mixer holds, unless a single loaf is.
 - **Each tub covers its doughs.** A levain or a soaker is planned at what they need, plus its margin and scrapings, or at nothing if they need none. The feed covers the levains likewise, and what's kept back.
-- **The sheet never spends the starter that's kept back.** It's all there after every levain and every rescue, unless you write that too much starter was itself poured. Then it's short by no more than that overpour, and while it's short no rescue gets any starter.
+- **The sheet never spends the starter that's kept back.** It's all there after every levain and every rescue, unless you write that too much starter was itself poured. Then it's short by no more than that overpour, and while it's short no rescue gets any starter. Starter that "I've added these" recorded counts as poured, so it can also be short if the feed shrinks afterward, as when the feed's own rescue is undone.
 - **A rescue never removes anything.** No bowl is to end with less of an ingredient than was planned, or than you last wrote in its box.
 - **A rescue asks for the formula.** Each ingredient is brought into proportion with the worst overpour, rounded down to a gram, and never below its planned weight. Nothing from the stores goes short.
 - **Rescues stay within each levain, each soaker, the feed and the jar.** They get only what's left after every planned weight and every overpour, and none goes short while any is left.
@@ -38,7 +38,7 @@ These are proved of every edit.
 - **A box holds what you last did to it.** Writing in one, topping it up or emptying it changes no other. Changing an order or a formula changes none.
 - **Just the right overpours begin a rescue:** a new weight that's over the plan, in a bowl that has nothing over, or no rescue under way.
 - **Overpouring and then undoing gives the whole bake back,** whatever the bowl held before, if that overpour began a rescue, as it always does in a bowl with nothing over. In between you may write in or empty that bowl's boxes, so long as the overpoured one stays over, and then record additions.
-- **Undoing takes back just the latest rescue,** whatever else has happened since. The bowl's boxes hold what they did just before it began, and orders, formulas and other bowls' boxes stay as they are. If its beginning isn't on record, it's the one that the rule below gives. A bowl that's over always has one, so undoing there never does nothing.
+- **Undoing takes back just the latest rescue,** whatever else has happened since. The bowl's boxes hold what they did just before it began, and orders, formulas and other bowls' boxes stay as they are. If its beginning isn't on record, it's the one that the rule below gives. A bowl that's over always has one. If you've already typed its weights back as they were, undoing it changes no box.
 - **A new day wipes the boxes, and changes only the jar besides.** That gets what's kept back, but no more than the feed has left after the starter that's written in the levains, and at least 1 g. If you keep nothing back, it stays as it was.
 - **Clearing a bowl restores every weight.** If you write in an empty bowl's boxes and then clear the bowl, the whole bake is as it was.
 
@@ -58,22 +58,26 @@ These are only tested.
 
 - That none of those checks fails, on generated bakeries and overpours.
 - That hydration, spare dough, the day's totals and the stores have the right arithmetic. They're compared with separate sums, on generated days.
-- The list of what would change.
+- That following a working ends at something that you typed. A zero may end at a sum of nothing instead.
+- Which overpour is named when two are equally far over. It's the one that was written first.
+- The list of what would change, and that pencil keeps clear of what another tab adds.
 - That each box of the book sets its own number, and the reading of what's typed.
 - All that the page draws and does, including which weights "I've added these" records, and Undo, saving, reloading and editing formulas.
 
-The print styles have been looked at on a screen, but not on paper.
+The print styles have been looked at on a screen, but not on paper. That a save outlasts a killed browser has only been tried by hand.
 
 ## What the brief left open
 
 - Percentages are of the flour that's poured. True hydration adds the flour and water inside starter, levains and soakers. An ingredient counts wholly as flour, as water or as neither.
 - A loaf is never split between loads, and an order is spread evenly over its loads.
-- Each tub is made with a margin, which is what rescues draw on, in the order that their overpours were written. A bowl's turn is that of the first overpour of its latest rescue, so a second rescue goes to the back of the queue, and takes with it anything that the first was still owed. An overpour stops counting once its box is emptied, or while that isn't over the plan. A rescued tub has its surplus to give too. If there isn't enough, the bowl gets what there is, and the sheet says how short it goes.
+- Each tub is made with a margin, which is what rescues draw on, in the order that they began. A bowl's turn is that of the first overpour of its latest rescue, so a second rescue goes to the back of the queue, and takes with it anything that the first was still owed. A worse overpour within one rescue keeps its turn, and so can take what a later bowl was told to add but hasn't recorded. An overpour stops counting once its box is emptied, or while that isn't over the plan. A rescued tub has its surplus to give too. If there isn't enough, the bowl gets what there is, and the sheet says how short it goes.
 - An empty Actual box is taken to be weighed as planned. One that's under the plan is topped up.
 - An overpour is any new weight above the one under Weigh, even in a bowl that has been rescued.
 - Once a corrected weight or a larger order leaves nothing over, the bowl's next overpour begins a new rescue. If it was emptying a box that left nothing over, the bowl has no earlier rescues to undo either.
 - A bowl can be over with no rescue on record, after a change of order or formula, or on a sheet that was saved before rescues were recorded. Its rescue is then taken to have begun with the last weight that's over today's plan and was written while the bowl had nothing over, or nothing to add.
 - If more starter or levain is poured than its tub can spare, the sheet can't put it back. It leaves the other planned weights as they are, since they may be in their bowls already. It warns each bowl that shares the tub that the last one weighed goes short, and says to set the kept starter aside first.
+- Additions that you type by hand don't finish a rescue, so a later overpour joins it, and is undone with it.
+- The hydration on a formula's card is that of its first bowl today, with any rescue. A bread that isn't ordered shows none.
 - If the jar is low, the feed takes more flour and water, and never makes less.
 - Actual weights stay when an order changes. Those of a load, an ingredient or a formula that leaves the sheet are pointed out, and not counted.
 - An order is at most 999 loaves, and a loaf at most 5 kg. Each box tells you its limits if you pass them.
