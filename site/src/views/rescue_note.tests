@@ -316,3 +316,59 @@ test "the flour that she added isn't taken for the overpour" {
   tab.click("Follow it down to what I typed")
   expect tab.value("What you typed") == "9,900"
 }
+
+const baguette_water = "Baguette: Water, actual"
+const tub_water = "White levain: Water, actual"
+
+// What a bowl is told to add of the white levain, and how short of it the bowl goes.
+fn expect_levain(tab: BrowserTab, bowl: Str, to_add: Int, short: Int) {
+  expect tab.is_visible("{bowl}: White levain to add, {to_add} g") == (to_add > 0)
+  expect tab.is_visible("{bowl}: White levain short, {short} g") == (short > 0)
+}
+
+fn slip_on_both_sides_of_the_baguettes(tab: BrowserTab) {
+  fill(tab, water, "10,000")
+  fill(tab, baguette_water, "10,560")
+  fill(tab, salt, "330")
+}
+
+test "a second slip in one rescue doesn't take the levain that another bowl was told to add" {
+  tab = open_tab("/")
+  slip_on_both_sides_of_the_baguettes(tab)
+  expect_levain(tab, "Baguette", 141, 213)
+  expect_levain(tab, "Country loaf, load 1", 223, 223)
+  expect tab.texts(css("#bowl-1-1 .made")) == ["in the end 28,907 g"]
+}
+
+test "a levain that grows serves each overpour in its turn, even after a reload" {
+  tab = open_tab("/")
+  slip_on_both_sides_of_the_baguettes(tab)
+  tab.reload()
+  fill(tab, tub_water, "5,810")
+  expect tab.texts(css("#bowl-6-1 .made")) == ["in the end 12,782 g"]
+  expect_levain(tab, "Baguette", 354, 0)
+  expect_levain(tab, "Country loaf, load 1", 270, 176)
+}
+
+test "a corrected overpour holds no place for a later slip" {
+  (tab, other) = (open_tab("/"), open_tab("/", browser: "another"))
+  fill(tab, water, "12,000")
+  fill(tab, baguette_water, "10,560")
+  fill(tab, water, "10,000")
+  fill(tab, salt, "330")
+  expect_levain(tab, "Baguette", 141, 213)
+  slip_on_both_sides_of_the_baguettes(other)
+  expect tab.texts(css("main section")) == other.texts(css("main section"))
+}
+
+test "what a first rescue is still owed keeps its place when a second begins" {
+  tab = open_tab("/")
+  fill(tab, water, "12,000")
+  tab.click("I’ve added these")
+  expect_levain(tab, "Country loaf, load 1", 0, 415)
+  fill(tab, baguette_water, "10,560")
+  fill(tab, salt, "400")
+  fill(tab, tub_water, "5,810")
+  expect_levain(tab, "Country loaf, load 1", 260, 458)
+  expect_levain(tab, "Baguette", 0, 354)
+}
