@@ -3,7 +3,7 @@ import ./book { Book, Id, Kind, is_well_formed }
 import ./bowls { Bake, Bowl, BowlId, Part, drawn, total_drawn }
 import ./plan { plan_bake }
 import ./promises {
-  are_served_in_order, asks_for_its_formula, bowl_count, covers_its_levains, fills_the_book,
+  are_served_in_order, are_served_in_turn, asks_for_its_formula, bowl_count, covers_its_levains, fills_the_book,
   follows_a_formula, gets_all_it_wants, has_all_from_the_stores, has_same_plan, is_feed_of,
   is_load_of, is_rationed, is_served_before, is_shared, is_tub_of, leads_the_rescue, planned_yield,
   stays_within_tub, tub_gives,
@@ -53,6 +53,13 @@ pub fn work_out(book: Book, weighings: [Weighing]) -> Bake {
   claim is_rationed(result.bowls, :starter, tub_gives(book, result.feed) - book.starter.kept)
   claim if is_well_formed(book) {
     every prep in book.preps { stays_within_tub(book, result.bowls, prep.id) }
+  }
+
+  // Each of those goes to whatever has been needed longest.
+  claim are_served_in_turn([result.feed], :jar, weighings)
+  claim are_served_in_turn(result.bowls, :starter, weighings)
+  claim if is_well_formed(book) {
+    every prep in book.preps { are_served_in_turn(result.bowls, :prep(prep.id), weighings) }
   }
 
   // They're served in the order of the list, which is the order that they began.

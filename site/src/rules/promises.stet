@@ -6,6 +6,7 @@ import ./book {
 import ./bowls { Bake, Bowl, BowlId, Row, rows_drawn, total_drawn }
 import ./plan { piece_weight }
 import ./shares { is_near_share }
+import ./weighings { Weighing, written_in }
 
 // The rows are the formula's lines, and each is less than a gram from its share of `total`.
 pub spec fn is_shared_out(total: Int, rows: [Row], lines: [Line]) -> Bool {
@@ -156,6 +157,42 @@ pub spec fn has_all_from_the_stores(bowl: Bowl) -> Bool {
   gets_all_it_wants(bowl, :flour)
     and gets_all_it_wants(bowl, :water)
     and gets_all_it_wants(bowl, :other)
+}
+
+// Whether those weighings leave an overpour in the bowl that takes at least `grams` of `line` to
+// match.
+pub spec fn calls_for(bowl: Bowl, line: Line, grams: Int, weighings: [Weighing]) -> Bool {
+  any lead in bowl.rows {
+    poured = written_in(weighings, bowl.id, lead.line.id) else 0
+    poured > lead.planned and poured * line.percent / lead.line.percent >= grams
+  }
+}
+
+// Whether it called for that much after the first `count` weighings, and after each one since.
+pub spec fn has_needed(
+  bowl: Bowl,
+  line: Line,
+  grams: Int,
+  weighings: [Weighing],
+  count: Int,
+) -> Bool {
+  every end in count..=weighings.size { calls_for(bowl, line, grams, weighings[..end]) }
+}
+
+// While a bowl goes without a gram that it has needed ever since some weighing, no bowl gets a gram
+// that it came to need later.
+pub spec fn are_served_in_turn(bowls: [Bowl], kind: Kind, weighings: [Weighing]) -> Bool {
+  every count in 0..=weighings.size {
+    (every bowl in bowls {
+      every row in bowl.rows {
+        row.line.kind != kind or not has_needed(bowl, row.line, row.target + 1, weighings, count)
+      }
+    }) or every bowl in bowls {
+      every row in bowl.rows {
+        row.draw(kind, :extra) == 0 or has_needed(bowl, row.line, row.target, weighings, count)
+      }
+    }
+  }
 }
 
 // The later bowl's rescue gets none of it while the earlier one goes short.

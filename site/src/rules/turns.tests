@@ -1,0 +1,140 @@
+import ./bake { work_out }
+import ./book { Book, Kind, starter_id }
+import ./bowls { Bake, BowlId, Row }
+import ./day { Day, Edit }
+import ./fields { Cell, cell_of }
+import ./sample { baguette, bakery, country, line, rye_sour, seed_soaker, seeded, white_levain }
+
+// These share a levain, a soaker and the feed. The last draws on the jar.
+const benches: List<BowlId> = [
+  BowlId { formula: country },
+  BowlId { formula: baguette },
+  BowlId { formula: seeded },
+  BowlId { formula: white_levain },
+  BowlId { formula: rye_sour },
+  BowlId { formula: starter_id },
+]
+
+// The baguettes take some soaker too, and name it twice, as two tabs can make them do.
+fn crowded_bakery() -> Book {
+  var book = bakery()
+  for id in [35, 36] {
+    book.breads[1].lines.push(line(id, "Seed soaker", :prep(seed_soaker), 2_00))
+  }
+
+  book.starter.in_jar = 170
+  book
+}
+
+type Act = pour | pour_water | empty | add | undo | order
+data Step { act: Act, bowl: u8, row: u8, size: u8 }
+type Steps = List<Step> where 8 <= it.size <= 24
+
+fn bench(bake: Bake, which: Int) -> Bowl {
+  bake.bowl(benches[which % benches.size]) else panic("the bowl has left the sheet")
+}
+
+// A pour is from a little under the plan to 14% over, so a tub's margin lasts for a few.
+fn edits_for(day: Day, step: Step) -> List<Edit> {
+  bowl = bench(work_out(day.book, day.weighings), step.bowl)
+  rows = bowl.rows.filter(it => step.act != :pour_water or it.line.kind == :water)
+  row = rows[Int(step.row) % rows.size]
+  match step.act {
+    :pour | :pour_water => [
+      :set(:written(cell_of(bowl, row)), row.planned * (99 + (Int(step.size) + 7) % 16) / 100),
+    ]
+    :empty => [:rub_out(cell_of(bowl, row))]
+    :add => rows.filter(it => it.to_add() > 0).map(it => Edit.top_up(cell_of(bowl, it), it.target))
+    :undo => [:undo_rescue(bowl.id)]
+    :order => [:set(:ordered(country), 44 + Int(step.size) % 7)]
+  }
+}
+
+fn day_after(steps: [Step]) -> Day {
+  var day = Day { book: crowded_bakery() }
+  for step in steps { day = day.after(edits_for(day, step)) }
+
+  day
+}
+
+fn rows_taking(bake: Bake, kind: Kind) -> Map<Cell, Row> {
+  var rows = Map<Cell, Row>()
+  for bowl in [bake.feed] + bake.bowls {
+    for row in bowl.rows {
+      if row.line.kind == kind { rows[cell_of(bowl, row)] = row }
+    }
+  }
+
+  rows
+}
+
+// A plain queue, with a ticket for each gram that a cell needs beyond its plan.
+fn tickets_for(day: Day, kind: Kind) -> List<Cell> {
+  var tickets = List<Cell>()
+  for count in 1..=day.weighings.size {
+    for cell, row in rows_taking(work_out(day.book, day.weighings[..count]), kind) {
+      more = row.wanted - row.planned - tickets.count(it => it == cell)
+      for _ in 0..more { tickets.push(cell) }
+
+      for _ in more..0 {
+        _ = tickets.remove(tickets.find_last_where(it => it == cell) else panic("it was counted"))
+      }
+    }
+  }
+
+  tickets
+}
+
+fn supply_of(book: Book, bake: Bake, kind: Kind) -> Int {
+  match kind {
+    :prep(id) => bake.tub(id).made() - book.tub_scrapings
+    :starter => bake.feed.made() - book.tub_scrapings - book.starter.kept
+    else => book.starter.in_jar
+  }
+}
+
+test "each tub goes gram by gram to whatever has been needed longest" (steps: Steps) {
+  set_time_limit(120s)
+  day = day_after(steps)
+  bake = work_out(day.book, day.weighings)
+  for kind in [Kind.prep(white_levain), :prep(seed_soaker), :starter, :jar] {
+    rows = rows_taking(bake, kind)
+    var left = supply_of(day.book, bake, kind) - rows.values().sum(row => row.spoken_for())
+    var called = Map<Cell, Int>(), given = Map<Cell, Int>()
+    for cell in tickets_for(day, kind) {
+      row = rows.get(cell) else panic("the ticket was for a row")
+      edit grams = called.get_or_insert(cell, row.planned)
+      grams += 1
+
+      // What's in the bowl already has used up its first tickets.
+      if grams > row.spoken_for() and left > 0 {
+        given.get_or_insert(cell, 0) += 1
+        left -= 1
+      }
+    }
+
+    for cell, row in rows { expect row.extra() == (given.get(cell) else 0) }
+  }
+}
+
+test "a heavier weight from the stores never lowers what another bowl is told to add" (
+  steps: Steps,
+  size: u8,
+) {
+  set_time_limit(120s)
+  day = day_after(steps)
+  before = work_out(day.book, day.weighings)
+  for here in 0..benches.size {
+    bowl = bench(before, here)
+    for slip in bowl.rows.filter(row => not row.line.kind.is_made()) {
+      grams = slip.in_bowl() + 1 + slip.planned * size / 500
+      slipped = day.after([:set(:written(cell_of(bowl, slip)), grams)])
+      after = work_out(slipped.book, slipped.weighings)
+      for there in 0..benches.size {
+        for at, row in bench(after, there).rows {
+          expect there == here or row.to_add() >= bench(before, there).rows[at].to_add()
+        }
+      }
+    }
+  }
+}
