@@ -30,7 +30,7 @@ These are proved of the finished sheet, whatever has been written on it.
 - **A rescue never removes anything.** No bowl is to end with less of an ingredient than was planned, or than you last wrote in its box.
 - **A rescue asks for the formula.** Each ingredient is brought into proportion with the worst overpour, rounded down to a gram, and never below its planned weight. Nothing from the stores goes short.
 - **Rescues stay within each levain, each soaker, the feed and the jar.** They get only what's left after every planned weight and every overpour, and none goes short while any is left.
-- **Rescues are served in turn.** None gets any of a tub while one with an earlier turn goes short of it. Turns are as given below.
+- **Each of those goes to whatever has been needed longest.** While a bowl goes without a gram that it has needed ever since some weight was written, no bowl is given a gram that it came to need later.
 - **Each figure equals the arithmetic that's shown for it,** rounded as it says, and no working goes round in a circle. The figures for planned weights, additions, shortfalls, what a bowl makes and what a tub has spare are the very numbers that the rules above are about.
 
 These are proved of every edit.
@@ -70,7 +70,11 @@ The print styles have been looked at on a screen, but not on paper. That a save 
 
 - Percentages are of the flour that's poured. True hydration adds the flour and water inside starter, levains and soakers. An ingredient counts wholly as flour, as water or as neither.
 - A loaf is never split between loads, and an order is spread evenly over its loads.
-- Each tub is made with a margin, which is what rescues draw on, in the order that they began. A bowl's turn is that of the first overpour of its latest rescue, so a second rescue goes to the back of the queue, and takes with it anything that the first was still owed. A worse overpour within one rescue keeps its turn, and so can take what a later bowl was told to add but hasn't recorded. An overpour stops counting once its box is emptied, or while that isn't over the plan. A rescued tub has its surplus to give too. If there isn't enough, the bowl gets what there is, and the sheet says how short it goes.
+- Each tub is made with a margin, which is what rescues draw on. A rescued tub has its surplus to give too. If there isn't enough, the bowl gets what there is, and the sheet says how short it goes.
+- Each overpour queues by itself, at every levain and soaker, the feed and the jar. Whatever more it makes its bowl need goes to the back, and what the bowl already needed keeps its place. A bowl that comes to need less gives up its latest places first, and queues afresh if it needs that again.
+- What you write in a levain's own box fills the bowl's earliest places. If you lower or empty that box, the bowl has those places still.
+- After a change of order or formula, the queue is what it would be if you had made the change before writing any weight.
+- After an undo, the queue is what it would be if that rescue had never been written. So a place that was given up during the rescue comes back.
 - An empty Actual box is taken to be weighed as planned. One that's under the plan is topped up.
 - An overpour is any new weight above the one under Weigh, even in a bowl that has been rescued.
 - Once a corrected weight or a larger order leaves nothing over, the bowl's next overpour begins a new rescue. If it was emptying a box that left nothing over, the bowl has no earlier rescues to undo either.

@@ -3,14 +3,19 @@ import ./book { Book, Id, Kind, is_well_formed }
 import ./bowls { Bake, Bowl, BowlId, Part, drawn, total_drawn }
 import ./plan { plan_bake }
 import ./promises {
-  are_served_in_order, are_served_in_turn, asks_for_its_formula, bowl_count, covers_its_levains, fills_the_book,
+  are_served_in_turn, asks_for_its_formula, bowl_count, covers_its_levains, fills_the_book,
   follows_a_formula, gets_all_it_wants, has_all_from_the_stores, has_same_plan, is_feed_of,
-  is_load_of, is_rationed, is_served_before, is_shared, is_tub_of, leads_the_rescue, planned_yield,
-  stays_within_tub, tub_gives,
+  is_load_of, is_shared, is_tub_of, leads_the_rescue, planned_yield, stays_within_tub, tub_gives,
 }
-import ./rations { differs_only_in_targets, keeps_other_targets, ration }
+import ./rations {
+  are_rationings_of, differ_only_in_targets, differs_only_in_targets, keeps_other_targets, ration,
+  rationing_keeps_other_draws,
+}
 import ./rescue { rescue }
-import ./turns { rationing_keeps_the_turn, turn }
+import ./turns {
+  Turn, is_in_order_of_need, is_queue_of, queue_serves_in_turn, queue_up, rationing_keeps_the_order,
+  rationing_keeps_the_queue,
+}
 import ./weighings { Weighing, without_bowl, written_in }
 
 part proofs/bake
@@ -43,16 +48,21 @@ pub fn work_out(book: Book, weighings: [Weighing]) -> Bake {
   claim every bowl in result.bowls { asks_for_its_formula(bowl.rows) }
 
   // Rescues stay within the jar, the feed and each levain or soaker, and use them up if need be.
-  claim is_shared([result.feed], :jar, book.starter.in_jar)
+  claim is_shared([result.feed], result.feed_queue, :jar, book.starter.in_jar)
   claim if is_well_formed(book) {
     every bowl in result.bowls {
       every row in bowl.rows { row.line.kind != :jar }
     }
   }
 
-  claim is_rationed(result.bowls, :starter, tub_gives(book, result.feed) - book.starter.kept)
+  claim is_shared(
+    result.bowls,
+    result.queue,
+    :starter,
+    tub_gives(book, result.feed) - book.starter.kept,
+  )
   claim if is_well_formed(book) {
-    every prep in book.preps { stays_within_tub(book, result.bowls, prep.id) }
+    every prep in book.preps { stays_within_tub(book, result.bowls, result.queue, prep.id) }
   }
 
   // Each of those goes to whatever has been needed longest.
@@ -62,51 +72,57 @@ pub fn work_out(book: Book, weighings: [Weighing]) -> Bake {
     every prep in book.preps { are_served_in_turn(result.bowls, :prep(prep.id), weighings) }
   }
 
-  // They're served in the order of the list, which is the order that they began.
-  claim if is_well_formed(book) {
-    every kind: Kind { are_served_in_order(result.bowls, kind) }
-  }
-
-  claim if is_well_formed(book) {
-    every kind: Kind {
-      every earlier in result.bowls {
-        every later in result.bowls {
-          if turn(earlier, weighings) < turn(later, weighings) {
-            is_served_before(earlier, later, kind)
-          }
-        }
-      }
-    }
-  }
+  // The working explains that by these queues.
+  claim is_queue_of([result.feed], result.feed_queue) and is_queue_of(result.bowls, result.queue)
 
   // Nothing from the stores ever runs short.
   claim has_all_from_the_stores(result.feed)
   claim every bowl in result.bowls { has_all_from_the_stores(bowl) }
 
   plan = plan_bake(book)
-  feed = share([rescue(plan.feed, weighings)], :jar, book.starter.in_jar)[0]
-  rescued = rescue_in_turn(plan.bowls, weighings)
-  seeded = share(rescued, :starter, usable(book, feed) - book.starter.kept)
-  bowls = share_tubs(book, seeded)
+  feeds = [rescue(plan.feed, weighings)]
+  feed_queue = queue_up(feeds, weighings)
+  feed = share(feeds, feed_queue, :jar, book.starter.in_jar)[0]
+  rescued = rescue_each(plan.bowls, weighings)
+  queue = queue_up(rescued, weighings)
+  seeded = share(rescued, queue, :starter, usable(book, feed) - book.starter.kept)
+  bowls = share_tubs(book, seeded, queue)
   prove every bowl in seeded { has_all_from_the_stores(bowl) }
+  prove draw_alike(bowls, seeded, :flour)
+    and draw_alike(bowls, seeded, :water)
+    and draw_alike(bowls, seeded, :other)
   prove every bowl in bowls { has_all_from_the_stores(bowl) }
+  proof drawing_alike_keeps_the_shares(bowls, seeded, queue, :starter)
   prove feed.total == plan.feed.total
   prove differ_only_in_targets(bowls, rescued)
   proof {
-    rationing_keeps_what_is_asked(feed, rescue(plan.feed, weighings))
+    rationing_keeps_what_is_asked(feed, feeds[0])
     prove every at, bowl in bowls { asks_for_its_formula(bowl.rows) } by {
       rationing_keeps_what_is_asked(bowl, rescued[at])
     }
 
+    rationing_keeps_the_order([feed], feeds, feed_queue, weighings)
+    rationing_keeps_the_order(bowls, rescued, queue, weighings)
+    queue_serves_in_turn([feed], feed_queue, :jar, book.starter.in_jar, weighings)
+    queue_serves_in_turn(
+      bowls,
+      queue,
+      :starter,
+      tub_gives(book, feed) - book.starter.kept,
+      weighings,
+    )
     rationing_keeps_the_plans(bowls, rescued)
-    if is_well_formed(book) { order_follows_turns(bowls, rescued, weighings) }
     same_plans_keep_the_promises(book, rescued, plan.bowls)
     same_plans_keep_the_promises(book, bowls, rescued)
-    if is_well_formed(book) { finds_the_same_plans(Bake { feed, bowls }, plan) }
+    if is_well_formed(book) {
+      finds_the_same_plans(Bake { feed, bowls, feed_queue, queue }, plan)
+    }
+
     if is_well_formed(book) { formulas_keep_to_their_stages(book, bowls) }
+    if is_well_formed(book) { tubs_serve_in_turn(book, bowls, queue, weighings) }
   }
 
-  Bake { feed, bowls }
+  Bake { feed, bowls, feed_queue, queue }
 }
 
 pub spec fn shows_plan(bake: Bake, plan: Bake, id: BowlId) -> Bool {
@@ -164,45 +180,34 @@ fn usable(book: Book, tub: Bowl) -> Int {
 }
 
 // Shares out each levain and soaker in turn.
-fn share_tubs(book: Book, seeded: [Bowl]) -> List<Bowl> {
-  proved require every id: Id {
-    every bowl in seeded { gets_all_it_wants(bowl, :prep(id)) }
-  }
-
-  claim differ_only_in_targets(result, seeded)
-  claim if is_well_formed(book) {
-    every id: Id { are_served_in_order(result, :prep(id)) }
-  }
-
+fn share_tubs(book: Book, seeded: [Bowl], queue: [Turn]) -> List<Bowl> {
+  proved require is_queue_of(seeded, queue)
+  claim differ_only_in_targets(result, seeded) and is_queue_of(result, queue)
   claim every kind: Kind { kind is :prep(_) or draw_alike(result, seeded, kind) }
   claim if is_well_formed(book) and no_tub_takes_another(book, result) {
-    every prep in book.preps { stays_within_tub(book, result, prep.id) }
+    every prep in book.preps { stays_within_tub(book, result, queue, prep.id) }
   }
 
   var bowls: List<Bowl> = seeded
   for at, prep in book.preps {
-    invariant differ_only_in_targets(bowls, seeded)
-    invariant if is_well_formed(book) {
-      every id: Id { are_served_in_order(bowls, :prep(id)) }
-    }
-
+    invariant differ_only_in_targets(bowls, seeded) and is_queue_of(bowls, queue)
     invariant every kind: Kind {
       (any done in 0..at { kind == :prep(book.preps[done].id) }) or draw_alike(bowls, seeded, kind)
     }
 
     invariant if is_well_formed(book) and no_tub_takes_another(book, seeded) {
-      every done in 0..at { stays_within_tub(book, bowls, book.preps[done].id) }
+      every done in 0..at { stays_within_tub(book, bowls, queue, book.preps[done].id) }
     }
 
     tub = bowls.first_where(bowl => bowl.id.formula == prep.id) else panic("a prep has no bowl")
     spec before = bowls
-    bowls = share(bowls, :prep(prep.id), usable(book, tub))
+    bowls = share(bowls, queue, :prep(prep.id), usable(book, tub))
     proof if is_well_formed(book) and no_tub_takes_another(book, seeded) {
       prove no_tub_takes_another(book, before)
       tubs_give_as_much(book, bowls, before, prep.id)
-      prove stays_within_tub(book, bowls, prep.id)
-      prove every done in 0..at { stays_within_tub(book, bowls, book.preps[done].id) } by {
-        prove draw_alike(bowls, before, :prep(book.preps[done].id))
+      prove stays_within_tub(book, bowls, queue, prep.id)
+      prove every done in 0..at { stays_within_tub(book, bowls, queue, book.preps[done].id) } by {
+        drawing_alike_keeps_the_shares(bowls, before, queue, :prep(book.preps[done].id))
       }
     }
   }
@@ -211,21 +216,21 @@ fn share_tubs(book: Book, seeded: [Bowl]) -> List<Bowl> {
 }
 
 // Rescues only get what's left of `supply` when every bowl has had its own weight.
-fn share(bowls: [Bowl], kind: Kind, supply: Int) -> List<Bowl> {
-  claim differ_only_in_targets(result, bowls)
-  claim every at, bowl in result { keeps_other_targets(bowl, bowls[at], kind) }
+fn share(bowls: [Bowl], queue: [Turn], kind: Kind, supply: Int) -> List<Bowl> {
+  proved require kind.is_made() and is_queue_of(bowls, queue)
+  claim are_rationings_of(result, bowls, kind) and is_queue_of(result, queue)
   claim every other: Kind { other == kind or draw_alike(result, bowls, other) }
-  claim if every bowl in bowls { gets_all_it_wants(bowl, kind) } {
-    is_rationed(result, kind, supply) and are_served_in_order(result, kind)
-  }
+  claim is_shared(result, queue, kind, supply)
 
-  ration(bowls, kind, supply - drawn(bowls, kind, :planned) - drawn(bowls, kind, :over))
+  spare = supply - drawn(bowls, kind, :planned) - drawn(bowls, kind, :over)
+  served = ration(bowls, queue, kind, spare)
+  proof rationing_keeps_other_draws(served, bowls, kind)
+  proof rationing_keeps_the_queue(served, bowls, queue)
+  served
 }
 
-// The bowls come back in the order that their rescues began, so that a later rescue
-// doesn't take levain that an earlier one has been told to use.
-fn rescue_in_turn(bowls: [Bowl], weighings: [Weighing]) -> List<Bowl> {
-  claim have_same_plans(result, bowls) and are_in_turn(result, weighings)
+fn rescue_each(bowls: [Bowl], weighings: [Weighing]) -> List<Bowl> {
+  claim have_same_plans(result, bowls)
   claim every kind: Kind {
     every bowl in result { gets_all_it_wants(bowl, kind) }
   }
@@ -234,5 +239,5 @@ fn rescue_in_turn(bowls: [Bowl], weighings: [Weighing]) -> List<Bowl> {
     holds_all_that_is_written(bowl, weighings) and asks_for_its_formula(bowl.rows)
   }
 
-  bowls.map(bowl => rescue(bowl, weighings)).sorted_by(bowl => turn(bowl, weighings))
+  bowls.map(bowl => rescue(bowl, weighings))
 }

@@ -1,6 +1,7 @@
 // A bowl is anything that's weighed up in one go: a mixer load, a levain, a soaker or the feed.
 import json { Json }
 import ./book { Grams, Id, Kind, Line }
+import ./turns { Turn }
 
 // Loads count from 1, and only a bread has more than one.
 pub data BowlId { formula: Id, load: Int = 1 }
@@ -36,11 +37,11 @@ pub fn Row.raised_to(self, grams: Int) -> Row {
   Row { ..self, wanted, target: wanted }
 }
 
-// Cuts what a rescue adds, beyond what's spoken for, to at most `extra` grams.
+// Sets what a rescue adds, beyond what's spoken for.
 pub fn Row.rationed_to(self, extra: Int) -> Row {
-  proved require extra >= 0
+  proved require 0 <= extra <= @wanted - @spoken_for()
 
-  Row { ..self, target: min(@target, @spoken_for() + extra) }
+  Row { ..self, target: @spoken_for() + extra }
 }
 
 // A box that's empty is taken to have been weighed as planned.
@@ -57,6 +58,15 @@ pub fn Row.is_overpoured(self) -> Bool { @in_bowl() > @planned }
 
 // What no other bowl may take. A row that's only partly weighed is still owed its planned weight.
 pub fn Row.spoken_for(self) -> Int { max(@planned, @in_bowl()) }
+
+// Whether a rescue wants more of something that there's only so much of.
+pub fn Row.needs_ration(self) -> Bool { @line.kind.is_made() and @wanted > @spoken_for() }
+
+// What it would have to come to, with this as the worst overpour in its bowl.
+pub fn Row.to_match(self, overpour: Row?) -> Int {
+  lead = overpour else return @spoken_for()
+  max(@spoken_for(), (lead.written else 0) * @line.percent / lead.line.percent)
+}
 
 pub fn Row.extra(self) -> Int { @target - @spoken_for() }
 
@@ -131,8 +141,9 @@ pub spec fn rows_drawn(rows: [Row], kind: Kind, part: Part) -> Int {
   rows.sum(row => row.draw(kind, part))
 }
 
-// `bowls` has the mixer loads, the levains and the soakers, in no particular order.
-pub data Bake { feed: Bowl, bowls: List<Bowl> }
+// `bowls` has the mixer loads, the levains and the soakers, in no particular order. `queue` has
+// their turns at every tub, and `feed_queue` has the feed's at the jar.
+pub data Bake { feed: Bowl, bowls: List<Bowl>, feed_queue: List<Turn> = [], queue: List<Turn> = [] }
 
 pub fn Bake.bowl(self, id: BowlId) -> Bowl? {
   claim if result is some(found) {

@@ -185,7 +185,7 @@ test "when a smaller order makes an overpour, its rescue began with the weight t
   expect day.after([pour(salt, 330), :undo_rescue(load)]) == day
 }
 
-test "a bowl has its old turn at the levain again once its second slip is undone or emptied" {
+test "a bowl keeps its turn at the levain through a second slip, and once that's undone or emptied" {
   levain = Cell { bowl: load, line: 23 }
   tub_flour = Cell { bowl: BowlId { formula: white_levain }, line: 70 }
 
@@ -199,7 +199,8 @@ test "a bowl has its old turn at the levain again once its second slip is undone
   ])
   slipped = waiting.after([pour(salt, 500)])
   expect bowl_in(waiting, load).rows[3].to_add() == 110
-  expect bowl_in(slipped, baguette_water.bowl).rows[2].to_add() == 110
+  expect bowl_in(slipped, load).rows[3].to_add() == 110
+  expect bowl_in(slipped, baguette_water.bowl).rows[2].to_add() == 0
   mended = slipped.after([each(Edit.undo_rescue(load), Edit.rub_out(salt))])
   expect bowl_in(mended, load).rows[3].to_add() == 110
 }
@@ -232,16 +233,7 @@ test "an overpour that begins a rescue takes nothing that another bowl was told 
   slipped =
     day.after([pour(cell_of(held, held.rows[0]), held.rows[0].target + 101 + 20 * Int(size))])
   for id in benches {
-    if id == held.id { continue }
-    told = bowl_in(day, id).rows
-    for at, row in bowl_in(slipped, id).rows {
-      // It may gain levain, if the slipped dough was still owed some and has now lost its turn.
-      expect if row.line.kind == :prep(white_levain) {
-        row.target >= told[at].target
-      } else {
-        row == told[at]
-      }
-    }
+    if id != held.id { expect bowl_in(slipped, id) == bowl_in(day, id) }
   }
 }
 

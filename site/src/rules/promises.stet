@@ -6,6 +6,7 @@ import ./book {
 import ./bowls { Bake, Bowl, BowlId, Row, rows_drawn, total_drawn }
 import ./plan { piece_weight }
 import ./shares { is_near_share }
+import ./turns { Spot, Turn, given_to, is_queue_of }
 import ./weighings { Weighing, written_in }
 
 // The rows are the formula's lines, and each is less than a gram from its share of `total`.
@@ -147,9 +148,9 @@ pub spec fn is_rationed(bowls: [Bowl], kind: Kind, supply: Int) -> Bool {
   given <= spare and (given == spare or every bowl in bowls { gets_all_it_wants(bowl, kind) })
 }
 
-pub spec fn stays_within_tub(book: Book, bowls: [Bowl], prep: Id) -> Bool {
+pub spec fn stays_within_tub(book: Book, bowls: [Bowl], queue: [Turn], prep: Id) -> Bool {
   any tub in bowls {
-    tub.id.formula == prep and is_rationed(bowls, :prep(prep), tub_gives(book, tub))
+    tub.id.formula == prep and is_shared(bowls, queue, :prep(prep), tub_gives(book, tub))
   }
 }
 
@@ -159,24 +160,24 @@ pub spec fn has_all_from_the_stores(bowl: Bowl) -> Bool {
     and gets_all_it_wants(bowl, :other)
 }
 
-// Whether those weighings leave an overpour in the bowl that takes at least `grams` of `line` to
+// Whether those weighings leave an overpour in the bowl that takes more than `grams` of `line` to
 // match.
-pub spec fn calls_for(bowl: Bowl, line: Line, grams: Int, weighings: [Weighing]) -> Bool {
+pub spec fn calls_for_more(bowl: Bowl, line: Line, grams: Int, weighings: [Weighing]) -> Bool {
   any lead in bowl.rows {
     poured = written_in(weighings, bowl.id, lead.line.id) else 0
-    poured > lead.planned and poured * line.percent / lead.line.percent >= grams
+    poured > lead.planned and poured * line.percent / lead.line.percent > grams
   }
 }
 
-// Whether it called for that much after the first `count` weighings, and after each one since.
-pub spec fn has_needed(
+// Whether it called for more than that after the first `count` weighings, and after each one since.
+pub spec fn has_needed_more(
   bowl: Bowl,
   line: Line,
   grams: Int,
   weighings: [Weighing],
   count: Int,
 ) -> Bool {
-  every end in count..=weighings.size { calls_for(bowl, line, grams, weighings[..end]) }
+  every end in count..=weighings.size { calls_for_more(bowl, line, grams, weighings[..end]) }
 }
 
 // While a bowl goes without a gram that it has needed ever since some weighing, no bowl gets a gram
@@ -185,35 +186,15 @@ pub spec fn are_served_in_turn(bowls: [Bowl], kind: Kind, weighings: [Weighing])
   every count in 0..=weighings.size {
     (every bowl in bowls {
       every row in bowl.rows {
-        row.line.kind != kind or not has_needed(bowl, row.line, row.target + 1, weighings, count)
+        row.line.kind != kind or not has_needed_more(bowl, row.line, row.target, weighings, count)
       }
-    }) or every bowl in bowls {
-      every row in bowl.rows {
-        row.draw(kind, :extra) == 0 or has_needed(bowl, row.line, row.target, weighings, count)
+    })
+      or every bowl in bowls {
+        every row in bowl.rows {
+          row.draw(kind, :extra) == 0
+            or has_needed_more(bowl, row.line, row.target - 1, weighings, count)
+        }
       }
-    }
-  }
-}
-
-// The later bowl's rescue gets none of it while the earlier one goes short.
-pub spec fn is_served_before(earlier: Bowl, later: Bowl, kind: Kind) -> Bool {
-  gets_all_it_wants(earlier, kind) or rows_drawn(later.rows, kind, :extra) == 0
-}
-
-pub spec fn are_served_in_order(bowls: [Bowl], kind: Kind) -> Bool {
-  (every bowl in bowls { are_filled_in_order(bowl.rows, kind) }) and every later in 0..bowls.size {
-    every earlier in 0..later { is_served_before(bowls[earlier], bowls[later], kind) }
-  }
-}
-
-// The same within a bowl, should its formula name one tub twice.
-pub spec fn are_filled_in_order(rows: [Row], kind: Kind) -> Bool {
-  every later in 0..rows.size {
-    every earlier in 0..later {
-      rows[earlier].line.kind != kind
-        or rows[earlier].target == rows[earlier].wanted
-        or rows[later].draw(kind, :extra) == 0
-    }
   }
 }
 
@@ -269,20 +250,29 @@ pub proof fn promises_hold_by_formula(book: Book, bake: Bake) {
 pub spec fn is_rescued(book: Book, bake: Bake) -> Bool {
   is_restored(bake.feed)
     and (every bowl in bake.bowls { is_restored(bowl) })
-    and is_shared([bake.feed], :jar, book.starter.in_jar)
-    and is_shared(bake.bowls, :starter, tub_gives(book, bake.feed) - book.starter.kept)
-    and every prep in book.preps {
-      stays_within_tub(book, bake.bowls, prep.id)
-        and are_served_in_order(bake.bowls, :prep(prep.id))
-    }
+    and is_queue_of([bake.feed], bake.feed_queue)
+    and is_queue_of(bake.bowls, bake.queue)
+    and is_shared([bake.feed], bake.feed_queue, :jar, book.starter.in_jar)
+    and is_shared(bake.bowls, bake.queue, :starter, tub_gives(book, bake.feed) - book.starter.kept)
+    and every prep in book.preps { stays_within_tub(book, bake.bowls, bake.queue, prep.id) }
 }
 
 pub spec fn is_restored(bowl: Bowl) -> Bool {
   asks_for_its_formula(bowl.rows) and has_all_from_the_stores(bowl)
 }
 
-pub spec fn is_shared(bowls: [Bowl], kind: Kind, supply: Int) -> Bool {
-  is_rationed(bowls, kind, supply) and are_served_in_order(bowls, kind)
+pub spec fn is_shared(bowls: [Bowl], queue: [Turn], kind: Kind, supply: Int) -> Bool {
+  spare = supply - total_drawn(bowls, kind, :planned) - total_drawn(bowls, kind, :over)
+  is_rationed(bowls, kind, supply) and are_given_their_turns(bowls, queue, kind, spare)
+}
+
+pub spec fn are_given_their_turns(bowls: [Bowl], queue: [Turn], kind: Kind, spare: Int) -> Bool {
+  every at, bowl in bowls {
+    every count, row in bowl.rows {
+      row.line.kind != kind
+        or row.extra() == given_to(queue, Spot { bowl: at, row: count }, kind, spare)
+    }
+  }
 }
 
 // Each bowl draws only on the stage before its own.
@@ -314,30 +304,4 @@ pub proof fn bowls_keep_to_their_stages(book: Book, bake: Bake) {
 
   prove every at, row in bake.feed.rows { row.line == book.starter.lines[at] }
   prove rows_drawn(bake.feed.rows[1..], :jar, :planned) == 0
-}
-
-pub spec fn gets_its_part(row: Row, left: Int) -> Bool {
-  row.extra() == min(row.wanted - row.spoken_for(), max(0, left))
-}
-
-// Each rescue gets all that it wants, or else all that those before it have left.
-pub proof fn takes_what_is_left(bowls: [Bowl], kind: Kind, supply: Int, at: Int, count: Int) {
-  require is_shared(bowls, kind, supply)
-    and 0 <= at < bowls.size
-    and 0 <= count < bowls[at].rows.size
-  require bowls[at].rows[count].line.kind == kind
-
-  spec rows = bowls[at].rows
-  spec spare = supply - total_drawn(bowls, kind, :planned) - total_drawn(bowls, kind, :over)
-  spec given = total_drawn(bowls[..at], kind, :extra) + rows_drawn(rows[..count], kind, :extra)
-  claim gets_its_part(rows[count], spare - given)
-
-  prove total_drawn(bowls, kind, :extra)
-    == total_drawn(bowls[..at], kind, :extra)
-      + rows_drawn(rows, kind, :extra)
-      + total_drawn(bowls[at + 1..], kind, :extra)
-  prove rows_drawn(rows, kind, :extra)
-    == rows_drawn(rows[..count], kind, :extra)
-      + rows[count].extra()
-      + rows_drawn(rows[count + 1..], kind, :extra)
 }

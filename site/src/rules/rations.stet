@@ -1,50 +1,80 @@
 // Shares what's spare of a levain, a soaker or the starter among the rescues that want more of it.
 import ./book { Kind }
-import ./bowls { Bowl, Part, Row, rows_drawn, total_drawn }
-import ./promises { are_filled_in_order, are_served_in_order, gets_all_it_wants }
+import ./bowls { Bowl, Part, rows_drawn, total_drawn }
+import ./promises { are_given_their_turns, gets_all_it_wants }
+import ./turns { Spot, Turn, asked_by, asked_of, given_to, is_queue_of, serving_one_more }
 
-// Bowls are served in order, until `spare` runs out.
-pub fn ration(bowls: [Bowl], kind: Kind, spare: Int) -> List<Bowl> {
-  claim result.size == bowls.size
-  claim every at, bowl in result { differs_only_in_targets(bowl, bowls[at]) }
-  claim every at, bowl in result { keeps_other_targets(bowl, bowls[at], kind) }
-  claim every at, bowl in result {
-    every other: Kind {
-      other == kind
-        or rows_drawn(bowl.rows, other, :extra) == rows_drawn(bowls[at].rows, other, :extra)
-    }
-  }
+// Turns are served in order, until `spare` runs out.
+pub fn ration(bowls: [Bowl], queue: [Turn], kind: Kind, spare: Int) -> List<Bowl> {
+  proved require kind.is_made() and is_queue_of(bowls, queue)
+  claim are_rationings_of(result, bowls, kind) and are_given_their_turns(result, queue, kind, spare)
 
   // No more is given than is spare, and nobody goes short while some is.
-  claim total_drawn(result, kind, :extra) == min(total_drawn(bowls, kind, :extra), max(spare, 0))
-  claim every other: Kind, part: Part {
-    if other != kind or part != :extra {
-      total_drawn(result, other, part) == total_drawn(bowls, other, part)
-    }
-  }
-
+  claim total_drawn(result, kind, :extra) <= max(spare, 0)
   claim if total_drawn(result, kind, :extra) < spare {
-    every at, bowl in result {
-      gets_all_it_wants(bowl, kind) == gets_all_it_wants(bowls[at], kind)
+    every bowl in result { gets_all_it_wants(bowl, kind) }
+  }
+
+  var served = bowls.map(bowl => unserved(bowl, kind)), left = max(spare, 0)
+  for at, turn in queue {
+    invariant are_rationings_of(served, bowls, kind)
+    invariant are_given_their_turns(served, queue[..at], kind, spare)
+    invariant left == max(0, spare - asked_of(queue[..at], kind))
+    invariant left == max(spare, 0) - total_drawn(served, kind, :extra)
+
+    proof serving_one_more(queue, at, kind, spare)
+    if turn.kind != kind { continue }
+    given = min(turn.grams, left)
+    prove served[turn.spot.bowl].rows[turn.spot.row].extra()
+      == given_to(queue[..at], turn.spot, kind, spare)
+    served[turn.spot.bowl] = with_more(served[turn.spot.bowl], turn.spot.row, given)
+    left -= given
+  }
+
+  prove every spot: Spot {
+    if left > 0 and every turn in queue { turn.spot != spot or turn.kind == kind } {
+      given_to(queue, spot, kind, spare) == asked_by(queue, spot)
     }
-  }
-
-  claim if every bowl in bowls { gets_all_it_wants(bowl, kind) } {
-    are_served_in_order(result, kind)
-  }
-
-  var served = List<Bowl>(), left = max(spare, 0)
-  for at, bowl in bowls {
-    invariant left >= 0 and left == max(spare, 0) - total_drawn(served, kind, :extra)
-    invariant total_drawn(served, kind, :extra)
-      == min(total_drawn(bowls[..at], kind, :extra), max(spare, 0))
-
-    rationed = ration_bowl(bowl, kind, left)
-    left -= rationed.draw(kind, :extra)
-    served.push(rationed)
+  } by {
+    enough_serves_every_turn(queue, spot, kind, spare)
   }
 
   served
+}
+
+fn unserved(bowl: Bowl, kind: Kind) -> Bowl {
+  claim differs_only_in_targets(result, bowl) and keeps_other_targets(result, bowl, kind)
+  claim every row in result.rows { row.line.kind != kind or row.extra() == 0 }
+  claim rows_drawn(result.rows, kind, :extra) == 0
+
+  rows = bowl.rows.map(row => if row.line.kind == kind { row.rationed_to(0) } else { row })
+  Bowl(bowl.id, bowl.total, rows)
+}
+
+fn with_more(bowl: Bowl, at: Int, grams: Int) -> Bowl {
+  proved require 0 <= at < bowl.rows.size and 0 <= grams <= bowl.rows[at].shortfall()
+  spec kind = bowl.rows[at].line.kind
+  claim differs_only_in_targets(result, bowl)
+  claim every count, row in result.rows {
+    row.target == bowl.rows[count].target + if count == at { grams } else { 0 }
+  }
+
+  claim rows_drawn(result.rows, kind, :extra) == rows_drawn(bowl.rows, kind, :extra) + grams
+
+  var rows = bowl.rows
+  rows[at] = rows[at].rationed_to(rows[at].extra() + grams)
+  Bowl(bowl.id, bowl.total, rows)
+}
+
+// They're the same bowls, apart from how much of one kind of thing their rescues get.
+pub spec fn are_rationings_of(bowls: [Bowl], others: [Bowl], kind: Kind) -> Bool {
+  differ_only_in_targets(bowls, others)
+    and every at, bowl in bowls { keeps_other_targets(bowl, others[at], kind) }
+}
+
+pub spec fn differ_only_in_targets(bowls: [Bowl], others: [Bowl]) -> Bool {
+  bowls.size == others.size
+    and every at, bowl in bowls { differs_only_in_targets(bowl, others[at]) }
 }
 
 pub spec fn differs_only_in_targets(bowl: Bowl, other: Bowl) -> Bool {
@@ -64,28 +94,29 @@ pub spec fn keeps_other_targets(bowl: Bowl, other: Bowl, kind: Kind) -> Bool {
     and every at, row in bowl.rows { row.line.kind == kind or row.target == other.rows[at].target }
 }
 
-fn ration_bowl(bowl: Bowl, kind: Kind, spare: Int) -> Bowl {
-  proved require spare >= 0
-  claim differs_only_in_targets(result, bowl) and keeps_other_targets(result, bowl, kind)
-  claim if rows_drawn(result.rows, kind, :extra) < spare { result.rows == bowl.rows }
-  claim if gets_all_it_wants(bowl, kind) { are_filled_in_order(result.rows, kind) }
-  claim rows_drawn(result.rows, kind, :extra) == min(rows_drawn(bowl.rows, kind, :extra), spare)
+pub proof fn rationing_keeps_other_draws(bowls: [Bowl], others: [Bowl], kind: Kind) {
+  require are_rationings_of(bowls, others, kind)
   claim every other: Kind, part: Part {
     if other != kind or part != :extra {
-      rows_drawn(result.rows, other, part) == rows_drawn(bowl.rows, other, part)
+      total_drawn(bowls, other, part) == total_drawn(others, other, part)
     }
   }
 
-  var rows = List<Row>(), left = spare
-  for at, row in bowl.rows {
-    invariant left >= 0 and left == spare - rows_drawn(rows, kind, :extra)
-    invariant if left > 0 { rows == bowl.rows[..at] }
-    invariant spare - left == min(rows_drawn(bowl.rows[..at], kind, :extra), spare)
-
-    rationed = if row.line.kind == kind { row.rationed_to(left) } else { row }
-    left -= rationed.draw(kind, :extra)
-    rows.push(rationed)
+  prove every other: Kind, part: Part {
+    if other != kind or part != :extra {
+      every at, bowl in bowls {
+        rows_drawn(bowl.rows, other, part) == rows_drawn(others[at].rows, other, part)
+      }
+    }
   }
+}
 
-  Bowl(bowl.id, bowl.total, rows)
+proof fn enough_serves_every_turn(queue: [Turn], spot: Spot, kind: Kind, spare: Int) {
+  require asked_of(queue, kind) <= spare
+  require every turn in queue { turn.spot != spot or turn.kind == kind }
+  claim given_to(queue, spot, kind, spare) == asked_by(queue, spot)
+
+  if queue.size > 0 {
+    enough_serves_every_turn(queue[..queue.size - 1], spot, kind, spare)
+  }
 }

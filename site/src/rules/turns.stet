@@ -1,80 +1,238 @@
-// Where each bowl stands in the queue for what's spare.
-import ./bowls { Bowl, BowlId }
-import ./rations { differs_only_in_targets }
-import ./weighings { Weighing, is_in_box }
+// The queue for what's spare, in which each overpour takes a turn for whatever more it calls for.
+import ./book { Id, Kind, Line }
+import ./bowls { Bowl, Row, total_drawn }
+import ./promises {
+  are_served_in_turn, asks_for_its_formula, calls_for_more, has_needed_more, has_same_plan,
+  is_shared,
+}
+import ./rations { differ_only_in_targets, differs_only_in_targets }
+import ./rescue { furthest_leads_the_rescue, furthest_over, is_furthest, rescue, worst_overpour }
+import ./weighings { Weighing, written_in }
 
-// The position of the first overpour of the bowl's latest rescue, so a second rescue goes to the
-// back of the queue. Only overpours that still stand count, and a bowl with none comes last.
-pub fn turn(bowl: Bowl, weighings: [Weighing]) -> Int {
-  claim is_turn_among(bowl, weighings, weighings.size, result)
+part proofs/turns
 
-  var place = weighings.size, is_new_rescue = true
-  for at, weighing in weighings {
-    invariant is_turn_among(bowl, weighings, at, place)
-    invariant is_new_rescue
-      == (place == weighings.size or not is_one_rescue(bowl.id, weighings, place, at - 1))
+// Where a row is, in a list of bowls.
+pub data Spot { bowl: Int, row: Int }
 
-    if weighing.bowl != bowl.id { continue }
-    if weighing.role == :begins_rescue { is_new_rescue = true }
-    if is_new_rescue and is_standing_overpour(bowl, weighings, at) {
-      place = at
-      is_new_rescue = false
+// Part of what a row still needs, which it has needed ever since the weighing at `since`. That's
+// the `grams` from matching `former_lead` to matching `lead`, each as its box stood at the time.
+pub data Turn { since: Int, spot: Spot, kind: Kind, grams: Int, former_lead: Row?, lead: Row? }
+  where grams > 0
+
+// The weighings are all held against today's plan, as if the book had never been changed.
+pub fn queue_up(bowls: [Bowl], weighings: [Weighing]) -> List<Turn> {
+  proved require every bowl in bowls { is_rescued_by(bowl, weighings) }
+  claim is_queue_of(bowls, result) and is_in_order_of_need(bowls, result, weighings)
+
+  var turns = List<Turn>()
+  for at, bowl in bowls {
+    invariant every turn in turns {
+      0 <= turn.spot.bowl < at and is_turn_of(bowls[turn.spot.bowl], turn)
+    }
+
+    invariant every done in 0..at { has_its_turns(bowls[done], done, turns, weighings) }
+
+    more = turns_of_bowl(bowl, at, weighings)
+    proof joining_keeps_each_rows_turns(turns, more)
+    turns.append(more)
+  }
+
+  spec unsorted = turns
+  turns.sort_by(turn => turn.since)
+  prove every spot: Spot { ask_alike(turns, unsorted, spot) }
+  turns
+}
+
+fn turns_of_bowl(bowl: Bowl, position: Int, weighings: [Weighing]) -> List<Turn> {
+  proved require is_rescued_by(bowl, weighings)
+  claim every turn in result { turn.spot.bowl == position and is_turn_of(bowl, turn) }
+  claim has_its_turns(bowl, position, result, weighings)
+
+  var turns = List<Turn>()
+  for at in 0..bowl.rows.size {
+    invariant every turn in turns {
+      turn.spot.bowl == position and turn.spot.row < at and is_turn_of(bowl, turn)
+    }
+
+    invariant every done in 0..at {
+      follows_need(bowl, Spot { bowl: position, row: done }, turns, weighings)
+    }
+
+    more = turns_of_row(bowl, Spot { bowl: position, row: at }, weighings)
+    proof joining_keeps_each_rows_turns(turns, more)
+    turns.append(more)
+  }
+
+  turns
+}
+
+// Goes back from what the row needs now, so a need that was given up along the way holds no turn.
+fn turns_of_row(bowl: Bowl, spot: Spot, weighings: [Weighing]) -> List<Turn> {
+  proved require is_rescued_by(bowl, weighings) and 0 <= spot.row < bowl.rows.size
+  claim every turn in result { turn.spot == spot and is_turn_of(bowl, turn) }
+  claim follows_need(bowl, spot, result, weighings)
+
+  row = bowl.rows[spot.row]
+  proof wants_what_is_called_for(bowl, row, weighings)
+  if not row.needs_ration() { return [] }
+  var turns = List<Turn>(), lead = lead_after(bowl, weighings)
+  prove calls_for_more(bowl, row.line, row.wanted - 1, weighings)
+    and not calls_for_more(bowl, row.line, row.wanted, weighings)
+  for since, weighing in reverse weighings {
+    invariant every turn in turns {
+      turn.spot == spot and turn.since >= since and is_turn_of(bowl, turn)
+    }
+
+    invariant is_from(bowl, lead) and row.to_match(lead) + asked_by(turns, spot) == row.wanted
+    invariant every count in 0..=since { asked_before(turns, spot, count) == 0 }
+    invariant every count in since..=weighings.size {
+      has_needed(bowl, row, row.to_match(lead) + asked_before(turns, spot, count), weighings, count)
+    }
+
+    prove has_needed(bowl, row, row.to_match(lead), weighings, since + 1)
+    if weighing.bowl != bowl.id {
+      proof other_bowls_change_no_need(bowl, row, row.to_match(lead), weighings, since)
+      continue
+    }
+
+    former_lead = lead_after(bowl, weighings[..since])
+    prove has_needed(
+      bowl,
+      row,
+      min(row.to_match(lead), row.to_match(former_lead)),
+      weighings,
+      since,
+    )
+    grams = row.to_match(lead) - row.to_match(former_lead)
+    if grams > 0 {
+      turns.push(Turn { since, spot, kind: row.line.kind, grams, former_lead, lead })
+      lead = former_lead
     }
   }
 
-  place
+  prove not calls_for_more(bowl, row.line, row.spoken_for(), weighings[..0])
+  prove not has_needed_more(bowl, row.line, row.spoken_for(), weighings, 0)
+  prove has_needed(bowl, row, row.to_match(lead), weighings, 0)
+  prove row.to_match(lead) == row.spoken_for()
+  turns
 }
 
-fn is_standing_overpour(bowl: Bowl, weighings: [Weighing], at: Int) -> Bool {
-  proved require 0 <= at < weighings.size and weighings[at].bowl == bowl.id
-  claim result == stands(bowl, weighings, at)
-
-  weighing = weighings[at]
-  grams = weighing.grams else return false
-  bowl.rows.any(row => row.line.id == weighing.line and row.is_overpoured() and grams > row.planned)
-    and not weighings[at..].any(
-      it => it.bowl == bowl.id and it.line == weighing.line and it.grams is none
-    )
-}
-
-// Whether `place` is the bowl's turn, going by the first `count` weighings. Every standing overpour
-// before it is of an earlier rescue, and every one after it is of the same.
-pub spec fn is_turn_among(bowl: Bowl, weighings: [Weighing], count: Int, place: Int) -> Bool {
-  if place == weighings.size {
-    return every at in 0..count { not stands(bowl, weighings, at) }
+fn lead_after(bowl: Bowl, weighings: [Weighing]) -> Row? {
+  claim is_from(bowl, result)
+  claim every line: Line, grams: Int {
+    calls_for_more(bowl, line, grams, weighings)
+      == (result is some(lead) and (lead.written else 0) * line.percent / lead.line.percent > grams)
   }
 
-  place < count and stands(bowl, weighings, place) and every at in 0..count {
-    if stands(bowl, weighings, at) {
-      if at < place {
-        not is_one_rescue(bowl.id, weighings, at, place)
-      } else {
-        is_one_rescue(bowl.id, weighings, place, at)
+  rescued = rescue(bowl, weighings)
+  prove every line: Line, grams: Int {
+    calls_for_more(bowl, line, grams, weighings) == calls_for_more(rescued, line, grams, weighings)
+  }
+
+  worst = try worst_overpour(rescued, weighings)
+  prove every line: Line, grams: Int {
+    calls_for_more(rescued, line, grams, weighings)
+      == ((worst.written else 0) * line.percent / worst.line.percent > grams)
+  } by {
+    lead_calls_for_most(rescued, weighings, worst, line, grams)
+  }
+
+  worst
+}
+
+pub spec fn is_rescued_by(bowl: Bowl, weighings: [Weighing]) -> Bool {
+  asks_for_its_formula(bowl.rows)
+    and every row in bowl.rows { row.written == written_in(weighings, bowl.id, row.line.id) }
+}
+
+// Each turn is for one of the rows, and a row's turns come to all that its rescue wants.
+pub spec fn is_queue_of(bowls: [Bowl], queue: [Turn]) -> Bool {
+  opaque
+  (every turn in queue {
+    0 <= turn.spot.bowl < bowls.size and is_turn_of(bowls[turn.spot.bowl], turn)
+  })
+    and every at, bowl in bowls {
+      every count, row in bowl.rows {
+        not row.line.kind.is_made()
+          or asked_by(queue, Spot { bowl: at, row: count }) == row.wanted - row.spoken_for()
       }
     }
+}
+
+pub spec fn is_turn_of(bowl: Bowl, turn: Turn) -> Bool {
+  row = bowl.rows.get(turn.spot.row) else return false
+  turn.kind == row.line.kind
+    and row.needs_ration()
+    and turn.grams == row.to_match(turn.lead) - row.to_match(turn.former_lead)
+    and is_from(bowl, turn.lead)
+    and is_from(bowl, turn.former_lead)
+}
+
+pub spec fn is_from(bowl: Bowl, overpour: Row?) -> Bool {
+  lead = overpour else return true
+  any row in bowl.rows { row.line == lead.line }
+}
+
+pub spec fn is_in_order_of_need(bowls: [Bowl], queue: [Turn], weighings: [Weighing]) -> Bool {
+  opaque
+  is_oldest_first(queue) and every at, bowl in bowls { has_its_turns(bowl, at, queue, weighings) }
+}
+
+spec fn is_oldest_first(queue: [Turn]) -> Bool {
+  every later in 0..queue.size {
+    every earlier in 0..later { queue[earlier].since <= queue[later].since }
   }
 }
 
-// An overpour stands until its box is emptied, so long as that box is still over the plan.
-pub spec fn stands(bowl: Bowl, weighings: [Weighing], at: Int) -> Bool {
-  if not 0 <= at < weighings.size { return false }
-  poured = weighings[at]
-  poured.bowl == bowl.id
-    and (any row in bowl.rows {
-      row.line.id == poured.line and min(poured.grams else 0, row.written else 0) > row.planned
-    })
-    and every later in at..weighings.size {
-      not is_in_box(weighings[later], bowl.id, poured.line) or weighings[later].grams is not none
-    }
-}
-
-pub spec fn is_one_rescue(bowl: BowlId, weighings: [Weighing], first: Int, last: Int) -> Bool {
-  every at, it in weighings {
-    not (first < at <= last and it.bowl == bowl and it.role == :begins_rescue)
+spec fn has_its_turns(bowl: Bowl, position: Int, queue: [Turn], weighings: [Weighing]) -> Bool {
+  every at in 0..bowl.rows.size {
+    follows_need(bowl, Spot { bowl: position, row: at }, queue, weighings)
   }
 }
 
-pub proof fn rationing_keeps_the_turn(bowl: Bowl, other: Bowl, weighings: [Weighing]) {
-  require differs_only_in_targets(bowl, other)
-  claim turn(bowl, weighings) == turn(other, weighings)
+// A row's turns from before any weighing come to just what it has needed ever since.
+spec fn follows_need(bowl: Bowl, spot: Spot, queue: [Turn], weighings: [Weighing]) -> Bool {
+  row = bowl.rows.get(spot.row) else return false
+  if not row.line.kind.is_made() { return true }
+  asked_by(queue, spot) == row.wanted - row.spoken_for() and every count in 0..=weighings.size {
+    has_needed(bowl, row, row.spoken_for() + asked_before(queue, spot, count), weighings, count)
+  }
+}
+
+// Whether `least` is the least that the row has had to come to, since the first `count` weighings.
+spec fn has_needed(bowl: Bowl, row: Row, least: Int, weighings: [Weighing], count: Int) -> Bool {
+  opaque
+  every grams: Int {
+    grams < row.spoken_for()
+      or has_needed_more(bowl, row.line, grams, weighings, count) == (grams < least)
+  }
+}
+
+spec fn asked_before(queue: [Turn], spot: Spot, count: Int) -> Int {
+  claim result >= 0
+
+  queue.sum(turn => if turn.spot == spot and turn.since < count { turn.grams } else { 0 })
+}
+
+pub spec fn asked_by(queue: [Turn], spot: Spot) -> Int {
+  claim result >= 0
+
+  queue.sum(turn => if turn.spot == spot { turn.grams } else { 0 })
+}
+
+pub spec fn asked_of(queue: [Turn], kind: Kind) -> Int {
+  claim result >= 0
+
+  queue.sum(turn => if turn.kind == kind { turn.grams } else { 0 })
+}
+
+// What a row gets in all, when each turn gets what it asks for or else all that's left of `spare`.
+pub spec fn given_to(queue: [Turn], spot: Spot, kind: Kind, spare: Int) -> Int {
+  claim 0 <= result <= asked_by(queue, spot)
+
+  last = queue.last() else return 0
+  earlier = queue[..queue.size - 1]
+  given = min(last.grams, max(0, spare - asked_of(earlier, kind)))
+  given_to(earlier, spot, kind, spare)
+    + if last.spot == spot and last.kind == kind { given } else { 0 }
 }

@@ -1,6 +1,6 @@
 import ./bake { work_out }
-import ./book { Book, Kind, starter_id }
-import ./bowls { Bake, BowlId, Row }
+import ./book { Book, starter_id }
+import ./bowls { Bake, BowlId }
 import ./day { Day, Edit }
 import ./fields { Cell, cell_of }
 import ./sample { baguette, bakery, country, line, rye_sour, seed_soaker, seeded, white_levain }

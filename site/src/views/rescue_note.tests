@@ -372,3 +372,34 @@ test "what a first rescue is still owed keeps its place when a second begins" {
   expect_levain(tab, "Country loaf, load 1", 260, 458)
   expect_levain(tab, "Baguette", 0, 354)
 }
+
+fn unfold(tab: BrowserTab, depth: Int, line: Str) -> List<Text> {
+  tab.click(css("#sum-{depth} button", text: line))
+  tab.texts(css("#sum-{depth + 1} .sum > .line"))
+}
+
+test "the working shows each of a bowl's turns, and a weight that has been written over" {
+  tab = open_tab("/")
+  slip_on_both_sides_of_the_baguettes(tab)
+  fill(tab, water, "10,800")
+  fill(tab, tub_water, "5,810")
+  tab.click("Country loaf, load 1: White levain in the end, 2,824 g")
+  expect unfold(tab, 0, "White levain for the rescue 270 g")
+    == ["White levain given at turn 1 223 g", "+ White levain given at turn 3 47 g"]
+  expect unfold(tab, 1, "+ White levain given at turn 3 47 g") == [
+    "White levain to match 3,000 g",
+    "− White levain to match before turn 3 2,777 g",
+    "at most White levain to be had at turn 3 47 g",
+  ]
+  expect unfold(tab, 2, "at most White levain to be had at turn 3 47 g") == [
+    "Spare White levain 624 g",
+    "− White levain given at turn 1 223 g",
+    "− White levain given at turn 2 Baguette 354 g",
+    "at least Nothing 0 g",
+  ]
+  expect unfold(tab, 2, "− White levain to match before turn 3 2,777 g") == [
+    "Water, as you had written it 10,000 g",
+    "× White levain in the formula Country loaf 20%",
+    "÷ Water in the formula Country loaf 72%",
+  ]
+}

@@ -33,7 +33,10 @@ pub type Figure =
   // Rescues.
   | overpour(Cell)
   | wanted(Cell)
-  | available(Cell)
+  | wanted_before(Cell, turn: Int)
+  | wanted_after(Cell, turn: Int)
+  | available(Cell, turn: Int)
+  | ration(Cell, turn: Int)
   | extra(Cell)
   | target(Cell)
   | to_add(Cell)

@@ -4,10 +4,11 @@ import ../rules/book { Book, Id, Kind }
 import ../rules/bowls { Bake, Bowl, BowlId, Row, rows_drawn, total_drawn }
 import ../rules/fields { Cell, cell_of }
 import ../rules/promises {
-  asks_for_its_formula, gets_its_part, has_all_from_the_stores, is_in_stages, is_laid_out,
-  is_rescued, is_shared, takes_only_preps, takes_what_is_left, tub_gives,
+  asks_for_its_formula, has_all_from_the_stores, is_in_stages, is_laid_out, is_rescued, is_shared,
+  takes_only_preps, tub_gives,
 }
 import ../rules/rescue { furthest_leads_the_rescue, worst_overpour }
+import ../rules/turns { Turn, is_queue_of }
 import ../rules/weighings { Weighing }
 import ./arithmetic { Exact }
 import ./entered {
@@ -15,8 +16,9 @@ import ./entered {
   shows_outcome, shows_spare_prep, shows_spare_starter, shows_weights, shows_writing,
 }
 import ./figures { Figure }
-import ./ledger { Ledger, Step, at_least, at_most, constant, minus, over, plus, times }
-import ./sums { later_entries_change_no_sum, value_in }
+import ./ledger { Ledger, Step, at_least, minus, not_below_zero, over, plus, times }
+import ./queue { enter_extras, enter_queue, spoken_for }
+import ./sums { value_in }
 
 pub fn enter_rescues(edit ledger: Ledger, book: Book, bake: Bake, weighings: [Weighing]) {
   proved require is_laid_out(book, bake) and is_in_stages(book, bake) and is_rescued(book, bake)
@@ -65,14 +67,17 @@ fn enter_starter(edit ledger: Ledger, book: Book, bake: Bake) {
   proved require is_in_stages(book, bake) and is_rescued(book, bake)
   proved require shows_bakehouse(ledger, book) and shows_need(ledger, bake, :starter)
   proved require shows_weights(ledger, bake.feed) and shows_writing(ledger, bake.feed)
-  proved require every bowl in bake.bowls { shows_writing(ledger, bowl) }
+  proved require every bowl in bake.bowls {
+    shows_weights(ledger, bowl) and shows_writing(ledger, bowl)
+  }
+
   claim ledger.keeps(old ledger) and shows_outcome(ledger, bake.feed)
   claim shows_rations(ledger, bake.bowls, :starter) and shows_spare_starter(ledger, book, bake)
 
   feed = bake.feed
   in_jar = [plus(:typed(:in_jar)), minus(:weight(cell_of(feed, feed.rows[0])))]
   prove ledger.comes_to(in_jar, book.starter.in_jar - total_drawn([feed], :jar, :planned))
-  enter_rations(edit ledger, feed.id, :jar, in_jar, [feed])
+  enter_rations(edit ledger, feed.id, :jar, in_jar, [feed], bake.feed_queue)
   enter_outcome(edit ledger, book, feed)
 
   fed = usable(ledger, book, feed) + [minus(:typed(:kept))] + [minus(:needed(:starter))]
@@ -80,7 +85,7 @@ fn enter_starter(edit ledger: Ledger, book: Book, bake: Bake) {
     fed,
     tub_gives(book, feed) - book.starter.kept - total_drawn(bake.bowls, :starter, :planned),
   )
-  enter_rations(edit ledger, feed.id, :starter, fed, bake.bowls)
+  enter_rations(edit ledger, feed.id, :starter, fed, bake.bowls, bake.queue)
 }
 
 // Enters what a levain or a soaker makes, and who gets it.
@@ -99,9 +104,9 @@ fn enter_tub(edit ledger: Ledger, book: Book, bake: Bake, id: Id) {
   (tub, kind) = (bake.tub(id), Kind.prep(id))
   enter_outcome(edit ledger, book, tub)
   built = usable(ledger, book, tub) + [minus(:needed(kind))]
-  prove is_shared(bake.bowls, kind, tub_gives(book, tub))
+  prove is_shared(bake.bowls, bake.queue, kind, tub_gives(book, tub))
   prove ledger.comes_to(built, tub_gives(book, tub) - total_drawn(bake.bowls, kind, :planned))
-  enter_rations(edit ledger, tub.id, kind, built, bake.bowls)
+  enter_rations(edit ledger, tub.id, kind, built, bake.bowls, bake.queue)
 }
 
 fn enter_doughs(edit ledger: Ledger, book: Book, bake: Bake, id: Id) {
@@ -152,13 +157,6 @@ pub fn final_total(ledger: Ledger, bowl: BowlId) -> Figure {
   if ledger.has(:made(bowl)) { :made(bowl) } else { :total(bowl) }
 }
 
-fn spoken_for(cell: Cell, row: Row) -> Figure {
-  if row.is_overpoured() { :typed(:written(cell)) } else { :weight(cell) }
-}
-
-// Whether a rescue wants more of something that there's only so much of.
-fn needs_ration(row: Row) -> Bool { row.line.kind.is_made() and row.wanted > row.spoken_for() }
-
 // What can be got out of a tub. Only the claims read `ledger` and `book`.
 fn usable(ledger: Ledger, book: Book, tub: Bowl) -> List<Step> {
   proved require shows_bakehouse(ledger, book) and shows_weights(ledger, tub)
@@ -167,10 +165,6 @@ fn usable(ledger: Ledger, book: Book, tub: Bowl) -> List<Step> {
 
   made: Figure = if tub.has_writing() { :made(tub.id) } else { :total(tub.id) }
   [plus(made), minus(:typed(:tub_scrapings)), not_below_zero()]
-}
-
-fn not_below_zero() -> Step {
-  constant(:at_least, "Nothing", Amount { number: 0, unit: :grams })
 }
 
 // Enters what's written in a bowl's boxes, and what the formula then asks for.
@@ -235,12 +229,20 @@ proof fn proportion_rounds_down(product: Int, percent: Int, least: Int) {
 
 // Enters what's spare of one kind of thing, who gets it, and what's left. `supply` comes to what
 // would be spare if every bowl were weighed as planned.
-fn enter_rations(edit ledger: Ledger, tub: BowlId, kind: Kind, supply: [Step], bowls: [Bowl]) {
+fn enter_rations(
+  edit ledger: Ledger,
+  tub: BowlId,
+  kind: Kind,
+  supply: [Step],
+  bowls: [Bowl],
+  queue: [Turn],
+) {
   spec unplanned = value_in((old ledger).entries, supply).top
   spec spare = unplanned - total_drawn(bowls, kind, :over)
   spec in_all = unplanned + total_drawn(bowls, kind, :planned)
-  proved require ledger.comes_to(supply, unplanned) and is_shared(bowls, kind, in_all)
-  proved require every bowl in bowls { shows_writing(ledger, bowl) }
+  proved require ledger.comes_to(supply, unplanned) and is_shared(bowls, queue, kind, in_all)
+  proved require is_queue_of(bowls, queue)
+  proved require every bowl in bowls { shows_weights(ledger, bowl) and shows_writing(ledger, bowl) }
   claim ledger.keeps(old ledger) and shows_rations(ledger, bowls, kind)
   claim ledger.shown(:spare(kind)) == spare
   claim ledger.shown(:left(kind)) == spare - total_drawn(bowls, kind, :extra)
@@ -250,25 +252,15 @@ fn enter_rations(edit ledger: Ledger, tub: BowlId, kind: Kind, supply: [Step], b
   steps = less_overpours(ledger, supply, bowls, kind)
   ledger.work(:spare(kind), name, steps)
 
-  spec counted = ledger
+  enter_queue(edit ledger, bowls, queue, kind)
+
+  spec served = ledger
   var left: List<Step> = [plus(:spare(kind))]
-  for at, bowl in bowls {
-    invariant ledger.keeps(counted) and shows_rations(ledger, bowls[..at], kind)
+  for at in 0..bowls.size {
+    invariant ledger.keeps(served) and shows_rations(ledger, bowls[..at], kind)
     invariant ledger.comes_to(left, spare - total_drawn(bowls[..at], kind, :extra))
 
-    prove every count, row in bowl.rows {
-      row.line.kind != kind
-        or gets_its_part(
-          row,
-          spare
-            - total_drawn(bowls[..at], kind, :extra)
-            - rows_drawn(bowl.rows[..count], kind, :extra),
-        )
-    } by {
-      takes_what_is_left(bowls, kind, in_all, at, count)
-    }
-
-    enter_turn(edit ledger, bowl, kind, edit left)
+    enter_extras(edit ledger, bowls, at, queue, kind, edit left)
   }
 
   ledger.turn_to_bowl(tub)
@@ -299,41 +291,6 @@ fn less_overpours(ledger: Ledger, supply: [Step], bowls: [Bowl], kind: Kind) -> 
   }
 
   steps
-}
-
-// Enters what one bowl's rescue gets, and takes that off what's `left`.
-fn enter_turn(edit ledger: Ledger, bowl: Bowl, kind: Kind, edit left: List<Step>) {
-  spec spare = value_in((old ledger).entries, old left).top
-  proved require ledger.comes_to(left, spare) and shows_writing(ledger, bowl)
-  proved require every at, row in bowl.rows {
-    row.line.kind != kind or gets_its_part(row, spare - rows_drawn(bowl.rows[..at], kind, :extra))
-  }
-
-  claim ledger.keeps(old ledger) and shows_extras(ledger, bowl, kind)
-  claim ledger.comes_to(left, spare - rows_drawn(bowl.rows, kind, :extra))
-
-  for at, row in bowl.rows {
-    invariant ledger.comes_to(left, spare - rows_drawn(bowl.rows[..at], kind, :extra))
-
-    if row.line.kind != kind or row.wanted == row.spoken_for() { continue }
-    spec before = ledger
-    enter_ration(edit ledger, cell_of(bowl, row), row, left)
-    proof later_entries_change_no_sum(ledger.entries, before.entries, left)
-    left.push(minus(:extra(cell_of(bowl, row))))
-  }
-}
-
-fn enter_ration(edit ledger: Ledger, cell: Cell, row: Row, left: [Step]) {
-  spec spare = value_in((old ledger).entries, left).top
-  proved require ledger.comes_to(left, spare) and gets_its_part(row, spare)
-  proved require shows_box(ledger, cell, row, true)
-  claim ledger.keeps(old ledger) and ledger.shown(:extra(cell)) == row.extra()
-
-  ledger.turn_to_bowl(cell.bowl)
-  ledger.work(:available(cell), "{row.line.name} to be had", left + [not_below_zero()])
-  prove ledger.shown(:available(cell)) == max(0, spare)
-  steps = [plus(:wanted(cell)), minus(spoken_for(cell, row)), at_most(:available(cell))]
-  ledger.record(:extra(cell), "{row.line.name} for the rescue", row.extra(), steps)
 }
 
 // Enters what to add to a bowl that has been written on, and what it then makes.
@@ -370,7 +327,7 @@ fn enter_addition(edit ledger: Ledger, cell: Cell, row: Row, is_over: Bool) {
   claim ledger.keeps(old ledger) and shows_addition(ledger, cell, row)
 
   name = row.line.name
-  steps: List<Step> = if needs_ration(row) {
+  steps: List<Step> = if row.needs_ration() {
     [plus(:extra(cell)), plus(spoken_for(cell, row))]
   } else {
     [plus(if is_over { :wanted(cell) } else { :weight(cell) })]

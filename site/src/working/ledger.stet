@@ -24,6 +24,10 @@ pub fn constant(operation: Operation, name: Str, amount: Amount) -> Step {
   Step { operation, operand: :constant(name, amount) }
 }
 
+pub fn not_below_zero() -> Step {
+  constant(:at_least, "Nothing", Amount { number: 0, unit: :grams })
+}
+
 // `place` is the part of the sheet that a figure belongs to, such as "Baguette, load 2".
 pub data Working { place: Text, name: Text, amount: Amount, steps: List<Step>, rounding: Rounding }
 

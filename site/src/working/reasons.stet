@@ -8,7 +8,7 @@ pub table reason(figure: Figure) -> Str? {
   :margin(_)         => "A little more than is needed, which is what a rescue can draw on."
   :fresh_feed        => "If the jar is low, flour and water make up the difference."
   :wanted(_)         => "Nothing can come out of the bowl, so everything catches up with the worst overpour."
-  :available(_)      => "Rescues draw on what’s spare in the order that they began."
+  :available(_, _)   => "Each overpour queues by itself, and gets what the turns before it have left."
   :spare(:starter)   => "What’s kept back comes off first, so no rescue can reach it."
   :tucked(_, _)      => "A scoop from a tub is made of the same things as the whole tub."
   :true_hydration(_) => "This counts the flour and water inside starter, levains and soakers too."

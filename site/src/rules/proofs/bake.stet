@@ -1,11 +1,6 @@
 // Lemmas that carry the plan's promises through the rescues and the rations.
 part of bake
 
-spec fn differ_only_in_targets(bowls: [Bowl], others: [Bowl]) -> Bool {
-  bowls.size == others.size
-    and every at, bowl in bowls { differs_only_in_targets(bowl, others[at]) }
-}
-
 // Whether they're the same bowls as planned, in any order.
 spec fn have_same_plans(bowls: [Bowl], others: [Bowl]) -> Bool {
   (every bowl in bowls {
@@ -72,16 +67,24 @@ proof fn rationing_keeps_what_is_asked(bowl: Bowl, other: Bowl) {
   }
 }
 
-// Whether they take as much of one kind of thing, and the same bowls go short of it.
+// Whether they take as much of one kind of thing, row by row.
 spec fn draw_alike(bowls: [Bowl], others: [Bowl], kind: Kind) -> Bool {
-  bowls.size == others.size
-    and are_served_in_order(bowls, kind) == are_served_in_order(others, kind)
+  differ_only_in_targets(bowls, others)
     and (every part: Part {
       total_drawn(bowls, kind, part) == total_drawn(others, kind, part)
     })
     and every at, bowl in bowls {
-      gets_all_it_wants(bowl, kind) == gets_all_it_wants(others[at], kind)
+      every count, row in bowl.rows {
+        row.line.kind != kind or row.target == others[at].rows[count].target
+      }
     }
+}
+
+proof fn drawing_alike_keeps_the_shares(bowls: [Bowl], others: [Bowl], queue: [Turn], kind: Kind) {
+  require draw_alike(bowls, others, kind)
+  claim every supply: Int {
+    if is_shared(others, queue, kind, supply) { is_shared(bowls, queue, kind, supply) }
+  }
 }
 
 spec fn no_tub_takes_another(book: Book, bowls: [Bowl]) -> Bool {
@@ -111,28 +114,18 @@ proof fn tubs_give_as_much(book: Book, bowls: [Bowl], before: [Bowl], shared: Id
   }
 }
 
-spec fn are_in_turn(bowls: [Bowl], weighings: [Weighing]) -> Bool {
-  every later in 0..bowls.size {
-    every earlier in 0..later {
-      turn(bowls[earlier], weighings) <= turn(bowls[later], weighings)
-    }
-  }
-}
+proof fn tubs_serve_in_turn(book: Book, bowls: [Bowl], queue: [Turn], weighings: [Weighing]) {
+  require is_queue_of(bowls, queue) and is_in_order_of_need(bowls, queue, weighings)
+  require every prep in book.preps { stays_within_tub(book, bowls, queue, prep.id) }
+  claim every prep in book.preps { are_served_in_turn(bowls, :prep(prep.id), weighings) }
 
-proof fn order_follows_turns(bowls: [Bowl], rescued: [Bowl], weighings: [Weighing]) {
-  require differ_only_in_targets(bowls, rescued) and are_in_turn(rescued, weighings)
-  require every kind: Kind { are_served_in_order(bowls, kind) }
-  claim every kind: Kind {
-    every earlier in bowls {
-      every later in bowls {
-        if turn(earlier, weighings) < turn(later, weighings) {
-          is_served_before(earlier, later, kind)
-        }
+  prove every prep in book.preps {
+    every tub in bowls {
+      if is_shared(bowls, queue, :prep(prep.id), tub_gives(book, tub)) {
+        are_served_in_turn(bowls, :prep(prep.id), weighings)
       }
     }
-  }
-
-  prove every at, bowl in bowls { turn(bowl, weighings) == turn(rescued[at], weighings) } by {
-    rationing_keeps_the_turn(bowl, rescued[at], weighings)
+  } by {
+    queue_serves_in_turn(bowls, queue, :prep(prep.id), tub_gives(book, tub), weighings)
   }
 }
