@@ -403,3 +403,34 @@ test "the working shows each of a bowl's turns, and a weight that has been writt
     "÷ Water in the formula Country loaf 72%",
   ]
 }
+
+test "undoing a slip keeps the additions that she typed by hand before it" {
+  tab = open_tab("/")
+  fill(tab, water, "10,000")
+  fill(tab, flour, "11,805")
+  fill(tab, "Country loaf, load 1: Whole wheat flour, actual", "2,083")
+  fill(tab, "Country loaf, load 1: White levain, actual", "2,777")
+  fill(tab, salt, "305")
+  fill(tab, salt, "330")
+  tab.reload()
+  tab.click("Undo this rescue")
+  expect_first_rescue(tab)
+  tab.click("Undo this rescue")
+  expect boxes(tab) == ["", "", "", "", ""]
+  expect tab.is_visible("White levain: Spare after any rescues, 364 g")
+}
+
+test "typing the additions finishes a rescue that goes short of levain" {
+  tab = open_tab("/")
+  labels =
+    ["White flour", "Water", "White levain", "Salt", "Malt"].map(it => "Baguette: {it}, actual")
+  weights: List<Text> = ["16,000", "10,560", "3,787", "352", "80"]
+  fill(tab, water, "10,000")
+  for at in [1, 0, 2, 3, 4] { fill(tab, labels[at], weights[at]) }
+
+  fill(tab, "Baguette: Salt, actual", "380")
+  tab.click(css("#bowl-2-1 button", text: "Undo this rescue"))
+  expect labels.map(it => tab.value(it)) == weights and tab.count(css("#bowl-2-1 .add")) == 0
+  expect_levain(tab, "Baguette", 0, 213)
+  expect tab.is_visible("White levain: Spare after any rescues, 0 g")
+}
