@@ -15,7 +15,16 @@ const benches: List<BowlId> = [
 ]
 
 // `write` is for a weight from a little under the plan to well over it.
-type Act = write(row: u8, size: u8) | write_and_add(row: u8, size: u8) | empty(row: u8) | add | undo
+// `nudge` is for a gram more than is asked, which may leave nothing to add.
+type Act =
+  | write(row: u8, size: u8)
+  | write_and_add(row: u8, size: u8)
+  | write_and_add_by_hand(row: u8, size: u8)
+  | nudge(row: u8)
+  | empty(row: u8)
+  | add
+  | undo
+
 type Step = here(Act) | twice_here(Act, Act) | anywhere(bowl: u8, act: Act) | order(u8) | reload
 type Steps = List<Step> where it.size <= 40
 
@@ -36,22 +45,44 @@ fn Memory.has_overpour(self, bowl: Bowl) -> Bool {
   false
 }
 
+fn shows_additions(bowl: Bowl) -> Bool { bowl.rows.any(row => row.to_add() > 0) }
+
+fn write_in(edit day: Day, edit memory: Memory, id: BowlId, at: Int, grams: Grams) {
+  bowl = bowl_in(day, id)
+  day.apply(:set(:written(cell_of(bowl, bowl.rows[at])), grams))
+  is_under_way = memory.is_rescuing and memory.has_overpour(bowl) and shows_additions(bowl)
+  if grams > bowl.rows[at].planned and memory.boxes[at] != grams and not is_under_way {
+    memory.before.push(memory.boxes)
+    memory.is_rescuing = true
+  }
+
+  memory.boxes[at] = grams
+  if not shows_additions(bowl_in(day, id)) { memory.is_rescuing = false }
+}
+
 // Does one thing as the page does, both to the day and to what she remembers.
 fn perform(edit day: Day, edit memory: Memory, id: BowlId, act: Act) {
   bowl = bowl_in(day, id)
   match act {
     :write(row, size) => {
       at = Int(row) % bowl.rows.size
-      planned = bowl.rows[at].planned
-      grams: Grams = planned * (120 - Int(size) % 7 * 5) / 100
-      day.apply(:set(:written(cell_of(bowl, bowl.rows[at])), grams))
-      is_under_way = memory.is_rescuing and memory.has_overpour(bowl)
-      if grams > planned and memory.boxes[at] != grams and not is_under_way {
-        memory.before.push(memory.boxes)
-        memory.is_rescuing = true
+      write_in(
+        edit day,
+        edit memory,
+        id,
+        at,
+        bowl.rows[at].planned * (120 - Int(size) % 7 * 5) / 100,
+      )
+    }
+    :nudge(row) => {
+      at = Int(row) % bowl.rows.size
+      write_in(edit day, edit memory, id, at, bowl.rows[at].target + 1)
+    }
+    :write_and_add_by_hand(row, size) => {
+      perform(edit day, edit memory, id, :write(row, size))
+      for at, asked in bowl_in(day, id).rows {
+        if asked.to_add() > 0 { write_in(edit day, edit memory, id, at, asked.target) }
       }
-
-      memory.boxes[at] = grams
     }
     :write_and_add(row, size) => {
       perform(edit day, edit memory, id, :write(row, size))
@@ -203,6 +234,35 @@ test "a bowl keeps its turn at the levain through a second slip, and once that's
   expect bowl_in(slipped, baguette_water.bowl).rows[2].to_add() == 0
   mended = slipped.after([each(Edit.undo_rescue(load), Edit.rub_out(salt))])
   expect bowl_in(mended, load).rows[3].to_add() == 110
+}
+
+fn added_by_hand(day: Day, id: BowlId) -> Day {
+  bowl = bowl_in(day, id)
+  day.after(bowl.rows.filter(it => it.to_add() > 0).map(it => pour(cell_of(bowl, it), it.target)))
+}
+
+test "a rescue that she finished by hand stays finished when there comes to be more to add" {
+  var day = added_by_hand(sample_after([pour(water, 12_000)]), load)
+
+  // One more gram of flour begins a rescue, and finishes it too.
+  if each(false, true) { day.apply(pour(flour, 14_167)) }
+  expect not shows_additions(bowl_in(day, load))
+  tub_water = Cell { bowl: BowlId { formula: white_levain }, line: 71 }
+  day.apply(each(pour(tub_water, 5_810), Edit.set(:percent(salt.line), 2_30)))
+  expect shows_additions(bowl_in(day, load))
+  expect day.after([pour(salt, 400), :undo_rescue(load)]) == day
+}
+
+test "an overpour is undone by itself if another bowl took the last thing that there was to add" {
+  day = sample_after([
+    pour(water, 10_000),
+    pour(flour, 11_805),
+    pour(Cell { bowl: load, line: 21 }, 2_083),
+    pour(salt, 305),
+    pour(Cell { bowl: baguette_water.bowl, line: 32 }, 3_646 + 364),
+  ])
+  expect not shows_additions(bowl_in(day, load))
+  expect day.after([pour(salt, 330), :undo_rescue(load)]) == day
 }
 
 test "with nothing on record, a second slip in an unfinished rescue is undone with the first" {

@@ -95,6 +95,12 @@ pub spec fn has_overpour(day: Day, bowl: BowlId) -> Bool {
   any line: Id { is_box_over(day, bowl, line) }
 }
 
+// Levain that the bowl has to go without isn't something to add.
+pub spec fn has_more_to_add(book: Book, weighings: [Weighing], id: BowlId) -> Bool {
+  bowl = work_out(book, weighings).bowl(id) else return false
+  any row in bowl.rows { row.target > (row.written else row.planned) }
+}
+
 // Undoing goes back to where the bowl's latest rescue began. If anything is over, one did.
 pub spec fn has_undone(before: Day, after: Day, bowl: BowlId) -> Bool {
   (any start in 0..before.weighings.size {

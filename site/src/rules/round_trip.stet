@@ -2,9 +2,9 @@
 import ./bake { work_out }
 import ./book { Grams }
 import ./day { Day, Edit }
-import ./edit_promises { begins_rescue, has_overpour, is_box_over, is_over_plan }
+import ./edit_promises { begins_rescue, has_more_to_add, has_overpour, is_box_over, is_over_plan }
 import ./fields { Cell }
-import ./weighings { Role }
+import ./weighings { Role, written_in }
 
 // Whatever the day held before, she overpours, goes on working at that bowl, records any additions
 // and presses "Undo this rescue".
@@ -42,11 +42,14 @@ pub fn overpour_and_undo(
   day
 }
 
-// A bowl with nothing over shows no rescue, so undoing the next one mustn't reach back past it.
-// This goes by what she can see, and not by the rule for where a rescue begins.
+// A bowl with nothing over or nothing to add shows no rescue under way, so undoing the next one
+// mustn't reach back past it. This goes by what she can see, and not by the rule for where a rescue
+// begins.
 pub fn undo_only_overpour(before: Day, cell: Cell, grams: Grams) -> Day {
   proved require not has_overpour(before, cell.bowl)
+    or not has_more_to_add(before.book, before.weighings, cell.bowl)
   proved require is_over_plan(before.book, cell.bowl, cell.line, grams)
+  proved require written_in(before.weighings, cell.bowl, cell.line) != grams
   claim identical(result, before)
 
   overpour_and_undo(before, cell, grams, [], [])
