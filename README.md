@@ -14,8 +14,8 @@ It's written in Stet, whose pages are experimental. It has only been tried in Ch
 - **Write in the blue boxes.** Orders and settings are on the sheet, and the breads, soakers, levains and starter are under Formulas. A weight can be typed as `9195`, `9,195` or `9.195 kg`.
 - **Touch any dotted figure,** and its arithmetic unfolds beside the sheet. Each line opens in turn, down to something that you typed. The deepest three sums stay open, and those above fold to a line each.
 - **Press +10, or "What if…",** to try changes in pencil. Every figure that would change is listed. Ink it in, or rub it out.
-- **After an overpour, write the weight under Actual.** The sheet says what to add, how much dough is spare and whether the levain will stretch. This works for a soaker, a levain or the feed too. "I've added these" records the additions, so that a second slip starts from what's really in the bowl.
-- **"Undo this rescue"** takes back that bowl's latest rescue, even after a reload, and leaves each of its boxes as it was just before. Press it again for the one before. A rescue begins with an overpour in a bowl that has nothing over, or with the first since "I've added these" was last pressed there. It takes in all that's written, added or emptied there until another begins. With nothing over, the button is "Clear these boxes", and empties them all.
+- **After an overpour, write the weight under Actual.** The sheet says what to add, how much dough is spare and whether the levain will stretch. This works for a soaker, a levain or the feed too. "I've added these" records the additions, so that a second slip starts from what's really in the bowl. That finishes the rescue, and so does any weight of yours that leaves nothing to add, even if the bowl goes short of levain.
+- **"Undo this rescue"** takes back that bowl's latest rescue, even after a reload, and leaves each of its boxes as it was just before. Press it again for the one before. A rescue begins with an overpour in a bowl that has nothing over or nothing to add, or with the first since a rescue was finished there. It takes in all that's written, added or emptied there until another begins. With nothing over, the button is "Clear these boxes", and empties them all.
 - **"Start a new day"** wipes the actual weights, and puts the kept starter in the jar, less any that you wrote has gone into a levain.
 - **Download a copy of your book** under Formulas. It has no actual weights, and opening one wipes those on the sheet.
 
@@ -36,8 +36,9 @@ These are proved of the finished sheet, whatever has been written on it.
 These are proved of every edit.
 
 - **A box holds what you last did to it.** Writing in one, topping it up or emptying it changes no other. Changing an order or a formula changes none.
-- **Just the right overpours begin a rescue:** a new weight that's over the plan, in a bowl that has nothing over, or no rescue under way.
-- **Overpouring and then undoing gives the whole bake back,** whatever the bowl held before, if that overpour began a rescue, as it always does in a bowl with nothing over. In between you may write in or empty that bowl's boxes, so long as the overpoured one stays over, and then record additions.
+- **Just the right overpours begin a rescue:** a new weight that's over the plan, in a bowl that has nothing over, nothing to add, or no rescue under way.
+- **A weight finishes a rescue just when it leaves nothing to add.** That goes on record as "I've added these" does.
+- **Overpouring and then undoing gives the whole bake back,** whatever the bowl held before, if that overpour began a rescue, as it always does in a bowl with nothing over or nothing to add. In between you may empty that bowl's boxes, or write in them until there's nothing to add, so long as the overpoured one stays over, and then record additions.
 - **Undoing takes back just the latest rescue,** whatever else has happened since. The bowl's boxes hold what they did just before it began, and orders, formulas and other bowls' boxes stay as they are. If its beginning isn't on record, it's the one that the rule below gives. A bowl that's over always has one. If you've already typed its weights back as they were, undoing it changes no box.
 - **A new day wipes the boxes, and changes only the jar besides.** That gets what's kept back, but no more than the feed has left after the starter that's written in the levains, and at least 1 g. If you keep nothing back, it stays as it was.
 - **Clearing a bowl restores every weight.** If you write in an empty bowl's boxes and then clear the bowl, the whole bake is as it was.
@@ -78,9 +79,10 @@ The print styles have been looked at on a screen, but not on paper. That a save 
 - An empty Actual box is taken to be weighed as planned. One that's under the plan is topped up.
 - An overpour is any new weight above the one under Weigh, even in a bowl that has been rescued.
 - Once a corrected weight or a larger order leaves nothing over, the bowl's next overpour begins a new rescue. If it was emptying a box that left nothing over, the bowl has no earlier rescues to undo either.
-- A bowl can be over with no rescue on record, after a change of order or formula, or on a sheet that was saved before rescues were recorded. Its rescue is then taken to have begun with the last weight that's over today's plan and was written while the bowl had nothing over, or nothing to add.
+- A bowl can be over with no rescue on record, after a change of order or formula, or on a sheet that was saved before rescues were recorded. Its rescue is then taken to have begun with the last new weight that's over today's plan and was written while the bowl had nothing over, or nothing to add.
 - If more starter or levain is poured than its tub can spare, the sheet can't put it back. It leaves the other planned weights as they are, since they may be in their bowls already. It warns each bowl that shares the tub that the last one weighed goes short, and says to set the kept starter aside first.
-- Additions that you type by hand don't finish a rescue, so a later overpour joins it, and is undone with it.
+- A finished rescue stays finished, even if a larger tub or a new formula gives its bowl more to add.
+- An earlier version let a slip join a rescue whose additions were typed by hand. If it saved them like that, they're still undone together.
 - The hydration on a formula's card is that of its first bowl today, with any rescue. A bread that isn't ordered shows none.
 - If the jar is low, the feed takes more flour and water, and never makes less.
 - Actual weights stay when an order changes. Those of a load, an ingredient or a formula that leaves the sheet are pointed out, and not counted.

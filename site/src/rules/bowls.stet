@@ -92,6 +92,8 @@ pub fn Bowl.made(self) -> Int {
 
 pub fn Bowl.has_writing(self) -> Bool { @rows.any(row => row.written is not none) }
 
+pub fn Bowl.has_additions(self) -> Bool { @rows.any(row => row.to_add() > 0) }
+
 // A row's target is in three parts: what's planned, what was poured over that, and what a rescue
 // adds.
 pub type Part = planned | over | extra

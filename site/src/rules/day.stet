@@ -4,9 +4,9 @@ import ./bake { shows_plan, starter_to_keep, work_out }
 import ./book { Book, Grams, Id, Shape, is_well_formed, starter_id }
 import ./bowls { BowlId, Row }
 import ./edit_promises {
-  begins_rescue, has_filled, has_gone_back, has_overpour, has_recorded, has_recorded_emptying,
-  has_recorded_weight, has_turned_over, has_undone, is_latest_start, is_likely_start, is_over_plan,
-  is_settled, is_to_the_book,
+  begins_rescue, has_filled, has_gone_back, has_more_to_add, has_overpour, has_recorded,
+  has_recorded_emptying, has_recorded_weight, has_turned_over, has_undone, is_latest_start,
+  is_likely_start, is_over_plan, is_settled, is_to_the_book,
 }
 import ./fields { Cell, Field }
 import ./formulas { Ingredient, Template }
@@ -129,12 +129,14 @@ fn Day.set(edit self, field: Field, number: Int) {
 }
 
 fn Day.write(edit self, cell: Cell, grams: Grams) {
-  spec first = Weighing { bowl: cell.bowl, line: cell.line, grams, role: :begins_rescue }
-
-  // A rescue begins on top of all that was written, which is what undoing it leaves.
-  claim if old @would_begin_rescue(cell, grams) { @weighings == old @weighings + [first] }
+  claim has_recorded_weight(old self, self, cell, grams)
 
   @record(cell, grams, if @would_begin_rescue(cell, grams) { :begins_rescue } else { :plain })
+
+  // The finish is a weighing of its own, since one weight can both begin a rescue and finish it.
+  if is_mid_rescue(@weighings, cell.bowl) and not @has_additions(cell.bowl) {
+    @record(cell, grams, :addition)
+  }
 }
 
 // Typing the weight that a box already holds isn't another overpour.
@@ -142,10 +144,18 @@ fn Day.would_begin_rescue(self, cell: Cell, grams: Grams) -> Bool {
   claim result == begins_rescue(self, cell, grams)
 
   rows = @rows_of(cell.bowl)
-  is_under_way = is_mid_rescue(@weighings, cell.bowl) and rows.any(row => row.is_overpoured())
+  is_under_way = is_mid_rescue(@weighings, cell.bowl)
+    and rows.any(row => row.is_overpoured())
+    and @has_additions(cell.bowl)
   not is_under_way and rows.any(row => {
     row.line.id == cell.line and grams > row.planned and grams != row.in_bowl()
   })
+}
+
+pub fn Day.has_additions(self, id: BowlId) -> Bool {
+  claim result == has_more_to_add(@book, @weighings, id)
+
+  (work_out(@book, @weighings).bowl(id) else return false).has_additions()
 }
 
 fn Day.rub_out(edit self, cell: Cell) {
@@ -206,6 +216,7 @@ fn Day.likely_rescue(self, id: BowlId) -> Int? {
     if weighing.bowl != id { continue }
     grams = weighing.grams else continue
     if not rows.any(row => row.line.id == weighing.line and grams > row.planned) { continue }
+    if written_in(@weighings[..at], id, weighing.line) == grams { continue }
     if was_settled(@book, @weighings[..at], id) { return at }
   }
 

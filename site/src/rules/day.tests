@@ -34,8 +34,13 @@ fn bowl_in(day: Day, id: BowlId) -> Bowl {
 
 fn boxes_of(bowl: Bowl) -> List<Grams?> { bowl.rows.map(row => row.written) }
 
-// What a baker would remember of one bowl: its boxes, and how they stood before each rescue.
-data Memory { boxes: List<Grams?>, before: List<List<Grams?>> = [], is_rescuing: Bool = false }
+// What a baker would remember of one bowl: its boxes, and before each rescue, how they stood and
+// whether the one before was unfinished.
+data Memory {
+  boxes: List<Grams?>,
+  before: List<(List<Grams?>, Bool)> = [],
+  is_rescuing: Bool = false,
+}
 
 fn Memory.has_overpour(self, bowl: Bowl) -> Bool {
   for at, box in @boxes {
@@ -52,7 +57,7 @@ fn write_in(edit day: Day, edit memory: Memory, id: BowlId, at: Int, grams: Gram
   day.apply(:set(:written(cell_of(bowl, bowl.rows[at])), grams))
   is_under_way = memory.is_rescuing and memory.has_overpour(bowl) and shows_additions(bowl)
   if grams > bowl.rows[at].planned and memory.boxes[at] != grams and not is_under_way {
-    memory.before.push(memory.boxes)
+    memory.before.push((memory.boxes, memory.is_rescuing))
     memory.is_rescuing = true
   }
 
@@ -108,8 +113,8 @@ fn perform(edit day: Day, edit memory: Memory, id: BowlId, act: Act) {
       expect day.weighings.size < count
 
       // If she wrote no overpour, then an order made one, and she has nothing to remember.
-      memory.boxes = memory.before.pop() else boxes_of(bowl_in(day, id))
-      memory.is_rescuing = false
+      (boxes, is_rescuing) = memory.before.pop() else (boxes_of(bowl_in(day, id)), false)
+      memory = Memory { ..memory, boxes, is_rescuing }
     }
     :undo => {
       day.apply(:rub_out_bowl(id))
@@ -263,6 +268,12 @@ test "an overpour is undone by itself if another bowl took the last thing that t
   ])
   expect not shows_additions(bowl_in(day, load))
   expect day.after([pour(salt, 330), :undo_rescue(load)]) == day
+}
+
+test "an unfinished rescue is under way again once the one after it is undone" {
+  (more, fewer) = (Edit.set(:ordered(country), 49), Edit.set(:ordered(country), 40))
+  day = sample_after([pour(flour, 10_857), more, pour(flour, 13_000), fewer, :undo_rescue(load)])
+  expect day.after([pour(salt, 330), :undo_rescue(load)]) == sample_after([fewer])
 }
 
 test "with nothing on record, a second slip in an unfinished rescue is undone with the first" {

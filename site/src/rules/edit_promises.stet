@@ -27,9 +27,23 @@ pub spec fn has_recorded(before: Day, after: Day, cell: Cell, grams: Int?, role:
     and last.role == role
 }
 
+// A weight that leaves a rescue with nothing to add is recorded a second time, as an addition.
 pub spec fn has_recorded_weight(before: Day, after: Day, cell: Cell, grams: Int) -> Bool {
+  (all, at) = (after.weighings, before.weighings.size)
+  if all.size <= at { return false }
   role: Role = if begins_rescue(before, cell, grams) { :begins_rescue } else { :plain }
-  has_recorded(before, after, cell, grams, role)
+  is_finished = is_rescuing(all[..at + 1], cell.bowl)
+    and not has_more_to_add(after.book, all[..at + 1], cell.bowl)
+  all[..at] == before.weighings
+    and all[at].role == role
+    and (every later in at..all.size {
+      is_in_box(all[later], cell.bowl, cell.line) and all[later].grams == grams
+    })
+    and if is_finished {
+      all.size == at + 2 and all[at + 1].role == :addition
+    } else {
+      all.size == at + 1
+    }
 }
 
 // Emptying a box calls off its bowl's rescues, if that leaves nothing over.
@@ -83,12 +97,14 @@ pub spec fn is_over_beside(day: Day, cell: Cell) -> Bool {
   any line: Id { line != cell.line and is_box_over(day, cell.bowl, line) }
 }
 
-// A rescue begins with a new weight that's over the plan, unless one is under way in that bowl
-// and something there is still over.
+// A rescue begins with a new weight that's over the plan, unless one is under way in that bowl,
+// with something still over and more to add.
 pub spec fn begins_rescue(day: Day, cell: Cell, grams: Int) -> Bool {
   is_over_plan(day.book, cell.bowl, cell.line, grams)
     and written_in(day.weighings, cell.bowl, cell.line) != grams
-    and not (is_rescuing(day.weighings, cell.bowl) and has_overpour(day, cell.bowl))
+    and not (is_rescuing(day.weighings, cell.bowl)
+      and has_overpour(day, cell.bowl)
+      and has_more_to_add(day.book, day.weighings, cell.bowl))
 }
 
 pub spec fn has_overpour(day: Day, bowl: BowlId) -> Bool {
@@ -129,12 +145,13 @@ pub spec fn is_latest_start(day: Day, bowl: BowlId, start: Int) -> Bool {
   }
 }
 
-// A weight that's over today's plan, and was written while its bowl had nothing over or nothing to
-// add.
+// A new weight that's over today's plan, and was written while its bowl had nothing over or nothing
+// to add.
 pub spec fn is_likely_start(day: Day, bowl: BowlId, at: Int) -> Bool {
   weighing = day.weighings.get(at) else return false
   weighing.bowl == bowl
     and is_over_plan(day.book, bowl, weighing.line, weighing.grams)
+    and written_in(day.weighings[..at], bowl, weighing.line) != weighing.grams
     and is_settled(day.book, day.weighings[..at], bowl)
 }
 

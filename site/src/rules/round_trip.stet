@@ -4,7 +4,7 @@ import ./book { Grams }
 import ./day { Day, Edit }
 import ./edit_promises { begins_rescue, has_more_to_add, has_overpour, is_box_over, is_over_plan }
 import ./fields { Cell }
-import ./weighings { Role, written_in }
+import ./weighings { is_mid_rescue, written_in }
 
 // Whatever the day held before, she overpours, goes on working at that bowl, records any additions
 // and presses "Undo this rescue".
@@ -27,13 +27,15 @@ pub fn overpour_and_undo(
   var day = before
   day.apply(:set(:written(cell), grams))
   for slip in slips {
-    invariant is_one_rescue_on(before, day, cell, :plain) and is_box_over(day, cell.bowl, cell.line)
+    invariant is_one_rescue_on(before, day, cell) and is_box_over(day, cell.bowl, cell.line)
 
-    day.apply(slip)
+    // Once the rescue is finished, another weight could begin the next.
+    is_unfinished = is_mid_rescue(day.weighings, cell.bowl) and day.has_additions(cell.bowl)
+    if is_unfinished or slip is :rub_out(_) { day.apply(slip) }
   }
 
   for addition in additions {
-    invariant is_one_rescue_on(before, day, cell, :addition)
+    invariant is_one_rescue_on(before, day, cell)
 
     day.apply(addition)
   }
@@ -65,14 +67,14 @@ pub spec fn leaves_it_over(day: Day, cell: Cell, slip: Edit) -> Bool {
   }
 }
 
-// All that's new is one rescue in the cell's bowl, whose later weighings are plain or have `role`.
-spec fn is_one_rescue_on(before: Day, day: Day, cell: Cell, role: Role) -> Bool {
+// All that's new is one rescue in the cell's bowl.
+spec fn is_one_rescue_on(before: Day, day: Day, cell: Cell) -> Bool {
   start = before.weighings.size
   identical(day.book, before.book)
     and day.weighings.size > start
     and day.weighings[..start] == before.weighings
     and day.weighings[start].role == :begins_rescue
     and every at, it in day.weighings {
-      (at < start or it.bowl == cell.bowl) and (at <= start or it.role == :plain or it.role == role)
+      (at < start or it.bowl == cell.bowl) and (at <= start or it.role is :plain | :addition)
     }
 }

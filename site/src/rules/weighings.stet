@@ -8,7 +8,7 @@ import ./bowls { BowlId }
 pub type Role =
   | plain
   | begins_rescue
-  | addition           // It was written by "I've added these".
+  | addition           // It finished a rescue, by "I've added these" or by leaving nothing to add.
   | calls_off_rescues  // It emptied a box, and left nothing over the plan.
 
 // `grams` is none where she emptied the box.
@@ -67,15 +67,15 @@ pub proof fn dropping_restores_the_boxes(all: [Weighing], dropped: BowlId, start
   }
 }
 
-// Whether another overpour would join the bowl's latest rescue, if something is still over.
+// Whether another overpour would join the bowl's latest rescue, if something is still over and
+// there's more to add.
 pub fn is_mid_rescue(weighings: [Weighing], bowl: BowlId) -> Bool {
   claim result == is_rescuing(weighings, bowl)
 
   weighings.last_where(it => it.bowl == bowl and it.role != :plain)?.role == :begins_rescue
 }
 
-// A rescue has begun in the bowl, and since then nothing has been added and it hasn't been called
-// off.
+// A rescue has begun in the bowl, and hasn't been finished or called off.
 pub spec fn is_rescuing(weighings: [Weighing], bowl: BowlId) -> Bool {
   any start, first in weighings {
     first.bowl == bowl

@@ -9,7 +9,7 @@ import ./rescue_note { Overdrawn, RescueNote }
 // The ruled box from which one bowl is weighed up. `children` go beside its name.
 pub view BowlCard(bowl: Bowl, children: view()) {
   place = desk.sheet.ledger.entries.get(:total(bowl.id))?.place else return
-  has_additions = bowl.rows.any(row => row.to_add() > 0)
+  has_additions = bowl.has_additions()
 
   <article class="ruled-box" id="bowl-{bowl.id.formula}-{bowl.id.load}" aria-label={place}>
     <header><h3>{place}</h3><p>children()</p></header>

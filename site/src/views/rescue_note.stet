@@ -9,7 +9,7 @@ import ./number { Number }
 
 pub view RescueNote(bowl: Bowl) {
   live lead = worst_overpour(bowl, desk.weighings)
-  live is_pending = bowl.rows.any(row => row.to_add() > 0)
+  live is_pending = bowl.has_additions()
   live way_back: Edit = if @lead is none { :rub_out_bowl(bowl.id) } else { :undo_rescue(bowl.id) }
 
   <div class="note" class.pending={@is_pending}>
