@@ -1,4 +1,5 @@
-import test_tabs { css, open_tab }
+import test_tabs { BrowserTab, css, open_tab }
+import ../rules/sample { country, rye, rye_sour }
 import ./baker { fill }
 
 with test_tabs
@@ -47,4 +48,24 @@ test "a scoop of a levain that grew in a rescue holds what it did before" {
   tab = open_tab("/")
   fill(tab, "White levain: White flour, actual", "7000")
   expect tab.texts(css("#bowl-1-1 .tucked")) == ["holds 1,277 g flour and 1,277 g water"]
+}
+
+fn on_card(tab: BrowserTab, formula: Int) -> List<Text> {
+  tab.texts(css("#formula-{formula} .hydration p .figure"))
+}
+
+test "a rescue that goes short changes its bowl's hydration, and not its formula's" {
+  tab = open_tab("/")
+  fill(tab, "Baguette: Water, actual", "10,560")
+  fill(tab, "Country loaf, load 1: Water, actual", "12,000")
+  expect tab.is_visible("Country loaf, load 1: True hydration, 74.0%")
+  tab.click("Formulas")
+  expect on_card(tab, country) == ["72.0%", "74.5%"]
+}
+
+test "a bread and its levain show their hydration whatever is ordered" {
+  tab = open_tab("/")
+  fill(tab, "Caraway rye: Loaves ordered", each("0", "1", "16"))
+  tab.click("Formulas")
+  expect on_card(tab, rye) == ["72.0%", "76.7%"] and on_card(tab, rye_sour) == ["90.0%", "90.5%"]
 }
