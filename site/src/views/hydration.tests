@@ -1,5 +1,8 @@
+import json
 import test_tabs { BrowserTab, css, open_tab }
 import ../rules/sample { country, rye, rye_sour }
+import ../working/any_day { Choice, day_after }
+import ../working/audit { hydrations_of }
 import ./baker { fill }
 
 with test_tabs
@@ -68,4 +71,18 @@ test "a bread and its levain show their hydration whatever is ordered" {
   fill(tab, "Caraway rye: Loaves ordered", each("0", "1", "16"))
   tab.click("Formulas")
   expect on_card(tab, rye) == ["72.0%", "76.7%"] and on_card(tab, rye_sour) == ["90.0%", "90.5%"]
+}
+
+test "on any day, each card's hydration is what its percentages come to" (choices: List<Choice>) {
+  set_time_limit(120s)
+  today = day_after(choices)
+  tab = open_tab("/")
+  tab.click("Formulas")
+  tab.store(:unsent, "day", json.encode(today))
+  book = today.book
+  for (id, lines) in book.breads.map(it => (it.id, it.lines))
+      + book.preps.map(it => (it.id, it.lines)) {
+    expected = hydrations_of(book, lines).map(it => "{(it / 10).with_commas()}.{it % 10}%")
+    expect on_card(tab, id) == expected
+  }
 }

@@ -1,4 +1,5 @@
 // Goes over a ledger as a wary baker would, with a calculator.
+import ../rules/book { Book, Kind, Line }
 import ./figures { Figure }
 import ./ledger { Ledger }
 import ./trails { trail_from }
@@ -30,4 +31,29 @@ pub fn faults(ledger: Ledger) -> List<Text> {
   }
 
   found
+}
+
+// How much of a formula is flour or water, traced back to what the starter is fed with no rounding.
+fn share_of(book: Book, lines: [Line], kind: Kind) -> F64 {
+  var part = 0.0
+  for line in lines {
+    part += F64(line.percent) * match line.kind {
+      :prep(id) => share_of(book, book.prep(id)?.lines else panic("the book is sound"), kind)
+      :starter => share_of(book, book.starter.lines[1..], kind)
+      else => if line.kind == kind { 1.0 } else { 0.0 }
+    }
+  }
+
+  part / F64(lines.sum(line => line.percent))
+}
+
+// A formula's hydration, poured and true, in tenths of a percent.
+pub fn hydrations_of(book: Book, lines: [Line]) -> List<Int> {
+  if not lines.any(line => line.kind == :flour) { return [] }
+  [lines.filter(line => not line.kind.is_made()), lines].map(counted => {
+    tenths = 1_000.0 * share_of(book, counted, :water) / share_of(book, counted, :flour)
+
+    // An exact half goes up, though floats can leave it a hair under.
+    (tenths * (1.0 + 1e-14)).round().to_int() else panic("it has flour")
+  })
 }
