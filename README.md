@@ -59,6 +59,7 @@ These are only tested.
 
 - That none of those checks fails, on generated bakeries and overpours.
 - That hydration, spare dough, the day's totals and the stores have the right arithmetic. They're compared with separate sums, on generated days.
+- That the hydration on a formula's card is the nearest tenth, and rests on nothing but percentages.
 - That following a working ends at something that you typed. A zero may end at a sum of nothing instead.
 - Which overpour is named when two are equally far over. It's the one that was written first.
 - The list of what would change, and that pencil keeps clear of what another tab adds.
@@ -83,7 +84,7 @@ The print styles have been looked at on a screen, but not on paper. That a save 
 - If more starter or levain is poured than its tub can spare, the sheet can't put it back. It leaves the other planned weights as they are, since they may be in their bowls already. It warns each bowl that shares the tub that the last one weighed goes short, and says to set the kept starter aside first.
 - A finished rescue stays finished, even if a larger tub or a new formula gives its bowl more to add.
 - An earlier version let a slip join a rescue whose additions were typed by hand. If it saved them like that, they're still undone together.
-- The hydration on a formula's card is that of its first bowl today, with any rescue. A bread that isn't ordered shows none.
+- A formula's card shows its hydration from the percentages alone, to the nearest tenth, and a half goes up. Its flour and water are percentages too, to four places. Where rounding those would tip the tenth, the working has a line that makes up for it. A bowl on the sheet shows what it really holds.
 - If the jar is low, the feed takes more flour and water, and never makes less.
 - Actual weights stay when an order changes. Those of a load, an ingredient or a formula that leaves the sheet are pointed out, and not counted.
 - An order is at most 999 loaves, and a loaf at most 5 kg. Each box tells you its limits if you pass them.

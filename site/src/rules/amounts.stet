@@ -5,6 +5,7 @@ pub table Unit | scale: Int | sign: Str {
   count        | 1          | ""
   grams        | 1          | " g"
   percent      | 100_00     | "%"
+  fine_percent | 100_0000   | "%"
   hydration    | 100_0      | "%"
 }
 
@@ -16,17 +17,19 @@ pub fn Amount.digits(self) -> Text {
   size = @number.abs()
   digits = match @unit {
     :count | :grams => size.with_commas()
-    :percent => hundredths_text(size)
+    :percent => decimal_text(size, 2)
+    :fine_percent => decimal_text(size, 4)
     :hydration => "{(size / 10).with_commas()}.{size % 10}"
   }
 
   if @number < 0 { "−{digits}" } else { digits }
 }
 
-fn hundredths_text(number: Int) -> Text {
-  (whole, rest) = (number / 100, number % 100)
-  if rest == 0 { return "{whole}" }
-  if rest % 10 == 0 { "{whole}.{rest / 10}" } else { "{whole}.{rest.zero_pad(2)}" }
+// It leaves off any zeros at the end of the decimals.
+fn decimal_text(number: Int, places: Int) -> Text {
+  if places == 0 { return "{number}" }
+  if number % 10 == 0 { return decimal_text(number / 10, places - 1) }
+  "{number / 10.pow(places)}.{(number % 10.pow(places)).zero_pad(places)}"
 }
 
 // Reads "9,195", "9195 g", "9.195 kg" or "72.5%". What's finer than the unit is refused and not
@@ -41,6 +44,7 @@ pub fn Unit.read(self, typed: Str) -> Int? {
       read_decimal(text.strip_suffix("g") else text, 0)
     }
     :percent => read_decimal(text.strip_suffix("%") else text, 2)
+    :fine_percent => read_decimal(text.strip_suffix("%") else text, 4)
     :hydration => read_decimal(text.strip_suffix("%") else text, 1)
   }
 }

@@ -4,6 +4,8 @@ test "amounts are written without needless zeros" {
   expect Amount { number: 72_00, unit: :percent }.text() == "72%"
   expect Amount { number: 2_20, unit: :percent }.text() == "2.2%"
   expect Amount { number: 5, unit: :percent }.text() == "0.05%"
+  expect Amount { number: 110_0000, unit: :fine_percent }.text() == "110%"
+  expect Amount { number: 91_0520, unit: :fine_percent }.text() == "91.052%"
   expect Amount { number: 72_0, unit: :hydration }.text() == "72.0%"
 }
 

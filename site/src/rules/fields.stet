@@ -66,6 +66,6 @@ pub fn Field.advice(self) -> Text {
   match unit {
     :count => "Write a whole number {range}."
     :grams => "Write whole grams {range}."
-    :percent | :hydration => "Write a percentage {range}, such as 2.25."
+    :percent | :fine_percent | :hydration => "Write a percentage {range}, such as 2.25."
   }
 }

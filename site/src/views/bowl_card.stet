@@ -43,7 +43,7 @@ pub view BowlCard(bowl: Bowl, children: view()) {
         </tr>
       </tfoot>
     </table>
-    <Hydration bowl={bowl.id}/>
+    <Hydration mix={:bowl(bowl.id)}/>
     for row in bowl.rows key row.line.id { <Overdrawn row={row}/> }
     if bowl.has_writing() { <RescueNote bowl={bowl}/> }
   </article>

@@ -2,14 +2,13 @@ import icons { Icon }
 import widgets/combobox
 import ../rules/amounts { Amount }
 import ../rules/book { Id, Kind, Line }
-import ../rules/bowls { BowlId }
 import ../rules/formulas { Ingredient, can_remove_line, offers }
 import ../rules/plan { total_percent }
 import ../state/desk
 import ./entry { Entry }
 import ./hydration { Hydration }
 
-// A formula's ingredients, with the hydration that they give its first bowl on the sheet.
+// A formula's ingredients, with the hydration that their percentages come to.
 pub view FormulaLines(formula: Id, name: Str, lines: [Line]) {
   flour = Amount {
     number: total_percent(lines.filter(line => line.kind == :flour)),
@@ -40,7 +39,7 @@ pub view FormulaLines(formula: Id, name: Str, lines: [Line]) {
       "The flours come to {flour.text()}, and not 100%. The sheet keeps these proportions as they stand."
     </p>
   }
-  <Hydration bowl={BowlId { formula }}/>
+  <Hydration mix={:formula(formula)}/>
 }
 
 view AddIngredient(formula: Id, name: Str) {

@@ -1,5 +1,7 @@
 import json
+import random
 import test_tabs { BrowserTab, css, open_tab }
+import ../rules/formulas { Template }
 import ../rules/sample { country, rye, rye_sour }
 import ../working/any_day { Choice, day_after }
 import ../working/audit { hydrations_of }
@@ -73,8 +75,24 @@ test "a bread and its levain show their hydration whatever is ordered" {
   expect on_card(tab, rye) == ["72.0%", "76.7%"] and on_card(tab, rye_sour) == ["90.0%", "90.5%"]
 }
 
-test "on any day, each card's hydration is what its percentages come to" (choices: List<Choice>) {
+test "on any day, each card's hydration is what its percentages come to" {
   set_time_limit(120s)
+  var rng = random.new(each(0..6))
+  var choices = List<Choice>()
+  for template in Template.all {
+    picks = List.filled_by(8, _ => u8(rng.below(256)))
+    choices += [
+      :add_formula(template),
+      :add_line(picks[0], picks[1]),
+      :remove_line(picks[1], picks[2]),
+      :remove_formula(picks[2]),
+      :set(picks[3], picks[4], picks[5]),
+      :set_to_most(picks[4], picks[5]),
+      :pour(picks[5], picks[6], picks[7]),
+      :pour_grams(picks[6], picks[7], 9_000),
+    ]
+  }
+
   today = day_after(choices)
   tab = open_tab("/")
   tab.click("Formulas")
@@ -85,4 +103,22 @@ test "on any day, each card's hydration is what its percentages come to" (choice
     expected = hydrations_of(book, lines).map(it => "{(it / 10).with_commas()}.{it % 10}%")
     expect on_card(tab, id) == expected
   }
+}
+
+test "both figures on a card open down to percentages that she typed" {
+  tab = open_tab("/")
+  fill(tab, "Caraway rye: Loaves ordered", "0")
+  tab.click("Formulas")
+  tab.click("Caraway rye, formula: True hydration, 76.7%")
+
+  // Its 65% of sour is 105 parts of flour and 95 of water, in 200.
+  expect tab.texts(css(".sum > .line")) == ["Water in all 102.875%", "÷ Flour in all 134.125%"]
+  tab.click(css(".sum button", text: "÷ Flour in all 134.125%"))
+  tab.click(css(".sum button", text: "+ Flour inside Rye sour 34.125%"))
+  expect tab.texts(css("#sum-2 .sum > .line .amount")) == ["65%", "105%", "200%"]
+  tab.click("Follow it down to what I typed")
+  expect tab.value("What you typed") == "65"
+  tab.click("Caraway rye, formula: Hydration as poured, 72.0%")
+  tab.click("Follow it down to what I typed")
+  expect tab.value("What you typed") == "72"
 }

@@ -89,8 +89,10 @@ pub fn Fraction.rounded(self, unit: Unit, rounding: Rounding) -> Int {
 // The result before it's rounded, such as "1,022.72… g". It's none if there's nothing to round.
 pub fn Fraction.unrounded_text(self, unit: Unit) -> Text? {
   if @floor(unit) == @ceiling(unit) { return none }
-  scaled = @top * (if unit.scale == 1 { 100 } else { 100_00 })
-  hundredths = Int(scaled / @bottom)
+  places = if unit == :fine_percent { 6 } else { 2 }
+  one = 10.pow(places)
+  scaled = @top * one * (if unit.scale == 1 { 1 } else { 100 })
+  digits = Int(scaled / @bottom)
   more = if scaled % @bottom == 0 { "" } else { "…" }
-  "{(hundredths / 100).with_commas()}.{(hundredths % 100).zero_pad(2)}{more}{unit.sign}"
+  "{(digits / one).with_commas()}.{(digits % one).zero_pad(places)}{more}{unit.sign}"
 }

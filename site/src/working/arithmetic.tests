@@ -10,6 +10,7 @@ test "900 g at a yield of 88% is a little under 1,023 g" {
 test "one weight over another is a percentage" {
   exact = zero.apply(:plus, grams(2_977)).apply(:over, grams(4_000))
   expect exact.unrounded_text(:hydration) == "74.42…%"
+  expect exact.apply(:over, grams(7)).unrounded_text(:fine_percent) == "10.632142…%"
   expect exact.rounded(:hydration, :nearest) == 74_4
 }
 

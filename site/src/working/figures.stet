@@ -9,6 +9,9 @@ pub table Traced | kind: Kind | title: Str {
   water          | :water     | "Water"
 }
 
+// A bowl holds grams of flour and water, and a formula holds percentages.
+pub type Mix = bowl(BowlId) | formula(Id)
+
 pub type Figure =
   | typed(Field)
   // The plan.
@@ -48,11 +51,12 @@ pub type Figure =
   | left(Kind)
   // Hydration.
   | food_poured
-  | poured(BowlId, Traced)
+  | poured(Mix, Traced)
   | tucked(Cell, Traced)
-  | held(BowlId, Traced)
-  | poured_hydration(BowlId)
-  | true_hydration(BowlId)
+  | tucked_percent(line: Id, traced: Traced)
+  | held(Mix, Traced)
+  | poured_hydration(Mix)
+  | true_hydration(Mix)
   // What comes from the stores.
   | stores(name_key: Text)
 
@@ -62,6 +66,7 @@ pub fn Figure.unit(self) -> Unit {
     :baked_yield(_) | :total_percent(_) | :fresh_percent => :percent
     :most_per_load(_) | :loads(_) | :loaves(_) | :spare_loaves(_) => :count
     :all_loaves | :all_loads => :count
+    :poured(:formula(_), _) | :held(:formula(_), _) | :tucked_percent(_, _) => :fine_percent
     :poured_hydration(_) | :true_hydration(_) => :hydration
     else => :grams
   }

@@ -2,7 +2,7 @@
 import ../rules/book { Book, Kind, starter_id }
 import ../rules/bowls { Bake, Bowl, BowlId }
 import ../rules/fields { Cell, cell_of, cells_of }
-import ./figures { Figure, Traced }
+import ./figures { Figure, Mix, Traced }
 import ./forward { final_total, final_weight }
 import ./ledger { Ledger, Step, minus, over, plus, times }
 
@@ -27,26 +27,27 @@ pub fn enter_hydration(edit ledger: Ledger, book: Book, bake: Bake) {
 fn enter_bowl(edit ledger: Ledger, bowl: Bowl) {
   claim ledger.keeps(old ledger)
 
-  id = bowl.id
+  (id, mix) = (bowl.id, Mix.bowl(bowl.id))
   ledger.turn_to_bowl(id)
   for traced in Traced.all { enter_contents(edit ledger, bowl, traced) }
 
   // Without flour there's no hydration to speak of, as in a soaker of seeds. The feed is just as
   // wet as it's poured, so a second figure there would only show rounding.
-  if id == feed_id or ledger.number(:poured(id, :flour)) == 0 { return }
-  as_poured = [plus(:poured(id, :water)), over(:poured(id, :flour))]
-  ledger.work(:poured_hydration(id), "Hydration as poured", as_poured)
-  in_truth = [plus(:held(id, :water)), over(:held(id, :flour))]
-  ledger.work(:true_hydration(id), "True hydration", in_truth)
+  if id == feed_id or ledger.number(:poured(mix, :flour)) == 0 { return }
+  as_poured = [plus(:poured(mix, :water)), over(:poured(mix, :flour))]
+  ledger.work(:poured_hydration(mix), "Hydration as poured", as_poured)
+  in_truth = [plus(:held(mix, :water)), over(:held(mix, :flour))]
+  ledger.work(:true_hydration(mix), "True hydration", in_truth)
 }
 
 fn enter_contents(edit ledger: Ledger, bowl: Bowl, traced: Traced) {
   claim ledger.keeps(old ledger)
 
+  mix = Mix.bowl(bowl.id)
   poured = cells_of([bowl], traced.kind).map(cell => plus(final_weight(ledger, cell)))
-  ledger.work(:poured(bowl.id, traced), "{traced.title} poured", poured)
+  ledger.work(:poured(mix, traced), "{traced.title} poured", poured)
 
-  var held: List<Step> = [plus(:poured(bowl.id, traced))]
+  var held: List<Step> = [plus(:poured(mix, traced))]
   for row in bowl.rows {
     cell = cell_of(bowl, row)
     steps = tucked_steps(ledger, cell, row.line.kind, traced) else continue
@@ -54,7 +55,7 @@ fn enter_contents(edit ledger: Ledger, bowl: Bowl, traced: Traced) {
     held.push(plus(:tucked(cell, traced)))
   }
 
-  ledger.work(:held(bowl.id, traced), "{traced.title} in all", held)
+  ledger.work(:held(mix, traced), "{traced.title} in all", held)
 }
 
 // It's none if nothing that's traced comes in with this cell.
@@ -80,9 +81,9 @@ fn makeup(ledger: Ledger, kind: Kind, traced: Traced) -> (Figure, Figure)? {
   tub = match kind {
     :prep(formula) => BowlId { formula }
     :starter => feed_id
-    :jar => return (Figure.poured(feed_id, traced), Figure.food_poured)
+    :jar => return (Figure.poured(:bowl(feed_id), traced), Figure.food_poured)
     :flour | :water | :other => return none
   }
 
-  (Figure.held(tub, traced), final_total(ledger, tub))
+  (Figure.held(:bowl(tub), traced), final_total(ledger, tub))
 }

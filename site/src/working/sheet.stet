@@ -6,6 +6,7 @@ import ../rules/promises { bowls_keep_to_their_stages, promises_hold_by_formula 
 import ../rules/weighings { Weighing }
 import ./backward { enter_plan }
 import ./entered { shows_book, shows_outcome, shows_spare_prep, shows_spare_starter, shows_weights }
+import ./formula_hydration { enter_formula_hydration }
 import ./forward { enter_rescues }
 import ./hydration { enter_hydration }
 import ./ledger { Ledger }
@@ -36,6 +37,7 @@ pub fn Sheet.new(book: Book, weighings: [Weighing]) -> Sheet {
   enter_rescues(edit ledger, book, bake, weighings)
   spec rescued = ledger
   enter_hydration(edit ledger, book, bake)
+  enter_formula_hydration(edit ledger, book)
   enter_stores(edit ledger, book, bake)
 
   // Nothing that's entered later changes a weight.

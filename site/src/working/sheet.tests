@@ -166,13 +166,14 @@ test "flour and water are traced to within rounding, however wet the starter and
 
   Sheet { bake, ledger } = Sheet(book, weighings)
   for bowl in bake.bowls {
-    (flour, water) = (ledger.number(:held(bowl.id, :flour)), ledger.number(:held(bowl.id, :water)))
+    (flour, water) =
+      (ledger.number(:held(:bowl(bowl.id), :flour)), ledger.number(:held(:bowl(bowl.id), :water)))
 
     // That's half a gram each for the jar, the starter, a levain and a soaker.
     expect (F64(flour) - traced_in(bake, bowl, :flour)).abs() <= 2.0
     expect (F64(water) - traced_in(bake, bowl, :water)).abs() <= 2.0
     if flour > 0 {
-      expect ledger.number(:true_hydration(bowl.id)) == (2_000 * water + flour) / (2 * flour)
+      expect ledger.number(:true_hydration(:bowl(bowl.id))) == (2_000 * water + flour) / (2 * flour)
     }
   }
 }
