@@ -59,6 +59,7 @@ These are only tested.
 
 - That none of those checks fails, on generated bakeries and overpours.
 - That hydration, spare dough, the day's totals and the stores have the right arithmetic. They're compared with separate sums, on generated days.
+- That a heavier weight of anything from the stores never lowers what another bowl is told to add. The proofs give the order on each sheet, and don't compare one sheet with the next.
 - That the hydration on a formula's card is the nearest tenth, and rests on nothing but percentages.
 - That following a working ends at something that you typed. A zero may end at a sum of nothing instead.
 - Which overpour is named when two are equally far over. It's the one that was written first.
@@ -73,7 +74,7 @@ The print styles have been looked at on a screen, but not on paper. That a save 
 - Percentages are of the flour that's poured. True hydration adds the flour and water inside starter, levains and soakers. An ingredient counts wholly as flour, as water or as neither.
 - A loaf is never split between loads, and an order is spread evenly over its loads.
 - Each tub is made with a margin, which is what rescues draw on. A rescued tub has its surplus to give too. If there isn't enough, the bowl gets what there is, and the sheet says how short it goes.
-- Each overpour queues by itself, at every levain and soaker, the feed and the jar. Whatever more it makes its bowl need goes to the back, and what the bowl already needed keeps its place. A bowl that comes to need less gives up its latest places first, and queues afresh if it needs that again.
+- Each overpour queues by itself, at every levain and soaker, the feed and the jar. Whatever more it makes its bowl need goes to the back, and what the bowl already needed keeps its place. A bowl that comes to need less gives up its latest places first, and queues afresh if it needs that again. The working shows each turn, and quotes any weight behind it that you've since written over.
 - What you write in a levain's own box fills the bowl's earliest places. If you lower or empty that box, the bowl has those places still.
 - After a change of order or formula, the queue is what it would be if you had made the change before writing any weight.
 - After an undo, the queue is what it would be if that rescue had never been written. So a place that was given up during the rescue comes back.

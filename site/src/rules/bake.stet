@@ -190,6 +190,7 @@ fn share_tubs(book: Book, seeded: [Bowl], queue: [Turn]) -> List<Bowl> {
 
   var bowls: List<Bowl> = seeded
   for at, prep in book.preps {
+    // Sharing out one tub leaves what's drawn from every other as it was.
     invariant differ_only_in_targets(bowls, seeded) and is_queue_of(bowls, queue)
     invariant every kind: Kind {
       (any done in 0..at { kind == :prep(book.preps[done].id) }) or draw_alike(bowls, seeded, kind)

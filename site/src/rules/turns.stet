@@ -37,9 +37,7 @@ pub fn queue_up(bowls: [Bowl], weighings: [Weighing]) -> List<Turn> {
     turns.append(more)
   }
 
-  spec unsorted = turns
   turns.sort_by(turn => turn.since)
-  prove every spot: Spot { ask_alike(turns, unsorted, spot) }
   turns
 }
 
@@ -79,10 +77,7 @@ fn turns_of_row(bowl: Bowl, spot: Spot, weighings: [Weighing]) -> List<Turn> {
   prove calls_for_more(bowl, row.line, row.wanted - 1, weighings)
     and not calls_for_more(bowl, row.line, row.wanted, weighings)
   for since, weighing in reverse weighings {
-    invariant every turn in turns {
-      turn.spot == spot and turn.since >= since and is_turn_of(bowl, turn)
-    }
-
+    // The row has needed to match `lead` ever since, and its turns so far make up the rest.
     invariant is_from(bowl, lead) and row.to_match(lead) + asked_by(turns, spot) == row.wanted
     invariant every count in 0..=since { asked_before(turns, spot, count) == 0 }
     invariant every count in since..=weighings.size {
@@ -110,9 +105,9 @@ fn turns_of_row(bowl: Bowl, spot: Spot, weighings: [Weighing]) -> List<Turn> {
     }
   }
 
+  // It needed nothing before the first weighing, so every gram has its turn.
   prove not calls_for_more(bowl, row.line, row.spoken_for(), weighings[..0])
   prove not has_needed_more(bowl, row.line, row.spoken_for(), weighings, 0)
-  prove has_needed(bowl, row, row.to_match(lead), weighings, 0)
   prove row.to_match(lead) == row.spoken_for()
   turns
 }
@@ -125,10 +120,6 @@ fn lead_after(bowl: Bowl, weighings: [Weighing]) -> Row? {
   }
 
   rescued = rescue(bowl, weighings)
-  prove every line: Line, grams: Int {
-    calls_for_more(bowl, line, grams, weighings) == calls_for_more(rescued, line, grams, weighings)
-  }
-
   worst = try worst_overpour(rescued, weighings)
   prove every line: Line, grams: Int {
     calls_for_more(rescued, line, grams, weighings)

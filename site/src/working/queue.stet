@@ -7,7 +7,6 @@ import ../rules/promises { are_given_their_turns }
 import ../rules/turns {
   Spot, Turn, asked_of, given_to, is_from, is_queue_of, is_turn_of, serving_one_more,
 }
-import ./arithmetic { Exact }
 import ./entered { shows_extra, shows_extras, shows_weights, shows_writing }
 import ./figures { Figure }
 import ./ledger { Ledger, Step, at_most, constant, minus, not_below_zero, over, plus, times }
@@ -73,7 +72,6 @@ fn enter_turn(edit ledger: Ledger, bowl: Bowl, turn: Turn, left: [Step]) {
   available = Figure.available(cell, turn.since)
   ledger.turn_to_bowl(bowl.id)
   ledger.work(available, "{name} to be had at {when}", left + [not_below_zero()])
-  prove ledger.shown(available) == max(0, spare)
 
   (before, after) = (Figure.wanted_before(cell, turn.since), Figure.wanted_after(cell, turn.since))
   from = enter_match(edit ledger, before, "before {when}", bowl, row, turn.former_lead)
@@ -107,9 +105,6 @@ fn enter_match(
     times(:typed(:percent(row.line.id))),
     over(:typed(:percent(lead.line.id))),
   ]
-  prove value_in(ledger.entries, steps)
-    == Exact { top: lead.in_bowl() * row.line.percent * 100_00, bottom: lead.line.percent * 100_00 }
-
   ledger.record(figure, "{row.line.name} to match {when}", grams, steps, :down)
   figure
 }
@@ -144,18 +139,12 @@ pub fn enter_extras(
 
   bowl = bowls[position]
   for at, row in bowl.rows {
-    invariant ledger.keeps(old ledger)
-    invariant every done in bowl.rows[..at] {
-      done.line.kind != kind or shows_extra(ledger, cell_of(bowl, done), done)
-    }
-
     invariant ledger.comes_to(left, unspent - rows_drawn(bowl.rows[..at], kind, :extra))
 
     if row.line.kind != kind or row.wanted == row.spoken_for() { continue }
     spec before = ledger
     extra = Figure.extra(cell_of(bowl, row))
     ledger.turn_to_bowl(bowl.id)
-    prove ledger.keeps(old ledger)
     steps = rations_of(ledger, bowls, Spot { bowl: position, row: at }, queue, kind)
     ledger.record(extra, "{row.line.name} for the rescue", row.extra(), steps)
     proof later_entries_change_no_sum(ledger.entries, before.entries, left)
@@ -173,7 +162,6 @@ fn rations_of(ledger: Ledger, bowls: [Bowl], spot: Spot, queue: [Turn], kind: Ki
   for at, turn in queue {
     invariant ledger.comes_to(steps, given_to(queue[..at], spot, kind, spare))
 
-    proof serving_one_more(queue, at, kind, spare)
     if turn.spot == spot and turn.kind == kind {
       steps.push(plus(ration_of(bowls[spot.bowl], turn)))
     }

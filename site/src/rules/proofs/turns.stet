@@ -34,7 +34,6 @@ proof fn less_rounds_to_no_more(
   require top * other_bottom <= other_top * bottom
   claim top * scale / bottom <= other_top * scale / other_bottom
 
-  prove top * scale * other_bottom <= other_top * scale * bottom
   prove top * scale / bottom * other_bottom <= other_top * scale
 }
 
@@ -66,15 +65,6 @@ proof fn other_bowls_change_no_need(
   require 0 <= at < weighings.size and weighings[at].bowl != bowl.id
   require has_needed(bowl, row, least, weighings, at + 1)
   claim has_needed(bowl, row, least, weighings, at)
-
-  prove every line: Id {
-    written_in(weighings[..at], bowl.id, line) == written_in(weighings[..at + 1], bowl.id, line)
-  }
-
-  prove every grams: Int {
-    calls_for_more(bowl, row.line, grams, weighings[..at])
-      == calls_for_more(bowl, row.line, grams, weighings[..at + 1])
-  }
 }
 
 spec fn ask_alike(queue: [Turn], other: [Turn], spot: Spot) -> Bool {
@@ -107,7 +97,7 @@ pub proof fn serving_one_more(queue: [Turn], at: Int, kind: Kind, spare: Int) {
   claim given_to(queue[..at + 1], turn.spot, kind, spare) <= asked_by(queue, turn.spot)
 }
 
-// Those from before any weighing are all served, or else no later one gets anything.
+// The turns from before any weighing are all served, or else no later one gets anything.
 proof fn old_turns_come_first(queue: [Turn], spot: Spot, kind: Kind, spare: Int, count: Int) {
   require is_oldest_first(queue) and every turn in queue { turn.spot != spot or turn.kind == kind }
   claim if is_enough_before(queue, kind, spare, count) {
@@ -120,9 +110,6 @@ proof fn old_turns_come_first(queue: [Turn], spot: Spot, kind: Kind, spare: Int,
     earlier = queue[..queue.size - 1]
     old_turns_come_first(earlier, spot, kind, spare, count)
     prove asked_of_before(earlier, kind, count) <= asked_of(earlier, kind)
-    prove if last.since < count {
-      asked_of_before(earlier, kind, count) == asked_of(earlier, kind)
-    }
   }
 }
 
