@@ -34,12 +34,22 @@ fn bowl_in(day: Day, id: BowlId) -> Bowl {
 
 fn boxes_of(bowl: Bowl) -> List<Grams?> { bowl.rows.map(row => row.written) }
 
-// What a baker would remember of one bowl: its boxes, and before each rescue, how they stood and
-// whether the one before was unfinished.
+// What a baker would remember of one bowl. `past` is how it stood before each weight, by how many
+// weighings it had by then, and `starts` says which of those began a rescue.
 data Memory {
   boxes: List<Grams?>,
-  before: List<(List<Grams?>, Bool)> = [],
+  starts: List<Int> = [],
   is_rescuing: Bool = false,
+  past: Map<Int, (List<Grams?>, List<Int>, Bool)> = Map(),
+}
+
+fn count_in(day: Day, id: BowlId) -> Int { day.weighings.count(it => it.bowl == id) }
+
+fn Memory.note(edit self, count: Int) { @past[count] = (@boxes, @starts, @is_rescuing) }
+
+fn Memory.go_back(edit self, count: Int) {
+  (boxes, starts, is_rescuing) = @past.get(count) else panic("no weight was written then")
+  self = Memory { ..self, boxes, starts, is_rescuing }
 }
 
 fn Memory.has_overpour(self, bowl: Bowl) -> Bool {
@@ -53,11 +63,12 @@ fn Memory.has_overpour(self, bowl: Bowl) -> Bool {
 fn shows_additions(bowl: Bowl) -> Bool { bowl.rows.any(row => row.to_add() > 0) }
 
 fn write_in(edit day: Day, edit memory: Memory, id: BowlId, at: Int, grams: Grams) {
-  bowl = bowl_in(day, id)
+  (bowl, count) = (bowl_in(day, id), count_in(day, id))
+  memory.note(count)
   day.apply(:set(:written(cell_of(bowl, bowl.rows[at])), grams))
   is_under_way = memory.is_rescuing and memory.has_overpour(bowl) and shows_additions(bowl)
   if grams > bowl.rows[at].planned and memory.boxes[at] != grams and not is_under_way {
-    memory.before.push((memory.boxes, memory.is_rescuing))
+    memory.starts.push(count)
     memory.is_rescuing = true
   }
 
@@ -97,12 +108,13 @@ fn perform(edit day: Day, edit memory: Memory, id: BowlId, act: Act) {
       at = Int(row) % bowl.rows.size
       day.apply(:rub_out(cell_of(bowl, bowl.rows[at])))
       if memory.boxes[at].take() is not none and not memory.has_overpour(bowl) {
-        memory = Memory { boxes: memory.boxes }
+        memory = Memory { boxes: memory.boxes, past: memory.past }
       }
     }
     :add => for at, row in bowl.rows {
       if row.to_add() == 0 { continue }
       target: Grams = row.target
+      memory.note(count_in(day, id))
       day.apply(:top_up(cell_of(bowl, row), target))
       memory.boxes[at] = target
       memory.is_rescuing = false
@@ -112,9 +124,9 @@ fn perform(edit day: Day, edit memory: Memory, id: BowlId, act: Act) {
       day.apply(:undo_rescue(id))
       expect day.weighings.size < count
 
-      // If she wrote no overpour, then an order made one, and she has nothing to remember.
-      (boxes, is_rescuing) = memory.before.pop() else (boxes_of(bowl_in(day, id)), false)
-      memory = Memory { ..memory, boxes, is_rescuing }
+      // If she wrote no overpour, then an order made one, and the sheet says where it began.
+      start = memory.starts.last() else count_in(day, id)
+      memory.go_back(start)
     }
     :undo => {
       day.apply(:rub_out_bowl(id))
@@ -274,6 +286,18 @@ test "an unfinished rescue is under way again once the one after it is undone" {
   (more, fewer) = (Edit.set(:ordered(country), 49), Edit.set(:ordered(country), 40))
   day = sample_after([pour(flour, 10_857), more, pour(flour, 13_000), fewer, :undo_rescue(load)])
   expect day.after([pour(salt, 330), :undo_rescue(load)]) == sample_after([fewer])
+}
+
+test "undoing a rescue that an order made brings back the one that was called off since" {
+  _ = day_after(3, [
+    :twice_here(:write(0, 0), :write(0, 5)),
+    :twice_here(:write_and_add_by_hand(1, 4), :empty(0)),
+    :order(2),
+    :twice_here(:undo, :write_and_add(0, 0)),
+    :order(0),
+    :twice_here(:undo, :nudge(0)),
+    :here(:undo),
+  ])
 }
 
 test "with nothing on record, a second slip in an unfinished rescue is undone with the first" {
