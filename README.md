@@ -16,8 +16,29 @@ It's written in Stet, whose pages are experimental. It has only been tried in Ch
 - **Press +10, or "What if…",** to try changes in pencil. Every figure that would change is listed. Ink it in, or rub it out.
 - **After an overpour, write the weight under Actual.** The sheet says what to add, how much dough is spare and whether the levain will stretch. This works for a soaker, a levain or the feed too. "I've added these" records the additions, so that a second slip starts from what's really in the bowl. That finishes the rescue, and so does any weight of yours that leaves nothing to add, even if the bowl goes short of levain.
 - **"Undo this rescue"** takes back that bowl's latest rescue, even after a reload, and leaves each of its boxes as it was just before. Press it again for the one before. A rescue begins with an overpour in a bowl that has nothing over or nothing to add, or with the first since a rescue was finished there. It takes in all that's written, added or emptied there until another begins. With nothing over, the button is "Clear these boxes", and empties them all.
-- **"Start a new day"** wipes the actual weights, and puts the kept starter in the jar, less any that you wrote has gone into a levain.
-- **Download a copy of your book** under Formulas. It has no actual weights, and opening one wipes those on the sheet.
+- **"Mark as made"** fixes what a load, a soaker, a levain or the feed holds, along with the tubs that it draws on, and the rest is planned around them. An empty box counts as weighed as planned. If any of those bowls has something to add, nothing is marked. "Not made after all" takes back one mark, unless a made bowl draws on it.
+- **"Start a new day"** wipes the actual weights and the marks, and puts the kept starter in the jar, less any that you wrote has gone into a levain, or that a made levain holds.
+- **Download a copy of your book** under Formulas. It has no actual weights or marks, and opening one wipes those on the sheet.
+
+## Bowls that are made
+
+- A made bowl keeps its ingredients, weights and hydration through any change of order, formula or setting, and its formula can't be removed. It has no boxes to write in, no rescue and no place in a queue. Its figures open down to the weights that it held when marked.
+- A made load counts for the whole loaves in its dough, less scrapings, at today's settings. The rest of the order is spread evenly over the fewest loads, which take the lowest free numbers. The sheet says how many loaves are over the order.
+- A made tub has left what it holds, less scrapings, what made bowls took and any starter that's kept back. If the other bowls need more, they share that in proportion to their needs, and a tie goes to the earlier on the sheet. If it's below nothing, they get none, and the sheet warns you.
+- A bowl that goes short still makes its full weight, from its ingredients from the stores. Rescues get what's left after that.
+- Marks are saved, and Undo and Redo cover them. Pencil plans around them, and can't change them.
+
+The ticket left these open.
+
+- A bowl draws on a tub if it holds at least a gram of it. A tub that a made bowl lists at 0 g isn't marked with it, but stays in the book.
+- A made bowl shows what it holds, without percentages or boxes. Its ingredients keep the names that they had, and its heading follows its formula's name. It no longer says that it went short.
+- Marking a bowl, or taking a mark back, is like a change of order for the other bowls. Their actual weights stay, and are held against the new plan. A bowl that's no longer made has its old places in the queues.
+- A bowl that names a tub twice takes a share for each line.
+- A rescue in a bowl that's planned short still asks for the formula. What it says that the bowl goes short is the whole shortfall, and includes the plan's.
+- A made load that's the only one left keeps its number in its name, unless that's 1.
+- The orders' loads and dough, the day's totals and the stores' "In all" count made bowls too. "Still to weigh" is all that the unmade bowls are to hold, with any rescues, whether or not their boxes are filled.
+- Once the feed is made, the jar no longer bears on it, and isn't warned about.
+- Nothing can be marked while a bread or a levain has no flour, since that might have nothing to make up its weight with. Only a copy that was edited by hand can be like that.
 
 ## The rules that it keeps
 
