@@ -1,10 +1,11 @@
 // Works the whole sheet out: backward to the plan, and then forward through what was weighed.
 import ./book { Book, Id, Kind, is_well_formed }
 import ./bowls { Bake, Bowl, BowlId, Part, drawn, total_drawn }
+import ./marks { Mark }
 import ./plan { plan_bake }
 import ./promises {
-  are_served_in_turn, asks_for_its_formula, bowl_count, covers_its_levains, fills_the_book,
-  follows_a_formula, gets_all_it_wants, has_all_from_the_stores, has_same_plan, is_feed_of,
+  are_served_in_turn, asks_for_its_formula, bowl_count, fills_the_book, follows_a_formula,
+  gets_all_it_wants, has_all_from_the_stores, has_same_plan, is_tonights_feed, is_as_marked,
   is_load_of, is_shared, is_tub_of, leads_the_rescue, planned_yield, stays_within_tub, tub_gives,
 }
 import ./rations {
@@ -21,8 +22,16 @@ import ./weighings { Weighing, without_bowl, written_in }
 part proofs/bake
 
 // Each stage is settled before the next, since a rescued levain has more to give to the doughs.
-pub fn work_out(book: Book, weighings: [Weighing]) -> Bake {
+pub fn work_out(book: Book, written: [Weighing]) -> Bake {
   spec left = starter_left(book, result)
+  spec counted = in_unmade_bowls(book, written)
+
+  // A made bowl holds just what it was marked with, and has no overpour and nothing to add.
+  claim if is_well_formed(book) {
+    every mark in book.marks {
+      result.bowl(mark.bowl) is some(bowl) and is_left_as_made(mark, bowl)
+    }
+  }
 
   // The starter that's kept back is all there, unless the scales say that someone has poured too
   // much starter. Even then, the sheet gives no more away.
@@ -30,11 +39,15 @@ pub fn work_out(book: Book, weighings: [Weighing]) -> Bake {
   claim left >= book.starter.kept or total_drawn(result.bowls, :starter, :extra) == 0
 
   // No bowl is to end with less of anything than she has written that it holds.
-  claim holds_all_that_is_written(result.feed, weighings)
-  claim every bowl in result.bowls { holds_all_that_is_written(bowl, weighings) }
+  claim holds_all_that_is_written(result.feed, counted)
+  claim every bowl in result.bowls { holds_all_that_is_written(bowl, counted) }
+  claim every bowl: BowlId, line: Id {
+    written_in(counted, bowl, line)
+      == if book.is_marked(bowl) { none } else { written_in(written, bowl, line) }
+  }
 
   // Each bowl is weighed out by its formula, and between them they fill the orders.
-  claim is_feed_of(book, result.feed) and covers_its_levains(book, result.feed, result.bowls)
+  claim is_tonights_feed(book, result.feed, result.bowls)
   claim every bowl in result.bowls { follows_a_formula(book, bowl) }
   claim if is_well_formed(book) { fills_the_book(book, result.bowls) }
 
@@ -66,10 +79,10 @@ pub fn work_out(book: Book, weighings: [Weighing]) -> Bake {
   }
 
   // Each of those goes to whatever has been needed longest.
-  claim are_served_in_turn([result.feed], :jar, weighings)
-  claim are_served_in_turn(result.bowls, :starter, weighings)
+  claim are_served_in_turn([result.feed], :jar, counted)
+  claim are_served_in_turn(result.bowls, :starter, counted)
   claim if is_well_formed(book) {
-    every prep in book.preps { are_served_in_turn(result.bowls, :prep(prep.id), weighings) }
+    every prep in book.preps { are_served_in_turn(result.bowls, :prep(prep.id), counted) }
   }
 
   // The working explains that by these queues.
@@ -80,6 +93,7 @@ pub fn work_out(book: Book, weighings: [Weighing]) -> Bake {
   claim every bowl in result.bowls { has_all_from_the_stores(bowl) }
 
   plan = plan_bake(book)
+  weighings = in_unmade_bowls(book, written)
   feeds = [rescue(plan.feed, weighings)]
   feed_queue = queue_up(feeds, weighings)
   feed = share(feeds, feed_queue, :jar, book.starter.in_jar)[0]
@@ -123,6 +137,17 @@ pub fn work_out(book: Book, weighings: [Weighing]) -> Bake {
   }
 
   Bake { feed, bowls, feed_queue, queue }
+}
+
+// A made bowl's weighings are set aside, in case she takes the mark back.
+pub fn in_unmade_bowls(book: Book, weighings: [Weighing]) -> List<Weighing> {
+  weighings.filter(it => not book.is_marked(it.bowl))
+}
+
+pub spec fn is_left_as_made(mark: Mark, bowl: Bowl) -> Bool {
+  is_as_marked(mark, bowl) and every row in bowl.rows {
+    row.written is none and row.target == row.planned and row.wanted == row.planned
+  }
 }
 
 pub spec fn shows_plan(bake: Bake, plan: Bake, id: BowlId) -> Bool {

@@ -1,6 +1,8 @@
-// The book is all that the baker has typed before the weighing starts: her orders, her formulas and
-// the facts of her bakehouse. Everything else is worked out from it.
+// The book is all that the plan is worked out from: the baker's orders, her formulas, the facts of
+// her bakehouse and the bowls that she has already made.
 import json { Json }
+import ./bowls { BowlId, feed_id }
+import ./marks { Mark }
 
 // Formulas and their lines draw their ids from one series, and an id is never used again.
 pub type Id = Int
@@ -60,6 +62,7 @@ pub data Book {
   bowl_scrapings: Scrapings,
   tub_scrapings: Scrapings,
   next_id: Id,
+  marks: List<Mark> = [],
 }
 
 pub Kind is Json
@@ -74,6 +77,12 @@ pub fn Book.bread(self, id: Id) -> Bread? { @breads.first_where(bread => bread.i
 
 pub fn Book.prep(self, id: Id) -> Prep? { @preps.first_where(prep => prep.id == id) }
 
+pub fn Book.mark_of(self, bowl: BowlId) -> Mark? { @marks.first_where(mark => mark.bowl == bowl) }
+
+pub fn Book.marks_of(self, formula: Id) -> List<Mark> { @marks.filter(mark => mark.bowl.formula == formula) }
+
+pub fn Book.is_marked(self, bowl: BowlId) -> Bool { @marks.any(mark => mark.bowl == bowl) }
+
 // Whether every id is its own, and each formula draws only on the stage before it: a dough on
 // levains and soakers, a levain on the starter, and the feed on the jar.
 pub fn Book.is_sound(self) -> Bool {
@@ -87,12 +96,35 @@ pub fn Book.is_sound(self) -> Bool {
 
   Set.of(ids).size == ids.size
     and ids.all(id => starter_id < id < @next_id)
-    and dough_lines.all(
-      line => not line.kind.is_made() or @preps.any(prep => line.kind == :prep(prep.id))
-    )
-    and prep_lines.all(line => not line.kind.is_made() or line.kind == :starter)
-    and @starter.lines[0].kind == :jar
-    and @starter.lines[1..].all(line => not line.kind.is_made())
+    and @are_for_a_dough(dough_lines)
+    and are_for_a_prep(prep_lines)
+    and are_for_the_feed(@starter.lines)
+    and Set.of(@marks.map(mark => mark.bowl)).size == @marks.size
+    and @marks.all(mark => @has_place_for(mark))
+}
+
+fn Book.has_place_for(self, mark: Mark) -> Bool {
+  claim if result { suits_its_bowl(mark, self) }
+
+  if Set.of(mark.lines.map(line => line.id)).size != mark.lines.size { return false }
+  if mark.bowl == feed_id { return are_for_the_feed(mark.lines) }
+  if @preps.any(prep => mark.bowl == BowlId { formula: prep.id }) {
+    return are_for_a_prep(mark.lines)
+  }
+
+  @breads.any(bread => bread.id == mark.bowl.formula) and @are_for_a_dough(mark.lines)
+}
+
+fn Book.are_for_a_dough(self, lines: [Line]) -> Bool {
+  lines.all(line => not line.kind.is_made() or @preps.any(prep => line.kind == :prep(prep.id)))
+}
+
+fn are_for_a_prep(lines: [Line]) -> Bool {
+  lines.all(line => not line.kind.is_made() or line.kind == :starter)
+}
+
+fn are_for_the_feed(lines: [Line]) -> Bool {
+  lines[0].kind == :jar and lines[1..].all(line => not line.kind.is_made())
 }
 
 // As much of being sound as the claims about the sheet rely on. It leaves out the lines' ids.
@@ -101,6 +133,16 @@ pub spec fn is_well_formed(book: Book) -> Bool {
     and (every bread in book.breads { suits_a_dough(bread.lines, book.preps) })
     and (every prep in book.preps { suits_a_prep(prep.lines) })
     and suits_the_feed(book.starter.lines)
+    and book.marks.all_distinct(mark => mark.bowl)
+    and (every mark in book.marks { suits_its_bowl(mark, book) })
+}
+
+pub spec fn suits_its_bowl(mark: Mark, book: Book) -> Bool {
+  (mark.bowl == feed_id and suits_the_feed(mark.lines))
+    or ((any prep in book.preps { mark.bowl == BowlId { formula: prep.id } })
+      and suits_a_prep(mark.lines))
+    or ((any bread in book.breads { mark.bowl.formula == bread.id })
+      and suits_a_dough(mark.lines, book.preps))
 }
 
 pub spec fn has_own_ids(book: Book) -> Bool {

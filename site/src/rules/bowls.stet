@@ -1,11 +1,13 @@
 // A bowl is anything that's weighed up in one go: a mixer load, a levain, a soaker or the feed.
 import json { Json }
-import ./book { Grams, Id, Kind, Line }
+import ./book { Grams, Id, Kind, Line, starter_id }
 import ./turns { Turn }
 
 // Loads count from 1, and only a bread has more than one.
 pub data BowlId { formula: Id, load: Int = 1 }
 pub BowlId is Json
+
+pub const feed_id = BowlId { formula: starter_id }
 
 // One ingredient of a bowl. `written` is the actual weight, if she has written one in its box.
 // `wanted` is what the formula asks for after any overpour, and `target` is as much of that as can

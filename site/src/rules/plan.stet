@@ -3,19 +3,20 @@ import ./book {
   Allowance, Book, Bread, Id, Line, Prep, Starter, has_own_ids, hundred_percent, is_well_formed,
   starter_id,
 }
-import ./bowls { Bake, Bowl, BowlId, Row, drawn, rows_drawn, total_drawn }
+import ./bowls { Bake, Bowl, BowlId, Row, drawn, feed_id, rows_drawn, total_drawn }
 import ./promises {
   bowl_count, covers_its_doughs, covers_its_levains, fewest_loads, fills_the_book,
   follows_a_formula, is_even_load, is_feed_of, is_load_of, is_shared_out, is_tub_of, meets_order,
-  planned_yield,
+  planned_yield, is_planned_tub, is_tonights_feed, rest_of_order, whole_loaves, follows_a_mark,
 }
 import ./shares { is_near_share, share_out }
 
 pub fn plan_bake(book: Book) -> Bake {
   // Every levain gets its starter, and what's kept back for tomorrow is still there.
-  claim result.feed.total - book.tub_scrapings - total_drawn(result.bowls, :starter, :planned)
-    >= book.starter.kept
-  claim is_feed_of(book, result.feed) and covers_its_levains(book, result.feed, result.bowls)
+  claim book.is_marked(feed_id)
+    or result.feed.total - book.tub_scrapings - total_drawn(result.bowls, :starter, :planned)
+      >= book.starter.kept
+  claim is_tonights_feed(book, result.feed, result.bowls)
   claim every bowl in result.bowls { follows_a_formula(book, bowl) }
   claim if is_well_formed(book) { fills_the_book(book, result.bowls) }
 
@@ -23,13 +24,16 @@ pub fn plan_bake(book: Book) -> Bake {
   tubs = plan_preps(book, loads)
   proof if is_well_formed(book) {
     prove every bread in book.breads { bowl_count(tubs, bread.id) == 0 }
-    prove every bread in book.breads { planned_yield(tubs, bread.id, book.bowl_scrapings) == 0 }
+    prove every bread in book.breads {
+      planned_yield(tubs, bread.id, book.bowl_scrapings, piece_weight(bread)) == 0
+    }
+
     prove every bread in book.breads { meets_order(book, loads + tubs, bread) }
-    prove every at, prep in book.preps { covers_its_doughs(book, prep, tubs[at], loads + tubs) }
+    prove every at, prep in book.preps { is_planned_tub(book, prep, tubs[at], loads + tubs) }
   }
 
   bowls = loads + tubs
-  Bake { feed: plan_feed(book, bowls), bowls }
+  Bake { feed: book.mark_of(feed_id)?.as_bowl() else plan_feed(book, bowls), bowls }
 }
 
 fn plan_doughs(book: Book) -> List<Bowl> {
@@ -52,18 +56,21 @@ fn plan_doughs(book: Book) -> List<Bowl> {
       every done in 0..at { meets_order(book, loads, book.breads[done]) }
     }
 
-    more = plan_loads(book, bread)
+    more = book.marks_of(bread.id).map(mark => mark.as_bowl()) + plan_loads(book, bread)
     prove every id: Id {
       bowl_count(more, id) == if id == bread.id { more.size } else { 0 }
     }
 
     prove if has_own_ids(book) { bowl_count(loads, bread.id) == 0 }
     prove meets_order(book, more, bread)
-    prove every other: Id {
-      other == bread.id or planned_yield(more, other, book.bowl_scrapings) == 0
+    prove every other: Id, piece: Int {
+      other == bread.id or planned_yield(more, other, book.bowl_scrapings, piece) == 0
     }
 
-    prove if has_own_ids(book) { planned_yield(loads, bread.id, book.bowl_scrapings) == 0 }
+    prove if has_own_ids(book) {
+      planned_yield(loads, bread.id, book.bowl_scrapings, piece_weight(bread)) == 0
+    }
+
     loads.append(more)
   }
 
@@ -95,27 +102,51 @@ pub fn most_per_load(book: Book, bread: Bread) -> Int {
   max(1, (book.mixer - book.bowl_scrapings) / piece_weight(bread))
 }
 
-// Spreads an order evenly over as few loads as will hold it.
+// A made load counts for the whole loaves in its dough, at today's weights.
+pub fn loaves_in(book: Book, bread: Bread, total: Int) -> Int {
+  claim result == whole_loaves(total, book.bowl_scrapings, piece_weight(bread))
+
+  max(0, total - book.bowl_scrapings) / piece_weight(bread)
+}
+
+fn loaves_to_mix(book: Book, bread: Bread) -> Int {
+  claim result == rest_of_order(book, bread)
+
+  made = book.marks_of(bread.id)
+  max(0, bread.ordered - made.sum(mark => loaves_in(book, bread, mark.total())))
+}
+
+// Spreads the rest of an order evenly over as few loads as will hold it.
 pub fn loaves_by_load(book: Book, bread: Bread) -> List<Int> {
-  claim result.sum() == bread.ordered
+  claim result.sum() == rest_of_order(book, bread)
   claim every loaves in result { 0 <= loaves <= most_per_load(book, bread) }
   claim result.size == fewest_loads(book, bread)
-  claim every loaves in result { is_near_share(loaves, bread.ordered, 1, result.size) }
+  claim every loaves in result {
+    is_near_share(loaves, rest_of_order(book, bread), 1, result.size)
+  }
 
-  if bread.ordered == 0 { return [] }
-  loads = bread.ordered.ceil_div(most_per_load(book, bread))
-  share_out(bread.ordered, List.filled(loads, 1))
+  rest = loaves_to_mix(book, bread)
+  if rest == 0 { return [] }
+  share_out(rest, List.filled(rest.ceil_div(most_per_load(book, bread)), 1))
 }
 
 fn plan_loads(book: Book, bread: Bread) -> List<Bowl> {
-  // What comes out of the mixer is exactly the dough that the order needs.
-  claim result.sum(load => load.total - book.bowl_scrapings) == bread.ordered * piece_weight(bread)
+  // What comes out of the mixer is exactly the dough that the rest of the order needs.
+  claim result.sum(load => load.total - book.bowl_scrapings)
+    == rest_of_order(book, bread) * piece_weight(bread)
   claim if fits_mixer(book, bread) {
     every load in result { load.total <= book.mixer }
   }
 
   claim result.size == fewest_loads(book, bread)
-  claim every at, load in result { is_load_of(book, bread, load) and load.id.load == at + 1 }
+  claim every load in result {
+    is_load_of(book, bread, load) and not book.is_marked(load.id)
+  }
+
+  // Each has the lowest number that's free.
+  claim every at, load in result {
+    is_next_free(book, if at == 0 { 0 } else { result[at - 1].id.load }, load.id)
+  }
 
   piece = piece_weight(bread)
   counts = loaves_by_load(book, bread)
@@ -125,18 +156,31 @@ fn plan_loads(book: Book, bread: Bread) -> List<Bowl> {
 
     total = loaves * piece + book.bowl_scrapings
     prove is_even_load(book, bread, total)
-    id = BowlId { formula: bread.id, load: at + 1 }
+    id = next_free(book, bread.id, loads.last()?.id.load else 0)
     loads.push(Bowl(id, total, weigh_up(total, bread.lines)))
   }
 
   loads
 }
 
+fn next_free(book: Book, formula: Id, last: Int) -> BowlId {
+  claim result.formula == formula and is_next_free(book, last, result)
+
+  var id = BowlId { formula, load: last + 1 }
+  while book.is_marked(id) { id.load += 1 }
+
+  id
+}
+
+spec fn is_next_free(book: Book, last: Int, id: BowlId) -> Bool {
+  id.load > last
+    and not book.is_marked(id)
+    and every load in last + 1..id.load { book.is_marked(BowlId { ..id, load }) }
+}
+
 fn plan_preps(book: Book, loads: [Bowl]) -> List<Bowl> {
   claim result.size == book.preps.size
-  claim every at, tub in result {
-    is_tub_of(book.preps[at], tub) and covers_its_doughs(book, book.preps[at], tub, loads)
-  }
+  claim every at, tub in result { is_planned_tub(book, book.preps[at], tub, loads) }
 
   claim if is_well_formed(book) {
     every id: Id { total_drawn(result, :prep(id), :planned) == 0 }
@@ -144,7 +188,7 @@ fn plan_preps(book: Book, loads: [Bowl]) -> List<Bowl> {
 
   var tubs = List<Bowl>()
   for prep in book.preps {
-    tub = plan_prep(book, prep, loads)
+    tub = book.mark_of(BowlId { formula: prep.id })?.as_bowl() else plan_prep(book, prep, loads)
     prove if is_well_formed(book) {
       every id: Id { rows_drawn(tub.rows, :prep(id), :planned) == 0 }
     }

@@ -3,7 +3,8 @@
 import ./book {
   Allowance, Book, Bread, Id, Kind, Line, Prep, is_well_formed, starter_id, suits_a_prep,
 }
-import ./bowls { Bake, Bowl, BowlId, Row, rows_drawn, total_drawn }
+import ./bowls { Bake, Bowl, BowlId, Row, feed_id, rows_drawn, total_drawn }
+import ./marks { Mark }
 import ./plan { piece_weight }
 import ./shares { is_near_share }
 import ./turns { Spot, Turn, given_to, is_queue_of }
@@ -17,12 +18,40 @@ pub spec fn is_shared_out(total: Int, rows: [Row], lines: [Line]) -> Bool {
   }
 }
 
-pub spec fn fewest_loads(book: Book, bread: Bread) -> Int {
-  Int(bread.ordered).ceil_div(max(1, (book.mixer - book.bowl_scrapings) / piece_weight(bread)))
+// The whole loaves in a load's dough, less its scrapings.
+pub spec fn whole_loaves(total: Int, scrapings: Int, piece: Int) -> Int {
+  opaque
+
+  claim result >= 0
+
+  if piece > 0 { max(0, total - scrapings) / piece } else { 0 }
 }
 
-// A load is a whole number of loaves, and an even share of the order. It fits the mixer, unless a
-// single loaf doesn't.
+pub spec fn loaves_made(book: Book, bread: Bread) -> Int {
+  claim result >= 0
+
+  book.marks.sum(mark => if mark.bowl.formula == bread.id {
+    whole_loaves(mark.weights.sum(), book.bowl_scrapings, piece_weight(bread))
+  } else {
+    0
+  })
+}
+
+pub spec fn loads_made(book: Book, bread: Bread) -> Int {
+  book.marks.count(mark => mark.bowl.formula == bread.id)
+}
+
+pub spec fn rest_of_order(book: Book, bread: Bread) -> Int {
+  max(0, bread.ordered - loaves_made(book, bread))
+}
+
+pub spec fn fewest_loads(book: Book, bread: Bread) -> Int {
+  rest_of_order(book, bread)
+    .ceil_div(max(1, (book.mixer - book.bowl_scrapings) / piece_weight(bread)))
+}
+
+// A load that's still to mix is a whole number of loaves, and an even share of the rest of the
+// order. It fits the mixer, unless a single loaf doesn't.
 pub spec fn is_load_of(book: Book, bread: Bread, bowl: Bowl) -> Bool {
   bowl.id.formula == bread.id
     and is_even_load(book, bread, bowl.total)
@@ -34,7 +63,7 @@ pub spec fn is_even_load(book: Book, bread: Bread, total: Int) -> Bool {
   opaque
   loaves = (total - book.bowl_scrapings) / piece_weight(bread)
   total == loaves * piece_weight(bread) + book.bowl_scrapings
-    and is_near_share(loaves, bread.ordered, 1, fewest_loads(book, bread))
+    and is_near_share(loaves, rest_of_order(book, bread), 1, fewest_loads(book, bread))
 }
 
 pub spec fn is_tub_of(prep: Prep, bowl: Bowl) -> Bool {
@@ -52,23 +81,57 @@ pub spec fn is_feed_of(book: Book, bowl: Bowl) -> Bool {
     and is_shared_out(bowl.total - bowl.rows[0].planned, bowl.rows[1..], lines[1..])
 }
 
+// It's planned at just what it held when it was marked.
+pub spec fn is_as_marked(mark: Mark, bowl: Bowl) -> Bool {
+  bowl.id == mark.bowl
+    and bowl.total == mark.weights.sum()
+    and bowl.rows.size == mark.lines.size
+    and every at, row in bowl.rows {
+      row.line == mark.lines[at] and row.planned == mark.weights[at]
+    }
+}
+
+pub spec fn follows_a_mark(book: Book, bowl: Bowl) -> Bool {
+  any mark in book.marks { is_as_marked(mark, bowl) }
+}
+
+pub spec fn is_tonights_feed(book: Book, feed: Bowl, bowls: [Bowl]) -> Bool {
+  if book.is_marked(feed_id) { return feed.id == feed_id and follows_a_mark(book, feed) }
+  is_feed_of(book, feed) and covers_its_levains(book, feed, bowls)
+}
+
 pub spec fn follows_a_formula(book: Book, bowl: Bowl) -> Bool {
+  if book.is_marked(bowl.id) {
+    return follows_a_mark(book, bowl) and is_in_the_book(book, bowl.id)
+  }
+
   (any bread in book.breads { is_load_of(book, bread, bowl) })
     or (any prep in book.preps { is_tub_of(prep, bowl) })
 }
 
-// What a formula's bowls are planned to give, when each has left its scrapings behind.
-pub spec fn planned_yield(bowls: [Bowl], formula: Id, scrapings: Int) -> Int {
-  bowls.sum(bowl => if bowl.id.formula == formula { bowl.total - scrapings } else { 0 })
+pub spec fn is_in_the_book(book: Book, id: BowlId) -> Bool {
+  (any bread in book.breads { id.formula == bread.id })
+    or (any prep in book.preps { id == BowlId { formula: prep.id } })
+}
+
+// The loaves that a bread's loads are planned to give, whether they're made or not.
+pub spec fn planned_yield(bowls: [Bowl], formula: Id, scrapings: Int, piece: Int) -> Int {
+  bowls.sum(bowl => if bowl.id.formula == formula {
+    whole_loaves(bowl.total, scrapings, piece)
+  } else {
+    0
+  })
 }
 
 pub spec fn bowl_count(bowls: [Bowl], formula: Id) -> Int {
   bowls.count(bowl => bowl.id.formula == formula)
 }
 
+// The loads come to just the order, unless those that are made come to more.
 pub spec fn meets_order(book: Book, bowls: [Bowl], bread: Bread) -> Bool {
-  planned_yield(bowls, bread.id, book.bowl_scrapings) == bread.ordered * piece_weight(bread)
-    and bowl_count(bowls, bread.id) == fewest_loads(book, bread)
+  planned_yield(bowls, bread.id, book.bowl_scrapings, piece_weight(bread))
+      == max(bread.ordered, loaves_made(book, bread))
+    and bowl_count(bowls, bread.id) == loads_made(book, bread) + fewest_loads(book, bread)
 }
 
 pub spec fn with_margin(needed: Int, spare: Allowance) -> Int {
@@ -92,13 +155,23 @@ pub spec fn covers_its_levains(book: Book, feed: Bowl, bowls: [Bowl]) -> Bool {
     == with_margin(total_drawn(bowls, :starter, :planned), book.starter.spare)
 }
 
-// Every order is met, every levain and soaker covers its doughs, and no bowl is there twice.
+pub spec fn is_planned_tub(book: Book, prep: Prep, tub: Bowl, bowls: [Bowl]) -> Bool {
+  if book.is_marked(tub.id) {
+    return tub.id == BowlId { formula: prep.id } and follows_a_mark(book, tub)
+  }
+
+  is_tub_of(prep, tub) and covers_its_doughs(book, prep, tub, bowls)
+}
+
+// Every order is met, every levain and soaker is made or covers its doughs, every made bowl is
+// there, and no bowl is there twice.
 pub spec fn fills_the_book(book: Book, bowls: [Bowl]) -> Bool {
   (every bread in book.breads { meets_order(book, bowls, bread) })
     and (every prep in book.preps {
-      any tub in bowls {
-        is_tub_of(prep, tub) and covers_its_doughs(book, prep, tub, bowls)
-      }
+      any tub in bowls { is_planned_tub(book, prep, tub, bowls) }
+    })
+    and (every mark in book.marks {
+      mark.bowl == feed_id or any bowl in bowls { bowl.id == mark.bowl }
     })
     and bowls.all_distinct(bowl => bowl.id)
 }
@@ -220,27 +293,31 @@ pub spec fn has_one_bowl(bowls: [Bowl], formula: Id) -> Bool {
 
 // The plan's promises, as they're met by going through the book.
 pub spec fn is_planned(book: Book, bake: Bake) -> Bool {
-  is_feed_of(book, bake.feed)
-    and covers_its_levains(book, bake.feed, bake.bowls)
+  is_tonights_feed(book, bake.feed, bake.bowls)
     and (every bread in book.breads { has_its_loads(book, bake.bowls, bread) })
     and (every prep in book.preps { has_its_tub(book, bake.bowls, prep) })
 }
 
 pub spec fn has_its_loads(book: Book, bowls: [Bowl], bread: Bread) -> Bool {
-  bowl_count(bowls, bread.id) == fewest_loads(book, bread)
-    and every load in bowls { load.id.formula != bread.id or is_load_of(book, bread, load) }
+  every load in bowls {
+    load.id.formula != bread.id
+      or if book.is_marked(load.id) {
+        follows_a_mark(book, load)
+      } else {
+        is_load_of(book, bread, load)
+      }
+  }
 }
 
 pub spec fn has_its_tub(book: Book, bowls: [Bowl], prep: Prep) -> Bool {
   suits_a_prep(prep.lines) and every tub in bowls {
-    tub.id.formula != prep.id
-      or (is_tub_of(prep, tub) and covers_its_doughs(book, prep, tub, bowls))
+    tub.id.formula != prep.id or is_planned_tub(book, prep, tub, bowls)
   }
 }
 
 pub proof fn promises_hold_by_formula(book: Book, bake: Bake) {
   require is_well_formed(book) and fills_the_book(book, bake.bowls)
-  require is_feed_of(book, bake.feed) and covers_its_levains(book, bake.feed, bake.bowls)
+  require is_tonights_feed(book, bake.feed, bake.bowls)
   require every bowl in bake.bowls { follows_a_formula(book, bowl) }
   claim is_laid_out(book, bake)
   claim is_planned(book, bake)

@@ -14,7 +14,7 @@ pub fn faults(ledger: Ledger) -> List<Text> {
     }
 
     earlier.add(figure)
-    if figure is :typed(_) { continue }
+    if figure.is_typed() { continue }
     (number, unit) = (working.amount.number, working.amount.unit)
     exact = ledger.exact(working.steps)
     is_right = match working.rounding {
@@ -25,7 +25,7 @@ pub fn faults(ledger: Ledger) -> List<Text> {
     if not is_right { found.push("{working.label()} doesn't come to {number}") }
 
     // A zero may be a sum of nothing, such as the flour in a soaker of seeds.
-    if number != 0 and trail_from(ledger, figure).last() is not some(:typed(_)) {
+    if number != 0 and trail_from(ledger, figure).last()?.is_typed() != true {
       found.push("{working.label()} isn't followed down to what she typed")
     }
   }

@@ -3,6 +3,7 @@ import ../rules/amounts { Amount }
 import ../rules/book { Allowance, Book, Bread, Id, Kind, Prep, hundred_percent, starter_id }
 import ../rules/bowls { Bake, Bowl, BowlId, Row, rows_drawn, total_drawn }
 import ../rules/fields { cell_of }
+import ../rules/marks { Mark }
 import ../rules/plan
 import ../rules/promises {
   covers_its_doughs, covers_its_levains, fewest_loads, has_its_loads, is_even_load, is_feed_of,
@@ -11,10 +12,11 @@ import ../rules/promises {
 import ../rules/shares { is_near_share }
 import ./entered {
   shows_bakehouse, shows_book, shows_bread, shows_formula, shows_need, shows_prep, shows_weight,
-  shows_weights,
+  shows_weights, shows_piece,
 }
 import ./figures { Figure }
 import ./ledger { Ledger, Step, at_most, constant, minus, over, plus, times }
+import ./made { enter_made, enter_made_load, enter_rest_of_order }
 import ./typed { feed_place }
 
 pub fn enter_plan(edit ledger: Ledger, book: Book, bake: Bake) {
@@ -43,10 +45,25 @@ pub fn enter_plan(edit ledger: Ledger, book: Book, bake: Bake) {
       shows_weights(ledger, bowl) or every row in bowl.rows { row.line.kind != :prep(prep.id) }
     }
 
-    enter_prep(edit ledger, book, prep, bake.tub(prep.id), takers)
+    tub = bake.tub(prep.id)
+    ledger.turn_to(prep.name)
+    if book.mark_of(tub.id) is some(mark) {
+      enter_made(edit ledger, mark)
+      enter_need(edit ledger, :prep(prep.id), takers)
+    } else {
+      enter_prep(edit ledger, book, prep, tub, takers)
+    }
   }
 
-  enter_feed(edit ledger, book, bake.feed, takers)
+  ledger.turn_to(feed_place)
+  if book.mark_of(bake.feed.id) is some(mark) {
+    enter_made(edit ledger, mark)
+    enter_need(edit ledger, :starter, takers)
+    enter_fresh_percent(edit ledger, book)
+  } else {
+    enter_feed(edit ledger, book, bake.feed, takers)
+  }
+
   enter_totals(edit ledger, book)
 }
 
@@ -67,14 +84,38 @@ fn enter_bread(edit ledger: Ledger, book: Book, bake: Bake, bread: Bread) {
   claim ledger.keeps(old ledger) and shows_bowls_of(ledger, bake, bread.id)
 
   loads = bake.bowls_of(bread.id)
-  enter_order(edit ledger, book, bread, loads.size)
-  enter_loads(edit ledger, book, bread, loads)
+  made = book.marks_of(bread.id).sorted_by(mark => mark.bowl.load)
+  enter_piece(edit ledger, book, bread)
+  for mark in made {
+    ledger.turn_to(load_name(bread, mark.bowl, loads.size))
+    enter_made_load(edit ledger, book, bread, mark)
+  }
+
+  ledger.turn_to(bread.name)
+  rest = enter_order(edit ledger, book, bread, made)
+  for load in loads {
+    if book.is_marked(load.id) { continue }
+    ledger.turn_to(load_name(bread, load.id, loads.size))
+    enter_load(edit ledger, book, bread, load, rest)
+  }
+
+  ledger.turn_to(bread.name)
+  in_all: List<Step> = if loads.is_empty() {
+    [plus(:typed(:ordered(bread.id))), times(:piece(bread.id))]
+  } else {
+    loads.map(load => plus(:total(load.id)))
+  }
+
+  ledger.work(:dough(bread.id), "Dough in all", in_all)
 }
 
-fn enter_order(edit ledger: Ledger, book: Book, bread: Bread, loads: Int) {
+fn load_name(bread: Bread, load: BowlId, loads: Int) -> Text {
+  if loads == 1 and load.load == 1 { bread.name } else { "{bread.name}, load {load.load}" }
+}
+
+fn enter_piece(edit ledger: Ledger, book: Book, bread: Bread) {
   proved require shows_bakehouse(ledger, book) and shows_bread(ledger, bread)
-  proved require loads == fewest_loads(book, bread)
-  claim shows_order(ledger, book, bread)
+  claim shows_piece(ledger, book, bread)
   claim ledger.keeps(old ledger)
 
   id = bread.id
@@ -89,45 +130,44 @@ fn enter_order(edit ledger: Ledger, book: Book, bread: Bread, loads: Int) {
   filling = [plus(:typed(:mixer)), minus(:typed(:bowl_scrapings)), over(:piece(id)), one]
   most = plan.most_per_load(book, bread)
   ledger.record(:most_per_load(id), "Most loaves in a load", most, filling, :down)
-
-  splitting = [plus(:typed(:ordered(id))), over(:most_per_load(id))]
-  ledger.record(:loads(id), "Mixer loads", loads, splitting, :up)
 }
 
-spec fn shows_order(ledger: Ledger, book: Book, bread: Bread) -> Bool {
-  ledger.shown(:piece(bread.id)) == plan.piece_weight(bread)
-    and ledger.shown(:loads(bread.id)) == fewest_loads(book, bread)
-}
-
-fn enter_loads(edit ledger: Ledger, book: Book, bread: Bread, loads: [Bowl]) {
-  proved require shows_order(ledger, book, bread)
-  proved require shows_bakehouse(ledger, book) and shows_bread(ledger, bread)
-  proved require every load in loads { is_load_of(book, bread, load) }
+// Enters how many loads there are, and returns the figures for the loaves and loads still to mix.
+fn enter_order(edit ledger: Ledger, book: Book, bread: Bread, made: [Mark]) -> (Figure, Figure) {
   claim ledger.keeps(old ledger)
-  claim every load in loads { shows_weights(ledger, load) }
 
-  spreading = [plus(:typed(:ordered(bread.id))), over(:loads(bread.id))]
-  for at, load in loads {
-    invariant ledger.keeps(old ledger)
-    invariant every done in loads[..at] { shows_weights(ledger, done) }
-
-    ledger.turn_to(if loads.size == 1 { bread.name } else { "{bread.name}, load {load.id.load}" })
-    loaves = (load.total - book.bowl_scrapings) / plan.piece_weight(bread)
-    proof unfold is_even_load(book, bread, load.total)
-    ledger.record(:loaves(load.id), "Loaves in the load", loaves, spreading, :shared)
-    steps = [plus(:loaves(load.id)), times(:piece(bread.id)), plus(:typed(:bowl_scrapings))]
-    ledger.record(:total(load.id), "Dough to mix", load.total, steps)
-    enter_shares(edit ledger, load, load.rows, :total(load.id), :total_percent(bread.id))
+  id = bread.id
+  if not made.is_empty() {
+    enter_rest_of_order(edit ledger, book, bread, made)
+    return (:loaves_to_mix(id), :loads_to_mix(id))
   }
 
-  ledger.turn_to(bread.name)
-  in_all: List<Step> = if loads.is_empty() {
-    [plus(:typed(:ordered(bread.id))), times(:piece(bread.id))]
-  } else {
-    loads.map(load => plus(:total(load.id)))
-  }
+  ledger.work(
+    :loads(id),
+    "Mixer loads",
+    [plus(:typed(:ordered(id))), over(:most_per_load(id))],
+    :up,
+  )
+  (:typed(:ordered(id)), :loads(id))
+}
 
-  ledger.work(:dough(bread.id), "Dough in all", in_all)
+fn enter_load(edit ledger: Ledger, book: Book, bread: Bread, load: Bowl, rest: (Figure, Figure)) {
+  proved require shows_piece(ledger, book, bread) and is_load_of(book, bread, load)
+  proved require shows_bakehouse(ledger, book) and shows_bread(ledger, bread)
+  claim ledger.keeps(old ledger) and shows_weights(ledger, load)
+
+  loaves = plan.loaves_in(book, bread, load.total)
+  proof unfold is_even_load(book, bread, load.total)
+  ledger.record(
+    :loaves(load.id),
+    "Loaves in the load",
+    loaves,
+    [plus(rest.0), over(rest.1)],
+    :shared,
+  )
+  steps = [plus(:loaves(load.id)), times(:piece(bread.id)), plus(:typed(:bowl_scrapings))]
+  ledger.record(:total(load.id), "Dough to mix", load.total, steps)
+  enter_shares(edit ledger, load, load.rows, :total(load.id), :total_percent(bread.id))
 }
 
 fn enter_prep(edit ledger: Ledger, book: Book, prep: Prep, tub: Bowl, takers: [Bowl]) {
@@ -137,7 +177,6 @@ fn enter_prep(edit ledger: Ledger, book: Book, prep: Prep, tub: Bowl, takers: [B
   proved require shows_prep(ledger, prep) and is_tub_of(prep, tub)
   claim ledger.keeps(old ledger) and shows_weights(ledger, tub)
 
-  ledger.turn_to(prep.name)
   var steps = enter_demand(edit ledger, prep.id, :prep(prep.id), takers)
 
   // A tub that isn't used has no scrapings.
@@ -153,7 +192,6 @@ fn enter_feed(edit ledger: Ledger, book: Book, feed: Bowl, takers: [Bowl]) {
   proved require shows_formula(ledger, starter_id, book.starter.lines) and is_feed_of(book, feed)
   claim ledger.keeps(old ledger) and shows_weights(ledger, feed)
 
-  ledger.turn_to(feed_place)
   steps = enter_demand(edit ledger, starter_id, :starter, takers) + [plus(:typed(:kept))]
   total = Figure.total(feed.id)
   ledger.record(total, "Amount to make", feed.total, steps)
@@ -165,8 +203,13 @@ fn enter_feed(edit ledger: Ledger, book: Book, feed: Bowl, takers: [Bowl]) {
   ledger.record(weight, seed.line.name, seed.planned, seeding, :up)
 
   ledger.work(:fresh_feed, "Fresh food", [plus(total), minus(weight)])
-  ledger.work(:fresh_percent, "Fresh food in the formula", [plus(whole), minus(percent)])
+  enter_fresh_percent(edit ledger, book)
   enter_shares(edit ledger, feed, feed.rows[1..], :fresh_feed, :fresh_percent)
+}
+
+fn enter_fresh_percent(edit ledger: Ledger, book: Book) {
+  steps = [plus(:total_percent(starter_id)), minus(:typed(:percent(book.starter.lines[0].id)))]
+  ledger.work(:fresh_percent, "Fresh food in the formula", steps)
 }
 
 spec fn shows_draws(ledger: Ledger, takers: [Bowl], kind: Kind) -> Bool {
@@ -194,6 +237,16 @@ fn enter_demand(edit ledger: Ledger, formula: Id, kind: Kind, takers: [Bowl]) ->
   claim result == [plus(:needed(kind)), plus(:margin(kind)), plus(:typed(:tub_scrapings))]
   claim ledger.keeps(old ledger)
 
+  enter_need(edit ledger, kind, takers)
+  ledger.work(:margin(kind), "Margin", [plus(:needed(kind)), times(:typed(:spare(formula)))], :up)
+  [plus(:needed(kind)), plus(:margin(kind)), plus(:typed(:tub_scrapings))]
+}
+
+fn enter_need(edit ledger: Ledger, kind: Kind, takers: [Bowl]) {
+  proved require shows_draws(ledger, takers, kind)
+  claim ledger.keeps(old ledger)
+    and ledger.shown(:needed(kind)) == total_drawn(takers, kind, :planned)
+
   name = if kind == :starter { "Needed by the levains" } else { "Needed by the doughs" }
   var weights = List<Step>()
   for at, bowl in takers {
@@ -210,8 +263,6 @@ fn enter_demand(edit ledger: Ledger, formula: Id, kind: Kind, takers: [Bowl]) ->
   }
 
   ledger.work(:needed(kind), name, weights)
-  ledger.work(:margin(kind), "Margin", [plus(:needed(kind)), times(:typed(:spare(formula)))], :up)
-  [plus(:needed(kind)), plus(:margin(kind)), plus(:typed(:tub_scrapings))]
 }
 
 fn enter_shares(edit ledger: Ledger, bowl: Bowl, rows: [Row], total: Figure, whole: Figure) {

@@ -2,6 +2,8 @@
 import ../rules/book { Book, Bread, Id, Kind, Line, Prep, starter_id }
 import ../rules/bowls { Bake, Bowl, BowlId, Row, total_drawn }
 import ../rules/fields { Cell }
+import ../rules/marks { Mark }
+import ../rules/plan { most_per_load, piece_weight }
 import ../rules/promises { tub_gives }
 import ./ledger { Ledger }
 
@@ -35,6 +37,17 @@ pub spec fn shows_prep(ledger: Ledger, prep: Prep) -> Bool {
 pub spec fn shows_formula(ledger: Ledger, formula: Id, lines: [Line]) -> Bool {
   ledger.shown(:total_percent(formula)) == lines.sum(line => line.percent)
     and every line in lines { ledger.shown(:typed(:percent(line.id))) == line.percent }
+}
+
+pub spec fn shows_piece(ledger: Ledger, book: Book, bread: Bread) -> Bool {
+  ledger.shown(:piece(bread.id)) == piece_weight(bread)
+    and ledger.shown(:most_per_load(bread.id)) == most_per_load(book, bread)
+}
+
+pub spec fn shows_mark(ledger: Ledger, mark: Mark) -> Bool {
+  ledger.shown(:total(mark.bowl)) == mark.weights.sum() and every at, line in mark.lines {
+    ledger.shown(:weight(Cell { bowl: mark.bowl, line: line.id })) == mark.weights[at]
+  }
 }
 
 pub spec fn shows_weights(ledger: Ledger, bowl: Bowl) -> Bool {

@@ -14,6 +14,12 @@ pub type Mix = bowl(BowlId) | formula(Id)
 
 pub type Figure =
   | typed(Field)
+  // Bowls that are made.
+  | as_marked(Cell)
+  | loaves_made(bread: Id)
+  | loaves_over(bread: Id)
+  | loaves_to_mix(bread: Id)
+  | loads_to_mix(bread: Id)
   // The plan.
   | baked_yield(bread: Id)
   | piece(bread: Id)
@@ -60,12 +66,16 @@ pub type Figure =
   // What comes from the stores.
   | stores(name_key: Text)
 
+// Whether a working ends here. What a bowl held when she marked it counts as typed.
+pub fn Figure.is_typed(self) -> Bool { self is :typed(_) | :as_marked(_) }
+
 pub fn Figure.unit(self) -> Unit {
   match self {
     :typed(field) => field.unit()
     :baked_yield(_) | :total_percent(_) | :fresh_percent => :percent
     :most_per_load(_) | :loads(_) | :loaves(_) | :spare_loaves(_) => :count
     :all_loaves | :all_loads => :count
+    :loaves_made(_) | :loaves_over(_) | :loaves_to_mix(_) | :loads_to_mix(_) => :count
     :poured(:formula(_), _) | :held(:formula(_), _) | :tucked_percent(_, _) => :fine_percent
     :poured_hydration(_) | :true_hydration(_) => :hydration
     else => :grams

@@ -1,12 +1,10 @@
 // Traces flour and water from the jar through each tub into the doughs, for their true hydration.
-import ../rules/book { Book, Kind, starter_id }
-import ../rules/bowls { Bake, Bowl, BowlId }
+import ../rules/book { Book, Kind }
+import ../rules/bowls { Bake, Bowl, BowlId, feed_id }
 import ../rules/fields { Cell, cell_of, cells_of }
 import ./figures { Figure, Mix, Traced }
 import ./forward { final_total, final_weight }
 import ./ledger { Ledger, Step, minus, over, plus, times }
-
-const feed_id = BowlId { formula: starter_id }
 
 pub fn enter_hydration(edit ledger: Ledger, book: Book, bake: Bake) {
   claim ledger.keeps(old ledger)

@@ -1,5 +1,5 @@
 // The ledger holds each figure with the lines of arithmetic that lead to it.
-import ../rules/amounts { Amount }
+import ../rules/amounts { Amount, Unit }
 import ../rules/bowls { BowlId }
 import ../rules/fields { Field }
 import ./arithmetic { Fraction, Operation, Rounding }
@@ -24,8 +24,8 @@ pub fn constant(operation: Operation, name: Str, amount: Amount) -> Step {
   Step { operation, operand: :constant(name, amount) }
 }
 
-pub fn not_below_zero() -> Step {
-  constant(:at_least, "Nothing", Amount { number: 0, unit: :grams })
+pub fn not_below_zero(unit: Unit = :grams) -> Step {
+  constant(:at_least, "Nothing", Amount { number: 0, unit })
 }
 
 // `place` is the part of the sheet that a figure belongs to, such as "Baguette, load 2".

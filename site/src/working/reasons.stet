@@ -5,6 +5,7 @@ pub table reason(figure: Figure) -> Str? {
   :piece(_)                              => "A loaf loses water in the oven, so it goes in heavier than it’s sold."
   :most_per_load(_)                      => "A loaf is never split between two loads."
   :weight(_)                             => "Its share of the bowl is its share of the whole formula."
+  :loaves_made(_)                        => "Each made load counts for the whole loaves in its dough, less scrapings."
   :margin(_)                             => "A little more than is needed, which is what a rescue can draw on."
   :fresh_feed                            => "If the jar is low, flour and water make up the difference."
   :wanted(_)                             => "Nothing can come out of the bowl, so everything catches up with the worst overpour."

@@ -30,7 +30,7 @@ pub spec fn is_explained(
   steps: [Step],
   rounding: Rounding,
 ) -> Bool {
-  if figure is :typed(_) and steps.is_empty() { return true }
+  if figure.is_typed() and steps.is_empty() { return true }
   has_sources(entries, steps)
     and value_in(entries, steps).rounds_to(number, figure.unit(), rounding)
 }

@@ -14,8 +14,9 @@ spec fn have_same_plans(bowls: [Bowl], others: [Bowl]) -> Bool {
       total_drawn(bowls, kind, :planned) == total_drawn(others, kind, :planned)
     })
     and (every formula: Id { bowl_count(bowls, formula) == bowl_count(others, formula) })
-    and every formula: Id, scrapings: Int {
-      planned_yield(bowls, formula, scrapings) == planned_yield(others, formula, scrapings)
+    and every formula: Id, scrapings: Int, piece: Int {
+      planned_yield(bowls, formula, scrapings, piece)
+        == planned_yield(others, formula, scrapings, piece)
     }
 }
 
