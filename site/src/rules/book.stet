@@ -79,7 +79,13 @@ pub fn Book.prep(self, id: Id) -> Prep? { @preps.first_where(prep => prep.id == 
 
 pub fn Book.mark_of(self, bowl: BowlId) -> Mark? { @marks.first_where(mark => mark.bowl == bowl) }
 
-pub fn Book.marks_of(self, formula: Id) -> List<Mark> { @marks.filter(mark => mark.bowl.formula == formula) }
+pub fn Book.marks_of(self, formula: Id) -> List<Mark> {
+  @marks.filter(mark => mark.bowl.formula == formula)
+}
+
+pub fn Book.made_tubs(self) -> List<Mark> {
+  @marks.filter(mark => not @breads.any(bread => bread.id == mark.bowl.formula))
+}
 
 pub fn Book.is_marked(self, bowl: BowlId) -> Bool { @marks.any(mark => mark.bowl == bowl) }
 
@@ -101,7 +107,17 @@ pub fn Book.is_sound(self) -> Bool {
     and are_for_the_feed(@starter.lines)
     and Set.of(@marks.map(mark => mark.bowl)).size == @marks.size
     and @marks.all(mark => @has_place_for(mark))
+    and (@marks.is_empty() or @flourless() is none)
 }
+
+// The name of a bread or a levain that might have nothing to make up its weight with, if a made tub
+// were short. No edit takes out the last flour, so it would have to come from a copy.
+pub fn Book.flourless(self) -> Text? {
+  if @breads.first_where(it => not has_flour(it.lines)) is some(bread) { return bread.name }
+  @preps.first_where(it => it.is_levain() and not has_flour(it.lines))?.name
+}
+
+fn has_flour(lines: [Line]) -> Bool { lines.any(line => line.kind == :flour) }
 
 fn Book.has_place_for(self, mark: Mark) -> Bool {
   claim if result { suits_its_bowl(mark, self) }

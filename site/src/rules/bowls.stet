@@ -9,11 +9,13 @@ pub BowlId is Json
 
 pub const feed_id = BowlId { formula: starter_id }
 
-// One ingredient of a bowl. `written` is the actual weight, if she has written one in its box.
-// `wanted` is what the formula asks for after any overpour, and `target` is as much of that as can
-// be had.
+// One ingredient of a bowl. `needed` is its share of the formula, and none once the bowl is made.
+// That's what's planned, unless a made tub is short. `written` is the actual weight, if she has
+// written one in its box. `wanted` is what the formula asks for after any overpour, and `target` is
+// as much of that as can be had.
 pub type Row {
   pub readonly line: Line,
+  pub readonly needed: Int?,
   pub readonly planned: Int,
   pub readonly written: Grams?,
   pub readonly wanted: Int,
@@ -22,11 +24,40 @@ pub type Row {
   // Nothing ever has to come out, whether it went in as planned or as she wrote.
   claim 0 <= @planned <= @target <= @wanted
   claim if @written is some(grams) { grams <= @target }
+  // Only what comes from the stores grows to make up for a shortage.
+  claim if @needed is some(grams) {
+    grams >= if @line.kind.is_made() { @planned } else { 0 }
+  }
 
 pub fn Row.new(line: Line, grams: Int) -> Row {
   proved require grams >= 0
 
-  Row { line, planned: grams, written: none, wanted: grams, target: grams }
+  Row { line, needed: grams, planned: grams, written: none, wanted: grams, target: grams }
+}
+
+pub fn Row.already_made(line: Line, grams: Int) -> Row {
+  proved require grams >= 0
+
+  Row { ..Row(line, grams), needed: none }
+}
+
+pub fn Row.planned_at(self, grams: Int) -> Row {
+  proved require grams >= 0 and (not @line.kind.is_made() or grams <= (@needed else 0))
+
+  Row { ..self, planned: grams, written: none, wanted: grams, target: grams }
+}
+
+// What a made tub can't supply of its share.
+pub fn Row.lack(self) -> Int {
+  if @line.kind.is_made() { (@needed else @planned) - @planned } else { 0 }
+}
+
+pub fn Row.from_tubs(self) -> Int {
+  if @line.kind.is_made() { @planned } else { 0 }
+}
+
+pub fn Row.stores_percent(self) -> Int {
+  if @line.kind.is_made() { 0 } else { @line.percent }
 }
 
 pub fn Row.with_written(self, written: Grams?) -> Row {
@@ -92,13 +123,16 @@ pub fn Bowl.made(self) -> Int {
   @rows.sum(row => row.target)
 }
 
+pub fn Bowl.goes_short(self) -> Bool { @rows.any(row => row.lack() > 0) }
+
 pub fn Bowl.has_writing(self) -> Bool { @rows.any(row => row.written is not none) }
 
 pub fn Bowl.has_additions(self) -> Bool { @rows.any(row => row.to_add() > 0) }
 
 // A row's target is in three parts: what's planned, what was poured over that, and what a rescue
-// adds.
-pub type Part = planned | over | extra
+// adds. Before it's planned, a made bowl has `taken` its weight, and any other has `needed` its
+// share.
+pub type Part = planned | over | extra | taken | needed
 
 pub fn Row.draw(self, kind: Kind, part: Part) -> Int {
   claim result >= 0
@@ -108,6 +142,8 @@ pub fn Row.draw(self, kind: Kind, part: Part) -> Int {
     :planned => @planned
     :over => @spoken_for() - @planned
     :extra => @extra()
+    :taken => if @needed is none { @planned } else { 0 }
+    :needed => @needed else 0
   }
 }
 
@@ -116,6 +152,8 @@ pub proof fn draws_make_up_the_target(row: Row, kind: Kind) {
   spec taken = row.draw(kind, :planned) + row.draw(kind, :over) + row.draw(kind, :extra)
   claim taken == if row.line.kind == kind { row.target } else { 0 }
   claim row.draw(row.line.kind, :planned) == row.planned
+  claim (row.draw(row.line.kind, :taken), row.draw(row.line.kind, :needed))
+    == if row.needed is some(grams) { (0, grams) } else { (row.planned, 0) }
   claim row.draw(row.line.kind, :over) == max(0, (row.written else 0) - row.planned)
 }
 

@@ -23,7 +23,7 @@ pub fn Mark.total(self) -> Int { @weights.sum() }
 // To the rest of the sheet, it's a bowl that's planned at just what it holds.
 pub fn Mark.as_bowl(self) -> Bowl {
   var rows = List<Row>()
-  for at, grams in @weights { rows.push(Row(@lines[at], grams)) }
+  for at, grams in @weights { rows.push(Row.already_made(@lines[at], grams)) }
 
   Bowl(@bowl, @total(), rows)
 }

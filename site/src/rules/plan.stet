@@ -10,6 +10,7 @@ import ./promises {
   planned_yield, is_planned_tub, is_tonights_feed, rest_of_order, whole_loaves, follows_a_mark,
 }
 import ./shares { is_near_share, share_out }
+import ./shortage { eke_out }
 
 pub fn plan_bake(book: Book) -> Bake {
   // Every levain gets its starter, and what's kept back for tomorrow is still there.
@@ -32,7 +33,7 @@ pub fn plan_bake(book: Book) -> Bake {
     prove every at, prep in book.preps { is_planned_tub(book, prep, tubs[at], loads + tubs) }
   }
 
-  bowls = loads + tubs
+  bowls = eke_out(book, loads + tubs)
   Bake { feed: book.mark_of(feed_id)?.as_bowl() else plan_feed(book, bowls), bowls }
 }
 

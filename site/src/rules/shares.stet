@@ -8,8 +8,8 @@ pub spec fn is_near_share(grams: Int, total: Int, part: Int, whole: Int) -> Bool
 // Divides `total` in proportion to `parts`. Every share is rounded down, and then the grams that
 // are left go to the shares that lost the most by that.
 pub fn share_out(total: Int, parts: [Int]) -> List<Int> {
-  require total >= 0 and parts.size > 0
-  require every part in parts { part > 0 }
+  require total >= 0 and parts.sum() > 0
+  require every part in parts { part >= 0 }
   claim result.size == parts.size and result.sum() == total
   claim every i in 0..parts.size {
     result[i] >= 0 and is_near_share(result[i], total, parts[i], parts.sum())

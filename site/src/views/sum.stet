@@ -17,10 +17,12 @@ pub view Sum(figure: Figure, depth: Int) {
       <p class="typed">
         "You typed this" <Entry key={working.label()} field={field} label="What you typed"/>
       </p>
+    } else if figure.is_typed() {
+      <p class="typed">"It held this when you marked it " <strong>{working.amount.text()}</strong></p>
     } else {
       <Steps working={working} depth={depth}/>
       <Answer working={working}/>
-      if reason(figure) is some(why) { <p class="reason">{why}</p> }
+      if reason(figure, working.sources().first()) is some(why) { <p class="reason">{why}</p> }
     }
   </div>
 }
@@ -71,7 +73,7 @@ pub view FigureLine(figure: Figure, sign: Str, within: Str = "", ...button) {
   working = desk.sheet.ledger.entries.get(figure) else return
   place = if working.place == within { "" } else { working.place[..] }
 
-  <button type="button" class="line plain" class.by-hand={figure is :typed(_)} ...>
+  <button type="button" class="line plain" class.by-hand={figure.is_typed()} ...>
     <Parts sign={sign} name={working.name} place={place} amount={working.amount.text()}/>
   </button>
 }

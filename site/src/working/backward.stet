@@ -3,7 +3,7 @@ import ../rules/amounts { Amount }
 import ../rules/book { Allowance, Book, Bread, Id, Kind, Prep, hundred_percent, starter_id }
 import ../rules/bowls { Bake, Bowl, BowlId, Row, rows_drawn, total_drawn }
 import ../rules/fields { cell_of }
-import ../rules/marks { Mark }
+import ../rules/marks { Mark, scooped_from }
 import ../rules/plan
 import ../rules/promises {
   covers_its_doughs, covers_its_levains, fewest_loads, has_its_loads, is_even_load, is_feed_of,
@@ -17,6 +17,7 @@ import ./entered {
 import ./figures { Figure }
 import ./ledger { Ledger, Step, at_most, constant, minus, over, plus, times }
 import ./made { enter_made, enter_made_load, enter_rest_of_order }
+import ./shortage { enter_remainder, enter_short_bowl, need_of }
 import ./typed { feed_place }
 
 pub fn enter_plan(edit ledger: Ledger, book: Book, bake: Bake) {
@@ -49,7 +50,6 @@ pub fn enter_plan(edit ledger: Ledger, book: Book, bake: Bake) {
     ledger.turn_to(prep.name)
     if book.mark_of(tub.id) is some(mark) {
       enter_made(edit ledger, mark)
-      enter_need(edit ledger, :prep(prep.id), takers)
     } else {
       enter_prep(edit ledger, book, prep, tub, takers)
     }
@@ -58,13 +58,30 @@ pub fn enter_plan(edit ledger: Ledger, book: Book, bake: Bake) {
   ledger.turn_to(feed_place)
   if book.mark_of(bake.feed.id) is some(mark) {
     enter_made(edit ledger, mark)
-    enter_need(edit ledger, :starter, takers)
     enter_fresh_percent(edit ledger, book)
   } else {
     enter_feed(edit ledger, book, bake.feed, takers)
   }
 
+  enter_shortages(edit ledger, book, takers)
   enter_totals(edit ledger, book)
+}
+
+// The weights in a bowl that goes short have had to wait until every bowl's need was entered.
+fn enter_shortages(edit ledger: Ledger, book: Book, takers: [Bowl]) {
+  claim ledger.keeps(old ledger)
+
+  tubs = book.made_tubs()
+  for tub in tubs { enter_remainder(edit ledger, tub, takers) }
+
+  for bowl in takers {
+    if bowl.goes_short() { enter_short_bowl(edit ledger, bowl) }
+  }
+
+  for tub in tubs {
+    ledger.turn_to_bowl(tub.bowl)
+    enter_need(edit ledger, scooped_from(tub.bowl.formula), "Taken or planned for", takers)
+  }
 }
 
 spec fn shows_bowls_of(ledger: Ledger, bake: Bake, formula: Id) -> Bool {
@@ -237,17 +254,17 @@ fn enter_demand(edit ledger: Ledger, formula: Id, kind: Kind, takers: [Bowl]) ->
   claim result == [plus(:needed(kind)), plus(:margin(kind)), plus(:typed(:tub_scrapings))]
   claim ledger.keeps(old ledger)
 
-  enter_need(edit ledger, kind, takers)
+  name = if kind == :starter { "Needed by the levains" } else { "Needed by the doughs" }
+  enter_need(edit ledger, kind, name, takers)
   ledger.work(:margin(kind), "Margin", [plus(:needed(kind)), times(:typed(:spare(formula)))], :up)
   [plus(:needed(kind)), plus(:margin(kind)), plus(:typed(:tub_scrapings))]
 }
 
-fn enter_need(edit ledger: Ledger, kind: Kind, takers: [Bowl]) {
+fn enter_need(edit ledger: Ledger, kind: Kind, name: Str, takers: [Bowl]) {
   proved require shows_draws(ledger, takers, kind)
   claim ledger.keeps(old ledger)
     and ledger.shown(:needed(kind)) == total_drawn(takers, kind, :planned)
 
-  name = if kind == :starter { "Needed by the levains" } else { "Needed by the doughs" }
   var weights = List<Step>()
   for at, bowl in takers {
     invariant ledger.comes_to(weights, total_drawn(takers[..at], kind, :planned))
@@ -277,11 +294,14 @@ fn enter_shares(edit ledger: Ledger, bowl: Bowl, rows: [Row], total: Figure, who
   claim ledger.keeps(old ledger)
   claim every row in rows { shows_weight(ledger, bowl.id, row) }
 
+  is_short = bowl.goes_short()
   for row in rows {
     invariant ledger.keeps(old ledger)
 
+    if is_short and not row.line.kind.is_made() { continue }
+    name = if row.lack() > 0 { "{row.line.name} needed" } else { row.line.name }
     steps = [plus(total), times(:typed(:percent(row.line.id))), over(whole)]
-    ledger.record(:weight(cell_of(bowl, row)), row.line.name, row.planned, steps, :shared)
+    ledger.record(need_of(bowl, row), name, row.planned + row.lack(), steps, :shared)
   }
 }
 

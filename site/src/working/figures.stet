@@ -20,6 +20,13 @@ pub type Figure =
   | loaves_over(bread: Id)
   | loaves_to_mix(bread: Id)
   | loads_to_mix(bread: Id)
+  | remainder(Kind)
+  | asked(Kind)
+  | tub_lack(Kind)
+  | need(Cell)
+  | lack(Cell)
+  | from_stores(BowlId)
+  | stores_percent(BowlId)
   // The plan.
   | baked_yield(bread: Id)
   | piece(bread: Id)
@@ -72,7 +79,7 @@ pub fn Figure.is_typed(self) -> Bool { self is :typed(_) | :as_marked(_) }
 pub fn Figure.unit(self) -> Unit {
   match self {
     :typed(field) => field.unit()
-    :baked_yield(_) | :total_percent(_) | :fresh_percent => :percent
+    :baked_yield(_) | :total_percent(_) | :fresh_percent | :stores_percent(_) => :percent
     :most_per_load(_) | :loads(_) | :loaves(_) | :spare_loaves(_) => :count
     :all_loaves | :all_loads => :count
     :loaves_made(_) | :loaves_over(_) | :loaves_to_mix(_) | :loads_to_mix(_) => :count

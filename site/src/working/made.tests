@@ -22,6 +22,7 @@ test "a made load keeps its number, and the rest of the order takes the lowest f
   var book = bakery_with(BowlId { formula: country, load: 2 })
   book.breads[0].ordered = 70
   sheet = Sheet(book, [])
+  expect sheet.bake.bowls_of(country).map(load => load.rows[3].planned) == [2_114, 2_449, 2_028]
   expect loads_of(sheet, country) == [(1, 24), (2, 23), (3, 23)]
   expect sheet.ledger.number(:loads(country)) == 3 and not sheet.ledger.has(:loaves_over(country))
   expect faults(sheet.ledger) == []

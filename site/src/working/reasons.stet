@@ -1,10 +1,23 @@
 import ./figures { Figure }
 
-// Why a figure is worked out as it is, where its arithmetic doesn't make that plain.
-pub table reason(figure: Figure) -> Str? {
+// Why a figure is worked out as it is, where its arithmetic doesn't make that plain. `first` is
+// the first figure in that arithmetic.
+pub fn reason(figure: Figure, first: Figure?) -> Str? {
+  if figure is not :weight(_) { return usual_reason(figure) }
+  match first {
+    some(:as_marked(_)) => "This bowl is made, so nothing changes what it holds."
+    some(:remainder(_)) => "The tub is made and can’t grow, so each bowl gets a share by its need."
+    some(:from_stores(_)) => "The stores share out all that the tubs don’t supply."
+    else => usual_reason(figure)
+  }
+}
+
+table usual_reason(figure: Figure) -> Str? {
   :piece(_)                              => "A loaf loses water in the oven, so it goes in heavier than it’s sold."
   :most_per_load(_)                      => "A loaf is never split between two loads."
-  :weight(_)                             => "Its share of the bowl is its share of the whole formula."
+  :weight(_) or :need(_)                        => "Its share of the bowl is its share of the whole formula."
+  :from_stores(_)                        => "A bowl that goes short still makes its full weight."
+  :remainder(_)                          => "What made bowls took, and any starter that’s kept back, comes off first."
   :loaves_made(_)                        => "Each made load counts for the whole loaves in its dough, less scrapings."
   :margin(_)                             => "A little more than is needed, which is what a rescue can draw on."
   :fresh_feed                            => "If the jar is low, flour and water make up the difference."
