@@ -186,12 +186,12 @@ pub proof fn clearing_restores_the_sheet(
 }
 
 // As much of the kept starter as can still be set aside, given what she has written is in the
-// levains.
+// levains, and what the made ones hold.
 pub fn starter_to_keep(book: Book, bake: Bake) -> Int {
   claim 0 <= result <= book.starter.kept
 
   poured = bake.bowls.sum(bowl => {
-    bowl.rows.sum(row => if row.line.kind == :starter { Int(row.written else 0) } else { 0 })
+    bowl.rows.sum(row => if row.line.kind == :starter { row.known_weight() } else { 0 })
   })
 
   (usable(book, bake.feed) - poured).clamp(0, book.starter.kept)

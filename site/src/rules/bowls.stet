@@ -80,6 +80,11 @@ pub fn Row.rationed_to(self, extra: Int) -> Row {
 // A box that's empty is taken to have been weighed as planned.
 pub fn Row.in_bowl(self) -> Int { @written else @planned }
 
+// What's certainly in the bowl, because she wrote that or marked it as made.
+pub fn Row.known_weight(self) -> Int {
+  if @needed is none { @planned } else { @written else 0 }
+}
+
 pub fn Row.to_add(self) -> Int {
   claim result >= 0
   claim (@written else @planned) + result == @target

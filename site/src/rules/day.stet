@@ -10,6 +10,7 @@ import ./edit_promises {
 }
 import ./fields { Cell, Field }
 import ./formulas { Ingredient, Template }
+import ./marking
 import ./plan { plan_bake }
 import ./rescue { furthest_over, rescue }
 import ./weighings {
@@ -26,6 +27,8 @@ pub type Edit =
   | rub_out_bowl(BowlId)
   | top_up(cell: Cell, to: Grams)
   | undo_rescue(BowlId)
+  | mark(BowlId)
+  | unmark(BowlId)
   | add_formula(Template)
   | remove_formula(Id)
   | rename(formula: Id, name: Text)
@@ -42,30 +45,48 @@ pub fn Day.read(saved: Str) -> Day? {
   if day.book.is_sound() { day } else { none }
 }
 
-// An edit to something that's no longer there does nothing.
+// The bowl whose boxes it changes.
+pub fn Edit.bowl_written(self) -> BowlId? {
+  match self {
+    :set(:written(cell), _) | :top_up(cell, _) | :rub_out(cell) => cell.bowl
+    :rub_out_bowl(bowl) | :undo_rescue(bowl) => bowl
+    else => none
+  }
+}
+
+// An edit to something that's no longer there does nothing, and nor does one to a made bowl's
+// boxes.
 pub fn Day.apply(edit self, change: Edit) {
-  claim if change is :set(:written(cell), grams) { has_filled(old self, self, cell, grams) }
-  claim if change is :top_up(cell, grams) { has_filled(old self, self, cell, grams) }
-  claim if change is :rub_out(cell) { has_filled(old self, self, cell, none) }
+  spec is_open = not (change.bowl_written() is some(bowl) and (old @book).is_marked(bowl))
+  claim is_open or identical(self, old self)
+  claim if is_open and change is :set(:written(cell), grams) {
+    has_filled(old self, self, cell, grams)
+  }
+
+  claim if is_open and change is :top_up(cell, grams) { has_filled(old self, self, cell, grams) }
+  claim if is_open and change is :rub_out(cell) { has_filled(old self, self, cell, none) }
 
   // Each of those goes on record with what it means to its bowl's rescues.
-  claim if change is :set(:written(cell), grams) {
+  claim if is_open and change is :set(:written(cell), grams) {
     has_recorded_weight(old self, self, cell, grams)
   }
 
-  claim if change is :top_up(cell, grams) { has_recorded(old self, self, cell, grams, :addition) }
-  claim if change is :rub_out(cell) { has_recorded_emptying(old self, self, cell) }
+  claim if is_open and change is :top_up(cell, grams) {
+    has_recorded(old self, self, cell, grams, :addition)
+  }
+
+  claim if is_open and change is :rub_out(cell) { has_recorded_emptying(old self, self, cell) }
 
   // Undoing takes back a bowl's latest rescue, and clearing all that's written there.
-  claim if change is :undo_rescue(bowl) and is_well_formed(old @book) {
+  claim if is_open and change is :undo_rescue(bowl) and is_well_formed(old @book) {
     has_undone(old self, self, bowl)
   }
 
-  claim if change is :rub_out_bowl(bowl) { has_gone_back(old self, self, bowl, 0) }
+  claim if is_open and change is :rub_out_bowl(bowl) { has_gone_back(old self, self, bowl, 0) }
 
   claim if change is :new_day { has_turned_over(old self, self) }
 
-  // Actual weights stay when an order or a formula changes.
+  // Actual weights stay when an order, a formula or a mark changes.
   claim if is_to_the_book(change) { @weighings == old @weighings }
 
   // No edit spoils the book, so what's proved of a well-formed one holds all day.
@@ -75,12 +96,15 @@ pub fn Day.apply(edit self, change: Edit) {
     is_well_formed(@book)
   }
 
+  if change.bowl_written() is some(bowl) and @book.is_marked(bowl) { return }
   match change {
     :set(field, number) => @set(field, number)
     :rub_out(cell) => @rub_out(cell)
     :rub_out_bowl(bowl) => @weighings = without_bowl(@weighings, bowl)
     :top_up(cell, grams) => @record(cell, grams, :addition)
     :undo_rescue(bowl) => @undo_rescue(bowl)
+    :mark(bowl) => marking.mark(edit @book, work_out(@book, @weighings), bowl)
+    :unmark(bowl) => marking.unmark(edit @book, bowl)
     :add_formula(template) => formulas.add_formula(edit @book, template)
     :remove_formula(id) => formulas.remove_formula(edit @book, id)
     :rename(id, name) => formulas.rename(edit @book, id, name)
@@ -106,6 +130,7 @@ fn Day.turn_over(edit self) {
   }
 
   @weighings = []
+  @book.marks = []
 }
 
 fn Day.set(edit self, field: Field, number: Int) {
@@ -189,6 +214,7 @@ pub proof fn undoing_keeps_all_that_came_before(
   since: [Weighing],
 ) {
   require day.weighings == before + [first] + since and first.role == :begins_rescue
+  require not day.book.is_marked(first.bowl)
   require every later in since { later.bowl != first.bowl or later.role is :plain | :addition }
   claim day.after([:undo_rescue(first.bowl)]).weighings == before + without_bowl(since, first.bowl)
 }

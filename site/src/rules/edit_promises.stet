@@ -53,18 +53,26 @@ pub spec fn has_recorded_emptying(before: Day, after: Day, cell: Cell) -> Bool {
   has_recorded(before, after, cell, none, role)
 }
 
-// A new day wipes the boxes, and changes nothing in the book but the jar. That gets the kept
-// starter, and none that she has written is in a levain, though a jar can't be put down as under a
-// gram.
+// A new day wipes the boxes and the marks, and changes nothing else but the jar. That gets the kept
+// starter, and none that a made levain holds or she has written is in one, though a jar can't be
+// put down as under a gram.
 pub spec fn has_turned_over(before: Day, after: Day) -> Bool {
   (book, jar) = (before.book, after.book.starter.in_jar)
   bake = work_out(book, before.weighings)
   left = tub_gives(book, bake.feed) - bake.bowls.sum(bowl => {
-    bowl.rows.sum(row => if row.line.kind == :starter { row.written else 0 } else { 0 })
+    bowl.rows.sum(row => if row.line.kind == :starter {
+      if row.needed is none { row.planned } else { row.written else 0 }
+    } else {
+      0
+    })
   })
 
   after.weighings.is_empty()
-    and identical(after.book, Book { ..book, starter: Starter { ..book.starter, in_jar: jar } })
+    and identical(after.book, Book {
+      ..book,
+      marks: [],
+      starter: Starter { ..book.starter, in_jar: jar },
+    })
     and jar
       == if book.starter.kept == 0 {
         book.starter.in_jar
@@ -100,7 +108,8 @@ pub spec fn is_over_beside(day: Day, cell: Cell) -> Bool {
 // A rescue begins with a new weight that's over the plan, unless one is under way in that bowl,
 // with something still over and more to add.
 pub spec fn begins_rescue(day: Day, cell: Cell, grams: Int) -> Bool {
-  is_over_plan(day.book, cell.bowl, cell.line, grams)
+  not day.book.is_marked(cell.bowl)
+    and is_over_plan(day.book, cell.bowl, cell.line, grams)
     and written_in(day.weighings, cell.bowl, cell.line) != grams
     and not (is_rescuing(day.weighings, cell.bowl)
       and has_overpour(day, cell.bowl)

@@ -71,10 +71,16 @@ pub fn breads_using(book: Book, prep: Id) -> List<Bread> {
   book.breads.filter(bread => bread.lines.any(line => line.kind == :prep(prep)))
 }
 
+// Whether a made bowl is of this formula, or has it as an ingredient.
+pub fn is_in_a_made_bowl(book: Book, id: Id) -> Bool {
+  book.marks.any(mark => mark.bowl.formula == id or mark.lines.any(line => line.kind == :prep(id)))
+}
+
 // A levain or a soaker stays for as long as a dough calls for it.
 pub fn remove_formula(edit book: Book, id: Id) {
   claim if is_well_formed(old book) { is_well_formed(book) }
 
+  if is_in_a_made_bowl(book, id) { return }
   book.breads.retain(bread => bread.id != id)
   if breads_using(book, id).is_empty() { book.preps.retain(prep => prep.id != id) }
 }

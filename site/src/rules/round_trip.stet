@@ -50,6 +50,7 @@ pub fn overpour_and_undo(
 pub fn undo_only_overpour(before: Day, cell: Cell, grams: Grams) -> Day {
   proved require not has_overpour(before, cell.bowl)
     or not has_more_to_add(before.book, before.weighings, cell.bowl)
+  proved require not before.book.is_marked(cell.bowl)
   proved require is_over_plan(before.book, cell.bowl, cell.line, grams)
   proved require written_in(before.weighings, cell.bowl, cell.line) != grams
   claim identical(result, before)

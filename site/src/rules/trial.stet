@@ -40,8 +40,9 @@ fn renumbered(change: Edit, new_id: fn(Id) -> Id) -> Edit {
     :add_line(id, ingredient) => :add_line(new_id(id), ingredient)
     :remove_line(id, line) => :remove_line(new_id(id), new_id(line))
     :add_formula(_) | :new_day | :replace(_) => change
-    // Actual weights can't be penciled.
-    :rub_out(_) | :rub_out_bowl(_) | :top_up(_, _) | :undo_rescue(_) => change
+    // Actual weights and marks can't be penciled.
+    :rub_out(_) | :rub_out_bowl(_) | :top_up(_, _) | :undo_rescue(_) | :mark(_) | :unmark(_) =>
+      change
   }
 }
 

@@ -18,7 +18,9 @@ pub view Sum(figure: Figure, depth: Int) {
         "You typed this" <Entry key={working.label()} field={field} label="What you typed"/>
       </p>
     } else if figure.is_typed() {
-      <p class="typed">"It held this when you marked it " <strong>{working.amount.text()}</strong></p>
+      <p class="typed">
+        "It held this when you marked it " <strong>{working.amount.text()}</strong>
+      </p>
     } else {
       <Steps working={working} depth={depth}/>
       <Answer working={working}/>

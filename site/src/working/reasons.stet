@@ -15,7 +15,7 @@ pub fn reason(figure: Figure, first: Figure?) -> Str? {
 table usual_reason(figure: Figure) -> Str? {
   :piece(_)                              => "A loaf loses water in the oven, so it goes in heavier than it’s sold."
   :most_per_load(_)                      => "A loaf is never split between two loads."
-  :weight(_) or :need(_)                        => "Its share of the bowl is its share of the whole formula."
+  :weight(_) or :need(_)                 => "Its share of the bowl is its share of the whole formula."
   :from_stores(_)                        => "A bowl that goes short still makes its full weight."
   :remainder(_)                          => "What made bowls took, and any starter that’s kept back, comes off first."
   :loaves_made(_)                        => "Each made load counts for the whole loaves in its dough, less scrapings."
