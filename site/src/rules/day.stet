@@ -123,6 +123,8 @@ pub fn Day.after(take self, changes: [Edit]) -> Day {
   day
 }
 
+pub fn Day.without_marks(self) -> Day { Day { ..self, book: Book { ..@book, marks: [] } } }
+
 // If she kept nothing back, the jar is left for her to fill in.
 fn Day.turn_over(edit self) {
   if @book.starter.kept > 0 {

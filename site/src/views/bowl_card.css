@@ -18,3 +18,8 @@ tfoot tr { border-top: 3px double var(--print) }
 
 /* The additions need the room that the percentages had. */
 table:has(.add) tr > :nth-child(2) { display: none }
+
+.done { border: 3px double var(--green) }
+.done > header { background: color-mix(in srgb, var(--green) 12%, var(--paper)) }
+.done > header p { margin-left: auto }
+.done table { color: var(--faint) }

@@ -3,50 +3,88 @@ import ../rules/fields { Cell, cell_of }
 import ../state/desk
 import ./entry { NumberBox }
 import ./hydration { Hydration, Tucked }
+import ./marking { MarkButton, Stamp }
 import ./number { Number }
 import ./rescue_note { Overdrawn, RescueNote }
 
 // The ruled box from which one bowl is weighed up. `children` go beside its name.
 pub view BowlCard(bowl: Bowl, children: view()) {
   place = desk.sheet.ledger.entries.get(:total(bowl.id))?.place else return
+  is_made = desk.book.is_marked(bowl.id)
+
+  <article
+    class="ruled-box"
+    class.done={is_made}
+    id="bowl-{bowl.id.formula}-{bowl.id.load}"
+    aria-label={place}
+  >
+    <header>
+      <h3>{place}</h3> if is_made { <Stamp>"Made"</Stamp> } <p>children()</p>
+    </header>
+    if is_made { <Contents bowl={bowl}/> } else { <Weights bowl={bowl} place={place}/> }
+    <Hydration mix={:bowl(bowl.id)}/>
+    if not is_made {
+      for row in bowl.rows key row.line.id { <Overdrawn row={row}/> }
+    }
+    if bowl.has_writing() { <RescueNote bowl={bowl}/> }
+    <MarkButton bowl={bowl} place={place}/>
+  </article>
+}
+
+// A made bowl has nothing to weigh, so it has no percentages and no boxes.
+view Contents(bowl: Bowl) {
+  <table>
+    <thead>
+      <tr><th scope="col">"Ingredient"</th><th scope="col">"Holds"</th></tr>
+    </thead>
+    <tbody>
+      for row in bowl.rows key row.line.id {
+        <tr>
+          <th scope="row"><span class.homemade={row.line.kind.is_made()}>{row.line.name}</span></th>
+          <td class="weight"><Number of={:weight(cell_of(bowl, row))}/></td>
+        </tr>
+        <Tucked cell={cell_of(bowl, row)} columns={2}/>
+      }
+    </tbody>
+    <tfoot>
+      <tr><th scope="row">"In all"</th><td class="weight"><Number of={:total(bowl.id)}/></td></tr>
+    </tfoot>
+  </table>
+}
+
+view Weights(bowl: Bowl, place: Str) {
   has_additions = bowl.has_additions()
 
-  <article class="ruled-box" id="bowl-{bowl.id.formula}-{bowl.id.load}" aria-label={place}>
-    <header><h3>{place}</h3><p>children()</p></header>
-    <table>
-      <thead>
-        <tr>
-          <th scope="col">"Ingredient"</th>
-          <th scope="col">"%"</th>
-          <th scope="col">"Weigh"</th>
-          <th scope="col">"Actual"</th>
-          if has_additions { <th scope="col">"Add"</th> }
+  <table>
+    <thead>
+      <tr>
+        <th scope="col">"Ingredient"</th>
+        <th scope="col">"%"</th>
+        <th scope="col">"Weigh"</th>
+        <th scope="col">"Actual"</th>
+        if has_additions { <th scope="col">"Add"</th> }
+      </tr>
+    </thead>
+    <tbody>
+      for row in bowl.rows key row.line.id {
+        <tr class.over={row.is_overpoured() and row.to_add() == 0 and has_additions}>
+          <Ingredient row={row} cell={cell_of(bowl, row)} place={place}/>
+          if has_additions { <Addition row={row} cell={cell_of(bowl, row)}/> }
         </tr>
-      </thead>
-      <tbody>
-        for row in bowl.rows key row.line.id {
-          <tr class.over={row.is_overpoured() and row.to_add() == 0 and has_additions}>
-            <Ingredient row={row} cell={cell_of(bowl, row)} place={place}/>
-            if has_additions { <Addition row={row} cell={cell_of(bowl, row)}/> }
-          </tr>
-          <Tucked cell={cell_of(bowl, row)}/>
-        }
-      </tbody>
-      <tfoot>
-        <tr>
-          <th scope="row">"Makes"</th>
-          <td class="percent"><Number of={:total_percent(bowl.id.formula)}/></td>
-          <td class="weight"><Number of={:total(bowl.id)}/></td>
-          <td class="made" colspan={if has_additions { 2 } else { 1 }}>
-            if bowl.made() > bowl.total { "in the end " <Number of={:made(bowl.id)}/> }
-          </td>
-        </tr>
-      </tfoot>
-    </table>
-    <Hydration mix={:bowl(bowl.id)}/>
-    for row in bowl.rows key row.line.id { <Overdrawn row={row}/> }
-    if bowl.has_writing() { <RescueNote bowl={bowl}/> }
-  </article>
+        <Tucked cell={cell_of(bowl, row)}/>
+      }
+    </tbody>
+    <tfoot>
+      <tr>
+        <th scope="row">"Makes"</th>
+        <td class="percent"><Number of={:total_percent(bowl.id.formula)}/></td>
+        <td class="weight"><Number of={:total(bowl.id)}/></td>
+        <td class="made" colspan={if has_additions { 2 } else { 1 }}>
+          if bowl.made() > bowl.total { "in the end " <Number of={:made(bowl.id)}/> }
+        </td>
+      </tr>
+    </tfoot>
+  </table>
 }
 
 view Ingredient(row: Row, cell: Cell, place: Str) {

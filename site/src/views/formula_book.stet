@@ -4,7 +4,7 @@ import unicode
 import widgets/dialog
 import widgets/toasts
 import ../rules/book { Bread, Id, Prep, Shape, starter_id }
-import ../rules/formulas { Template, breads_using, formula_named }
+import ../rules/formulas { Template, breads_using, formula_named, is_in_a_made_bowl }
 import ../state/desk
 import ../working/typed { feed_place }
 import ./entry { Entry }
@@ -126,6 +126,10 @@ fn rename(id: Id, name: Str) {
 }
 
 view Remove(id: Id, name: Str) {
+  if is_in_a_made_bowl(desk.book, id) {
+    <small>"It’s in a bowl that’s made, so it stays."</small>
+    return
+  }
   <button
     class="small"
     aria-label="Remove {name}"

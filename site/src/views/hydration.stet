@@ -4,13 +4,13 @@ import ../working/figures { Mix, Traced }
 import ./number { Number }
 
 // The flour and water that come into a bowl inside one of its ingredients.
-pub view Tucked(cell: Cell) {
+pub view Tucked(cell: Cell, columns: Int = 4) {
   inside = Traced.all.filter(traced => desk.sheet.ledger.has(:tucked(cell, traced)))
 
   if inside.is_empty() { return }
 
   <tr class="tucked">
-    <td colspan="4">
+    <td colspan={columns}>
       "holds "
       for at, traced in inside key at {
         if at > 0 { " and " }

@@ -21,7 +21,7 @@ pub view Keeping() {
 }
 
 fn save_copy() {
-  Files.download(File([json.encode(Day { book: desk.book })], "bakery.json"))
+  Files.download(File([json.encode(Day { book: desk.book }.without_marks())], "bakery.json"))
 }
 
 action open_copy(file: File) {
@@ -30,13 +30,14 @@ action open_copy(file: File) {
   text = await Files.read_text(file)
   opened = Day.read(text else "")
     else return toasts.show("That file isn’t a copy of a bakery’s book.", kind: :error)
-  await replace_with(opened, "this copy")
+  await replace_with(opened.without_marks(), "this copy")
 }
 
 fn replace_with(other: Day, name: Str) {
+  marks = if desk.book.marks.is_empty() { "" } else { " So are the marks on made bowls." }
   if await dialog.confirm(
     "Replace your orders and formulas with {name}?",
-    detail: "Any actual weights on the sheet are wiped too.",
+    detail: "Any actual weights on the sheet are wiped too.{marks}",
     accept: "Replace",
     is_destructive: true,
   ) {

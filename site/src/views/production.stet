@@ -1,5 +1,6 @@
 // The production form, in the order that it's worked: from the loaves back to the starter.
 import ../rules/book { Bread, Kind }
+import ../rules/bowls { Bowl }
 import ../rules/plan { fits_mixer }
 import ../state/desk
 import ../state/paper
@@ -46,6 +47,7 @@ pub view Production() {
     if desk.book.breads.all(bread => bread.ordered == 0) {
       <p class="nothing">"Nothing is ordered yet, so there’s nothing to mix."</p>
     }
+    for bread in desk.book.breads { <OverOrder bread={bread}/> }
     <div class="cards">
       for bread in desk.book.breads { <Loads bread={bread}/> }
     </div>
@@ -87,6 +89,17 @@ pub view Production() {
   </Stage>
 }
 
+view OverOrder(bread: Bread) {
+  loaves = desk.sheet.ledger.entries.get(:loaves_over(bread.id))?.amount.number else return
+
+  <p class="alert over-order">
+    <span>
+      "What’s made of {bread.name} is " <Number of={:loaves_over(bread.id)}/>
+      if loaves == 1 { " loaf over the order." } else { " loaves over the order." }
+    </span>
+  </p>
+}
+
 view Loads(bread: Bread) {
   var asked_for = loads_at_a_time
   live loads = desk.sheet.bake.bowls_of(bread.id)
@@ -97,7 +110,7 @@ view Loads(bread: Bread) {
       "One {bread.name} is more than the mixer holds, so each is a load to mix by hand."
     </p>
   }
-  for load in @loads.filter(it => it.id.load <= @shown or it.has_writing()) key load.id.load {
+  for load in @loads.filter(it => it.id.load <= @shown or is_begun(it)) key load.id.load {
     <BowlCard bowl={load}>
       "divide " <Number of={:loaves(load.id)}/> " × " <Number of={:piece(bread.id)}/>
     </BowlCard>
@@ -109,11 +122,13 @@ view Loads(bread: Bread) {
   }
 }
 
+fn is_begun(bowl: Bowl) -> Bool { bowl.has_writing() or desk.book.is_marked(bowl.id) }
+
 view Preps(are_levains: Bool) {
   live tubs = desk.book.preps
     .filter(prep => prep.is_levain() == are_levains)
     .map(prep => desk.sheet.bake.tub(prep.id))
-    .filter(tub => tub.total > 0 or tub.has_writing())
+    .filter(tub => tub.total > 0 or is_begun(tub))
 
   if @tubs.is_empty() { <p class="nothing">"Tomorrow’s doughs need none."</p> }
   <div class="cards">

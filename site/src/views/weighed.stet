@@ -1,19 +1,25 @@
 // Says which bowls have been written on, so that yesterday's slips aren't taken for today's.
 import widgets/dialog
-import ../rules/bake { starter_to_keep }
+import ../rules/bake { in_unmade_bowls, starter_to_keep }
 import ../rules/bowls { BowlId }
 import ../rules/fields { Cell }
 import ../rules/weighings { Weighing, bowls_written }
 import ../state/desk
 
 pub view Weighed() {
-  live written = bowls_written(desk.weighings.filter(it => has_box(it)))
-  live stranded = bowls_written(desk.weighings.filter(it => not has_box(it)))
+  live counted = in_unmade_bowls(desk.book, desk.weighings)
+  live written = bowls_written(@counted.filter(it => has_box(it)))
+  live stranded = bowls_written(@counted.filter(it => not has_box(it)))
 
   <div class="weighed">
     <p>
       if @written.is_empty() {
-        "No actual weights are written on this sheet."
+        "No actual weights are written "
+        if desk.book.marks.is_empty() {
+          "on this sheet."
+        } else {
+          "for a bowl that’s still to make."
+        }
       } else {
         "Actual weights are written for "
       }
@@ -47,7 +53,8 @@ view Stranded(bowl: BowlId) {
 }
 
 fn begin_day() {
-  detail = "The actual weights are wiped, and orders and formulas stay. {about_the_jar()}"
+  marks = if desk.book.marks.is_empty() { "" } else { " and the marks on made bowls" }
+  detail = "The actual weights{marks} are wiped, and orders and formulas stay. {about_the_jar()}"
   if await dialog.confirm("Start a new day?", detail: detail, accept: "Start it") {
     desk.make([:new_day])
   }
