@@ -1,11 +1,14 @@
+import ../rules/book { Kind }
 import ../rules/bowls { Bowl, Row }
 import ../rules/fields { Cell, cell_of }
+import ../rules/marks { scooped_from }
 import ../state/desk
 import ./entry { NumberBox }
 import ./hydration { Hydration, Tucked }
 import ./marking { MarkButton, Stamp }
 import ./number { Number }
 import ./rescue_note { Overdrawn, RescueNote }
+import ./shortage_note { BowlShortage, TubShortage }
 
 // The ruled box from which one bowl is weighed up. `children` go beside its name.
 pub view BowlCard(bowl: Bowl, children: view()) {
@@ -23,7 +26,10 @@ pub view BowlCard(bowl: Bowl, children: view()) {
     </header>
     if is_made { <Contents bowl={bowl}/> } else { <Weights bowl={bowl} place={place}/> }
     <Hydration mix={:bowl(bowl.id)}/>
-    if not is_made {
+    if is_made {
+      <TubShortage kind={scooped_from(bowl.id.formula)}/>
+    } else {
+      <BowlShortage bowl={bowl}/>
       for row in bowl.rows key row.line.id { <Overdrawn row={row}/> }
     }
     if bowl.has_writing() { <RescueNote bowl={bowl}/> }
@@ -85,6 +91,11 @@ view Weights(bowl: Bowl, place: Str) {
       </tr>
     </tfoot>
   </table>
+}
+
+// What goes beside a made tub's name.
+pub view Remainder(kind: Kind) {
+  <Number of={:remainder(kind)}/> " left, " <Number of={:left(kind)}/> " spare"
 }
 
 view Ingredient(row: Row, cell: Cell, place: Str) {

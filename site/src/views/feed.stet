@@ -4,25 +4,33 @@ import ../rules/fields { cells_of }
 import ../rules/plan { usual_seed }
 import ../state/desk
 import ../working/forward { final_total, final_weight }
-import ./bowl_card { BowlCard }
+import ./bowl_card { BowlCard, Remainder }
 import ./entry { Entry }
 import ./number { Number }
+import ./shortage_note { is_overtaken }
 
 pub view Feed() {
   feed = desk.sheet.bake.feed
+  is_made = desk.book.is_marked(feed.id)
 
   <p class="facts">
     <span>"In the jar now " <Entry field={:in_jar}/></span>
     <span>"Keep back for tomorrow " <Entry field={:kept}/></span>
   </p>
-  if usual_seed(desk.book.starter, feed.total) > desk.book.starter.in_jar {
+  if not is_made and usual_seed(desk.book.starter, feed.total) > desk.book.starter.in_jar {
     <p class="alert warning">
       "The jar has less than this feed usually takes, so flour and water make up the weight. "
       "Start it earlier, or keep it warmer."
     </p>
   }
   <div class="cards">
-    <BowlCard bowl={feed}>"leaves " <Number of={:left(:jar)}/> " of the old"</BowlCard>
+    <BowlCard bowl={feed}>
+      if is_made {
+        <Remainder kind={:starter}/>
+      } else {
+        "leaves " <Number of={:left(:jar)}/> " of the old"
+      }
+    </BowlCard>
     <Accounts/>
   </div>
 }
@@ -44,7 +52,13 @@ view Accounts() {
     }
     <div class.short={is_short}>
       <dt>
-        if is_short { "Overpoured, so the last levain goes short " } else { "Spare, for a rescue " }
+        if is_overtaken(:starter) {
+          "More than the feed can give "
+        } else if is_short {
+          "Overpoured, so the last levain goes short "
+        } else {
+          "Spare, for a rescue "
+        }
       </dt>
       <dd><Number of={:left(:starter)}/></dd>
     </div>

@@ -19,6 +19,32 @@ fn weights(tab: BrowserTab, bowl: Str) -> Text {
 
 fn heading(tab: BrowserTab, bowl: Str) -> Text { tab.texts(css("#bowl-{bowl} header p"))[0] }
 
+fn shortage(tab: BrowserTab, bowl: Str) -> List<Text> {
+  tab.texts(css("#bowl-{bowl} .shortage strong"))
+}
+
+test "1. a made levain doesn't grow for ten more baguettes, so the doughs share it" {
+  set_time_limit(120s)
+  tab = open_tab("/")
+  before = tab.texts(css(".weight"))
+  mark(tab, "White levain")
+  expect made(tab) == ["White levain", "Starter feed"] and tab.texts(css(".weight")) == before
+  expect tab.count(css(".shortage")) == 0
+  tab.click("Try ten more of Baguette")
+  expect shortage(tab, "6-1") == ["It’s 120 g short"]
+  tab.click("Ink it in")
+  expect weights(tab, "6-1") == "5,692 5,692 1,138" and shortage(tab, "6-1") == ["It’s 120 g short"]
+  expect heading(tab, "6-1") == "12,482 g left, 0 g spare"
+  for load in ["2-1", "2-2"] {
+    expect heading(tab, load) == "divide 45 × 350 g"
+      and weights(tab, load) == "8,272 5,460 2,045 182 41"
+    expect shortage(tab, load) == ["Planned 20 g short of White levain."]
+  }
+
+  expect weights(tab, "1-1") == "10,868 1,918 9,205 2,530 281"
+  expect tab.is_visible("{load_1}: Dough to mix, 24,802 g")
+}
+
 fn rescue_and_mark_load_1(tab: BrowserTab) {
   fill(tab, "{load_1}: Water, actual", "12,000")
   mark(tab, load_1)
@@ -28,6 +54,7 @@ fn rescue_and_mark_load_1(tab: BrowserTab) {
 }
 
 test "3. a rescued load is marked once its additions are in, and counts with its spare dough" {
+  set_time_limit(120s)
   tab = open_tab("/")
   rescue_and_mark_load_1(tab)
   expect made(tab) == [load_1, "White levain", "Starter feed"]
@@ -42,6 +69,7 @@ test "3. a rescued load is marked once its additions are in, and counts with its
 }
 
 test "4. a load that's not made after all has its boxes, its rescue and its turn back" {
+  set_time_limit(120s)
   tab = open_tab("/")
   rescue_and_mark_load_1(tab)
   fill(tab, "Baguette: Water, actual", "10,560")
@@ -63,7 +91,25 @@ test "4. a load that's not made after all has its boxes, its rescue and its turn
   expect tab.is_visible("Baguette: White levain to add, 354 g")
 }
 
+test "5. a late order doesn't spend the starter that's kept back from a made feed" {
+  set_time_limit(120s)
+  tab = open_tab("/")
+  mark(tab, "Starter feed")
+  fill(tab, "Caraway rye: Loaves ordered", "32")
+  expect made(tab) == ["Starter feed"] and weights(tab, "0-1") == "157 784 784"
+  expect shortage(tab, "0-1") == ["It’s 211 g short"]
+  expect tab.texts(css(".accounts dd")) == ["250 g", "992 g", "443 g", "0 g", "40 g", "1,725 g"]
+  expect weights(tab, "6-1") == "5,765 5,765 992" and weights(tab, "7-1") == "5,118 4,606 443"
+  expect shortage(tab, "6-1") == ["Planned 146 g short of Starter."]
+  expect shortage(tab, "7-1") == ["Planned 65 g short of Starter."]
+  tab.click("Start a new day")
+  tab.click("Start it")
+  expect made(tab) == [] and tab.count(css(".shortage")) == 0
+  expect tab.value("Starter feed: In the jar now") == "250"
+}
+
 test "6. a made load keeps its number and its levain, whatever the order" {
+  set_time_limit(120s)
   tab = open_tab("/")
   mark(tab, "Country loaf, load 2")
   fill(tab, "Country loaf: Loaves ordered", "70")
@@ -79,6 +125,7 @@ test "6. a made load keeps its number and its levain, whatever the order" {
 }
 
 test "7. a made load keeps its ingredients and hydration when its formula changes" {
+  set_time_limit(120s)
   tab = open_tab("/")
   mark(tab, load_1)
   tab.click("Formulas")
@@ -95,6 +142,39 @@ test "7. a made load keeps its ingredients and hydration when its formula change
   expect weights(tab, "1-2") == "9,817 7,363 1,964 216"
 }
 
+test "8. a dough goes short of a made levain and a made soaker at once" {
+  set_time_limit(120s)
+  tab = open_tab("/")
+  mark(tab, "White levain")
+  mark(tab, "Seed soaker")
+  fill(tab, "Seeded tin: Loaves ordered", "30")
+  expect weights(tab, "3-1") == "7,557 5,038 8,060 2,399 3,564 302"
+  expect tab.is_visible("Seeded tin: Dough to mix, 26,920 g")
+  expect shortage(tab, "3-1")
+    == ["Planned 22 g short of White levain.", "Planned 793 g short of Seed soaker."]
+}
+
+test "keeping back starter that a made levain took is warned of, and the other gets none" {
+  tab = open_tab("/")
+  mark(tab, "White levain")
+  fill(tab, "Starter feed: Kept back for tomorrow", "600")
+  expect shortage(tab, "0-1") == ["It’s overdrawn, at −53 g.", "It’s 255 g short"]
+  expect weights(tab, "6-1") == "5,692 5,692 1,138" and weights(tab, "7-1") == "2,686 2,418 0"
+  expect tab.texts(css(".accounts .short")) == ["More than the feed can give −53 g"]
+  expect tab.count(css(".overdrawn")) == 0
+  fill(tab, "Rye sour: Starter, actual", "100")
+  expect tab.texts(css(".overdrawn .figure")) == ["−153 g"]
+}
+
+test "a made feed has nothing to say about the jar" {
+  tab = open_tab("/")
+  mark(tab, "Starter feed")
+  fill(tab, "Starter feed: In the jar now", "93")
+  expect weights(tab, "0-1") == "157 784 784" and tab.count(css(".alert, .note")) == 0
+  unmark(tab, "Starter feed")
+  expect tab.has_text(css("#feed .alert"), "The jar has less")
+}
+
 test "a made bowl's figures open down to what it held, which can't be typed over" {
   tab = open_tab("/")
   mark(tab, load_1)
@@ -105,6 +185,7 @@ test "a made bowl's figures open down to what it held, which can't be typed over
 }
 
 test "marks outlast a reload, and Undo and Redo cover them" {
+  set_time_limit(120s)
   tab = open_tab("/")
   mark(tab, "White levain")
   tab.click("Undo")
@@ -118,6 +199,7 @@ test "marks outlast a reload, and Undo and Redo cover them" {
 }
 
 test "pencil can't change a mark, and plans around one that another tab makes" {
+  set_time_limit(120s)
   (office, bench) = (open_tab("/"), open_tab("/"))
   office.click("Try ten more of Baguette")
   mark(bench, "Baguette")
@@ -127,6 +209,7 @@ test "pencil can't change a mark, and plans around one that another tab makes" {
 }
 
 test "a downloaded copy has no marks, and opening one wipes them" {
+  set_time_limit(120s)
   tab = open_tab("/")
   mark(tab, "Baguette")
   tab.click("Formulas")

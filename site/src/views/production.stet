@@ -4,7 +4,7 @@ import ../rules/bowls { Bowl }
 import ../rules/plan { fits_mixer }
 import ../state/desk
 import ../state/paper
-import ./bowl_card { BowlCard }
+import ./bowl_card { BowlCard, Remainder }
 import ./entry { Entry }
 import ./feed { Feed }
 import ./number { Number }
@@ -135,7 +135,11 @@ view Preps(are_levains: Bool) {
     for tub in @tubs key tub.id.formula {
       kind = Kind.prep(tub.id.formula)
       <BowlCard bowl={tub}>
-        <Number of={:needed(kind)}/> " needed, " <Number of={:left(kind)}/> " spare"
+        if desk.book.is_marked(tub.id) {
+          <Remainder kind={kind}/>
+        } else {
+          <Number of={:needed(kind)}/> " needed, " <Number of={:left(kind)}/> " spare"
+        }
       </BowlCard>
     }
   </div>

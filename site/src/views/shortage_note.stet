@@ -1,0 +1,43 @@
+// What the sheet says when a made tub has less left than the other bowls need.
+import ../rules/book { Kind }
+import ../rules/bowls { Bowl }
+import ../rules/fields { cell_of }
+import ../state/desk
+import ./number { Number }
+
+pub view TubShortage(kind: Kind) {
+  if is_overtaken(kind) {
+    <p class="shortage" role="status">
+      <strong>"It’s overdrawn, at " <Number of={:remainder(kind)}/> ". "</strong>
+      if kind == :starter {
+        "It can’t give all that made levains took and that’s kept back, so the others get none."
+      } else {
+        "Made bowls took more than it can give, so the others get none."
+      }
+    </p>
+  }
+  if desk.sheet.ledger.has(:tub_lack(kind)) {
+    <p class="shortage" role="status">
+      <strong>"It’s " <Number of={:tub_lack(kind)}/> " short "</strong>
+      "of the " <Number of={:asked(kind)}/> " that unmade bowls need."
+      if kind == :starter { " They get none of what’s kept back." }
+    </p>
+  }
+}
+
+// Whether made bowls took more than a made tub can give.
+pub fn is_overtaken(kind: Kind) -> Bool {
+  desk.sheet.ledger.has(:remainder(kind)) and desk.sheet.ledger.number(:remainder(kind)) < 0
+}
+
+pub view BowlShortage(bowl: Bowl) {
+  if not bowl.goes_short() { return }
+  <p class="shortage">
+    for row in bowl.rows.filter(it => it.lack() > 0) key row.line.id {
+      <strong>
+        "Planned " <Number of={:lack(cell_of(bowl, row))}/> " short of {row.line.name}. "
+      </strong>
+    }
+    "The stores make up the weight."
+  </p>
+}
