@@ -45,6 +45,26 @@ test "1. a made levain doesn't grow for ten more baguettes, so the doughs share 
   expect tab.is_visible("{load_1}: Dough to mix, 24,802 g")
 }
 
+test "2. made baguettes count toward a larger order, and stay as they are for a smaller" {
+  set_time_limit(120s)
+  tab = open_tab("/")
+  mark(tab, "Baguette")
+  expect made(tab) == ["Baguette", "White levain", "Starter feed"]
+  expect tab.texts(css("#stores tbody td"))[..3] == ["White flour", "59,193 g", "38,133 g"]
+  expect tab.is_visible("Still to weigh: Malt, 0 g")
+  fill(tab, "Baguette: Loaves ordered", "90")
+  expect heading(tab, "2-1") == "divide 80 × 350 g" and heading(tab, "2-2") == "divide 10 × 350 g"
+  expect weights(tab, "2-1") == "14,584 9,626 3,646 321 73"
+  expect weights(tab, "2-2") == "1,940 1,280 477 43 10"
+  expect shortage(tab, "2-2") == ["Planned 7 g short of White levain."]
+  fill(tab, "Baguette: Loaves ordered", "70")
+  tab.reload()
+  expect tab.texts(css(`[id^="bowl-2-"] h3`)) == ["Baguette"]
+  expect weights(tab, "2-1") == "14,584 9,626 3,646 321 73" and tab.count(css(".note, .add")) == 0
+  expect tab.texts(css(".over-order")) == ["What’s made of Baguette is 10 loaves over the order."]
+  expect heading(tab, "6-1") == "8,836 g left, 364 g spare"
+}
+
 fn rescue_and_mark_load_1(tab: BrowserTab) {
   fill(tab, "{load_1}: Water, actual", "12,000")
   mark(tab, load_1)

@@ -2,6 +2,7 @@ import fields
 import extra/data_table { column }
 import ../rules/book { Id, Shape }
 import ../state/desk
+import ../state/paper
 import ./entry { Entry }
 import ./loaf { Loaf }
 import ./number { Number }
@@ -15,7 +16,7 @@ pub view Orders() {
   live columns = [
     column("name", "Bread", sortable: false),
     figure_column("ordered", "Loaves"),
-    figure_column("more", "What if"),
+    data_table.Column { ..figure_column("more", "What if"), hidden: paper.is_printing },
     figure_column("baked", "Baked"),
     figure_column("loss", "Oven loss"),
     figure_column("piece", "Dough each"),

@@ -83,7 +83,7 @@ pub view Production() {
     id="stores"
     number={6}
     title="From the stores"
-    hint="All that’s poured above, with any rescues."
+    hint="All that’s poured above, with any rescues, and how much is for bowls that aren’t made yet."
   >
     <Stores/>
   </Stage>

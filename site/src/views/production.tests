@@ -21,9 +21,9 @@ test "every gram of the feed is accounted for, before and after a levain's rescu
 
 test "the stores add up each ingredient, and count a rescue" {
   tab = open_tab("/")
-  expect tab.texts(css("#stores tbody td"))[..10] == [
-    "White flour", "59,193 g", "Water", "56,338 g", "Whole wheat flour", "7,635 g", "Rye flour",
-    "6,712 g", "Salt", "1,492 g",
+  expect tab.texts(css("#stores tbody td"))[..15] == [
+    "White flour", "59,193 g", "59,193 g", "Water", "56,338 g", "56,338 g", "Whole wheat flour",
+    "7,635 g", "7,635 g", "Rye flour", "6,712 g", "6,712 g", "Salt", "1,492 g", "1,492 g",
   ]
   expect tab.count(css("#stores tbody tr")) == 12
   fill(tab, "Country loaf, load 1: Water, actual", "10000")
@@ -71,6 +71,17 @@ test "the printed sheet has every load" {
   expect tab.count(css(`[id^="bowl-1-"]`)) == 12
 }
 
+test "the printed orders leave out the What if column" {
+  set_time_limit(120s)
+  tab = open_tab("/")
+  on_screen = tab.texts(css("#orders thead th"))
+  tab.set_printing(true)
+  expect tab.texts(css("#orders thead th")) == on_screen[..2] + on_screen[3..]
+  expect tab.count(css("#orders tbody tr:first-child > *")) == 7
+  tab.set_printing(false)
+  expect tab.is_visible("Try ten more of Baguette")
+}
+
 test "on paper, no list of a large bakery is cut short" {
   set_time_limit(120s)
   var day = Day { book: bakery() }.after([:set(:ordered(country), 400)])
@@ -83,5 +94,5 @@ test "on paper, no list of a large bakery is cut short" {
   tab.store(:unsent, "day", json.encode(day))
   tab.set_printing(true)
   lists = ["#orders .bread", "#loads article", "#stores .figure"]
-  expect lists.map(list => tab.count(css(list))) == [5 + 25, 18 + 25, 12 + 25]
+  expect lists.map(list => tab.count(css(list))) == [5 + 25, 18 + 25, 2 * (12 + 25)]
 }

@@ -121,7 +121,10 @@ pub view Overdrawn(row: Row) {
   if not is_overdrawn(kind) { return }
 
   // A tub that only made bowls have overdrawn says so itself.
-  if desk.sheet.ledger.entries.get(:remainder(kind))?.amount == desk.sheet.ledger.amount(:spare(kind)) { return }
+  if desk.sheet.ledger.entries.get(:remainder(kind))?.amount
+      == desk.sheet.ledger.amount(:spare(kind)) {
+    return
+  }
   <p class="note pending trouble overdrawn">
     <strong>"{row.line.name} is overdrawn, at " <Number of={:spare(kind)}/> ". "</strong>
     match kind {

@@ -53,8 +53,8 @@ pub fn grouped(changes: [Change]) -> List<Group> {
 type Prominence = cause | total | stores | detail
 
 table prominence(figure: Figure) -> Prominence {
-  :typed(_)  => :cause
+  :typed(_)                  => :cause
   :all_loaves or :all_dough or :all_loads or :all_levain or :all_soaker => :total
-  :stores(_) => :stores
-  else       => :detail
+  :stores(_) or :to_weigh(_) => :stores
+  else                       => :detail
 }

@@ -72,6 +72,7 @@ pub type Figure =
   | true_hydration(Mix)
   // What comes from the stores.
   | stores(name_key: Text)
+  | to_weigh(name_key: Text)
 
 // Whether a working ends here. What a bowl held when she marked it counts as typed.
 pub fn Figure.is_typed(self) -> Bool { self is :typed(_) | :as_marked(_) }

@@ -1,1 +1,0 @@
-.stores { max-width: 28rem }
