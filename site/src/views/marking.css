@@ -7,7 +7,7 @@
 .stamp {
   display: inline-flex;
   align-items: center;
-  gap: 0.2em;
+  gap: 0.4em;
   padding: 0 0.4em;
   border: 2px solid;
   border-radius: 3px;

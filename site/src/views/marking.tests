@@ -32,6 +32,7 @@ test "1. a made levain doesn't grow for ten more baguettes, so the doughs share 
   expect tab.count(css(".shortage")) == 0
   tab.click("Try ten more of Baguette")
   expect shortage(tab, "6-1") == ["It’s 120 g short"]
+  expect tab.texts(css(".group[open] summary"))[2].starts_with("White levain")
   tab.click("Ink it in")
   expect weights(tab, "6-1") == "5,692 5,692 1,138" and shortage(tab, "6-1") == ["It’s 120 g short"]
   expect heading(tab, "6-1") == "12,482 g left, 0 g spare"

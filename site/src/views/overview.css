@@ -14,7 +14,9 @@ ul, .strands { grid-row: 2 }
 
 ul { display: grid; grid-auto-rows: 1fr; margin: 0; padding: 0; list-style: none; font-size: 0.9rem }
 li { display: flex; align-items: center; gap: 0.5rem; min-height: 1.7rem; margin: 0; line-height: 1.2 }
-a { flex: 1; color: inherit; text-decoration: none; overflow-wrap: anywhere }
+.named { flex: 1; display: grid; justify-items: start }
+.named:has(> :nth-child(2)) { padding-block: 0.15rem }
+a { color: inherit; text-decoration: none; overflow-wrap: anywhere }
 a:hover { text-decoration: underline }
 .tubs a { color: var(--crust); font-weight: 600 }
 
@@ -56,6 +58,6 @@ small { color: var(--green) }
   .overview { grid-template-columns: auto minmax(1.5rem, 1fr) auto; column-gap: 0.4rem }
   .tubs + .strands { display: none }
   .tubs li { flex-direction: column; justify-content: center; align-items: start; gap: 0; min-height: 2.5rem }
-  .tubs a { flex: none }
+  .tubs .named { flex: none }
   .tonight { grid-area: 3 / 1 / 4 / 4; justify-self: center; margin-top: 1.6rem }
 }

@@ -6,6 +6,7 @@ import ../state/reading
 import ../working/flow { Flow, Strand }
 import ../working/forward { final_total, final_weight }
 import ./loaf { Loaf }
+import ./marking { Stamp }
 import ./number { Number }
 
 pub view Overview() {
@@ -15,9 +16,15 @@ pub view Overview() {
     <p class="caption loaves">"Tomorrow’s loaves: " <Number of={:all_loaves}/></p>
     <ul class="breads">
       for bread in @map.breads {
+        first = desk.sheet.bake.bowls_of(bread.id)[0]
         <li>
           <Loaf shape={bread.shape}/>
-          <a href="#bowl-{bread.id}-1">"{bread.name} "</a>
+          <span class="named">
+            <a href="#bowl-{bread.id}-{first.id.load}">"{bread.name} "</a>
+            if desk.sheet.ledger.has(:loaves_made(bread.id)) {
+              <Stamp><Number of={:loaves_made(bread.id)}/> " made "</Stamp>
+            }
+          </span>
           <Number of={:typed(:ordered(bread.id))}/>
         </li>
       }
@@ -28,7 +35,10 @@ pub view Overview() {
       for formula in @map.tubs {
         tub = BowlId { formula }
         <li>
-          <a href="#bowl-{formula}-1">"{desk.book.prep(formula)?.name else ""} "</a>
+          <span class="named">
+            <a href="#bowl-{formula}-1">"{desk.book.prep(formula)?.name else ""} "</a>
+            if desk.book.is_marked(tub) { <Stamp>"Made "</Stamp> }
+          </span>
           <Number of={final_total(desk.sheet.ledger, tub)}/>
         </li>
       }
@@ -57,7 +67,13 @@ view Tonight() {
   feed = desk.sheet.bake.feed
 
   <div class="tonight">
-    <h2><a href="#feed">"So tonight, feed"</a></h2>
+    <h2>
+      if desk.book.is_marked(feed.id) {
+        <a href="#feed">"The feed "</a> <Stamp>"Made"</Stamp>
+      } else {
+        <a href="#feed">"So tonight, feed"</a>
+      }
+    </h2>
     for row in feed.rows key row.line.id {
       <p>
         <strong><Number of={final_weight(desk.sheet.ledger, cell_of(feed, row))}/></strong>

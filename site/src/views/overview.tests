@@ -37,3 +37,22 @@ test "the map and the jar follow a rescue" {
   fill(tab, "Starter feed: White flour, actual", "1000")
   expect tab.texts(css(".tonight strong")) == ["200 g", "1,000 g", "1,000 g"]
 }
+
+test "the map shows what's made, even when it's no longer wanted" {
+  set_time_limit(120s)
+  tab = open_tab("/")
+  tab.click("Mark as made: Country loaf, load 2")
+  tab.click("Mark as made: Seed soaker")
+  expect tab.texts(css(".breads li"))[..2] == ["Country loaf 23 made 47", "Baguette 80"]
+  expect tab.texts(css(".tonight h2")) == ["The feed Made"]
+  fill(tab, "Country loaf: Loaves ordered", "0")
+  fill(tab, "Seeded tin: Loaves ordered", "0")
+  expect tab.texts(css(".breads li"))[0] == "Country loaf 23 made 0"
+  expect tab.attribute(css(".breads a", text: "Country loaf"), "href") == "#bowl-1-2"
+  expect tab.texts(css(".tubs li")) == [
+    "White levain Made 12,522 g",
+    "Rye sour 5,104 g",
+    "Oat porridge 3,315 g",
+    "Seed soaker Made 3,604 g",
+  ]
+}

@@ -38,7 +38,8 @@ pub fn changes_between(before: Ledger, after: Ledger) -> List<Change> {
 
 pub data Group { key title: Text, is_headline: Bool, changes: List<Change> = [] }
 
-// The headlines are what she typed, the day's totals and the stores. Each bowl comes after those.
+// The headlines are what she typed, the day's totals, whatever is made and is now short or over,
+// and the stores. Each other bowl comes after those.
 pub fn grouped(changes: [Change]) -> List<Group> {
   var groups = Map<Text, Group>()
   for change in changes.sorted_by(it => Int(prominence(it.figure))) {
@@ -50,11 +51,12 @@ pub fn grouped(changes: [Change]) -> List<Group> {
   groups.values()
 }
 
-type Prominence = cause | total | stores | detail
+type Prominence = cause | total | mismatch | stores | detail
 
 table prominence(figure: Figure) -> Prominence {
-  :typed(_)                  => :cause
+  :typed(_)                       => :cause
   :all_loaves or :all_dough or :all_loads or :all_levain or :all_soaker => :total
-  :stores(_) or :to_weigh(_) => :stores
-  else                       => :detail
+  :tub_lack(_) or :loaves_over(_) => :mismatch
+  :stores(_)                      => :stores
+  else                            => :detail
 }

@@ -1,5 +1,6 @@
 // The bake as a small map: which breads draw on which tubs, and which tubs on the starter.
 import ../rules/book { Book, Bread, Id }
+import ../rules/bowls { Bowl, BowlId }
 import ../rules/fields { Cell, cells_of }
 import ./forward { final_weight }
 import ./sheet { Sheet }
@@ -10,8 +11,8 @@ pub data Strand { from: Int, to: Int, grams: Int, cells: List<Cell> }
 pub data Flow { breads: List<Bread>, tubs: List<Id>, to_tubs: List<Strand>, to_feed: List<Strand> }
 
 pub fn Flow.new(book: Book, sheet: Sheet) -> Flow {
-  breads = book.breads.filter(bread => bread.ordered > 0)
-  tubs = tubs_by_first_use(breads)
+  breads = book.breads.filter(bread => bread.ordered > 0 or not book.marks_of(bread.id).is_empty())
+  tubs = tubs_by_first_use(book, breads.flat_map(bread => sheet.bake.bowls_of(bread.id)))
   var to_tubs = List<Strand>(), to_feed = List<Strand>()
   for at, tub in tubs {
     height = middle(at, tubs.size)
@@ -27,11 +28,17 @@ pub fn Flow.new(book: Book, sheet: Sheet) -> Flow {
   Flow { breads, tubs, to_tubs, to_feed }
 }
 
-// In this order, few strands cross.
-fn tubs_by_first_use(breads: [Bread]) -> List<Id> {
+// In this order, few strands cross. A made tub is there even if no load takes it.
+fn tubs_by_first_use(book: Book, loads: [Bowl]) -> List<Id> {
   var tubs = List<Id>()
-  for line in breads.flat_map(bread => bread.lines) {
-    if line.kind is :prep(id) and not tubs.has(id) { tubs.push(id) }
+  for load in loads {
+    for row in load.rows {
+      if row.line.kind is :prep(id) and not tubs.has(id) { tubs.push(id) }
+    }
+  }
+
+  for prep in book.preps {
+    if book.is_marked(BowlId { formula: prep.id }) and not tubs.has(prep.id) { tubs.push(prep.id) }
   }
 
   tubs
