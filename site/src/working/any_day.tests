@@ -1,5 +1,6 @@
 // Makes a day from generated choices, each of which picks among the things that are there by then.
 import ../rules/book { starter_id }
+import ../rules/bowls { feed_id }
 import ../rules/day { Day, Edit }
 import ../rules/fields { Field, cell_of, limits }
 import ../rules/formulas { Template, lines_of, offers }
@@ -11,6 +12,8 @@ pub type Choice =
   | set_to_most(which: u8, formula: u8)
   | pour(bowl: u8, row: u8, percent_of_plan: u8)
   | pour_grams(bowl: u8, row: u8, grams: u32)
+  | mark(bowl: u8)
+  | unmark(mark: u8)
   | add_formula(Template)
   | remove_formula(u8)
   | add_line(formula: u8, offer: u8)
@@ -25,7 +28,7 @@ pub fn day_after(choices: [Choice]) -> Day {
 
 fn pick<T: Copy>(items: [T], choice: u8) -> T { items[Int(choice) % items.size] }
 
-fn edit_for(today: Day, choice: Choice) -> Edit {
+pub fn edit_for(today: Day, choice: Choice) -> Edit {
   book = today.book
   ids = book.breads.map(bread => bread.id) + book.preps.map(prep => prep.id) + [starter_id]
   match choice {
@@ -37,6 +40,11 @@ fn edit_for(today: Day, choice: Choice) -> Edit {
     }
     :pour(bowl, row, percent) => pour(today, bowl, row, planned => planned * percent / 100)
     :pour_grams(bowl, row, grams) => pour(today, bowl, row, _ => grams)
+    :mark(bowl) => {
+      bake = plan_bake(book)
+      :mark(pick(bake.bowls + [bake.feed], bowl).id)
+    }
+    :unmark(mark) => :unmark(pick(book.marks.map(it => it.bowl) + [feed_id], mark))
     :add_formula(template) => :add_formula(template)
     :remove_formula(formula) => :remove_formula(pick(ids, formula))
     :add_line(formula, offer) => {

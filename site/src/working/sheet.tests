@@ -7,6 +7,7 @@ import ../rules/fields { Field, cell_of }
 import ../rules/sample { baguette, bakery, country, white_levain }
 import ./any_day { Choice, day_after }
 import ./audit { faults }
+import ./stores { still_to_weigh }
 
 test "every figure of the plan is what its steps come to" {
   var book = bakery()
@@ -70,7 +71,12 @@ test "after any edits, no rescue overdraws a tub, or goes short while it has som
     takers = rows.filter(row => row.line.kind == kind)
     if left > 0 { expect takers.all(row => row.shortfall() == 0) }
     if left < 0 {
-      expect takers.all(row => row.extra() == 0) and takers.any(row => row.is_overpoured())
+      expect takers.all(row => row.extra() == 0)
+
+      // Only an overpour can overdraw it, or the bowls that are made taking all that's planned.
+      is_overtaken = (kind == :jar or sheet.ledger.has(:remainder(kind)))
+        and takers.all(row => row.needed is none or row.planned == 0)
+      expect takers.any(row => row.is_overpoured()) or is_overtaken
     }
   }
 }
@@ -88,11 +94,19 @@ test "after any edits, the stores, the totals and the spare dough are what the b
   set_time_limit(120s)
   today = day_after(choices)
   Sheet { bake, ledger } = Sheet(today.book, today.weighings)
+  var to_weigh = Map<Text, Int>()
   var sacks = Map<Text, Int>(), dough = 0, loads = 0, levain = 0, soaker = 0
   for bowl in [bake.feed] + bake.bowls {
     for row in bowl.rows {
       if row.line.kind is :flour | :water | :other and row.target > 0 {
         sacks.get_or_insert(unicode.name_key(row.line.name), 0) += row.target
+        to_weigh.get_or_insert(unicode.name_key(row.line.name), 0) += if today.book.is_marked(
+          bowl.id
+        ) {
+          0
+        } else {
+          row.target
+        }
       }
     }
 
@@ -117,6 +131,8 @@ test "after any edits, the stores, the totals and the spare dough are what the b
   }
 
   expect listed == sacks
+  for name, grams in to_weigh { expect ledger.number(still_to_weigh(ledger, name)) == grams }
+
   expect ledger.number(:all_dough) == dough and ledger.number(:all_loads) == loads
   expect ledger.number(:all_levain) == levain and ledger.number(:all_soaker) == soaker
 }

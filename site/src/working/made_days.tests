@@ -1,0 +1,208 @@
+// Generated days on which bowls get marked, against a plain model of the ticket's words.
+import json
+import ../rules/bake { work_out }
+import ../rules/book { Book, Kind, Line, starter_id }
+import ../rules/bowls { BowlId, feed_id }
+import ../rules/day { Day, Edit }
+import ../rules/fields { cell_of }
+import ../rules/sample { bakery }
+import ./any_day { Choice, edit_for }
+import ./audit { faults }
+import ./figures { Figure }
+import ./sheet { Sheet }
+
+// Orders stay near the sample's, so that a tub is as often a little short as spare.
+type Step =
+  | any(Choice)
+  | mark(u8)
+  | unmark(u8)
+  | order(bread: u8, loaves: u8)
+  | rescue_and_mark(bowl: u8, size: u8)
+  | keep(u8)
+
+type Steps = List<Step> where 4 <= it.size <= 16
+
+fn take_step(edit day: Day, step: Step) {
+  match step {
+    :any(choice) => day.apply(edit_for(day, choice))
+    :mark(bowl) => day.apply(edit_for(day, :mark(bowl)))
+    :unmark(mark) => day.apply(edit_for(day, :unmark(mark)))
+    :order(which, loaves) => {
+      bread = day.book.breads.get(Int(which) % 5) else return
+      day.apply(:set(:ordered(bread.id), Int(loaves) % 100))
+    }
+    :keep(tens) => day.apply(:set(:kept, Int(tens) * 10))
+    :rescue_and_mark(which, size) => {
+      pour = edit_for(day, :pour(which, 1, 100 + size % 30))
+      day.apply(pour)
+      id = pour.bowl_written() else panic("a pour is in a bowl")
+      bowl = work_out(day.book, day.weighings).bowl(id) else panic("it was picked from the sheet")
+      for row in bowl.rows.filter(it => it.to_add() > 0 and it.target <= 999_999) {
+        day.apply(:top_up(cell_of(bowl, row), row.target))
+      }
+
+      day.apply(:mark(id))
+    }
+  }
+}
+
+// Each share is rounded down, and the odd grams go to those that lost most, the earlier first.
+fn apportion(total: Int, parts: [Int]) -> List<Int> {
+  whole = parts.sum()
+  var shares = parts.map(part => total * part / whole)
+  neediest = List.filled_by(parts.size, at => at).sorted_by(at => -(total * parts[at] % whole))
+  odd = total - shares.sum()
+  for at in neediest[..odd] { shares[at] += 1 }
+
+  shares
+}
+
+data Batch { id: BowlId, lines: List<Line>, weights: List<Int>, total: Int, is_short: Bool = false }
+
+fn batch_of(id: BowlId, total: Int, lines: [Line]) -> Batch {
+  Batch { id, lines, total, weights: apportion(total, lines.map(line => Int(line.percent))) }
+}
+
+// The cells that take one kind of thing, as a batch's position and a line's.
+fn takers_of(batches: [Batch], kind: Kind) -> List<(Int, Int)> {
+  var found = List<(Int, Int)>()
+  for at, batch in batches {
+    for count, line in batch.lines {
+      if line.kind == kind { found.push((at, count)) }
+    }
+  }
+
+  found
+}
+
+fn drawn_by(batches: [Batch], kind: Kind) -> List<Int> {
+  takers_of(batches, kind).map(((at, count)) => batches[at].weights[count])
+}
+
+// The loads, levains and soakers that are still to make, in the sheet's order.
+fn modeled(book: Book) -> List<Batch> {
+  made = book.marks.map(it => Batch {
+    id: it.bowl,
+    lines: it.lines,
+    weights: it.weights.map(grams => Int(grams)),
+    total: it.weights.sum(),
+  })
+
+  var batches = List<Batch>()
+  for bread in book.breads {
+    piece = (bread.baked * 100_00).ceil_div(100_00 - bread.loss)
+    done = made.filter(it => it.id.formula == bread.id)
+    rest = bread.ordered - done.sum(it => max(0, it.total - book.bowl_scrapings) / piece)
+    if rest <= 0 { continue }
+    loads = rest.ceil_div(max(1, (book.mixer - book.bowl_scrapings) / piece))
+    free = List
+      .filled_by(loads + done.size, at => at + 1)
+      .filter(load => done.all(it => it.id.load != load))
+    for at, loaves in apportion(rest, List.filled(loads, 1)) {
+      batches.push(
+        batch_of(
+          BowlId { formula: bread.id, load: free[at] },
+          loaves * piece + book.bowl_scrapings,
+          bread.lines,
+        )
+      )
+    }
+  }
+
+  for prep in book.preps.filter(prep => made.all(it => it.id.formula != prep.id)) {
+    need = drawn_by(batches, :prep(prep.id)).sum()
+    total = if need == 0 {
+      0
+    } else {
+      need + (need * prep.spare).ceil_div(100_00) + book.tub_scrapings
+    }
+
+    batches.push(batch_of(BowlId { formula: prep.id }, total, prep.lines))
+  }
+
+  for tub in made {
+    (kind, kept): (Kind, Int) = if tub.id == feed_id {
+      (:starter, book.starter.kept)
+    } else {
+      (:prep(tub.id.formula), 0)
+    }
+
+    left = max(0, tub.total - book.tub_scrapings - drawn_by(made, kind).sum() - kept)
+    needs = drawn_by(batches, kind)
+    if needs.sum() <= left { continue }
+    (shares, takers) = (apportion(left, needs), takers_of(batches, kind))
+    for turn, (at, count) in takers {
+      batches[at].weights[count] = shares[turn]
+      if shares[turn] < needs[turn] { batches[at].is_short = true }
+    }
+  }
+
+  for edit batch in batches {
+    if not batch.is_short { continue }
+    stores = List
+      .filled_by(batch.lines.size, at => at)
+      .filter(at => batch.lines[at].kind is :flour | :water | :other)
+    for at in stores { batch.weights[at] = 0 }
+
+    shares =
+      apportion(batch.total - batch.weights.sum(), stores.map(at => Int(batch.lines[at].percent)))
+    for turn, at in stores { batch.weights[at] = shares[turn] }
+  }
+
+  batches
+}
+
+test "the bowls that are still to make are planned as the model has them" (steps: Steps) {
+  set_time_limit(120s)
+  var day = Day { book: bakery() }
+  for step in steps { take_step(edit day, step) }
+
+  sheet = Sheet(day.book, day.weighings)
+  unmade = sheet.bake.bowls.filter(bowl => not day.book.is_marked(bowl.id))
+  expect Map.of(unmade, bowl => (bowl.id, bowl.rows.map(row => row.planned)))
+    == Map.of(modeled(day.book), batch => (batch.id, batch.weights))
+  expect faults(sheet.ledger) == [] and Day.read(json.encode(day)) == day
+
+  // Each made tub is short by just what its bowls are.
+  for tub in day.book.made_tubs() {
+    kind: Kind = if tub.bowl.formula == starter_id { :starter } else { :prep(tub.bowl.formula) }
+    lack = unmade.sum(bowl => bowl.rows.filter(row => row.line.kind == kind).sum(row => row.lack()))
+    expect (sheet.ledger.entries.get(:tub_lack(kind))?.amount.number else 0) == lack
+  }
+}
+
+// What a bowl holds in the end, and its flour, water and hydration.
+fn contents_of(sheet: Sheet, id: BowlId) -> (List<(Line, Int)>, List<Int?>) {
+  bowl = sheet.bake.bowl(id) else panic("a made bowl has left the sheet")
+  figures: List<Figure> = [
+    :held(:bowl(id), :flour),
+    :held(:bowl(id), :water),
+    :poured_hydration(:bowl(id)),
+    :true_hydration(:bowl(id)),
+  ]
+  (
+    bowl.rows.map(row => (row.line, row.target)),
+    figures.map(it => sheet.ledger.entries.get(it)?.amount.number),
+  )
+}
+
+test "marking a bowl changes nothing in it, and nor does anything after that" (steps: Steps) {
+  set_time_limit(120s)
+  var day = Day { book: bakery() }, before = Sheet(bakery(), [])
+  for step in steps {
+    marks = copy day.book.marks
+    take_step(edit day, step)
+    after = Sheet(day.book, day.weighings)
+    expect step is :unmark(_) | :any(:unmark(_)) or marks.all(mark => day.book.marks.has(mark))
+    for mark in day.book.marks {
+      bowl = after.bake.bowl(mark.bowl) else panic("a made bowl has left the sheet")
+      expect not bowl.has_additions() and not bowl.has_writing()
+
+      // That step pours before it marks.
+      if step is :rescue_and_mark(_, _) and not marks.has(mark) { continue }
+      expect contents_of(after, mark.bowl) == contents_of(before, mark.bowl)
+    }
+
+    before = after
+  }
+}
