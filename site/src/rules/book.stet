@@ -84,6 +84,8 @@ pub fn Book.marks_of(self, formula: Id) -> List<Mark> {
 }
 
 pub fn Book.made_tubs(self) -> List<Mark> {
+  claim if is_well_formed(self) { result.all_distinct(tub => tub.bowl.formula) }
+
   @marks.filter(mark => not @breads.any(bread => bread.id == mark.bowl.formula))
 }
 

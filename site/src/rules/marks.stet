@@ -2,6 +2,7 @@
 import json { Json }
 import ./book { Id, Kind, Lines, starter_id }
 import ./bowls { Bowl, BowlId, Row }
+import ./promises { is_as_marked }
 
 // A planned weight can be more than a box takes.
 pub type Held = Int where it >= 0
@@ -22,6 +23,8 @@ pub fn Mark.total(self) -> Int { @weights.sum() }
 
 // To the rest of the sheet, it's a bowl that's planned at just what it holds.
 pub fn Mark.as_bowl(self) -> Bowl {
+  claim is_as_marked(self, result)
+
   var rows = List<Row>()
   for at, grams in @weights { rows.push(Row.already_made(@lines[at], grams)) }
 

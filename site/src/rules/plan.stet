@@ -8,9 +8,12 @@ import ./promises {
   bowl_count, covers_its_doughs, covers_its_levains, fewest_loads, fills_the_book,
   follows_a_formula, is_even_load, is_feed_of, is_load_of, is_shared_out, is_tub_of, meets_order,
   planned_yield, is_planned_tub, is_tonights_feed, rest_of_order, whole_loaves, follows_a_mark,
+  is_in_full, keeps_within_made_tubs, is_load_in, loaves_made, loads_made, has_made_tub,
 }
 import ./shares { is_near_share, share_out }
-import ./shortage { eke_out }
+import ./shortage {
+  eke_out, is_all_alike, replanning_fills_the_book, replanning_keeps_the_promises,
+}
 
 pub fn plan_bake(book: Book) -> Bake {
   // Every levain gets its starter, and what's kept back for tomorrow is still there.
@@ -20,6 +23,7 @@ pub fn plan_bake(book: Book) -> Bake {
   claim is_tonights_feed(book, result.feed, result.bowls)
   claim every bowl in result.bowls { follows_a_formula(book, bowl) }
   claim if is_well_formed(book) { fills_the_book(book, result.bowls) }
+  claim if is_well_formed(book) { keeps_within_made_tubs(book, result.bowls) }
 
   loads = plan_doughs(book)
   tubs = plan_preps(book, loads)
@@ -33,16 +37,30 @@ pub fn plan_bake(book: Book) -> Bake {
     prove every at, prep in book.preps { is_planned_tub(book, prep, tubs[at], loads + tubs) }
   }
 
-  bowls = eke_out(book, loads + tubs)
+  asked = loads + tubs
+  prove every bowl in asked { follows_a_formula(book, bowl) }
+  prove if is_well_formed(book) { fills_the_book(book, asked) }
+  spec before = asked
+  bowls = eke_out(book, asked)
+  proof replanning_keeps_the_promises(book, bowls, before)
+  proof if is_well_formed(book) {
+    prove every prep in book.preps {
+      book.is_marked(BowlId { formula: prep.id }) or not has_made_tub(book, :prep(prep.id))
+    }
+
+    replanning_fills_the_book(book, bowls, before)
+  }
+
   Bake { feed: book.mark_of(feed_id)?.as_bowl() else plan_feed(book, bowls), bowls }
 }
 
 fn plan_doughs(book: Book) -> List<Bowl> {
   claim every load in result {
-    any bread in book.breads { is_load_of(book, bread, load) }
+    is_in_full(load.rows) and any bread in book.breads { is_load_in(book, bread, load) }
   }
 
-  claim if has_own_ids(book) { result.all_distinct(load => load.id) }
+  claim every bread in book.breads { has_its_made_loads(book, bread, result) }
+  claim if is_well_formed(book) { result.all_distinct(load => load.id) }
   claim if has_own_ids(book) {
     every bread in book.breads { meets_order(book, result, bread) }
   }
@@ -50,20 +68,22 @@ fn plan_doughs(book: Book) -> List<Bowl> {
   var loads = List<Bowl>()
   for at, bread in book.breads {
     invariant every load in loads {
-      any done in 0..at { is_load_of(book, book.breads[done], load) }
+      is_in_full(load.rows) and any done in 0..at { is_load_in(book, book.breads[done], load) }
     }
+
+    invariant every done in 0..at { has_its_made_loads(book, book.breads[done], loads) }
+    invariant if is_well_formed(book) { loads.all_distinct(load => load.id) }
 
     invariant if has_own_ids(book) {
       every done in 0..at { meets_order(book, loads, book.breads[done]) }
     }
 
-    more = book.marks_of(bread.id).map(mark => mark.as_bowl()) + plan_loads(book, bread)
+    more = plan_bread(book, bread)
     prove every id: Id {
       bowl_count(more, id) == if id == bread.id { more.size } else { 0 }
     }
 
     prove if has_own_ids(book) { bowl_count(loads, bread.id) == 0 }
-    prove meets_order(book, more, bread)
     prove every other: Id, piece: Int {
       other == bread.id or planned_yield(more, other, book.bowl_scrapings, piece) == 0
     }
@@ -76,6 +96,26 @@ fn plan_doughs(book: Book) -> List<Bowl> {
   }
 
   loads
+}
+
+// Its made loads, and those that are still to mix.
+fn plan_bread(book: Book, bread: Bread) -> List<Bowl> {
+  claim every load in result { is_in_full(load.rows) and is_load_in(book, bread, load) }
+  claim meets_order(book, result, bread) and has_its_made_loads(book, bread, result)
+  claim if is_well_formed(book) { result.all_distinct(load => load.id) }
+
+  spec piece = piece_weight(bread)
+  made = book.marks_of(bread.id).map(mark => mark.as_bowl())
+  prove planned_yield(made, bread.id, book.bowl_scrapings, piece) == loaves_made(book, bread)
+  prove bowl_count(made, bread.id) == loads_made(book, bread)
+  prove if is_well_formed(book) { made.all_distinct(load => load.id) }
+  made + plan_loads(book, bread)
+}
+
+spec fn has_its_made_loads(book: Book, bread: Bread, loads: [Bowl]) -> Bool {
+  every mark in book.marks {
+    mark.bowl.formula != bread.id or any load in loads { load.id == mark.bowl }
+  }
 }
 
 // The dough for one loaf, before the oven takes its share.
@@ -141,8 +181,12 @@ fn plan_loads(book: Book, bread: Bread) -> List<Bowl> {
 
   claim result.size == fewest_loads(book, bread)
   claim every load in result {
-    is_load_of(book, bread, load) and not book.is_marked(load.id)
+    is_load_of(book, bread, load) and is_in_full(load.rows) and not book.is_marked(load.id)
   }
+
+  claim planned_yield(result, bread.id, book.bowl_scrapings, piece_weight(bread))
+    == rest_of_order(book, bread)
+  claim result.all_distinct(load => load.id)
 
   // Each has the lowest number that's free.
   claim every at, load in result {
@@ -154,9 +198,12 @@ fn plan_loads(book: Book, bread: Bread) -> List<Bowl> {
   var loads = List<Bowl>()
   for at, loaves in counts {
     invariant loads.sum(load => load.total - book.bowl_scrapings) == counts[..at].sum() * piece
+    invariant planned_yield(loads, bread.id, book.bowl_scrapings, piece) == counts[..at].sum()
+    invariant every load in loads { load.id.load <= (loads.last()?.id.load else 0) }
 
     total = loaves * piece + book.bowl_scrapings
     prove is_even_load(book, bread, total)
+    prove whole_loaves(total, book.bowl_scrapings, piece) == loaves
     id = next_free(book, bread.id, loads.last()?.id.load else 0)
     loads.push(Bowl(id, total, weigh_up(total, bread.lines)))
   }
@@ -181,7 +228,9 @@ spec fn is_next_free(book: Book, last: Int, id: BowlId) -> Bool {
 
 fn plan_preps(book: Book, loads: [Bowl]) -> List<Bowl> {
   claim result.size == book.preps.size
-  claim every at, tub in result { is_planned_tub(book, book.preps[at], tub, loads) }
+  claim every at, tub in result {
+    is_planned_tub(book, book.preps[at], tub, loads) and is_in_full(tub.rows)
+  }
 
   claim if is_well_formed(book) {
     every id: Id { total_drawn(result, :prep(id), :planned) == 0 }
@@ -203,7 +252,9 @@ fn plan_preps(book: Book, loads: [Bowl]) -> List<Bowl> {
 fn plan_prep(book: Book, prep: Prep, loads: [Bowl]) -> Bowl {
   spec wanted = total_drawn(loads, :prep(prep.id), :planned)
   claim if wanted > 0 { result.total - book.tub_scrapings >= wanted } else { result.total == 0 }
-  claim is_tub_of(prep, result) and covers_its_doughs(book, prep, result, loads)
+  claim is_tub_of(prep, result)
+    and is_in_full(result.rows)
+    and covers_its_doughs(book, prep, result, loads)
 
   needed = drawn(loads, :prep(prep.id))
   total = if needed == 0 { 0 } else { needed + margin(needed, prep.spare) + book.tub_scrapings }
@@ -243,7 +294,7 @@ pub fn margin(needed: Int, spare: Allowance) -> Int { (needed * spare).ceil_div(
 fn weigh_up(total: Int, lines: [Line]) -> List<Row> {
   require total >= 0 and lines.size > 0
   claim result.size == lines.size and result.sum(row => row.planned) == total
-  claim is_shared_out(total, result, lines)
+  claim is_shared_out(total, result, lines) and is_in_full(result)
 
   shares = share_out(total, lines.map(line => Int(line.percent)))
   var rows = List<Row>()

@@ -4,17 +4,86 @@ import ./book {
   Allowance, Book, Bread, Id, Kind, Line, Prep, is_well_formed, starter_id, suits_a_prep,
 }
 import ./bowls { Bake, Bowl, BowlId, Row, feed_id, rows_drawn, total_drawn }
-import ./marks { Mark }
+import ./marks { Mark, scooped_from }
 import ./plan { piece_weight }
 import ./shares { is_near_share }
 import ./turns { Spot, Turn, given_to, is_queue_of }
 import ./weighings { Weighing, written_in }
 
-// The rows are the formula's lines, and each is less than a gram from its share of `total`.
+// The rows are the formula's lines, and each one's need is less than a gram from its share of
+// `total`.
 pub spec fn is_shared_out(total: Int, rows: [Row], lines: [Line]) -> Bool {
   rows.size == lines.size and every at, row in rows {
     row.line == lines[at]
-      and is_near_share(row.planned, total, row.line.percent, lines.sum(line => line.percent))
+      and row.needed is some(grams)
+      and is_near_share(grams, total, row.line.percent, lines.sum(line => line.percent))
+  }
+}
+
+// Each row is planned at just what it needs.
+pub spec fn is_in_full(rows: [Row]) -> Bool {
+  every row in rows { (row.needed else row.planned) == row.planned }
+}
+
+// A bowl that goes short of a tub makes up for it from the stores, and any other is planned in
+// full.
+pub spec fn makes_up_its_weight(bowl: Bowl) -> Bool {
+  if bowl.goes_short() { shares_out_the_rest(bowl.total, bowl.rows) } else { is_in_full(bowl.rows) }
+}
+
+pub spec fn shares_out_the_rest(total: Int, rows: [Row]) -> Bool {
+  rest = total - rows.sum(row => row.from_tubs())
+  whole = rows.sum(row => row.stores_percent())
+  every row in rows {
+    row.line.kind.is_made() or is_near_share(row.planned, rest, row.line.percent, whole)
+  }
+}
+
+// Bowls only go short of tubs that are made, and each of those is shared as it should be.
+pub spec fn keeps_within_made_tubs(book: Book, bowls: [Bowl]) -> Bool {
+  opaque
+  (every mark in book.marks {
+    not is_a_tub(book, mark)
+      or is_eked_out(bowls, scooped_from(mark.bowl.formula), made_tub_gives(book, mark))
+  })
+    and every bowl in bowls {
+      makes_up_its_weight(bowl)
+        and every row in bowl.rows { row.lack() == 0 or has_made_tub(book, row.line.kind) }
+    }
+}
+
+pub spec fn is_a_tub(book: Book, mark: Mark) -> Bool {
+  every bread in book.breads { bread.id != mark.bowl.formula }
+}
+
+pub spec fn has_made_tub(book: Book, kind: Kind) -> Bool {
+  any mark in book.marks {
+    is_a_tub(book, mark) and scooped_from(mark.bowl.formula) == kind
+  }
+}
+
+pub spec fn made_tub_gives(book: Book, tub: Mark) -> Int {
+  max(0, tub.weights.sum() - book.tub_scrapings)
+    - if tub.bowl.formula == starter_id { book.starter.kept } else { 0 }
+}
+
+// The unmade bowls get all that they need, or else all that the made ones have left of `supply`.
+pub spec fn is_eked_out(bowls: [Bowl], kind: Kind, supply: Int) -> Bool {
+  (taken, asked) = (total_drawn(bowls, kind, :taken), total_drawn(bowls, kind, :needed))
+  left = max(0, supply - taken)
+  total_drawn(bowls, kind, :planned) == taken + min(left, asked)
+    and every bowl in bowls { gets_its_ration(bowl, kind, left, asked) }
+}
+
+pub spec fn gets_its_ration(bowl: Bowl, kind: Kind, left: Int, asked: Int) -> Bool {
+  every row in bowl.rows {
+    if row.line.kind == kind and row.needed is some(grams) {
+      if asked <= left {
+        row.planned == grams
+      } else {
+        is_near_share(row.planned, left, grams, asked)
+      }
+    }
   }
 }
 
@@ -76,6 +145,7 @@ pub spec fn is_feed_of(book: Book, bowl: Bowl) -> Bool {
   usual = (bowl.total * lines[0].percent).ceil_div(lines.sum(line => line.percent))
   bowl.id == BowlId { formula: starter_id }
     and bowl.rows.size == lines.size
+    and is_in_full(bowl.rows)
     and bowl.rows[0].line == lines[0]
     and bowl.rows[0].planned == min(usual, book.starter.in_jar)
     and is_shared_out(bowl.total - bowl.rows[0].planned, bowl.rows[1..], lines[1..])
@@ -87,12 +157,21 @@ pub spec fn is_as_marked(mark: Mark, bowl: Bowl) -> Bool {
     and bowl.total == mark.weights.sum()
     and bowl.rows.size == mark.lines.size
     and every at, row in bowl.rows {
-      row.line == mark.lines[at] and row.planned == mark.weights[at]
+      row.line == mark.lines[at] and row.planned == mark.weights[at] and row.needed is none
     }
 }
 
 pub spec fn follows_a_mark(book: Book, bowl: Bowl) -> Bool {
   any mark in book.marks { is_as_marked(mark, bowl) }
+}
+
+// It's one of the bread's loads, made or not.
+pub spec fn is_load_in(book: Book, bread: Bread, load: Bowl) -> Bool {
+  if book.is_marked(load.id) {
+    return load.id.formula == bread.id and follows_a_mark(book, load)
+  }
+
+  is_load_of(book, bread, load)
 }
 
 pub spec fn is_tonights_feed(book: Book, feed: Bowl, bowls: [Bowl]) -> Bool {
@@ -195,12 +274,25 @@ pub spec fn leads_the_rescue(lead: Row, rows: [Row]) -> Bool {
   }
 }
 
+pub spec fn has_same_needs(bowl: Bowl, other: Bowl) -> Bool {
+  bowl.id == other.id
+    and bowl.total == other.total
+    and bowl.rows.size == other.rows.size
+    and every at, row in bowl.rows {
+      row.line == other.rows[at].line
+        and row.needed == other.rows[at].needed
+        and (row.needed is not none or row.planned == other.rows[at].planned)
+    }
+}
+
 pub spec fn has_same_plan(bowl: Bowl, other: Bowl) -> Bool {
   bowl.id == other.id
     and bowl.total == other.total
     and bowl.rows.size == other.rows.size
     and every at, row in bowl.rows {
-      row.line == other.rows[at].line and row.planned == other.rows[at].planned
+      row.line == other.rows[at].line
+        and row.needed == other.rows[at].needed
+        and row.planned == other.rows[at].planned
     }
 }
 
@@ -299,14 +391,7 @@ pub spec fn is_planned(book: Book, bake: Bake) -> Bool {
 }
 
 pub spec fn has_its_loads(book: Book, bowls: [Bowl], bread: Bread) -> Bool {
-  every load in bowls {
-    load.id.formula != bread.id
-      or if book.is_marked(load.id) {
-        follows_a_mark(book, load)
-      } else {
-        is_load_of(book, bread, load)
-      }
-  }
+  every load in bowls { load.id.formula != bread.id or is_load_in(book, bread, load) }
 }
 
 pub spec fn has_its_tub(book: Book, bowls: [Bowl], prep: Prep) -> Bool {

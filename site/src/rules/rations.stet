@@ -83,6 +83,7 @@ pub spec fn differs_only_in_targets(bowl: Bowl, other: Bowl) -> Bool {
     and bowl.rows.size == other.rows.size
     and every at, row in bowl.rows {
       row.line == other.rows[at].line
+        and row.needed == other.rows[at].needed
         and row.planned == other.rows[at].planned
         and row.written == other.rows[at].written
         and row.wanted == other.rows[at].wanted

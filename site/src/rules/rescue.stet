@@ -12,6 +12,7 @@ pub fn rescue(bowl: Bowl, weighings: [Weighing]) -> Bowl {
 
   claim every at, row in result.rows {
     row.line == bowl.rows[at].line
+      and row.needed == bowl.rows[at].needed
       and row.planned == bowl.rows[at].planned
       and row.written == written_in(weighings, bowl.id, row.line.id)
   }
