@@ -1,18 +1,24 @@
 // Works the whole sheet out: backward to the plan, and then forward through what was weighed.
 import ./book { Book, Id, Kind, is_well_formed }
-import ./bowls { Bake, Bowl, BowlId, Part, drawn, total_drawn }
-import ./marks { Mark }
+import ./bowls { Bake, Bowl, BowlId, Part, drawn, feed_id, total_drawn }
+import ./marks { Mark, scooped_from }
 import ./plan { plan_bake }
 import ./promises {
   are_served_in_turn, asks_for_its_formula, bowl_count, fills_the_book, follows_a_formula,
   gets_all_it_wants, has_all_from_the_stores, has_same_plan, is_tonights_feed, is_as_marked,
-  is_load_of, is_shared, is_tub_of, leads_the_rescue, planned_yield, stays_within_tub, tub_gives,
+  is_a_tub, is_blank_if_made, is_eked_out, keeps_within_made_tubs, made_tub_gives,
+  makes_up_its_weight, is_load_of, is_shared, is_tub_of, leads_the_rescue, planned_yield,
+  stays_within_tub, tub_gives,
 }
 import ./rations {
   are_rationings_of, differ_only_in_targets, differs_only_in_targets, keeps_other_targets, ration,
   rationing_keeps_other_draws,
 }
 import ./rescue { rescue }
+import ./shortage {
+  planning_alike_keeps_the_shares, replanning_fills_the_book, replanning_keeps_the_draws,
+  replanning_keeps_the_promises,
+}
 import ./turns {
   Turn, is_in_order_of_need, is_queue_of, queue_serves_in_turn, queue_up, rationing_keeps_the_order,
   rationing_keeps_the_queue,
@@ -27,15 +33,30 @@ pub fn work_out(book: Book, written: [Weighing]) -> Bake {
   spec counted = in_unmade_bowls(book, written)
 
   // A made bowl holds just what it was marked with, and has no overpour and nothing to add.
+  claim is_blank_if_made(book, result.feed)
+    and every bowl in result.bowls { is_blank_if_made(book, bowl) }
   claim if is_well_formed(book) {
-    every mark in book.marks {
-      result.bowl(mark.bowl) is some(bowl) and is_left_as_made(mark, bowl)
+    every mark in book.marks { shows_as_made(result, mark) }
+  }
+
+  // A made tub that's short is shared by need, and the sheet never asks it for more than it has
+  // left.
+  claim if is_well_formed(book) { keeps_within_made_tubs(book, result.bowls) }
+  claim if is_well_formed(book) {
+    every tub in book.marks {
+      not is_a_tub(book, tub) or is_never_overspent(book, tub, result.bowls)
     }
   }
 
   // The starter that's kept back is all there, unless the scales say that someone has poured too
-  // much starter. Even then, the sheet gives no more away.
-  claim left >= book.starter.kept - total_drawn(result.bowls, :starter, :over)
+  // much starter, or made levains have taken it from a made feed. Even then, the sheet gives no
+  // more away.
+  spec over = total_drawn(result.bowls, :starter, :over)
+  claim book.is_marked(feed_id) or left >= book.starter.kept - over
+  claim if is_well_formed(book) and book.is_marked(feed_id) {
+    left >= min(book.starter.kept, starter_not_taken(book, result)) - over
+  }
+
   claim left >= book.starter.kept or total_drawn(result.bowls, :starter, :extra) == 0
 
   // No bowl is to end with less of anything than she has written that it holds.
@@ -125,15 +146,21 @@ pub fn work_out(book: Book, written: [Weighing]) -> Bake {
       tub_gives(book, feed) - book.starter.kept,
       weighings,
     )
-    rationing_keeps_the_plans(bowls, rescued)
-    same_plans_keep_the_promises(book, rescued, plan.bowls)
-    same_plans_keep_the_promises(book, bowls, rescued)
+    prove have_same_plans(bowls, plan.bowls) and has_same_plan(feed, plan.feed)
+    same_plans_keep_the_promises(book, bowls, plan.bowls)
+    same_plan_is_tonights_feed(book, feed, plan.feed, bowls)
     if is_well_formed(book) {
       finds_the_same_plans(Bake { feed, bowls, feed_queue, queue }, plan)
     }
 
     if is_well_formed(book) { formulas_keep_to_their_stages(book, bowls) }
     if is_well_formed(book) { tubs_serve_in_turn(book, bowls, queue, weighings) }
+    prove every bowl in bowls { holds_all_that_is_written(bowl, weighings) }
+    if is_well_formed(book) {
+      same_plans_keep_within_made_tubs(book, bowls, plan.bowls)
+      made_bowls_are_left_alone(book, Bake { feed, bowls, feed_queue, queue })
+      made_tubs_are_never_overspent(book, Bake { feed, bowls, feed_queue, queue })
+    }
   }
 
   Bake { feed, bowls, feed_queue, queue }
@@ -141,13 +168,31 @@ pub fn work_out(book: Book, written: [Weighing]) -> Bake {
 
 // A made bowl's weighings are set aside, in case she takes the mark back.
 pub fn in_unmade_bowls(book: Book, weighings: [Weighing]) -> List<Weighing> {
+  claim every bowl: BowlId, line: Id {
+    written_in(result, bowl, line)
+      == if book.is_marked(bowl) { none } else { written_in(weighings, bowl, line) }
+  }
+
   weighings.filter(it => not book.is_marked(it.bowl))
+}
+
+pub spec fn shows_as_made(bake: Bake, mark: Mark) -> Bool {
+  bake.bowl(mark.bowl) is some(bowl) and is_left_as_made(mark, bowl)
 }
 
 pub spec fn is_left_as_made(mark: Mark, bowl: Bowl) -> Bool {
   is_as_marked(mark, bowl) and every row in bowl.rows {
     row.written is none and row.target == row.planned and row.wanted == row.planned
   }
+}
+
+// What the sheet tells unmade bowls to take from it, in their plans and rescues, is no more than
+// the made ones have left.
+pub spec fn is_never_overspent(book: Book, tub: Mark, bowls: [Bowl]) -> Bool {
+  kind = scooped_from(tub.bowl.formula)
+  taken = total_drawn(bowls, kind, :taken)
+  total_drawn(bowls, kind, :planned) - taken + total_drawn(bowls, kind, :extra)
+    <= max(0, made_tub_gives(book, tub) - taken)
 }
 
 pub spec fn shows_plan(bake: Bake, plan: Bake, id: BowlId) -> Bool {
@@ -169,6 +214,11 @@ pub spec fn starter_left(book: Book, bake: Bake) -> Int {
     - total_drawn(bake.bowls, :starter, :planned)
     - total_drawn(bake.bowls, :starter, :over)
     - total_drawn(bake.bowls, :starter, :extra)
+}
+
+// The fed starter that made levains have left.
+pub spec fn starter_not_taken(book: Book, bake: Bake) -> Int {
+  bake.feed.made() - book.tub_scrapings - total_drawn(bake.bowls, :starter, :taken)
 }
 
 // Whatever she writes in an empty bowl's boxes, clearing them leaves the sheet as it was before.

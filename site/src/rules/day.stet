@@ -4,9 +4,9 @@ import ./bake { shows_plan, starter_to_keep, work_out }
 import ./book { Book, Grams, Id, Shape, is_well_formed, starter_id }
 import ./bowls { BowlId, Row }
 import ./edit_promises {
-  begins_rescue, has_filled, has_gone_back, has_more_to_add, has_overpour, has_recorded,
-  has_recorded_emptying, has_recorded_weight, has_turned_over, has_undone, is_latest_start,
-  is_likely_start, is_over_plan, is_settled, is_to_the_book,
+  begins_rescue, has_filled, has_gone_back, has_marked, has_more_to_add, has_overpour, has_recorded,
+  has_recorded_emptying, has_recorded_weight, has_turned_over, has_undone, has_unmarked,
+  is_latest_start, is_likely_start, is_over_plan, is_settled, is_to_the_book,
 }
 import ./fields { Cell, Field }
 import ./formulas { Ingredient, Template }
@@ -86,6 +86,14 @@ pub fn Day.apply(edit self, change: Edit) {
 
   claim if change is :new_day { has_turned_over(old self, self) }
 
+  // Only these edits touch the marks.
+  claim if change is :mark(_) {
+    has_marked(old @book, @book, work_out(old @book, old @weighings))
+  }
+
+  claim if change is :unmark(bowl) { has_unmarked(old @book, @book, bowl) }
+  claim change is :mark(_) | :unmark(_) | :new_day | :replace(_) or @book.marks == old @book.marks
+
   // Actual weights stay when an order, a formula or a mark changes.
   claim if is_to_the_book(change) { @weighings == old @weighings }
 
@@ -103,7 +111,7 @@ pub fn Day.apply(edit self, change: Edit) {
     :rub_out_bowl(bowl) => @weighings = without_bowl(@weighings, bowl)
     :top_up(cell, grams) => @record(cell, grams, :addition)
     :undo_rescue(bowl) => @undo_rescue(bowl)
-    :mark(bowl) => marking.mark(edit @book, work_out(@book, @weighings), bowl)
+    :mark(bowl) => marking.mark(edit @book, @weighings, bowl)
     :unmark(bowl) => marking.unmark(edit @book, bowl)
     :add_formula(template) => formulas.add_formula(edit @book, template)
     :remove_formula(id) => formulas.remove_formula(edit @book, id)
@@ -137,6 +145,8 @@ fn Day.turn_over(edit self) {
 
 fn Day.set(edit self, field: Field, number: Int) {
   require field.takes(number)
+  proved require not (field is :written(cell) and @book.is_marked(cell.bowl))
+  claim @book.marks == old @book.marks
   claim if is_well_formed(old @book) { is_well_formed(@book) }
 
   match field {
@@ -156,6 +166,7 @@ fn Day.set(edit self, field: Field, number: Int) {
 }
 
 fn Day.write(edit self, cell: Cell, grams: Grams) {
+  proved require not @book.is_marked(cell.bowl)
   claim has_recorded_weight(old self, self, cell, grams)
 
   @record(cell, grams, if @would_begin_rescue(cell, grams) { :begins_rescue } else { :plain })
@@ -168,6 +179,7 @@ fn Day.write(edit self, cell: Cell, grams: Grams) {
 
 // Typing the weight that a box already holds isn't another overpour.
 fn Day.would_begin_rescue(self, cell: Cell, grams: Grams) -> Bool {
+  proved require not @book.is_marked(cell.bowl)
   claim result == begins_rescue(self, cell, grams)
 
   rows = @rows_of(cell.bowl)
@@ -269,7 +281,10 @@ fn was_settled(book: Book, weighings: [Weighing], id: BowlId) -> Bool {
     }
 
     prove shows_plan(work_out(book, weighings), plan_bake(book), id)
-    prove every row in rows { row.written == written_in(weighings, id, row.line.id) }
+    prove every row in rows {
+      row.written is none or row.written == written_in(weighings, id, row.line.id)
+    }
+
     prove every row in rows { (row.written else 0) <= row.planned }
   }
 

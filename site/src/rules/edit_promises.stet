@@ -1,9 +1,10 @@
 // What an edit promises her. Nothing here runs: these are the words of `Day.apply`'s claims.
 import ./bake { work_out }
 import ./book { Book, Id, Starter }
-import ./bowls { BowlId }
+import ./bowls { Bake, Bowl, BowlId }
 import ./day { Day, Edit }
 import ./fields { Cell }
+import ./marks { Mark }
 import ./plan { plan_bake }
 import ./promises { tub_gives }
 import ./weighings { Role, Weighing, is_in_box, is_recorded_start, is_rescuing, written_in }
@@ -79,6 +80,31 @@ pub spec fn has_turned_over(before: Day, after: Day) -> Bool {
       } else {
         max(1, min(book.starter.kept, left))
       }
+}
+
+// Marking only adds marks. Each is of a bowl on the sheet that has nothing to add, as it stands.
+pub spec fn has_marked(before: Book, after: Book, bake: Bake) -> Bool {
+  count = before.marks.size
+  identical(after, Book { ..before, marks: after.marks })
+    and after.marks.size >= count
+    and after.marks[..count] == before.marks
+    and every mark in after.marks[count..] {
+      any bowl in bake.bowls + [bake.feed] { holds_all_of(mark, bowl) and not bowl.has_additions() }
+    }
+}
+
+// An empty box counts as weighed as planned.
+pub spec fn holds_all_of(mark: Mark, bowl: Bowl) -> Bool {
+  mark.bowl == bowl.id and mark.lines.size == bowl.rows.size and every at, row in bowl.rows {
+    mark.lines[at] == row.line and mark.weights[at] == (row.written else row.planned)
+  }
+}
+
+// It takes back just that mark, unless a made bowl draws on it.
+pub spec fn has_unmarked(before: Book, after: Book, id: BowlId) -> Bool {
+  if any mark in before.marks { mark.draws_on(id) } { return identical(after, before) }
+  identical(after, Book { ..before, marks: after.marks })
+    and after.marks == before.marks.filter(mark => mark.bowl != id)
 }
 
 pub spec fn is_to_the_book(change: Edit) -> Bool {

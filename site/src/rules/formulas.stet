@@ -9,6 +9,7 @@ pub type Template = bread | levain | soaker
 
 pub fn add_formula(edit book: Book, template: Template) {
   claim if is_well_formed(old book) { is_well_formed(book) }
+  claim book.marks == old book.marks
 
   id = new_id(edit book)
   name = unused_name(book, "New {template.name}")
@@ -61,6 +62,7 @@ pub fn formula_named(book: Book, name: Str) -> Id? {
 
 pub fn rename(edit book: Book, id: Id, name: Str) {
   claim if is_well_formed(old book) { is_well_formed(book) }
+  claim book.marks == old book.marks
 
   book.change_bread(id, bread => bread.name = name)
   book.change_prep(id, prep => prep.name = name)
@@ -79,6 +81,7 @@ pub fn is_in_a_made_bowl(book: Book, id: Id) -> Bool {
 // A levain or a soaker stays for as long as a dough calls for it.
 pub fn remove_formula(edit book: Book, id: Id) {
   claim if is_well_formed(old book) { is_well_formed(book) }
+  claim book.marks == old book.marks
 
   if is_in_a_made_bowl(book, id) { return }
   book.breads.retain(bread => bread.id != id)
@@ -99,6 +102,7 @@ fn set_lines(edit book: Book, formula: Id, lines: Lines) {
 
 pub fn add_line(edit book: Book, formula: Id, ingredient: Ingredient) {
   claim if is_well_formed(old book) { is_well_formed(book) }
+  claim book.marks == old book.marks
 
   var lines: List<Line> = lines_of(book, formula) else return
   (name, kind) = (ingredient.name, ingredient.kind)
@@ -134,6 +138,7 @@ pub fn can_remove_line(book: Book, formula: Id, line: Line) -> Bool {
 
 pub fn remove_line(edit book: Book, formula: Id, id: Id) {
   claim if is_well_formed(old book) { is_well_formed(book) }
+  claim book.marks == old book.marks
 
   lines = lines_of(book, formula) else return
   kept = lines.filter(line => line.id != id or not can_remove_line(book, formula, line))

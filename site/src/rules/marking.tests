@@ -1,5 +1,4 @@
 import json
-import ./bake { work_out }
 import ./book { Id }
 import ./bowls { feed_id }
 import ./day { Day, Edit }

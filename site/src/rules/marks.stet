@@ -32,6 +32,9 @@ pub fn Mark.as_bowl(self) -> Bowl {
 }
 
 pub fn Mark.draws_on(self, tub: BowlId) -> Bool {
+  claim result
+    == any at, line in @lines { line.kind == scooped_from(tub.formula) and @weights[at] > 0 }
+
   for at, line in @lines {
     if line.kind == scooped_from(tub.formula) and @weights[at] > 0 { return true }
   }

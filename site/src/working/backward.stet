@@ -1,28 +1,41 @@
 // Explains the plan, from the orders back to the feed.
 import ../rules/amounts { Amount }
-import ../rules/book { Allowance, Book, Bread, Id, Kind, Prep, hundred_percent, starter_id }
+import ../rules/book {
+  Allowance, Book, Bread, Id, Kind, Prep, hundred_percent, is_well_formed, starter_id,
+}
 import ../rules/bowls { Bake, Bowl, BowlId, Row, rows_drawn, total_drawn }
 import ../rules/fields { cell_of }
 import ../rules/marks { Mark, scooped_from }
 import ../rules/plan
 import ../rules/promises {
   covers_its_doughs, covers_its_levains, fewest_loads, has_its_loads, is_even_load, is_feed_of,
-  is_laid_out, is_load_of, is_planned, is_tub_of, with_margin,
+  is_laid_out, is_load_in, is_load_of, is_planned, is_tub_of, with_margin, has_made_tub, is_a_tub,
+  is_as_marked, is_blank_if_made, is_in_stages, is_in_full, keeps_within_made_tubs, loaves_made,
+  makes_up_its_weight, made_tub_gives, rest_of_order,
 }
 import ../rules/shares { is_near_share }
 import ./entered {
   shows_bakehouse, shows_book, shows_bread, shows_formula, shows_need, shows_prep, shows_weight,
-  shows_weights, shows_piece,
+  shows_weights, shows_piece, shows_lacks, shows_mark, shows_needs, shows_percents, shows_remainder,
+  shows_row_need, shows_shortages,
 }
 import ./figures { Figure }
 import ./ledger { Ledger, Step, at_most, constant, minus, over, plus, times }
-import ./made { enter_made, enter_made_load, enter_rest_of_order }
-import ./shortage { enter_remainder, enter_short_bowl, need_of }
+import ./made {
+  enter_made, enter_made_load, enter_rest_of_order, loaves_of, mark_shows_its_bowl, shows_made_load,
+}
+import ./shortage { enter_remainder, enter_short_bowl, need_of, shows_ration }
 import ./typed { feed_place }
 
 pub fn enter_plan(edit ledger: Ledger, book: Book, bake: Bake) {
   proved require shows_book(ledger, book) and is_laid_out(book, bake) and is_planned(book, bake)
+  proved require is_well_formed(book)
+    and is_in_stages(book, bake)
+    and keeps_within_made_tubs(book, bake.bowls)
+  proved require is_blank_if_made(book, bake.feed)
+    and every bowl in bake.bowls { is_blank_if_made(book, bowl) }
   claim ledger.keeps(old ledger) and shows_weights(ledger, bake.feed)
+  claim shows_shortages(ledger, book, bake.bowls)
   claim every bowl in bake.bowls { shows_weights(ledger, bowl) }
   claim shows_need(ledger, bake, :starter)
   claim every prep in book.preps { shows_need(ledger, bake, :prep(prep.id)) }
@@ -36,56 +49,134 @@ pub fn enter_plan(edit ledger: Ledger, book: Book, bake: Bake) {
 
   takers = in_book_order(book, bake.bowls)
   for at, prep in book.preps {
-    invariant every done in book.preps[..at] { shows_need(ledger, bake, :prep(done.id)) }
+    invariant every done in book.preps[..at] { shows_tub(ledger, book, bake, done.id) }
     invariant ledger.keeps(old ledger)
     invariant every bread in book.breads { shows_bowls_of(ledger, bake, bread.id) }
     invariant every done in book.preps[..at] { shows_bowls_of(ledger, bake, done.id) }
 
-    // Only doughs draw on it, and their weights are all entered.
+    // Only doughs draw on it, and their needs are all entered.
     prove every bowl in bake.bowls {
-      shows_weights(ledger, bowl) or every row in bowl.rows { row.line.kind != :prep(prep.id) }
+      shows_needs(ledger, bowl) or every row in bowl.rows { row.line.kind != :prep(prep.id) }
     }
 
-    tub = bake.tub(prep.id)
-    ledger.turn_to(prep.name)
-    if book.mark_of(tub.id) is some(mark) {
-      enter_made(edit ledger, mark)
-    } else {
-      enter_prep(edit ledger, book, prep, tub, takers)
-    }
+    enter_tub(edit ledger, book, bake, prep, takers)
   }
+
+  prove every bowl in bake.bowls { shows_needs(ledger, bowl) }
+  spec built = ledger
+  enter_starter(edit ledger, book, bake, takers)
+  prove every tub in book.marks { not is_a_tub(book, tub) or shows_mark(ledger, tub) }
+  spec fed = ledger
+  enter_shortages(edit ledger, book, bake.bowls, takers)
+  enter_totals(edit ledger, book)
+  prove ledger.keeps(built) and ledger.keeps(fed)
+}
+
+// A made tub shows what it holds, and any other what's needed of it.
+spec fn shows_tub(ledger: Ledger, book: Book, bake: Bake, formula: Id) -> Bool {
+  (every mark in book.marks { mark.bowl.formula != formula or shows_mark(ledger, mark) })
+    and (has_made_tub(book, scooped_from(formula))
+      or shows_need(ledger, bake, scooped_from(formula)))
+}
+
+fn enter_tub(edit ledger: Ledger, book: Book, bake: Bake, prep: Prep, takers: [Bowl]) {
+  proved require is_well_formed(book)
+    and book.preps.has(prep)
+    and is_laid_out(book, bake)
+    and is_planned(book, bake)
+  proved require keeps_within_made_tubs(book, bake.bowls) and is_permutation(takers, bake.bowls)
+  proved require shows_bakehouse(ledger, book) and shows_prep(ledger, prep)
+  proved require every bowl in bake.bowls {
+    is_blank_if_made(book, bowl)
+      and (shows_needs(ledger, bowl) or every row in bowl.rows { row.line.kind != :prep(prep.id) })
+  }
+
+  claim ledger.keeps(old ledger)
+    and shows_bowls_of(ledger, bake, prep.id)
+    and shows_tub(ledger, book, bake, prep.id)
+
+  tub = bake.tub(prep.id)
+  ledger.turn_to(prep.name)
+  if book.mark_of(tub.id) is some(mark) {
+    enter_made(edit ledger, mark)
+    prove is_as_marked(mark, tub) and shows_needs(ledger, tub)
+  } else {
+    prove not has_made_tub(book, :prep(prep.id))
+    enter_prep(edit ledger, book, prep, tub, takers)
+  }
+}
+
+fn enter_starter(edit ledger: Ledger, book: Book, bake: Bake, takers: [Bowl]) {
+  proved require is_well_formed(book) and is_planned(book, bake) and shows_book(ledger, book)
+  proved require keeps_within_made_tubs(book, bake.bowls) and is_permutation(takers, bake.bowls)
+  proved require is_blank_if_made(book, bake.feed)
+    and every bowl in bake.bowls { shows_needs(ledger, bowl) }
+  claim ledger.keeps(old ledger)
+    and shows_weights(ledger, bake.feed)
+    and shows_tub(ledger, book, bake, starter_id)
 
   ledger.turn_to(feed_place)
   if book.mark_of(bake.feed.id) is some(mark) {
     enter_made(edit ledger, mark)
+    prove is_as_marked(mark, bake.feed)
     enter_fresh_percent(edit ledger, book)
   } else {
+    prove not has_made_tub(book, :starter)
     enter_feed(edit ledger, book, bake.feed, takers)
   }
-
-  enter_shortages(edit ledger, book, takers)
-  enter_totals(edit ledger, book)
 }
 
 // The weights in a bowl that goes short have had to wait until every bowl's need was entered.
-fn enter_shortages(edit ledger: Ledger, book: Book, takers: [Bowl]) {
-  claim ledger.keeps(old ledger)
+fn enter_shortages(edit ledger: Ledger, book: Book, bowls: [Bowl], takers: [Bowl]) {
+  proved require keeps_within_made_tubs(book, bowls) and is_permutation(takers, bowls)
+  proved require shows_bakehouse(ledger, book) and every bowl in bowls { shows_needs(ledger, bowl) }
+  proved require every tub in book.marks { not is_a_tub(book, tub) or shows_mark(ledger, tub) }
+  claim ledger.keeps(old ledger) and shows_shortages(ledger, book, bowls)
+  claim every bowl in bowls { shows_weights(ledger, bowl) }
+  claim every kind: Kind {
+    not has_made_tub(book, kind)
+      or ledger.shown(:needed(kind)) == total_drawn(bowls, kind, :planned)
+  }
 
   tubs = book.made_tubs()
-  for tub in tubs { enter_remainder(edit ledger, tub, takers) }
+  for at, tub in tubs {
+    invariant ledger.keeps(old ledger)
+    invariant every done in tubs[..at] {
+      shows_remainder(ledger, bowls, scooped_from(done.bowl.formula), made_tub_gives(book, done))
+    }
 
-  for bowl in takers {
+    enter_remainder(edit ledger, book, tub, takers)
+  }
+
+  prove every bowl in bowls {
+    every row in bowl.rows { row.lack() == 0 or shows_ration(ledger, row) }
+  }
+
+  spec shared = ledger
+  for at, bowl in bowls {
+    invariant ledger.keeps(shared)
+    invariant every done in bowls[..at] {
+      shows_weights(ledger, done) and shows_lacks(ledger, done)
+    }
+
     if bowl.goes_short() { enter_short_bowl(edit ledger, bowl) }
   }
 
-  for tub in tubs {
+  spec weighed = ledger
+  for at, tub in tubs {
+    invariant ledger.keeps(weighed)
+    invariant every done in tubs[..at] {
+      ledger.shown(:needed(scooped_from(done.bowl.formula)))
+        == total_drawn(bowls, scooped_from(done.bowl.formula), :planned)
+    }
+
     ledger.turn_to_bowl(tub.bowl)
     enter_need(edit ledger, scooped_from(tub.bowl.formula), "Taken or planned for", takers)
   }
 }
 
 spec fn shows_bowls_of(ledger: Ledger, bake: Bake, formula: Id) -> Bool {
-  every bowl in bake.bowls { bowl.id.formula != formula or shows_weights(ledger, bowl) }
+  every bowl in bake.bowls { bowl.id.formula != formula or shows_needs(ledger, bowl) }
 }
 
 fn in_book_order(book: Book, bowls: [Bowl]) -> List<Bowl> {
@@ -98,23 +189,53 @@ fn in_book_order(book: Book, bowls: [Bowl]) -> List<Bowl> {
 fn enter_bread(edit ledger: Ledger, book: Book, bake: Bake, bread: Bread) {
   proved require shows_bakehouse(ledger, book) and shows_bread(ledger, bread)
   proved require has_its_loads(book, bake.bowls, bread) and bread.id != bake.feed.id.formula
+  proved require every bowl in bake.bowls {
+    is_blank_if_made(book, bowl) and makes_up_its_weight(bowl)
+  }
+
   claim ledger.keeps(old ledger) and shows_bowls_of(ledger, bake, bread.id)
 
   loads = bake.bowls_of(bread.id)
   made = book.marks_of(bread.id).sorted_by(mark => mark.bowl.load)
   enter_piece(edit ledger, book, bread)
-  for mark in made {
+  spec begun = ledger
+  for at, mark in made {
+    invariant ledger.keeps(begun)
+    invariant every done in made[..at] { shows_made_load(ledger, book, bread, done) }
+
     ledger.turn_to(load_name(bread, mark.bowl, loads.size))
     enter_made_load(edit ledger, book, bread, mark)
   }
 
   ledger.turn_to(bread.name)
   rest = enter_order(edit ledger, book, bread, made)
-  for load in loads {
+  prove every mark in book.marks { mark.bowl.formula != bread.id or shows_mark(ledger, mark) }
+  prove every load in loads { bake.bowls.has(load) and is_load_in(book, bread, load) }
+  prove every load in loads {
+    every mark in book.marks {
+      if is_as_marked(mark, load) { shows_needs(ledger, load) }
+    }
+  } by {
+    mark_shows_its_bowl(ledger, mark, load)
+  }
+
+  spec ordered = ledger
+  for at, load in loads {
+    invariant ledger.keeps(ordered)
+    invariant every done in loads[..at] { shows_needs(ledger, done) }
+
     if book.is_marked(load.id) { continue }
     ledger.turn_to(load_name(bread, load.id, loads.size))
     enter_load(edit ledger, book, bread, load, rest)
   }
+
+  prove every load in loads { shows_needs(ledger, load) }
+  prove shows_bowls_of(ledger, bake, bread.id)
+  enter_dough(edit ledger, bread, loads)
+}
+
+fn enter_dough(edit ledger: Ledger, bread: Bread, loads: [Bowl]) {
+  claim ledger.keeps(old ledger)
 
   ledger.turn_to(bread.name)
   in_all: List<Step> = if loads.is_empty() {
@@ -151,7 +272,10 @@ fn enter_piece(edit ledger: Ledger, book: Book, bread: Bread) {
 
 // Enters how many loads there are, and returns the figures for the loaves and loads still to mix.
 fn enter_order(edit ledger: Ledger, book: Book, bread: Bread, made: [Mark]) -> (Figure, Figure) {
-  claim ledger.keeps(old ledger)
+  proved require shows_bread(ledger, bread) and shows_piece(ledger, book, bread)
+  proved require every mark in made { shows_made_load(ledger, book, bread, mark) }
+  proved require made.sum(mark => loaves_of(book, bread, mark)) == loaves_made(book, bread)
+  claim ledger.keeps(old ledger) and shows_rest(ledger, book, bread, result)
 
   id = bread.id
   if not made.is_empty() {
@@ -159,29 +283,28 @@ fn enter_order(edit ledger: Ledger, book: Book, bread: Bread, made: [Mark]) -> (
     return (:loaves_to_mix(id), :loads_to_mix(id))
   }
 
-  ledger.work(
-    :loads(id),
-    "Mixer loads",
-    [plus(:typed(:ordered(id))), over(:most_per_load(id))],
-    :up,
-  )
+  splitting = [plus(:typed(:ordered(id))), over(:most_per_load(id))]
+  ledger.work(:loads(id), "Mixer loads", splitting, :up)
   (:typed(:ordered(id)), :loads(id))
+}
+
+spec fn shows_rest(ledger: Ledger, book: Book, bread: Bread, rest: (Figure, Figure)) -> Bool {
+  rest.0.unit() == :count
+    and rest.1.unit() == :count
+    and ledger.shown(rest.0) == rest_of_order(book, bread)
+    and ledger.shown(rest.1) == fewest_loads(book, bread)
 }
 
 fn enter_load(edit ledger: Ledger, book: Book, bread: Bread, load: Bowl, rest: (Figure, Figure)) {
   proved require shows_piece(ledger, book, bread) and is_load_of(book, bread, load)
   proved require shows_bakehouse(ledger, book) and shows_bread(ledger, bread)
-  claim ledger.keeps(old ledger) and shows_weights(ledger, load)
+  proved require shows_rest(ledger, book, bread, rest) and makes_up_its_weight(load)
+  claim ledger.keeps(old ledger) and shows_needs(ledger, load)
 
-  loaves = plan.loaves_in(book, bread, load.total)
+  loaves = (load.total - book.bowl_scrapings) / plan.piece_weight(bread)
   proof unfold is_even_load(book, bread, load.total)
-  ledger.record(
-    :loaves(load.id),
-    "Loaves in the load",
-    loaves,
-    [plus(rest.0), over(rest.1)],
-    :shared,
-  )
+  spreading = [plus(rest.0), over(rest.1)]
+  ledger.record(:loaves(load.id), "Loaves in the load", loaves, spreading, :shared)
   steps = [plus(:loaves(load.id)), times(:piece(bread.id)), plus(:typed(:bowl_scrapings))]
   ledger.record(:total(load.id), "Dough to mix", load.total, steps)
   enter_shares(edit ledger, load, load.rows, :total(load.id), :total_percent(bread.id))
@@ -191,8 +314,8 @@ fn enter_prep(edit ledger: Ledger, book: Book, prep: Prep, tub: Bowl, takers: [B
   claim ledger.shown(:needed(:prep(prep.id))) == total_drawn(takers, :prep(prep.id), :planned)
   proved require shows_bakehouse(ledger, book) and shows_draws(ledger, takers, :prep(prep.id))
   proved require covers_its_doughs(book, prep, tub, takers)
-  proved require shows_prep(ledger, prep) and is_tub_of(prep, tub)
-  claim ledger.keeps(old ledger) and shows_weights(ledger, tub)
+  proved require shows_prep(ledger, prep) and is_tub_of(prep, tub) and makes_up_its_weight(tub)
+  claim ledger.keeps(old ledger) and shows_needs(ledger, tub)
 
   var steps = enter_demand(edit ledger, prep.id, :prep(prep.id), takers)
 
@@ -225,6 +348,10 @@ fn enter_feed(edit ledger: Ledger, book: Book, feed: Bowl, takers: [Bowl]) {
 }
 
 fn enter_fresh_percent(edit ledger: Ledger, book: Book) {
+  proved require shows_formula(ledger, starter_id, book.starter.lines)
+  claim ledger.keeps(old ledger)
+  claim ledger.shown(:fresh_percent) == book.starter.lines[1..].sum(line => line.percent)
+
   steps = [plus(:total_percent(starter_id)), minus(:typed(:percent(book.starter.lines[0].id)))]
   ledger.work(:fresh_percent, "Fresh food in the formula", steps)
 }
@@ -286,17 +413,18 @@ fn enter_shares(edit ledger: Ledger, bowl: Bowl, rows: [Row], total: Figure, who
   proved require total.unit() == :grams and whole.unit() == :percent
   proved require ledger.shown(total) is some(grams)
     and ledger.shown(whole) is some(percent)
-    and every row in rows { is_near_share(row.planned, grams, row.line.percent, percent) }
-  proved require every row in rows {
-    ledger.shown(:typed(:percent(row.line.id))) == row.line.percent
-  }
+    and every row in rows {
+      row.needed is some(share) and is_near_share(share, grams, row.line.percent, percent)
+    }
 
+  proved require shows_percents(ledger, rows) and (bowl.goes_short() or is_in_full(rows))
   claim ledger.keeps(old ledger)
-  claim every row in rows { shows_weight(ledger, bowl.id, row) }
+  claim every row in rows { shows_row_need(ledger, bowl, row) }
 
   is_short = bowl.goes_short()
-  for row in rows {
+  for at, row in rows {
     invariant ledger.keeps(old ledger)
+    invariant every done in rows[..at] { shows_row_need(ledger, bowl, done) }
 
     if is_short and not row.line.kind.is_made() { continue }
     name = if row.lack() > 0 { "{row.line.name} needed" } else { row.line.name }

@@ -2,9 +2,9 @@
 import ../rules/book { Book, Bread, Id, Kind, Line, Prep, starter_id }
 import ../rules/bowls { Bake, Bowl, BowlId, Row, total_drawn }
 import ../rules/fields { Cell }
-import ../rules/marks { Mark }
+import ../rules/marks { Mark, scooped_from }
 import ../rules/plan { most_per_load, piece_weight }
-import ../rules/promises { tub_gives }
+import ../rules/promises { is_a_tub, made_tub_gives, tub_gives }
 import ./ledger { Ledger }
 
 pub spec fn shows_book(ledger: Ledger, book: Book) -> Bool {
@@ -52,12 +52,55 @@ pub spec fn shows_mark(ledger: Ledger, mark: Mark) -> Bool {
 
 pub spec fn shows_weights(ledger: Ledger, bowl: Bowl) -> Bool {
   ledger.shown(:total(bowl.id)) == bowl.total
+    and (not bowl.has_writing() or shows_percents(ledger, bowl.rows))
     and every row in bowl.rows { shows_weight(ledger, bowl.id, row) }
+}
+
+// A made bowl's lines may no longer be in the book.
+pub spec fn shows_percents(ledger: Ledger, rows: [Row]) -> Bool {
+  every row in rows {
+    ledger.shown(:typed(:percent(row.line.id))) == row.line.percent
+  }
+}
+
+// All that's known of a bowl before the made tubs are shared out.
+pub spec fn shows_needs(ledger: Ledger, bowl: Bowl) -> Bool {
+  ledger.shown(:total(bowl.id)) == bowl.total
+    and (shows_percents(ledger, bowl.rows) or not (bowl.has_writing() or bowl.goes_short()))
+    and every row in bowl.rows { shows_row_need(ledger, bowl, row) }
+}
+
+pub spec fn shows_row_need(ledger: Ledger, bowl: Bowl, row: Row) -> Bool {
+  if row.lack() > 0 {
+    ledger.shown(:need(Cell { bowl: bowl.id, line: row.line.id })) == row.planned + row.lack()
+  } else {
+    shows_weight(ledger, bowl.id, row) or (bowl.goes_short() and not row.line.kind.is_made())
+  }
+}
+
+// What a made tub has left, what's needed of it, and how short it is.
+pub spec fn shows_remainder(ledger: Ledger, bowls: [Bowl], kind: Kind, supply: Int) -> Bool {
+  (left, asked) = (supply - total_drawn(bowls, kind, :taken), total_drawn(bowls, kind, :needed))
+  ledger.shown(:remainder(kind)) == left
+    and ledger.shown(:asked(kind)) == asked
+    and (asked <= max(0, left) or ledger.shown(:tub_lack(kind)) == asked - max(0, left))
+}
+
+pub spec fn shows_lacks(ledger: Ledger, bowl: Bowl) -> Bool {
+  every row in bowl.rows {
+    row.lack() == 0 or ledger.shown(:lack(Cell { bowl: bowl.id, line: row.line.id })) == row.lack()
+  }
+}
+
+pub spec fn shows_shortages(ledger: Ledger, book: Book, bowls: [Bowl]) -> Bool {
+  (every bowl in bowls { shows_lacks(ledger, bowl) }) and every tub in book.marks {
+    not is_a_tub(book, tub)
+      or shows_remainder(ledger, bowls, scooped_from(tub.bowl.formula), made_tub_gives(book, tub))
+  }
 }
 
 pub spec fn shows_weight(ledger: Ledger, bowl: BowlId, row: Row) -> Bool {
   ledger.shown(:weight(Cell { bowl, line: row.line.id })) == row.planned
-    and ledger.shown(:typed(:percent(row.line.id))) == row.line.percent
 }
 
 pub spec fn shows_need(ledger: Ledger, bake: Bake, kind: Kind) -> Bool {

@@ -92,7 +92,10 @@ fn enter_match(
   overpour: Row?,
 ) -> Figure {
   proved require shows_weights(ledger, bowl) and shows_writing(ledger, bowl)
-  proved require bowl.rows.has(row) and is_from(bowl, overpour) and figure.unit() == :grams
+  proved require bowl.rows.has(row)
+    and row.needs_ration()
+    and is_from(bowl, overpour)
+    and figure.unit() == :grams
   claim ledger.keeps(old ledger) and ledger.shown(result) == row.to_match(overpour)
   claim result.unit() == :grams
 

@@ -5,7 +5,9 @@ import ../rules/bowls { Bake }
 import ../rules/promises { bowls_keep_to_their_stages, promises_hold_by_formula }
 import ../rules/weighings { Weighing }
 import ./backward { enter_plan }
-import ./entered { shows_book, shows_outcome, shows_spare_prep, shows_spare_starter, shows_weights }
+import ./entered {
+  shows_book, shows_outcome, shows_shortages, shows_spare_prep, shows_spare_starter, shows_weights,
+}
 import ./formula_hydration { enter_formula_hydration }
 import ./forward { enter_rescues }
 import ./hydration { enter_hydration }
@@ -24,6 +26,7 @@ pub fn Sheet.new(book: Book, weighings: [Weighing]) -> Sheet {
     and shows_outcome(result.ledger, result.bake.feed)
   claim every bowl in result.bake.bowls { shows_weights(result.ledger, bowl) }
   claim every bowl in result.bake.bowls { shows_outcome(result.ledger, bowl) }
+  claim shows_shortages(result.ledger, book, result.bake.bowls)
   claim shows_spare_starter(result.ledger, book, result.bake)
   claim every prep in book.preps { shows_spare_prep(result.ledger, book, result.bake, prep.id) }
 

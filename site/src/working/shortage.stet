@@ -1,57 +1,147 @@
 // Explains what a made tub has left, and the weights in the bowls that go short of it.
-import ../rules/book { Kind }
-import ../rules/bowls { Bowl, Row }
+import ../rules/book { Book, Kind }
+import ../rules/bowls { Bowl, Row, rows_drawn, total_drawn }
 import ../rules/fields { cell_of }
 import ../rules/marks { Mark, scooped_from }
+import ../rules/promises { made_tub_gives, shares_out_the_rest }
+import ../rules/shares { is_near_share }
+import ./arithmetic { Exact }
+import ./entered {
+  shows_bakehouse, shows_lacks, shows_mark, shows_needs, shows_percents, shows_remainder,
+  shows_weight, shows_weights,
+}
 import ./figures { Figure }
 import ./ledger { Ledger, Step, at_most, minus, not_below_zero, over, plus, times }
+import ./sums { has_sources, later_entries_change_no_sum, value_in }
 
 // The figure for a row's share of its formula, which is its weight unless it goes short.
 pub fn need_of(bowl: Bowl, row: Row) -> Figure {
   if row.lack() > 0 { :need(cell_of(bowl, row)) } else { :weight(cell_of(bowl, row)) }
 }
 
-pub fn enter_remainder(edit ledger: Ledger, tub: Mark, takers: [Bowl]) {
+// Only the claims read `book`.
+pub fn enter_remainder(edit ledger: Ledger, book: Book, tub: Mark, takers: [Bowl]) {
+  spec supply = made_tub_gives(book, tub)
+  proved require shows_bakehouse(ledger, book) and shows_mark(ledger, tub)
+  proved require every bowl in takers { shows_needs(ledger, bowl) }
   claim ledger.keeps(old ledger)
+    and shows_remainder(ledger, takers, scooped_from(tub.bowl.formula), supply)
 
   kind = scooped_from(tub.bowl.formula)
   var left: List<Step> = [plus(:total(tub.bowl)), minus(:typed(:tub_scrapings)), not_below_zero()]
   if kind == :starter { left.push(minus(:typed(:kept))) }
   var needs = List<Step>()
-  for bowl in takers {
-    for row in bowl.rows {
+  for at, bowl in takers {
+    invariant ledger.comes_to(left, supply - total_drawn(takers[..at], kind, :taken))
+    invariant ledger.comes_to(needs, total_drawn(takers[..at], kind, :needed))
+
+    for count, row in bowl.rows {
+      invariant ledger.comes_to(
+        left,
+        supply
+          - total_drawn(takers[..at], kind, :taken)
+          - rows_drawn(bowl.rows[..count], kind, :taken),
+      )
+      invariant ledger.comes_to(
+        needs,
+        total_drawn(takers[..at], kind, :needed) + rows_drawn(bowl.rows[..count], kind, :needed),
+      )
+
       if row.line.kind != kind { continue }
-      if row.needed is none {
-        left.push(minus(need_of(bowl, row)))
-      } else {
-        needs.push(plus(need_of(bowl, row)))
-      }
+      figure = need_of(bowl, row)
+      if row.needed is none { left.push(minus(figure)) } else { needs.push(plus(figure)) }
     }
   }
 
+  spec before = ledger
   ledger.turn_to_bowl(tub.bowl)
+  proof later_entries_change_no_sum(ledger.entries, before.entries, left)
   ledger.work(:remainder(kind), "Left for unmade bowls", left)
+  proof later_entries_change_no_sum(ledger.entries, before.entries, needs)
   ledger.work(:asked(kind), "Needed by unmade bowls", needs)
   if ledger.number(:asked(kind)) > max(0, ledger.number(:remainder(kind))) {
-    ledger.work(:tub_lack(kind), "Short", [
-      plus(:asked(kind)),
-      minus(:remainder(kind)),
-      at_most(:asked(kind)),
-    ])
+    steps = [plus(:asked(kind)), minus(:remainder(kind)), at_most(:asked(kind))]
+    ledger.work(:tub_lack(kind), "Short", steps)
   }
 }
 
 // Enters the weights that aren't their share of the formula.
 pub fn enter_short_bowl(edit ledger: Ledger, bowl: Bowl) {
-  claim ledger.keeps(old ledger)
+  proved require bowl.goes_short()
+    and shows_needs(ledger, bowl)
+    and shares_out_the_rest(bowl.total, bowl.rows)
+  proved require every row in bowl.rows { row.lack() == 0 or shows_ration(ledger, row) }
+  claim ledger.keeps(old ledger) and shows_weights(ledger, bowl) and shows_lacks(ledger, bowl)
 
   ledger.turn_to_bowl(bowl.id)
-  for row in bowl.rows {
+  for at, row in bowl.rows {
+    invariant ledger.keeps(old ledger)
+    invariant every done in bowl.rows[..at] {
+      done.lack() == 0 or shows_short_row(ledger, bowl, done)
+    }
+
     if row.lack() > 0 { enter_short_row(edit ledger, bowl, row) }
   }
 
+  enter_rest(edit ledger, bowl)
+  spec supplied = ledger
+  for at, row in bowl.rows {
+    invariant ledger.keeps(supplied)
+    invariant every done in bowl.rows[..at] { shows_weight(ledger, bowl.id, done) }
+
+    if row.line.kind.is_made() { continue }
+    steps = [
+      plus(:from_stores(bowl.id)),
+      times(:typed(:percent(row.line.id))),
+      over(:stores_percent(bowl.id)),
+    ]
+    ledger.record(:weight(cell_of(bowl, row)), row.line.name, row.planned, steps, :shared)
+  }
+}
+
+// The row's weight is its share of what the ledger says that its tub has left.
+pub spec fn shows_ration(ledger: Ledger, row: Row) -> Bool {
+  ledger.shown(:remainder(row.line.kind)) is some(left)
+    and ledger.shown(:asked(row.line.kind)) is some(asked)
+    and is_near_share(row.planned, max(0, left), row.planned + row.lack(), asked)
+}
+
+spec fn shows_short_row(ledger: Ledger, bowl: Bowl, row: Row) -> Bool {
+  shows_weight(ledger, bowl.id, row) and ledger.shown(:lack(cell_of(bowl, row))) == row.lack()
+}
+
+fn enter_short_row(edit ledger: Ledger, bowl: Bowl, row: Row) {
+  proved require shows_ration(ledger, row)
+    and ledger.shown(:need(cell_of(bowl, row))) == row.planned + row.lack()
+  claim ledger.keeps(old ledger) and shows_short_row(ledger, bowl, row)
+
+  (cell, kind, name) = (cell_of(bowl, row), row.line.kind, row.line.name)
+  steps = [plus(:remainder(kind)), not_below_zero(), times(:need(cell)), over(:asked(kind))]
+  ledger.record(:weight(cell), name, row.planned, steps, :shared)
+  missing = [plus(:need(cell)), minus(:weight(cell))]
+  ledger.record(:lack(cell), "{name} short in the plan", row.lack(), missing)
+}
+
+// Enters what the tubs don't supply, and the percentages that share it out.
+fn enter_rest(edit ledger: Ledger, bowl: Bowl) {
+  proved require ledger.shown(:total(bowl.id)) == bowl.total and shows_percents(ledger, bowl.rows)
+  proved require every row in bowl.rows {
+    not row.line.kind.is_made() or shows_weight(ledger, bowl.id, row)
+  }
+
+  claim ledger.keeps(old ledger)
+  claim ledger.shown(:from_stores(bowl.id)) == bowl.total - bowl.rows.sum(row => row.from_tubs())
+  claim ledger.shown(:stores_percent(bowl.id)) == bowl.rows.sum(row => row.stores_percent())
+
   var rest: List<Step> = [plus(:total(bowl.id))], percents = List<Step>()
-  for row in bowl.rows {
+  for at, row in bowl.rows {
+    invariant ledger.comes_to(rest, bowl.total - bowl.rows[..at].sum(it => it.from_tubs()))
+    invariant has_sources(ledger.entries, percents)
+      and value_in(ledger.entries, percents) == Exact {
+        top: bowl.rows[..at].sum(it => it.stores_percent()),
+        bottom: if percents.is_empty() { 1 } else { 100_00 },
+      }
+
     if row.line.kind.is_made() {
       rest.push(minus(:weight(cell_of(bowl, row))))
     } else {
@@ -59,24 +149,8 @@ pub fn enter_short_bowl(edit ledger: Ledger, bowl: Bowl) {
     }
   }
 
-  (grams, whole) = (Figure.from_stores(bowl.id), Figure.stores_percent(bowl.id))
-  ledger.work(grams, "To make up from the stores", rest)
-  ledger.work(whole, "Stores in the formula", percents)
-  for row in bowl.rows {
-    if row.line.kind.is_made() { continue }
-    steps = [plus(grams), times(:typed(:percent(row.line.id))), over(whole)]
-    ledger.record(:weight(cell_of(bowl, row)), row.line.name, row.planned, steps, :shared)
-  }
-}
-
-fn enter_short_row(edit ledger: Ledger, bowl: Bowl, row: Row) {
-  claim ledger.keeps(old ledger)
-
-  (cell, kind, name) = (cell_of(bowl, row), row.line.kind, row.line.name)
-  steps = [plus(:remainder(kind)), not_below_zero(), times(:need(cell)), over(:asked(kind))]
-  ledger.record(:weight(cell), name, row.planned, steps, :shared)
-  ledger.record(:lack(cell), "{name} short in the plan", row.lack(), [
-    plus(:need(cell)),
-    minus(:weight(cell)),
-  ])
+  spec before = ledger
+  ledger.work(:from_stores(bowl.id), "To make up from the stores", rest)
+  proof later_entries_change_no_sum(ledger.entries, before.entries, percents)
+  ledger.work(:stores_percent(bowl.id), "Stores in the formula", percents)
 }

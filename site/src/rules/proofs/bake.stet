@@ -1,28 +1,9 @@
 // Lemmas that carry the plan's promises through the rescues and the rations.
 part of bake
 
-// Whether they're the same bowls as planned, in any order.
+// Whether they're the same bowls as planned.
 spec fn have_same_plans(bowls: [Bowl], others: [Bowl]) -> Bool {
-  (every bowl in bowls {
-    any other in others { has_same_plan(bowl, other) }
-  })
-    and (every other in others {
-      any bowl in bowls { has_same_plan(bowl, other) }
-    })
-    and bowls.all_distinct(bowl => bowl.id) == others.all_distinct(bowl => bowl.id)
-    and (every kind: Kind {
-      total_drawn(bowls, kind, :planned) == total_drawn(others, kind, :planned)
-    })
-    and (every formula: Id { bowl_count(bowls, formula) == bowl_count(others, formula) })
-    and every formula: Id, scrapings: Int, piece: Int {
-      planned_yield(bowls, formula, scrapings, piece)
-        == planned_yield(others, formula, scrapings, piece)
-    }
-}
-
-proof fn rationing_keeps_the_plans(bowls: [Bowl], others: [Bowl]) {
-  require differ_only_in_targets(bowls, others)
-  claim have_same_plans(bowls, others)
+  bowls.size == others.size and every at, bowl in bowls { has_same_plan(bowl, others[at]) }
 }
 
 proof fn same_plans_keep_the_promises(book: Book, bowls: [Bowl], others: [Bowl]) {
@@ -30,26 +11,111 @@ proof fn same_plans_keep_the_promises(book: Book, bowls: [Bowl], others: [Bowl])
   require every other in others { follows_a_formula(book, other) }
   claim every bowl in bowls { follows_a_formula(book, bowl) }
   claim if fills_the_book(book, others) { fills_the_book(book, bowls) }
+  claim total_drawn(bowls, :starter, :planned) == total_drawn(others, :starter, :planned)
 
-  prove every bowl in bowls {
-    every other in others {
-      if has_same_plan(bowl, other) { follows_a_formula(book, bowl) }
+  replanning_keeps_the_promises(book, bowls, others)
+  replanning_keeps_the_draws(bowls, others, :starter)
+  if fills_the_book(book, others) { replanning_fills_the_book(book, bowls, others) }
+}
+
+proof fn same_plans_keep_within_made_tubs(book: Book, bowls: [Bowl], others: [Bowl]) {
+  require have_same_plans(bowls, others) and keeps_within_made_tubs(book, others)
+  claim keeps_within_made_tubs(book, bowls)
+
+  prove every mark in book.marks {
+    if is_a_tub(book, mark) {
+      is_eked_out(bowls, scooped_from(mark.bowl.formula), made_tub_gives(book, mark))
     }
   } by {
-    same_plan_follows_the_formula(book, bowl, other)
+    planning_alike_keeps_the_shares(
+      bowls,
+      others,
+      scooped_from(mark.bowl.formula),
+      made_tub_gives(book, mark),
+    )
+  }
+
+  prove every at, bowl in bowls { makes_up_its_weight(bowl) } by {
+    same_plan_makes_its_weight(bowl, others[at])
   }
 }
 
-proof fn same_plan_follows_the_formula(book: Book, bowl: Bowl, other: Bowl) {
-  require has_same_plan(bowl, other) and follows_a_formula(book, other)
-  claim follows_a_formula(book, bowl)
+proof fn same_plan_makes_its_weight(bowl: Bowl, other: Bowl) {
+  require has_same_plan(bowl, other) and makes_up_its_weight(other)
+  claim makes_up_its_weight(bowl)
 
-  prove every bread in book.breads {
-    if is_load_of(book, bread, other) { is_load_of(book, bread, bowl) }
+  prove bowl.rows.sum(row => row.from_tubs()) == other.rows.sum(row => row.from_tubs())
+  prove bowl.rows.sum(row => row.stores_percent()) == other.rows.sum(row => row.stores_percent())
+}
+
+proof fn same_plan_is_tonights_feed(book: Book, feed: Bowl, other: Bowl, bowls: [Bowl]) {
+  require has_same_plan(feed, other) and is_tonights_feed(book, other, bowls)
+  claim is_tonights_feed(book, feed, bowls)
+
+  prove every mark in book.marks {
+    if is_as_marked(mark, other) { is_as_marked(mark, feed) }
+  }
+}
+
+// With nothing written in it, a made bowl has no rescue.
+proof fn made_bowls_are_left_alone(book: Book, bake: Bake) {
+  require is_well_formed(book) and fills_the_book(book, bake.bowls)
+  require is_tonights_feed(book, bake.feed, bake.bowls)
+  require every bowl in bake.bowls {
+    follows_a_formula(book, bowl) and asks_for_its_formula(bowl.rows)
   }
 
-  prove every prep in book.preps {
-    if is_tub_of(prep, other) { is_tub_of(prep, bowl) }
+  require asks_for_its_formula(bake.feed.rows) and is_blank_if_made(book, bake.feed)
+  require every bowl in bake.bowls { is_blank_if_made(book, bowl) }
+  claim every mark in book.marks { shows_as_made(bake, mark) }
+
+  prove every mark in book.marks {
+    bake.feed.id != mark.bowl or is_left_as_made(mark, bake.feed)
+  }
+
+  prove every mark in book.marks {
+    every bowl in bake.bowls { bowl.id != mark.bowl or is_left_as_made(mark, bowl) }
+  }
+}
+
+proof fn made_tubs_are_never_overspent(book: Book, bake: Bake) {
+  require is_well_formed(book) and keeps_within_made_tubs(book, bake.bowls)
+  require every mark in book.marks { shows_as_made(bake, mark) }
+  require is_tonights_feed(book, bake.feed, bake.bowls) and fills_the_book(book, bake.bowls)
+  require every bowl in bake.bowls { follows_a_formula(book, bowl) }
+  require is_shared(
+    bake.bowls,
+    bake.queue,
+    :starter,
+    tub_gives(book, bake.feed) - book.starter.kept,
+  )
+  require every prep in book.preps { stays_within_tub(book, bake.bowls, bake.queue, prep.id) }
+  claim every tub in book.marks {
+    not is_a_tub(book, tub) or is_never_overspent(book, tub, bake.bowls)
+  }
+
+  claim if book.is_marked(feed_id) {
+    starter_left(book, bake)
+      >= min(book.starter.kept, starter_not_taken(book, bake))
+        - total_drawn(bake.bowls, :starter, :over)
+  }
+
+  prove every tub in book.marks {
+    if tub.bowl == feed_id { is_left_as_made(tub, bake.feed) }
+  }
+
+  prove every tub in book.marks {
+    every bowl in bake.bowls {
+      if is_a_tub(book, tub) and bowl.id.formula == tub.bowl.formula {
+        bowl.id == tub.bowl and is_left_as_made(tub, bowl)
+      }
+    }
+  }
+
+  prove every tub in book.marks {
+    every bowl in [bake.feed] + bake.bowls {
+      if is_left_as_made(tub, bowl) { bowl.rows.sum(row => row.target) == tub.weights.sum() }
+    }
   }
 }
 
