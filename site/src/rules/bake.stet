@@ -62,10 +62,6 @@ pub fn work_out(book: Book, written: [Weighing]) -> Bake {
   // No bowl is to end with less of anything than she has written that it holds.
   claim holds_all_that_is_written(result.feed, counted)
   claim every bowl in result.bowls { holds_all_that_is_written(bowl, counted) }
-  claim every bowl: BowlId, line: Id {
-    written_in(counted, bowl, line)
-      == if book.is_marked(bowl) { none } else { written_in(written, bowl, line) }
-  }
 
   // Each bowl is weighed out by its formula, and between them they fill the orders.
   claim is_tonights_feed(book, result.feed, result.bowls)

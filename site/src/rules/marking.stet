@@ -36,10 +36,6 @@ proof fn planned_bowls_can_be_marked(book: Book, bake: Bake, bowl: Bowl, it: Mar
   require follows_a_formula(book, bowl)
     or (bowl == bake.feed and is_tonights_feed(book, bowl, bake.bowls))
   claim suits_its_bowl(it, book)
-
-  if not follows_a_formula(book, bowl) {
-    prove every at, row in bowl.rows { row.line == book.starter.lines[at] }
-  }
 }
 
 pub fn refusal_to_mark(book: Book, bake: Bake, id: BowlId) -> Refusal? {

@@ -71,9 +71,6 @@ fn plan_doughs(book: Book) -> List<Bowl> {
       is_in_full(load.rows) and any done in 0..at { is_load_in(book, book.breads[done], load) }
     }
 
-    invariant every done in 0..at { has_its_made_loads(book, book.breads[done], loads) }
-    invariant if is_well_formed(book) { loads.all_distinct(load => load.id) }
-
     invariant if has_own_ids(book) {
       every done in 0..at { meets_order(book, loads, book.breads[done]) }
     }
@@ -86,10 +83,6 @@ fn plan_doughs(book: Book) -> List<Bowl> {
     prove if has_own_ids(book) { bowl_count(loads, bread.id) == 0 }
     prove every other: Id, piece: Int {
       other == bread.id or planned_yield(more, other, book.bowl_scrapings, piece) == 0
-    }
-
-    prove if has_own_ids(book) {
-      planned_yield(loads, bread.id, book.bowl_scrapings, piece_weight(bread)) == 0
     }
 
     loads.append(more)

@@ -468,10 +468,6 @@ pub proof fn bowls_keep_to_their_stages(book: Book, bake: Bake) {
   require is_well_formed(book) and is_planned(book, bake)
   claim is_in_stages(book, bake)
 
-  if not book.is_marked(feed_id) {
-    prove every at, row in bake.feed.rows { row.line == book.starter.lines[at] }
-  }
-
   prove bake.feed.rows.size > 0 and bake.feed.rows[0].line.kind == :jar
   prove every at, row in bake.feed.rows { at == 0 or not row.line.kind.is_made() }
   prove rows_drawn(bake.feed.rows[1..], :jar, :planned) == 0

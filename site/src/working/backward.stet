@@ -62,14 +62,10 @@ pub fn enter_plan(edit ledger: Ledger, book: Book, bake: Bake) {
     enter_tub(edit ledger, book, bake, prep, takers)
   }
 
-  prove every bowl in bake.bowls { shows_needs(ledger, bowl) }
-  spec built = ledger
   enter_starter(edit ledger, book, bake, takers)
   prove every tub in book.marks { not is_a_tub(book, tub) or shows_mark(ledger, tub) }
-  spec fed = ledger
   enter_shortages(edit ledger, book, bake.bowls, takers)
   enter_totals(edit ledger, book)
-  prove ledger.keeps(built) and ledger.keeps(fed)
 }
 
 // A made tub shows what it holds, and any other what's needed of it.
@@ -229,7 +225,6 @@ fn enter_bread(edit ledger: Ledger, book: Book, bake: Bake, bread: Bread) {
     enter_load(edit ledger, book, bread, load, rest)
   }
 
-  prove every load in loads { shows_needs(ledger, load) }
   prove shows_bowls_of(ledger, bake, bread.id)
   enter_dough(edit ledger, bread, loads)
 }
@@ -302,7 +297,6 @@ fn enter_load(edit ledger: Ledger, book: Book, bread: Bread, load: Bowl, rest: (
   claim ledger.keeps(old ledger) and shows_needs(ledger, load)
 
   loaves = (load.total - book.bowl_scrapings) / plan.piece_weight(bread)
-  proof unfold is_even_load(book, bread, load.total)
   spreading = [plus(rest.0), over(rest.1)]
   ledger.record(:loaves(load.id), "Loaves in the load", loaves, spreading, :shared)
   steps = [plus(:loaves(load.id)), times(:piece(bread.id)), plus(:typed(:bowl_scrapings))]

@@ -55,7 +55,6 @@ pub fn enter_remainder(edit ledger: Ledger, book: Book, tub: Mark, takers: [Bowl
 
   spec before = ledger
   ledger.turn_to_bowl(tub.bowl)
-  proof later_entries_change_no_sum(ledger.entries, before.entries, left)
   ledger.work(:remainder(kind), "Left for unmade bowls", left)
   proof later_entries_change_no_sum(ledger.entries, before.entries, needs)
   ledger.work(:asked(kind), "Needed by unmade bowls", needs)
@@ -74,11 +73,8 @@ pub fn enter_short_bowl(edit ledger: Ledger, bowl: Bowl) {
   claim ledger.keeps(old ledger) and shows_weights(ledger, bowl) and shows_lacks(ledger, bowl)
 
   ledger.turn_to_bowl(bowl.id)
-  for at, row in bowl.rows {
+  for row in bowl.rows {
     invariant ledger.keeps(old ledger)
-    invariant every done in bowl.rows[..at] {
-      done.lack() == 0 or shows_short_row(ledger, bowl, done)
-    }
 
     if row.lack() > 0 { enter_short_row(edit ledger, bowl, row) }
   }

@@ -45,16 +45,11 @@ proof fn same_plan_makes_its_weight(bowl: Bowl, other: Bowl) {
   claim makes_up_its_weight(bowl)
 
   prove bowl.rows.sum(row => row.from_tubs()) == other.rows.sum(row => row.from_tubs())
-  prove bowl.rows.sum(row => row.stores_percent()) == other.rows.sum(row => row.stores_percent())
 }
 
 proof fn same_plan_is_tonights_feed(book: Book, feed: Bowl, other: Bowl, bowls: [Bowl]) {
   require has_same_plan(feed, other) and is_tonights_feed(book, other, bowls)
   claim is_tonights_feed(book, feed, bowls)
-
-  prove every mark in book.marks {
-    if is_as_marked(mark, other) { is_as_marked(mark, feed) }
-  }
 }
 
 // With nothing written in it, a made bowl has no rescue.
@@ -128,10 +123,6 @@ proof fn finds_the_same_plans(bake: Bake, plan: Bake) {
 proof fn rationing_keeps_what_is_asked(bowl: Bowl, other: Bowl) {
   require differs_only_in_targets(bowl, other) and asks_for_its_formula(other.rows)
   claim asks_for_its_formula(bowl.rows)
-
-  prove every at, lead in other.rows {
-    if leads_the_rescue(lead, other.rows) { leads_the_rescue(bowl.rows[at], bowl.rows) }
-  }
 }
 
 // Whether they take as much of one kind of thing, row by row.

@@ -36,10 +36,7 @@ spec fn all_needs(bowls: [Bowl], kind: Kind) -> [Int] {
 proof fn needs_add_up(bowls: [Bowl], kind: Kind) {
   claim all_needs(bowls, kind).sum() == total_drawn(bowls, kind, :needed)
 
-  if bowls.last() is some(last) {
-    needs_add_up(bowls[..bowls.size - 1], kind)
-    prove needs_of(last.rows, kind).sum() == rows_drawn(last.rows, kind, :needed)
-  }
+  if bowls.last() is some(last) { needs_add_up(bowls[..bowls.size - 1], kind) }
 }
 
 proof fn bowls_come_in_order(bowls: [Bowl], kind: Kind, at: Int) {
@@ -57,8 +54,6 @@ proof fn rows_come_in_order(rows: [Row], kind: Kind, at: Int) {
   spec before = needs_of(rows[..at], kind).size
   claim needs_of(rows[..at + 1], kind).size == before + if need > 0 { 1 } else { 0 }
   claim if need > 0 { needs_of(rows, kind).get(before) == need }
-
-  prove needs_of(rows, kind) == needs_of(rows[..at + 1], kind) + needs_of(rows[at + 1..], kind)
 }
 
 // Whether they're planned to take as much of one kind of thing, row by row.
@@ -157,16 +152,4 @@ pub proof fn replanning_fills_the_book(book: Book, bowls: [Bowl], others: [Bowl]
 proof fn same_needs_follow_the_formula(book: Book, bowl: Bowl, other: Bowl) {
   require has_same_needs(bowl, other) and follows_a_formula(book, other)
   claim follows_a_formula(book, bowl)
-
-  prove every bread in book.breads {
-    if is_load_of(book, bread, other) { is_load_of(book, bread, bowl) }
-  }
-
-  prove every prep in book.preps {
-    if is_tub_of(prep, other) { is_tub_of(prep, bowl) }
-  }
-
-  prove every mark in book.marks {
-    if is_as_marked(mark, other) { is_as_marked(mark, bowl) }
-  }
 }
