@@ -187,6 +187,17 @@ test "keeping back starter that a made levain took is warned of, and the other g
   expect tab.texts(css(".overdrawn .figure")) == ["−153 g"]
 }
 
+test "a loaf that won't fit the mixer isn't warned of once its loads are all made" {
+  set_time_limit(120s)
+  tab = open_tab("/")
+  fill(tab, "Honey oat: Loaves ordered", "1")
+  fill(tab, "Honey oat: Baked weight", "5000")
+  fill(tab, "Bakehouse: Mixer holds", "5000")
+  expect tab.has_text(css("#loads .alert"), "One Honey oat is more than the mixer holds")
+  mark(tab, "Honey oat")
+  expect tab.count(css("#loads .alert")) == 0
+}
+
 test "a made feed has nothing to say about the jar" {
   tab = open_tab("/")
   mark(tab, "Starter feed")

@@ -105,7 +105,7 @@ view Loads(bread: Bread) {
   live loads = desk.sheet.bake.bowls_of(bread.id)
   live shown: Int = if paper.is_printing { @loads.size } else { @asked_for }
 
-  if bread.ordered > 0 and not fits_mixer(desk.book, bread) {
+  if not fits_mixer(desk.book, bread) and @loads.any(it => not desk.book.is_marked(it.id)) {
     <p class="alert warning">
       "One {bread.name} is more than the mixer holds, so each is a load to mix by hand."
     </p>

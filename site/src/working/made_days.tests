@@ -197,6 +197,10 @@ test "marking a bowl changes nothing in it, and nor does anything after that" (s
     for mark in day.book.marks {
       bowl = after.bake.bowl(mark.bowl) else panic("a made bowl has left the sheet")
       expect not bowl.has_additions() and not bowl.has_writing()
+      for row in bowl.rows.filter(it => it.planned > 0) {
+        if row.line.kind is :prep(formula) { expect day.book.is_marked(BowlId { formula }) }
+        if row.line.kind == :starter { expect day.book.is_marked(feed_id) }
+      }
 
       // That step pours before it marks.
       if step is :rescue_and_mark(_, _) and not marks.has(mark) { continue }
