@@ -38,47 +38,55 @@ The ticket left these open.
 - A made load that's the only one left keeps its number in its name, unless that's 1.
 - The orders' loads and dough, the day's totals and the stores' "In all" count made bowls too. "Still to weigh" is all that the unmade bowls are to hold, with any rescues, whether or not their boxes are filled.
 - Once the feed is made, the jar no longer bears on it, and isn't warned about.
+- In pencil, a made tub's shortage and any loaves over the order are near the top of the list.
 - Nothing can be marked while a bread or a levain has no flour, since that might have nothing to make up its weight with. Only a copy that was edited by hand can be like that.
 
 ## The rules that it keeps
 
 These are proved of the finished sheet, whatever has been written on it.
 
-- **Ingredients add up.** Every bowl's planned weights come to its total exactly, and each is less than a gram from its share of the formula. In the feed, the old starter is its share rounded up, or all that the jar holds, and its food shares out the rest. No actual weight moves a planned one.
-- **The order is met.** A loaf gets the least dough that bakes to its weight. A bread's loads, less their scrapings, are exactly the dough for its order, in whole loaves, spread evenly over the fewest loads. No planned load is more than the mixer holds, unless a single loaf is.
-- **Each tub covers its doughs.** A levain or a soaker is planned at what they need, plus its margin and scrapings, or at nothing if they need none. The feed covers the levains likewise, and what's kept back.
-- **The sheet never spends the starter that's kept back.** It's all there after every levain and every rescue, unless you write that too much starter was itself poured. Then it's short by no more than that overpour, and while it's short no rescue gets any starter. Starter that "I've added these" recorded counts as poured, so it can also be short if the feed shrinks afterward, as when the feed's own rescue is undone.
-- **A rescue never removes anything.** No bowl is to end with less of an ingredient than was planned, or than you last wrote in its box.
+- **Ingredients add up.** Every bowl's planned weights come to its total exactly. Unless the bowl is made or goes short, each is less than a gram from its share of the formula. In an unmade feed, the old starter is its share rounded up, or all that the jar holds, and its food shares out the rest. No actual weight moves a planned one, until its bowl is marked.
+- **A made bowl is left alone.** It's on the sheet with just the ingredients and weights of its mark, with no overpour and nothing to add.
+- **A made tub is never asked for more than it has left,** by plans and rescues together. The unmade bowls get all that they need of it, or else all that's left, each less than a gram from its share by need. A bowl only goes short of a tub that's made, and then each of its ingredients from the stores is less than a gram from its share of the rest.
+- **The order is met.** A loaf gets the least dough that bakes to its weight. A bread's made and unmade loads come to just its order, unless the made ones come to more. The unmade ones, less their scrapings, are exactly the dough for the rest, in whole loaves, spread evenly over the fewest loads. No unmade load is planned at more than the mixer holds, unless a single loaf is.
+- **Each unmade tub covers its doughs.** A levain or a soaker is planned at what they need, plus its margin and scrapings, or at nothing if they need none. The feed covers the levains likewise, and what's kept back.
+- **The sheet never spends the starter that's kept back.** It's all there after every levain and every rescue, unless you write that too much starter was itself poured. Then it's short by no more than that overpour, and while it's short no rescue gets any starter. Starter that "I've added these" recorded counts as poured, so it can also be short if the feed shrinks afterward, as when the feed's own rescue is undone. With a made feed, it's also short by any of it that the feed doesn't hold or made levains have already taken, as when you raise what's kept back.
+- **A rescue never removes anything.** No bowl is to end with less of an ingredient than was planned, or, while it's unmade, than you last wrote in its box.
 - **A rescue asks for the formula.** Each ingredient is brought into proportion with the worst overpour, rounded down to a gram, and never below its planned weight. Nothing from the stores goes short.
 - **Rescues stay within each levain, each soaker, the feed and the jar.** They get only what's left after every planned weight and every overpour, and none goes short while any is left.
 - **Each of those goes to whatever has been needed longest.** While a bowl goes without a gram that it has needed ever since some weight was written, no bowl is given a gram that it came to need later.
-- **Each figure equals the arithmetic that's shown for it,** rounded as it says, and no working goes round in a circle. The figures for planned weights, additions, shortfalls, what a bowl makes and what a tub has spare are the very numbers that the rules above are about.
+- **Each figure equals the arithmetic that's shown for it,** rounded as it says, and no working goes round in a circle. The figures for planned and made weights, additions, shortfalls, what a bowl makes and what a tub has left, is short or has spare are the very numbers that the rules above are about.
 
-These are proved of every edit.
+These are proved of every edit. Those about boxes and rescues are about bowls that aren't made.
 
+- **A mark stays as it is** until you take it back, start a new day or replace the book. No edit to a made bowl's boxes does anything.
+- **Marking only adds marks,** each of a bowl with nothing to add, at the weights that it holds. Taking one back removes just that one, and is refused just when a made bowl draws on it.
 - **A box holds what you last did to it.** Writing in one, topping it up or emptying it changes no other. Changing an order or a formula changes none.
 - **Just the right overpours begin a rescue:** a new weight that's over the plan, in a bowl that has nothing over, nothing to add, or no rescue under way.
 - **A weight finishes a rescue just when it leaves nothing to add.** That goes on record as "I've added these" does.
 - **Overpouring and then undoing gives the whole bake back,** whatever the bowl held before, if that overpour began a rescue, as it always does in a bowl with nothing over or nothing to add. In between you may empty that bowl's boxes, or write in them until there's nothing to add, so long as the overpoured one stays over, and then record additions.
 - **Undoing takes back just the latest rescue,** whatever else has happened since. The bowl's boxes hold what they did just before it began, and orders, formulas and other bowls' boxes stay as they are. If its beginning isn't on record, it's the one that the rule below gives. A bowl that's over always has one. If you've already typed its weights back as they were, undoing it changes no box.
-- **A new day wipes the boxes, and changes only the jar besides.** That gets what's kept back, but no more than the feed has left after the starter that's written in the levains, and at least 1 g. If you keep nothing back, it stays as it was.
+- **A new day wipes the boxes and the marks, and changes only the jar besides.** That gets what's kept back, but no more than the feed has left after the starter that's written in the levains or held by made ones, and at least 1 g. If you keep nothing back, it stays as it was.
 - **Clearing a bowl restores every weight.** If you write in an empty bowl's boxes and then clear the bowl, the whole bake is as it was.
 
 The proofs stop here.
 
 - They cover calculations that finish. It isn't proved that none panics.
-- Several need a book whose formulas have their own ids, and draw only on the stage before. It's proved that an opened copy is like that, and that no edit spoils it.
+- Several need a book whose formulas have their own ids, and draw only on the stage before, and whose marks are each of a different bowl in it. It's proved that an opened copy is like that, and that no edit spoils it.
 - They end at the figures. They don't say where the page draws each one, or which edit a button makes.
 - A figure can equal its arithmetic when that's the wrong arithmetic. Only those named above are tied to a rule.
 
 These are checked each time that the sheet is worked out, and it panics if one fails.
 
-- The book is like that, and its ingredients' ids are all different too.
+- The book is like that, and its ingredients' ids are all different too. If anything is marked, each bread and levain has a flour.
 - No figure is entered twice, used before it's worked out, or divided by zero.
 
 These are only tested.
 
 - That none of those checks fails, on generated bakeries and overpours.
+- Which bowls get marked with the one that you chose, and that a mark is only refused for the reasons above.
+- That a made bowl's hydration never changes, and that its formula can't be removed.
+- Who gets the odd gram of a made tub, the numbers of the loads on the finished sheet, and how many loaves are over the order. A plain model checks the first two, on generated days.
 - That hydration, spare dough, the day's totals and the stores have the right arithmetic. They're compared with separate sums, on generated days.
 - That a heavier weight of anything from the stores never lowers what another bowl is told to add. The proofs give the order on each sheet, and don't compare one sheet with the next.
 - That the hydration on a formula's card is the nearest tenth, and rests on nothing but percentages.
@@ -93,7 +101,7 @@ The print styles have been looked at on a screen, but not on paper. That a save 
 ## What the brief left open
 
 - Percentages are of the flour that's poured. True hydration adds the flour and water inside starter, levains and soakers. An ingredient counts wholly as flour, as water or as neither.
-- A loaf is never split between loads, and an order is spread evenly over its loads.
+- A loaf is never split between loads, and what's still to mix of an order is spread evenly over its loads.
 - Each tub is made with a margin, which is what rescues draw on. A rescued tub has its surplus to give too. If there isn't enough, the bowl gets what there is, and the sheet says how short it goes.
 - Each overpour queues by itself, at every levain and soaker, the feed and the jar. Whatever more it makes its bowl need goes to the back, and what the bowl already needed keeps its place. A bowl that comes to need less gives up its latest places first, and queues afresh if it needs that again. The working shows each turn, and quotes any weight behind it that you've since written over.
 - What you write in a levain's own box fills the bowl's earliest places. If you lower or empty that box, the bowl has those places still.
@@ -113,7 +121,7 @@ The print styles have been looked at on a screen, but not on paper. That a save 
 
 ## The code
 
-In site/src, `rules/` has the book, the plan and the rescues, with their claims. `working/` enters each figure in a ledger with its arithmetic. Neither has any vars or views. The main claims are on `work_out`, `Day.apply`, `overpour_and_undo`, `Sheet.new` and `Ledger`. Their terms are defined in promises, edit_promises, entered and sums, where nothing runs. `state/` holds what's saved, penciled and open, and `views/` draws it. Tests are beside what they test.
+In site/src, `rules/` has the book with its marks, the plan, the shortages and the rescues, with their claims. `working/` enters each figure in a ledger with its arithmetic. Neither has any vars or views. The main claims are on `work_out`, `Day.apply`, `overpour_and_undo`, `Sheet.new` and `Ledger`. Their terms are defined in promises, edit_promises, entered and sums, where nothing runs. `state/` holds what's saved, penciled and open, and `views/` draws it. Tests are beside what they test.
 
 It uses Stet's look, data_table (orders and stores), undo, tabs, dialog, toasts, combobox, shortcuts, the file button of uploads, and icons. These parts were left:
 
