@@ -4,10 +4,9 @@ import ./bowls { Bake, Bowl, BowlId, Part, drawn, feed_id, total_drawn }
 import ./marks { Mark, scooped_from }
 import ./plan { plan_bake }
 import ./promises {
-  are_served_in_turn, asks_for_its_formula, bowl_count, fills_the_book, follows_a_formula,
-  gets_all_it_wants, has_all_from_the_stores, has_same_plan, is_tonights_feed, is_as_marked,
-  is_a_tub, is_blank_if_made, is_eked_out, keeps_within_made_tubs, made_tub_gives,
-  makes_up_its_weight, is_load_of, is_shared, is_tub_of, leads_the_rescue, planned_yield,
+  are_served_in_turn, asks_for_its_formula, fills_the_book, follows_a_formula, gets_all_it_wants,
+  has_all_from_the_stores, has_same_plan, is_a_tub, is_as_marked, is_blank_if_made, is_eked_out,
+  is_shared, is_tonights_feed, keeps_within_made_tubs, made_tub_gives, makes_up_its_weight,
   stays_within_tub, tub_gives,
 }
 import ./rations {

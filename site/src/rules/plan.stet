@@ -6,14 +6,12 @@ import ./book {
 import ./bowls { Bake, Bowl, BowlId, Row, drawn, feed_id, rows_drawn, total_drawn }
 import ./promises {
   bowl_count, covers_its_doughs, covers_its_levains, fewest_loads, fills_the_book,
-  follows_a_formula, is_even_load, is_feed_of, is_load_of, is_shared_out, is_tub_of, meets_order,
-  planned_yield, is_planned_tub, is_tonights_feed, rest_of_order, whole_loaves, follows_a_mark,
-  is_in_full, keeps_within_made_tubs, is_load_in, loaves_made, loads_made, has_made_tub,
+  follows_a_formula, has_made_tub, is_even_load, is_feed_of, is_in_full, is_load_in, is_load_of,
+  is_planned_tub, is_shared_out, is_tonights_feed, is_tub_of, keeps_within_made_tubs, loads_made,
+  loaves_made, meets_order, planned_yield, rest_of_order, whole_loaves,
 }
 import ./shares { is_near_share, share_out }
-import ./shortage {
-  eke_out, is_all_alike, replanning_fills_the_book, replanning_keeps_the_promises,
-}
+import ./shortage { eke_out, replanning_fills_the_book, replanning_keeps_the_promises }
 
 pub fn plan_bake(book: Book) -> Bake {
   // Every levain gets its starter, and what's kept back for tomorrow is still there.

@@ -3,11 +3,11 @@ import ./book { Book, Id, Kind, is_well_formed, starter_id }
 import ./bowls { Bowl, BowlId, Row, drawn, rows_drawn, total_drawn }
 import ./marks { Mark, scooped_from }
 import ./promises {
-  bowl_count, fills_the_book, follows_a_formula, has_made_tub, has_same_needs, is_as_marked,
-  is_eked_out, is_in_full, is_load_of, gets_its_ration, is_planned_tub, is_tub_of,
-  keeps_within_made_tubs, made_tub_gives, makes_up_its_weight, planned_yield, shares_out_the_rest,
+  bowl_count, fills_the_book, follows_a_formula, gets_its_ration, has_made_tub, has_same_needs,
+  is_eked_out, is_in_full, is_planned_tub, keeps_within_made_tubs, made_tub_gives,
+  makes_up_its_weight, planned_yield, shares_out_the_rest,
 }
-import ./shares { is_near_share, share_out }
+import ./shares { share_out }
 
 part proofs/shortage
 

@@ -8,16 +8,16 @@ import ../rules/fields { cell_of }
 import ../rules/marks { Mark, scooped_from }
 import ../rules/plan
 import ../rules/promises {
-  covers_its_doughs, covers_its_levains, fewest_loads, has_its_loads, is_even_load, is_feed_of,
-  is_laid_out, is_load_in, is_load_of, is_planned, is_tub_of, with_margin, has_made_tub, is_a_tub,
-  is_as_marked, is_blank_if_made, is_in_stages, is_in_full, keeps_within_made_tubs, loaves_made,
-  makes_up_its_weight, made_tub_gives, rest_of_order,
+  covers_its_doughs, covers_its_levains, fewest_loads, has_its_loads, has_made_tub, is_a_tub,
+  is_as_marked, is_blank_if_made, is_feed_of, is_in_full, is_in_stages, is_laid_out, is_load_in,
+  is_load_of, is_planned, is_tub_of, keeps_within_made_tubs, loaves_made, made_tub_gives,
+  makes_up_its_weight, rest_of_order, with_margin,
 }
 import ../rules/shares { is_near_share }
 import ./entered {
-  shows_bakehouse, shows_book, shows_bread, shows_formula, shows_need, shows_prep, shows_weight,
-  shows_weights, shows_piece, shows_lacks, shows_mark, shows_needs, shows_percents, shows_remainder,
-  shows_row_need, shows_shortages,
+  shows_bakehouse, shows_book, shows_bread, shows_formula, shows_lacks, shows_mark, shows_need,
+  shows_needs, shows_percents, shows_piece, shows_prep, shows_remainder, shows_row_need,
+  shows_shortages, shows_weight, shows_weights,
 }
 import ./figures { Figure }
 import ./ledger { Ledger, Step, at_most, constant, minus, over, plus, times }
