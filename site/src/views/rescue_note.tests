@@ -160,7 +160,7 @@ test "undoing a second rescue keeps the first, and doesn't offer its levain agai
   fill(tab, salt, "330")
   tab.click("Undo this rescue")
   expect_first_rescue(tab)
-  expect tab.texts(css(".stores .figure"))[0] == "60,142 g"
+  expect tab.texts(css("#stores .figure"))[0] == "60,142 g"
   fill(tab, "Baguette: Water, actual", "10,560")
   expect tab.is_visible("Baguette: White levain to add, 141 g")
   expect tab.has_text(css("#bowl-2-1"), "White levain won’t stretch: this bowl goes 213 g short.")
@@ -185,7 +185,7 @@ test "undoing a rescue after a reload takes its additions with it, and no others
   tab.reload()
   tab.click("Undo this rescue")
   expect_first_rescue(tab)
-  expect tab.texts(css(".stores .figure"))[0] == "60,142 g"
+  expect tab.texts(css("#stores .figure"))[0] == "60,142 g"
 }
 
 test "undoing a rescue keeps a short pour from before it" {
