@@ -24,22 +24,40 @@ It's written in Stet, whose pages are experimental. It has only been tried in Ch
 
 - A made bowl keeps its ingredients, weights and hydration through any change of order, formula or setting, and its formula can't be removed. It has no boxes to write in, no rescue and no place in a queue. Its figures open down to the weights that it held when marked.
 - A made load counts for the whole loaves in its dough, less scrapings, at today's settings. The rest of the order is spread evenly over the fewest loads, which take the lowest free numbers. The sheet says how many loaves are over the order.
-- A made tub has left what it holds, less scrapings, what made bowls took and any starter that's kept back. If the other bowls need more, they share that in proportion to their needs, and a tie goes to the earlier on the sheet. If it's below nothing, they get none, and the sheet warns you.
+- A made tub has left what it holds, less scrapings, what made bowls took and any starter that's kept back or to sell. If the other bowls need more, they share that in proportion to their needs, and a tie goes to the earlier on the sheet. If it's below nothing, they get none, and the sheet warns you.
 - A bowl that goes short still makes its full weight, from its ingredients from the stores. Rescues get what's left after that.
 - Marks are saved, and Undo and Redo cover them. Pencil plans around them, and can't change them.
 
-The ticket left these open.
+The owner has accepted these.
+
+- A made bowl shows what it holds, without percentages or boxes. Its ingredients keep the names that they had, and its heading follows its formula's name. It no longer says that it went short.
+- The orders' loads and dough, the day's totals and the stores' "In all" count made bowls too. "Still to weigh" is all that the unmade bowls are to hold, with any rescues, whether or not their boxes are filled.
+- A rescue in a bowl that's planned short still asks for the formula. What it says that the bowl goes short is the whole shortfall, and includes the plan's.
+- Marking a bowl, or taking a mark back, is like a change of order for the other bowls. Their actual weights stay, and are held against the new plan. A bowl that's no longer made has its old places in the queues.
+- Starter in a made levain counts as poured when a new day fills the jar.
+- Nothing can be marked while a bread or a levain has no flour, since that might have nothing to make up its weight with. Only a copy that was edited by hand can be like that.
+
+The ticket left these open too.
 
 - A bowl draws on a tub if it holds at least a gram of it. A tub that a made bowl lists at 0 g isn't marked with it, but stays in the book.
-- A made bowl shows what it holds, without percentages or boxes. Its ingredients keep the names that they had, and its heading follows its formula's name. It no longer says that it went short.
-- Marking a bowl, or taking a mark back, is like a change of order for the other bowls. Their actual weights stay, and are held against the new plan. A bowl that's no longer made has its old places in the queues.
 - A bowl that names a tub twice takes a share for each line.
-- A rescue in a bowl that's planned short still asks for the formula. What it says that the bowl goes short is the whole shortfall, and includes the plan's.
 - A made load that's the only one left keeps its number in its name, unless that's 1.
-- The orders' loads and dough, the day's totals and the stores' "In all" count made bowls too. "Still to weigh" is all that the unmade bowls are to hold, with any rescues, whether or not their boxes are filled.
 - Once the feed is made, the jar no longer bears on it, and isn't warned about.
 - In pencil, a made tub's shortage and any loaves over the order are near the top of the list.
-- Nothing can be marked while a bread or a levain has no flour, since that might have nothing to make up its weight with. Only a copy that was edited by hand can be like that.
+
+## Starter to sell
+
+- **"Starter to sell"** is beside the feed's other boxes, and takes 0 to 20,000 g. Tonight's feed makes that much more, with no margin or scrapings of its own. It's 0 on earlier sheets and copies.
+- It comes ahead of the levains and of any rescue. If the feed is made, it comes off before the unmade levains share what's left.
+- The list of where the feed goes and the summary's jar show the weight to pot up, unless the box holds 0.
+- It's an order like the loaves, in pencil, Undo, saving and copies. A new day leaves it as it is, and puts none of it in the jar.
+
+The ticket left these open.
+
+- **What's kept back comes ahead of what's to sell,** since the brief says that it's never spent. So the weight to pot up is the order, or else all that the feed can give after what's kept back and the starter that's already in levains. That's what made levains hold, and what's written in the others' boxes.
+- It's only less than the order if a made feed is too small, or too much starter was poured. The list and the summary's jar then say how short the shop goes.
+- An overpour of starter moves no planned weight. The levains are warned as before, and told to set aside what's to sell too. So the last levain goes short before the shop does.
+- How far the feed is overdrawn counts the whole order, including any that the shop goes short.
 
 ## The rules that it keeps
 
