@@ -4,10 +4,10 @@ import ./bowls { Bake, Bowl, BowlId, Part, drawn, feed_id, total_drawn }
 import ./marks { Mark, scooped_from }
 import ./plan { plan_bake }
 import ./promises {
-  are_served_in_turn, asks_for_its_formula, fills_the_book, follows_a_formula, gets_all_it_wants,
-  has_all_from_the_stores, has_same_plan, is_a_tub, is_as_marked, is_blank_if_made, is_eked_out,
-  is_shared, is_tonights_feed, keeps_within_made_tubs, made_tub_gives, makes_up_its_weight,
-  stays_within_tub, tub_gives,
+  are_served_in_turn, asks_for_its_formula, feed_gives, fills_the_book, follows_a_formula,
+  gets_all_it_wants, has_all_from_the_stores, has_same_plan, is_a_tub, is_as_marked,
+  is_blank_if_made, is_eked_out, is_shared, is_tonights_feed, keeps_within_made_tubs,
+  made_tub_gives, makes_up_its_weight, stays_within_tub, tub_gives,
 }
 import ./rations {
   are_rationings_of, differ_only_in_targets, differs_only_in_targets, keeps_other_targets, ration,
@@ -47,16 +47,17 @@ pub fn work_out(book: Book, written: [Weighing]) -> Bake {
     }
   }
 
-  // The starter that's kept back is all there, unless the scales say that someone has poured too
-  // much starter, or made levains have taken it from a made feed. Even then, the sheet gives no
-  // more away.
+  // The starter that's kept back or to sell is all there, unless the scales say that someone has
+  // poured too much starter, or made levains have taken it from a made feed. Even then, the sheet
+  // gives no more away.
+  spec aside = book.starter.kept + book.starter.to_sell
   spec over = total_drawn(result.bowls, :starter, :over)
-  claim book.is_marked(feed_id) or left >= book.starter.kept - over
+  claim book.is_marked(feed_id) or left >= aside - over
   claim if is_well_formed(book) and book.is_marked(feed_id) {
-    left >= min(book.starter.kept, starter_not_taken(book, result)) - over
+    left >= min(aside, starter_not_taken(book, result)) - over
   }
 
-  claim left >= book.starter.kept or total_drawn(result.bowls, :starter, :extra) == 0
+  claim left >= aside or total_drawn(result.bowls, :starter, :extra) == 0
 
   // No bowl is to end with less of anything than she has written that it holds.
   claim holds_all_that_is_written(result.feed, counted)
@@ -84,12 +85,7 @@ pub fn work_out(book: Book, written: [Weighing]) -> Bake {
     }
   }
 
-  claim is_shared(
-    result.bowls,
-    result.queue,
-    :starter,
-    tub_gives(book, result.feed) - book.starter.kept,
-  )
+  claim is_shared(result.bowls, result.queue, :starter, feed_gives(book, result.feed))
   claim if is_well_formed(book) {
     every prep in book.preps { stays_within_tub(book, result.bowls, result.queue, prep.id) }
   }
@@ -115,7 +111,7 @@ pub fn work_out(book: Book, written: [Weighing]) -> Bake {
   feed = share(feeds, feed_queue, :jar, book.starter.in_jar)[0]
   rescued = rescue_each(plan.bowls, weighings)
   queue = queue_up(rescued, weighings)
-  seeded = share(rescued, queue, :starter, usable(book, feed) - book.starter.kept)
+  seeded = share(rescued, queue, :starter, usable(book, feed) - book.starter.set_aside())
   bowls = share_tubs(book, seeded, queue)
   prove every bowl in seeded { has_all_from_the_stores(bowl) }
   prove draw_alike(bowls, seeded, :flour)
@@ -134,13 +130,7 @@ pub fn work_out(book: Book, written: [Weighing]) -> Bake {
     rationing_keeps_the_order([feed], feeds, feed_queue, weighings)
     rationing_keeps_the_order(bowls, rescued, queue, weighings)
     queue_serves_in_turn([feed], feed_queue, :jar, book.starter.in_jar, weighings)
-    queue_serves_in_turn(
-      bowls,
-      queue,
-      :starter,
-      tub_gives(book, feed) - book.starter.kept,
-      weighings,
-    )
+    queue_serves_in_turn(bowls, queue, :starter, feed_gives(book, feed), weighings)
     prove have_same_plans(bowls, plan.bowls) and has_same_plan(feed, plan.feed)
     same_plans_keep_the_promises(book, bowls, plan.bowls)
     same_plan_is_tonights_feed(book, feed, plan.feed, bowls)

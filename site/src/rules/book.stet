@@ -20,6 +20,7 @@ pub type LoafWeight = Int where 20 <= it <= 5_000
 pub type MixerWeight = Int where 2_000 <= it <= 999_999
 pub type Scrapings = Int where 0 <= it <= 1_000
 pub type JarWeight = Int where 1 <= it <= 999_999
+pub type SaleWeight = Int where 0 <= it <= 20_000
 
 // The first three are poured from the stores. The others are made in the bakehouse, so there's only
 // so much of each: a levain or a soaker, tonight's fed starter, and the old starter in the jar.
@@ -51,8 +52,16 @@ pub data Prep { key id: Id, name: Text, spare: Allowance, lines: Lines }
 pub fn Prep.is_levain(self) -> Bool { @lines.any(line => line.kind == :starter) }
 
 // The feed's first line is the old starter from the jar, and the rest are what it's fed.
-pub data Starter { in_jar: JarWeight, kept: Grams, spare: Allowance, lines: Lines }
-  where lines.size >= 2
+pub data Starter {
+  in_jar: JarWeight,
+  kept: Grams,
+  to_sell: SaleWeight = 0,
+  spare: Allowance,
+  lines: Lines,
+} where lines.size >= 2
+
+// The part of the feed that no levain and no rescue may have.
+pub fn Starter.set_aside(self) -> Int { @kept + @to_sell }
 
 pub data Book {
   breads: List<Bread>,

@@ -161,6 +161,7 @@ fn Day.set(edit self, field: Field, number: Int) {
     :tub_scrapings => @book.tub_scrapings = number
     :in_jar => @book.starter.in_jar = number
     :kept => @book.starter.kept = number
+    :to_sell => @book.starter.to_sell = number
     :written(cell) => @write(cell, number)
   }
 }

@@ -26,6 +26,7 @@ pub type Field =
   | tub_scrapings
   | in_jar
   | kept
+  | to_sell
   | written(Cell)
 
 pub fn Field.unit(self) -> Unit {
@@ -45,6 +46,7 @@ pub table limits(field: Field) -> (Int, Int) {
   :mixer                            => (2_000, 999_999)
   :bowl_scrapings or :tub_scrapings => (0, 1_000)
   :in_jar                           => (1, 999_999)
+  :to_sell                          => (0, 20_000)
   :kept or :written(_)              => (0, 999_999)
 }
 

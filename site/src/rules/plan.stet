@@ -14,10 +14,10 @@ import ./shares { is_near_share, share_out }
 import ./shortage { eke_out, replanning_fills_the_book, replanning_keeps_the_promises }
 
 pub fn plan_bake(book: Book) -> Bake {
-  // Every levain gets its starter, and what's kept back for tomorrow is still there.
+  // Every levain gets its starter, and what's kept back or to sell is still there.
   claim book.is_marked(feed_id)
     or result.feed.total - book.tub_scrapings - total_drawn(result.bowls, :starter, :planned)
-      >= book.starter.kept
+      >= book.starter.kept + book.starter.to_sell
   claim is_tonights_feed(book, result.feed, result.bowls)
   claim every bowl in result.bowls { follows_a_formula(book, bowl) }
   claim if is_well_formed(book) { fills_the_book(book, result.bowls) }
@@ -255,13 +255,13 @@ fn plan_prep(book: Book, prep: Prep, loads: [Bowl]) -> Bowl {
 // If the jar is low, the feed takes more flour and water, and never makes less.
 fn plan_feed(book: Book, bowls: [Bowl]) -> Bowl {
   claim result.total - book.tub_scrapings - total_drawn(bowls, :starter, :planned)
-    >= book.starter.kept
+    >= book.starter.kept + book.starter.to_sell
   claim result.rows[0].planned <= book.starter.in_jar
   claim is_feed_of(book, result) and covers_its_levains(book, result, bowls)
 
   starter = book.starter
   needed = drawn(bowls, :starter)
-  total = needed + margin(needed, starter.spare) + book.tub_scrapings + starter.kept
+  total = needed + margin(needed, starter.spare) + book.tub_scrapings + starter.set_aside()
   seed = min(usual_seed(starter, total), starter.in_jar)
   rows = [Row(starter.lines[0], seed)] + weigh_up(total - seed, starter.lines[1..])
   Bowl(BowlId { formula: starter_id }, total, rows)

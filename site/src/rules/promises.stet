@@ -64,7 +64,7 @@ pub spec fn has_made_tub(book: Book, kind: Kind) -> Bool {
 
 pub spec fn made_tub_gives(book: Book, tub: Mark) -> Int {
   max(0, tub.weights.sum() - book.tub_scrapings)
-    - if tub.bowl.formula == starter_id { book.starter.kept } else { 0 }
+    - if tub.bowl.formula == starter_id { book.starter.kept + book.starter.to_sell } else { 0 }
 }
 
 // The unmade bowls get all that they need, or else all that the made ones have left of `supply`.
@@ -234,7 +234,7 @@ pub spec fn covers_its_doughs(book: Book, prep: Prep, tub: Bowl, bowls: [Bowl]) 
 }
 
 pub spec fn covers_its_levains(book: Book, feed: Bowl, bowls: [Bowl]) -> Bool {
-  feed.total - book.tub_scrapings - book.starter.kept
+  feed.total - book.tub_scrapings - book.starter.kept - book.starter.to_sell
     == with_margin(total_drawn(bowls, :starter, :planned), book.starter.spare)
 }
 
@@ -303,6 +303,11 @@ pub spec fn has_same_plan(bowl: Bowl, other: Bowl) -> Bool {
 // What can be got out of a tub in the end, with any rescue of its own.
 pub spec fn tub_gives(book: Book, tub: Bowl) -> Int {
   max(0, tub.rows.sum(row => row.target) - book.tub_scrapings)
+}
+
+// What the feed has for levains and their rescues. It's below zero if too much is set aside.
+pub spec fn feed_gives(book: Book, feed: Bowl) -> Int {
+  tub_gives(book, feed) - book.starter.kept - book.starter.to_sell
 }
 
 pub spec fn gets_all_it_wants(bowl: Bowl, kind: Kind) -> Bool {
@@ -419,7 +424,7 @@ pub spec fn is_rescued(book: Book, bake: Bake) -> Bool {
     and is_queue_of([bake.feed], bake.feed_queue)
     and is_queue_of(bake.bowls, bake.queue)
     and is_shared([bake.feed], bake.feed_queue, :jar, book.starter.in_jar)
-    and is_shared(bake.bowls, bake.queue, :starter, tub_gives(book, bake.feed) - book.starter.kept)
+    and is_shared(bake.bowls, bake.queue, :starter, feed_gives(book, bake.feed))
     and every prep in book.preps { stays_within_tub(book, bake.bowls, bake.queue, prep.id) }
 }
 

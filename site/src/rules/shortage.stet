@@ -64,12 +64,12 @@ pub spec fn is_all_alike(bowl: Bowl) -> Bool {
     or every row in bowl.rows { row.needed is not none }
 }
 
-// What a made tub has for all the bowls that take it. It's below zero if too much is kept back.
+// What a made tub has for all the bowls that take it. It's below zero if too much is set aside.
 fn supply_of(book: Book, tub: Mark) -> Int {
   claim result == made_tub_gives(book, tub)
 
-  kept = if tub.bowl.formula == starter_id { book.starter.kept } else { 0 }
-  max(0, tub.total() - book.tub_scrapings) - kept
+  set_aside = if tub.bowl.formula == starter_id { book.starter.set_aside() } else { 0 }
+  max(0, tub.total() - book.tub_scrapings) - set_aside
 }
 
 fn eke_out_tub(take bowls: List<Bowl>, kind: Kind, supply: Int) -> List<Bowl> {

@@ -53,6 +53,6 @@ fn renumbered_field(field: Field, new_id: fn(Id) -> Id) -> Field {
     :loss(id) => :loss(new_id(id))
     :percent(id) => :percent(new_id(id))
     :spare(id) => :spare(new_id(id))
-    :mixer | :bowl_scrapings | :tub_scrapings | :in_jar | :kept | :written(_) => field
+    :mixer | :bowl_scrapings | :tub_scrapings | :in_jar | :kept | :to_sell | :written(_) => field
   }
 }

@@ -26,7 +26,7 @@ fn crowded_bakery() -> Book {
   book
 }
 
-type Act = pour | pour_water | empty | add | undo | order
+type Act = pour | pour_water | empty | add | undo | order | sell
 data Step { act: Act, bowl: u8, row: u8, size: u8 }
 type Steps = List<Step> where 8 <= it.size <= 24
 
@@ -47,6 +47,7 @@ fn edits_for(day: Day, step: Step) -> List<Edit> {
     :add => rows.filter(it => it.to_add() > 0).map(it => Edit.top_up(cell_of(bowl, it), it.target))
     :undo => [:undo_rescue(bowl.id)]
     :order => [:set(:ordered(country), 44 + Int(step.size) % 7)]
+    :sell => [:set(:to_sell, step.size)]
   }
 }
 
@@ -88,7 +89,7 @@ fn tickets_for(day: Day, kind: Kind) -> List<Cell> {
 fn supply_of(book: Book, bake: Bake, kind: Kind) -> Int {
   match kind {
     :prep(id) => bake.tub(id).made() - book.tub_scrapings
-    :starter => bake.feed.made() - book.tub_scrapings - book.starter.kept
+    :starter => bake.feed.made() - book.tub_scrapings - book.starter.kept - book.starter.to_sell
     else => book.starter.in_jar
   }
 }

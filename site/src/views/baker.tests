@@ -20,3 +20,12 @@ pub fn press_in_place(tab: BrowserTab, label: Str) {
   tab.pointer_down()
   tab.pointer_up()
 }
+
+// `bowl` is its formula's id and its load, as in "1-2".
+pub fn weights(tab: BrowserTab, bowl: Str) -> Text {
+  tab.texts(css("#bowl-{bowl} tbody .weight")).join(" ").replace(" g", "")
+}
+
+pub fn shortage(tab: BrowserTab, bowl: Str) -> List<Text> {
+  tab.texts(css("#bowl-{bowl} .shortage strong"))
+}

@@ -16,6 +16,7 @@ pub view Feed() {
   <p class="facts">
     <span>"In the jar now " <Entry field={:in_jar}/></span>
     <span>"Keep back for tomorrow " <Entry field={:kept}/></span>
+    <span>"Starter to sell " <Entry field={:to_sell}/></span>
   </p>
   if not is_made and usual_seed(desk.book.starter, feed.total) > desk.book.starter.in_jar {
     <p class="alert warning">

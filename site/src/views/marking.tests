@@ -1,6 +1,6 @@
 // The numbered tests are the ticket's cases.
 import test_tabs { BrowserTab, css, open_tab }
-import ./baker { fill, open_real_tab, press_in_place }
+import ./baker { fill, open_real_tab, press_in_place, shortage, weights }
 
 with test_tabs
 
@@ -12,16 +12,7 @@ fn unmark(tab: BrowserTab, place: Str) { tab.click("Not made after all: {place}"
 
 fn made(tab: BrowserTab) -> List<Text> { tab.texts(css(".done h3")) }
 
-// `bowl` is its formula's id and its load, as in "1-2".
-fn weights(tab: BrowserTab, bowl: Str) -> Text {
-  tab.texts(css("#bowl-{bowl} tbody .weight")).join(" ").replace(" g", "")
-}
-
 fn heading(tab: BrowserTab, bowl: Str) -> Text { tab.texts(css("#bowl-{bowl} header p"))[0] }
-
-fn shortage(tab: BrowserTab, bowl: Str) -> List<Text> {
-  tab.texts(css("#bowl-{bowl} .shortage strong"))
-}
 
 test "1. a made levain doesn't grow for ten more baguettes, so the doughs share it" {
   set_time_limit(120s)

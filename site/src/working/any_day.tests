@@ -66,12 +66,13 @@ fn field_for(today: Day, which: u8, id: Int) -> Field {
     :baked(id),
     :loss(id),
     :spare(id),
-    :percent(line_for(today, id, which / 10)),
+    :percent(line_for(today, id, which / 11)),
     :mixer,
     :bowl_scrapings,
     :tub_scrapings,
     :in_jar,
     :kept,
+    :to_sell,
   ]
   pick(all, which)
 }

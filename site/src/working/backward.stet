@@ -326,7 +326,8 @@ fn enter_feed(edit ledger: Ledger, book: Book, feed: Bowl, takers: [Bowl]) {
   proved require shows_formula(ledger, starter_id, book.starter.lines) and is_feed_of(book, feed)
   claim ledger.keeps(old ledger) and shows_weights(ledger, feed)
 
-  steps = enter_demand(edit ledger, starter_id, :starter, takers) + [plus(:typed(:kept))]
+  var steps = enter_demand(edit ledger, starter_id, :starter, takers) + [plus(:typed(:kept))]
+  if book.starter.to_sell > 0 { steps.push(plus(:typed(:to_sell))) }
   total = Figure.total(feed.id)
   ledger.record(total, "Amount to make", feed.total, steps)
 

@@ -4,7 +4,7 @@ import ../rules/bowls { Bake, Bowl, BowlId, Row, total_drawn }
 import ../rules/fields { Cell }
 import ../rules/marks { Mark, scooped_from }
 import ../rules/plan { most_per_load, piece_weight }
-import ../rules/promises { is_a_tub, made_tub_gives, tub_gives }
+import ../rules/promises { feed_gives, is_a_tub, made_tub_gives, tub_gives }
 import ./ledger { Ledger }
 
 pub spec fn shows_book(ledger: Ledger, book: Book) -> Bool {
@@ -20,6 +20,7 @@ pub spec fn shows_bakehouse(ledger: Ledger, book: Book) -> Bool {
     and ledger.shown(:typed(:tub_scrapings)) == book.tub_scrapings
     and ledger.shown(:typed(:in_jar)) == book.starter.in_jar
     and ledger.shown(:typed(:kept)) == book.starter.kept
+    and ledger.shown(:typed(:to_sell)) == book.starter.to_sell
     and ledger.shown(:typed(:spare(starter_id))) == book.starter.spare
 }
 
@@ -149,7 +150,7 @@ pub spec fn shows_spare(ledger: Ledger, bowls: [Bowl], kind: Kind, supply: Int) 
 
 pub spec fn shows_spare_starter(ledger: Ledger, book: Book, bake: Bake) -> Bool {
   shows_spare(ledger, [bake.feed], :jar, book.starter.in_jar)
-    and shows_spare(ledger, bake.bowls, :starter, tub_gives(book, bake.feed) - book.starter.kept)
+    and shows_spare(ledger, bake.bowls, :starter, feed_gives(book, bake.feed))
 }
 
 pub spec fn shows_spare_prep(ledger: Ledger, book: Book, bake: Bake, id: Id) -> Bool {

@@ -4,8 +4,8 @@ import ../rules/book { Book, Id, Kind }
 import ../rules/bowls { Bake, Bowl, BowlId, Row, rows_drawn, total_drawn }
 import ../rules/fields { Cell, cell_of }
 import ../rules/promises {
-  asks_for_its_formula, has_all_from_the_stores, is_in_stages, is_laid_out, is_rescued, is_shared,
-  takes_only_preps, tub_gives,
+  asks_for_its_formula, feed_gives, has_all_from_the_stores, is_in_stages, is_laid_out, is_rescued,
+  is_shared, takes_only_preps, tub_gives,
 }
 import ../rules/rescue { furthest_leads_the_rescue, worst_overpour }
 import ../rules/turns { Turn, is_queue_of }
@@ -80,11 +80,10 @@ fn enter_starter(edit ledger: Ledger, book: Book, bake: Bake) {
   enter_rations(edit ledger, feed.id, :jar, in_jar, [feed], bake.feed_queue)
   enter_outcome(edit ledger, book, feed)
 
-  fed = usable(ledger, book, feed) + [minus(:typed(:kept))] + [minus(:needed(:starter))]
-  prove ledger.comes_to(
-    fed,
-    tub_gives(book, feed) - book.starter.kept - total_drawn(bake.bowls, :starter, :planned),
-  )
+  var fed = usable(ledger, book, feed) + [minus(:typed(:kept))]
+  if book.starter.to_sell > 0 { fed.push(minus(:typed(:to_sell))) }
+  fed.push(minus(:needed(:starter)))
+  prove ledger.comes_to(fed, feed_gives(book, feed) - total_drawn(bake.bowls, :starter, :planned))
   enter_rations(edit ledger, feed.id, :starter, fed, bake.bowls, bake.queue)
 }
 

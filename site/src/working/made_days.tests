@@ -19,6 +19,7 @@ type Step =
   | order(bread: u8, loaves: u8)
   | rescue_and_mark(bowl: u8, size: u8)
   | keep(u8)
+  | sell(u8)
 
 type Steps = List<Step> where 4 <= it.size <= 16
 
@@ -32,6 +33,7 @@ fn take_step(edit day: Day, step: Step) {
       day.apply(:set(:ordered(bread.id), Int(loaves) % 100))
     }
     :keep(tens) => day.apply(:set(:kept, Int(tens) * 10))
+    :sell(tens) => day.apply(:set(:to_sell, Int(tens) * 10))
     :rescue_and_mark(which, size) => {
       pour = edit_for(day, :pour(which, 1, 100 + size % 30))
       day.apply(pour)
@@ -121,13 +123,13 @@ fn modeled(book: Book) -> List<Batch> {
   }
 
   for tub in made {
-    (kind, kept): (Kind, Int) = if tub.id == feed_id {
-      (:starter, book.starter.kept)
+    (kind, aside): (Kind, Int) = if tub.id == feed_id {
+      (:starter, book.starter.kept + book.starter.to_sell)
     } else {
       (:prep(tub.id.formula), 0)
     }
 
-    left = max(0, tub.total - book.tub_scrapings - drawn_by(made, kind).sum() - kept)
+    left = max(0, tub.total - book.tub_scrapings - drawn_by(made, kind).sum() - aside)
     needs = drawn_by(batches, kind)
     if needs.sum() <= left { continue }
     (shares, takers) = (apportion(left, needs), takers_of(batches, kind))

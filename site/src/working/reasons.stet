@@ -17,13 +17,13 @@ table usual_reason(figure: Figure) -> Str? {
   :most_per_load(_)                      => "A loaf is never split between two loads."
   :weight(_) or :need(_)                 => "Its share of the bowl is its share of the whole formula."
   :from_stores(_)                        => "A bowl that goes short still makes its full weight."
-  :remainder(_)                          => "What made bowls took, and any starter that’s kept back, comes off first."
+  :remainder(_)                          => "What made bowls took, and any starter that’s kept back or to sell, comes off first."
   :loaves_made(_)                        => "Each made load counts for the whole loaves in its dough, less scrapings."
   :margin(_)                             => "A little more than is needed, which is what a rescue can draw on."
   :fresh_feed                            => "If the jar is low, flour and water make up the difference."
   :wanted(_)                             => "Nothing can come out of the bowl, so everything catches up with the worst overpour."
   :available(_, _)                       => "Each overpour queues by itself, and gets what the turns before it have left."
-  :spare(:starter)                       => "What’s kept back comes off first, so no rescue can reach it."
+  :spare(:starter)                       => "What’s kept back or to sell comes off first, so no rescue can reach it."
   :tucked(_, _) or :tucked_percent(_, _) => "A scoop from a tub is made of the same things as the whole tub."
   :true_hydration(_)                     => "This counts the flour and water inside starter, levains and soakers too."
   else                                   => none

@@ -19,7 +19,6 @@ pub fn need_of(bowl: Bowl, row: Row) -> Figure {
   if row.lack() > 0 { :need(cell_of(bowl, row)) } else { :weight(cell_of(bowl, row)) }
 }
 
-// Only the claims read `book`.
 pub fn enter_remainder(edit ledger: Ledger, book: Book, tub: Mark, takers: [Bowl]) {
   spec supply = made_tub_gives(book, tub)
   proved require shows_bakehouse(ledger, book) and shows_mark(ledger, tub)
@@ -30,6 +29,7 @@ pub fn enter_remainder(edit ledger: Ledger, book: Book, tub: Mark, takers: [Bowl
   kind = scooped_from(tub.bowl.formula)
   var left: List<Step> = [plus(:total(tub.bowl)), minus(:typed(:tub_scrapings)), not_below_zero()]
   if kind == :starter { left.push(minus(:typed(:kept))) }
+  if kind == :starter and book.starter.to_sell > 0 { left.push(minus(:typed(:to_sell))) }
   var needs = List<Step>()
   for at, bowl in takers {
     invariant ledger.comes_to(left, supply - total_drawn(takers[..at], kind, :taken))

@@ -32,6 +32,7 @@ pub fn enter_typed(edit ledger: Ledger, book: Book) {
   ledger.turn_to(feed_place)
   ledger.typed(:in_jar, "In the jar now", book.starter.in_jar)
   ledger.typed(:kept, "Kept back for tomorrow", book.starter.kept)
+  ledger.typed(:to_sell, "Starter to sell", book.starter.to_sell)
   ledger.typed(:spare(starter_id), "Margin to make", book.starter.spare)
   enter_formula(edit ledger, starter_id, book.starter.lines)
 

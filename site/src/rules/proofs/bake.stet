@@ -78,12 +78,7 @@ proof fn made_tubs_are_never_overspent(book: Book, bake: Bake) {
   require every mark in book.marks { shows_as_made(bake, mark) }
   require is_tonights_feed(book, bake.feed, bake.bowls) and fills_the_book(book, bake.bowls)
   require every bowl in bake.bowls { follows_a_formula(book, bowl) }
-  require is_shared(
-    bake.bowls,
-    bake.queue,
-    :starter,
-    tub_gives(book, bake.feed) - book.starter.kept,
-  )
+  require is_shared(bake.bowls, bake.queue, :starter, feed_gives(book, bake.feed))
   require every prep in book.preps { stays_within_tub(book, bake.bowls, bake.queue, prep.id) }
   claim every tub in book.marks {
     not is_a_tub(book, tub) or is_never_overspent(book, tub, bake.bowls)
@@ -91,7 +86,7 @@ proof fn made_tubs_are_never_overspent(book: Book, bake: Bake) {
 
   claim if book.is_marked(feed_id) {
     starter_left(book, bake)
-      >= min(book.starter.kept, starter_not_taken(book, bake))
+      >= min(book.starter.kept + book.starter.to_sell, starter_not_taken(book, bake))
         - total_drawn(bake.bowls, :starter, :over)
   }
 
