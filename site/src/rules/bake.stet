@@ -7,7 +7,7 @@ import ./promises {
   are_served_in_turn, asks_for_its_formula, feed_gives, fills_the_book, follows_a_formula,
   gets_all_it_wants, has_all_from_the_stores, has_same_plan, is_a_tub, is_as_marked,
   is_blank_if_made, is_eked_out, is_shared, is_tonights_feed, keeps_within_made_tubs,
-  made_tub_gives, makes_up_its_weight, stays_within_tub, tub_gives,
+  made_tub_gives, makes_up_its_weight, potted, stays_within_tub, tub_gives,
 }
 import ./rations {
   are_rationings_of, differ_only_in_targets, differs_only_in_targets, keeps_other_targets, ration,
@@ -225,11 +225,18 @@ pub proof fn clearing_restores_the_sheet(
 pub fn starter_to_keep(book: Book, bake: Bake) -> Int {
   claim 0 <= result <= book.starter.kept
 
-  poured = bake.bowls.sum(bowl => {
-    bowl.rows.sum(row => if row.line.kind == :starter { row.known_weight() } else { 0 })
-  })
+  starter_unpoured(book, bake).clamp(0, book.starter.kept)
+}
 
-  (usable(book, bake.feed) - poured).clamp(0, book.starter.kept)
+// As much of the shop's order as can be potted up without spending what's kept back.
+pub fn starter_to_pot(book: Book, bake: Bake) -> Int {
+  claim result == potted(book, bake)
+
+  (starter_unpoured(book, bake) - book.starter.kept).clamp(0, book.starter.to_sell)
+}
+
+fn starter_unpoured(book: Book, bake: Bake) -> Int {
+  usable(book, bake.feed) - drawn(bake.bowls, :starter, :poured)
 }
 
 // What can be got out of a tub.

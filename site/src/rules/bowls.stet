@@ -136,8 +136,8 @@ pub fn Bowl.has_additions(self) -> Bool { @rows.any(row => row.to_add() > 0) }
 
 // A row's target is in three parts: what's planned, what was poured over that, and what a rescue
 // adds. Before it's planned, a made bowl has `taken` its weight, and any other has `needed` its
-// share.
-pub type Part = planned | over | extra | taken | needed
+// share. What's `poured` is certainly in the bowl by now.
+pub type Part = planned | over | extra | taken | needed | poured
 
 pub fn Row.draw(self, kind: Kind, part: Part) -> Int {
   claim result >= 0
@@ -149,6 +149,7 @@ pub fn Row.draw(self, kind: Kind, part: Part) -> Int {
     :extra => @extra()
     :taken => if @needed is none { @planned } else { 0 }
     :needed => @needed else 0
+    :poured => @known_weight()
   }
 }
 
@@ -160,6 +161,8 @@ pub proof fn draws_make_up_the_target(row: Row, kind: Kind) {
   claim (row.draw(row.line.kind, :taken), row.draw(row.line.kind, :needed))
     == if row.needed is some(grams) { (0, grams) } else { (row.planned, 0) }
   claim row.draw(row.line.kind, :over) == max(0, (row.written else 0) - row.planned)
+  claim row.draw(row.line.kind, :poured)
+    == if row.needed is none { row.planned } else { row.written else 0 }
 }
 
 pub fn Bowl.draw(self, kind: Kind, part: Part) -> Int {

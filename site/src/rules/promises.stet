@@ -310,6 +310,12 @@ pub spec fn feed_gives(book: Book, feed: Bowl) -> Int {
   tub_gives(book, feed) - book.starter.kept - book.starter.to_sell
 }
 
+// The weight to pot up is the shop's order, or else all that's neither kept back nor in a levain.
+pub spec fn potted(book: Book, bake: Bake) -> Int {
+  poured = total_drawn(bake.bowls, :starter, :poured)
+  min(book.starter.to_sell, max(0, tub_gives(book, bake.feed) - book.starter.kept - poured))
+}
+
 pub spec fn gets_all_it_wants(bowl: Bowl, kind: Kind) -> Bool {
   every row in bowl.rows { row.line.kind != kind or row.target == row.wanted }
 }

@@ -45,6 +45,14 @@ view Accounts() {
       <dt><Icon name={icons.lock}/>"Set aside first, and never spent "</dt>
       <dd><Number of={:typed(:kept)}/></dd>
     </div>
+    if desk.sheet.ledger.has(:to_pot) {
+      <div><dt>"To sell "</dt><dd><Number of={:to_pot}/></dd></div>
+    }
+    if desk.sheet.ledger.has(:shop_lack) {
+      <div class="short">
+        <dt>"Ordered, but not there to sell "</dt><dd><Number of={:shop_lack}/></dd>
+      </div>
+    }
     for cell in cells_of(tubs, :starter) key cell.line {
       <div>
         <dt>"To {desk.sheet.ledger.name_of(cell.bowl)} "</dt>

@@ -17,6 +17,18 @@ fn selling(grams: Str) -> BrowserTab {
 
 fn feed_makes(tab: BrowserTab) -> Text { tab.texts(css("#bowl-0-1 tfoot .weight"))[0] }
 
+fn accounts(tab: BrowserTab) -> List<Text> { tab.texts(css(".accounts > div")) }
+
+// What the summary's jar says under the feed's weights.
+fn on_the_jar(tab: BrowserTab) -> List<Text> { tab.texts(css(".tonight small")) }
+
+const keep_250 = "and keep 250 g of it back"
+
+fn expect_to_pot(tab: BrowserTab, weight: Str) {
+  expect accounts(tab)[1] == "To sell {weight}"
+  expect on_the_jar(tab) == [keep_250, "Pot up {weight} to sell"]
+}
+
 test "1. the feed makes just that much more, and no levain or dough changes" {
   set_time_limit(120s)
   tab = open_tab("/")
@@ -26,8 +38,19 @@ test "1. the feed makes just that much more, and no levain or dough changes" {
   fill(tab, sale_box, "600")
   expect weights(tab, "0-1") == "212 1,057 1,056" and feed_makes(tab) == "2,325 g"
   expect tab.is_visible("Stores: White flour, 59,466 g") and tab.texts(others) == before
+  expect accounts(tab) == [
+    "Set aside first, and never spent 250 g",
+    "To sell 600 g",
+    "To White levain 1,138 g",
+    "To Rye sour 255 g",
+    "Spare, for a rescue 42 g",
+    "Left on the tub 40 g",
+    "The whole feed 2,325 g",
+  ]
+  expect_to_pot(tab, "600 g")
   fill(tab, sale_box, "0")
-  expect weights(tab, "0-1") == "157 784 784"
+  expect weights(tab, "0-1") == "157 784 784" and on_the_jar(tab) == [keep_250]
+  expect not tab.has_text(css(".accounts"), "sell")
 }
 
 test "2. a sale can be typed in kilograms, and can leave the jar low" {
@@ -49,6 +72,7 @@ test "4. a rescue gets none of what's to sell" {
   fill(tab, "White levain: Water, actual", "6,000")
   expect tab.texts(css(".add > .figure")) == ["308 g", "42 g"]
   expect tab.has_text(css(".trouble"), "Starter won’t stretch: this bowl goes 20 g short.")
+  expect_to_pot(tab, "600 g")
 }
 
 test "5. a made feed serves the shop ahead of the levains" {
@@ -58,10 +82,13 @@ test "5. a made feed serves the shop ahead of the levains" {
   fill(tab, "Caraway rye: Loaves ordered", "32")
   expect shortage(tab, "0-1") == ["It’s 211 g short"]
   expect weights(tab, "6-1") == "5,765 5,765 992" and weights(tab, "7-1") == "5,118 4,606 443"
+  expect tab.has_text(css("#bowl-0-1 .shortage"), "They get none of what’s kept back or to sell.")
+  expect_to_pot(tab, "600 g")
   fill(tab, "Caraway rye: Loaves ordered", "16")
   fill(tab, sale_box, "400")
   expect weights(tab, "0-1") == "212 1,057 1,056"
   expect tab.texts(css("#bowl-0-1 header p")) == ["1,635 g left, 242 g spare"]
+  expect_to_pot(tab, "400 g")
 }
 
 test "6. a sale can be penciled, and outlasts a reload, a new day and a copy" {
@@ -78,6 +105,7 @@ test "6. a sale can be penciled, and outlasts a reload, a new day and a copy" {
   tab.click("Start a new day")
   tab.click("Start it")
   expect tab.value("Starter feed: In the jar now") == "250" and tab.value(sale_box) == "600"
+  expect_to_pot(tab, "600 g")
   tab.click("Formulas")
   tab.click("Download a copy")
   other = open_tab("/", browser: "phone")
@@ -139,4 +167,79 @@ test "the feed's working counts a sale, if there is one" {
   ]
   fill(tab, sale_box, "0")
   expect tab.texts(css("#sum-0 .line"))[3..] == ["+ Kept back for tomorrow 250 g", "= 1,725 g"]
+}
+
+fn expect_shop_short(tab: BrowserTab, potted: Str, lack: Str) {
+  expect accounts(tab)[1..3] == ["To sell {potted}", "Ordered, but not there to sell {lack}"]
+  expect on_the_jar(tab)
+    == [keep_250, "Pot up {potted} to sell", "That’s {lack} short of the order"]
+}
+
+fn jar_on_a_new_day(tab: BrowserTab) -> Text {
+  tab.click("Start a new day")
+  tab.click("Start it")
+  tab.value("Starter feed: In the jar now")
+}
+
+test "a late sale doesn't spend the starter that's kept back from a made feed" {
+  set_time_limit(120s)
+  tab = open_tab("/")
+  tab.click("Mark as made: Starter feed")
+
+  // The feed gives 1,685 g, of which 250 g is kept back.
+  fill(tab, sale_box, "1,435")
+  expect_to_pot(tab, "1,435 g")
+  fill(tab, sale_box, "2,000")
+  expect_shop_short(tab, "1,435 g", "565 g")
+  expect accounts(tab)[3..6]
+    == ["To White levain 0 g", "To Rye sour 0 g", "More than the feed can give −565 g"]
+  expect tab.texts(css("#bowl-0-1 .shortage"))[0].contains("kept back or to sell")
+  expect jar_on_a_new_day(tab) == "250" and tab.value(sale_box) == "2,000"
+}
+
+test "starter that a made levain holds can't be sold, and pencil says so near the top" {
+  set_time_limit(120s)
+  tab = open_tab("/")
+  tab.click("Mark as made: White levain")
+  tab.click("What if…")
+  fill(tab, sale_box, "600")
+  expect tab.texts(css(".group[open] li")).has("Short for the shop 303 g new")
+  tab.click("Ink it in")
+  expect_shop_short(tab, "297 g", "303 g")
+  expect weights(tab, "6-1") == "5,692 5,692 1,138" and weights(tab, "7-1") == "2,686 2,418 0"
+  tab.click(css(".tonight .figure", text: "297 g"))
+  expect tab.texts(css("#sum-0 .amount"))
+    == ["1,725 g", "40 g", "0 g", "250 g", "1,138 g", "0 g", "600 g", "297 g"]
+  tab.click(css(".tonight .figure", text: "303 g"))
+  expect tab.texts(css("#sum-0 .line")) == ["Starter to sell 600 g", "− To pot up 297 g", "= 303 g"]
+}
+
+test "overpoured starter is warned of as ever, and the last levain goes short before the shop" {
+  set_time_limit(120s)
+  tab = selling("600")
+  fill(tab, "Rye sour: Starter, actual", "400")
+  expect tab.texts(css(".overdrawn .figure")) == ["−103 g", "−103 g"]
+  expect tab.texts(css(".overdrawn"))[0].contains("aside first, then what’s to sell, and let")
+  expect tab.texts(css(".accounts .short")) == ["Overpoured, so the last levain goes short −103 g"]
+  expect_to_pot(tab, "600 g")
+  fill(tab, "White levain: Starter, actual", "1,035")
+  expect_to_pot(tab, "600 g")
+}
+
+test "once too much starter is in the levains, the shop goes short and the jar doesn't" {
+  set_time_limit(120s)
+  tab = selling("600")
+
+  // The feed gives 2,285 g, so 685 g is left even if the rye sour gets none.
+  fill(tab, "White levain: Starter, actual", "1,600")
+  expect_shop_short(tab, "435 g", "165 g")
+  expect tab.texts(css(".overdrawn .figure")) == ["−420 g", "−420 g"]
+  expect jar_on_a_new_day(tab) == "250"
+}
+
+test "with nothing kept back, a new day puts none of the sale in the jar" {
+  tab = selling("600")
+  fill(tab, "Starter feed: Kept back for tomorrow", "0")
+  fill(tab, "Starter feed: In the jar now", "190")
+  expect jar_on_a_new_day(tab) == "190"
 }

@@ -53,6 +53,8 @@ h2 { margin-bottom: 0.8rem; font-size: 1.15rem; font-style: italic; line-height:
 .tonight p { display: flex; align-items: baseline; gap: 0.5rem; font-size: 0.88rem; line-height: 1.3; text-align: left }
 strong { min-width: 4rem; font-size: 1.3rem; text-align: right }
 small { color: var(--green) }
+small + small { display: block; color: inherit }
+small.short { color: var(--red) }
 
 @media screen and (width < 52rem) {
   .overview { grid-template-columns: auto minmax(1.5rem, 1fr) auto; column-gap: 0.4rem }

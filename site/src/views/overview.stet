@@ -83,5 +83,11 @@ view Tonight() {
       </p>
     }
     <small>"and keep " <Number of={:typed(:kept)}/> " of it back"</small>
+    if desk.sheet.ledger.has(:to_pot) {
+      <small>"Pot up " <Number of={:to_pot}/> " to sell"</small>
+    }
+    if desk.sheet.ledger.has(:shop_lack) {
+      <small class="short">"That’s " <Number of={:shop_lack}/> " short of the order"</small>
+    }
   </div>
 }

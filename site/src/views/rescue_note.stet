@@ -129,6 +129,9 @@ pub view Overdrawn(row: Row) {
     <strong>"{row.line.name} is overdrawn, at " <Number of={:spare(kind)}/> ". "</strong>
     match kind {
       :jar => "That’s more than you said the jar held."
+      :starter
+        if desk.book.starter.to_sell
+          > 0 => "Set the kept-back starter aside first, then what’s to sell, and let the last levain that’s weighed go short."
       :starter => "Set the kept-back starter aside first, and let the last levain that’s weighed go short."
       else => "The last dough that’s weighed will go short."
     }

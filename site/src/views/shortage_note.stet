@@ -9,7 +9,9 @@ pub view TubShortage(kind: Kind) {
   if is_overtaken(kind) {
     <p class="shortage" role="status">
       <strong>"It’s overdrawn, at " <Number of={:remainder(kind)}/> ". "</strong>
-      if kind == :starter {
+      if kind == :starter and desk.book.starter.to_sell > 0 {
+        "It can’t give all that made levains took and that’s kept back or to sell, so the others get none."
+      } else if kind == :starter {
         "It can’t give all that made levains took and that’s kept back, so the others get none."
       } else {
         "Made bowls took more than it can give, so the others get none."
@@ -20,7 +22,10 @@ pub view TubShortage(kind: Kind) {
     <p class="shortage" role="status">
       <strong>"It’s " <Number of={:tub_lack(kind)}/> " short "</strong>
       "of the " <Number of={:asked(kind)}/> " that unmade bowls need."
-      if kind == :starter { " They get none of what’s kept back." }
+      if kind == :starter {
+        " They get none of what’s kept back"
+        if desk.book.starter.to_sell > 0 { " or to sell." } else { "." }
+      }
     </p>
   }
 }

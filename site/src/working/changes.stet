@@ -39,7 +39,7 @@ pub fn changes_between(before: Ledger, after: Ledger) -> List<Change> {
 pub data Group { key title: Text, is_headline: Bool, changes: List<Change> = [] }
 
 // The headlines are what she typed, the day's totals, whatever is made and is now short or over,
-// and the stores. Each other bowl comes after those.
+// what the shop goes short, and the stores. Each other bowl comes after those.
 pub fn grouped(changes: [Change]) -> List<Group> {
   var groups = Map<Text, Group>()
   for change in changes.sorted_by(it => Int(prominence(it.figure))) {
@@ -54,9 +54,9 @@ pub fn grouped(changes: [Change]) -> List<Group> {
 type Prominence = cause | total | mismatch | stores | detail
 
 table prominence(figure: Figure) -> Prominence {
-  :typed(_)                       => :cause
+  :typed(_)  => :cause
   :all_loaves or :all_dough or :all_loads or :all_levain or :all_soaker => :total
-  :tub_lack(_) or :loaves_over(_) => :mismatch
-  :stores(_)                      => :stores
-  else                            => :detail
+  :tub_lack(_) or :loaves_over(_) or :shop_lack => :mismatch
+  :stores(_) => :stores
+  else       => :detail
 }

@@ -4,7 +4,7 @@ import ../rules/bowls { Bake, Bowl, BowlId, Row, total_drawn }
 import ../rules/fields { Cell }
 import ../rules/marks { Mark, scooped_from }
 import ../rules/plan { most_per_load, piece_weight }
-import ../rules/promises { feed_gives, is_a_tub, made_tub_gives, tub_gives }
+import ../rules/promises { feed_gives, is_a_tub, made_tub_gives, potted, tub_gives }
 import ./ledger { Ledger }
 
 pub spec fn shows_book(ledger: Ledger, book: Book) -> Bool {
@@ -151,6 +151,13 @@ pub spec fn shows_spare(ledger: Ledger, bowls: [Bowl], kind: Kind, supply: Int) 
 pub spec fn shows_spare_starter(ledger: Ledger, book: Book, bake: Bake) -> Bool {
   shows_spare(ledger, [bake.feed], :jar, book.starter.in_jar)
     and shows_spare(ledger, bake.bowls, :starter, feed_gives(book, bake.feed))
+}
+
+// The weight to pot up, and what the shop goes short.
+pub spec fn shows_sale(ledger: Ledger, book: Book, bake: Bake) -> Bool {
+  (ordered, grams) = (book.starter.to_sell, potted(book, bake))
+  (ordered == 0 or ledger.shown(:to_pot) == grams)
+    and (grams == ordered or ledger.shown(:shop_lack) == ordered - grams)
 }
 
 pub spec fn shows_spare_prep(ledger: Ledger, book: Book, bake: Bake, id: Id) -> Bool {

@@ -62,6 +62,9 @@ pub type Figure =
   | spare_loaves(BowlId)
   | spare(Kind)
   | left(Kind)
+  // Starter for the shop.
+  | to_pot
+  | shop_lack
   // Hydration.
   | food_poured
   | poured(Mix, Traced)

@@ -1,5 +1,6 @@
 // Explains the rescues, going forward from the jar to the mixer.
 import ../rules/amounts { Amount }
+import ../rules/bake { starter_to_pot }
 import ../rules/book { Book, Id, Kind }
 import ../rules/bowls { Bake, Bowl, BowlId, Row, rows_drawn, total_drawn }
 import ../rules/fields { Cell, cell_of }
@@ -13,10 +14,10 @@ import ../rules/weighings { Weighing }
 import ./arithmetic { Exact }
 import ./entered {
   shows_actual, shows_addition, shows_bakehouse, shows_box, shows_extra, shows_extras, shows_need,
-  shows_outcome, shows_spare_prep, shows_spare_starter, shows_weights, shows_writing,
+  shows_outcome, shows_sale, shows_spare_prep, shows_spare_starter, shows_weights, shows_writing,
 }
 import ./figures { Figure }
-import ./ledger { Ledger, Step, at_least, minus, not_below_zero, over, plus, times }
+import ./ledger { Ledger, Step, at_least, at_most, minus, not_below_zero, over, plus, times }
 import ./queue { enter_extras, enter_queue, spoken_for }
 import ./sums { value_in }
 
@@ -28,7 +29,7 @@ pub fn enter_rescues(edit ledger: Ledger, book: Book, bake: Bake, weighings: [We
   proved require every prep in book.preps { shows_need(ledger, bake, :prep(prep.id)) }
   claim ledger.keeps(old ledger) and shows_outcome(ledger, bake.feed)
   claim every bowl in bake.bowls { shows_outcome(ledger, bowl) }
-  claim shows_spare_starter(ledger, book, bake)
+  claim shows_spare_starter(ledger, book, bake) and shows_sale(ledger, book, bake)
   claim every prep in book.preps { shows_spare_prep(ledger, book, bake, prep.id) }
 
   feed = bake.feed
@@ -73,6 +74,7 @@ fn enter_starter(edit ledger: Ledger, book: Book, bake: Bake) {
 
   claim ledger.keeps(old ledger) and shows_outcome(ledger, bake.feed)
   claim shows_rations(ledger, bake.bowls, :starter) and shows_spare_starter(ledger, book, bake)
+  claim shows_sale(ledger, book, bake)
 
   feed = bake.feed
   in_jar = [plus(:typed(:in_jar)), minus(:weight(cell_of(feed, feed.rows[0])))]
@@ -85,6 +87,39 @@ fn enter_starter(edit ledger: Ledger, book: Book, bake: Bake) {
   fed.push(minus(:needed(:starter)))
   prove ledger.comes_to(fed, feed_gives(book, feed) - total_drawn(bake.bowls, :starter, :planned))
   enter_rations(edit ledger, feed.id, :starter, fed, bake.bowls, bake.queue)
+  if book.starter.to_sell > 0 { enter_sale(edit ledger, book, bake) }
+}
+
+// Enters the weight to pot up for the shop, and any of its order that can't be had.
+fn enter_sale(edit ledger: Ledger, book: Book, bake: Bake) {
+  spec unkept = tub_gives(book, bake.feed) - book.starter.kept
+  proved require shows_bakehouse(ledger, book) and shows_weights(ledger, bake.feed)
+  proved require shows_writing(ledger, bake.feed) and shows_outcome(ledger, bake.feed)
+  proved require every bowl in bake.bowls { shows_writing(ledger, bowl) }
+  claim ledger.keeps(old ledger) and shows_sale(ledger, book, bake)
+
+  var steps = usable(ledger, book, bake.feed) + [minus(:typed(:kept))]
+  for at, bowl in bake.bowls {
+    for count, row in bowl.rows {
+      invariant ledger.comes_to(
+        steps,
+        unkept
+          - total_drawn(bake.bowls[..at], :starter, :poured)
+          - rows_drawn(bowl.rows[..count], :starter, :poured),
+      )
+
+      if row.draw(:starter, :poured) == 0 { continue }
+      cell = cell_of(bowl, row)
+      steps.push(minus(if row.needed is none { :weight(cell) } else { :typed(:written(cell)) }))
+    }
+  }
+
+  grams = starter_to_pot(book, bake)
+  ledger.turn_to_bowl(bake.feed.id)
+  ledger.record(:to_pot, "To pot up", grams, steps + [not_below_zero(), at_most(:typed(:to_sell))])
+  if grams < book.starter.to_sell {
+    ledger.work(:shop_lack, "Short for the shop", [plus(:typed(:to_sell)), minus(:to_pot)])
+  }
 }
 
 // Enters what a levain or a soaker makes, and who gets it.

@@ -24,6 +24,7 @@ table usual_reason(figure: Figure) -> Str? {
   :wanted(_)                             => "Nothing can come out of the bowl, so everything catches up with the worst overpour."
   :available(_, _)                       => "Each overpour queues by itself, and gets what the turns before it have left."
   :spare(:starter)                       => "What’s kept back or to sell comes off first, so no rescue can reach it."
+  :to_pot                                => "The shop comes ahead of the levains, but can’t have what’s kept back or already poured."
   :tucked(_, _) or :tucked_percent(_, _) => "A scoop from a tub is made of the same things as the whole tub."
   :true_hydration(_)                     => "This counts the flour and water inside starter, levains and soakers too."
   else                                   => none

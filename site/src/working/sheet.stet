@@ -6,7 +6,8 @@ import ../rules/promises { bowls_keep_to_their_stages, promises_hold_by_formula 
 import ../rules/weighings { Weighing }
 import ./backward { enter_plan }
 import ./entered {
-  shows_book, shows_outcome, shows_shortages, shows_spare_prep, shows_spare_starter, shows_weights,
+  shows_book, shows_outcome, shows_sale, shows_shortages, shows_spare_prep, shows_spare_starter,
+  shows_weights,
 }
 import ./formula_hydration { enter_formula_hydration }
 import ./forward { enter_rescues }
@@ -28,6 +29,7 @@ pub fn Sheet.new(book: Book, weighings: [Weighing]) -> Sheet {
   claim every bowl in result.bake.bowls { shows_outcome(result.ledger, bowl) }
   claim shows_shortages(result.ledger, book, result.bake.bowls)
   claim shows_spare_starter(result.ledger, book, result.bake)
+  claim shows_sale(result.ledger, book, result.bake)
   claim every prep in book.preps { shows_spare_prep(result.ledger, book, result.bake, prep.id) }
 
   bake = work_out(book, weighings)
