@@ -1,10 +1,11 @@
 // Generated days on which bowls get marked, against a plain model of the ticket's words.
 import json
 import ../rules/bake { work_out }
-import ../rules/book { Book, Kind, Line, starter_id }
+import ../rules/book { Book, Kind, Line, SaleWeight, starter_id }
 import ../rules/bowls { BowlId, feed_id }
 import ../rules/day { Day, Edit }
 import ../rules/fields { cell_of }
+import ../rules/plan { plan_bake }
 import ../rules/sample { bakery }
 import ./any_day { Choice, edit_for }
 import ./audit { faults }
@@ -211,4 +212,54 @@ test "marking a bowl changes nothing in it, and nor does anything after that" (s
 
     before = after
   }
+}
+
+test "the shop gets what it can of its order, and never what's kept back or given to a levain" (
+  steps: Steps,
+  tens: u8,
+) {
+  set_time_limit(120s)
+  var day = Day { book: bakery() }
+  for step in steps + [Step.sell(tens)] { take_step(edit day, step) }
+
+  Sheet { bake, ledger } = Sheet(day.book, day.weighings)
+  (kept, ordered) = (day.book.starter.kept, day.book.starter.to_sell)
+  var in_tub = max(0, bake.feed.made() - day.book.tub_scrapings), to_come = 0, is_over = false
+  for bowl in bake.bowls {
+    for row in bowl.rows.filter(it => it.line.kind == :starter) {
+      gone = if day.book.is_marked(bowl.id) { row.planned } else { row.written else 0 }
+      in_tub -= gone
+      to_come += row.target - gone
+      if gone > row.planned { is_over = true }
+    }
+  }
+
+  // She sets aside what's kept back, and then pots up a gram at a time.
+  var potted = 0
+  while potted < ordered and in_tub - potted > kept { potted += 1 }
+
+  expect ledger.entries.get(:to_pot)?.amount.number == if ordered > 0 { potted } else { none }
+  expect ledger.entries.get(:shop_lack)?.amount.number
+    == if potted < ordered { ordered - potted } else { none }
+  if to_come > max(0, in_tub - kept - ordered) {
+    expect is_over and ledger.number(:spare(:starter)) < 0
+  }
+
+  tomorrow = day.after([:new_day]).book.starter
+  expect tomorrow.to_sell == ordered
+  if potted > 0 and kept > 0 { expect tomorrow.in_jar == kept }
+}
+
+test "until the feed is made, a sale moves no planned weight but the feed's" (
+  steps: Steps,
+  grams: SaleWeight,
+) {
+  set_time_limit(120s)
+  var day = Day { book: bakery() }
+  for step in steps { take_step(edit day, step) }
+
+  unmade = day.without_marks()
+  before = plan_bake(unmade.after([:set(:to_sell, 0)]).book)
+  after = plan_bake(unmade.after([:set(:to_sell, grams)]).book)
+  expect after.bowls == before.bowls and after.feed.total == before.feed.total + grams
 }
