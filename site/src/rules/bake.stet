@@ -1,6 +1,6 @@
 // Works the whole sheet out: backward to the plan, and then forward through what was weighed.
 import ./book { Book, Id, Kind, is_well_formed }
-import ./bowls { Bake, Bowl, BowlId, Part, drawn, feed_id, total_drawn }
+import ./bowls { Bake, Bowl, BowlId, Part, Row, drawn, feed_id, rows_drawn, total_drawn }
 import ./marks { Mark, scooped_from }
 import ./plan { plan_bake }
 import ./promises {
@@ -58,6 +58,19 @@ pub fn work_out(book: Book, written: [Weighing]) -> Bake {
   }
 
   claim left >= aside or total_drawn(result.bowls, :starter, :extra) == 0
+
+  // Potting up never spends what's kept back. Nor is a levain or a rescue given any of what's
+  // potted up: the two only overlap by starter that she has written was overpoured.
+  spec pot = potted(book, result)
+  spec poured = total_drawn(result.bowls, :starter, :poured)
+  claim pot == 0 or result.feed.made() - book.tub_scrapings - poured - pot >= book.starter.kept
+  claim if is_well_formed(book) and pot > 0 { left >= book.starter.kept + pot - over }
+
+  // The shop comes first. It only goes short by an overpour, or by what a made feed can't give.
+  claim book.is_marked(feed_id) or pot >= book.starter.to_sell - over
+  claim if is_well_formed(book) and book.is_marked(feed_id) {
+    pot >= min(book.starter.to_sell, starter_not_taken(book, result) - book.starter.kept) - over
+  }
 
   // No bowl is to end with less of anything than she has written that it holds.
   claim holds_all_that_is_written(result.feed, counted)
@@ -141,6 +154,8 @@ pub fn work_out(book: Book, written: [Weighing]) -> Bake {
     if is_well_formed(book) { formulas_keep_to_their_stages(book, bowls) }
     if is_well_formed(book) { tubs_serve_in_turn(book, bowls, queue, weighings) }
     prove every bowl in bowls { holds_all_that_is_written(bowl, weighings) }
+    poured_is_spoken_for(bowls, :starter)
+    taken_is_poured(bowls, :starter)
     if is_well_formed(book) {
       same_plans_keep_within_made_tubs(book, bowls, plan.bowls)
       made_bowls_are_left_alone(book, Bake { feed, bowls, feed_queue, queue })

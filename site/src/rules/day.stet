@@ -7,6 +7,7 @@ import ./edit_promises {
   begins_rescue, has_filled, has_gone_back, has_marked, has_more_to_add, has_overpour, has_recorded,
   has_recorded_emptying, has_recorded_weight, has_turned_over, has_undone, has_unmarked,
   is_latest_start, is_likely_start, is_over_plan, is_settled, is_to_the_book,
+  keeps_the_sale_from_the_jar,
 }
 import ./fields { Cell, Field }
 import ./formulas { Ingredient, Template }
@@ -85,6 +86,7 @@ pub fn Day.apply(edit self, change: Edit) {
   claim if is_open and change is :rub_out_bowl(bowl) { has_gone_back(old self, self, bowl, 0) }
 
   claim if change is :new_day { has_turned_over(old self, self) }
+  claim if change is :new_day { keeps_the_sale_from_the_jar(old self, self) }
 
   // Only these edits touch the marks.
   claim if change is :mark(_) {

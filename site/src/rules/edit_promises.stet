@@ -1,12 +1,12 @@
 // What an edit promises her. Nothing here runs: these are the words of `Day.apply`'s claims.
 import ./bake { work_out }
 import ./book { Book, Id, Starter }
-import ./bowls { Bake, Bowl, BowlId }
+import ./bowls { Bake, Bowl, BowlId, total_drawn }
 import ./day { Day, Edit }
 import ./fields { Cell }
 import ./marks { Mark }
 import ./plan { plan_bake }
-import ./promises { tub_gives }
+import ./promises { potted, tub_gives }
 import ./weighings { Role, Weighing, is_in_box, is_recorded_start, is_rescuing, written_in }
 
 // Whether one box now holds `grams`, while the book and every other box are as they were.
@@ -80,6 +80,16 @@ pub spec fn has_turned_over(before: Day, after: Day) -> Bool {
       } else {
         max(1, min(book.starter.kept, left))
       }
+}
+
+// What's potted up and what goes in tomorrow's jar are both there to be had. With nothing kept
+// back, none of the feed goes in the jar.
+pub spec fn keeps_the_sale_from_the_jar(before: Day, after: Day) -> Bool {
+  bake = work_out(before.book, before.weighings)
+  (pot, poured) = (potted(before.book, bake), total_drawn(bake.bowls, :starter, :poured))
+  pot == 0
+    or before.book.starter.kept == 0
+    or after.book.starter.in_jar + pot + poured <= tub_gives(before.book, bake.feed)
 }
 
 // Marking only adds marks. Each is of a bowl on the sheet that has nothing to add, as it stands.

@@ -98,13 +98,32 @@ fn enter_sale(edit ledger: Ledger, book: Book, bake: Bake) {
   proved require every bowl in bake.bowls { shows_writing(ledger, bowl) }
   claim ledger.keeps(old ledger) and shows_sale(ledger, book, bake)
 
-  var steps = usable(ledger, book, bake.feed) + [minus(:typed(:kept))]
-  for at, bowl in bake.bowls {
+  ledger.turn_to_bowl(bake.feed.id)
+  supply = usable(ledger, book, bake.feed) + [minus(:typed(:kept))]
+  prove ledger.comes_to(supply, unkept)
+  steps = less_starter_poured(ledger, supply, bake.bowls) + [not_below_zero()]
+  prove ledger.comes_to(steps, max(0, unkept - total_drawn(bake.bowls, :starter, :poured)))
+  grams = starter_to_pot(book, bake)
+  ledger.record(:to_pot, "To pot up", grams, steps + [at_most(:typed(:to_sell))])
+  if grams < book.starter.to_sell {
+    ledger.work(:shop_lack, "Short for the shop", [plus(:typed(:to_sell)), minus(:to_pot)])
+  }
+}
+
+// Takes the starter that's already in each levain off `supply`. Only the claims read `ledger`.
+fn less_starter_poured(ledger: Ledger, supply: [Step], bowls: [Bowl]) -> List<Step> {
+  spec grams = value_in(ledger.entries, supply).top
+  proved require ledger.comes_to(supply, grams)
+  proved require every bowl in bowls { shows_writing(ledger, bowl) }
+  claim ledger.comes_to(result, grams - total_drawn(bowls, :starter, :poured))
+
+  var steps: List<Step> = supply
+  for at, bowl in bowls {
     for count, row in bowl.rows {
       invariant ledger.comes_to(
         steps,
-        unkept
-          - total_drawn(bake.bowls[..at], :starter, :poured)
+        grams
+          - total_drawn(bowls[..at], :starter, :poured)
           - rows_drawn(bowl.rows[..count], :starter, :poured),
       )
 
@@ -114,12 +133,7 @@ fn enter_sale(edit ledger: Ledger, book: Book, bake: Bake) {
     }
   }
 
-  grams = starter_to_pot(book, bake)
-  ledger.turn_to_bowl(bake.feed.id)
-  ledger.record(:to_pot, "To pot up", grams, steps + [not_below_zero(), at_most(:typed(:to_sell))])
-  if grams < book.starter.to_sell {
-    ledger.work(:shop_lack, "Short for the shop", [plus(:typed(:to_sell)), minus(:to_pot)])
-  }
+  steps
 }
 
 // Enters what a levain or a soaker makes, and who gets it.

@@ -90,6 +90,11 @@ proof fn made_tubs_are_never_overspent(book: Book, bake: Bake) {
         - total_drawn(bake.bowls, :starter, :over)
   }
 
+  claim if book.is_marked(feed_id) {
+    total_drawn(bake.bowls, :starter, :planned)
+      <= max(total_drawn(bake.bowls, :starter, :taken), feed_gives(book, bake.feed))
+  }
+
   prove every tub in book.marks {
     if tub.bowl == feed_id { is_left_as_made(tub, bake.feed) }
   }
@@ -106,6 +111,31 @@ proof fn made_tubs_are_never_overspent(book: Book, bake: Bake) {
     every bowl in [bake.feed] + bake.bowls {
       if is_left_as_made(tub, bowl) { bowl.rows.sum(row => row.target) == tub.weights.sum() }
     }
+  }
+}
+
+proof fn poured_is_spoken_for(bowls: [Bowl], kind: Kind) {
+  claim total_drawn(bowls, kind, :poured)
+    <= total_drawn(bowls, kind, :planned) + total_drawn(bowls, kind, :over)
+
+  if bowls.size > 0 {
+    poured_is_spoken_for(bowls[..bowls.size - 1], kind)
+    poured_rows_are_spoken_for(bowls[bowls.size - 1].rows, kind)
+  }
+}
+
+proof fn poured_rows_are_spoken_for(rows: [Row], kind: Kind) {
+  claim rows_drawn(rows, kind, :poured)
+    <= rows_drawn(rows, kind, :planned) + rows_drawn(rows, kind, :over)
+
+  if rows.size > 0 { poured_rows_are_spoken_for(rows[..rows.size - 1], kind) }
+}
+
+proof fn taken_is_poured(bowls: [Bowl], kind: Kind) {
+  claim total_drawn(bowls, kind, :taken) <= total_drawn(bowls, kind, :poured)
+
+  prove every bowl in bowls {
+    rows_drawn(bowl.rows, kind, :taken) <= rows_drawn(bowl.rows, kind, :poured)
   }
 }
 
