@@ -1,6 +1,6 @@
 // Works the whole sheet out: backward to the plan, and then forward through what was weighed.
 import ./book { Book, Id, Kind, is_well_formed }
-import ./bowls { Bake, Bowl, BowlId, Part, Row, drawn, feed_id, rows_drawn, total_drawn }
+import ./bowls { Bake, Bowl, BowlId, Part, drawn, feed_id, rows_drawn, total_drawn }
 import ./marks { Mark, scooped_from }
 import ./plan { plan_bake }
 import ./promises {

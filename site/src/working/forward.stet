@@ -100,7 +100,6 @@ fn enter_sale(edit ledger: Ledger, book: Book, bake: Bake) {
 
   ledger.turn_to_bowl(bake.feed.id)
   supply = usable(ledger, book, bake.feed) + [minus(:typed(:kept))]
-  prove ledger.comes_to(supply, unkept)
   steps = less_starter_poured(ledger, supply, bake.bowls) + [not_below_zero()]
   prove ledger.comes_to(steps, max(0, unkept - total_drawn(bake.bowls, :starter, :poured)))
   grams = starter_to_pot(book, bake)

@@ -118,17 +118,7 @@ proof fn poured_is_spoken_for(bowls: [Bowl], kind: Kind) {
   claim total_drawn(bowls, kind, :poured)
     <= total_drawn(bowls, kind, :planned) + total_drawn(bowls, kind, :over)
 
-  if bowls.size > 0 {
-    poured_is_spoken_for(bowls[..bowls.size - 1], kind)
-    poured_rows_are_spoken_for(bowls[bowls.size - 1].rows, kind)
-  }
-}
-
-proof fn poured_rows_are_spoken_for(rows: [Row], kind: Kind) {
-  claim rows_drawn(rows, kind, :poured)
-    <= rows_drawn(rows, kind, :planned) + rows_drawn(rows, kind, :over)
-
-  if rows.size > 0 { poured_rows_are_spoken_for(rows[..rows.size - 1], kind) }
+  if bowls.size > 0 { poured_is_spoken_for(bowls[..bowls.size - 1], kind) }
 }
 
 proof fn taken_is_poured(bowls: [Bowl], kind: Kind) {
