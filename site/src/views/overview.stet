@@ -84,10 +84,10 @@ view Tonight() {
     }
     <small>"and keep " <Number of={:typed(:kept)}/> " of it back"</small>
     if desk.sheet.ledger.has(:to_pot) {
-      <small>"Pot up " <Number of={:to_pot}/> " to sell"</small>
+      <small>" Pot up " <Number of={:to_pot}/> " to sell"</small>
     }
     if desk.sheet.ledger.has(:shop_lack) {
-      <small class="short">"That’s " <Number of={:shop_lack}/> " short of the order"</small>
+      <small class="short">" That’s " <Number of={:shop_lack}/> " short of the order"</small>
     }
   </div>
 }
