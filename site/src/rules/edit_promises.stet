@@ -60,14 +60,7 @@ pub spec fn has_recorded_emptying(before: Day, after: Day, cell: Cell) -> Bool {
 pub spec fn has_turned_over(before: Day, after: Day) -> Bool {
   (book, jar) = (before.book, after.book.starter.in_jar)
   bake = work_out(book, before.weighings)
-  left = tub_gives(book, bake.feed) - bake.bowls.sum(bowl => {
-    bowl.rows.sum(row => if row.line.kind == :starter {
-      if row.needed is none { row.planned } else { row.written else 0 }
-    } else {
-      0
-    })
-  })
-
+  left = tub_gives(book, bake.feed) - starter_in(bake.bowls)
   after.weighings.is_empty()
     and identical(after.book, Book {
       ..book,
@@ -80,6 +73,18 @@ pub spec fn has_turned_over(before: Day, after: Day) -> Bool {
       } else {
         max(1, min(book.starter.kept, left))
       }
+}
+
+spec fn starter_in(bowls: [Bowl]) -> Int {
+  claim result == total_drawn(bowls, :starter, :poured)
+
+  bowls.sum(bowl => {
+    bowl.rows.sum(row => if row.line.kind == :starter {
+      if row.needed is none { row.planned } else { row.written else 0 }
+    } else {
+      0
+    })
+  })
 }
 
 // What's potted up and what goes in tomorrow's jar are both there to be had. With nothing kept
