@@ -63,21 +63,28 @@ The ticket left these open.
 
 ## The rules that it keeps
 
-These are proved of the finished sheet, whatever has been written on it.
+These are proved of the finished sheet, whatever has been written on it. Those marked † are only proved in part, and their gaps follow the list.
 
 - **Ingredients add up.** Every bowl's planned weights come to its total exactly. Unless the bowl is made or goes short, each is less than a gram from its share of the formula. In an unmade feed, the old starter is its share rounded up, or all that the jar holds, and its food shares out the rest. No actual weight moves a planned one, until its bowl is marked.
 - **A made bowl is left alone.** It's on the sheet with just the ingredients and weights of its mark, with no overpour and nothing to add.
-- **A made tub is never asked for more than it has left,** by plans and rescues together. The unmade bowls get all that they need of it, or else all that's left, each less than a gram from its share by need. A bowl only goes short of a tub that's made, and then each of its ingredients from the stores is less than a gram from its share of the rest.
+- **A made tub is never asked for more than it has left,**† by plans and rescues together. The unmade bowls get all that they need of it, or else share what's left by need, to within a gram.
+- **A bowl is only planned short of a tub that's made.** Its ingredients from the stores then make up the weight, each to within a gram of its share.
 - **The order is met.** A loaf gets the least dough that bakes to its weight. A bread's made and unmade loads come to just its order, unless the made ones come to more. The unmade ones, less their scrapings, are exactly the dough for the rest, in whole loaves, spread evenly over the fewest loads. No unmade load is planned at more than the mixer holds, unless a single loaf is.
 - **Each unmade tub covers its doughs.** A levain or a soaker is planned at what they need, plus its margin and scrapings, or at nothing if they need none. The feed covers the levains likewise, and has just what's kept back and what's to sell besides.
-- **The sheet never spends the starter that's kept back.** It's all there after every levain, every rescue and the potting up, unless you write that too much starter was itself poured. Then it's short by no more than that overpour, and while it's short no rescue gets any starter. Starter that "I've added these" recorded counts as poured, so it can also be short if the feed shrinks afterward, as when the feed's own rescue is undone. With a made feed, it's also short by any of it that the feed doesn't hold or made levains have already taken, as when you raise what's kept back.
-- **No levain or rescue is given the starter that you're to pot up.** It's there beside what's kept back, after every levain and every rescue. The exception is starter that's written over its planned weight, as above. Planned weights stay then, so the levains can be down for more than is left, by no more than that overpour. No rescue gets any starter unless the shop's whole order is there.
-- **Potting up never touches what's kept back,** even after an overpour. The weight to pot up is the order, or else all that's neither kept back nor already in a levain. It's short by no more than any overpour, plus what a made feed can't give after what's kept back and what made levains hold.
+- **The sheet never spends the starter that's kept back.**† It's all there after every levain, every rescue and the potting up. Once the feed is made, you can keep no more than made levains have left of it.
+- **No levain or rescue is given the starter that you're to pot up.**† No rescue gets starter above its plan unless what's kept back and the shop's whole order are both there.
+- **Potting up never touches what's kept back.**† You pot up the order, or else all that's neither kept back nor already in a levain. The shop only goes short by an overpour, or by what a made feed can't give.
 - **A rescue never removes anything.** No bowl is to end with less of an ingredient than was planned, or, while it's unmade, than you last wrote in its box.
 - **A rescue asks for the formula.** Each ingredient is brought into proportion with the worst overpour, rounded down to a gram, and never below its planned weight. Nothing from the stores goes short.
-- **Rescues stay within each levain, each soaker, the feed and the jar.** They get only what's left after every planned weight and every overpour, and none goes short while any is left.
-- **Each of those goes to whatever has been needed longest.** While a bowl goes without a gram that it has needed ever since some weight was written, no bowl is given a gram that it came to need later.
+- **Rescues stay within each levain, each soaker, the feed and the jar.**† What they add above the plan comes only from what's left after every planned weight and every overpour, and none goes short while any is left.
+- **What's spare goes to whatever has been needed longest.** While a bowl goes without a gram that it has needed ever since some weight was written, no bowl is given a gram that it came to need later.
 - **Each figure equals the arithmetic that's shown for it,** rounded as it says, and no working goes round in a circle. The figures for planned and made weights, additions, shortfalls, what a bowl makes, the weight to pot up, what the shop goes short and what a tub has left, is short or has spare are the very numbers that the rules above are about.
+
+† The rules about sharing a tub have three gaps. REVIEWS.md has a case of each.
+
+- **A written weight that's over its plan lowers no other bowl's.** The sheet can then ask for more than the tub has, by up to that overpour, and so for starter that's kept back or to sell. That needn't be anyone's slip. A weight that was right, or that "I've added these" recorded, counts as an overpour if its plan shrinks afterward, as after a late sale or order. Undoing the feed's own rescue can overdraw it too.
+- **A top-up isn't held to what the tub has.** Only what a rescue adds above the plan is. If you write less than the plan, you're told to add the rest, even from a tub that's overdrawn.
+- **Starter only counts as already in a levain once it's written or marked.** If a levain was weighed with its box left empty, and another was overpoured, the weight to pot up and the weight in tomorrow's jar can be more than is really there.
 
 These are proved of every edit. Those about boxes and rescues are about bowls that aren't made.
 
@@ -88,7 +95,7 @@ These are proved of every edit. Those about boxes and rescues are about bowls th
 - **A weight finishes a rescue just when it leaves nothing to add.** That goes on record as "I've added these" does.
 - **Overpouring and then undoing gives the whole bake back,** whatever the bowl held before, if that overpour began a rescue, as it always does in a bowl with nothing over or nothing to add. In between you may empty that bowl's boxes, or write in them until there's nothing to add, so long as the overpoured one stays over, and then record additions.
 - **Undoing takes back just the latest rescue,** whatever else has happened since. The bowl's boxes hold what they did just before it began, and orders, formulas and other bowls' boxes stay as they are. If its beginning isn't on record, it's the one that the rule below gives. A bowl that's over always has one. If you've already typed its weights back as they were, undoing it changes no box.
-- **A new day wipes the boxes and the marks, and changes only the jar besides.** That gets what's kept back, but no more than the feed has left after the starter that's written in the levains or held by made ones, and at least 1 g. If you keep nothing back, it stays as it was. It gets none of what you were to pot up.
+- **A new day wipes the boxes and the marks, and changes only the jar besides.**† The jar gets what's kept back, or as much of it as the levains have left, and at least 1 g. It gets none of what you were to pot up. If you keep nothing back, it stays as it was.
 - **Clearing a bowl restores every weight.** If you write in an empty bowl's boxes and then clear the bowl, the whole bake is as it was.
 
 The proofs stop here.
