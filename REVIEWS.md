@@ -44,3 +44,41 @@ None of this found a fault.
 - 19,200 generated edits that mixed sales, marks, rescues and formulas, and 300 random steps on the page. Nothing panicked. After each edit the day read back as saved, each figure matched its working, and no made bowl's hydration moved. Unless starter was written over its plan, none was given out twice.
 - 999 of every bread, a 2 kg mixer and 20,000 to sell, in the built site. That's 3,697 loads. An edit took about 0.7 s, and up to 1.9 s in pencil.
 - The summary and the feed in their print styles, on a screen.
+
+## 2027-01-08, a second look, of 48adf42
+
+This one looked at real printing, the keyboard, touch, the browser's own life cycle and the editing of formulas. It found two more bugs, both seen in the built site in Chromium. The two above are still open. Each case starts from the sample bakery, and weights are in grams.
+
+### 3. The Print button leaves loads off the paper, and then takes the +10 buttons off the screen
+
+**Input.** Order 400 of Country loaf, which is 14 loads. Press the page's Print button, and save it as a PDF.
+
+**Right answer.** The paper has all 14 loads, as it does when the browser starts the printing, and as the test "the printed sheet has every load" expects. Afterward the screen is as it was.
+
+**What it did.** The paper stops at load 12. Loads 13 and 14, which are 56 loaves, have no weights on it. In their place it says "Show more of the 14 loads of Country loaf".
+
+Once the printing is over, the orders on the screen have lost their "What if" column, with all five +10 buttons. That happens on the untouched sample too, and lasts through edits, until a reload or another print. A second press of Print has every load and brings the buttons back, and a third goes wrong again.
+
+To see it, run Chromium with `--ozone-platform=headless --kiosk-printing`, and "Save as PDF" as its printer. Neither `tab.set_printing` nor DevTools' `Page.printToPDF` shows it.
+
+### 4. Ctrl+Z just after an entry can turn 600 into 6,000, or do nothing
+
+**Input.** Click in "Starter to sell", and backspace over its 0. Type `600 g`, and press Enter. The feed makes 2,325. Press Ctrl+Z, and then Tab.
+
+**Right answer.** There's 0 to sell, and the feed makes 1,725. The ticket says that Undo covers the sale, and Ctrl+Z is the page's key for Undo. That's what happens if she typed `600`.
+
+**What it did.** The box reads 6000, which she never typed, and Tab takes that with no warning. The feed makes 7,725, the jar says to pot up 6,000, and it's still so after a reload. `0.6 kg` does the same.
+
+In other cases where the page rewrites what was typed, the key does nothing. Type `9900` for the Baguette's actual water, and press Enter, Ctrl+Z and Tab. The 9,900 stays.
+
+### For the owner to decide
+
+- **Should a dough be able to list "Starter" as something from the stores?** Type Starter in the Baguette's "Add an ingredient…" box, and press Enter. It goes in as a flour, at 10%. The Baguette then weighs 1,387 of Starter, and the stores list it, but the feed makes none for it, and has just 42 spare. Nothing says that this isn't her own starter, so she could spend what's kept back. "White levain" in the Rye sour is taken in the same way, and no more White levain is made.
+- **Should levain that's written in a load still count when that load leaves the sheet?** Mark the White levain as made, and write the planned 2,449 of it in Country loaf, load 2. Order 24 of Country loaf and 130 of Baguette. The tub says that it has 521 spare, when it's 1,928 short. README.md allows this, and the top of the sheet says that load 2's weights aren't counted, but the tub and its doughs have no warning.
+
+### What else was tried
+
+- 2,400 random edits, rescues and marks in the built site, with percentages of 0.01 and 2,000 and weights up to 999,999. After each, the bowls' totals, the additions from the stores, the stores' totals, the summary's jar and the feed's list matched separate sums of what the page showed. Nothing panicked, and each of the 30 days came back after a reload.
+- Killing the browser 0.3 to 3 s after an edit, a frozen tab, and Back to a page that another tab had changed. Nothing was lost. A save that's cut short is warned of.
+- Touch, at a phone's and a tablet's width, with an entry still in its box, and a double press on "I've added these". The only snag was a warning that covered "Rub it out" while it showed.
+- A4 PDFs with a rescue, in pencil and in dark mode. An ingredient named by one word of 38 letters pushes the Add column off its card, though one of 17 doesn't.
