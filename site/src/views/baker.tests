@@ -29,3 +29,12 @@ pub fn weights(tab: BrowserTab, bowl: Str) -> Text {
 pub fn shortage(tab: BrowserTab, bowl: Str) -> List<Text> {
   tab.texts(css("#bowl-{bowl} .shortage strong"))
 }
+
+// What each line of a bowl is told to add. There are no lines if it has nothing to add.
+pub fn additions(tab: BrowserTab, bowl: Str) -> List<Text> { tab.texts(css("#bowl-{bowl} .add")) }
+
+pub fn jar_on_a_new_day(tab: BrowserTab) -> Text {
+  tab.click("Start a new day")
+  tab.click("Start it")
+  tab.value("Starter feed: In the jar now")
+}

@@ -3,7 +3,7 @@ import json
 import test_tabs { BrowserTab, css, open_tab }
 import ../rules/day { Day }
 import ../rules/sample { baguette, bakery }
-import ./baker { fill, shortage, weights }
+import ./baker { fill, jar_on_a_new_day, shortage, weights }
 
 with test_tabs
 
@@ -173,12 +173,6 @@ fn expect_shop_short(tab: BrowserTab, potted: Str, lack: Str) {
   expect accounts(tab)[1..3] == ["To sell {potted}", "Ordered, but not there to sell {lack}"]
   expect on_the_jar(tab)
     == [keep_250, "Pot up {potted} to sell", "That’s {lack} short of the order"]
-}
-
-fn jar_on_a_new_day(tab: BrowserTab) -> Text {
-  tab.click("Start a new day")
-  tab.click("Start it")
-  tab.value("Starter feed: In the jar now")
 }
 
 test "a late sale doesn't spend the starter that's kept back from a made feed" {
