@@ -4,7 +4,7 @@ import ./bowls { Bake, Bowl, BowlId, Part, drawn, feed_id, rows_drawn, total_dra
 import ./marks { Mark, scooped_from }
 import ./plan { plan_bake }
 import ./promises {
-  are_served_in_turn, asks_for_its_formula, feed_gives, fills_the_book, follows_a_formula,
+  adds_only_what_is_left, are_served_in_turn, asks_for_its_formula, feed_gives, fills_the_book, follows_a_formula,
   gets_all_it_wants, has_all_from_the_stores, has_same_plan, is_a_tub, is_as_marked,
   is_blank_if_made, is_eked_out, is_shared, is_tonights_feed, keeps_within_made_tubs,
   made_tub_gives, makes_up_its_weight, potted, stays_within_tub, tub_gives,
@@ -103,7 +103,19 @@ pub fn work_out(book: Book, written: [Weighing]) -> Bake {
     every prep in book.preps { stays_within_tub(book, result.bowls, result.queue, prep.id) }
   }
 
-  // Each of those goes to whatever has been needed longest.
+  // Nobody is told to add what isn't there, in a top-up or in a rescue.
+  claim adds_only_what_is_left([result.feed], :jar, book.starter.in_jar)
+  claim adds_only_what_is_left(result.bowls, :starter, feed_gives(book, result.feed))
+  claim if is_well_formed(book) {
+    every prep in book.preps {
+      every tub in result.bowls {
+        tub.id.formula != prep.id
+          or adds_only_what_is_left(result.bowls, :prep(prep.id), tub_gives(book, tub))
+      }
+    }
+  }
+
+  // What's spare of each goes to whatever has been needed longest.
   claim are_served_in_turn([result.feed], :jar, counted)
   claim are_served_in_turn(result.bowls, :starter, counted)
   claim if is_well_formed(book) {

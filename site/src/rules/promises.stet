@@ -328,6 +328,22 @@ pub spec fn is_rationed(bowls: [Bowl], kind: Kind, supply: Int) -> Bool {
   given <= spare and (given == spare or every bowl in bowls { gets_all_it_wants(bowl, kind) })
 }
 
+// All that the bowls are told to add of one kind of thing is there, after what they hold already.
+pub spec fn adds_only_what_is_left(bowls: [Bowl], kind: Kind, supply: Int) -> Bool {
+  to_add(bowls, kind) <= max(0, supply - in_bowls(bowls, kind))
+}
+
+// An empty box counts as weighed as planned.
+pub spec fn in_bowls(bowls: [Bowl], kind: Kind) -> Int {
+  bowls.sum(bowl => {
+    bowl.rows.sum(row => if row.line.kind == kind { row.written else row.planned } else { 0 })
+  })
+}
+
+pub spec fn to_add(bowls: [Bowl], kind: Kind) -> Int {
+  bowls.sum(bowl => bowl.rows.sum(row => if row.line.kind == kind { row.to_add() } else { 0 }))
+}
+
 pub spec fn stays_within_tub(book: Book, bowls: [Bowl], queue: [Turn], prep: Id) -> Bool {
   any tub in bowls {
     tub.id.formula == prep and is_shared(bowls, queue, :prep(prep), tub_gives(book, tub))

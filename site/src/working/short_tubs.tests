@@ -1,0 +1,86 @@
+// Generated days on which the tubs run short, against a plain model of who gets what.
+import ../rules/book { Book, Kind }
+import ../rules/bowls { Bake, Bowl, Row }
+import ../rules/bake { work_out }
+import ../rules/day { Day }
+import ../rules/fields { cell_of }
+import ../rules/sample { bakery }
+import ./audit { faults }
+import ./sheet { Sheet }
+
+// A scoop is from a tub, and a pour is from the stores.
+type Act = scoop | scoop_again | pour | add | mark | order | sell
+pub data Step { act: Act, place: u8, size: u8 }
+pub type Steps = List<Step> where 6 <= it.size <= 20
+
+// Scoops are from 70% to 130% of the plan, so that a tub is as often short as not.
+pub fn take_step(edit day: Day, step: Step) {
+  bake = work_out(day.book, day.weighings)
+  bowls = ([bake.feed] + bake.bowls).filter(it => it.rows.any(row => row.line.kind.is_made()))
+  (bowl, size) = (bowls[Int(step.place) % bowls.size], Int(step.size))
+  rows = bowl.rows.filter(row => row.line.kind.is_made() == (step.act != :pour))
+  row = rows[Int(step.place) / bowls.size % rows.size]
+  match step.act {
+    :scoop | :scoop_again =>
+      day.apply(:set(:written(cell_of(bowl, row)), row.planned * (70 + size * 13 % 61) / 100))
+    :pour => day.apply(:set(:written(cell_of(bowl, row)), row.planned * (100 + size % 8) / 100))
+    :add => for asked in bowl.rows.filter(it => it.to_add() > 0) {
+      day.apply(:top_up(cell_of(bowl, asked), asked.target))
+    }
+    :mark => day.apply(:mark(bowl.id))
+    :order => day.apply(:set(:ordered(day.book.breads[Int(step.place) % 5].id), 10 + size % 90))
+    :sell => day.apply(:set(:to_sell, size * 4))
+  }
+}
+
+fn day_after(steps: [Step]) -> Day {
+  var day = Day { book: bakery() }
+  for step in steps { take_step(edit day, step) }
+
+  day
+}
+
+// What the jar and each tub can give.
+fn supplies(book: Book, bake: Bake) -> List<(Kind, Int)> {
+  fed = bake.feed.made() - book.tub_scrapings - book.starter.kept - book.starter.to_sell
+  var all: List<(Kind, Int)> = [(:jar, book.starter.in_jar), (:starter, fed)]
+  for prep in book.preps {
+    all.push((:prep(prep.id), max(0, bake.tub(prep.id).made() - book.tub_scrapings)))
+  }
+
+  all
+}
+
+// In the sheet's order.
+fn rows_taking(book: Book, bake: Bake, kind: Kind) -> List<Row> {
+  formulas = book.breads.map(it => it.id) + book.preps.map(it => it.id) + [bake.feed.id.formula]
+  formulas
+    .flat_map(id => bake.bowls_of(id))
+    .flat_map(bowl => bowl.rows.filter(row => row.line.kind == kind))
+}
+
+test "a tub gives what it has left to top-ups in the sheet's order, and then to rescues" (
+  steps: Steps,
+) {
+  set_time_limit(120s)
+  day = day_after(steps)
+  Sheet { bake, ledger } = Sheet(day.book, day.weighings)
+  for (kind, supply) in supplies(day.book, bake) {
+    rows = rows_taking(day.book, bake, kind)
+    var left = supply - rows.sum(row => row.written else row.planned), to_rescues = 0
+    for row in rows {
+      var holds: Int = row.written else row.planned
+      while holds < row.planned and left > 0 {
+        holds += 1
+        left -= 1
+      }
+
+      if holds < row.planned { expect row.target == holds } else { expect row.target >= holds }
+      to_rescues += row.target - holds
+    }
+
+    expect to_rescues <= max(0, left) and ledger.number(:spare(kind)) == left
+  }
+
+  expect faults(ledger) == []
+}
