@@ -15,6 +15,7 @@ It's written in Stet, whose pages are experimental. It has only been tried in Ch
 - **Touch any dotted figure,** and its arithmetic unfolds beside the sheet. Each line opens in turn, down to something that you typed. The deepest three sums stay open, and those above fold to a line each.
 - **Press +10, or "What if…",** to try changes in pencil. Every figure that would change is listed. Ink it in, or rub it out.
 - **After an overpour, write the weight under Actual.** The sheet says what to add, how much dough is spare and whether the levain will stretch. This works for a soaker, a levain or the feed too. "I've added these" records the additions, so that a second slip starts from what's really in the bowl. That finishes the rescue, and so does any weight of yours that leaves nothing to add, even if the bowl goes short of levain.
+- **Write less than the plan, and you're told to top up,** as far as the tub allows. A top-up gets only what its tub has left after scrapings, what's kept back or to sell, and what the bowls hold. Top-ups come before rescues, in the sheet's order. The bowl goes short of the rest, so it may end below its plan and be marked, and what it goes short doesn't count as overdrawn.
 - **"Undo this rescue"** takes back that bowl's latest rescue, even after a reload, and leaves each of its boxes as it was just before. Press it again for the one before. A rescue begins with an overpour in a bowl that has nothing over or nothing to add, or with the first since a rescue was finished there. It takes in all that's written, added or emptied there until another begins. With nothing over, the button is "Clear these boxes", and empties them all.
 - **"Mark as made"** fixes what a load, a soaker, a levain or the feed holds, along with the tubs that it draws on, and the rest is planned around them. An empty box counts as weighed as planned. If any of those bowls has something to add, nothing is marked. "Not made after all" takes back one mark, unless a made bowl draws on it.
 - **"Start a new day"** wipes the actual weights and the marks, and puts the kept starter in the jar, less any that you wrote has gone into a levain, or that a made levain holds.
@@ -74,16 +75,15 @@ These are proved of the finished sheet, whatever has been written on it. Those m
 - **The sheet never spends the starter that's kept back.**† It's all there after every levain, every rescue and the potting up. Once the feed is made, you can keep no more than made levains have left of it.
 - **No levain or rescue is given the starter that you're to pot up.**† No rescue gets starter above its plan unless what's kept back and the shop's whole order are both there.
 - **Potting up never touches what's kept back.**† You pot up the order, or else all that's neither kept back nor already in a levain. The shop only goes short by an overpour, or by what a made feed can't give.
-- **A rescue never removes anything.** No bowl is to end with less of an ingredient than was planned, or, while it's unmade, than you last wrote in its box.
+- **A rescue never removes anything.** No unmade bowl is to end with less of an ingredient than you last wrote in its box, or than was planned if the box is empty.
 - **A rescue asks for the formula.** Each ingredient is brought into proportion with the worst overpour, rounded down to a gram, and never below its planned weight. Nothing from the stores goes short.
-- **Rescues stay within each levain, each soaker, the feed and the jar.**† What they add above the plan comes only from what's left after every planned weight and every overpour, and none goes short while any is left.
+- **No top-up or rescue asks for more than its tub has left,** at any levain or soaker, the feed or the jar. Top-ups get what's left after what the bowls hold, in the order of the bowls, and rescues get the rest. None goes short while any is left.
 - **What's spare goes to whatever has been needed longest.** While a bowl goes without a gram that it has needed ever since some weight was written, no bowl is given a gram that it came to need later.
 - **Each figure equals the arithmetic that's shown for it,** rounded as it says, and no working goes round in a circle. The figures for planned and made weights, additions, shortfalls, what a bowl makes, the weight to pot up, what the shop goes short and what a tub has left, is short or has spare are the very numbers that the rules above are about.
 
-† The rules about sharing a tub have three gaps. REVIEWS.md has a case of each.
+† The rules about sharing a tub have two gaps. REVIEWS.md has a case of each.
 
 - **A written weight that's over its plan lowers no other bowl's.** The sheet can then ask for more than the tub has, by up to that overpour, and so for starter that's kept back or to sell. That needn't be anyone's slip. A weight that was right, or that "I've added these" recorded, counts as an overpour if its plan shrinks afterward, as after a late sale or order. Undoing the feed's own rescue can overdraw it too.
-- **A top-up isn't held to what the tub has.** Only what a rescue adds above the plan is. If you write less than the plan, you're told to add the rest, even from a tub that's overdrawn.
 - **Starter only counts as already in a levain once it's written or marked.** If a levain was weighed with its box left empty, and another was overpoured, the weight to pot up and the weight in tomorrow's jar can be more than is really there.
 
 These are proved of every edit. Those about boxes and rescues are about bowls that aren't made.
@@ -116,6 +116,7 @@ These are only tested.
 - Which bowls get marked with the one that you chose, and that a mark is only refused for the reasons above.
 - That a made bowl's hydration never changes, and that its formula can't be removed.
 - Who gets the odd gram of a made tub, the numbers of the loads on the finished sheet, and how many loaves are over the order. A plain model checks the first two, on generated days.
+- That top-ups are served in the order that the page has the bowls in. The same kind of model checks that.
 - That a sale moves no planned weight of a levain or a dough until the feed is made. That's tested on generated days.
 - That hydration, spare dough, the day's totals and the stores have the right arithmetic. They're compared with separate sums, on generated days.
 - That a heavier weight of anything from the stores never lowers what another bowl is told to add. The proofs give the order on each sheet, and don't compare one sheet with the next.
@@ -137,7 +138,8 @@ The print styles have been looked at on a screen, but not on paper. That a save 
 - What you write in a levain's own box fills the bowl's earliest places. If you lower or empty that box, the bowl has those places still.
 - After a change of order or formula, the queue is what it would be if you had made the change before writing any weight.
 - After an undo, the queue is what it would be if that rescue had never been written. So a place that was given up during the rescue comes back.
-- An empty Actual box is taken to be weighed as planned. One that's under the plan is topped up.
+- An empty Actual box is taken to be weighed as planned. One that's under the plan is topped up, and the stores don't make up for a top-up that goes short.
+- A levain that ends below its plan has that much less for its doughs, and is overdrawn if its margin doesn't cover that.
 - An overpour is any new weight above the one under Weigh, even in a bowl that has been rescued.
 - Once a corrected weight or a larger order leaves nothing over, the bowl's next overpour begins a new rescue. If it was emptying a box that left nothing over, the bowl has no earlier rescues to undo either.
 - A bowl can be over with no rescue on record, after a change of order or formula, or on a sheet that was saved before rescues were recorded. Its rescue is then taken to have begun with the last new weight that's over today's plan and was written while the bowl had nothing over, or nothing to add.

@@ -1,12 +1,13 @@
 // Works the whole sheet out: backward to the plan, and then forward through what was weighed.
 import ./book { Book, Id, Kind, is_well_formed }
-import ./bowls { Bake, Bowl, BowlId, Part, drawn, feed_id, rows_drawn, total_drawn }
+import ./bowls { Bake, Bowl, BowlId, Part, Row, drawn, feed_id, rows_drawn, total_drawn }
 import ./marks { Mark, scooped_from }
 import ./plan { plan_bake }
 import ./promises {
-  adds_only_what_is_left, are_served_in_turn, asks_for_its_formula, feed_gives, fills_the_book, follows_a_formula,
+  adds_only_what_is_left, are_served_in_turn, are_topped_up_in_order, for_top_ups, in_bowls, to_add,
+  is_rationed, asks_for_its_formula, feed_gives, fills_the_book, follows_a_formula,
   gets_all_it_wants, has_all_from_the_stores, has_same_plan, is_a_tub, is_as_marked,
-  is_blank_if_made, is_eked_out, is_shared, is_tonights_feed, keeps_within_made_tubs,
+  is_blank_if_made, is_eked_out, is_feed_of, is_shared, is_tonights_feed, keeps_within_made_tubs,
   made_tub_gives, makes_up_its_weight, potted, stays_within_tub, tub_gives,
 }
 import ./rations {
@@ -18,6 +19,7 @@ import ./shortage {
   planning_alike_keeps_the_shares, replanning_fills_the_book, replanning_keeps_the_draws,
   replanning_keeps_the_promises,
 }
+import ./top_ups { rationing_keeps_the_top_ups, top_up }
 import ./turns {
   Turn, is_in_order_of_need, is_queue_of, queue_serves_in_turn, queue_up, rationing_keeps_the_order,
   rationing_keeps_the_queue,
@@ -52,7 +54,7 @@ pub fn work_out(book: Book, written: [Weighing]) -> Bake {
   // gives no more away.
   spec aside = book.starter.kept + book.starter.to_sell
   spec over = total_drawn(result.bowls, :starter, :over)
-  claim book.is_marked(feed_id) or left >= aside - over
+  claim if is_well_formed(book) and not book.is_marked(feed_id) { left >= aside - over }
   claim if is_well_formed(book) and book.is_marked(feed_id) {
     left >= min(aside, starter_not_taken(book, result)) - over
   }
@@ -67,7 +69,10 @@ pub fn work_out(book: Book, written: [Weighing]) -> Bake {
   claim if is_well_formed(book) and pot > 0 { left >= book.starter.kept + pot - over }
 
   // The shop comes first. It only goes short by an overpour, or by what a made feed can't give.
-  claim book.is_marked(feed_id) or pot >= book.starter.to_sell - over
+  claim if is_well_formed(book) and not book.is_marked(feed_id) {
+    pot >= book.starter.to_sell - over
+  }
+
   claim if is_well_formed(book) and book.is_marked(feed_id) {
     pot >= min(book.starter.to_sell, starter_not_taken(book, result) - book.starter.kept) - over
   }
@@ -90,7 +95,8 @@ pub fn work_out(book: Book, written: [Weighing]) -> Bake {
   claim asks_for_its_formula(result.feed.rows)
   claim every bowl in result.bowls { asks_for_its_formula(bowl.rows) }
 
-  // Rescues stay within the jar, the feed and each levain or soaker, and use them up if need be.
+  // Top-ups and rescues stay within the jar, the feed and each levain or soaker, and use them up if
+  // need be.
   claim is_shared([result.feed], result.feed_queue, :jar, book.starter.in_jar)
   claim if is_well_formed(book) {
     every bowl in result.bowls {
@@ -143,7 +149,7 @@ pub fn work_out(book: Book, written: [Weighing]) -> Bake {
     and draw_alike(bowls, seeded, :water)
     and draw_alike(bowls, seeded, :other)
   prove every bowl in bowls { has_all_from_the_stores(bowl) }
-  proof drawing_alike_keeps_the_shares(bowls, seeded, queue, :starter)
+  proof drawing_alike_keeps_the_shares(bowls, seeded, queue, :starter, feed_gives(book, feed))
   prove feed.total == plan.feed.total
   prove differ_only_in_targets(bowls, rescued)
   proof {
@@ -166,6 +172,10 @@ pub fn work_out(book: Book, written: [Weighing]) -> Bake {
     if is_well_formed(book) { formulas_keep_to_their_stages(book, bowls) }
     if is_well_formed(book) { tubs_serve_in_turn(book, bowls, queue, weighings) }
     prove every bowl in bowls { holds_all_that_is_written(bowl, weighings) }
+    rations_add_only_what_is_left([feed], :jar, book.starter.in_jar)
+    rations_add_only_what_is_left(bowls, :starter, feed_gives(book, feed))
+    if is_well_formed(book) { tubs_give_only_what_is_left(book, bowls, queue) }
+    if is_well_formed(book) and not book.is_marked(feed_id) { jar_fills_the_feed(book, feed) }
     poured_is_spoken_for(bowls, :starter)
     taken_is_poured(bowls, :starter)
     if is_well_formed(book) {
@@ -226,6 +236,7 @@ pub spec fn starter_left(book: Book, bake: Bake) -> Int {
     - total_drawn(bake.bowls, :starter, :planned)
     - total_drawn(bake.bowls, :starter, :over)
     - total_drawn(bake.bowls, :starter, :extra)
+    + total_drawn(bake.bowls, :starter, :unfilled)
 }
 
 // The fed starter that made levains have left.
@@ -302,7 +313,7 @@ fn share_tubs(book: Book, seeded: [Bowl], queue: [Turn]) -> List<Bowl> {
       tubs_give_as_much(book, bowls, before, prep.id)
       prove stays_within_tub(book, bowls, queue, prep.id)
       prove every done in 0..at { stays_within_tub(book, bowls, queue, book.preps[done].id) } by {
-        drawing_alike_keeps_the_shares(bowls, before, queue, :prep(book.preps[done].id))
+        drawing_alike_stays_within_tub(book, bowls, before, queue, book.preps[done].id)
       }
     }
   }
@@ -310,7 +321,7 @@ fn share_tubs(book: Book, seeded: [Bowl], queue: [Turn]) -> List<Bowl> {
   bowls
 }
 
-// Rescues only get what's left of `supply` when every bowl has had its own weight.
+// What the bowls hold has left `supply` already. Top-ups come next, and rescues get what's spare.
 fn share(bowls: [Bowl], queue: [Turn], kind: Kind, supply: Int) -> List<Bowl> {
   proved require kind.is_made() and is_queue_of(bowls, queue)
   claim are_rationings_of(result, bowls, kind) and is_queue_of(result, queue)
@@ -318,7 +329,13 @@ fn share(bowls: [Bowl], queue: [Turn], kind: Kind, supply: Int) -> List<Bowl> {
   claim is_shared(result, queue, kind, supply)
 
   spare = supply - drawn(bowls, kind, :planned) - drawn(bowls, kind, :over)
-  served = ration(bowls, queue, kind, spare)
+  left = spare + drawn(bowls, kind, :under)
+  topped = top_up(bowls, kind, left)
+  proof rationing_keeps_the_queue(topped, bowls, queue)
+  unfilled = drawn(topped, kind, :unfilled)
+  spec before = topped
+  served = ration(topped, queue, kind, spare + unfilled)
+  proof rationing_keeps_the_top_ups(served, before, kind, left)
   proof rationing_keeps_other_draws(served, bowls, kind)
   proof rationing_keeps_the_queue(served, bowls, queue)
   served

@@ -21,9 +21,9 @@ pub type Row {
   pub readonly wanted: Int,
   pub readonly target: Int,
 }
+  claim 0 <= @planned <= @wanted
   // Nothing ever has to come out, whether it went in as planned or as she wrote.
-  claim 0 <= @planned <= @target <= @wanted
-  claim if @written is some(grams) { grams <= @target }
+  claim (@written else @planned) <= @target <= @wanted
   // Only what comes from the stores grows to make up for a shortage.
   claim if @needed is some(grams) {
     grams >= if @line.kind.is_made() { @planned } else { 0 }
@@ -70,11 +70,11 @@ pub fn Row.raised_to(self, grams: Int) -> Row {
   Row { ..self, wanted, target: wanted }
 }
 
-// Sets what a rescue adds, beyond what's spoken for.
-pub fn Row.rationed_to(self, extra: Int) -> Row {
-  proved require 0 <= extra <= @wanted - @spoken_for()
+// Sets what's to be added to the bowl.
+pub fn Row.rationed_to(self, grams: Int) -> Row {
+  proved require 0 <= grams <= @wanted - @in_bowl()
 
-  Row { ..self, target: @spoken_for() + extra }
+  Row { ..self, target: @in_bowl() + grams }
 }
 
 // A box that's empty is taken to have been weighed as planned.
@@ -94,7 +94,7 @@ pub fn Row.to_add(self) -> Int {
 
 pub fn Row.is_overpoured(self) -> Bool { @in_bowl() > @planned }
 
-// What no other bowl may take. A row that's only partly weighed is still owed its planned weight.
+// What no rescue may take. A row that's only partly weighed is still owed its planned weight.
 pub fn Row.spoken_for(self) -> Int { max(@planned, @in_bowl()) }
 
 // Whether a rescue wants more of something that there's only so much of.
@@ -106,7 +106,14 @@ pub fn Row.to_match(self, overpour: Row?) -> Int {
   max(@spoken_for(), (lead.written else 0) * @line.percent / lead.line.percent)
 }
 
-pub fn Row.extra(self) -> Int { @target - @spoken_for() }
+// What a top-up asks for, to bring it to its planned weight.
+pub fn Row.underpour(self) -> Int { @spoken_for() - @in_bowl() }
+
+// As much of that as its tub can't give.
+pub fn Row.unfilled(self) -> Int { max(0, @spoken_for() - @target) }
+
+// What a rescue adds, beyond what's spoken for.
+pub fn Row.extra(self) -> Int { max(0, @target - @spoken_for()) }
 
 pub fn Row.shortfall(self) -> Int { @wanted - @target }
 
@@ -121,12 +128,8 @@ pub fn Bowl.new(id: BowlId, total: Int, take rows: List<Row>) -> Bowl {
   Bowl { id, total, rows }
 }
 
-// What it makes in the end, with any rescue.
-pub fn Bowl.made(self) -> Int {
-  claim result >= @total
-
-  @rows.sum(row => row.target)
-}
+// What it makes in the end, with any rescue, and without what it goes short.
+pub fn Bowl.made(self) -> Int { @rows.sum(row => row.target) }
 
 pub fn Bowl.goes_short(self) -> Bool { @rows.any(row => row.lack() > 0) }
 
@@ -134,10 +137,11 @@ pub fn Bowl.has_writing(self) -> Bool { @rows.any(row => row.written is not none
 
 pub fn Bowl.has_additions(self) -> Bool { @rows.any(row => row.to_add() > 0) }
 
-// A row's target is in three parts: what's planned, what was poured over that, and what a rescue
-// adds. Before it's planned, a made bowl has `taken` its weight, and any other has `needed` its
-// share. What's `poured` is certainly in the bowl by now.
-pub type Part = planned | over | extra | taken | needed | poured
+// A row's target is what's planned, what was poured over that and what a rescue adds, less what's
+// left `unfilled` of a weight that's `under` its plan. Before it's planned, a made bowl has `taken`
+// its weight, and any other has `needed` its share. What's `poured` is certainly in the bowl by
+// now.
+pub type Part = planned | over | extra | under | unfilled | taken | needed | poured
 
 pub fn Row.draw(self, kind: Kind, part: Part) -> Int {
   claim result >= 0
@@ -147,6 +151,8 @@ pub fn Row.draw(self, kind: Kind, part: Part) -> Int {
     :planned => @planned
     :over => @spoken_for() - @planned
     :extra => @extra()
+    :under => @underpour()
+    :unfilled => @unfilled()
     :taken => if @needed is none { @planned } else { 0 }
     :needed => @needed else 0
     :poured => @known_weight()
@@ -156,11 +162,12 @@ pub fn Row.draw(self, kind: Kind, part: Part) -> Int {
 // The claims about tubs add up `draw`, so here is what it means.
 pub proof fn draws_make_up_the_target(row: Row, kind: Kind) {
   spec taken = row.draw(kind, :planned) + row.draw(kind, :over) + row.draw(kind, :extra)
-  claim taken == if row.line.kind == kind { row.target } else { 0 }
+  claim taken - row.draw(kind, :unfilled) == if row.line.kind == kind { row.target } else { 0 }
   claim row.draw(row.line.kind, :planned) == row.planned
   claim (row.draw(row.line.kind, :taken), row.draw(row.line.kind, :needed))
     == if row.needed is some(grams) { (0, grams) } else { (row.planned, 0) }
   claim row.draw(row.line.kind, :over) == max(0, (row.written else 0) - row.planned)
+  claim row.draw(row.line.kind, :under) == max(0, row.planned - (row.written else row.planned))
   claim row.draw(row.line.kind, :poured)
     == if row.needed is none { row.planned } else { row.written else 0 }
 }
@@ -191,8 +198,18 @@ pub spec fn rows_drawn(rows: [Row], kind: Kind, part: Part) -> Int {
   rows.sum(row => row.draw(kind, part))
 }
 
-// `bowls` has the mixer loads, the levains and the soakers, in no particular order. `queue` has
-// their turns at every tub, and `feed_queue` has the feed's at the jar.
+pub proof fn no_row_draws_any(bowls: [Bowl], kind: Kind, part: Part) {
+  require total_drawn(bowls, kind, part) == 0
+  claim every bowl in bowls {
+    every row in bowl.rows { row.draw(kind, part) == 0 }
+  }
+
+  prove every bowl in bowls { rows_drawn(bowl.rows, kind, part) == 0 }
+}
+
+// `bowls` has the mixer loads, the levains and the soakers, and those that share a tub are in
+// the sheet's order. `queue` has their turns at every tub, and `feed_queue` has the feed's at the
+// jar.
 pub data Bake { feed: Bowl, bowls: List<Bowl>, feed_queue: List<Turn> = [], queue: List<Turn> = [] }
 
 pub fn Bake.bowl(self, id: BowlId) -> Bowl? {

@@ -320,12 +320,49 @@ pub spec fn gets_all_it_wants(bowl: Bowl, kind: Kind) -> Bool {
   every row in bowl.rows { row.line.kind != kind or row.target == row.wanted }
 }
 
-// Rescues get only what's left of `supply` after every planned weight and every overpour, and none
-// goes short while any is left.
+// What's left of `supply` after what the bowls hold and their top-ups. It's below zero if they hold
+// more than that.
+pub spec fn spare_of(bowls: [Bowl], kind: Kind, supply: Int) -> Int {
+  supply
+    - total_drawn(bowls, kind, :planned)
+    - total_drawn(bowls, kind, :over)
+    + total_drawn(bowls, kind, :unfilled)
+}
+
+// What's left of `supply` after what the bowls hold.
+pub spec fn for_top_ups(bowls: [Bowl], kind: Kind, supply: Int) -> Int {
+  supply
+    - total_drawn(bowls, kind, :planned)
+    - total_drawn(bowls, kind, :over)
+    + total_drawn(bowls, kind, :under)
+}
+
+// Each top-up gets what it asks for, or else all that the ones before it have left.
+pub spec fn are_topped_up_in_order(bowls: [Bowl], kind: Kind, left: Int) -> Bool {
+  opaque
+  every at, bowl in bowls {
+    is_topped_up(bowl.rows, kind, left - total_drawn(bowls[..at], kind, :under))
+  }
+}
+
+pub spec fn is_topped_up(rows: [Row], kind: Kind, left: Int) -> Bool {
+  every at, row in rows {
+    row.draw(kind, :unfilled)
+      == beyond(row.draw(kind, :under), left - rows_drawn(rows[..at], kind, :under))
+  }
+}
+
+// As much of `asked` as can't be had from what's `left`.
+pub spec fn beyond(asked: Int, left: Int) -> Int { max(0, asked - max(0, left)) }
+
+// Top-ups get only what's left of `supply` after what the bowls hold, and rescues only what's left
+// after that. None goes short while any is left.
 pub spec fn is_rationed(bowls: [Bowl], kind: Kind, supply: Int) -> Bool {
-  spare = max(0, supply - total_drawn(bowls, kind, :planned) - total_drawn(bowls, kind, :over))
-  given = total_drawn(bowls, kind, :extra)
-  given <= spare and (given == spare or every bowl in bowls { gets_all_it_wants(bowl, kind) })
+  left = for_top_ups(bowls, kind, supply)
+  (spare, given) = (max(0, spare_of(bowls, kind, supply)), total_drawn(bowls, kind, :extra))
+  total_drawn(bowls, kind, :unfilled) == beyond(total_drawn(bowls, kind, :under), left)
+    and given <= spare
+    and (given == spare or every bowl in bowls { gets_all_it_wants(bowl, kind) })
 }
 
 // All that the bowls are told to add of one kind of thing is there, after what they hold already.
@@ -455,8 +492,9 @@ pub spec fn is_restored(bowl: Bowl) -> Bool {
 }
 
 pub spec fn is_shared(bowls: [Bowl], queue: [Turn], kind: Kind, supply: Int) -> Bool {
-  spare = supply - total_drawn(bowls, kind, :planned) - total_drawn(bowls, kind, :over)
-  is_rationed(bowls, kind, supply) and are_given_their_turns(bowls, queue, kind, spare)
+  is_rationed(bowls, kind, supply)
+    and are_topped_up_in_order(bowls, kind, for_top_ups(bowls, kind, supply))
+    and are_given_their_turns(bowls, queue, kind, spare_of(bowls, kind, supply))
 }
 
 pub spec fn are_given_their_turns(bowls: [Bowl], queue: [Turn], kind: Kind, spare: Int) -> Bool {

@@ -1,13 +1,18 @@
 // Shares what's spare of a levain, a soaker or the starter among the rescues that want more of it.
 import ./book { Kind }
-import ./bowls { Bowl, Part, rows_drawn, total_drawn }
+import ./top_ups { are_as_unfilled, has_no_extra }
+import ./bowls { Bowl, Part, Row, no_row_draws_any, rows_drawn, total_drawn }
 import ./promises { are_given_their_turns, gets_all_it_wants }
 import ./turns { Spot, Turn, asked_by, asked_of, given_to, is_queue_of, serving_one_more }
 
 // Turns are served in order, until `spare` runs out.
-pub fn ration(bowls: [Bowl], queue: [Turn], kind: Kind, spare: Int) -> List<Bowl> {
+pub fn ration(take bowls: List<Bowl>, queue: [Turn], kind: Kind, spare: Int) -> List<Bowl> {
   proved require kind.is_made() and is_queue_of(bowls, queue)
-  claim are_rationings_of(result, bowls, kind) and are_given_their_turns(result, queue, kind, spare)
+  proved require every bowl in bowls { has_no_extra(bowl.rows, kind) }
+  proved require spare <= 0 or total_drawn(bowls, kind, :unfilled) == 0
+  claim are_rationings_of(result, old bowls, kind)
+    and are_given_their_turns(result, queue, kind, spare)
+  claim are_as_unfilled(result, old bowls, kind)
 
   // No more is given than is spare, and nobody goes short while some is.
   claim total_drawn(result, kind, :extra) <= max(spare, 0)
@@ -15,9 +20,12 @@ pub fn ration(bowls: [Bowl], queue: [Turn], kind: Kind, spare: Int) -> List<Bowl
     every bowl in result { gets_all_it_wants(bowl, kind) }
   }
 
-  var served = bowls.map(bowl => unserved(bowl, kind)), left = max(spare, 0)
+  prove every bowl in bowls { rows_drawn(bowl.rows, kind, :extra) == 0 }
+  proof if spare > 0 { no_row_draws_any(bowls, kind, :unfilled) }
+  var served = bowls, left = max(spare, 0)
   for at, turn in queue {
-    invariant are_rationings_of(served, bowls, kind)
+    invariant are_rationings_of(served, old bowls, kind)
+      and are_as_unfilled(served, old bowls, kind)
     invariant are_given_their_turns(served, queue[..at], kind, spare)
     invariant left == max(0, spare - asked_of(queue[..at], kind))
     invariant left == max(spare, 0) - total_drawn(served, kind, :extra)
@@ -42,17 +50,9 @@ pub fn ration(bowls: [Bowl], queue: [Turn], kind: Kind, spare: Int) -> List<Bowl
   served
 }
 
-fn unserved(bowl: Bowl, kind: Kind) -> Bowl {
-  claim differs_only_in_targets(result, bowl) and keeps_other_targets(result, bowl, kind)
-  claim every row in result.rows { row.line.kind != kind or row.extra() == 0 }
-  claim rows_drawn(result.rows, kind, :extra) == 0
-
-  rows = bowl.rows.map(row => if row.line.kind == kind { row.rationed_to(0) } else { row })
-  Bowl(bowl.id, bowl.total, rows)
-}
-
 fn with_more(bowl: Bowl, at: Int, grams: Int) -> Bowl {
   proved require 0 <= at < bowl.rows.size and 0 <= grams <= bowl.rows[at].shortfall()
+  proved require grams == 0 or bowl.rows[at].unfilled() == 0
   spec kind = bowl.rows[at].line.kind
   claim differs_only_in_targets(result, bowl)
   claim every count, row in result.rows {
@@ -62,11 +62,11 @@ fn with_more(bowl: Bowl, at: Int, grams: Int) -> Bowl {
   claim rows_drawn(result.rows, kind, :extra) == rows_drawn(bowl.rows, kind, :extra) + grams
 
   var rows = bowl.rows
-  rows[at] = rows[at].rationed_to(rows[at].extra() + grams)
+  rows[at] = rows[at].rationed_to(rows[at].to_add() + grams)
   Bowl(bowl.id, bowl.total, rows)
 }
 
-// They're the same bowls, apart from how much of one kind of thing their rescues get.
+// They're the same bowls, apart from how much of one kind of thing they get to add.
 pub spec fn are_rationings_of(bowls: [Bowl], others: [Bowl], kind: Kind) -> Bool {
   differ_only_in_targets(bowls, others)
     and every at, bowl in bowls { keeps_other_targets(bowl, others[at], kind) }
@@ -81,13 +81,15 @@ pub spec fn differs_only_in_targets(bowl: Bowl, other: Bowl) -> Bool {
   bowl.id == other.id
     and bowl.total == other.total
     and bowl.rows.size == other.rows.size
-    and every at, row in bowl.rows {
-      row.line == other.rows[at].line
-        and row.needed == other.rows[at].needed
-        and row.planned == other.rows[at].planned
-        and row.written == other.rows[at].written
-        and row.wanted == other.rows[at].wanted
-    }
+    and every at, row in bowl.rows { is_same_but_for_target(row, other.rows[at]) }
+}
+
+pub spec fn is_same_but_for_target(row: Row, other: Row) -> Bool {
+  row.line == other.line
+    and row.needed == other.needed
+    and row.planned == other.planned
+    and row.written == other.written
+    and row.wanted == other.wanted
 }
 
 pub spec fn keeps_other_targets(bowl: Bowl, other: Bowl, kind: Kind) -> Bool {
@@ -98,13 +100,13 @@ pub spec fn keeps_other_targets(bowl: Bowl, other: Bowl, kind: Kind) -> Bool {
 pub proof fn rationing_keeps_other_draws(bowls: [Bowl], others: [Bowl], kind: Kind) {
   require are_rationings_of(bowls, others, kind)
   claim every other: Kind, part: Part {
-    if other != kind or part != :extra {
+    if other != kind or part is not :extra | :unfilled {
       total_drawn(bowls, other, part) == total_drawn(others, other, part)
     }
   }
 
   prove every other: Kind, part: Part {
-    if other != kind or part != :extra {
+    if other != kind or part is not :extra | :unfilled {
       every at, bowl in bowls {
         rows_drawn(bowl.rows, other, part) == rows_drawn(others[at].rows, other, part)
       }

@@ -86,7 +86,7 @@ view Weights(bowl: Bowl, place: Str) {
         <td class="percent"><Number of={:total_percent(bowl.id.formula)}/></td>
         <td class="weight"><Number of={:total(bowl.id)}/></td>
         <td class="made" colspan={if has_additions { 2 } else { 1 }}>
-          if bowl.made() > bowl.total { "in the end " <Number of={:made(bowl.id)}/> }
+          if bowl.made() != bowl.total { "in the end " <Number of={:made(bowl.id)}/> }
         </td>
       </tr>
     </tfoot>

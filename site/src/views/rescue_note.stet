@@ -26,14 +26,14 @@ pub view RescueNote(bowl: Bowl) {
           }
         </p>
         <Surplus bowl={bowl}/>
-        for other in bowl.rows key other.line.id {
-          <Stretch row={other} cell={cell_of(bowl, other)}/>
-        }
       } else if @is_pending {
         <p>"Nothing is over. Top up what’s in red."</p>
+      } else if bowl.made() < bowl.total {
+        <p>"Nothing is over, and there’s nothing more to add."</p>
       } else {
         <p>"What’s written is just as planned."</p>
       }
+      for row in bowl.rows key row.line.id { <Stretch row={row} cell={cell_of(bowl, row)}/> }
     </div>
     // Each button's key is what it offers, which drops a press that began before that changed.
     <div class="tools" hidden={desk.is_in_pencil}>
@@ -66,7 +66,9 @@ fn additions(bowl: Bowl) -> List<Edit>? {
 }
 
 view Surplus(bowl: Bowl) {
-  if desk.sheet.ledger.entries.get(:spare_loaves(bowl.id))?.amount.number is some(loaves) {
+  if bowl.made() < bowl.total {
+    <p>"It makes " <Number of={:made(bowl.id)}/> ", which is still less than planned."</p>
+  } else if desk.sheet.ledger.entries.get(:spare_loaves(bowl.id))?.amount.number is some(loaves) {
     <p>
       "That makes " <Number of={:surplus(bowl.id)}/> " of spare dough, "
       if loaves == 0 {
@@ -86,15 +88,15 @@ view Surplus(bowl: Bowl) {
   }
 }
 
-// Whether there's enough of a levain, a soaker or the starter for what the rescue asks of it.
+// Whether there's enough of a levain, a soaker or the starter for what a top-up or a rescue asks.
 view Stretch(row: Row, cell: Cell) {
-  if not row.line.kind.is_made() or row.wanted == row.planned { return }
+  if not row.line.kind.is_made() { return }
   if row.shortfall() > 0 {
     <p class="trouble">
       <strong>"{row.line.name} won’t stretch: "</strong>
       "this bowl goes " <Number of={:shortfall(cell)}/> " short. {consolation(row.line.kind)}"
     </p>
-  } else if not is_overdrawn(row.line.kind) {
+  } else if row.wanted > row.planned and not is_overdrawn(row.line.kind) {
     <p class="fine">
       <strong>"{row.line.name} will stretch, "</strong>
       "with " <Number of={:left(row.line.kind)}/> " to spare."

@@ -4,7 +4,7 @@ import ../rules/bowls { Bake, Bowl, BowlId, Row, total_drawn }
 import ../rules/fields { Cell }
 import ../rules/marks { Mark, scooped_from }
 import ../rules/plan { most_per_load, piece_weight }
-import ../rules/promises { feed_gives, is_a_tub, made_tub_gives, potted, tub_gives }
+import ../rules/promises { feed_gives, is_a_tub, made_tub_gives, potted, spare_of, tub_gives }
 import ./ledger { Ledger }
 
 pub spec fn shows_book(ledger: Ledger, book: Book) -> Bool {
@@ -140,10 +140,20 @@ pub spec fn shows_extra(ledger: Ledger, cell: Cell, row: Row) -> Bool {
   row.wanted == row.spoken_for() or ledger.shown(:extra(cell)) == row.extra()
 }
 
+pub spec fn shows_top_ups(ledger: Ledger, bowl: Bowl, kind: Kind) -> Bool {
+  every row in bowl.rows {
+    row.line.kind != kind or shows_top_up(ledger, Cell { bowl: bowl.id, line: row.line.id }, row)
+  }
+}
+
+pub spec fn shows_top_up(ledger: Ledger, cell: Cell, row: Row) -> Bool {
+  row.unfilled() == 0 or ledger.shown(:top_up(cell)) == row.to_add()
+}
+
 // What's spare before any rescue, and what's left after them. Both are below zero if it's
 // overdrawn.
 pub spec fn shows_spare(ledger: Ledger, bowls: [Bowl], kind: Kind, supply: Int) -> Bool {
-  spare = supply - total_drawn(bowls, kind, :planned) - total_drawn(bowls, kind, :over)
+  spare = spare_of(bowls, kind, supply)
   ledger.shown(:spare(kind)) == spare
     and ledger.shown(:left(kind)) == spare - total_drawn(bowls, kind, :extra)
 }

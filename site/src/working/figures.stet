@@ -46,8 +46,11 @@ pub type Figure =
   | all_loads
   | all_levain
   | all_soaker
-  // Rescues.
+  // Top-ups and rescues.
   | overpour(Cell)
+  | underpour(Cell)
+  | for_top_ups(Kind)
+  | top_up(Cell)
   | wanted(Cell)
   | wanted_before(Cell, turn: Int)
   | wanted_after(Cell, turn: Int)

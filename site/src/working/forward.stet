@@ -2,11 +2,11 @@
 import ../rules/amounts { Amount }
 import ../rules/bake { starter_to_pot }
 import ../rules/book { Book, Id, Kind }
-import ../rules/bowls { Bake, Bowl, BowlId, Row, rows_drawn, total_drawn }
+import ../rules/bowls { Bake, Bowl, BowlId, Row, drawn, no_row_draws_any, rows_drawn, total_drawn }
 import ../rules/fields { Cell, cell_of }
 import ../rules/promises {
   asks_for_its_formula, feed_gives, has_all_from_the_stores, is_in_stages, is_laid_out, is_rescued,
-  is_shared, takes_only_preps, tub_gives,
+  is_shared, spare_of, takes_only_preps, tub_gives,
 }
 import ../rules/rescue { furthest_leads_the_rescue, worst_overpour }
 import ../rules/turns { Turn, is_queue_of }
@@ -14,12 +14,14 @@ import ../rules/weighings { Weighing }
 import ./arithmetic { Exact }
 import ./entered {
   shows_actual, shows_addition, shows_bakehouse, shows_box, shows_extra, shows_extras, shows_need,
-  shows_outcome, shows_sale, shows_spare_prep, shows_spare_starter, shows_weights, shows_writing,
+  shows_outcome, shows_sale, shows_spare_prep, shows_spare_starter, shows_top_up, shows_top_ups,
+  shows_weights, shows_writing,
 }
 import ./figures { Figure }
 import ./ledger { Ledger, Step, at_least, at_most, minus, not_below_zero, over, plus, times }
 import ./queue { enter_extras, enter_queue, spoken_for }
-import ./sums { value_in }
+import ./sums { later_entries_change_no_sum, value_in }
+import ./top_ups { enter_top_ups, in_bowl }
 
 pub fn enter_rescues(edit ledger: Ledger, book: Book, bake: Bake, weighings: [Weighing]) {
   proved require is_laid_out(book, bake) and is_in_stages(book, bake) and is_rescued(book, bake)
@@ -61,6 +63,8 @@ pub fn enter_rescues(edit ledger: Ledger, book: Book, bake: Bake, weighings: [We
 
     enter_doughs(edit ledger, book, bake, bread.id)
   }
+
+  prove every prep in book.preps { shows_outcomes_of(ledger, bake, prep.id) }
 }
 
 // Enters what the feed takes from the jar, what it makes and who gets that.
@@ -77,16 +81,16 @@ fn enter_starter(edit ledger: Ledger, book: Book, bake: Bake) {
   claim shows_sale(ledger, book, bake)
 
   feed = bake.feed
-  in_jar = [plus(:typed(:in_jar)), minus(:weight(cell_of(feed, feed.rows[0])))]
-  prove ledger.comes_to(in_jar, book.starter.in_jar - total_drawn([feed], :jar, :planned))
-  enter_rations(edit ledger, feed.id, :jar, in_jar, [feed], bake.feed_queue)
+  (in_jar, seed) = ([plus(:typed(:in_jar))], Figure.weight(cell_of(feed, feed.rows[0])))
+  prove ledger.comes_to(in_jar, book.starter.in_jar)
+  prove ledger.shown(seed) == total_drawn([feed], :jar, :planned)
+  enter_rations(edit ledger, feed.id, :jar, in_jar, seed, [feed], bake.feed_queue)
   enter_outcome(edit ledger, book, feed)
 
   var fed = usable(ledger, book, feed) + [minus(:typed(:kept))]
   if book.starter.to_sell > 0 { fed.push(minus(:typed(:to_sell))) }
-  fed.push(minus(:needed(:starter)))
-  prove ledger.comes_to(fed, feed_gives(book, feed) - total_drawn(bake.bowls, :starter, :planned))
-  enter_rations(edit ledger, feed.id, :starter, fed, bake.bowls, bake.queue)
+  prove ledger.comes_to(fed, feed_gives(book, feed))
+  enter_rations(edit ledger, feed.id, :starter, fed, :needed(:starter), bake.bowls, bake.queue)
   if book.starter.to_sell > 0 { enter_sale(edit ledger, book, bake) }
 }
 
@@ -150,10 +154,9 @@ fn enter_tub(edit ledger: Ledger, book: Book, bake: Bake, id: Id) {
 
   (tub, kind) = (bake.tub(id), Kind.prep(id))
   enter_outcome(edit ledger, book, tub)
-  built = usable(ledger, book, tub) + [minus(:needed(kind))]
+  built = usable(ledger, book, tub)
   prove is_shared(bake.bowls, bake.queue, kind, tub_gives(book, tub))
-  prove ledger.comes_to(built, tub_gives(book, tub) - total_drawn(bake.bowls, kind, :planned))
-  enter_rations(edit ledger, tub.id, kind, built, bake.bowls, bake.queue)
+  enter_rations(edit ledger, tub.id, kind, built, :needed(kind), bake.bowls, bake.queue)
 }
 
 fn enter_doughs(edit ledger: Ledger, book: Book, bake: Bake, id: Id) {
@@ -178,7 +181,9 @@ fn enter_doughs(edit ledger: Ledger, book: Book, bake: Bake, id: Id) {
 }
 
 spec fn shows_rations(ledger: Ledger, bowls: [Bowl], kind: Kind) -> Bool {
-  every bowl in bowls { shows_extras(ledger, bowl, kind) }
+  every bowl in bowls {
+    shows_top_ups(ledger, bowl, kind) and shows_extras(ledger, bowl, kind)
+  }
 }
 
 // All that a bowl's outcome rests on has been entered.
@@ -188,7 +193,11 @@ spec fn is_ready(ledger: Ledger, bowl: Bowl) -> Bool {
 }
 
 spec fn is_supplied(ledger: Ledger, cell: Cell, row: Row) -> Bool {
-  if row.line.kind.is_made() { shows_extra(ledger, cell, row) } else { row.target == row.wanted }
+  if row.line.kind.is_made() {
+    shows_top_up(ledger, cell, row) and shows_extra(ledger, cell, row)
+  } else {
+    row.target == row.wanted
+  }
 }
 
 spec fn shows_outcomes_of(ledger: Ledger, bake: Bake, formula: Id) -> Bool {
@@ -275,28 +284,41 @@ proof fn proportion_rounds_down(product: Int, percent: Int, least: Int) {
 }
 
 // Enters what's spare of one kind of thing, who gets it, and what's left. `supply` comes to what
-// would be spare if every bowl were weighed as planned.
+// the tub has for the bowls, and `planned` is the figure for what they're planned to take.
 fn enter_rations(
   edit ledger: Ledger,
   tub: BowlId,
   kind: Kind,
   supply: [Step],
+  planned: Figure,
   bowls: [Bowl],
   queue: [Turn],
 ) {
-  spec unplanned = value_in((old ledger).entries, supply).top
-  spec spare = unplanned - total_drawn(bowls, kind, :over)
-  spec in_all = unplanned + total_drawn(bowls, kind, :planned)
-  proved require ledger.comes_to(supply, unplanned) and is_shared(bowls, queue, kind, in_all)
+  spec in_all = value_in((old ledger).entries, supply).top
+  spec spare = spare_of(bowls, kind, in_all)
+  proved require ledger.comes_to(supply, in_all) and is_shared(bowls, queue, kind, in_all)
+  proved require planned.unit() == :grams
+    and ledger.shown(planned) == total_drawn(bowls, kind, :planned)
   proved require is_queue_of(bowls, queue)
   proved require every bowl in bowls { shows_weights(ledger, bowl) and shows_writing(ledger, bowl) }
   claim ledger.keeps(old ledger) and shows_rations(ledger, bowls, kind)
   claim ledger.shown(:spare(kind)) == spare
   claim ledger.shown(:left(kind)) == spare - total_drawn(bowls, kind, :extra)
 
+  steps = if drawn(bowls, kind, :unfilled) > 0 {
+    enter_top_ups(edit ledger, tub, kind, supply, bowls)
+  } else {
+    proof no_row_draws_any(bowls, kind, :unfilled)
+    unplanned = supply + [minus(planned)]
+    prove ledger.comes_to(unplanned, in_all - total_drawn(bowls, kind, :planned))
+    less_overpours(ledger, unplanned, bowls, kind)
+  }
+
+  spec topped = ledger
+  prove ledger.comes_to(steps, spare) and every bowl in bowls { shows_top_ups(ledger, bowl, kind) }
   ledger.turn_to_bowl(tub)
+  proof later_entries_change_no_sum(ledger.entries, topped.entries, steps)
   name = if kind == :jar { "Spare in the jar" } else { "Spare" }
-  steps = less_overpours(ledger, supply, bowls, kind)
   ledger.work(:spare(kind), name, steps)
 
   enter_queue(edit ledger, bowls, queue, kind)
@@ -304,7 +326,8 @@ fn enter_rations(
   spec served = ledger
   var left: List<Step> = [plus(:spare(kind))]
   for at in 0..bowls.size {
-    invariant ledger.keeps(served) and shows_rations(ledger, bowls[..at], kind)
+    invariant ledger.keeps(served)
+      and every done in bowls[..at] { shows_extras(ledger, done, kind) }
     invariant ledger.comes_to(left, spare - total_drawn(bowls[..at], kind, :extra))
 
     enter_extras(edit ledger, bowls, at, queue, kind, edit left)
@@ -364,8 +387,9 @@ fn enter_outcome(edit ledger: Ledger, book: Book, bowl: Bowl) {
   ledger.record(:made(id), "Makes in the end", bowl.made(), targets)
   ledger.work(:surplus(id), "More than planned", [plus(:made(id)), minus(:total(id))])
   if book.bread(id.formula) is some(bread) {
-    steps = [plus(:surplus(id)), over(:piece(bread.id))]
-    ledger.work(:spare_loaves(id), "Spare loaves", steps, :down)
+    var dough: List<Step> = [plus(:surplus(id))]
+    if bowl.made() < bowl.total { dough.push(not_below_zero()) }
+    ledger.work(:spare_loaves(id), "Spare loaves", dough + [over(:piece(bread.id))], :down)
   }
 }
 
@@ -374,17 +398,22 @@ fn enter_addition(edit ledger: Ledger, cell: Cell, row: Row, is_over: Bool) {
   claim ledger.keeps(old ledger) and shows_addition(ledger, cell, row)
 
   name = row.line.name
-  steps: List<Step> = if row.needs_ration() {
+  wanted: Figure = if is_over { :wanted(cell) } else { :weight(cell) }
+  steps: List<Step> = if row.unfilled() > 0 {
+    [plus(:top_up(cell)), plus(:typed(:written(cell)))]
+  } else if row.needs_ration() {
     [plus(:extra(cell)), plus(spoken_for(cell, row))]
   } else {
-    [plus(if is_over { :wanted(cell) } else { :weight(cell) })]
+    [plus(wanted)]
   }
 
   ledger.record(:target(cell), "{name} in the end", row.target, steps)
-  in_bowl: Figure = if row.written is none { :weight(cell) } else { :typed(:written(cell)) }
-  ledger.record(:to_add(cell), "{name} to add", row.to_add(), [plus(:target(cell)), minus(in_bowl)])
+  ledger.record(:to_add(cell), "{name} to add", row.to_add(), [
+    plus(:target(cell)),
+    minus(in_bowl(cell, row)),
+  ])
   if row.shortfall() > 0 {
-    missing = [plus(:wanted(cell)), minus(:target(cell))]
+    missing = [plus(wanted), minus(:target(cell))]
     ledger.record(:shortfall(cell), "{name} short", row.shortfall(), missing)
   }
 }

@@ -22,6 +22,8 @@ table usual_reason(figure: Figure) -> Str? {
   :margin(_)                             => "A little more than is needed, which is what a rescue can draw on."
   :fresh_feed                            => "If the jar is low, flour and water make up the difference."
   :wanted(_)                             => "Nothing can come out of the bowl, so everything catches up with the worst overpour."
+  :for_top_ups(_)                        => "What the bowls hold has left the tub, and an empty box counts as weighed as planned."
+  :top_up(_)                             => "Top-ups come before rescues, in the sheet’s order, for as long as the tub lasts."
   :available(_, _)                       => "Each overpour queues by itself, and gets what the turns before it have left."
   :spare(:starter)                       => "What’s kept back or to sell comes off first, so no rescue can reach it."
   :to_pot                                => "The shop comes ahead of the levains, but can’t have what’s kept back or already poured."

@@ -71,12 +71,14 @@ test "after any edits, no rescue overdraws a tub, or goes short while it has som
     takers = rows.filter(row => row.line.kind == kind)
     if left > 0 { expect takers.all(row => row.shortfall() == 0) }
     if left < 0 {
-      expect takers.all(row => row.extra() == 0)
+      expect takers.all(row => row.to_add() == 0)
 
-      // Only an overpour can overdraw it, or the bowls that are made taking all that's planned.
+      // Only an overpour can overdraw it, or the bowls that are made taking all that's planned, or
+      // the tub going short itself.
+      ends_short = kind is :prep(id) and sheet.bake.tub(id).made() < sheet.bake.tub(id).total
       is_overtaken = (kind == :jar or sheet.ledger.has(:remainder(kind)))
         and takers.all(row => row.needed is none or row.planned == 0)
-      expect takers.any(row => row.is_overpoured()) or is_overtaken
+      expect takers.any(row => row.is_overpoured()) or is_overtaken or ends_short
     }
   }
 }
@@ -116,7 +118,8 @@ test "after any edits, the stores, the totals and the spare dough are what the b
       dough += bowl.total
       loads += 1
       if bowl.has_writing() {
-        expect ledger.number(:spare_loaves(bowl.id)) == surplus / ledger.number(:piece(bread.id))
+        expect ledger.number(:spare_loaves(bowl.id))
+          == max(0, surplus) / ledger.number(:piece(bread.id))
       }
     } else if bowl.rows.any(row => row.line.kind == :starter) {
       levain += bowl.total

@@ -114,6 +114,80 @@ proof fn made_tubs_are_never_overspent(book: Book, bake: Bake) {
   }
 }
 
+proof fn rations_add_only_what_is_left(bowls: [Bowl], kind: Kind, supply: Int) {
+  require is_rationed(bowls, kind, supply)
+  claim adds_only_what_is_left(bowls, kind, supply)
+
+  draws_come_to_the_boxes(bowls, kind)
+}
+
+proof fn tubs_give_only_what_is_left(book: Book, bowls: [Bowl], queue: [Turn]) {
+  require is_well_formed(book) and fills_the_book(book, bowls)
+  require every bowl in bowls { follows_a_formula(book, bowl) }
+  require every prep in book.preps { stays_within_tub(book, bowls, queue, prep.id) }
+  claim every prep in book.preps {
+    every tub in bowls {
+      tub.id.formula != prep.id
+        or adds_only_what_is_left(bowls, :prep(prep.id), tub_gives(book, tub))
+    }
+  }
+
+  prove every prep in book.preps {
+    every tub in bowls {
+      tub.id.formula != prep.id or tub.id == BowlId { formula: prep.id }
+    }
+  }
+
+  prove every prep in book.preps {
+    every tub in bowls {
+      if tub.id.formula == prep.id {
+        adds_only_what_is_left(bowls, :prep(prep.id), tub_gives(book, tub))
+      }
+    }
+  } by {
+    rations_add_only_what_is_left(bowls, :prep(prep.id), tub_gives(book, tub))
+  }
+}
+
+proof fn draws_come_to_the_boxes(bowls: [Bowl], kind: Kind) {
+  spec under = total_drawn(bowls, kind, :under)
+  claim in_bowls(bowls, kind)
+    == total_drawn(bowls, kind, :planned) + total_drawn(bowls, kind, :over) - under
+  claim to_add(bowls, kind)
+    == under - total_drawn(bowls, kind, :unfilled) + total_drawn(bowls, kind, :extra)
+
+  if bowls.last() is some(last) {
+    draws_come_to_the_boxes(bowls[..bowls.size - 1], kind)
+    draws_come_to_its_boxes(last.rows, kind)
+  }
+}
+
+proof fn draws_come_to_its_boxes(rows: [Row], kind: Kind) {
+  spec under = rows_drawn(rows, kind, :under)
+  claim rows.sum(row => if row.line.kind == kind { row.written else row.planned } else { 0 })
+    == rows_drawn(rows, kind, :planned) + rows_drawn(rows, kind, :over) - under
+  claim rows.sum(row => if row.line.kind == kind { row.to_add() } else { 0 })
+    == under - rows_drawn(rows, kind, :unfilled) + rows_drawn(rows, kind, :extra)
+
+  if rows.size > 0 { draws_come_to_its_boxes(rows[..rows.size - 1], kind) }
+}
+
+// The feed is never planned to take more than the jar holds, so it can always be topped up.
+proof fn jar_fills_the_feed(book: Book, feed: Bowl) {
+  require is_well_formed(book) and is_feed_of(book, feed) and has_all_from_the_stores(feed)
+  require is_rationed([feed], :jar, book.starter.in_jar)
+  claim feed.rows.sum(row => row.target) >= feed.total
+
+  prove every at, row in feed.rows { at == 0 or not row.line.kind.is_made() }
+  prove every part: Part { rows_drawn(feed.rows[1..], :jar, part) == 0 }
+  prove every part: Part {
+    total_drawn([feed], :jar, part) == feed.rows[0].draw(:jar, part)
+  }
+
+  prove feed.rows[0].unfilled() == 0
+  prove every row in feed.rows { row.target >= row.planned }
+}
+
 proof fn poured_is_spoken_for(bowls: [Bowl], kind: Kind) {
   claim total_drawn(bowls, kind, :poured)
     <= total_drawn(bowls, kind, :planned) + total_drawn(bowls, kind, :over)
@@ -153,10 +227,41 @@ spec fn draw_alike(bowls: [Bowl], others: [Bowl], kind: Kind) -> Bool {
     }
 }
 
-proof fn drawing_alike_keeps_the_shares(bowls: [Bowl], others: [Bowl], queue: [Turn], kind: Kind) {
-  require draw_alike(bowls, others, kind)
-  claim every supply: Int {
-    if is_shared(others, queue, kind, supply) { is_shared(bowls, queue, kind, supply) }
+proof fn drawing_alike_keeps_the_shares(
+  bowls: [Bowl],
+  others: [Bowl],
+  queue: [Turn],
+  kind: Kind,
+  supply: Int,
+) {
+  require draw_alike(bowls, others, kind) and is_shared(others, queue, kind, supply)
+  claim is_shared(bowls, queue, kind, supply)
+
+  rationing_keeps_the_top_ups(bowls, others, kind, for_top_ups(others, kind, supply))
+}
+
+// A tub stays within what it holds while another is shared out.
+proof fn drawing_alike_stays_within_tub(
+  book: Book,
+  bowls: [Bowl],
+  others: [Bowl],
+  queue: [Turn],
+  prep: Id,
+) {
+  require draw_alike(bowls, others, :prep(prep)) and stays_within_tub(book, others, queue, prep)
+  require every at, tub in others {
+    tub.id.formula != prep or tub_gives(book, bowls[at]) == tub_gives(book, tub)
+  }
+
+  claim stays_within_tub(book, bowls, queue, prep)
+
+  prove every at, tub in others {
+    if tub.id.formula == prep and is_shared(others, queue, :prep(prep), tub_gives(book, tub)) {
+      bowls[at].id.formula == prep
+        and is_shared(bowls, queue, :prep(prep), tub_gives(book, bowls[at]))
+    }
+  } by {
+    drawing_alike_keeps_the_shares(bowls, others, queue, :prep(prep), tub_gives(book, tub))
   }
 }
 

@@ -132,12 +132,18 @@ pub proof fn queue_serves_in_turn(
   require kind.is_made() and is_shared(bowls, queue, kind, supply)
   claim are_served_in_turn(bowls, kind, weighings)
 
-  spare = supply - total_drawn(bowls, kind, :planned) - total_drawn(bowls, kind, :over)
+  spare = spare_of(bowls, kind, supply)
+  if spare > 0 {
+    no_row_draws_any(bowls, kind, :unfilled)
+  } else {
+    no_row_draws_any(bowls, kind, :extra)
+  }
+
   prove every count in 0..=weighings.size {
     every at, bowl in bowls {
       every line, row in bowl.rows {
         if row.line.kind == kind {
-          if is_enough_before(queue, kind, spare, count) {
+          if spare > 0 and is_enough_before(queue, kind, spare, count) {
             not has_needed_more(bowl, row.line, row.target, weighings, count)
           } else {
             row.extra() == 0 or has_needed_more(bowl, row.line, row.target - 1, weighings, count)
