@@ -1,0 +1,56 @@
+// How a made tub is shared once some of it is written in a box.
+import test_tabs { BrowserTab, css, open_tab }
+import ./baker { fill, jar_on_a_new_day, shortage, weights }
+
+with test_tabs
+
+fn with_starter_in_the_white_levain() -> BrowserTab {
+  tab = open_tab("/")
+  tab.click("Mark as made: Starter feed")
+  fill(tab, "White levain: Starter, actual", "1,138")
+  tab
+}
+
+test "a late sale doesn't give out starter that's in a levain, or blame an overpour" {
+  set_time_limit(120s)
+  tab = with_starter_in_the_white_levain()
+  fill(tab, "Starter feed: Starter to sell", "600")
+  expect weights(tab, "6-1") == "5,692 5,692 1,138" and shortage(tab, "6-1") == []
+  expect tab.texts(css("#bowl-6-1 .note p")) == ["What’s written is just as planned."]
+  expect weights(tab, "7-1") == "2,686 2,418 0" and tab.count(css(".overdrawn")) == 0
+  expect tab.texts(css(".accounts > div"))[1..6] == [
+    "To sell 297 g",
+    "Ordered, but not there to sell 303 g",
+    "To White levain 1,138 g",
+    "To Rye sour 0 g",
+    "More than the feed can give −303 g",
+  ]
+}
+
+test "a late order of bread doesn't spend the starter that's kept back" {
+  set_time_limit(120s)
+  tab = with_starter_in_the_white_levain()
+  for grams in ["600", "0"] { fill(tab, "Starter feed: Starter to sell", grams) }
+
+  fill(tab, "Caraway rye: Loaves ordered", "32")
+  expect weights(tab, "7-1") == "5,195 4,675 297"
+  tab.click("Mark as made: Rye sour")
+  expect tab.texts(css(".done h3")) == ["Rye sour", "Starter feed"]
+  expect jar_on_a_new_day(tab) == "250"
+}
+
+test "the other doughs share what an overpour leaves of a made levain, until it's undone" {
+  set_time_limit(120s)
+  tab = open_tab("/")
+  tab.click("Mark as made: White levain")
+  before = tab.texts(css("main section"))
+  fill(tab, "Baguette: White levain, actual", "4,500")
+  expect tab.is_visible("Baguette: White levain over the plan, 854 g")
+  expect tab.texts(css("#bowl-2-1 .made")) == ["in the end 34,866 g"]
+  expect ["1-1", "1-2", "3-1"].map(it => tab.texts(css("#bowl-{it} .weight"))[3])
+    == ["2,406 g", "2,307 g", "1,829 g"]
+  expect weights(tab, "5-1") == "7,696 4,464 1,440 3,210 308 192"
+  expect not tab.has_text(css("main"), "overdrawn")
+  tab.click("Undo this rescue")
+  expect tab.texts(css("main section")) == before
+}
