@@ -49,6 +49,12 @@ pub fn work_out(book: Book, written: [Weighing]) -> Bake {
     }
   }
 
+  claim if is_well_formed(book) {
+    every tub in book.marks {
+      not is_a_tub(book, tub) or gives_only_what_is_left(book, tub, result.bowls)
+    }
+  }
+
   // The starter that's kept back or to sell is all there, unless the scales say that someone has
   // poured too much starter, or made levains have taken it from a made feed. Even then, the sheet
   // gives no more away.
@@ -215,6 +221,14 @@ pub spec fn is_never_overspent(book: Book, tub: Mark, bowls: [Bowl]) -> Bool {
   taken = total_drawn(bowls, kind, :taken)
   total_drawn(bowls, kind, :planned) - taken + total_drawn(bowls, kind, :extra)
     <= max(0, made_tub_gives(book, tub) - taken)
+}
+
+// What's in a made bowl or written in a box has left the tub. All that she's still to weigh from
+// it, in plans, top-ups and rescues together, is there to give.
+pub spec fn gives_only_what_is_left(book: Book, tub: Mark, bowls: [Bowl]) -> Bool {
+  kind = scooped_from(tub.bowl.formula)
+  poured = total_drawn(bowls, kind, :poured)
+  in_bowls(bowls, kind) + to_add(bowls, kind) - poured <= max(0, made_tub_gives(book, tub) - poured)
 }
 
 pub spec fn shows_plan(bake: Bake, plan: Bake, id: BowlId) -> Bool {

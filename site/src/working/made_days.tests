@@ -6,11 +6,13 @@ import ../rules/bowls { BowlId, feed_id }
 import ../rules/day { Day, Edit }
 import ../rules/fields { cell_of }
 import ../rules/plan { plan_bake }
-import ../rules/sample { bakery }
+import ../rules/sample { bakery, seeded, white_levain }
+import ../rules/weighings { written_in }
 import ./any_day { Choice, edit_for }
 import ./audit { faults }
 import ./figures { Figure }
 import ./sheet { Sheet }
+import ./short_tubs
 
 // Orders stay near the sample's, so that a tub is as often a little short as spare.
 type Step =
@@ -60,6 +62,23 @@ fn apportion(total: Int, parts: [Int]) -> List<Int> {
   shares
 }
 
+// Each box that holds more than its share keeps what it holds, and the others share the rest.
+fn shared_around(left: Int, needs: [Int], boxes: [Int]) -> List<Int> {
+  var shares: List<Int> = if needs.sum() <= left { needs } else { apportion(left, needs) }
+  places = List.filled_by(needs.size, at => at)
+  (over, others) =
+    (places.filter(at => boxes[at] > shares[at]), places.filter(at => boxes[at] <= shares[at]))
+  if over.is_empty() { return shares }
+  rest = max(0, left - over.sum(at => boxes[at]))
+  for turn, grams in shared_around(rest, others.map(at => needs[at]), others.map(at => boxes[at])) {
+    shares[others[turn]] = grams
+  }
+
+  for at in over { shares[at] = min(boxes[at], needs[at]) }
+
+  shares
+}
+
 data Batch { id: BowlId, lines: List<Line>, weights: List<Int>, total: Int, is_short: Bool = false }
 
 fn batch_of(id: BowlId, total: Int, lines: [Line]) -> Batch {
@@ -83,7 +102,8 @@ fn drawn_by(batches: [Batch], kind: Kind) -> List<Int> {
 }
 
 // The loads, levains and soakers that are still to make, in the sheet's order.
-fn modeled(book: Book) -> List<Batch> {
+fn modeled(day: Day) -> List<Batch> {
+  book = day.book
   made = book.marks.map(it => Batch {
     id: it.bowl,
     lines: it.lines,
@@ -131,9 +151,13 @@ fn modeled(book: Book) -> List<Batch> {
     }
 
     left = max(0, tub.total - book.tub_scrapings - drawn_by(made, kind).sum() - aside)
-    needs = drawn_by(batches, kind)
-    if needs.sum() <= left { continue }
-    (shares, takers) = (apportion(left, needs), takers_of(batches, kind))
+    (needs, takers) = (drawn_by(batches, kind), takers_of(batches, kind))
+    boxes = takers.map(
+      ((at, count)) => Int(
+        written_in(day.weighings, batches[at].id, batches[at].lines[count].id) else 0
+      )
+    )
+    shares = shared_around(left, needs, boxes)
     for turn, (at, count) in takers {
       batches[at].weights[count] = shares[turn]
       if shares[turn] < needs[turn] { batches[at].is_short = true }
@@ -160,10 +184,26 @@ test "the bowls that are still to make are planned as the model has them" (steps
   var day = Day { book: bakery() }
   for step in steps { take_step(edit day, step) }
 
+  expect_as_modeled(day)
+}
+
+test "a made tub is shared as the model has it, whatever is written in the boxes" (
+  steps: short_tubs.Steps,
+  tub: u8,
+) {
+  set_time_limit(120s)
+  first = [feed_id, BowlId { formula: white_levain }, BowlId { formula: seeded }][tub % 3]
+  var day = Day { book: bakery() }.after([:mark(first)])
+  for step in steps { short_tubs.take_step(edit day, step) }
+
+  expect_as_modeled(day)
+}
+
+fn expect_as_modeled(day: Day) {
   sheet = Sheet(day.book, day.weighings)
   unmade = sheet.bake.bowls.filter(bowl => not day.book.is_marked(bowl.id))
   expect Map.of(unmade, bowl => (bowl.id, bowl.rows.map(row => row.planned)))
-    == Map.of(modeled(day.book), batch => (batch.id, batch.weights))
+    == Map.of(modeled(day), batch => (batch.id, batch.weights))
   expect faults(sheet.ledger) == [] and Day.read(json.encode(day)) == day
 
   // Each made tub is short by just what its bowls are.
