@@ -26,6 +26,7 @@ It's written in Stet, whose pages are experimental. It has only been tried in Ch
 - A made bowl keeps its ingredients, weights and hydration through any change of order, formula or setting, and its formula can't be removed. It has no boxes to write in, no rescue and no place in a queue. Its figures open down to the weights that it held when marked.
 - A made load counts for the whole loaves in its dough, less scrapings, at today's settings. The rest of the order is spread evenly over the fewest loads, which take the lowest free numbers. The sheet says how many loaves are over the order.
 - A made tub has left what it holds, less scrapings, what made bowls took and any starter that's kept back or to sell. If the other bowls need more, they share that in proportion to their needs, and a tie goes to the earlier on the sheet. If it's below nothing, they get none, and the sheet warns you.
+- What's written in a box has left a made tub. So each box that holds more than its share keeps what it holds, and the others share the rest by need, until no box is over its share. Such a bowl is planned at what it holds, up to its full need, and only what's beyond that is an overpour. This is the only way that a written weight moves a planned one.
 - A bowl that goes short still makes its full weight, from its ingredients from the stores. Rescues get what's left after that.
 - Marks are saved, and Undo and Redo cover them. Pencil plans around them, and can't change them.
 
@@ -38,10 +39,12 @@ The owner has accepted these.
 - Starter in a made levain counts as poured when a new day fills the jar.
 - Nothing can be marked while a bread or a levain has no flour, since that might have nothing to make up its weight with. Only a copy that was edited by hand can be like that.
 
-The ticket left these open too.
+The tickets left these open too.
 
 - A bowl draws on a tub if it holds at least a gram of it. A tub that a made bowl lists at 0 g isn't marked with it, but stays in the book.
 - A bowl that names a tub twice takes a share for each line.
+- A box is held against its share in whole grams. What a made tub says that it has left is after the boxes that are over their shares, and how short it is counts what they go without too. If they overdraw it, the warning is on the tub, and not on each bowl.
+- When a written weight moves a bowl's plan, that's like a change of order for its other boxes. So flour that was weighed for a bowl that was short becomes an overpour if the bowl gets more levain after all. If a weight in the same bowl did that, it begins the rescue, and "Undo this rescue" takes it back.
 - A made load that's the only one left keeps its number in its name, unless that's 1.
 - Once the feed is made, the jar no longer bears on it, and isn't warned about.
 - In pencil, a made tub's shortage and any loaves over the order are near the top of the list.
@@ -53,26 +56,26 @@ The ticket left these open too.
 - The list of where the feed goes and the summary's jar show the weight to pot up, unless the box holds 0.
 - It's an order like the loaves, in pencil, Undo, saving and copies. A new day leaves it as it is, and puts none of it in the jar.
 
-The ticket left these open.
+The owner has accepted these.
 
 - **What's kept back comes ahead of what's to sell,** since the brief says that it's never spent. So the weight to pot up is the order, or else all that the feed can give after what's kept back and the starter that's already in levains. That's what made levains hold, and what's written in the others' boxes.
-- It's only less than the order if a made feed is too small, or too much starter was poured. The list and the summary's jar then say how short the shop goes.
-- An overpour of starter moves no planned weight. The levains are warned as before, and told to set aside what's to sell too. So the last levain goes short before the shop does.
+- It's only less than the order if a made feed is too small, or too much starter is already in levains. The list and the summary's jar then say how short the shop goes.
+- Until the feed is made, an overpour of starter moves no planned weight. The levains are warned as before, and told to set aside what's to sell too. So the last levain goes short before the shop does.
 - How far the feed is overdrawn counts the whole order, including any that the shop goes short.
-- Selling more from a made feed replans the unmade levains, so starter that's already written in one can become an overpour.
+- Selling more from a made feed replans the unmade levains around the starter that's written in them, and can leave them none.
 - In pencil, what the shop goes short is near the top of the list.
 
 ## The rules that it keeps
 
 These are proved of the finished sheet, whatever has been written on it. Those marked † are only proved in part, and their gaps follow the list.
 
-- **Ingredients add up.** Every bowl's planned weights come to its total exactly. Unless the bowl is made or goes short, each is less than a gram from its share of the formula. In an unmade feed, the old starter is its share rounded up, or all that the jar holds, and its food shares out the rest. No actual weight moves a planned one, until its bowl is marked.
+- **Ingredients add up.** Every bowl's planned weights come to its total exactly. Unless the bowl is made or goes short, each is less than a gram from its share of the formula. In an unmade feed, the old starter is its share rounded up, or all that the jar holds, and its food shares out the rest. Until its bowl is marked, an actual weight only moves planned ones in bowls that draw on a made tub.
 - **A made bowl is left alone.** It's on the sheet with just the ingredients and weights of its mark, with no overpour and nothing to add.
-- **A made tub is never asked for more than it has left,**† by plans and rescues together. The unmade bowls get all that they need of it, or else share what's left by need, to within a gram.
+- **You're never told to weigh more of a made tub than is left to give,** by plans, top-ups and rescues together, after what made bowls hold and what's written in any box. A box that keeps what it holds has at least its share, and is only overpoured beyond its full need. No other box is over its share, and those bowls get all that they need, or else share the rest by need, to within a gram.
 - **A bowl is only planned short of a tub that's made.** Its ingredients from the stores then make up the weight, each to within a gram of its share.
 - **The order is met.** A loaf gets the least dough that bakes to its weight. A bread's made and unmade loads come to just its order, unless the made ones come to more. The unmade ones, less their scrapings, are exactly the dough for the rest, in whole loaves, spread evenly over the fewest loads. No unmade load is planned at more than the mixer holds, unless a single loaf is.
 - **Each unmade tub covers its doughs.** A levain or a soaker is planned at what they need, plus its margin and scrapings, or at nothing if they need none. The feed covers the levains likewise, and has just what's kept back and what's to sell besides.
-- **The sheet never spends the starter that's kept back.**† It's all there after every levain, every rescue and the potting up. Once the feed is made, you can keep no more than made levains have left of it.
+- **The sheet never spends the starter that's kept back.**† It's all there after every levain, every rescue and the potting up. Once the feed is made, you can keep no more than isn't in levains already.
 - **No levain or rescue is given the starter that you're to pot up.**† No rescue gets starter above its plan unless what's kept back and the shop's whole order are both there.
 - **Potting up never touches what's kept back.**† You pot up the order, or else all that's neither kept back nor already in a levain. The shop only goes short by an overpour, or by what a made feed can't give.
 - **A rescue never removes anything.** No unmade bowl is to end with less of an ingredient than you last wrote in its box, or than was planned if the box is empty.
@@ -81,9 +84,9 @@ These are proved of the finished sheet, whatever has been written on it. Those m
 - **What's spare goes to whatever has been needed longest.** While a bowl goes without a gram that it has needed ever since some weight was written, no bowl is given a gram that it came to need later.
 - **Each figure equals the arithmetic that's shown for it,** rounded as it says, and no working goes round in a circle. The figures for planned and made weights, additions, shortfalls, what a bowl makes, the weight to pot up, what the shop goes short and what a tub has left, is short or has spare are the very numbers that the rules above are about.
 
-† The rules about sharing a tub have two gaps. REVIEWS.md has a case of each.
+† The rules about starter that's set aside have two gaps. REVIEWS.md has a case of each, among its questions.
 
-- **A written weight that's over its plan lowers no other bowl's.** The sheet can then ask for more than the tub has, by up to that overpour, and so for starter that's kept back or to sell. That needn't be anyone's slip. A weight that was right, or that "I've added these" recorded, counts as an overpour if its plan shrinks afterward, as after a late sale or order. Undoing the feed's own rescue can overdraw it too.
+- **An overpour from a feed that isn't made lowers no other levain's planned weight.** The plans can then ask for more than the feed has, by up to that overpour, and so for starter that's kept back or to sell. The sheet warns you. That needn't be anyone's slip. A weight that was right, or that "I've added these" recorded, counts as an overpour if its plan shrinks afterward, as after a smaller order. Undoing the feed's own rescue can overdraw it too. A levain or a soaker that isn't made is the same.
 - **Starter only counts as already in a levain once it's written or marked.** If a levain was weighed with its box left empty, and another was overpoured, the weight to pot up and the weight in tomorrow's jar can be more than is really there.
 
 These are proved of every edit. Those about boxes and rescues are about bowls that aren't made.
@@ -91,9 +94,9 @@ These are proved of every edit. Those about boxes and rescues are about bowls th
 - **A mark stays as it is** until you take it back, start a new day or replace the book. No edit to a made bowl's boxes does anything.
 - **Marking only adds marks,** each of a bowl with nothing to add, at the weights that it holds. Taking one back removes just that one, and is refused just when a made bowl draws on it.
 - **A box holds what you last did to it.** Writing in one, topping it up or emptying it changes no other. Changing an order or a formula changes none.
-- **Just the right overpours begin a rescue:** a new weight that's over the plan, in a bowl that has nothing over, nothing to add, or no rescue under way.
+- **Just the right overpours begin a rescue:** a new weight that's over the plan, or that puts another of its bowl's boxes over, in a bowl that has nothing over, nothing to add, or no rescue under way.
 - **A weight finishes a rescue just when it leaves nothing to add.** That goes on record as "I've added these" does.
-- **Overpouring and then undoing gives the whole bake back,** whatever the bowl held before, if that overpour began a rescue, as it always does in a bowl with nothing over or nothing to add. In between you may empty that bowl's boxes, or write in them until there's nothing to add, so long as the overpoured one stays over, and then record additions.
+- **Overpouring and then undoing gives the whole bake back,** whatever the bowl held before, if that overpour began a rescue, as it always does in a bowl with nothing over or nothing to add. In between you may empty that bowl's boxes, or write in them until there's nothing to add, so long as something stays over, and then record additions.
 - **Undoing takes back just the latest rescue,** whatever else has happened since. The bowl's boxes hold what they did just before it began, and orders, formulas and other bowls' boxes stay as they are. If its beginning isn't on record, it's the one that the rule below gives. A bowl that's over always has one. If you've already typed its weights back as they were, undoing it changes no box.
 - **A new day wipes the boxes and the marks, and changes only the jar besides.**† The jar gets what's kept back, or as much of it as the levains have left, and at least 1 g. It gets none of what you were to pot up. If you keep nothing back, it stays as it was.
 - **Clearing a bowl restores every weight.** If you write in an empty bowl's boxes and then clear the bowl, the whole bake is as it was.
@@ -115,7 +118,7 @@ These are only tested.
 - That none of those checks fails, on generated bakeries and overpours.
 - Which bowls get marked with the one that you chose, and that a mark is only refused for the reasons above.
 - That a made bowl's hydration never changes, and that its formula can't be removed.
-- Who gets the odd gram of a made tub, the numbers of the loads on the finished sheet, and how many loaves are over the order. A plain model checks the first two, on generated days.
+- Who gets the odd gram of a made tub and so just which boxes are over their shares, the numbers of the loads on the finished sheet, and how many loaves are over the order. A plain model checks all but the last, on generated days.
 - That top-ups are served in the order that the page has the bowls in. The same kind of model checks that.
 - That a sale moves no planned weight of a levain or a dough until the feed is made. That's tested on generated days.
 - That hydration, spare dough, the day's totals and the stores have the right arithmetic. They're compared with separate sums, on generated days.
@@ -140,10 +143,10 @@ The print styles have been looked at on a screen, but not on paper. That a save 
 - After an undo, the queue is what it would be if that rescue had never been written. So a place that was given up during the rescue comes back.
 - An empty Actual box is taken to be weighed as planned. One that's under the plan is topped up, and the stores don't make up for a top-up that goes short.
 - A levain that ends below its plan has that much less for its doughs, and is overdrawn if its margin doesn't cover that.
-- An overpour is any new weight above the one under Weigh, even in a bowl that has been rescued.
+- An overpour is any new weight above the one under Weigh, even in a bowl that has been rescued. From a made tub, it has to be above the bowl's full need.
 - Once a corrected weight or a larger order leaves nothing over, the bowl's next overpour begins a new rescue. If it was emptying a box that left nothing over, the bowl has no earlier rescues to undo either.
-- A bowl can be over with no rescue on record, after a change of order or formula, or on a sheet that was saved before rescues were recorded. Its rescue is then taken to have begun with the last new weight that's over today's plan and was written while the bowl had nothing over, or nothing to add.
-- If more starter or levain is poured than its tub can spare, the sheet can't put it back. It leaves the other planned weights as they are, since they may be in their bowls already. It warns each bowl that shares the tub that the last one weighed goes short, and says to set the kept starter aside first.
+- A bowl can be over with no rescue on record, after a change of order or formula, after a weight in another bowl that shares a made tub, or on a sheet that was saved before rescues were recorded. Its rescue is then taken to have begun with the last new weight that's over today's plan and was written while the bowl had nothing over today's plan, or nothing to add.
+- If more starter or levain is poured than an unmade tub can spare, the sheet can't put it back. It leaves the other planned weights as they are, since they may be in their bowls already. It warns each bowl that shares the tub that the last one weighed goes short, and says to set the kept starter aside first.
 - A finished rescue stays finished, even if a larger tub or a new formula gives its bowl more to add.
 - An earlier version let a slip join a rescue whose additions were typed by hand. If it saved them like that, they're still undone together.
 - A formula's card shows its hydration from the percentages alone, to the nearest tenth, and a half goes up. Its flour and water are percentages too, to four places. Where rounding those would tip the tenth, the working has a line that makes up for it. A bowl on the sheet shows what it really holds.

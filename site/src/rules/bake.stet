@@ -7,8 +7,9 @@ import ./promises {
   adds_only_what_is_left, are_served_in_turn, are_topped_up_in_order, for_top_ups, in_bowls, to_add,
   is_rationed, asks_for_its_formula, feed_gives, fills_the_book, follows_a_formula,
   gets_all_it_wants, has_all_from_the_stores, has_same_plan, is_a_tub, is_as_marked,
-  is_blank_if_made, is_eked_out, is_feed_of, is_shared, is_tonights_feed, keeps_within_made_tubs,
-  made_tub_gives, makes_up_its_weight, potted, stays_within_tub, tub_gives,
+  is_blank_if_made, is_eked_out, has_its_boxes, has_made_tub, moves_only_for_made_tubs, is_feed_of,
+  is_shared, is_tonights_feed, keeps_within_made_tubs, made_tub_gives, makes_up_its_weight, potted,
+  stays_within_tub, tub_gives,
 }
 import ./rations {
   are_rationings_of, differ_only_in_targets, differs_only_in_targets, keeps_other_targets, ration,
@@ -16,8 +17,8 @@ import ./rations {
 }
 import ./rescue { rescue }
 import ./shortage {
-  planning_alike_keeps_the_shares, replanning_fills_the_book, replanning_keeps_the_draws,
-  replanning_keeps_the_promises,
+  sharing_alike_keeps_the_shares, share_alike, replanning_fills_the_book,
+  replanning_keeps_the_draws, replanning_keeps_the_promises,
 }
 import ./top_ups { rationing_keeps_the_top_ups, top_up }
 import ./turns {
@@ -40,12 +41,12 @@ pub fn work_out(book: Book, written: [Weighing]) -> Bake {
     every mark in book.marks { shows_as_made(result, mark) }
   }
 
-  // A made tub that's short is shared by need, and the sheet never asks it for more than it has
-  // left.
+  // A made tub that's short is shared by need, around any box that holds more than its share. Only
+  // what's beyond a full need is an overpour, and she's never told to weigh more than is left.
   claim if is_well_formed(book) { keeps_within_made_tubs(book, result.bowls) }
   claim if is_well_formed(book) {
-    every tub in book.marks {
-      not is_a_tub(book, tub) or is_never_overspent(book, tub, result.bowls)
+    every bowl in result.bowls {
+      every row in bowl.rows { row.is_overpoured() == row.is_too_much(row.written) }
     }
   }
 
@@ -56,13 +57,13 @@ pub fn work_out(book: Book, written: [Weighing]) -> Bake {
   }
 
   // The starter that's kept back or to sell is all there, unless the scales say that someone has
-  // poured too much starter, or made levains have taken it from a made feed. Even then, the sheet
-  // gives no more away.
+  // poured too much starter, or levains have already taken it from a made feed. Even then, the
+  // sheet gives no more away.
   spec aside = book.starter.kept + book.starter.to_sell
   spec over = total_drawn(result.bowls, :starter, :over)
   claim if is_well_formed(book) and not book.is_marked(feed_id) { left >= aside - over }
   claim if is_well_formed(book) and book.is_marked(feed_id) {
-    left >= min(aside, starter_not_taken(book, result)) - over
+    left >= min(aside, starter_not_taken(book, result))
   }
 
   claim left >= aside or total_drawn(result.bowls, :starter, :extra) == 0
@@ -80,7 +81,7 @@ pub fn work_out(book: Book, written: [Weighing]) -> Bake {
   }
 
   claim if is_well_formed(book) and book.is_marked(feed_id) {
-    pot >= min(book.starter.to_sell, starter_not_taken(book, result) - book.starter.kept) - over
+    pot >= min(book.starter.to_sell, starter_not_taken(book, result) - book.starter.kept)
   }
 
   // No bowl is to end with less of anything than she has written that it holds.
@@ -92,9 +93,10 @@ pub fn work_out(book: Book, written: [Weighing]) -> Bake {
   claim every bowl in result.bowls { follows_a_formula(book, bowl) }
   claim if is_well_formed(book) { fills_the_book(book, result.bowls) }
 
-  // Nothing that she writes moves a planned weight.
+  // What she writes only moves planned weights in bowls that draw on a made tub.
+  claim if is_well_formed(book) { moves_only_for_made_tubs(book, result) }
   claim if is_well_formed(book) {
-    every id: BowlId { shows_plan(result, plan_bake(book), id) }
+    every id: BowlId { shows_plan(result, plan_bake(book, written), id) }
   }
 
   // Each rescue asks for just what restores its formula.
@@ -141,7 +143,7 @@ pub fn work_out(book: Book, written: [Weighing]) -> Bake {
   claim has_all_from_the_stores(result.feed)
   claim every bowl in result.bowls { has_all_from_the_stores(bowl) }
 
-  plan = plan_bake(book)
+  plan = plan_bake(book, written)
   weighings = in_unmade_bowls(book, written)
   feeds = [rescue(plan.feed, weighings)]
   feed_queue = queue_up(feeds, weighings)
@@ -185,7 +187,8 @@ pub fn work_out(book: Book, written: [Weighing]) -> Bake {
     poured_is_spoken_for(bowls, :starter)
     taken_is_poured(bowls, :starter)
     if is_well_formed(book) {
-      same_plans_keep_within_made_tubs(book, bowls, plan.bowls)
+      same_plans_keep_within_made_tubs(book, bowls, plan.bowls, weighings)
+      only_more_than_a_need_is_over(book, bowls)
       made_bowls_are_left_alone(book, Bake { feed, bowls, feed_queue, queue })
       made_tubs_are_never_overspent(book, Bake { feed, bowls, feed_queue, queue })
     }
@@ -212,15 +215,6 @@ pub spec fn is_left_as_made(mark: Mark, bowl: Bowl) -> Bool {
   is_as_marked(mark, bowl) and every row in bowl.rows {
     row.written is none and row.target == row.planned and row.wanted == row.planned
   }
-}
-
-// What the sheet tells unmade bowls to take from it, in their plans and rescues, is no more than
-// the made ones have left.
-pub spec fn is_never_overspent(book: Book, tub: Mark, bowls: [Bowl]) -> Bool {
-  kind = scooped_from(tub.bowl.formula)
-  taken = total_drawn(bowls, kind, :taken)
-  total_drawn(bowls, kind, :planned) - taken + total_drawn(bowls, kind, :extra)
-    <= max(0, made_tub_gives(book, tub) - taken)
 }
 
 // What's in a made bowl or written in a box has left the tub. All that she's still to weigh from
@@ -253,7 +247,7 @@ pub spec fn starter_left(book: Book, bake: Bake) -> Int {
     + total_drawn(bake.bowls, :starter, :unfilled)
 }
 
-// The fed starter that made levains have left.
+// The fed starter that made levains have left, and boxes that are over their share.
 pub spec fn starter_not_taken(book: Book, bake: Bake) -> Int {
   bake.feed.made() - book.tub_scrapings - total_drawn(bake.bowls, :starter, :taken)
 }

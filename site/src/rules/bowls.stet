@@ -11,13 +11,14 @@ pub const feed_id = BowlId { formula: starter_id }
 
 // One ingredient of a bowl. `needed` is its share of the formula, and none once the bowl is made.
 // That's what's planned, unless a made tub is short. `written` is the actual weight, if she has
-// written one in its box. `wanted` is what the formula asks for after any overpour, and `target` is
-// as much of that as can be had.
+// written one in its box. If that `is_over_share` of a made tub, the box keeps it. `wanted` is what
+// the formula asks for after any overpour, and `target` is as much of that as can be had.
 pub type Row {
   pub readonly line: Line,
   pub readonly needed: Int?,
   pub readonly planned: Int,
   pub readonly written: Grams?,
+  pub readonly is_over_share: Bool = false,
   pub readonly wanted: Int,
   pub readonly target: Int,
 }
@@ -44,7 +45,17 @@ pub fn Row.already_made(line: Line, grams: Int) -> Row {
 pub fn Row.planned_at(self, grams: Int) -> Row {
   proved require grams >= 0 and (not @line.kind.is_made() or grams <= (@needed else 0))
 
-  Row { ..self, planned: grams, written: none, wanted: grams, target: grams }
+  least = max(grams, @written else 0)
+  Row { ..self, planned: grams, wanted: least, target: least }
+}
+
+// Whether it takes a share of what a made tub has left, and hasn't had its weight already.
+pub fn Row.is_sharing(self) -> Bool { @needed is not none and not @is_over_share }
+
+// A box that holds more than its share is planned at what it holds, up to its full need.
+pub fn Row.keeping_its_box(self) -> Row {
+  if not (@is_sharing() and @is_overpoured()) { return self }
+  Row { ..@planned_at(min(@in_bowl(), @needed else 0)), is_over_share: true }
 }
 
 // What a made tub can't supply of its share.
@@ -63,6 +74,11 @@ pub fn Row.stores_percent(self) -> Int {
 pub fn Row.with_written(self, written: Grams?) -> Row {
   least = max(@planned, written else 0)
   Row { ..self, written, wanted: least, target: least }
+}
+
+// The row with that in its box, before any made tub is shared out.
+pub fn Row.unshared(self, written: Grams?) -> Row {
+  Row { ..@with_written(written), is_over_share: false }
 }
 
 pub fn Row.raised_to(self, grams: Int) -> Row {
@@ -93,6 +109,10 @@ pub fn Row.to_add(self) -> Int {
 }
 
 pub fn Row.is_overpoured(self) -> Bool { @in_bowl() > @planned }
+
+// Whether that weight would be an overpour in its box. Of a made tub, only what's beyond its full
+// need is.
+pub fn Row.is_too_much(self, grams: Grams?) -> Bool { (grams else 0) > @planned + @lack() }
 
 // What no rescue may take. A row that's only partly weighed is still owed its planned weight.
 pub fn Row.spoken_for(self) -> Int { max(@planned, @in_bowl()) }
@@ -138,10 +158,21 @@ pub fn Bowl.has_writing(self) -> Bool { @rows.any(row => row.written is not none
 pub fn Bowl.has_additions(self) -> Bool { @rows.any(row => row.to_add() > 0) }
 
 // A row's target is what's planned, what was poured over that and what a rescue adds, less what's
-// left `unfilled` of a weight that's `under` its plan. Before it's planned, a made bowl has `taken`
-// its weight, and any other has `needed` its share. What's `poured` is certainly in the bowl by
-// now.
-pub type Part = planned | over | extra | under | unfilled | taken | needed | poured
+// left `unfilled` of a weight that's `under` its plan. A made bowl has `taken` what it holds. So
+// has a box that's over its share, which has `forgone` the rest of its need. Any other row has
+// `needed` its share of the formula, and is `shared` its planned weight. What's `poured` is
+// certainly in the bowl by now.
+pub type Part =
+  | planned
+  | over
+  | extra
+  | under
+  | unfilled
+  | taken
+  | forgone
+  | needed
+  | shared
+  | poured
 
 pub fn Row.draw(self, kind: Kind, part: Part) -> Int {
   claim result >= 0
@@ -153,8 +184,10 @@ pub fn Row.draw(self, kind: Kind, part: Part) -> Int {
     :extra => @extra()
     :under => @underpour()
     :unfilled => @unfilled()
-    :taken => if @needed is none { @planned } else { 0 }
-    :needed => @needed else 0
+    :taken => if @is_sharing() { 0 } else { @known_weight() }
+    :forgone => if @is_over_share { @lack() } else { 0 }
+    :needed => if @is_sharing() { @needed else 0 } else { 0 }
+    :shared => if @is_sharing() { @planned } else { 0 }
     :poured => @known_weight()
   }
 }
@@ -164,8 +197,13 @@ pub proof fn draws_make_up_the_target(row: Row, kind: Kind) {
   spec taken = row.draw(kind, :planned) + row.draw(kind, :over) + row.draw(kind, :extra)
   claim taken - row.draw(kind, :unfilled) == if row.line.kind == kind { row.target } else { 0 }
   claim row.draw(row.line.kind, :planned) == row.planned
-  claim (row.draw(row.line.kind, :taken), row.draw(row.line.kind, :needed))
-    == if row.needed is some(grams) { (0, grams) } else { (row.planned, 0) }
+  claim [Part.taken, :needed, :shared].map(part => row.draw(row.line.kind, part))
+    == match row.needed {
+      none => [row.planned, 0, 0]
+      some(_) if row.is_over_share => [row.written else 0, 0, 0]
+      some(grams) => [0, grams, row.planned]
+    }
+
   claim row.draw(row.line.kind, :over) == max(0, (row.written else 0) - row.planned)
   claim row.draw(row.line.kind, :under) == max(0, row.planned - (row.written else row.planned))
   claim row.draw(row.line.kind, :poured)

@@ -1,19 +1,18 @@
 // All that she has written today, and the changes that she can make to it.
 import json { Json }
-import ./bake { shows_plan, starter_to_keep, work_out }
+import ./bake { starter_to_keep, work_out }
 import ./book { Book, Grams, Id, Shape, is_well_formed, starter_id }
 import ./bowls { BowlId, Row }
 import ./edit_promises {
   begins_rescue, has_filled, has_gone_back, has_marked, has_more_to_add, has_overpour, has_recorded,
   has_recorded_emptying, has_recorded_weight, has_turned_over, has_undone, has_unmarked,
-  is_latest_start, is_likely_start, is_over_plan, is_settled, is_to_the_book,
-  keeps_the_sale_from_the_jar,
+  is_box_over, is_under_way, is_latest_start, is_likely_start, is_over_plan, is_settled,
+  is_to_the_book, keeps_the_sale_from_the_jar,
 }
 import ./fields { Cell, Field }
 import ./formulas { Ingredient, Template }
 import ./marking
 import ./plan { plan_bake }
-import ./rescue { furthest_over, rescue }
 import ./weighings {
   Role, Weighing, dropping_restores_the_boxes, is_mid_rescue, latest_rescue, without_bowl,
   written_in,
@@ -185,13 +184,45 @@ fn Day.would_begin_rescue(self, cell: Cell, grams: Grams) -> Bool {
   proved require not @book.is_marked(cell.bowl)
   claim result == begins_rescue(self, cell, grams)
 
-  rows = @rows_of(cell.bowl)
-  is_under_way = is_mid_rescue(@weighings, cell.bowl)
-    and rows.any(row => row.is_overpoured())
-    and @has_additions(cell.bowl)
-  not is_under_way and rows.any(row => {
-    row.line.id == cell.line and grams > row.planned and grams != row.in_bowl()
-  })
+  if written_in(@weighings, cell.bowl, cell.line) == grams or @is_rescuing(cell.bowl) {
+    return false
+  }
+
+  if @rows_of(cell.bowl).any(row => row.line.id == cell.line and row.is_too_much(grams)) {
+    return true
+  }
+
+  // More from a made tub means less from the stores, which can put another box over.
+  were_over = @lines_over(cell.bowl)
+  @with_box(cell, grams).lines_over(cell.bowl).any(line => not were_over.has(line))
+}
+
+// Whether another overpour would join the bowl's latest rescue.
+pub fn Day.is_rescuing(self, id: BowlId) -> Bool {
+  claim result == is_under_way(self, id)
+
+  is_mid_rescue(@weighings, id) and @is_over(id) and @has_additions(id)
+}
+
+pub fn Day.is_over(self, id: BowlId) -> Bool {
+  claim result == has_overpour(self, id)
+
+  lines = @lines_over(id)
+  prove if lines.first() is some(line) { is_box_over(self, id, line) }
+  not lines.is_empty()
+}
+
+fn Day.lines_over(self, id: BowlId) -> List<Id> {
+  claim every line: Id { result.has(line) == is_box_over(self, id, line) }
+
+  @rows_of(id)
+    .filter(row => row.is_too_much(written_in(@weighings, id, row.line.id)))
+    .map(row => row.line.id)
+}
+
+// The day as it would be with that in one box.
+pub fn Day.with_box(self, cell: Cell, grams: Grams?) -> Day {
+  Day { ..self, weighings: @weighings + [Weighing { bowl: cell.bowl, line: cell.line, grams }] }
 }
 
 pub fn Day.has_additions(self, id: BowlId) -> Bool {
@@ -202,7 +233,7 @@ pub fn Day.has_additions(self, id: BowlId) -> Bool {
 
 fn Day.rub_out(edit self, cell: Cell) {
   if written_in(@weighings, cell.bowl, cell.line) is none { return }
-  is_still_over = @rows_of(cell.bowl).any(row => row.line.id != cell.line and row.is_overpoured())
+  is_still_over = @with_box(cell, none).is_over(cell.bowl)
   @record(cell, none, if is_still_over { :plain } else { :calls_off_rescues })
 }
 
@@ -252,49 +283,42 @@ fn Day.likely_rescue(self, id: BowlId) -> Int? {
     invariant if is_well_formed(@book) and has_overpour(self, id) {
       any first in 0..at {
         @weighings[first].bowl == id
-          and is_over_plan(@book, id, @weighings[first].line, @weighings[first].grams)
+          and is_over_plan(self, id, @weighings[first].line, @weighings[first].grams)
       }
     }
 
     if weighing.bowl != id { continue }
     grams = weighing.grams else continue
-    if not rows.any(row => row.line.id == weighing.line and grams > row.planned) { continue }
+    if not rows.any(row => row.line.id == weighing.line and row.is_too_much(grams)) { continue }
     if written_in(@weighings[..at], id, weighing.line) == grams { continue }
-    if was_settled(@book, @weighings[..at], id) { return at }
+    if @was_settled(at, id) { return at }
   }
 
   none
 }
 
-// Whether those weighings left the bowl with nothing over, or nothing to add.
-fn was_settled(book: Book, weighings: [Weighing], id: BowlId) -> Bool {
-  spec is_within_plan = every it in weighings {
-    it.bowl != id or not is_over_plan(book, id, it.line, it.grams)
-  }
-
-  claim result == is_settled(book, weighings, id)
-  claim if is_well_formed(book) and plan_bake(book).bowl(id) is not none and is_within_plan {
+// Whether the first `count` weighings left the bowl with nothing over today's plan, or nothing to
+// add.
+fn Day.was_settled(self, count: Int, id: BowlId) -> Bool {
+  proved require 0 <= count <= @weighings.size
+  claim result == is_settled(self, count, id)
+  claim if every it in @weighings[..count] {
+    it.bowl != id or not is_over_plan(self, id, it.line, it.grams)
+  } {
     result
   }
 
-  rows = (work_out(book, weighings).bowl(id) else return false).rows
-  proof if is_well_formed(book) and is_within_plan {
-    prove every line: Id {
-      not is_over_plan(book, id, line, written_in(weighings, id, line))
-    }
-
-    prove shows_plan(work_out(book, weighings), plan_bake(book), id)
-    prove every row in rows {
-      row.written is none or row.written == written_in(weighings, id, row.line.id)
-    }
-
-    prove every row in rows { (row.written else 0) <= row.planned }
-  }
-
-  furthest_over(rows) is none or rows.all(row => row.to_add() == 0)
+  earlier = @weighings[..count]
+  not @rows_of(id).any(row => row.is_too_much(written_in(earlier, id, row.line.id)))
+    or not Day { ..self, weighings: earlier }.has_additions(id)
 }
 
-// A bowl's rows with what's written in them, or no rows if it has left the sheet.
+// A bowl's rows as they're planned, or no rows if it has left the sheet.
 fn Day.rows_of(self, id: BowlId) -> List<Row> {
-  rescue(plan_bake(@book).bowl(id) else return [], @weighings).rows
+  claim every line: Id, grams: Grams? {
+    is_over_plan(self, id, line, grams)
+      == any row in result { row.line.id == line and row.is_too_much(grams) }
+  }
+
+  plan_bake(@book, @weighings).bowl(id)?.rows else []
 }

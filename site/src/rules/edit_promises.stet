@@ -1,6 +1,6 @@
 // What an edit promises her. Nothing here runs: these are the words of `Day.apply`'s claims.
 import ./bake { work_out }
-import ./book { Book, Id, Starter }
+import ./book { Book, Grams, Id, Starter }
 import ./bowls { Bake, Bowl, BowlId, total_drawn }
 import ./day { Day, Edit }
 import ./fields { Cell }
@@ -29,7 +29,7 @@ pub spec fn has_recorded(before: Day, after: Day, cell: Cell, grams: Int?, role:
 }
 
 // A weight that leaves a rescue with nothing to add is recorded a second time, as an addition.
-pub spec fn has_recorded_weight(before: Day, after: Day, cell: Cell, grams: Int) -> Bool {
+pub spec fn has_recorded_weight(before: Day, after: Day, cell: Cell, grams: Grams) -> Bool {
   (all, at) = (after.weighings, before.weighings.size)
   if all.size <= at { return false }
   role: Role = if begins_rescue(before, cell, grams) { :begins_rescue } else { :plain }
@@ -50,7 +50,12 @@ pub spec fn has_recorded_weight(before: Day, after: Day, cell: Cell, grams: Int)
 // Emptying a box calls off its bowl's rescues, if that leaves nothing over.
 pub spec fn has_recorded_emptying(before: Day, after: Day, cell: Cell) -> Bool {
   if written_in(before.weighings, cell.bowl, cell.line) is none { return identical(after, before) }
-  role: Role = if is_over_beside(before, cell) { :plain } else { :calls_off_rescues }
+  role: Role = if has_overpour(before.with_box(cell, none), cell.bowl) {
+    :plain
+  } else {
+    :calls_off_rescues
+  }
+
   has_recorded(before, after, cell, none, role)
 }
 
@@ -132,29 +137,36 @@ pub spec fn is_to_the_book(change: Edit) -> Bool {
     | :replace(_)
 }
 
-// Whether `grams` is more than the sheet says to weigh there.
-pub spec fn is_over_plan(book: Book, bowl: BowlId, line: Id, grams: Int?) -> Bool {
-  planned = plan_bake(book).bowl(bowl) else return false
-  any row in planned.rows { row.line.id == line and (grams else 0) > row.planned }
+// Whether `grams` is more than the sheet says to weigh there. Where a made tub is short, it has to
+// be more than the full need.
+pub spec fn is_over_plan(day: Day, bowl: BowlId, line: Id, grams: Int?) -> Bool {
+  planned = plan_bake(day.book, day.weighings).bowl(bowl) else return false
+  any row in planned.rows {
+    row.line.id == line and (grams else 0) > row.planned + row.lack()
+  }
 }
 
 pub spec fn is_box_over(day: Day, bowl: BowlId, line: Id) -> Bool {
-  is_over_plan(day.book, bowl, line, written_in(day.weighings, bowl, line))
+  is_over_plan(day, bowl, line, written_in(day.weighings, bowl, line))
 }
 
-pub spec fn is_over_beside(day: Day, cell: Cell) -> Bool {
-  any line: Id { line != cell.line and is_box_over(day, cell.bowl, line) }
-}
-
-// A rescue begins with a new weight that's over the plan, unless one is under way in that bowl,
-// with something still over and more to add.
-pub spec fn begins_rescue(day: Day, cell: Cell, grams: Int) -> Bool {
+// A rescue begins with a new weight that's over the plan, or that puts another of its bowl's boxes
+// over, unless one is under way there.
+pub spec fn begins_rescue(day: Day, cell: Cell, grams: Grams) -> Bool {
   not day.book.is_marked(cell.bowl)
-    and is_over_plan(day.book, cell.bowl, cell.line, grams)
     and written_in(day.weighings, cell.bowl, cell.line) != grams
-    and not (is_rescuing(day.weighings, cell.bowl)
-      and has_overpour(day, cell.bowl)
-      and has_more_to_add(day.book, day.weighings, cell.bowl))
+    and not is_under_way(day, cell.bowl)
+    and (is_over_plan(day, cell.bowl, cell.line, grams) or any line: Id {
+      is_box_over(day.with_box(cell, grams), cell.bowl, line)
+        and not is_box_over(day, cell.bowl, line)
+    })
+}
+
+// The bowl's latest rescue is unfinished, with something still over and more to add.
+pub spec fn is_under_way(day: Day, bowl: BowlId) -> Bool {
+  is_rescuing(day.weighings, bowl)
+    and has_overpour(day, bowl)
+    and has_more_to_add(day.book, day.weighings, bowl)
 }
 
 pub spec fn has_overpour(day: Day, bowl: BowlId) -> Bool {
@@ -200,13 +212,15 @@ pub spec fn is_latest_start(day: Day, bowl: BowlId, start: Int) -> Bool {
 pub spec fn is_likely_start(day: Day, bowl: BowlId, at: Int) -> Bool {
   weighing = day.weighings.get(at) else return false
   weighing.bowl == bowl
-    and is_over_plan(day.book, bowl, weighing.line, weighing.grams)
+    and is_over_plan(day, bowl, weighing.line, weighing.grams)
     and written_in(day.weighings[..at], bowl, weighing.line) != weighing.grams
-    and is_settled(day.book, day.weighings[..at], bowl)
+    and is_settled(day, at, bowl)
 }
 
-pub spec fn is_settled(book: Book, weighings: [Weighing], id: BowlId) -> Bool {
-  bowl = work_out(book, weighings).bowl(id) else return false
-  (every row in bowl.rows { (row.written else 0) <= row.planned })
-    or (every row in bowl.rows { row.target == (row.written else row.planned) })
+pub spec fn is_settled(day: Day, count: Int, id: BowlId) -> Bool {
+  if not 0 <= count <= day.weighings.size { return false }
+  earlier = day.weighings[..count]
+  (every line: Id {
+    not is_over_plan(day, id, line, written_in(earlier, id, line))
+  }) or not has_more_to_add(day.book, earlier, id)
 }

@@ -1,27 +1,63 @@
 // Works backward from the loaves that are ordered to tonight's starter feed.
+import ./bake { in_unmade_bowls }
 import ./book {
   Allowance, Book, Bread, Id, Line, Prep, Starter, has_own_ids, hundred_percent, is_well_formed,
   starter_id,
 }
 import ./bowls { Bake, Bowl, BowlId, Row, drawn, feed_id, rows_drawn, total_drawn }
 import ./promises {
-  bowl_count, covers_its_doughs, covers_its_levains, fewest_loads, fills_the_book,
-  follows_a_formula, has_made_tub, is_even_load, is_feed_of, is_in_full, is_load_in, is_load_of,
-  is_planned_tub, is_shared_out, is_tonights_feed, is_tub_of, keeps_within_made_tubs, loads_made,
-  loaves_made, meets_order, planned_yield, rest_of_order, whole_loaves,
+  bowl_count, covers_its_doughs, fewest_loads, fills_the_book, follows_a_formula, has_its_boxes,
+  moves_only_for_made_tubs, has_made_tub, is_even_load, is_fed_for, is_feed_of, is_in_full,
+  is_load_in, is_load_of, is_planned_tub, is_shared_out, is_tonights_feed, is_tub_of,
+  keeps_within_made_tubs, loads_made, loaves_made, meets_order, planned_yield, rest_of_order,
+  whole_loaves, with_margin,
 }
 import ./shares { is_near_share, share_out }
-import ./shortage { eke_out, replanning_fills_the_book, replanning_keeps_the_promises }
+import ./shortage {
+  eke_out, replanning_fills_the_book, replanning_keeps_the_draws, replanning_keeps_the_promises,
+}
+import ./weighings { Weighing }
 
-pub fn plan_bake(book: Book) -> Bake {
+// What's written only matters to the sharing of a made tub.
+pub fn plan_bake(book: Book, weighings: [Weighing]) -> Bake {
   // Every levain gets its starter, and what's kept back or to sell is still there.
   claim book.is_marked(feed_id)
     or result.feed.total - book.tub_scrapings - total_drawn(result.bowls, :starter, :planned)
       >= book.starter.kept + book.starter.to_sell
   claim is_tonights_feed(book, result.feed, result.bowls)
   claim every bowl in result.bowls { follows_a_formula(book, bowl) }
+  claim every bowl in result.bowls { has_its_boxes(bowl, in_unmade_bowls(book, weighings)) }
   claim if is_well_formed(book) { fills_the_book(book, result.bowls) }
   claim if is_well_formed(book) { keeps_within_made_tubs(book, result.bowls) }
+  claim if is_well_formed(book) { moves_only_for_made_tubs(book, result) }
+
+  full = plan_in_full(book)
+  bowls = eke_out(book, full, in_unmade_bowls(book, weighings))
+  proof replanning_keeps_the_promises(book, bowls, full)
+  proof if is_well_formed(book) {
+    prove every prep in book.preps {
+      book.is_marked(BowlId { formula: prep.id }) or not has_made_tub(book, :prep(prep.id))
+    }
+
+    replanning_fills_the_book(book, bowls, full)
+    if not book.is_marked(feed_id) {
+      prove not has_made_tub(book, :starter)
+      replanning_keeps_the_draws(bowls, full, :starter)
+    }
+  }
+
+  feed = book.mark_of(feed_id)?.as_bowl() else plan_feed(book, drawn(bowls, :starter))
+  prove if is_well_formed(book) and not book.is_marked(feed_id) {
+    is_fed_for(book, feed, total_drawn(full, :starter, :planned))
+  }
+
+  Bake { feed, bowls }
+}
+
+// The loads, levains and soakers as they would be if no made tub were short.
+pub fn plan_in_full(book: Book) -> List<Bowl> {
+  claim every bowl in result { follows_a_formula(book, bowl) and is_in_full(bowl.rows) }
+  claim if is_well_formed(book) { fills_the_book(book, result) }
 
   loads = plan_doughs(book)
   tubs = plan_preps(book, loads)
@@ -35,21 +71,10 @@ pub fn plan_bake(book: Book) -> Bake {
     prove every at, prep in book.preps { is_planned_tub(book, prep, tubs[at], loads + tubs) }
   }
 
-  asked = loads + tubs
-  prove every bowl in asked { follows_a_formula(book, bowl) }
-  prove if is_well_formed(book) { fills_the_book(book, asked) }
-  spec before = asked
-  bowls = eke_out(book, asked)
-  proof replanning_keeps_the_promises(book, bowls, before)
-  proof if is_well_formed(book) {
-    prove every prep in book.preps {
-      book.is_marked(BowlId { formula: prep.id }) or not has_made_tub(book, :prep(prep.id))
-    }
-
-    replanning_fills_the_book(book, bowls, before)
-  }
-
-  Bake { feed: book.mark_of(feed_id)?.as_bowl() else plan_feed(book, bowls), bowls }
+  bowls = loads + tubs
+  prove every bowl in bowls { follows_a_formula(book, bowl) }
+  prove if is_well_formed(book) { fills_the_book(book, bowls) }
+  bowls
 }
 
 fn plan_doughs(book: Book) -> List<Bowl> {
@@ -253,14 +278,14 @@ fn plan_prep(book: Book, prep: Prep, loads: [Bowl]) -> Bowl {
 }
 
 // If the jar is low, the feed takes more flour and water, and never makes less.
-fn plan_feed(book: Book, bowls: [Bowl]) -> Bowl {
-  claim result.total - book.tub_scrapings - total_drawn(bowls, :starter, :planned)
-    >= book.starter.kept + book.starter.to_sell
+pub fn plan_feed(book: Book, needed: Int) -> Bowl {
+  require needed >= 0
+  claim result.total - book.tub_scrapings - book.starter.kept - book.starter.to_sell
+    == with_margin(needed, book.starter.spare)
   claim result.rows[0].planned <= book.starter.in_jar
-  claim is_feed_of(book, result) and covers_its_levains(book, result, bowls)
+  claim is_feed_of(book, result)
 
   starter = book.starter
-  needed = drawn(bowls, :starter)
   total = needed + margin(needed, starter.spare) + book.tub_scrapings + starter.set_aside()
   seed = min(usual_seed(starter, total), starter.in_jar)
   rows = [Row(starter.lines[0], seed)] + weigh_up(total - seed, starter.lines[1..])

@@ -4,7 +4,7 @@ import ./sample
 fn weights(bowl: Bowl) -> List<Int> { bowl.rows.map(row => row.planned) }
 
 test "47 country loaves are mixed as 24 and 23, each with its own scrapings" {
-  loads = plan_bake(sample.bakery()).bowls_of(sample.country)
+  loads = plan_bake(sample.bakery(), []).bowls_of(sample.country)
 
   // 900 g baked at a 12% loss is 1,022.7 g of dough.
   expect loads.map(load => load.total) == [24 * 1_023 + 250, 23 * 1_023 + 250]
@@ -13,13 +13,13 @@ test "47 country loaves are mixed as 24 and 23, each with its own scrapings" {
 }
 
 test "one levain is built for all the doughs that share it" {
-  levain = plan_bake(sample.bakery()).bowls_of(sample.white_levain)[0]
+  levain = plan_bake(sample.bakery(), []).bowls_of(sample.white_levain)[0]
   expect levain.total == (2_554 + 2_449 + 3_646 + 1_941 + 1_528) + 364 + 40
   expect weights(levain) == [5_692, 5_692, 1_138]
 }
 
 test "tonight's feed seeds both levains and leaves what's kept back" {
-  feed = plan_bake(sample.bakery()).feed
+  feed = plan_bake(sample.bakery(), []).feed
   expect feed.total == (1_138 + 255) + 42 + 40 + 250
   expect weights(feed) == [157, 784, 784]
 }
@@ -27,14 +27,14 @@ test "tonight's feed seeds both levains and leaves what's kept back" {
 test "a jar that's low makes the same feed from more flour and water" {
   var book = sample.bakery()
   book.starter.in_jar = 100
-  expect weights(plan_bake(book).feed) == [100, 813, 812]
+  expect weights(plan_bake(book, []).feed) == [100, 813, 812]
 }
 
 test "with no orders, only the starter is fed" {
   var book = sample.bakery()
   for edit bread in book.breads { bread.ordered = 0 }
 
-  bake = plan_bake(book)
+  bake = plan_bake(book, [])
   expect bake.bowls.all(bowl => bowl.total == 0)
   expect bake.feed.total == 250 + 40
 }

@@ -5,7 +5,7 @@ import ./book {
 }
 import ./bowls { Bake, Bowl, BowlId, Row, feed_id, rows_drawn, total_drawn }
 import ./marks { Mark, scooped_from }
-import ./plan { piece_weight }
+import ./plan { piece_weight, plan_feed, plan_in_full }
 import ./shares { is_near_share }
 import ./turns { Spot, Turn, given_to, is_queue_of }
 import ./weighings { Weighing, written_in }
@@ -67,24 +67,44 @@ pub spec fn made_tub_gives(book: Book, tub: Mark) -> Int {
     - if tub.bowl.formula == starter_id { book.starter.kept + book.starter.to_sell } else { 0 }
 }
 
-// The unmade bowls get all that they need, or else all that the made ones have left of `supply`.
+// The bowls that share a made tub get all that they need, or else all that the others have left of
+// `supply`.
 pub spec fn is_eked_out(bowls: [Bowl], kind: Kind, supply: Int) -> Bool {
-  (taken, asked) = (total_drawn(bowls, kind, :taken), total_drawn(bowls, kind, :needed))
-  left = max(0, supply - taken)
-  total_drawn(bowls, kind, :planned) == taken + min(left, asked)
+  (left, asked) = (supply - total_drawn(bowls, kind, :taken), total_drawn(bowls, kind, :needed))
+  total_drawn(bowls, kind, :shared) == min(max(0, left), asked)
     and every bowl in bowls { gets_its_ration(bowl, kind, left, asked) }
 }
 
 pub spec fn gets_its_ration(bowl: Bowl, kind: Kind, left: Int, asked: Int) -> Bool {
-  every row in bowl.rows {
-    if row.line.kind == kind and row.needed is some(grams) {
-      if asked <= left {
-        row.planned == grams
-      } else {
-        is_near_share(row.planned, left, grams, asked)
-      }
-    }
+  every row in bowl.rows { row.line.kind != kind or has_its_ration(row, left, asked) }
+}
+
+// A box either holds no more than its share, or keeps what it holds.
+pub spec fn has_its_ration(row: Row, left: Int, asked: Int) -> Bool {
+  need = row.needed else return true
+  if row.is_over_share { return keeps_its_box(row, left, asked) }
+  (row.written else 0) <= row.planned and is_share_of(row.planned, need, left, asked)
+}
+
+pub spec fn is_share_of(grams: Int, need: Int, left: Int, asked: Int) -> Bool {
+  if asked <= max(0, left) {
+    grams == need
+  } else {
+    is_near_share(grams, max(0, left), need, asked)
   }
+}
+
+// It's planned at what it holds, up to its full need, and that's no less than a share would be.
+pub spec fn keeps_its_box(row: Row, left: Int, asked: Int) -> Bool {
+  row.written is some(holds)
+    and row.needed is some(need)
+    and row.planned == min(holds, need)
+    and is_at_least_a_share(holds, need, left, asked)
+}
+
+pub spec fn is_at_least_a_share(grams: Int, need: Int, left: Int, asked: Int) -> Bool {
+  opaque
+  grams >= need or (left <= asked and grams * asked >= max(0, left) * need)
 }
 
 // The whole loaves in a load's dough, less its scrapings.
@@ -297,7 +317,28 @@ pub spec fn has_same_plan(bowl: Bowl, other: Bowl) -> Bool {
       row.line == other.rows[at].line
         and row.needed == other.rows[at].needed
         and row.planned == other.rows[at].planned
+        and row.is_over_share == other.rows[at].is_over_share
     }
+}
+
+pub spec fn has_its_boxes(bowl: Bowl, weighings: [Weighing]) -> Bool {
+  every row in bowl.rows { row.written == written_in(weighings, bowl.id, row.line.id) }
+}
+
+// The book alone settles the plan of the feed, and of every bowl that draws on no made tub.
+pub spec fn moves_only_for_made_tubs(book: Book, bake: Bake) -> Bool {
+  full = plan_in_full(book)
+  (book.is_marked(feed_id) or is_fed_for(book, bake.feed, total_drawn(full, :starter, :planned)))
+    and bake.bowls.size == full.size
+    and every at, bowl in bake.bowls {
+      has_same_needs(bowl, full[at])
+        and ((any row in bowl.rows { has_made_tub(book, row.line.kind) })
+          or every count, row in bowl.rows { row.planned == full[at].rows[count].planned })
+    }
+}
+
+pub spec fn is_fed_for(book: Book, feed: Bowl, needed: Int) -> Bool {
+  0 <= needed <= Int.max_value() and has_same_plan(feed, plan_feed(book, needed))
 }
 
 // What can be got out of a tub in the end, with any rescue of its own.

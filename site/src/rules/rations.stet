@@ -89,6 +89,7 @@ pub spec fn is_same_but_for_target(row: Row, other: Row) -> Bool {
     and row.needed == other.needed
     and row.planned == other.planned
     and row.written == other.written
+    and row.is_over_share == other.is_over_share
     and row.wanted == other.wanted
 }
 

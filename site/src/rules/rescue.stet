@@ -14,6 +14,7 @@ pub fn rescue(bowl: Bowl, weighings: [Weighing]) -> Bowl {
     row.line == bowl.rows[at].line
       and row.needed == bowl.rows[at].needed
       and row.planned == bowl.rows[at].planned
+      and row.is_over_share == bowl.rows[at].is_over_share
       and row.written == written_in(weighings, bowl.id, row.line.id)
   }
 

@@ -2,9 +2,9 @@
 import ./bake { work_out }
 import ./book { Grams }
 import ./day { Day, Edit }
-import ./edit_promises { begins_rescue, has_more_to_add, has_overpour, is_box_over, is_over_plan }
+import ./edit_promises { begins_rescue, has_more_to_add, has_overpour, is_over_plan }
 import ./fields { Cell }
-import ./weighings { is_mid_rescue, written_in }
+import ./weighings { written_in }
 
 // Whatever the day held before, she overpours, goes on working at that bowl, records any additions
 // and presses "Undo this rescue".
@@ -16,7 +16,10 @@ pub fn overpour_and_undo(
   additions: [Edit],
 ) -> Day {
   proved require begins_rescue(before, cell, grams)
-  proved require every slip in slips { leaves_it_over(before, cell, slip) }
+  proved require every slip in slips {
+    slip is :set(:written(_), _) | :rub_out(_) and slip.bowl_written() == cell.bowl
+  }
+
   proved require every addition in additions {
     addition is :top_up(box, _) and box.bowl == cell.bowl
   }
@@ -27,11 +30,17 @@ pub fn overpour_and_undo(
   var day = before
   day.apply(:set(:written(cell), grams))
   for slip in slips {
-    invariant is_one_rescue_on(before, day, cell) and is_box_over(day, cell.bowl, cell.line)
+    invariant is_one_rescue_on(before, day, cell)
 
-    // Once the rescue is finished, another weight could begin the next.
-    is_unfinished = is_mid_rescue(day.weighings, cell.bowl) and day.has_additions(cell.bowl)
-    if is_unfinished or slip is :rub_out(_) { day.apply(slip) }
+    // Once the rescue is finished, another weight could begin the next. Emptying the last box
+    // that's over would call it off.
+    is_part_of_it = if slip is :rub_out(box) {
+      day.with_box(box, none).is_over(cell.bowl)
+    } else {
+      day.is_rescuing(cell.bowl)
+    }
+
+    if is_part_of_it { day.apply(slip) }
   }
 
   for addition in additions {
@@ -51,21 +60,11 @@ pub fn undo_only_overpour(before: Day, cell: Cell, grams: Grams) -> Day {
   proved require not has_overpour(before, cell.bowl)
     or not has_more_to_add(before.book, before.weighings, cell.bowl)
   proved require not before.book.is_marked(cell.bowl)
-  proved require is_over_plan(before.book, cell.bowl, cell.line, grams)
+  proved require is_over_plan(before, cell.bowl, cell.line, grams)
   proved require written_in(before.weighings, cell.bowl, cell.line) != grams
   claim identical(result, before)
 
   overpour_and_undo(before, cell, grams, [], [])
-}
-
-// She may write in or empty any box of the bowl, so long as the overpoured one stays over.
-pub spec fn leaves_it_over(day: Day, cell: Cell, slip: Edit) -> Bool {
-  match slip {
-    :set(:written(box), grams) =>
-      box.bowl == cell.bowl and (box != cell or is_over_plan(day.book, box.bowl, box.line, grams))
-    :rub_out(box) => box.bowl == cell.bowl and box != cell
-    else => false
-  }
 }
 
 // All that's new is one rescue in the cell's bowl.

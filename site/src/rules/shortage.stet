@@ -1,34 +1,41 @@
 // A tub that's made can't grow, so the bowls that need more than it has left go short.
 import ./book { Book, Id, Kind, is_well_formed, starter_id }
-import ./bowls { Bowl, BowlId, Row, drawn, rows_drawn, total_drawn }
+import ./bowls { Bowl, BowlId, Part, Row, rows_drawn, total_drawn }
 import ./marks { Mark, scooped_from }
 import ./promises {
-  bowl_count, fills_the_book, follows_a_formula, gets_its_ration, has_made_tub, has_same_needs,
-  is_eked_out, is_in_full, is_planned_tub, keeps_within_made_tubs, made_tub_gives,
-  makes_up_its_weight, planned_yield, shares_out_the_rest,
+  bowl_count, fills_the_book, follows_a_formula, gets_its_ration, has_its_boxes, has_its_ration,
+  has_made_tub, has_same_needs, is_eked_out, is_in_full, is_planned_tub, keeps_within_made_tubs,
+  made_tub_gives, makes_up_its_weight, planned_yield, shares_out_the_rest,
 }
 import ./shares { share_out }
+import ./sharing { are_recut, is_recut, left_of, share_around_boxes }
+import ./weighings { Weighing, written_in }
 
 part proofs/shortage
 
 // `bowls` are in the sheet's order, which settles ties.
-pub fn eke_out(book: Book, take bowls: List<Bowl>) -> List<Bowl> {
+pub fn eke_out(book: Book, bowls: [Bowl], weighings: [Weighing]) -> List<Bowl> {
   proved require every bowl in bowls { is_all_alike(bowl) and is_in_full(bowl.rows) }
-  claim are_replanned(result, old bowls)
+  claim are_replanned(result, bowls) and every bowl in result { has_its_boxes(bowl, weighings) }
   claim every kind: Kind {
-    not kind.is_made() or has_made_tub(book, kind) or plan_alike(result, old bowls, kind)
+    not kind.is_made() or has_made_tub(book, kind) or plan_alike(result, bowls, kind)
   }
 
   claim if is_well_formed(book) { keeps_within_made_tubs(book, result) }
 
   tubs = book.made_tubs()
-  var eked = bowls
+  var eked = bowls.map(bowl => with_boxes(bowl, weighings))
+  spec unshared = eked
   for at, tub in tubs {
-    invariant are_replanned(eked, old bowls) and every bowl in eked { makes_up_its_weight(bowl) }
+    invariant are_replanned(eked, bowls) and every bowl in eked { has_its_boxes(bowl, weighings) }
+    invariant if is_well_formed(book) {
+      every bowl in eked { makes_up_its_weight(bowl) }
+    }
+
     invariant every kind: Kind {
       not kind.is_made()
         or (any done in 0..at { kind == scooped_from(tubs[done].bowl.formula) })
-        or plan_alike(eked, old bowls, kind)
+        or share_alike(eked, unshared, kind)
     }
 
     invariant if is_well_formed(book) {
@@ -40,12 +47,12 @@ pub fn eke_out(book: Book, take bowls: List<Bowl>) -> List<Bowl> {
     spec before = eked
     eked = eke_out_tub(eked, scooped_from(tub.bowl.formula), supply_of(book, tub))
     proof if is_well_formed(book) {
-      prove plan_alike(before, old bowls, scooped_from(tub.bowl.formula))
-      prove every bowl in before { gets_its_share(bowl, scooped_from(tub.bowl.formula)) }
+      prove share_alike(before, unshared, scooped_from(tub.bowl.formula))
+      prove every bowl in before { is_unshared(bowl, scooped_from(tub.bowl.formula)) }
       prove every done in 0..at {
         is_eked_out(eked, scooped_from(tubs[done].bowl.formula), made_tub_gives(book, tubs[done]))
       } by {
-        planning_alike_keeps_the_shares(
+        sharing_alike_keeps_the_shares(
           eked,
           before,
           scooped_from(tubs[done].bowl.formula),
@@ -56,6 +63,16 @@ pub fn eke_out(book: Book, take bowls: List<Bowl>) -> List<Bowl> {
   }
 
   eked
+}
+
+fn with_boxes(bowl: Bowl, weighings: [Weighing]) -> Bowl {
+  claim has_same_needs(result, bowl) and has_its_boxes(result, weighings)
+  claim every at, row in result.rows {
+    row.planned == bowl.rows[at].planned and not row.is_over_share
+  }
+
+  rows = bowl.rows.map(row => row.unshared(written_in(weighings, bowl.id, row.line.id)))
+  Bowl(bowl.id, bowl.total, rows)
 }
 
 // A bowl is made or not as a whole.
@@ -72,58 +89,43 @@ fn supply_of(book: Book, tub: Mark) -> Int {
   max(0, tub.total() - book.tub_scrapings) - set_aside
 }
 
-fn eke_out_tub(take bowls: List<Bowl>, kind: Kind, supply: Int) -> List<Bowl> {
-  proved require kind.is_made()
-    and every bowl in bowls { is_all_alike(bowl) and makes_up_its_weight(bowl) }
-  spec is_untouched = every bowl in old bowls { gets_its_share(bowl, kind) }
-  claim result.size == (old bowls).size
-  claim every at, bowl in result { is_cut_back(bowl, (old bowls)[at], kind) }
-  claim if is_untouched { is_eked_out(result, kind, supply) }
-
-  left = max(0, supply - drawn(bowls, kind, :taken))
-  proof if is_untouched { full_rows_draw_their_needs(bowls, kind) }
-  if drawn(bowls, kind, :needed) <= left { return bowls }
-  eked = cut_all_back(bowls, kind, left)
-  proof replanning_keeps_the_draws(eked, bowls, kind)
-  eked
-}
-
-fn cut_all_back(bowls: [Bowl], kind: Kind, left: Int) -> List<Bowl> {
-  spec asked = total_drawn(bowls, kind, :needed)
-  spec is_untouched = every bowl in bowls { gets_its_share(bowl, kind) }
-  proved require kind.is_made() and 0 <= left < asked
-  proved require every bowl in bowls { is_all_alike(bowl) and makes_up_its_weight(bowl) }
+fn eke_out_tub(bowls: [Bowl], kind: Kind, supply: Int) -> List<Bowl> {
+  spec is_untouched = every bowl in bowls { is_unshared(bowl, kind) and makes_up_its_weight(bowl) }
+  proved require kind.is_made() and every bowl in bowls { is_all_alike(bowl) }
   claim result.size == bowls.size
   claim every at, bowl in result { is_cut_back(bowl, bowls[at], kind) }
   claim if is_untouched {
-    every bowl in result { gets_its_ration(bowl, kind, left, asked) }
+    every bowl in result { makes_up_its_weight(bowl) }
   }
 
-  claim if is_untouched {
-    total_drawn(result, kind, :planned) == total_drawn(bowls, kind, :taken) + left
+  claim if is_untouched { is_eked_out(result, kind, supply) }
+
+  takers = bowls.flat_map(bowl => rows_taking(bowl.rows, kind))
+  prove takers == all_takers(bowls, kind)
+  shares = share_around_boxes(takers, kind, supply)
+  spec left = left_of(shares, kind, supply)
+  spec asked = rows_drawn(shares, kind, :needed)
+  prove if is_untouched {
+    every row in takers { not row.is_over_share }
   }
 
-  needs = bowls.flat_map(bowl => needs_in(bowl.rows, kind))
-  prove needs == all_needs(bowls, kind)
-  proof needs_add_up(bowls, kind)
-  shares = share_out(left, needs)
-  prove every at, share in shares { share <= needs[at] }
   var eked = List<Bowl>(), next = 0
   for at, bowl in bowls {
-    invariant eked.size == at and next == all_needs(bowls[..at], kind).size and next <= needs.size
+    invariant eked.size == at and next == all_takers(bowls[..at], kind).size and next <= takers.size
     invariant every done, cut in eked { is_cut_back(cut, bowls[done], kind) }
     invariant if is_untouched {
-      every cut in eked { gets_its_ration(cut, kind, left, asked) }
+      every cut in eked {
+        makes_up_its_weight(cut) and gets_its_ration(cut, kind, left, asked)
+      }
     }
 
-    invariant if is_untouched {
-      total_drawn(eked, kind, :planned)
-        == total_drawn(bowls[..at], kind, :taken) + shares[..next].sum()
+    invariant every part: Part {
+      total_drawn(eked, kind, part) == rows_drawn(shares[..next], kind, part)
     }
 
-    count = needs_in(bowl.rows, kind).size
+    count = bowl.rows.count(row => row.line.kind == kind)
     proof bowls_come_in_order(bowls, kind, at)
-    prove needs[next..next + count] == needs_of(bowl.rows, kind)
+    prove takers[next..next + count] == takers_in(bowl.rows, kind)
     cut = cut_back(bowl, kind, shares[next..next + count])
     prove if is_untouched { gets_its_ration(cut, kind, left, asked) }
     eked.push(cut)
@@ -133,59 +135,50 @@ fn cut_all_back(bowls: [Bowl], kind: Kind, left: Int) -> List<Bowl> {
   eked
 }
 
-fn needs_in(rows: [Row], kind: Kind) -> List<Int> {
-  claim result == needs_of(rows, kind)
+fn rows_taking(rows: [Row], kind: Kind) -> List<Row> {
+  claim result == takers_in(rows, kind)
 
-  rows.map(row => row.draw(kind, :needed)).filter(grams => grams > 0)
+  rows.filter(row => row.line.kind == kind)
 }
 
-// `shares` has a weight for each row that needs some of `kind`.
-fn cut_back(bowl: Bowl, kind: Kind, shares: [Int]) -> Bowl {
-  spec needs = needs_of(bowl.rows, kind)
-  proved require kind.is_made() and is_all_alike(bowl) and makes_up_its_weight(bowl)
-  proved require shares.size == needs.size and every at, share in shares { 0 <= share <= needs[at] }
-  claim is_cut_back(result, bowl, kind)
-  claim if gets_its_share(bowl, kind) {
-    rows_drawn(result.rows, kind, :planned) == rows_drawn(bowl.rows, kind, :taken) + shares.sum()
-  }
-
-  claim if gets_its_share(bowl, kind) {
-    every row in result.rows { takes_a_share(row, kind, needs, shares) }
-  }
+// `shares` are to take the places of the rows that take `kind`.
+fn cut_back(bowl: Bowl, kind: Kind, shares: [Row]) -> Bowl {
+  proved require kind.is_made() and is_all_alike(bowl)
+  proved require are_recut(shares, takers_in(bowl.rows, kind))
+  claim is_cut_back(result, bowl, kind) and takes_the_shares(result.rows, kind, shares)
+  claim if is_unshared(bowl, kind) and makes_up_its_weight(bowl) { makes_up_its_weight(result) }
 
   rows = with_shares(bowl.rows, kind, shares)
-  if rows.all(row => row.lack() == 0) {
-    prove if gets_its_share(bowl, kind) {
-      every at, row in rows { row.planned == bowl.rows[at].planned }
-    }
-
-    return bowl
+  if not bowl.goes_short() and rows.all(row => row.lack() == 0) {
+    prove every at, row in rows { row.planned == bowl.rows[at].planned }
+    return Bowl(bowl.id, bowl.total, rows)
   }
 
   filled = make_up(bowl.total, rows)
-  prove rows_drawn(filled, kind, :planned) == rows_drawn(rows, kind, :planned)
+  prove every part: Part {
+    rows_drawn(filled, kind, part) == rows_drawn(rows, kind, part)
+  }
+
   Bowl(bowl.id, bowl.total, filled)
 }
 
-fn with_shares(rows: [Row], kind: Kind, shares: [Int]) -> List<Row> {
-  spec needs = needs_of(rows, kind)
-  proved require kind.is_made()
-  proved require shares.size == needs.size and every at, share in shares { 0 <= share <= needs[at] }
+fn with_shares(rows: [Row], kind: Kind, shares: [Row]) -> List<Row> {
+  proved require are_recut(shares, takers_in(rows, kind))
   claim result.size == rows.size and every at, row in result { is_cut_row(row, rows[at], kind) }
-  claim every row in result { takes_a_share(row, kind, needs, shares) }
-  claim rows_drawn(result, kind, :planned) == rows_drawn(rows, kind, :taken) + shares.sum()
+  claim takes_the_shares(result, kind, shares)
 
   var cut = List<Row>(), next = 0
   for at, row in rows {
-    invariant cut.size == at and next == needs_of(rows[..at], kind).size and next <= needs.size
+    invariant cut.size == at and next == takers_in(rows[..at], kind).size and next <= shares.size
     invariant every done, it in cut { is_cut_row(it, rows[done], kind) }
-    invariant every it in cut { takes_a_share(it, kind, needs, shares) }
-    invariant rows_drawn(cut, kind, :planned)
-      == rows_drawn(rows[..at], kind, :taken) + shares[..next].sum()
+    invariant every it in cut { it.line.kind != kind or shares.has(it) }
+    invariant every part: Part {
+      rows_drawn(cut, kind, part) == rows_drawn(shares[..next], kind, part)
+    }
 
     proof rows_come_in_order(rows, kind, at)
-    if row.draw(kind, :needed) > 0 {
-      cut.push(row.planned_at(shares[next]))
+    if row.line.kind == kind {
+      cut.push(shares[next])
       next += 1
     } else {
       cut.push(row)
@@ -201,6 +194,7 @@ fn make_up(total: Int, rows: [Row]) -> List<Row> {
   claim every at, row in result {
     row.line == rows[at].line
       and row.needed == rows[at].needed
+      and row.written == rows[at].written
       and (not row.line.kind.is_made() or row == rows[at])
   }
 

@@ -54,3 +54,39 @@ test "the other doughs share what an overpour leaves of a made levain, until it'
   tab.click("Undo this rescue")
   expect tab.texts(css("main section")) == before
 }
+
+// Each load of baguettes needs 2,065 g of levain, and has a share of 2,045 g.
+fn short_of_levain() -> BrowserTab {
+  tab = open_tab("/")
+  tab.click("Mark as made: White levain")
+  fill(tab, "Baguette: Loaves ordered", "90")
+  tab
+}
+
+const levain = "Baguette, load 1: White levain, actual"
+
+test "a box that's over its share but within its need is planned at what it holds" {
+  set_time_limit(120s)
+  tab = short_of_levain()
+  fill(tab, levain, "2,060")
+  expect weights(tab, "2-1") == "8,263 5,454 2,060 182 41"
+  expect shortage(tab, "2-1") == ["Planned 5 g short of White levain."]
+  expect tab.texts(css("#bowl-2-1 .note p")) == ["What’s written is just as planned."]
+  expect tab.texts(css("#bowl-6-1 header p")) == ["10,422 g left, 0 g spare"]
+  expect tab.texts(css("#bowl-6-1 .shortage"))
+    == ["It’s 120 g short of what unmade bowls need, after what’s in their boxes."]
+  tab.click("Baguette, load 1: White levain, 2,060 g")
+  expect tab.texts(css("#sum-0 .line")) == ["White levain, actual 2,060 g", "= 2,060 g"]
+}
+
+test "a scoop that puts the bowl's flour over is undone by itself" {
+  set_time_limit(120s)
+  tab = short_of_levain()
+  fill(tab, "Baguette, load 1: White flour, actual", "8,272")
+  before = tab.texts(css("main section"))
+  fill(tab, levain, "2,060")
+  expect tab.is_visible("Baguette, load 1: White flour over the plan, 9 g")
+  tab.click("Undo this rescue")
+  expect tab.texts(css("main section")) == before and tab.value(levain) == ""
+  expect tab.value("Baguette, load 1: White flour, actual") == "8,272"
+}

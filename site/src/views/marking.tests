@@ -175,7 +175,8 @@ test "keeping back starter that a made levain took is warned of, and the other g
   expect tab.texts(css(".accounts .short")) == ["More than the feed can give −53 g"]
   expect tab.count(css(".overdrawn")) == 0
   fill(tab, "Rye sour: Starter, actual", "100")
-  expect tab.texts(css(".overdrawn .figure")) == ["−153 g"]
+  expect shortage(tab, "0-1") == ["It’s overdrawn, at −153 g.", "It’s 155 g short"]
+  expect weights(tab, "7-1") == "2,634 2,370 100" and tab.count(css(".overdrawn")) == 0
 }
 
 test "a loaf that won't fit the mixer isn't warned of once its loads are all made" {

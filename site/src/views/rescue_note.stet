@@ -120,13 +120,8 @@ fn is_overdrawn(kind: Kind) -> Bool {
 pub view Overdrawn(row: Row) {
   kind = row.line.kind
 
-  if not is_overdrawn(kind) { return }
-
-  // A tub that only made bowls have overdrawn says so itself.
-  if desk.sheet.ledger.entries.get(:remainder(kind))?.amount
-      == desk.sheet.ledger.amount(:spare(kind)) {
-    return
-  }
+  // A made tub says so itself, and its bowls are planned around that.
+  if not is_overdrawn(kind) or desk.sheet.ledger.has(:remainder(kind)) { return }
   <p class="note pending trouble overdrawn">
     <strong>"{row.line.name} is overdrawn, at " <Number of={:spare(kind)}/> ". "</strong>
     match kind {

@@ -10,18 +10,22 @@ pub view TubShortage(kind: Kind) {
     <p class="shortage" role="status">
       <strong>"It’s overdrawn, at " <Number of={:remainder(kind)}/> ". "</strong>
       if kind == :starter and desk.book.starter.to_sell > 0 {
-        "It can’t give all that made levains took and that’s kept back or to sell, so the others get none."
+        "It can’t give all that’s in levains and that’s kept back or to sell, so the others get none."
       } else if kind == :starter {
-        "It can’t give all that made levains took and that’s kept back, so the others get none."
+        "It can’t give all that’s in levains and that’s kept back, so the others get none."
       } else {
-        "Made bowls took more than it can give, so the others get none."
+        "Doughs hold more than it can give, so the others get none."
       }
     </p>
   }
   if desk.sheet.ledger.has(:tub_lack(kind)) {
     <p class="shortage" role="status">
       <strong>"It’s " <Number of={:tub_lack(kind)}/> " short "</strong>
-      "of the " <Number of={:asked(kind)}/> " that unmade bowls need."
+      if has_box_over_its_share(kind) {
+        "of what unmade bowls need, after what’s in their boxes."
+      } else {
+        "of the " <Number of={:asked(kind)}/> " that unmade bowls need."
+      }
       if kind == :starter {
         " They get none of what’s kept back"
         if desk.book.starter.to_sell > 0 { " or to sell." } else { "." }
@@ -30,7 +34,13 @@ pub view TubShortage(kind: Kind) {
   }
 }
 
-// Whether made bowls took more than a made tub can give.
+fn has_box_over_its_share(kind: Kind) -> Bool {
+  desk.sheet.bake.bowls.any(bowl => {
+    bowl.rows.any(row => row.line.kind == kind and row.is_over_share)
+  })
+}
+
+// Whether bowls already hold more than a made tub can give.
 pub fn is_overtaken(kind: Kind) -> Bool {
   desk.sheet.ledger.has(:remainder(kind)) and desk.sheet.ledger.number(:remainder(kind)) < 0
 }

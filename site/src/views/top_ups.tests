@@ -62,3 +62,32 @@ test "doughs are topped up in the sheet's order, and what they go short isn't ov
   expect tab.is_visible("Seeded tin: White levain short, 62 g")
   expect additions(tab, "5-1") == [] and tab.is_visible("Honey oat: White levain short, 228 g")
 }
+
+test "the working of a top-up shows what the bowls hold, and the top-ups before it" {
+  set_time_limit(120s)
+  tab = open_tab("/")
+  for (bread, grams) in [("Baguette", "4,100"), ("Honey oat", "1,300"), ("Seeded tin", "1,900")] {
+    fill(tab, "{bread}: White levain, actual", grams)
+  }
+
+  tab.click("Honey oat: White levain in the end, 1,438 g")
+  tab.click(css("#sum-0 button", text: "White levain for the top-up 138 g"))
+  expect tab.texts(css("#sum-1 .sum > .line")) == [
+    "Left for top-ups White levain 179 g",
+    "− White levain for the top-up Seeded tin 41 g",
+    "at least Nothing 0 g",
+    "at most White levain under the plan 228 g",
+  ]
+  tab.click(css("#sum-1 button", text: "Left for top-ups White levain 179 g"))
+  expect tab.texts(css("#sum-2 .amount")).join(" ").replace(" g", "")
+    == "12,522 40 0 2,554 2,449 4,100 1,900 1,300 179"
+}
+
+test "a bowl that's over in one box can still end below its plan" {
+  set_time_limit(120s)
+  tab = open_tab("/")
+  fill(tab, "Baguette: White levain, actual", "4,500")
+  fill(tab, "Honey oat: White levain, actual", "1,200")
+  fill(tab, "Honey oat: Water, actual", "4,440")
+  expect tab.texts(css("#bowl-5-1 .note p"))[1].ends_with("g, which is still less than planned.")
+}

@@ -41,7 +41,7 @@ pub fn edit_for(today: Day, choice: Choice) -> Edit {
     :pour(bowl, row, percent) => pour(today, bowl, row, planned => planned * percent / 100)
     :pour_grams(bowl, row, grams) => pour(today, bowl, row, _ => grams)
     :mark(bowl) => {
-      bake = plan_bake(book)
+      bake = plan_bake(book, today.weighings)
       :mark(pick(bake.bowls + [bake.feed], bowl).id)
     }
     :unmark(mark) => :unmark(pick(book.marks.map(it => it.bowl) + [feed_id], mark))
@@ -78,7 +78,7 @@ fn field_for(today: Day, which: u8, id: Int) -> Field {
 }
 
 fn pour(today: Day, which_bowl: u8, which_row: u8, grams: fn(Int) -> Int) -> Edit {
-  bake = plan_bake(today.book)
+  bake = plan_bake(today.book, today.weighings)
   bowl = pick([bake.feed] + bake.bowls.reversed(), which_bowl)
   row = pick(bowl.rows, which_row)
   set_within_limits(:written(cell_of(bowl, row)), grams(row.planned))

@@ -15,8 +15,8 @@ import ../rules/promises {
 }
 import ../rules/shares { is_near_share }
 import ./entered {
-  shows_bakehouse, shows_book, shows_bread, shows_formula, shows_lacks, shows_mark, shows_need,
-  shows_needs, shows_percents, shows_piece, shows_prep, shows_remainder, shows_row_need,
+  shows_bakehouse, shows_book, shows_boxes, shows_bread, shows_formula, shows_lacks, shows_mark,
+  shows_need, shows_needs, shows_percents, shows_piece, shows_prep, shows_remainder, shows_row_need,
   shows_shortages, shows_weight, shows_weights,
 }
 import ./figures { Figure }
@@ -25,7 +25,7 @@ import ./made {
   enter_made, enter_made_load, enter_rest_of_order, loaves_of, mark_shows_its_bowl, shows_made_load,
 }
 import ./shortage { enter_remainder, enter_short_bowl, need_of, shows_ration }
-import ./typed { feed_place }
+import ./typed { enter_boxes, feed_place }
 
 pub fn enter_plan(edit ledger: Ledger, book: Book, bake: Bake) {
   proved require shows_book(ledger, book) and is_laid_out(book, bake) and is_planned(book, bake)
@@ -36,6 +36,7 @@ pub fn enter_plan(edit ledger: Ledger, book: Book, bake: Bake) {
     and every bowl in bake.bowls { is_blank_if_made(book, bowl) }
   claim ledger.keeps(old ledger) and shows_weights(ledger, bake.feed)
   claim shows_shortages(ledger, book, bake.bowls)
+  claim shows_boxes(ledger, bake.feed) and every bowl in bake.bowls { shows_boxes(ledger, bowl) }
   claim every bowl in bake.bowls { shows_weights(ledger, bowl) }
   claim shows_need(ledger, bake, :starter)
   claim every prep in book.preps { shows_need(ledger, bake, :prep(prep.id)) }
@@ -63,6 +64,8 @@ pub fn enter_plan(edit ledger: Ledger, book: Book, bake: Bake) {
   }
 
   enter_starter(edit ledger, book, bake, takers)
+  enter_boxes(edit ledger, [bake.feed])
+  enter_boxes(edit ledger, bake.bowls)
   prove every tub in book.marks { not is_a_tub(book, tub) or shows_mark(ledger, tub) }
   enter_shortages(edit ledger, book, bake.bowls, takers)
   enter_totals(edit ledger, book)
@@ -126,6 +129,7 @@ fn enter_starter(edit ledger: Ledger, book: Book, bake: Bake, takers: [Bowl]) {
 fn enter_shortages(edit ledger: Ledger, book: Book, bowls: [Bowl], takers: [Bowl]) {
   proved require keeps_within_made_tubs(book, bowls) and is_permutation(takers, bowls)
   proved require shows_bakehouse(ledger, book) and every bowl in bowls { shows_needs(ledger, bowl) }
+  proved require every bowl in bowls { shows_boxes(ledger, bowl) }
   proved require every tub in book.marks { not is_a_tub(book, tub) or shows_mark(ledger, tub) }
   claim ledger.keeps(old ledger) and shows_shortages(ledger, book, bowls)
   claim every bowl in bowls { shows_weights(ledger, bowl) }

@@ -4,7 +4,9 @@ import ../rules/bowls { Bake, Bowl, BowlId, Row, total_drawn }
 import ../rules/fields { Cell }
 import ../rules/marks { Mark, scooped_from }
 import ../rules/plan { most_per_load, piece_weight }
-import ../rules/promises { feed_gives, is_a_tub, made_tub_gives, potted, spare_of, tub_gives }
+import ../rules/promises {
+  beyond, feed_gives, is_a_tub, made_tub_gives, potted, spare_of, tub_gives,
+}
 import ./ledger { Ledger }
 
 pub spec fn shows_book(ledger: Ledger, book: Book) -> Bool {
@@ -57,6 +59,16 @@ pub spec fn shows_weights(ledger: Ledger, bowl: Bowl) -> Bool {
     and every row in bowl.rows { shows_weight(ledger, bowl.id, row) }
 }
 
+pub spec fn shows_boxes(ledger: Ledger, bowl: Bowl) -> Bool {
+  every row in bowl.rows {
+    shows_written(ledger, Cell { bowl: bowl.id, line: row.line.id }, row)
+  }
+}
+
+pub spec fn shows_written(ledger: Ledger, cell: Cell, row: Row) -> Bool {
+  row.written is none or ledger.shown(:typed(:written(cell))) == row.in_bowl()
+}
+
 // A made bowl's lines may no longer be in the book.
 pub spec fn shows_percents(ledger: Ledger, rows: [Row]) -> Bool {
   every row in rows {
@@ -82,9 +94,10 @@ pub spec fn shows_row_need(ledger: Ledger, bowl: Bowl, row: Row) -> Bool {
 // What a made tub has left, what's needed of it, and how short it is.
 pub spec fn shows_remainder(ledger: Ledger, bowls: [Bowl], kind: Kind, supply: Int) -> Bool {
   (left, asked) = (supply - total_drawn(bowls, kind, :taken), total_drawn(bowls, kind, :needed))
+  lack = beyond(asked, left) + total_drawn(bowls, kind, :forgone)
   ledger.shown(:remainder(kind)) == left
     and ledger.shown(:asked(kind)) == asked
-    and (asked <= max(0, left) or ledger.shown(:tub_lack(kind)) == asked - max(0, left))
+    and (lack == 0 or ledger.shown(:tub_lack(kind)) == lack)
 }
 
 pub spec fn shows_lacks(ledger: Ledger, bowl: Bowl) -> Bool {
@@ -126,7 +139,7 @@ pub spec fn shows_box(ledger: Ledger, cell: Cell, row: Row, is_rescued: Bool) ->
 }
 
 pub spec fn shows_actual(ledger: Ledger, cell: Cell, row: Row) -> Bool {
-  (row.written is none or ledger.shown(:typed(:written(cell))) == row.in_bowl())
+  shows_written(ledger, cell, row)
     and (not row.is_overpoured() or ledger.shown(:overpour(cell)) == row.in_bowl() - row.planned)
 }
 

@@ -13,9 +13,9 @@ import ../rules/turns { Turn, is_queue_of }
 import ../rules/weighings { Weighing }
 import ./arithmetic { Exact }
 import ./entered {
-  shows_actual, shows_addition, shows_bakehouse, shows_box, shows_extra, shows_extras, shows_need,
-  shows_outcome, shows_sale, shows_spare_prep, shows_spare_starter, shows_top_up, shows_top_ups,
-  shows_weights, shows_writing,
+  shows_actual, shows_addition, shows_bakehouse, shows_box, shows_boxes, shows_extra, shows_extras,
+  shows_need, shows_outcome, shows_sale, shows_spare_prep, shows_spare_starter, shows_top_up,
+  shows_top_ups, shows_weights, shows_writing,
 }
 import ./figures { Figure }
 import ./ledger { Ledger, Step, at_least, at_most, minus, not_below_zero, over, plus, times }
@@ -27,6 +27,8 @@ pub fn enter_rescues(edit ledger: Ledger, book: Book, bake: Bake, weighings: [We
   proved require is_laid_out(book, bake) and is_in_stages(book, bake) and is_rescued(book, bake)
   proved require shows_bakehouse(ledger, book) and shows_weights(ledger, bake.feed)
   proved require every bowl in bake.bowls { shows_weights(ledger, bowl) }
+  proved require shows_boxes(ledger, bake.feed)
+    and every bowl in bake.bowls { shows_boxes(ledger, bowl) }
   proved require shows_need(ledger, bake, :starter)
   proved require every prep in book.preps { shows_need(ledger, bake, :prep(prep.id)) }
   claim ledger.keeps(old ledger) and shows_outcome(ledger, bake.feed)
@@ -223,9 +225,10 @@ fn usable(ledger: Ledger, book: Book, tub: Bowl) -> List<Step> {
   [plus(made), minus(:typed(:tub_scrapings)), not_below_zero()]
 }
 
-// Enters what's written in a bowl's boxes, and what the formula then asks for.
+// Enters a bowl's overpours, and what the formula then asks for.
 fn enter_writing(edit ledger: Ledger, bowl: Bowl, weighings: [Weighing]) {
-  proved require shows_weights(ledger, bowl) and asks_for_its_formula(bowl.rows)
+  proved require shows_weights(ledger, bowl) and shows_boxes(ledger, bowl)
+  proved require asks_for_its_formula(bowl.rows)
   claim ledger.keeps(old ledger) and shows_writing(ledger, bowl)
 
   ledger.turn_to_bowl(bowl.id)
@@ -234,7 +237,6 @@ fn enter_writing(edit ledger: Ledger, bowl: Bowl, weighings: [Weighing]) {
     invariant every done in bowl.rows[..at] { shows_actual(ledger, cell_of(bowl, done), done) }
 
     (cell, name) = (cell_of(bowl, row), row.line.name)
-    ledger.typed(:written(cell), "{name}, actual", row.written else continue)
     if row.is_overpoured() {
       ledger.work(:overpour(cell), "{name} over the plan", [
         plus(:typed(:written(cell))),

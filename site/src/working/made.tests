@@ -8,7 +8,7 @@ import ./sheet { Sheet }
 
 // The sample bakery, with one load made as planned, and the levain and the feed behind it.
 fn bakery_with(load: BowlId) -> Book {
-  plan = plan_bake(bakery())
+  plan = plan_bake(bakery(), [])
   made = [load, BowlId { formula: white_levain }, feed_id]
   Book { ..bakery(), marks: made.map(id => Mark(plan.bowl(id) else panic("it's in the sample"))) }
 }

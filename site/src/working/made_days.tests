@@ -281,9 +281,8 @@ test "the shop gets what it can of its order, and never what's kept back or give
   expect ledger.entries.get(:to_pot)?.amount.number == if ordered > 0 { potted } else { none }
   expect ledger.entries.get(:shop_lack)?.amount.number
     == if potted < ordered { ordered - potted } else { none }
-  if to_come > max(0, in_tub - kept - ordered) {
-    expect is_over and ledger.number(:spare(:starter)) < 0
-  }
+  expect to_come <= max(0, in_tub - kept - ordered)
+    or (is_over and not day.book.is_marked(feed_id) and ledger.number(:spare(:starter)) < 0)
 
   tomorrow = day.after([:new_day]).book.starter
   expect tomorrow.to_sell == ordered
@@ -299,7 +298,7 @@ test "until the feed is made, a sale moves no planned weight but the feed's" (
   for step in steps { take_step(edit day, step) }
 
   unmade = day.without_marks()
-  before = plan_bake(unmade.after([:set(:to_sell, 0)]).book)
-  after = plan_bake(unmade.after([:set(:to_sell, grams)]).book)
+  before = plan_bake(unmade.after([:set(:to_sell, 0)]).book, day.weighings)
+  after = plan_bake(unmade.after([:set(:to_sell, grams)]).book, day.weighings)
   expect after.bowls == before.bowls and after.feed.total == before.feed.total + grams
 }

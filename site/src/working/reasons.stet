@@ -7,6 +7,7 @@ pub fn reason(figure: Figure, first: Figure?) -> Str? {
   match first {
     some(:as_marked(_)) => "This bowl is made, so nothing changes what it holds."
     some(:remainder(_)) => "The tub is made and can’t grow, so each bowl gets a share by its need."
+    some(:typed(:written(_))) => "Its box holds more than its share of a made tub, and keeps that."
     some(:from_stores(_)) => "The stores share out all that the tubs don’t supply."
     else => usual_reason(figure)
   }
@@ -17,7 +18,8 @@ table usual_reason(figure: Figure) -> Str? {
   :most_per_load(_)                      => "A loaf is never split between two loads."
   :weight(_) or :need(_)                 => "Its share of the bowl is its share of the whole formula."
   :from_stores(_)                        => "A bowl that goes short still makes its full weight."
-  :remainder(_)                          => "What made bowls took, and any starter that’s kept back or to sell, comes off first."
+  :remainder(_)                          => "What made bowls took, what’s in a box that’s over its share, and any starter that’s kept back or to sell, comes off first."
+  :asked(_)                              => "A box that’s over its share keeps what it holds, so it isn’t counted here."
   :loaves_made(_)                        => "Each made load counts for the whole loaves in its dough, less scrapings."
   :margin(_)                             => "A little more than is needed, which is what a rescue can draw on."
   :fresh_feed                            => "If the jar is low, flour and water make up the difference."

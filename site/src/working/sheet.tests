@@ -73,11 +73,11 @@ test "after any edits, no rescue overdraws a tub, or goes short while it has som
     if left < 0 {
       expect takers.all(row => row.to_add() == 0)
 
-      // Only an overpour can overdraw it, or the bowls that are made taking all that's planned, or
+      // Only an overpour can overdraw it, or all that's planned being in the bowls already, or
       // the tub going short itself.
       ends_short = kind is :prep(id) and sheet.bake.tub(id).made() < sheet.bake.tub(id).total
       is_overtaken = (kind == :jar or sheet.ledger.has(:remainder(kind)))
-        and takers.all(row => row.needed is none or row.planned == 0)
+        and takers.all(row => row.needed is none or row.planned == (row.written else 0))
       expect takers.any(row => row.is_overpoured()) or is_overtaken or ends_short
     }
   }

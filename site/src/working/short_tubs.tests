@@ -1,10 +1,10 @@
 // Generated days on which the tubs run short, against a plain model of who gets what.
 import ../rules/book { Book, Kind }
-import ../rules/bowls { Bake, Bowl, Row }
+import ../rules/bowls { Bake, Bowl, BowlId, Row }
 import ../rules/bake { work_out }
 import ../rules/day { Day }
 import ../rules/fields { cell_of }
-import ../rules/sample { bakery }
+import ../rules/sample { bakery, white_levain }
 import ./audit { faults }
 import ./sheet { Sheet }
 
@@ -83,4 +83,25 @@ test "a tub gives what it has left to top-ups in the sheet's order, and then to 
   }
 
   expect faults(ledger) == []
+}
+
+test "a weight that puts a bowl over is undone whole, whatever planned weights it moved" (
+  steps: Steps,
+  place: u8,
+  size: u8,
+) {
+  set_time_limit(120s)
+  var day = Day { book: bakery() }.after([:mark(BowlId { formula: white_levain })])
+  for step in steps { take_step(edit day, step) }
+
+  var slipped = copy day
+  take_step(edit slipped, Step { act: each(Act.scoop, Act.pour), place, size })
+  id = slipped.weighings.last()?.bowl else return
+  if not is_over(day, id) and is_over(slipped, id) {
+    expect slipped.after([:undo_rescue(id)]) == day
+  }
+}
+
+fn is_over(day: Day, id: BowlId) -> Bool {
+  work_out(day.book, day.weighings).bowl(id)?.rows.any(row => row.is_overpoured()) == true
 }

@@ -3,12 +3,12 @@ import ../rules/book { Book, Kind }
 import ../rules/bowls { Bowl, Row, rows_drawn, total_drawn }
 import ../rules/fields { cell_of }
 import ../rules/marks { Mark, scooped_from }
-import ../rules/promises { made_tub_gives, shares_out_the_rest }
+import ../rules/promises { beyond, made_tub_gives, shares_out_the_rest }
 import ../rules/shares { is_near_share }
 import ./arithmetic { Exact }
 import ./entered {
-  shows_bakehouse, shows_lacks, shows_mark, shows_needs, shows_percents, shows_remainder,
-  shows_weight, shows_weights,
+  shows_bakehouse, shows_boxes, shows_written, shows_lacks, shows_mark, shows_needs, shows_percents,
+  shows_remainder, shows_weight, shows_weights,
 }
 import ./figures { Figure }
 import ./ledger { Ledger, Step, at_most, minus, not_below_zero, over, plus, times }
@@ -22,7 +22,13 @@ pub fn need_of(bowl: Bowl, row: Row) -> Figure {
 pub fn enter_remainder(edit ledger: Ledger, book: Book, tub: Mark, takers: [Bowl]) {
   spec supply = made_tub_gives(book, tub)
   proved require shows_bakehouse(ledger, book) and shows_mark(ledger, tub)
-  proved require every bowl in takers { shows_needs(ledger, bowl) }
+  proved require every bowl in takers { shows_needs(ledger, bowl) and shows_boxes(ledger, bowl) }
+  proved require every bowl in takers {
+    every row in bowl.rows {
+      row.draw(scooped_from(tub.bowl.formula), :forgone) == 0 or row.written == row.planned
+    }
+  }
+
   claim ledger.keeps(old ledger)
     and shows_remainder(ledger, takers, scooped_from(tub.bowl.formula), supply)
 
@@ -48,8 +54,13 @@ pub fn enter_remainder(edit ledger: Ledger, book: Book, tub: Mark, takers: [Bowl
       )
 
       if row.line.kind != kind { continue }
-      figure = need_of(bowl, row)
-      if row.needed is none { left.push(minus(figure)) } else { needs.push(plus(figure)) }
+      if row.is_sharing() {
+        needs.push(plus(need_of(bowl, row)))
+      } else if row.needed is none {
+        left.push(minus(:weight(cell_of(bowl, row))))
+      } else if row.written is not none {
+        left.push(minus(:typed(:written(cell_of(bowl, row)))))
+      }
     }
   }
 
@@ -58,16 +69,53 @@ pub fn enter_remainder(edit ledger: Ledger, book: Book, tub: Mark, takers: [Bowl
   ledger.work(:remainder(kind), "Left for unmade bowls", left)
   proof later_entries_change_no_sum(ledger.entries, before.entries, needs)
   ledger.work(:asked(kind), "Needed by unmade bowls", needs)
+  enter_tub_lack(edit ledger, kind, takers)
+}
+
+// A made tub is short by what the bowls that share it can't have, and what the others go without.
+fn enter_tub_lack(edit ledger: Ledger, kind: Kind, takers: [Bowl]) {
+  spec unshared =
+    beyond((old ledger).shown(:asked(kind)) else 0, (old ledger).shown(:remainder(kind)) else 0)
+  spec lack = unshared + total_drawn(takers, kind, :forgone)
+  proved require ledger.shown(:remainder(kind)) is not none
+    and ledger.shown(:asked(kind)) is not none
+  proved require every bowl in takers { shows_needs(ledger, bowl) and shows_boxes(ledger, bowl) }
+  proved require every bowl in takers {
+    every row in bowl.rows { row.draw(kind, :forgone) == 0 or row.written == row.planned }
+  }
+
+  claim ledger.keeps(old ledger) and (lack == 0 or ledger.shown(:tub_lack(kind)) == lack)
+
+  var steps = List<Step>()
   if ledger.number(:asked(kind)) > max(0, ledger.number(:remainder(kind))) {
     steps = [plus(:asked(kind)), minus(:remainder(kind)), at_most(:asked(kind))]
-    ledger.work(:tub_lack(kind), "Short", steps)
   }
+
+  for at, bowl in takers {
+    invariant ledger.comes_to(steps, unshared + total_drawn(takers[..at], kind, :forgone))
+
+    for count, row in bowl.rows {
+      invariant ledger.comes_to(
+        steps,
+        unshared
+          + total_drawn(takers[..at], kind, :forgone)
+          + rows_drawn(bowl.rows[..count], kind, :forgone),
+      )
+
+      if row.draw(kind, :forgone) == 0 { continue }
+      steps.push(plus(:need(cell_of(bowl, row))))
+      steps.push(minus(:typed(:written(cell_of(bowl, row)))))
+    }
+  }
+
+  if not steps.is_empty() { ledger.work(:tub_lack(kind), "Short", steps) }
 }
 
 // Enters the weights that aren't their share of the formula.
 pub fn enter_short_bowl(edit ledger: Ledger, bowl: Bowl) {
   proved require bowl.goes_short()
     and shows_needs(ledger, bowl)
+    and shows_boxes(ledger, bowl)
     and shares_out_the_rest(bowl.total, bowl.rows)
   proved require every row in bowl.rows { row.lack() == 0 or shows_ration(ledger, row) }
   claim ledger.keeps(old ledger) and shows_weights(ledger, bowl) and shows_lacks(ledger, bowl)
@@ -95,8 +143,10 @@ pub fn enter_short_bowl(edit ledger: Ledger, bowl: Bowl) {
   }
 }
 
-// The row's weight is its share of what the ledger says that its tub has left.
+// The row's weight is what its box holds, or its share of what the ledger says that its tub has
+// left.
 pub spec fn shows_ration(ledger: Ledger, row: Row) -> Bool {
+  if row.is_over_share { return row.written == row.planned }
   ledger.shown(:remainder(row.line.kind)) is some(left)
     and ledger.shown(:asked(row.line.kind)) is some(asked)
     and is_near_share(row.planned, max(0, left), row.planned + row.lack(), asked)
@@ -108,12 +158,18 @@ spec fn shows_short_row(ledger: Ledger, bowl: Bowl, row: Row) -> Bool {
 
 fn enter_short_row(edit ledger: Ledger, bowl: Bowl, row: Row) {
   proved require shows_ration(ledger, row)
+    and shows_written(ledger, cell_of(bowl, row), row)
     and ledger.shown(:need(cell_of(bowl, row))) == row.planned + row.lack()
   claim ledger.keeps(old ledger) and shows_short_row(ledger, bowl, row)
 
   (cell, kind, name) = (cell_of(bowl, row), row.line.kind, row.line.name)
-  steps = [plus(:remainder(kind)), not_below_zero(), times(:need(cell)), over(:asked(kind))]
-  ledger.record(:weight(cell), name, row.planned, steps, :shared)
+  if row.is_over_share {
+    ledger.record(:weight(cell), name, row.planned, [plus(:typed(:written(cell)))])
+  } else {
+    steps = [plus(:remainder(kind)), not_below_zero(), times(:need(cell)), over(:asked(kind))]
+    ledger.record(:weight(cell), name, row.planned, steps, :shared)
+  }
+
   missing = [plus(:need(cell)), minus(:weight(cell))]
   ledger.record(:lack(cell), "{name} short in the plan", row.lack(), missing)
 }

@@ -10,7 +10,7 @@ import ./sheet { Sheet }
 
 // The feed is made too.
 fn with_made(book: Book, formulas: [Id]) -> Book {
-  plan = plan_bake(book)
+  plan = plan_bake(book, [])
   Book { ..book, marks: [Mark(plan.feed)] + formulas.map(id => Mark(plan.bowls_of(id)[0])) }
 }
 

@@ -1,7 +1,9 @@
-// Enters what she has typed in her book, which is where every working ends.
+// Enters what she has typed, which is where every working ends.
 import ../rules/book { Book, Id, Line, starter_id }
+import ../rules/bowls { Bowl }
+import ../rules/fields { cell_of }
 import ./arithmetic { Exact }
-import ./entered { shows_book, shows_bread, shows_formula, shows_prep }
+import ./entered { shows_book, shows_boxes, shows_bread, shows_formula, shows_prep, shows_written }
 import ./ledger { Ledger, plus }
 import ./sums { value_in }
 
@@ -59,4 +61,25 @@ fn enter_formula(edit ledger: Ledger, formula: Id, lines: [Line]) {
   }
 
   ledger.work(:total_percent(formula), "Whole formula", percents)
+}
+
+// Enters the actual weights that are written in the bowls.
+pub fn enter_boxes(edit ledger: Ledger, bowls: [Bowl]) {
+  claim ledger.keeps(old ledger) and every bowl in bowls { shows_boxes(ledger, bowl) }
+
+  for at, bowl in bowls {
+    invariant ledger.keeps(old ledger) and every done in bowls[..at] { shows_boxes(ledger, done) }
+
+    ledger.turn_to_bowl(bowl.id)
+    spec begun = ledger
+    for count, row in bowl.rows {
+      invariant ledger.keeps(begun)
+      invariant every done in bowl.rows[..count] {
+        shows_written(ledger, cell_of(bowl, done), done)
+      }
+
+      grams = row.written else continue
+      ledger.typed(:written(cell_of(bowl, row)), "{row.line.name}, actual", grams)
+    }
+  }
 }

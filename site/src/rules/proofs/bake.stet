@@ -18,8 +18,15 @@ proof fn same_plans_keep_the_promises(book: Book, bowls: [Bowl], others: [Bowl])
   if fills_the_book(book, others) { replanning_fills_the_book(book, bowls, others) }
 }
 
-proof fn same_plans_keep_within_made_tubs(book: Book, bowls: [Bowl], others: [Bowl]) {
+proof fn same_plans_keep_within_made_tubs(
+  book: Book,
+  bowls: [Bowl],
+  others: [Bowl],
+  weighings: [Weighing],
+) {
   require have_same_plans(bowls, others) and keeps_within_made_tubs(book, others)
+  require every bowl in bowls { has_its_boxes(bowl, weighings) }
+  require every other in others { has_its_boxes(other, weighings) }
   claim keeps_within_made_tubs(book, bowls)
 
   prove every mark in book.marks {
@@ -27,7 +34,7 @@ proof fn same_plans_keep_within_made_tubs(book: Book, bowls: [Bowl], others: [Bo
       is_eked_out(bowls, scooped_from(mark.bowl.formula), made_tub_gives(book, mark))
     }
   } by {
-    planning_alike_keeps_the_shares(
+    sharing_alike_keeps_the_shares(
       bowls,
       others,
       scooped_from(mark.bowl.formula),
@@ -37,6 +44,13 @@ proof fn same_plans_keep_within_made_tubs(book: Book, bowls: [Bowl], others: [Bo
 
   prove every at, bowl in bowls { makes_up_its_weight(bowl) } by {
     same_plan_makes_its_weight(bowl, others[at])
+  }
+}
+
+proof fn only_more_than_a_need_is_over(book: Book, bowls: [Bowl]) {
+  require keeps_within_made_tubs(book, bowls)
+  claim every bowl in bowls {
+    every row in bowl.rows { row.is_overpoured() == row.is_too_much(row.written) }
   }
 }
 
@@ -77,21 +91,23 @@ proof fn made_tubs_are_never_overspent(book: Book, bake: Bake) {
   require is_well_formed(book) and keeps_within_made_tubs(book, bake.bowls)
   require every mark in book.marks { shows_as_made(bake, mark) }
   require is_tonights_feed(book, bake.feed, bake.bowls) and fills_the_book(book, bake.bowls)
-  require every bowl in bake.bowls { follows_a_formula(book, bowl) }
+  require every bowl in bake.bowls {
+    follows_a_formula(book, bowl) and is_blank_if_made(book, bowl)
+  }
+
   require is_shared(bake.bowls, bake.queue, :starter, feed_gives(book, bake.feed))
   require every prep in book.preps { stays_within_tub(book, bake.bowls, bake.queue, prep.id) }
   claim every tub in book.marks {
-    not is_a_tub(book, tub) or is_never_overspent(book, tub, bake.bowls)
+    not is_a_tub(book, tub) or gives_only_what_is_left(book, tub, bake.bowls)
   }
 
   claim if book.is_marked(feed_id) {
     starter_left(book, bake)
       >= min(book.starter.kept + book.starter.to_sell, starter_not_taken(book, bake))
-        - total_drawn(bake.bowls, :starter, :over)
   }
 
   claim if book.is_marked(feed_id) {
-    total_drawn(bake.bowls, :starter, :planned)
+    total_drawn(bake.bowls, :starter, :planned) + total_drawn(bake.bowls, :starter, :over)
       <= max(total_drawn(bake.bowls, :starter, :taken), feed_gives(book, bake.feed))
   }
 
@@ -111,6 +127,67 @@ proof fn made_tubs_are_never_overspent(book: Book, bake: Bake) {
     every bowl in [bake.feed] + bake.bowls {
       if is_left_as_made(tub, bowl) { bowl.rows.sum(row => row.target) == tub.weights.sum() }
     }
+  }
+
+  prove every bowl in bake.bowls {
+    every row in bowl.rows { row.needed is not none or row.written is none }
+  }
+
+  prove every tub in book.marks {
+    if is_a_tub(book, tub) {
+      is_rationed(bake.bowls, scooped_from(tub.bowl.formula), made_tub_gives(book, tub))
+    }
+  }
+
+  prove every tub in book.marks {
+    if is_a_tub(book, tub) {
+      is_within_supply(bake.bowls, scooped_from(tub.bowl.formula), made_tub_gives(book, tub))
+    }
+  } by {
+    made_tub_is_never_overspent(
+      bake.bowls,
+      scooped_from(tub.bowl.formula),
+      made_tub_gives(book, tub),
+    )
+  }
+}
+
+spec fn is_within_supply(bowls: [Bowl], kind: Kind, supply: Int) -> Bool {
+  spoken_for = total_drawn(bowls, kind, :planned) + total_drawn(bowls, kind, :over)
+  given = spoken_for + total_drawn(bowls, kind, :extra) - total_drawn(bowls, kind, :unfilled)
+  taken = total_drawn(bowls, kind, :taken)
+  given == in_bowls(bowls, kind) + to_add(bowls, kind)
+    and max(given, spoken_for) <= max(taken, supply)
+    and taken <= total_drawn(bowls, kind, :poured)
+}
+
+proof fn made_tub_is_never_overspent(bowls: [Bowl], kind: Kind, supply: Int) {
+  require is_eked_out(bowls, kind, supply) and is_rationed(bowls, kind, supply)
+  require every bowl in bowls {
+    every row in bowl.rows { row.needed is not none or row.written is none }
+  }
+
+  claim is_within_supply(bowls, kind, supply)
+
+  draws_come_to_the_boxes(bowls, kind)
+  taken_is_poured(bowls, kind)
+  taken_and_shared_are_spoken_for(bowls, kind)
+}
+
+proof fn taken_and_shared_are_spoken_for(bowls: [Bowl], kind: Kind) {
+  require every bowl in bowls {
+    every row in bowl.rows {
+      row.draw(kind, :planned) + row.draw(kind, :over)
+        == row.draw(kind, :taken) + row.draw(kind, :shared)
+    }
+  }
+
+  claim total_drawn(bowls, kind, :planned) + total_drawn(bowls, kind, :over)
+    == total_drawn(bowls, kind, :taken) + total_drawn(bowls, kind, :shared)
+
+  prove every bowl in bowls {
+    rows_drawn(bowl.rows, kind, :planned) + rows_drawn(bowl.rows, kind, :over)
+      == rows_drawn(bowl.rows, kind, :taken) + rows_drawn(bowl.rows, kind, :shared)
   }
 }
 

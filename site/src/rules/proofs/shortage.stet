@@ -6,54 +6,45 @@ pub spec fn are_replanned(bowls: [Bowl], others: [Bowl]) -> Bool {
   bowls.size == others.size and every at, bowl in bowls { has_same_needs(bowl, others[at]) }
 }
 
-// It takes just as much from every other tub, and still makes its weight.
+// It has the same boxes, and takes just as much from every other tub.
 spec fn is_cut_back(bowl: Bowl, other: Bowl, kind: Kind) -> Bool {
-  has_same_needs(bowl, other) and makes_up_its_weight(bowl) and every at, row in bowl.rows {
-    row.line.kind == kind or not row.line.kind.is_made() or row.planned == other.rows[at].planned
+  has_same_needs(bowl, other) and every at, row in bowl.rows {
+    row.written == other.rows[at].written
+      and (row.line.kind == kind or not row.line.kind.is_made() or row == other.rows[at])
   }
 }
 
 spec fn is_cut_row(row: Row, other: Row, kind: Kind) -> Bool {
-  row.line == other.line
-    and row.needed == other.needed
-    and (other.draw(kind, :needed) > 0 or row == other)
+  is_recut(row, other) and (other.line.kind == kind or row == other)
 }
 
-spec fn takes_a_share(row: Row, kind: Kind, needs: [Int], shares: [Int]) -> Bool {
-  row.draw(kind, :needed) == 0 or any at in 0..min(needs.size, shares.size) {
-    row.needed == needs[at] and row.planned == shares[at]
+spec fn takes_the_shares(rows: [Row], kind: Kind, shares: [Row]) -> Bool {
+  (every row in rows { row.line.kind != kind or shares.has(row) }) and every part: Part {
+    rows_drawn(rows, kind, part) == rows_drawn(shares, kind, part)
   }
 }
 
-spec fn needs_of(rows: [Row], kind: Kind) -> [Int] {
-  rows.map(row => row.draw(kind, :needed)).filter(grams => grams > 0)
-}
+spec fn takers_in(rows: [Row], kind: Kind) -> [Row] { rows.filter(row => row.line.kind == kind) }
 
-spec fn all_needs(bowls: [Bowl], kind: Kind) -> [Int] {
-  bowls.flat_map(bowl => needs_of(bowl.rows, kind))
-}
-
-proof fn needs_add_up(bowls: [Bowl], kind: Kind) {
-  claim all_needs(bowls, kind).sum() == total_drawn(bowls, kind, :needed)
-
-  if bowls.last() is some(last) { needs_add_up(bowls[..bowls.size - 1], kind) }
+spec fn all_takers(bowls: [Bowl], kind: Kind) -> [Row] {
+  bowls.flat_map(bowl => takers_in(bowl.rows, kind))
 }
 
 proof fn bowls_come_in_order(bowls: [Bowl], kind: Kind, at: Int) {
   require 0 <= at < bowls.size
-  claim all_needs(bowls[..at + 1], kind)
-    == all_needs(bowls[..at], kind) + needs_of(bowls[at].rows, kind)
-  claim all_needs(bowls, kind)
-    == all_needs(bowls[..at + 1], kind) + all_needs(bowls[at + 1..], kind)
+  claim all_takers(bowls[..at + 1], kind)
+    == all_takers(bowls[..at], kind) + takers_in(bowls[at].rows, kind)
+  claim all_takers(bowls, kind)
+    == all_takers(bowls[..at + 1], kind) + all_takers(bowls[at + 1..], kind)
 }
 
 proof fn rows_come_in_order(rows: [Row], kind: Kind, at: Int) {
   require 0 <= at < rows.size
 
-  spec need = rows[at].draw(kind, :needed)
-  spec before = needs_of(rows[..at], kind).size
-  claim needs_of(rows[..at + 1], kind).size == before + if need > 0 { 1 } else { 0 }
-  claim if need > 0 { needs_of(rows, kind).get(before) == need }
+  spec is_taker = rows[at].line.kind == kind
+  spec before = takers_in(rows[..at], kind).size
+  claim takers_in(rows[..at + 1], kind).size == before + if is_taker { 1 } else { 0 }
+  claim if is_taker { takers_in(rows, kind).get(before) == rows[at] }
 }
 
 // Whether they're planned to take as much of one kind of thing, row by row.
@@ -65,55 +56,57 @@ pub spec fn plan_alike(bowls: [Bowl], others: [Bowl], kind: Kind) -> Bool {
   }
 }
 
-pub proof fn replanning_keeps_the_draws(bowls: [Bowl], others: [Bowl], kind: Kind) {
-  require are_replanned(bowls, others)
-  claim total_drawn(bowls, kind, :taken) == total_drawn(others, kind, :taken)
-  claim total_drawn(bowls, kind, :needed) == total_drawn(others, kind, :needed)
-  claim if plan_alike(bowls, others, kind) {
-    total_drawn(bowls, kind, :planned) == total_drawn(others, kind, :planned)
-  }
-
-  prove every at, bowl in bowls {
-    rows_drawn(bowl.rows, kind, :taken) == rows_drawn(others[at].rows, kind, :taken)
-  }
-
-  prove every at, bowl in bowls {
-    rows_drawn(bowl.rows, kind, :needed) == rows_drawn(others[at].rows, kind, :needed)
-  }
-
-  if plan_alike(bowls, others, kind) {
-    prove every at, bowl in bowls {
-      rows_drawn(bowl.rows, kind, :planned) == rows_drawn(others[at].rows, kind, :planned)
+// Whether their boxes of it hold and keep the same, too.
+pub spec fn share_alike(bowls: [Bowl], others: [Bowl], kind: Kind) -> Bool {
+  bowls.size == others.size and every at, bowl in bowls {
+    bowl.rows.size == others[at].rows.size and every count, row in bowl.rows {
+      other = others[at].rows[count]
+      row.line.kind != kind
+        or (row.planned == other.planned
+          and row.written == other.written
+          and row.is_over_share == other.is_over_share)
     }
   }
 }
 
-pub proof fn planning_alike_keeps_the_shares(
+pub proof fn replanning_keeps_the_draws(bowls: [Bowl], others: [Bowl], kind: Kind) {
+  require are_replanned(bowls, others) and plan_alike(bowls, others, kind)
+  claim total_drawn(bowls, kind, :planned) == total_drawn(others, kind, :planned)
+
+  prove every at, bowl in bowls {
+    rows_drawn(bowl.rows, kind, :planned) == rows_drawn(others[at].rows, kind, :planned)
+  }
+}
+
+pub proof fn sharing_alike_keeps_the_shares(
   bowls: [Bowl],
   others: [Bowl],
   kind: Kind,
   supply: Int,
 ) {
-  require are_replanned(bowls, others) and plan_alike(bowls, others, kind)
+  require are_replanned(bowls, others) and share_alike(bowls, others, kind)
   require is_eked_out(others, kind, supply)
   claim is_eked_out(bowls, kind, supply)
 
-  replanning_keeps_the_draws(bowls, others, kind)
+  sharing_alike_keeps_a_draw(bowls, others, kind, :taken)
+  sharing_alike_keeps_a_draw(bowls, others, kind, :needed)
+  sharing_alike_keeps_a_draw(bowls, others, kind, :shared)
 }
 
-proof fn full_rows_draw_their_needs(bowls: [Bowl], kind: Kind) {
-  require kind.is_made() and every bowl in bowls { gets_its_share(bowl, kind) }
-  claim total_drawn(bowls, kind, :planned)
-    == total_drawn(bowls, kind, :taken) + total_drawn(bowls, kind, :needed)
+proof fn sharing_alike_keeps_a_draw(bowls: [Bowl], others: [Bowl], kind: Kind, part: Part) {
+  require are_replanned(bowls, others) and share_alike(bowls, others, kind)
+  require part is :taken | :needed | :shared
+  claim total_drawn(bowls, kind, part) == total_drawn(others, kind, part)
 
-  prove every bowl in bowls {
-    rows_drawn(bowl.rows, kind, :planned)
-      == rows_drawn(bowl.rows, kind, :taken) + rows_drawn(bowl.rows, kind, :needed)
+  prove every at, bowl in bowls {
+    rows_drawn(bowl.rows, kind, part) == rows_drawn(others[at].rows, kind, part)
   }
 }
 
-spec fn gets_its_share(bowl: Bowl, kind: Kind) -> Bool {
-  every row in bowl.rows { row.line.kind != kind or row.lack() == 0 }
+spec fn is_unshared(bowl: Bowl, kind: Kind) -> Bool {
+  every row in bowl.rows {
+    row.line.kind != kind or (row.lack() == 0 and not row.is_over_share)
+  }
 }
 
 pub proof fn replanning_keeps_the_promises(book: Book, bowls: [Bowl], others: [Bowl]) {
@@ -145,7 +138,9 @@ pub proof fn replanning_fills_the_book(book: Book, bowls: [Bowl], others: [Bowl]
       if is_planned_tub(book, prep, tub, others) { is_planned_tub(book, prep, bowls[at], bowls) }
     }
   } by {
-    replanning_keeps_the_draws(bowls, others, :prep(prep.id))
+    if not book.is_marked(BowlId { formula: prep.id }) {
+      replanning_keeps_the_draws(bowls, others, :prep(prep.id))
+    }
   }
 }
 

@@ -1,0 +1,95 @@
+// Lemmas that show that a box which was over its share stays so, since the shares only fall.
+part of sharing
+
+spec fn keep_their_boxes(rows: [Row], kind: Kind, supply: Int) -> Bool {
+  every row in rows {
+    row.needed is none
+      or not row.is_over_share
+      or keeps_its_box(row, left_of(rows, kind, supply), rows_drawn(rows, kind, :needed))
+  }
+}
+
+proof fn keeping_boxes_lowers_the_shares(kept: [Row], rows: [Row], kind: Kind, supply: Int) {
+  require kind.is_made() and every row in rows { row.line.kind == kind }
+  require kept.size == rows.size and every at, row in kept { row == rows[at].keeping_its_box() }
+  require are_shared_by_need(rows, kind, supply) and keep_their_boxes(rows, kind, supply)
+  claim keep_their_boxes(kept, kind, supply)
+
+  (left, asked) = (left_of(rows, kind, supply), rows_drawn(rows, kind, :needed))
+  (held, freed) = (left - left_of(kept, kind, supply), asked - rows_drawn(kept, kind, :needed))
+  prove every row in rows {
+    if row.is_sharing() and row.is_overpoured() {
+      is_at_least_a_share(row.in_bowl(), row.needed else 0, left, asked)
+    }
+  } by {
+    more_than_a_share(row.in_bowl(), row.planned, row.needed else 0, left, asked)
+  }
+
+  kept_boxes_hold_their_shares(kept, rows, kind, left, asked)
+  prove every row in kept {
+    if row.needed is not none and row.is_over_share {
+      is_at_least_a_share(row.in_bowl(), row.needed else 0, left - held, asked - freed)
+    }
+  } by {
+    prove is_at_least_a_share(row.in_bowl(), row.needed else 0, left, asked)
+    shares_fall(row.in_bowl(), row.needed else 0, left, asked, held, freed)
+  }
+}
+
+proof fn more_than_a_share(grams: Int, share: Int, need: Int, left: Int, asked: Int) {
+  require grams > share >= 0 and is_share_of(share, need, left, asked)
+  claim is_at_least_a_share(grams, need, left, asked)
+}
+
+// The boxes that are newly kept hold at least their shares between them.
+proof fn kept_boxes_hold_their_shares(kept: [Row], rows: [Row], kind: Kind, left: Int, asked: Int) {
+  require asked >= 0 and kept.size == rows.size
+  require every at, row in kept { row == rows[at].keeping_its_box() }
+  require every row in rows {
+    if row.is_sharing() and row.is_overpoured() {
+      is_at_least_a_share(row.in_bowl(), row.needed else 0, left, asked)
+    }
+  }
+
+  spec held = rows_drawn(kept, kind, :taken) - rows_drawn(rows, kind, :taken)
+  spec freed = rows_drawn(rows, kind, :needed) - rows_drawn(kept, kind, :needed)
+  claim held >= 0 and freed >= 0 and holds_its_part(held, freed, left, asked)
+
+  if rows.last() is some(last) {
+    at = rows.size - 1
+    kept_boxes_hold_their_shares(kept[..at], rows[..at], kind, left, asked)
+    grams = kept[at].draw(kind, :taken) - last.draw(kind, :taken)
+    need = last.draw(kind, :needed) - kept[at].draw(kind, :needed)
+    prove grams >= 0 and need >= 0 and (need == 0 or is_at_least_a_share(grams, need, left, asked))
+    parts_add_up(held - grams, freed - need, grams, need, left, asked)
+  }
+}
+
+spec fn holds_its_part(grams: Int, need: Int, left: Int, asked: Int) -> Bool {
+  opaque
+  left > asked or grams * asked >= max(0, left) * need
+}
+
+proof fn parts_add_up(held: Int, freed: Int, grams: Int, need: Int, left: Int, asked: Int) {
+  require asked >= 0 and grams >= 0 and need >= 0 and holds_its_part(held, freed, left, asked)
+  require need == 0 or is_at_least_a_share(grams, need, left, asked)
+  claim holds_its_part(held + grams, freed + need, left, asked)
+
+  prove left > asked or grams * asked >= max(0, left) * need
+}
+
+proof fn shares_fall(grams: Int, need: Int, left: Int, asked: Int, held: Int, freed: Int) {
+  require grams >= 0 and need >= 0 and held >= 0 and 0 <= freed <= asked
+  require is_at_least_a_share(grams, need, left, asked) and holds_its_part(held, freed, left, asked)
+  claim is_at_least_a_share(grams, need, left - held, asked - freed)
+
+  if grams < need and left > held {
+    prove (left - held) * asked <= left * (asked - freed)
+    prove left * (asked - freed) <= asked * (asked - freed)
+    prove left - held <= asked - freed
+    prove grams * asked * (asked - freed) >= left * need * (asked - freed)
+    prove left * (asked - freed) * need >= (left - held) * asked * need
+    prove grams * (asked - freed) * asked >= (left - held) * need * asked
+    prove grams * (asked - freed) >= (left - held) * need
+  }
+}
