@@ -12,6 +12,7 @@ It's written in Stet, whose pages are experimental. It has only been tried in Ch
 ## Using it
 
 - **Write in the blue boxes.** Orders and settings are on the sheet, and the breads, soakers, levains and starter are under Formulas. A weight can be typed as `9195`, `9,195` or `9.195 kg`.
+- **Ctrl+Z and Ctrl+Shift+Z** do what Undo and Redo do, even with the cursor in a box. While you're still typing in one, Ctrl+Z takes back all of that typing and nothing else, and Ctrl+Shift+Z does nothing. The browser's own undoing is turned off in the boxes, so none takes a number that you didn't type.
 - **Touch any dotted figure,** and its arithmetic unfolds beside the sheet. Each line opens in turn, down to something that you typed. The deepest three sums stay open, and those above fold to a line each.
 - **Press +10, or "What if…",** to try changes in pencil. Every figure that would change is listed. Ink it in, or rub it out.
 - **After an overpour, write the weight under Actual.** The sheet says what to add, how much dough is spare and whether the levain will stretch. This works for a soaker, a levain or the feed too. "I've added these" records the additions, so that a second slip starts from what's really in the bowl. That finishes the rescue, and so does any weight of yours that leaves nothing to add, even if the bowl goes short of levain.

@@ -29,7 +29,13 @@ view Page() {
 
   <div
     class="desk"
-    on.keydown={if @listener.press(event, commands) is some(shortcut) { run(shortcut) }}
+    on.keydown={
+      // A box that she's typing in has kept its keys, so any other leaves them to the sheet.
+      key = KeyEvent { ..event, in_text_field: false }
+      if @listener.press(key, commands) is some(shortcut) { run(shortcut) }
+    }
+    // The browser's own Undo and Redo can also come from its menus, or from Ctrl+Y.
+    on.beforeinput={if event.input_type.starts_with("history") { event.prevent_default() }}
   >
     <main class="paper">
       <header class="masthead">

@@ -2,6 +2,7 @@ import widgets/toasts
 import ../rules/fields { Field }
 import ../state/desk
 import ../state/reading
+import ./box { Box }
 
 // What she has typed, while it waits for a press to end.
 var waiting: (Field, Text)? = none
@@ -23,15 +24,14 @@ pub view NumberBox(field: Field, ...input) {
   live digits = desk.sheet.ledger.entries.get(:typed(field))?.amount.digits() else ""
   live inked_digits = desk.inked?.entries.get(:typed(field))?.amount.digits() else ""
 
-  <input
+  <Box
     class.open={reading.trail.has(:typed(field))}
     class.penciled={desk.is_in_pencil and @digits != @inked_digits}
     // What's in a bowl is a fact, which mustn't be rubbed out along with a guess.
     disabled={desk.is_in_pencil and field is :written(_)}
     inputmode={if field.unit() == :percent { "decimal" } else { "numeric" }}
-    autocomplete="off"
-    value={if @waiting is some((box, typed)) and box == field { typed } else { @digits }}
-    on.change={write_after_press(field, value)}
+    text={if @waiting is some((box, typed)) and box == field { typed } else { @digits }}
+    on.entry={write_after_press(field, value)}
     ...
   />
 }

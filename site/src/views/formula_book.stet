@@ -7,6 +7,7 @@ import ../rules/book { Bread, Id, Prep, Shape, starter_id }
 import ../rules/formulas { Template, breads_using, formula_named, is_in_a_made_bowl }
 import ../state/desk
 import ../working/typed { feed_place }
+import ./box { Box }
 import ./entry { Entry }
 import ./formula_lines { FormulaLines }
 import ./keeping { Keeping }
@@ -102,14 +103,13 @@ view PrepCard(prep: Prep) {
 }
 
 view Name(id: Id, name: Str) {
-  <input
+  <Box
     id="name-{id}"
     class="name"
     aria-label="Name of {name}"
     maxlength="40"
-    autocomplete="off"
-    value={name}
-    on.change={rename(id, unicode.trim(value))}
+    text={name}
+    on.entry={rename(id, unicode.trim(value))}
   />
 }
 

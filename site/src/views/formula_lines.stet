@@ -5,6 +5,7 @@ import ../rules/book { Id, Kind, Line }
 import ../rules/formulas { Ingredient, can_remove_line, offers }
 import ../rules/plan { total_percent }
 import ../state/desk
+import ./box { takes_back_typing }
 import ./entry { Entry }
 import ./hydration { Hydration }
 
@@ -51,7 +52,10 @@ view AddIngredient(formula: Id, name: Str) {
     @typed = ""
   }
 
-  <div class="adding">
+  <div
+    class="adding"
+    on.keydown={if not @typed.is_empty() and takes_back_typing(event) { @typed = "" }}
+  >
     <combobox.Combobox
       aria-label="Add to {name}"
       placeholder="Add an ingredient…"
