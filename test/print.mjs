@@ -137,6 +137,35 @@ function expectLoads(paper, count) {
   assert.ok(paper.includes("Fromthestores"), "the sheet's last part isn't on the paper");
 }
 
+// Presses Print in a browser that tells the page of just those events, and prints nothing.
+async function pressWithoutPaper(events) {
+  await run(`{
+    const real = window.print;
+    window.isAsked = false;
+    window.print = () => {
+      for (const name of ${JSON.stringify(events)}) dispatchEvent(new Event(name));
+      window.print = real;
+      window.isAsked = true;
+    };
+  }`);
+  await click("Print");
+  await until("the page to print", () => run("isAsked"));
+}
+
+const ways = {
+  async button() {
+    await click("Print");
+    expectLoads(await nextPaper(), 14);
+  },
+  async menu() {
+    await run("setTimeout(print)");
+    expectLoads(await nextPaper(), 14);
+  },
+  canceled: () => pressWithoutPaper(["beforeprint", "afterprint"]),
+  unfinished: () => pressWithoutPaper(["beforeprint"]),
+  refused: () => pressWithoutPaper([]),
+};
+
 try {
   const { targetId } = await until("the tab", async () =>
     (await send("Target.getTargets")).targetInfos.find(it => it.type === "page"));
@@ -145,11 +174,19 @@ try {
   await click("Baguette: Loaves ordered");
   const before = await until("14 loads", async () => (await screen()).includes("14 loads") && screen());
   assert.equal(before.match(/\+10\b/g).length, 5);
-  for (let press = 0; press < 3; press++) {
-    await click("Print");
-    expectLoads(await nextPaper(), 14);
-    assert.equal(await screen(), before);
+
+  // Three presses, and then each way of printing after each other way.
+  const names = Object.keys(ways);
+  const pairs = names.flatMap((first, at) => names.slice(at).flatMap(second => [first, second]));
+  for (const name of ["button", ...pairs, "button"]) {
+    await ways[name]();
+    assert.equal(await screen(), before, `the screen changed after "${name}"`);
   }
+
+  // The press takes an entry that's still in its box, and the paper has to follow.
+  await type("Country loaf: Loaves ordered", "500");
+  await click("Print");
+  expectLoads(await nextPaper(), 18);
 } finally {
   browser.kill();
   await closed;
