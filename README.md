@@ -5,7 +5,7 @@ A production sheet for a sourdough bakery. It works from tomorrow's orders back 
 It's written in Stet, whose pages are experimental. It has only been tried in Chromium.
 
     stet run --watch    # serves the page, and needs Node 22.15 or later
-    stet test           # some of the tests need Chromium
+    stet test --scripts # some of the tests need Chromium
     stet prove
     stet release        # writes the site to site/dist
 
@@ -20,6 +20,7 @@ It's written in Stet, whose pages are experimental. It has only been tried in Ch
 - **"Undo this rescue"** takes back that bowl's latest rescue, even after a reload, and leaves each of its boxes as it was just before. Press it again for the one before. A rescue begins with an overpour in a bowl that has nothing over or nothing to add, or with the first since a rescue was finished there. It takes in all that's written, added or emptied there until another begins. With nothing over, the button is "Clear these boxes", and empties them all.
 - **"Mark as made"** fixes what a load, a soaker, a levain or the feed holds, along with the tubs that it draws on, and the rest is planned around them. An empty box counts as weighed as planned. If any of those bowls has something to add, nothing is marked. "Not made after all" takes back one mark, unless a made bowl draws on it.
 - **"Start a new day"** wipes the actual weights and the marks, and puts the kept starter in the jar, less any that you wrote has gone into a levain, or that a made levain holds.
+- **Print** puts all of the side that's showing on paper, with every load and without the buttons, and leaves the screen as it was.
 - **Download a copy of your book** under Formulas. It has no actual weights or marks, and opening one wipes those on the sheet.
 
 ## Bowls that are made
@@ -130,8 +131,9 @@ These are only tested.
 - The list of what would change, and that pencil keeps clear of what another tab adds.
 - That each box of the book sets its own number, and the reading of what's typed.
 - All that the page draws and does, including which weights "I've added these" records, and Undo, saving, reloading and editing formulas.
+- Printing, by test/print.mjs, which reads the PDFs that Chromium saves. A canceled print is only imitated there.
 
-The print styles have been looked at on a screen, but not on paper. That a save outlasts a killed browser has only been tried by hand.
+Nothing has been printed on real paper. That a save outlasts a killed browser has only been tried by hand.
 
 ## What the brief left open
 

@@ -147,6 +147,10 @@ button.pencil { color: var(--pencil) }
   .masthead h1 { font-size: 1.7rem }
 }
 
+@media screen {
+  .paper-only { display: none }
+}
+
 /* On paper, the Actual boxes are left to fill in by hand. */
 @media print {
   html, body, .paper { background: none; box-shadow: none }
@@ -154,5 +158,5 @@ button.pencil { color: var(--pencil) }
   .paper .pencil-stamp { display: block }
   .desk.desk, .desk:has(aside:not(.idle)) { display: block; padding: 0 }
   .cards { grid-template-columns: 1fr 1fr }
-  .tools, .masthead .hint, [role="tablist"], button.small { display: none }
+  .tools, .masthead .hint, [role="tablist"], button.small, .screen-only { display: none }
 }

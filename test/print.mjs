@@ -158,8 +158,8 @@ const ways = {
     expectLoads(await nextPaper(), 14);
   },
   async menu() {
-    await run("setTimeout(print)");
-    expectLoads(await nextPaper(), 14);
+    const { data } = await send("Page.printToPDF");
+    expectLoads(textOf(atob(data)), 14);
   },
   canceled: () => pressWithoutPaper(["beforeprint", "afterprint"]),
   unfinished: () => pressWithoutPaper(["beforeprint"]),

@@ -4,6 +4,7 @@ import widgets/shortcuts { Command }
 import widgets/tabs
 import widgets/toasts
 import ./state/desk
+import ./state/paper
 import ./state/reading
 import ./views/formula_book { FormulaBook }
 import ./views/margin { Margin }
@@ -86,7 +87,7 @@ view Tools() {
     <button class="ghost small" disabled={not desk.can_redo} on.click={desk.step_forward()}>
       <Icon name={icons.redo_2}/>"Redo"
     </button>
-    <button class="ghost small" on.click={Window.print()}>
+    <button class="ghost small" on.click={await paper.print()}>
       <Icon name={icons.printer}/>"Print"
     </button>
   </div>

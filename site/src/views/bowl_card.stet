@@ -11,7 +11,7 @@ import ./rescue_note { Overdrawn, RescueNote }
 import ./shortage_note { BowlShortage, TubShortage }
 
 // The ruled box from which one bowl is weighed up. `children` go beside its name.
-pub view BowlCard(bowl: Bowl, children: view()) {
+pub view BowlCard(bowl: Bowl, children: view(), ...article) {
   place = desk.sheet.ledger.entries.get(:total(bowl.id))?.place else return
   is_made = desk.book.is_marked(bowl.id)
 
@@ -20,6 +20,7 @@ pub view BowlCard(bowl: Bowl, children: view()) {
     class.done={is_made}
     id="bowl-{bowl.id.formula}-{bowl.id.load}"
     aria-label={place}
+    ...
   >
     <header>
       <h3>{place}</h3> if is_made { <Stamp>"Made"</Stamp> } <p>children()</p>

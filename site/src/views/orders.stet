@@ -2,7 +2,6 @@ import fields
 import extra/data_table { column }
 import ../rules/book { Id, Shape }
 import ../state/desk
-import ../state/paper
 import ./entry { Entry }
 import ./loaf { Loaf }
 import ./number { Number }
@@ -16,7 +15,7 @@ pub view Orders() {
   live columns = [
     column("name", "Bread", sortable: false),
     figure_column("ordered", "Loaves"),
-    data_table.Column { ..figure_column("more", "What if"), hidden: paper.is_printing },
+    figure_column("more", "What if"),
     figure_column("baked", "Baked"),
     figure_column("loss", "Oven loss"),
     figure_column("piece", "Dough each"),
@@ -32,7 +31,7 @@ pub view Orders() {
     label="Orders"
     empty="There are no breads yet. Add one under Formulas."
     cards={false}
-    class="pin-first"
+    class="pin-first orders"
   >
     view cell(order, field) {
       match field {

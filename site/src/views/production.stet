@@ -101,26 +101,27 @@ view OverOrder(bread: Bread) {
 }
 
 view Loads(bread: Bread) {
-  var asked_for = loads_at_a_time
+  var shown = loads_at_a_time
   live loads = desk.sheet.bake.bowls_of(bread.id)
-  live shown: Int = if paper.is_printing { @loads.size } else { @asked_for }
 
   if not fits_mixer(desk.book, bread) and @loads.any(it => not desk.book.is_marked(it.id)) {
     <p class="alert warning">
       "One {bread.name} is more than the mixer holds, so each is a load to mix by hand."
     </p>
   }
-  for load in @loads.filter(it => it.id.load <= @shown or is_begun(it)) key load.id.load {
-    <BowlCard bowl={load}>
+  for load in @loads.filter(it => paper.is_printing or is_on_screen(it, @shown)) key load.id.load {
+    <BowlCard bowl={load} class.paper-only={not is_on_screen(load, @shown)}>
       "divide " <Number of={:loaves(load.id)}/> " × " <Number of={:piece(bread.id)}/>
     </BowlCard>
   }
   if @loads.size > @shown {
-    <button on.click={@asked_for += loads_at_a_time}>
+    <button class="screen-only" on.click={@shown += loads_at_a_time}>
       "Show more of the {@loads.size} loads of {bread.name}"
     </button>
   }
 }
+
+fn is_on_screen(load: Bowl, shown: Int) -> Bool { load.id.load <= shown or is_begun(load) }
 
 fn is_begun(bowl: Bowl) -> Bool { bowl.has_writing() or desk.book.is_marked(bowl.id) }
 

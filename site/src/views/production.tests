@@ -77,7 +77,7 @@ test "the printed orders leave out the What if column" {
   on_screen = tab.texts(css("#orders thead th"))
   tab.set_printing(true)
   expect tab.texts(css("#orders thead th")) == on_screen[..2] + on_screen[3..]
-  expect tab.count(css("#orders tbody tr:first-child > *")) == 7
+  expect tab.texts(css("#orders tbody tr:first-child > *")).size == 7
   tab.set_printing(false)
   expect tab.is_visible("Try ten more of Baguette")
 }
