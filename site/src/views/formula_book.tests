@@ -103,3 +103,20 @@ test "a wide or unbreakable space is no part of a name" {
   fill(tab, "Add to Honey oat", "Malt{space}")
   expect tab.value(css("#name-2")) == "Baguette" and tab.count(css(".flours")) == 0
 }
+
+test "starter and levains can't be added from the stores, and the box says why" {
+  tab = open_formulas()
+  (formula, name) = each(("Baguette", "starter"), ("Rye sour", "White levain"))
+  lines = tab.texts(css(".ingredient"))
+  fill(tab, "Add to {formula}", name)
+  expect tab.texts(css(".ingredient")) == lines and tab.is_disabled("Undo")
+  expect tab.is_visible(
+    "“{name}” is made here, so it can’t come from the stores. A bread gets its starter through a levain."
+  )
+}
+
+test "a soaker's name still adds the soaker that's made here" {
+  tab = open_formulas()
+  fill(tab, "Add to Baguette", "Seed soaker")
+  expect tab.texts(css("#formula-2 .homemade")) == ["White levain", "Seed soaker"]
+}
