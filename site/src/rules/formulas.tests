@@ -57,3 +57,47 @@ test "whatever its ingredients count as, a book stays sound when all that can go
 
   expect book.is_sound()
 }
+
+// A name in whichever capitals the bits of `capitals` pick.
+fn spelled(name: Str, capitals: u16) -> Text {
+  var text = ""
+  for at in 0..name.size {
+    letter = name[at..at + 1]
+    text.add(if ((capitals >> at) & 1) == 1 { letter.upper_ascii() } else { letter.lower_ascii() })
+  }
+
+  text
+}
+
+test "nothing from the stores is offered or added under the name of starter, a levain or a soaker" (
+  formula: u8,
+  which: u8,
+  capitals: u16,
+  is_in_the_book: Bool,
+) {
+  var book = bakery()
+  rename(edit book, rye_sour, "Sauerteig")
+  (id, name) = (Int(formula) % 10, (book.preps.map(prep => prep.name) + ["Starter"])[which % 5])
+  typed = spelled(name, capitals)
+
+  // An earlier version may have let one in.
+  if is_in_the_book { book.breads[3].lines[5].name = typed }
+  for count in 0..=typed.size {
+    for offer in offers(book, id, typed[..count]) + offers(book, id, " {typed} ") {
+      expect offer.kind.is_made() or not offer.name.equals_no_case_ascii(name)
+    }
+  }
+
+  for kind in [Kind.flour, :water, :other] {
+    var changed = copy book
+    add_line(edit changed, id, Ingredient { name: typed, kind })
+    expect changed == book
+
+    // A longer name is fine, and so is one that a levain no longer has.
+    for other in [Ingredient { name: "{typed} mix", kind }, Ingredient { name: "Rye sour", kind }] {
+      expect offers(changed, id, other.name).has(other)
+      add_line(edit changed, id, other)
+      expect names(changed, id).has(other.name)
+    }
+  }
+}
