@@ -13,6 +13,7 @@ It's written in Stet, whose pages are experimental. It has only been tried in Ch
 
 - **Write in the blue boxes.** Orders and settings are on the sheet, and the breads, soakers, levains and starter are under Formulas. A weight can be typed as `9195`, `9,195` or `9.195 kg`.
 - **Ctrl+Z and Ctrl+Shift+Z** do what Undo and Redo do, even with the cursor in a box. While you're still typing in one, Ctrl+Z takes back all of that typing and nothing else, and Ctrl+Shift+Z does nothing. The browser's own undoing is turned off in the boxes, so none takes a number that you didn't type.
+- **A bread gets its starter through a levain.** So "Add an ingredient…" refuses anything from the stores that's named Starter, or named as one of your levains or soakers, in any capitals, and says why. It goes by the whole name alone. Any other, such as "Rye starter", is taken to come from the stores, and the feed makes none for it. So is such a line that's already in a book, or one whose name you later give to a levain.
 - **Touch any dotted figure,** and its arithmetic unfolds beside the sheet. Each line opens in turn, down to something that you typed. The deepest three sums stay open, and those above fold to a line each.
 - **Press +10, or "What if…",** to try changes in pencil. Every figure that would change is listed. Ink it in, or rub it out.
 - **After an overpour, write the weight under Actual.** The sheet says what to add, how much dough is spare and whether the levain will stretch. This works for a soaker, a levain or the feed too. "I've added these" records the additions, so that a second slip starts from what's really in the bowl. That finishes the rescue, and so does any weight of yours that leaves nothing to add, even if the bowl goes short of levain.
@@ -129,8 +130,9 @@ These are only tested.
 - That following a working ends at something that you typed. A zero may end at a sum of nothing instead.
 - Which overpour is named when two are equally far over. It's the one that was written first.
 - The list of what would change, and that pencil keeps clear of what another tab adds.
+- Which names "Add an ingredient…" refuses.
 - That each box of the book sets its own number, and the reading of what's typed.
-- All that the page draws and does, including which weights "I've added these" records, and Undo, saving, reloading and editing formulas.
+- All that the page draws and does, including which weights "I've added these" records, and Undo and its keys, saving, reloading and editing formulas.
 - Printing, by test/print.mjs, which reads the PDFs that Chromium saves. A canceled print is only imitated there.
 
 Nothing has been printed on real paper. That a save outlasts a killed browser has only been tried by hand.

@@ -106,9 +106,20 @@ pub fn add_line(edit book: Book, formula: Id, ingredient: Ingredient) {
 
   var lines: List<Line> = lines_of(book, formula) else return
   (name, kind) = (ingredient.name, ingredient.kind)
-  if kind.is_made() and not preps_for(book, formula).has(ingredient) { return }
+  if not can_add(book, formula, ingredient) { return }
   lines.push(Line { id: new_id(edit book), name, kind, percent: usual_percent(kind) })
   set_lines(edit book, formula, lines.sorted_by(line => weighing_order(line.kind)))
+}
+
+// The sheet would make none of something from the stores, though she would scoop it from her tub.
+fn can_add(book: Book, formula: Id, ingredient: Ingredient) -> Bool {
+  if ingredient.kind.is_made() { return preps_for(book, formula).has(ingredient) }
+  not is_made_here(book, ingredient.name)
+}
+
+// Whether it's the name of the starter, or of one of her levains or soakers.
+pub fn is_made_here(book: Book, name: Str) -> Bool {
+  (book.preps.map(prep => prep.name) + ["Starter"]).any(made => name_key(made) == name_key(name))
 }
 
 table usual_percent(kind: Kind) -> Percent {
@@ -159,8 +170,11 @@ pub fn offers(book: Book, formula: Id, typed: Str) -> List<Ingredient> {
     seen.add(name_key(known.name))
   }
 
-  if name.is_empty() or seen.has(name_key(name)) { return offered }
-  offered + [Kind.flour, :water, :other].map(kind => Ingredient { name, kind })
+  if not name.is_empty() and not seen.has(name_key(name)) {
+    offered.extend([Kind.flour, :water, :other].map(kind => Ingredient { name, kind }))
+  }
+
+  offered.filter(ingredient => can_add(book, formula, ingredient))
 }
 
 fn preps_for(book: Book, formula: Id) -> List<Ingredient> {

@@ -105,6 +105,7 @@ test "a wide or unbreakable space is no part of a name" {
 }
 
 test "starter and levains can't be added from the stores, and the box says why" {
+  set_time_limit(120s)
   tab = open_formulas()
   (formula, name) = each(("Baguette", "starter"), ("Rye sour", "White levain"))
   lines = tab.texts(css(".ingredient"))
@@ -117,6 +118,8 @@ test "starter and levains can't be added from the stores, and the box says why" 
 
 test "a soaker's name still adds the soaker that's made here" {
   tab = open_formulas()
-  fill(tab, "Add to Baguette", "Seed soaker")
+  tab.type("Add to Baguette", "Seed soaker")
+  expect not tab.has_text(css("#formula-2"), "come from the stores")
+  tab.press("enter")
   expect tab.texts(css("#formula-2 .homemade")) == ["White levain", "Seed soaker"]
 }

@@ -15,3 +15,5 @@ li button:disabled { opacity: 0.15 }
 .adding :global(input) { width: 100%; min-height: 1.9rem; padding-block: 0; border: 1px dashed var(--faint) }
 small { color: var(--faint) }
 .flours { padding: 0 0.7rem 0.5rem; color: var(--red); font-size: 0.85rem }
+.refusal { color: var(--red); font-size: 0.85rem }
+.refusal:not(:empty) { padding-top: 0.3rem }

@@ -1,8 +1,9 @@
 import icons { Icon }
+import unicode { name_key }
 import widgets/combobox
 import ../rules/amounts { Amount }
 import ../rules/book { Id, Kind, Line }
-import ../rules/formulas { Ingredient, can_remove_line, offers }
+import ../rules/formulas { Ingredient, can_remove_line, is_made_here, offers }
 import ../rules/plan { total_percent }
 import ../state/desk
 import ./box { takes_back_typing }
@@ -34,7 +35,7 @@ pub view FormulaLines(formula: Id, name: Str, lines: [Line]) {
       </li>
     }
   </ul>
-  <AddIngredient formula={formula} name={name}/>
+  <AddIngredient formula={formula} name={name} lines={lines}/>
   if not is_soaker and flour.number != book.hundred_percent {
     <p class="flours">
       "The flours come to {flour.text()}, and not 100%. The sheet keeps these proportions as they stand."
@@ -43,9 +44,12 @@ pub view FormulaLines(formula: Id, name: Str, lines: [Line]) {
   <Hydration mix={:formula(formula)}/>
 }
 
-view AddIngredient(formula: Id, name: Str) {
+view AddIngredient(formula: Id, name: Str, lines: [Line]) {
   var typed = ""
   live options = offers(desk.book, formula, @typed)
+  live is_refused = is_made_here(desk.book, @typed)
+    and not @options.any(it => name_key(it.name) == name_key(@typed))
+  live is_here = lines.any(line => name_key(line.name) == name_key(@typed))
 
   fn add(ingredient: Ingredient) {
     desk.make([:add_line(formula, ingredient)])
@@ -63,7 +67,7 @@ view AddIngredient(formula: Id, name: Str) {
       text={@typed}
       options={@options}
       mode={:auto_highlight}
-      no_options="That’s here already, or can’t go in this."
+      no_options={if @is_refused { none } else { "That’s here already, or can’t go in this." }}
       on.input={@typed = value}
       on.pick={add(value)}
     >
@@ -71,6 +75,14 @@ view AddIngredient(formula: Id, name: Str) {
         "{ingredient.name} " <small>{counts_as(ingredient.kind)}</small>
       }
     </combobox.Combobox>
+    // Enter closes the list, so this can't be said there.
+    <p class="refusal" role="status">
+      if @is_refused {
+        if @is_here { "That’s here already. " }
+        "“{unicode.trim(@typed)}” is made here, so it can’t come from the stores. "
+        "A bread gets its starter through a levain."
+      }
+    </p>
   </div>
 }
 
