@@ -188,13 +188,12 @@ fn Day.would_begin_rescue(self, cell: Cell, grams: Grams) -> Bool {
     return false
   }
 
-  if @rows_of(cell.bowl).any(row => row.line.id == cell.line and row.is_too_much(grams)) {
-    return true
-  }
-
   // More from a made tub means less from the stores, which can put another box over.
+  over = @with_box(cell, grams).lines_over(cell.bowl)
+  if over.is_empty() { return false }
+  if over.has(cell.line) { return true }
   were_over = @lines_over(cell.bowl)
-  @with_box(cell, grams).lines_over(cell.bowl).any(line => not were_over.has(line))
+  over.any(line => not were_over.has(line))
 }
 
 // Whether another overpour would join the bowl's latest rescue.

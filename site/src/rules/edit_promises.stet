@@ -156,10 +156,10 @@ pub spec fn begins_rescue(day: Day, cell: Cell, grams: Grams) -> Bool {
   not day.book.is_marked(cell.bowl)
     and written_in(day.weighings, cell.bowl, cell.line) != grams
     and not is_under_way(day, cell.bowl)
-    and (is_over_plan(day, cell.bowl, cell.line, grams) or any line: Id {
+    and any line: Id {
       is_box_over(day.with_box(cell, grams), cell.bowl, line)
-        and not is_box_over(day, cell.bowl, line)
-    })
+        and (line == cell.line or not is_box_over(day, cell.bowl, line))
+    }
 }
 
 // The bowl's latest rescue is unfinished, with something still over and more to add.

@@ -2,7 +2,7 @@
 import ./bake { work_out }
 import ./book { Grams }
 import ./day { Day, Edit }
-import ./edit_promises { begins_rescue, has_more_to_add, has_overpour, is_over_plan }
+import ./edit_promises { begins_rescue, has_more_to_add, has_overpour, is_box_over }
 import ./fields { Cell }
 import ./weighings { written_in }
 
@@ -60,7 +60,7 @@ pub fn undo_only_overpour(before: Day, cell: Cell, grams: Grams) -> Day {
   proved require not has_overpour(before, cell.bowl)
     or not has_more_to_add(before.book, before.weighings, cell.bowl)
   proved require not before.book.is_marked(cell.bowl)
-  proved require is_over_plan(before, cell.bowl, cell.line, grams)
+  proved require is_box_over(before.with_box(cell, grams), cell.bowl, cell.line)
   proved require written_in(before.weighings, cell.bowl, cell.line) != grams
   claim identical(result, before)
 
