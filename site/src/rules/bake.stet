@@ -319,7 +319,6 @@ fn share_tubs(book: Book, seeded: [Bowl], queue: [Turn]) -> List<Bowl> {
     proof if is_well_formed(book) and no_tub_takes_another(book, seeded) {
       prove no_tub_takes_another(book, before)
       tubs_give_as_much(book, bowls, before, prep.id)
-      prove stays_within_tub(book, bowls, queue, prep.id)
       prove every done in 0..at { stays_within_tub(book, bowls, queue, book.preps[done].id) } by {
         drawing_alike_stays_within_tub(book, bowls, before, queue, book.preps[done].id)
       }
@@ -345,7 +344,6 @@ fn share(bowls: [Bowl], queue: [Turn], kind: Kind, supply: Int) -> List<Bowl> {
   served = ration(topped, queue, kind, spare + unfilled)
   proof rationing_keeps_the_top_ups(served, before, kind, left)
   proof rationing_keeps_other_draws(served, bowls, kind)
-  proof rationing_keeps_the_queue(served, bowls, queue)
   served
 }
 

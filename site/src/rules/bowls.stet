@@ -205,6 +205,13 @@ pub proof fn draws_make_up_the_target(row: Row, kind: Kind) {
     }
 
   claim row.draw(row.line.kind, :over) == max(0, (row.written else 0) - row.planned)
+  claim row.draw(row.line.kind, :forgone)
+    == if row.is_over_share and row.line.kind.is_made() {
+      (row.needed else row.planned) - row.planned
+    } else {
+      0
+    }
+
   claim row.draw(row.line.kind, :under) == max(0, row.planned - (row.written else row.planned))
   claim row.draw(row.line.kind, :poured)
     == if row.needed is none { row.planned } else { row.written else 0 }
@@ -241,8 +248,6 @@ pub proof fn no_row_draws_any(bowls: [Bowl], kind: Kind, part: Part) {
   claim every bowl in bowls {
     every row in bowl.rows { row.draw(kind, part) == 0 }
   }
-
-  prove every bowl in bowls { rows_drawn(bowl.rows, kind, part) == 0 }
 }
 
 // `bowls` has the mixer loads, the levains and the soakers, and those that share a tub are in

@@ -206,9 +206,7 @@ pub fn Day.is_rescuing(self, id: BowlId) -> Bool {
 pub fn Day.is_over(self, id: BowlId) -> Bool {
   claim result == has_overpour(self, id)
 
-  lines = @lines_over(id)
-  prove if lines.first() is some(line) { is_box_over(self, id, line) }
-  not lines.is_empty()
+  not @lines_over(id).is_empty()
 }
 
 fn Day.lines_over(self, id: BowlId) -> List<Id> {

@@ -40,10 +40,7 @@ pub fn plan_bake(book: Book, weighings: [Weighing]) -> Bake {
     }
 
     replanning_fills_the_book(book, bowls, full)
-    if not book.is_marked(feed_id) {
-      prove not has_made_tub(book, :starter)
-      replanning_keeps_the_draws(bowls, full, :starter)
-    }
+    if not book.is_marked(feed_id) { replanning_keeps_the_draws(bowls, full, :starter) }
   }
 
   feed = book.mark_of(feed_id)?.as_bowl() else plan_feed(book, drawn(bowls, :starter))

@@ -21,6 +21,8 @@ pub fn share_around_boxes(rows: [Row], kind: Kind, supply: Int) -> List<Row> {
   var shared = share_by_need(rows, kind, supply)
   while shared.any(row => row.is_sharing() and row.is_overpoured()) {
     invariant are_recut(shared, rows) and are_shared_by_need(shared, kind, supply)
+
+    // The shares only fall, so a box that was once over its share stays so.
     invariant if is_fresh { keep_their_boxes(shared, kind, supply) }
 
     kept = shared.map(row => row.keeping_its_box())

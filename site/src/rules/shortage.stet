@@ -170,8 +170,6 @@ fn with_shares(rows: [Row], kind: Kind, shares: [Row]) -> List<Row> {
   var cut = List<Row>(), next = 0
   for at, row in rows {
     invariant cut.size == at and next == takers_in(rows[..at], kind).size and next <= shares.size
-    invariant every done, it in cut { is_cut_row(it, rows[done], kind) }
-    invariant every it in cut { it.line.kind != kind or shares.has(it) }
     invariant every part: Part {
       rows_drawn(cut, kind, part) == rows_drawn(shares[..next], kind, part)
     }

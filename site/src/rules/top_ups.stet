@@ -16,6 +16,7 @@ pub fn top_up(bowls: [Bowl], kind: Kind, left: Int) -> List<Bowl> {
 
   var topped = List<Bowl>(), asked = 0
   for at, bowl in bowls {
+    // The bowls so far have had all that they asked for, or else all that was left.
     invariant asked == total_drawn(bowls[..at], kind, :under)
     invariant are_rationings_of(topped, bowls[..at], kind)
     invariant every it in topped { has_no_extra(it.rows, kind) }

@@ -85,7 +85,6 @@ fn enter_starter(edit ledger: Ledger, book: Book, bake: Bake) {
   feed = bake.feed
   (in_jar, seed) = ([plus(:typed(:in_jar))], Figure.weight(cell_of(feed, feed.rows[0])))
   prove ledger.comes_to(in_jar, book.starter.in_jar)
-  prove ledger.shown(seed) == total_drawn([feed], :jar, :planned)
   enter_rations(edit ledger, feed.id, :jar, in_jar, seed, [feed], bake.feed_queue)
   enter_outcome(edit ledger, book, feed)
 

@@ -26,9 +26,7 @@ pub fn enter_top_ups(
   claim every bowl in bowls { shows_top_ups(ledger, bowl, kind) }
 
   steps = less_what_is_held(ledger, supply, bowls, kind)
-  spec before = ledger
   ledger.turn_to_bowl(tub)
-  proof later_entries_change_no_sum(ledger.entries, before.entries, steps)
   ledger.work(:for_top_ups(kind), "Left for top-ups", steps)
   var left: List<Step> = [plus(:for_top_ups(kind))]
   for at, bowl in bowls {

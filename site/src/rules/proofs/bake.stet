@@ -129,10 +129,6 @@ proof fn made_tubs_are_never_overspent(book: Book, bake: Bake) {
     }
   }
 
-  prove every bowl in bake.bowls {
-    every row in bowl.rows { row.needed is not none or row.written is none }
-  }
-
   prove every tub in book.marks {
     if is_a_tub(book, tub) {
       is_rationed(bake.bowls, scooped_from(tub.bowl.formula), made_tub_gives(book, tub))
@@ -184,11 +180,6 @@ proof fn taken_and_shared_are_spoken_for(bowls: [Bowl], kind: Kind) {
 
   claim total_drawn(bowls, kind, :planned) + total_drawn(bowls, kind, :over)
     == total_drawn(bowls, kind, :taken) + total_drawn(bowls, kind, :shared)
-
-  prove every bowl in bowls {
-    rows_drawn(bowl.rows, kind, :planned) + rows_drawn(bowl.rows, kind, :over)
-      == rows_drawn(bowl.rows, kind, :taken) + rows_drawn(bowl.rows, kind, :shared)
-  }
 }
 
 proof fn rations_add_only_what_is_left(bowls: [Bowl], kind: Kind, supply: Int) {

@@ -17,13 +17,6 @@ proof fn keeping_boxes_lowers_the_shares(kept: [Row], rows: [Row], kind: Kind, s
 
   (left, asked) = (left_of(rows, kind, supply), rows_drawn(rows, kind, :needed))
   (held, freed) = (left - left_of(kept, kind, supply), asked - rows_drawn(kept, kind, :needed))
-  prove every row in rows {
-    if row.is_sharing() and row.is_overpoured() {
-      is_at_least_a_share(row.in_bowl(), row.needed else 0, left, asked)
-    }
-  } by {
-    more_than_a_share(row.in_bowl(), row.planned, row.needed else 0, left, asked)
-  }
 
   kept_boxes_hold_their_shares(kept, rows, kind, left, asked)
   prove every row in kept {
@@ -31,14 +24,8 @@ proof fn keeping_boxes_lowers_the_shares(kept: [Row], rows: [Row], kind: Kind, s
       is_at_least_a_share(row.in_bowl(), row.needed else 0, left - held, asked - freed)
     }
   } by {
-    prove is_at_least_a_share(row.in_bowl(), row.needed else 0, left, asked)
     shares_fall(row.in_bowl(), row.needed else 0, left, asked, held, freed)
   }
-}
-
-proof fn more_than_a_share(grams: Int, share: Int, need: Int, left: Int, asked: Int) {
-  require grams > share >= 0 and is_share_of(share, need, left, asked)
-  claim is_at_least_a_share(grams, need, left, asked)
 }
 
 // The boxes that are newly kept hold at least their shares between them.
@@ -60,7 +47,6 @@ proof fn kept_boxes_hold_their_shares(kept: [Row], rows: [Row], kind: Kind, left
     kept_boxes_hold_their_shares(kept[..at], rows[..at], kind, left, asked)
     grams = kept[at].draw(kind, :taken) - last.draw(kind, :taken)
     need = last.draw(kind, :needed) - kept[at].draw(kind, :needed)
-    prove grams >= 0 and need >= 0 and (need == 0 or is_at_least_a_share(grams, need, left, asked))
     parts_add_up(held - grams, freed - need, grams, need, left, asked)
   }
 }
@@ -74,8 +60,6 @@ proof fn parts_add_up(held: Int, freed: Int, grams: Int, need: Int, left: Int, a
   require asked >= 0 and grams >= 0 and need >= 0 and holds_its_part(held, freed, left, asked)
   require need == 0 or is_at_least_a_share(grams, need, left, asked)
   claim holds_its_part(held + grams, freed + need, left, asked)
-
-  prove left > asked or grams * asked >= max(0, left) * need
 }
 
 proof fn shares_fall(grams: Int, need: Int, left: Int, asked: Int, held: Int, freed: Int) {
@@ -84,12 +68,8 @@ proof fn shares_fall(grams: Int, need: Int, left: Int, asked: Int, held: Int, fr
   claim is_at_least_a_share(grams, need, left - held, asked - freed)
 
   if grams < need and left > held {
+    // What's left for each gram of need is no more than it was.
     prove (left - held) * asked <= left * (asked - freed)
-    prove left * (asked - freed) <= asked * (asked - freed)
-    prove left - held <= asked - freed
     prove grams * asked * (asked - freed) >= left * need * (asked - freed)
-    prove left * (asked - freed) * need >= (left - held) * asked * need
-    prove grams * (asked - freed) * asked >= (left - held) * need * asked
-    prove grams * (asked - freed) >= (left - held) * need
   }
 }

@@ -88,6 +88,7 @@ pub proof fn sharing_alike_keeps_the_shares(
   require is_eked_out(others, kind, supply)
   claim is_eked_out(bowls, kind, supply)
 
+  // The sharing rests on just these three sums.
   sharing_alike_keeps_a_draw(bowls, others, kind, :taken)
   sharing_alike_keeps_a_draw(bowls, others, kind, :needed)
   sharing_alike_keeps_a_draw(bowls, others, kind, :shared)
