@@ -4,12 +4,11 @@ import ./bowls { Bake, Bowl, BowlId, Part, Row, drawn, feed_id, rows_drawn, tota
 import ./marks { Mark, scooped_from }
 import ./plan { plan_bake }
 import ./promises {
-  adds_only_what_is_left, are_served_in_turn, are_topped_up_in_order, for_top_ups, in_bowls, to_add,
-  is_rationed, asks_for_its_formula, feed_gives, fills_the_book, follows_a_formula,
-  gets_all_it_wants, has_all_from_the_stores, has_same_plan, is_a_tub, is_as_marked,
-  is_blank_if_made, is_eked_out, has_its_boxes, has_made_tub, moves_only_for_made_tubs, is_feed_of,
-  is_shared, is_tonights_feed, keeps_within_made_tubs, made_tub_gives, makes_up_its_weight, potted,
-  stays_within_tub, tub_gives,
+  adds_only_what_is_left, are_served_in_turn, asks_for_its_formula, feed_gives, fills_the_book,
+  follows_a_formula, for_top_ups, gets_all_it_wants, has_all_from_the_stores, has_its_boxes,
+  has_same_plan, in_bowls, is_a_tub, is_as_marked, is_blank_if_made, is_eked_out, is_feed_of,
+  is_rationed, is_shared, is_tonights_feed, keeps_within_made_tubs, made_tub_gives,
+  makes_up_its_weight, moves_only_for_made_tubs, potted, stays_within_tub, to_add, tub_gives,
 }
 import ./rations {
   are_rationings_of, differ_only_in_targets, differs_only_in_targets, keeps_other_targets, ration,
@@ -17,8 +16,8 @@ import ./rations {
 }
 import ./rescue { rescue }
 import ./shortage {
-  sharing_alike_keeps_the_shares, share_alike, replanning_fills_the_book,
-  replanning_keeps_the_draws, replanning_keeps_the_promises,
+  replanning_fills_the_book, replanning_keeps_the_draws, replanning_keeps_the_promises,
+  sharing_alike_keeps_the_shares,
 }
 import ./top_ups { rationing_keeps_the_top_ups, top_up }
 import ./turns {

@@ -6,8 +6,8 @@ import ./bowls { BowlId, Row }
 import ./edit_promises {
   begins_rescue, has_filled, has_gone_back, has_marked, has_more_to_add, has_overpour, has_recorded,
   has_recorded_emptying, has_recorded_weight, has_turned_over, has_undone, has_unmarked,
-  is_box_over, is_under_way, is_latest_start, is_likely_start, is_over_plan, is_settled,
-  is_to_the_book, keeps_the_sale_from_the_jar,
+  is_box_over, is_latest_start, is_likely_start, is_over_plan, is_settled, is_to_the_book,
+  is_under_way, keeps_the_sale_from_the_jar,
 }
 import ./fields { Cell, Field }
 import ./formulas { Ingredient, Template }

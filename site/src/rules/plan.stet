@@ -7,10 +7,10 @@ import ./book {
 import ./bowls { Bake, Bowl, BowlId, Row, drawn, feed_id, rows_drawn, total_drawn }
 import ./promises {
   bowl_count, covers_its_doughs, fewest_loads, fills_the_book, follows_a_formula, has_its_boxes,
-  moves_only_for_made_tubs, has_made_tub, is_even_load, is_fed_for, is_feed_of, is_in_full,
-  is_load_in, is_load_of, is_planned_tub, is_shared_out, is_tonights_feed, is_tub_of,
-  keeps_within_made_tubs, loads_made, loaves_made, meets_order, planned_yield, rest_of_order,
-  whole_loaves, with_margin,
+  has_made_tub, is_even_load, is_fed_for, is_feed_of, is_in_full, is_load_in, is_load_of,
+  is_planned_tub, is_shared_out, is_tonights_feed, is_tub_of, keeps_within_made_tubs, loads_made,
+  loaves_made, meets_order, moves_only_for_made_tubs, planned_yield, rest_of_order, whole_loaves,
+  with_margin,
 }
 import ./shares { is_near_share, share_out }
 import ./shortage {

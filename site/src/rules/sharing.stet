@@ -2,7 +2,7 @@
 import ./book { Kind }
 import ./bowls { Row, rows_drawn }
 import ./promises { has_its_ration, is_at_least_a_share, is_share_of, keeps_its_box }
-import ./shares { is_near_share, share_out }
+import ./shares { share_out }
 
 part proofs/sharing
 

@@ -3,9 +3,9 @@ import ./book { Book, Id, Kind, is_well_formed, starter_id }
 import ./bowls { Bowl, BowlId, Part, Row, rows_drawn, total_drawn }
 import ./marks { Mark, scooped_from }
 import ./promises {
-  bowl_count, fills_the_book, follows_a_formula, gets_its_ration, has_its_boxes, has_its_ration,
-  has_made_tub, has_same_needs, is_eked_out, is_in_full, is_planned_tub, keeps_within_made_tubs,
-  made_tub_gives, makes_up_its_weight, planned_yield, shares_out_the_rest,
+  bowl_count, fills_the_book, follows_a_formula, gets_its_ration, has_its_boxes, has_made_tub,
+  has_same_needs, is_eked_out, is_in_full, is_planned_tub, keeps_within_made_tubs, made_tub_gives,
+  makes_up_its_weight, planned_yield, shares_out_the_rest,
 }
 import ./shares { share_out }
 import ./sharing { are_recut, is_recut, left_of, share_around_boxes }

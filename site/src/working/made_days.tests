@@ -1,9 +1,9 @@
 // Generated days on which bowls get marked, against a plain model of the ticket's words.
 import json
 import ../rules/bake { work_out }
-import ../rules/book { Book, Kind, Line, SaleWeight, starter_id }
+import ../rules/book { Kind, Line, SaleWeight, starter_id }
 import ../rules/bowls { BowlId, feed_id }
-import ../rules/day { Day, Edit }
+import ../rules/day { Day }
 import ../rules/fields { cell_of }
 import ../rules/plan { plan_bake }
 import ../rules/sample { bakery, seeded, white_levain }

@@ -1,7 +1,7 @@
 // Generated days on which the tubs run short, against a plain model of who gets what.
-import ../rules/book { Book, Kind }
-import ../rules/bowls { Bake, Bowl, BowlId, Row }
 import ../rules/bake { work_out }
+import ../rules/book { Book, Kind }
+import ../rules/bowls { Bake, BowlId, Row }
 import ../rules/day { Day }
 import ../rules/fields { cell_of }
 import ../rules/sample { bakery, white_levain }

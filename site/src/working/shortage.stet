@@ -7,8 +7,8 @@ import ../rules/promises { beyond, made_tub_gives, shares_out_the_rest }
 import ../rules/shares { is_near_share }
 import ./arithmetic { Exact }
 import ./entered {
-  shows_bakehouse, shows_boxes, shows_written, shows_lacks, shows_mark, shows_needs, shows_percents,
-  shows_remainder, shows_weight, shows_weights,
+  shows_bakehouse, shows_boxes, shows_lacks, shows_mark, shows_needs, shows_percents,
+  shows_remainder, shows_weight, shows_weights, shows_written,
 }
 import ./figures { Figure }
 import ./ledger { Ledger, Step, at_most, minus, not_below_zero, over, plus, times }

@@ -1,5 +1,5 @@
-import ../rules/book { Book, Id, Kind }
-import ../rules/bowls { BowlId, feed_id }
+import ../rules/book { Book, Id }
+import ../rules/bowls { BowlId }
 import ../rules/plan { plan_bake }
 import ../rules/sample {
   baguette, bakery, country, line, rye_sour, seed_soaker, seeded, white_levain,
