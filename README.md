@@ -29,7 +29,7 @@ It's written in Stet, whose pages are experimental. It has only been tried in Ch
 - A made bowl keeps its ingredients, weights and hydration through any change of order, formula or setting, and its formula can't be removed. It has no boxes to write in, no rescue and no place in a queue. Its figures open down to the weights that it held when marked.
 - A made load counts for the whole loaves in its dough, less scrapings, at today's settings. The rest of the order is spread evenly over the fewest loads, which take the lowest free numbers. The sheet says how many loaves are over the order.
 - A made tub has left what it holds, less scrapings, what made bowls took and any starter that's kept back or to sell. If the other bowls need more, they share that in proportion to their needs, and a tie goes to the earlier on the sheet. If it's below nothing, they get none, and the sheet warns you.
-- What's written in a box has left a made tub. So each box that holds more than its share keeps what it holds, and the others share the rest by need, until no box is over its share. Such a bowl is planned at what it holds, up to its full need, and only what's beyond that is an overpour. This is the only way that a written weight moves a planned one.
+- What's written in a box has left a made tub. So each box that holds more than its share keeps what it holds, and the others share the rest by need, until no box is over its share. Such a bowl is planned at what it holds, up to its full need, and only what's beyond that is an overpour. So a written weight can move planned ones, but only in bowls that draw on a made tub.
 - A bowl that goes short still makes its full weight, from its ingredients from the stores. Rescues get what's left after that.
 - Marks are saved, and Undo and Redo cover them. Pencil plans around them, and can't change them.
 
@@ -63,9 +63,12 @@ The owner has accepted these.
 
 - **What's kept back comes ahead of what's to sell,** since the brief says that it's never spent. So the weight to pot up is the order, or else all that the feed can give after what's kept back and the starter that's already in levains. That's what made levains hold, and what's written in the others' boxes.
 - It's only less than the order if a made feed is too small, or too much starter is already in levains. The list and the summary's jar then say how short the shop goes.
-- Until the feed is made, an overpour of starter moves no planned weight. The levains are warned as before, and told to set aside what's to sell too. So the last levain goes short before the shop does.
 - How far the feed is overdrawn counts the whole order, including any that the shop goes short.
 - Selling more from a made feed replans the unmade levains around the starter that's written in them, and can leave them none.
+
+The ticket left these open too.
+
+- Until the feed is made, an overpour of starter moves no planned weight. The levains are warned as before, and told to set aside what's to sell too. So the last levain goes short before the shop does.
 - In pencil, what the shop goes short is near the top of the list.
 
 ## The rules that it keeps
@@ -78,7 +81,7 @@ These are proved of the finished sheet, whatever has been written on it. Those m
 - **A bowl is only planned short of a tub that's made.** Its ingredients from the stores then make up the weight, each to within a gram of its share.
 - **The order is met.** A loaf gets the least dough that bakes to its weight. A bread's made and unmade loads come to just its order, unless the made ones come to more. The unmade ones, less their scrapings, are exactly the dough for the rest, in whole loaves, spread evenly over the fewest loads. No unmade load is planned at more than the mixer holds, unless a single loaf is.
 - **Each unmade tub covers its doughs.** A levain or a soaker is planned at what they need, plus its margin and scrapings, or at nothing if they need none. The feed covers the levains likewise, and has just what's kept back and what's to sell besides.
-- **The sheet never spends the starter that's kept back.**† It's all there after every levain, every rescue and the potting up. Once the feed is made, you can keep no more than isn't in levains already.
+- **The sheet never spends the starter that's kept back.**† It's all there after every levain, every rescue and the potting up. Once the feed is made, that's as much of it as isn't in levains already.
 - **No levain or rescue is given the starter that you're to pot up.**† No rescue gets starter above its plan unless what's kept back and the shop's whole order are both there.
 - **Potting up never touches what's kept back.**† You pot up the order, or else all that's neither kept back nor already in a levain. The shop only goes short by an overpour, or by what a made feed can't give.
 - **A rescue never removes anything.** No unmade bowl is to end with less of an ingredient than you last wrote in its box, or than was planned if the box is empty.
@@ -122,7 +125,7 @@ These are only tested.
 - Which bowls get marked with the one that you chose, and that a mark is only refused for the reasons above.
 - That a made bowl's hydration never changes, and that its formula can't be removed.
 - Who gets the odd gram of a made tub and so just which boxes are over their shares, the numbers of the loads on the finished sheet, and how many loaves are over the order. A plain model checks all but the last, on generated days.
-- That top-ups are served in the order that the page has the bowls in. The same kind of model checks that.
+- That top-ups are served in the order that the page has the bowls in. A plain model checks that too.
 - That a sale moves no planned weight of a levain or a dough until the feed is made. That's tested on generated days.
 - That hydration, spare dough, the day's totals and the stores have the right arithmetic. They're compared with separate sums, on generated days.
 - That a heavier weight of anything from the stores never lowers what another bowl is told to add. The proofs give the order on each sheet, and don't compare one sheet with the next.
@@ -161,7 +164,7 @@ Nothing has been printed on real paper. That a save outlasts a killed browser ha
 
 ## The code
 
-In site/src, `rules/` has the book with its marks, the plan, the shortages and the rescues, with their claims. `working/` enters each figure in a ledger with its arithmetic. Neither has any vars or views. The main claims are on `work_out`, `Day.apply`, `overpour_and_undo`, `Sheet.new` and `Ledger`. Their terms are defined in promises, edit_promises, entered and sums, where nothing runs. `state/` holds what's saved, penciled and open, and `views/` draws it. Tests are beside what they test.
+In site/src, `rules/` has the book with its marks, the plan, the sharing of made tubs, the top-ups and the rescues, with their claims. `working/` enters each figure in a ledger with its arithmetic. Neither has any vars or views. The main claims are on `work_out`, `Day.apply`, `overpour_and_undo`, `Sheet.new` and `Ledger`. Their terms are defined in promises, edit_promises, entered and sums, where nothing runs. `state/` holds what's saved, penciled and open, and `views/` draws it. Tests are beside what they test, apart from the one in test/, which needs the built site.
 
 It uses Stet's look, data_table (orders and stores), undo, tabs, dialog, toasts, combobox, shortcuts, the file button of uploads, and icons. These parts were left:
 

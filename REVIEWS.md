@@ -1,5 +1,7 @@
 # Reviews
 
+Bugs 1 to 4 are fixed, and "Starter" can no longer be added from the stores. The owner has left the other questions as the program has them.
+
 ## 2027-01-08, of b012325
 
 Two bugs, both seen in Chromium. Each case starts from the sample bakery, and weights are in grams.
