@@ -9,7 +9,7 @@ import os from "node:os";
 import path from "node:path";
 import zlib from "node:zlib";
 
-const { SITE, PORT, SKIP_FILE, CHROME_PATH } = process.env;
+const { SITE, SKIP_FILE, CHROME_PATH } = process.env;
 const program = [CHROME_PATH, "chromium", "chromium-browser", "google-chrome"].find(
   name => name && !name.includes("headless") && spawnSync(name, ["--version"]).status === 0,
 );
@@ -24,7 +24,8 @@ const server = http.createServer((request, response) => {
   if (!fs.existsSync(file)) return response.writeHead(404).end();
   response.writeHead(200, { "content-type": types[path.extname(file)] ?? "text/plain" });
   response.end(fs.readFileSync(file));
-}).listen(PORT, "127.0.0.1");
+});
+await new Promise(resolve => server.listen(0, "127.0.0.1", resolve));
 
 // With these settings, a print goes straight to a PDF in `tray`.
 const profile = fs.mkdtempSync(path.join(os.tmpdir(), "print-"));
@@ -40,7 +41,7 @@ fs.writeFileSync(path.join(profile, "Default", "Preferences"), JSON.stringify({
 const browser = spawn(program, [
   "--ozone-platform=headless", "--kiosk-printing", "--no-sandbox", "--no-first-run",
   "--disable-background-networking", "--remote-debugging-pipe", "--window-size=1440,900",
-  `--user-data-dir=${profile}`, `http://127.0.0.1:${PORT}/`,
+  `--user-data-dir=${profile}`, `http://127.0.0.1:${server.address().port}/`,
 ], { stdio: ["ignore", "ignore", "ignore", "pipe", "pipe"] });
 const closed = new Promise(resolve => browser.on("exit", resolve));
 setTimeout(() => { browser.kill(); assert.fail("the browser stopped answering"); }, 180_000).unref();
