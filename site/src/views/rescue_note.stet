@@ -2,8 +2,9 @@
 import ../rules/book { Grams, Kind }
 import ../rules/bowls { Bowl, Row }
 import ../rules/day { Edit }
-import ../rules/fields { Cell, cell_of }
+import ../rules/fields { cell_of }
 import ../rules/rescue { worst_overpour }
+import ../rules/stretch { verdict_on }
 import ../state/desk
 import ./number { Number }
 
@@ -33,7 +34,7 @@ pub view RescueNote(bowl: Bowl) {
       } else {
         <p>"What’s written is just as planned."</p>
       }
-      for row in bowl.rows key row.line.id { <Stretch row={row} cell={cell_of(bowl, row)}/> }
+      for row in bowl.rows key row.line.id { <Stretch bowl={bowl} row={row}/> }
     </div>
     // Each button's key is what it offers, which drops a press that began before that changed.
     <div class="tools" hidden={desk.is_in_pencil}>
@@ -89,17 +90,17 @@ view Surplus(bowl: Bowl) {
 }
 
 // Whether there's enough of a levain, a soaker or the starter for what a top-up or a rescue asks.
-view Stretch(row: Row, cell: Cell) {
-  if not row.line.kind.is_made() { return }
-  if row.shortfall() > 0 {
-    <p class="trouble">
-      <strong>"{row.line.name} won’t stretch: "</strong>
-      "this bowl goes " <Number of={:shortfall(cell)}/> " short. {consolation(row.line.kind)}"
+view Stretch(bowl: Bowl, row: Row) {
+  (kind, name) = (row.line.kind, row.line.name)
+  verdict = verdict_on(row, bowl, desk.sheet.bake.bowls, is_overdrawn(kind)) else return
+
+  match verdict {
+    :this_bowl_goes_short => <p class="trouble">
+      <strong>"{name} won’t stretch: "</strong>
+      "this bowl goes " <Number of={:shortfall(cell_of(bowl, row))}/> " short. {consolation(kind)}"
     </p>
-  } else if row.wanted > row.planned and not is_overdrawn(row.line.kind) {
-    <p class="fine">
-      <strong>"{row.line.name} will stretch, "</strong>
-      "with " <Number of={:left(row.line.kind)}/> " to spare."
+    :will_stretch => <p class="fine">
+      <strong>"{name} will stretch, "</strong> "with " <Number of={:left(kind)}/> " to spare."
     </p>
   }
 }
