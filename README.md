@@ -52,6 +52,20 @@ The tickets left these open too.
 - Once the feed is made, the jar no longer bears on it, and isn't warned about.
 - In pencil, a made tub's shortage and any loaves over the order are near the top of the list.
 
+## Whether a tub will stretch
+
+A bowl's card says this of each levain, soaker or starter that it draws on.
+
+- A bowl that goes short of the tub says only that.
+- An overpoured bowl that has or gets all that its rescue wants is warned if other bowls go short, even if the tub is overdrawn. The figure is all that bowls are planned short of that tub, plus all that top-ups go short of it. What a rescue goes short above that doesn't count, and nor does what the shop goes short.
+- If that figure would be 0, the tub "will stretch", unless it's overdrawn.
+
+The ticket left these open.
+
+- An overpour can be too small for its rescue to want any more of a tub. That bowl is still warned if others go short. If none does, it says nothing of that tub.
+- A bowl that's only planned short counts as going short itself. So does one that names a tub twice, and is short on either line.
+- Each tub is judged by itself, so a bowl that goes short of its levain can be warned that others go short of its soaker.
+
 ## Starter to sell
 
 - **"Starter to sell"** is beside the feed's other boxes, and takes 0 to 20,000 g. Tonight's feed makes that much more, with no margin or scrapings of its own. It's 0 on earlier sheets and copies.
@@ -88,6 +102,7 @@ These are proved of the finished sheet, whatever has been written on it. Those m
 - **A rescue asks for the formula.** Each ingredient is brought into proportion with the worst overpour, rounded down to a gram, and never below its planned weight. Nothing from the stores goes short.
 - **No top-up or rescue asks for more than its tub has left,** at any levain or soaker, the feed or the jar. Top-ups get what's left after what the bowls hold, in the order of the bowls, and rescues get the rest. None goes short while any is left.
 - **What's spare goes to whatever has been needed longest.** While a bowl goes without a gram that it has needed ever since some weight was written, no bowl is given a gram that it came to need later.
+- **You're never told that a tub will stretch while a bowl is planned short of it, or can't be topped up from it.** An overpoured bowl that goes short of none of it is warned just when another bowl does go without, and the figure is all that those plans and top-ups go short.
 - **Each figure equals the arithmetic that's shown for it,** rounded as it says, and no working goes round in a circle. The figures for planned and made weights, additions, shortfalls, what a bowl makes, the weight to pot up, what the shop goes short and what a tub has left, is short or has spare are the very numbers that the rules above are about.
 
 † The rules about starter that's set aside have two gaps. REVIEWS.md has a case of each, among its questions.
@@ -125,6 +140,7 @@ These are only tested.
 - Which bowls get marked with the one that you chose, and that a mark is only refused for the reasons above.
 - That a made bowl's hydration never changes, and that its formula can't be removed.
 - Who gets the odd gram of a made tub and so just which boxes are over their shares, the numbers of the loads on the finished sheet, and how many loaves are over the order. A plain model checks all but the last, on generated days.
+- That a card prints the verdict that the rules reach on whether a tub will stretch, and that they're given every bowl and told whether the tub is overdrawn.
 - That top-ups are served in the order that the page has the bowls in. A plain model checks that too.
 - That a sale moves no planned weight of a levain or a dough until the feed is made. That's tested on generated days.
 - That hydration, spare dough, the day's totals and the stores have the right arithmetic. They're compared with separate sums, on generated days.
@@ -164,7 +180,7 @@ Nothing has been printed on real paper. That a save outlasts a killed browser ha
 
 ## The code
 
-In site/src, `rules/` has the book with its marks, the plan, the sharing of made tubs, the top-ups and the rescues, with their claims. `working/` enters each figure in a ledger with its arithmetic. Neither has any vars or views. The main claims are on `work_out`, `Day.apply`, `overpour_and_undo`, `Sheet.new` and `Ledger`. Their terms are defined in promises, edit_promises, entered and sums, where nothing runs. `state/` holds what's saved, penciled and open, and `views/` draws it. Tests are beside what they test, apart from the one in test/, which needs the built site.
+In site/src, `rules/` has the book with its marks, the plan, the sharing of made tubs, the top-ups, the rescues and whether a tub will stretch, with their claims. `working/` enters each figure in a ledger with its arithmetic. Neither has any vars or views. The main claims are on `work_out`, `Day.apply`, `overpour_and_undo`, `verdict_on`, `Sheet.new` and `Ledger`. Their terms are defined in promises, edit_promises, entered and sums, where nothing runs. `state/` holds what's saved, penciled and open, and `views/` draws it. Tests are beside what they test, apart from the one in test/, which needs the built site.
 
 It uses Stet's look, data_table (orders and stores), undo, tabs, dialog, toasts, combobox, shortcuts, the file button of uploads, and icons. These parts were left:
 

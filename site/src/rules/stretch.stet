@@ -1,25 +1,57 @@
 // Whether a levain, a soaker or the starter will stretch to what a bowl asks of it.
 import ./book { Kind }
 import ./bowls { Bowl, Row }
+import ./promises { gets_all_it_wants }
 
-pub type Verdict = this_bowl_goes_short | will_stretch
+pub type Verdict = this_bowl_goes_short | others_go_short | will_stretch
 
 // What the card of `bowl` says about the tub that `row` draws on, if anything. `bowls` are all that
 // may share that tub.
 pub fn verdict_on(row: Row, bowl: Bowl, bowls: [Bowl], is_overdrawn: Bool) -> Verdict? {
+  require bowl.rows.has(row)
   spec kind = row.line.kind
   spec is_enough = has_its_need(bowl, kind) and every other in bowls { has_its_need(other, kind) }
 
   // She's never told that a tub will stretch while any bowl goes without it.
   claim if result == :will_stretch { is_enough and not is_overdrawn }
 
+  // A bowl that goes short says only that. One that's rescued in full is told just when others go
+  // without, however the tub stands.
+  spec is_served = kind.is_made() and is_rescued_in_full(bowl, kind)
+  claim (result == :this_bowl_goes_short) == (kind.is_made() and row.target < row.wanted)
+  claim (result == :others_go_short) == (is_served and not is_enough)
+  claim (result == :will_stretch)
+    == (is_served and is_enough and not is_overdrawn and row.wanted > row.planned)
+
   if not row.line.kind.is_made() { return none }
   if row.shortfall() > 0 { return :this_bowl_goes_short }
+  if not is_rescued_in_full(bowl, row.line.kind) { return none }
+  if any_goes_without(bowls, row.line.kind) { return :others_go_short }
   if row.wanted > row.planned and not is_overdrawn { :will_stretch } else { none }
 }
 
+// It's overpoured and draws on that tub, and goes short of it in neither its plan nor its rescue.
+pub fn is_rescued_in_full(bowl: Bowl, kind: Kind) -> Bool {
+  spec is_over = any row in bowl.rows { (row.written else 0) > row.planned }
+  spec draws_on_it = any row in bowl.rows { row.line.kind == kind }
+  claim if kind.is_made() {
+    result
+      == (is_over and draws_on_it and has_its_need(bowl, kind) and gets_all_it_wants(bowl, kind))
+  }
+
+  bowl.rows.any(row => row.is_overpoured())
+    and bowl.rows.any(row => row.line.kind == kind)
+    and bowl.rows.all(row => row.line.kind != kind or (row.lack() == 0 and row.shortfall() == 0))
+}
+
+pub fn any_goes_without(bowls: [Bowl], kind: Kind) -> Bool {
+  bowls.any(bowl => {
+    bowl.rows.any(row => row.line.kind == kind and (row.lack() > 0 or row.unfilled() > 0))
+  })
+}
+
 // It isn't planned short of that tub, and can be topped up to its plan.
-spec fn has_its_need(bowl: Bowl, kind: Kind) -> Bool {
+pub spec fn has_its_need(bowl: Bowl, kind: Kind) -> Bool {
   every row in bowl.rows {
     row.line.kind != kind or (row.needed else 0) <= row.planned <= row.target
   }

@@ -99,6 +99,10 @@ view Stretch(bowl: Bowl, row: Row) {
       <strong>"{name} won’t stretch: "</strong>
       "this bowl goes " <Number of={:shortfall(cell_of(bowl, row))}/> " short. {consolation(kind)}"
     </p>
+    :others_go_short => <p class="trouble">
+      <strong>"{name} won’t stretch: "</strong>
+      "other bowls go " <Number of={:others_short(kind)}/> " short."
+    </p>
     :will_stretch => <p class="fine">
       <strong>"{name} will stretch, "</strong> "with " <Number of={:left(kind)}/> " to spare."
     </p>

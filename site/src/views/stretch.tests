@@ -108,3 +108,58 @@ test "a levain still stretches if it's only another rescue that goes short" {
   expect verdicts(tab, "2-1")
     == ["White levain won’t stretch: this bowl goes 213 g short. Give it longer to rise."]
 }
+
+test "the working has a line for each bowl that's planned short, or can't be topped up" {
+  set_time_limit(120s)
+  tab = with_the_levain_made()
+  fill(tab, scoop, "4,500")
+  tab.click("White levain: Short in plans and top-ups, 490 g")
+  expect tab.texts(css("#sum-0 .line")) == [
+    "White levain short in the plan Country loaf, load 1 148 g",
+    "+ White levain short in the plan Country loaf, load 2 142 g",
+    "+ White levain short in the plan Seeded tin 112 g",
+    "+ White levain short in the plan Honey oat 88 g",
+    "= 490 g",
+  ]
+  tab.click("Not made after all: White levain")
+  fill(tab, "Honey oat: White levain, actual", "1,200")
+  expect tab.texts(css("#sum-0 .line"))
+    == ["White levain short in the top-up Honey oat 328 g", "= 328 g"]
+  tab.click(css("#sum-0 button.line"))
+  expect tab.texts(css("#sum-1 .line"))
+    == ["White levain 1,528 g", "− White levain in the end 1,200 g", "= 328 g"]
+}
+
+test "a bowl with nothing over gets no line, and one that's a gram over is warned" {
+  set_time_limit(120s)
+  tab = open_tab("/")
+  fill(tab, "Country loaf, load 1: White flour, actual", "10,857")
+  fill(tab, "Country loaf, load 2: White levain, actual", "2,449")
+  expect not tab.has_text(css("main"), "White levain w")
+  fill(tab, scoop, "4,300")
+  fill(tab, "Honey oat: White levain, actual", "1,200")
+  expect verdicts(tab, "1-1") == ["White levain won’t stretch: other bowls go 290 g short."]
+  expect verdicts(tab, "1-2") == []
+}
+
+test "what the shop goes short isn't counted" {
+  set_time_limit(120s)
+  tab = open_tab("/")
+  tab.click("Mark as made: Starter feed")
+  fill(tab, "Rye sour: Starter, actual", "400")
+  fill(tab, "Starter feed: Starter to sell", "1,200")
+  expect tab.is_visible("Starter feed: Short for the shop, 165 g")
+  expect verdicts(tab, "7-1", tub: "Starter")
+    == ["Starter won’t stretch: other bowls go 1,138 g short."]
+}
+
+test "a bowl that goes short of its levain still says that others go short of its soaker" {
+  set_time_limit(120s)
+  tab = open_tab("/")
+  fill(tab, "Seeded tin: Loaves ordered", "48")
+  tab.click("Mark as made: Seed soaker")
+  fill(tab, "Seeded tin, load 1: Seed soaker, actual", "5,000")
+  expect verdicts(tab, "3-1")[0].starts_with("White levain won’t stretch: this bowl goes")
+  expect verdicts(tab, "3-1", tub: "Seed soaker")
+    == ["Seed soaker won’t stretch: other bowls go 1,366 g short."]
+}

@@ -7,6 +7,7 @@ import ../rules/plan { most_per_load, piece_weight }
 import ../rules/promises {
   beyond, feed_gives, is_a_tub, made_tub_gives, potted, spare_of, tub_gives,
 }
+import ../rules/stretch { has_its_need, is_rescued_in_full }
 import ./ledger { Ledger }
 
 pub spec fn shows_book(ledger: Ledger, book: Book) -> Bool {
@@ -187,6 +188,22 @@ pub spec fn shows_spare_prep(ledger: Ledger, book: Book, bake: Bake, id: Id) -> 
   every tub in bake.bowls {
     tub.id.formula != id or shows_spare(ledger, bake.bowls, :prep(id), tub_gives(book, tub))
   }
+}
+
+// Whenever a card says that other bowls go short of a tub, this is by how much.
+pub spec fn shows_others_short(ledger: Ledger, bowls: [Bowl], kind: Kind) -> Bool {
+  (every bowl in bowls { has_its_need(bowl, kind) })
+    or (every bowl in bowls { not is_rescued_in_full(bowl, kind) })
+    or ledger.shown(:others_short(kind)) == bowls.sum(bowl => gone_without(bowl.rows, kind))
+}
+
+// All that the rows are planned short of a tub, and all that they can't be topped up with.
+pub spec fn gone_without(rows: [Row], kind: Kind) -> Int {
+  rows.sum(row => if row.line.kind == kind {
+    (row.needed else row.planned) - min(row.planned, row.target)
+  } else {
+    0
+  })
 }
 
 // Only a bowl that has been written on has an outcome.

@@ -65,6 +65,8 @@ pub type Figure =
   | spare_loaves(BowlId)
   | spare(Kind)
   | left(Kind)
+  | unfilled(Cell)
+  | others_short(Kind)
   // Starter for the shop.
   | to_pot
   | shop_lack

@@ -28,6 +28,8 @@ table usual_reason(figure: Figure) -> Str? {
   :top_up(_)                             => "Top-ups come before rescues, in the sheet’s order, for as long as the tub lasts."
   :available(_, _)                       => "Each overpour queues by itself, and gets what the turns before it have left."
   :spare(:starter)                       => "What’s kept back or to sell comes off first, so no rescue can reach it."
+  :others_short(:starter)                => "What a rescue goes short above that doesn’t count, and nor does what the shop goes short."
+  :others_short(_)                       => "What a rescue goes short above that doesn’t count."
   :to_pot                                => "The shop comes ahead of the levains, but can’t have what’s kept back or already poured."
   :tucked(_, _) or :tucked_percent(_, _) => "A scoop from a tub is made of the same things as the whole tub."
   :true_hydration(_)                     => "This counts the flour and water inside starter, levains and soakers too."

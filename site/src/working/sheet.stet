@@ -6,14 +6,15 @@ import ../rules/promises { bowls_keep_to_their_stages, promises_hold_by_formula 
 import ../rules/weighings { Weighing }
 import ./backward { enter_plan }
 import ./entered {
-  shows_book, shows_outcome, shows_sale, shows_shortages, shows_spare_prep, shows_spare_starter,
-  shows_weights,
+  shows_book, shows_lacks, shows_others_short, shows_outcome, shows_sale, shows_shortages,
+  shows_spare_prep, shows_spare_starter, shows_weights,
 }
 import ./formula_hydration { enter_formula_hydration }
 import ./forward { enter_rescues }
 import ./hydration { enter_hydration }
 import ./ledger { Ledger }
 import ./stores { enter_stores }
+import ./stretch { enter_others_short }
 import ./typed { enter_typed }
 
 pub data Sheet { bake: Bake, ledger: Ledger }
@@ -31,6 +32,10 @@ pub fn Sheet.new(book: Book, weighings: [Weighing]) -> Sheet {
   claim shows_spare_starter(result.ledger, book, result.bake)
   claim shows_sale(result.ledger, book, result.bake)
   claim every prep in book.preps { shows_spare_prep(result.ledger, book, result.bake, prep.id) }
+  claim shows_others_short(result.ledger, result.bake.bowls, :starter)
+  claim every prep in book.preps {
+    shows_others_short(result.ledger, result.bake.bowls, :prep(prep.id))
+  }
 
   bake = work_out(book, weighings)
   proof promises_hold_by_formula(book, bake)
@@ -41,11 +46,15 @@ pub fn Sheet.new(book: Book, weighings: [Weighing]) -> Sheet {
   spec planned = ledger
   enter_rescues(edit ledger, book, bake, weighings)
   spec rescued = ledger
+  prove ledger.keeps(planned) and every bowl in bake.bowls { shows_lacks(ledger, bowl) }
+  prove every bowl in bake.bowls { shows_weights(ledger, bowl) }
+  enter_others_short(edit ledger, book, bake.bowls)
+  spec warned = ledger
   enter_hydration(edit ledger, book, bake)
   enter_formula_hydration(edit ledger, book)
   enter_stores(edit ledger, book, bake)
 
   // Nothing that's entered later changes a weight.
-  prove ledger.keeps(planned) and ledger.keeps(rescued)
+  prove ledger.keeps(planned) and ledger.keeps(rescued) and ledger.keeps(warned)
   Sheet { bake, ledger }
 }

@@ -1,0 +1,90 @@
+// What each card says of each tub, against a plain model of the ticket's words.
+import ../rules/book { Book, Kind }
+import ../rules/bowls { BowlId, feed_id }
+import ../rules/day { Day }
+import ../rules/fields { Cell }
+import ../rules/sample { baguette, bakery, line, seeded, white_levain }
+import ../rules/stretch { Verdict, verdict_on }
+import ./audit { faults }
+import ./sheet { Sheet }
+import ./short_tubs { Steps, take_step }
+
+const levain = Kind.prep(white_levain)
+
+fn verdicts(sheet: Sheet, bowl: Bowl, kind: Kind) -> List<Verdict?> {
+  is_overdrawn = sheet.ledger.number(:spare(kind)) < 0
+  bowl.rows
+    .filter(row => row.line.kind == kind)
+    .map(row => verdict_on(row, bowl, sheet.bake.bowls, is_overdrawn))
+}
+
+test "a card says whether a tub will stretch, and how short the others go, as the model has it" (
+  steps: Steps,
+  made: u8,
+) {
+  set_time_limit(120s)
+  var day = Day { book: bakery() }
+  tubs = [feed_id, BowlId { formula: white_levain }, BowlId { formula: seeded }]
+  if tubs.get(made % 5) is some(id) { day.apply(:mark(id)) }
+  for step in steps { take_step(edit day, step) }
+
+  sheet = Sheet(day.book, day.weighings)
+  for kind in day.book.preps.map(prep => Kind.prep(prep.id)) + [Kind.starter] {
+    rows = sheet.bake.bowls.flat_map(bowl => bowl.rows).filter(row => row.line.kind == kind)
+    short = rows.sum(row => (row.needed else row.planned) - row.planned)
+      + rows.sum(row => max(0, row.planned - row.target))
+    var is_shown = false
+    for bowl in sheet.bake.bowls {
+      row = bowl.rows.first_where(it => it.line.kind == kind) else continue
+      expected: Verdict? = if row.target < row.wanted {
+        :this_bowl_goes_short
+      } else if bowl.rows.all(it => (it.written else 0) <= it.planned)
+          or row.planned < (row.needed else 0) {
+        none
+      } else if short > 0 {
+        :others_go_short
+      } else if row.wanted > row.planned and sheet.ledger.number(:spare(kind)) >= 0 {
+        :will_stretch
+      } else {
+        none
+      }
+
+      expect verdicts(sheet, bowl, kind) == [expected]
+      if expected == :others_go_short { is_shown = true }
+    }
+
+    expect sheet.ledger.entries.get(:others_short(kind))?.amount.number
+      == if is_shown { short } else { none }
+  }
+
+  expect faults(sheet.ledger) == []
+}
+
+fn baguette_verdicts(book: Book, written: [(Int, Int)]) -> List<Verdict?> {
+  id = BowlId { formula: baguette }
+  day = Day { book }.after(
+    written.map(((line, grams)) => :set(:written(Cell { bowl: id, line }), grams))
+  )
+  sheet = Sheet(day.book, day.weighings)
+  verdicts(sheet, sheet.bake.bowls_of(baguette)[0], levain)
+}
+
+test "a bowl that names a tub twice, and goes short on one line, says only that" {
+  var book = bakery()
+  book.breads[1].lines.push(line(35, "White levain", :prep(white_levain), 25_00))
+  made = Day { book }.after([:mark(BowlId { formula: white_levain })]).book
+  expect baguette_verdicts(each(book, made), [(32, each(3_600, 4_500))])
+    == [none, some(:this_bowl_goes_short)]
+}
+
+test "a bowl that's planned short doesn't speak of the others, though its rescue wants no more" {
+  var day = Day { book: bakery() }
+  day.apply(:set(:ordered(baguette), 65))
+  day.apply(:mark(BowlId { formula: white_levain }))
+
+  // That takes the tub's margin, and three grams more.
+  day.apply(:set(:tub_scrapings, 40 + 344 + 3))
+  rows = Sheet(day.book, []).bake.bowls_of(baguette)[0].rows
+  expect (rows[0].planned, rows[2].planned, rows[2].lack()) == (11_874, 2_968, 1)
+  expect baguette_verdicts(day.book, [(30, 11_875)]) == [none]
+}
