@@ -24,6 +24,10 @@ It's written in Stet, whose pages are experimental. It has only been tried in Ch
 - **Print** puts all of the side that's showing on paper, with every load and without the buttons, and leaves the screen as it was.
 - **Download a copy of your book** under Formulas. It has no actual weights or marks, and opening one wipes those on the sheet.
 
+The owner has accepted what Ctrl+Z does while you type, that Print puts just the side that's showing on paper, and this.
+
+- A levain that ends below its plan has that much less for its doughs, and is overdrawn if its margin doesn't cover that.
+
 ## Bowls that are made
 
 - A made bowl keeps its ingredients, weights and hydration through any change of order, formula or setting, and its formula can't be removed. It has no boxes to write in, no rescue and no place in a queue. Its figures open down to the weights that it held when marked.
@@ -41,13 +45,14 @@ The owner has accepted these.
 - Marking a bowl, or taking a mark back, is like a change of order for the other bowls. Their actual weights stay, and are held against the new plan. A bowl that's no longer made has its old places in the queues.
 - Starter in a made levain counts as poured when a new day fills the jar.
 - Nothing can be marked while a bread or a levain has no flour, since that might have nothing to make up its weight with. Only a copy that was edited by hand can be like that.
+- What a made tub says that it has left is after the boxes that are over their shares, and how short it is counts what they go without too. If they overdraw it, the warning is on the tub, and not on each bowl.
+- When a written weight moves a bowl's plan, that's like a change of order for its other boxes. So flour that was weighed for a bowl that was short becomes an overpour if the bowl gets more levain after all. If a weight in the same bowl did that, it begins the rescue, and "Undo this rescue" takes it back.
 
 The tickets left these open too.
 
 - A bowl draws on a tub if it holds at least a gram of it. A tub that a made bowl lists at 0 g isn't marked with it, but stays in the book.
 - A bowl that names a tub twice takes a share for each line.
-- A box is held against its share in whole grams. What a made tub says that it has left is after the boxes that are over their shares, and how short it is counts what they go without too. If they overdraw it, the warning is on the tub, and not on each bowl.
-- When a written weight moves a bowl's plan, that's like a change of order for its other boxes. So flour that was weighed for a bowl that was short becomes an overpour if the bowl gets more levain after all. If a weight in the same bowl did that, it begins the rescue, and "Undo this rescue" takes it back.
+- A box is held against its share in whole grams.
 - A made load that's the only one left keeps its number in its name, unless that's 1.
 - Once the feed is made, the jar no longer bears on it, and isn't warned about.
 - In pencil, a made tub's shortage and any loaves over the order are near the top of the list.
@@ -166,7 +171,6 @@ Nothing has been printed on real paper. That a save outlasts a killed browser ha
 - After a change of order or formula, the queue is what it would be if you had made the change before writing any weight.
 - After an undo, the queue is what it would be if that rescue had never been written. So a place that was given up during the rescue comes back.
 - An empty Actual box is taken to be weighed as planned. One that's under the plan is topped up, and the stores don't make up for a top-up that goes short.
-- A levain that ends below its plan has that much less for its doughs, and is overdrawn if its margin doesn't cover that.
 - An overpour is any new weight above the one under Weigh, even in a bowl that has been rescued. From a made tub, it has to be above the bowl's full need.
 - Once a corrected weight or a larger order leaves nothing over, the bowl's next overpour begins a new rescue. If it was emptying a box that left nothing over, the bowl has no earlier rescues to undo either.
 - A bowl can be over with no rescue on record, after a change of order or formula, after a weight in another bowl that shares a made tub, or on a sheet that was saved before rescues were recorded. Its rescue is then taken to have begun with the last new weight that's over today's plan and was written while the bowl had nothing over today's plan, or nothing to add.
