@@ -107,7 +107,7 @@ These are proved of the finished sheet, whatever has been written on it. Those m
 - **A rescue asks for the formula.** Each ingredient is brought into proportion with the worst overpour, rounded down to a gram, and never below its planned weight. Nothing from the stores goes short.
 - **No top-up or rescue asks for more than its tub has left,** at any levain or soaker, the feed or the jar. Top-ups get what's left after what the bowls hold, in the order of the bowls, and rescues get the rest. None goes short while any is left.
 - **What's spare goes to whatever has been needed longest.** While a bowl goes without a gram that it has needed ever since some weight was written, no bowl is given a gram that it came to need later.
-- **You're never told that a tub will stretch while a bowl is planned short of it, or can't be topped up from it.** An overpoured bowl that goes short of none of it is warned just when another bowl does go without, and the figure is all that those plans and top-ups go short.
+- **You're never told that a tub will stretch while a bowl is planned short of it, or can't be topped up from it.** An overpoured bowl that draws on it, and doesn't go short itself, is warned just when another bowl goes without, and the figure is all that those plans and top-ups go short.
 - **Each figure equals the arithmetic that's shown for it,** rounded as it says, and no working goes round in a circle. The figures for planned and made weights, additions, shortfalls, what a bowl makes, the weight to pot up, what the shop goes short and what a tub has left, is short or has spare are the very numbers that the rules above are about.
 
 † The rules about starter that's set aside have two gaps. REVIEWS.md has a case of each, among its questions.
