@@ -65,8 +65,9 @@ A bowl's card says this of each levain, soaker or starter that it draws on.
 - An overpoured bowl that has or gets all that its rescue wants is warned if other bowls go short, even if the tub is overdrawn. The figure is all that bowls are planned short of that tub, plus all that top-ups go short of it. What a rescue goes short above that doesn't count, and nor does what the shop goes short.
 - If that figure would be 0, the tub "will stretch", unless it's overdrawn.
 
-The ticket left these open.
+The owner has accepted these.
 
+- A bowl that names a tub twice is warned on each line.
 - An overpour can be too small for its rescue to want any more of a tub. That bowl is still warned if others go short. If none does, it says nothing of that tub.
 - A bowl that's only planned short counts as going short itself. So does one that names a tub twice, and is short on either line.
 - Each tub is judged by itself, so a bowl that goes short of its levain can be warned that others go short of its soaker.
