@@ -121,3 +121,9 @@ test "a press that ends an entry does what the button offered, or nothing if tha
   press_in_place(tab, button)
   expect (tab.stored(:unsent, "day"), tab.is_visible("In pencil")) == expected
 }
+
+test "an order's box can't be emptied" {
+  tab = open_tab("/")
+  fill(tab, "Baguette: Loaves ordered", "")
+  expect tab.has_text(css(".toast"), "That box can’t be empty. Write a whole number from 0 to 999.")
+}

@@ -237,3 +237,11 @@ test "with nothing kept back, a new day puts none of the sale in the jar" {
   fill(tab, "Starter feed: In the jar now", "190")
   expect jar_on_a_new_day(tab) == "190"
 }
+
+test "a feed that takes more than the jar held is rescued, and says that the jar is overdrawn" {
+  tab = open_tab("/")
+  fill(tab, "Starter feed: Starter from the jar, actual", "300")
+  expect tab.texts(css(".tonight strong")) == ["300 g", "1,500 g", "1,500 g"]
+  expect tab.texts(css(".overdrawn"))
+    == ["Starter from the jar is overdrawn, at −50 g. That’s more than you said the jar held."]
+}

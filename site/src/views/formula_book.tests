@@ -123,3 +123,9 @@ test "a soaker's name still adds the soaker that's made here" {
   tab.press("enter")
   expect tab.texts(css("#formula-2 .homemade")) == ["White levain", "Seed soaker"]
 }
+
+test "an ingredient that the formula has isn't offered again, in any capitals" {
+  tab = open_formulas()
+  tab.type("Add to Baguette", "salt")
+  expect tab.is_visible("That’s here already, or can’t go in this.")
+}

@@ -1,6 +1,6 @@
 // How a made tub is shared once some of it is written in a box.
 import test_tabs { BrowserTab, css, open_tab }
-import ./baker { fill, jar_on_a_new_day, shortage, weights }
+import ./baker { additions, fill, jar_on_a_new_day, shortage, weights }
 
 with test_tabs
 
@@ -89,4 +89,32 @@ test "a scoop that puts the bowl's flour over is undone by itself" {
   tab.click("Undo this rescue")
   expect tab.texts(css("main section")) == before and tab.value(levain) == ""
   expect tab.value("Baguette, load 1: White flour, actual") == "8,272"
+}
+
+test "a large scoop leaves the boxes before it over their shares, with nothing to add" {
+  set_time_limit(120s)
+  tab = open_tab("/")
+  tab.click("Mark as made: White levain")
+  fill(tab, "Honey oat: White levain, actual", "1,500")
+  expect tab.is_visible("Honey oat: White levain to add, 28 g")
+  fill(tab, "Seeded tin: White levain, actual", "1,850")
+  fill(tab, "Baguette: White levain, actual", "4,500")
+  expect tab.is_visible("Honey oat: White levain, 1,500 g") and additions(tab, "5-1") == []
+  expect tab.is_visible("Seeded tin: White levain, 1,850 g")
+  expect tab.is_visible("Country loaf, load 1: White levain, 2,365 g")
+  expect tab.is_visible("Country loaf, load 2: White levain, 2,267 g")
+  expect tab.texts(css("#bowl-6-1 header p")) == ["4,632 g left, 0 g spare"]
+  expect shortage(tab, "6-1") == ["It’s 490 g short"]
+}
+
+test "a made soaker that a dough has overdrawn says so itself" {
+  set_time_limit(120s)
+  tab = open_tab("/")
+  tab.click("Mark as made: Seed soaker")
+  fill(tab, "Seeded tin: Seed soaker, actual", "3,700")
+  expect tab.is_visible("Seeded tin: Seed soaker over the plan, 206 g")
+  expect tab.is_visible("Seeded tin: Makes in the end, 22,855 g")
+  expect tab.texts(css("#bowl-8-1 .shortage"))
+    == ["It’s overdrawn, at −136 g. Doughs hold more than it can give, so the others get none."]
+  expect tab.count(css(".overdrawn")) == 0
 }

@@ -269,3 +269,17 @@ test "a weight that's typed just before the press is counted" {
   expect made(tab) == [] and tab.value("{load_1}: Water, actual") == "12,000"
   expect tab.has_text(css(".toast"), "something to add to {load_1}.")
 }
+
+test "a tub that stays made names each bowl that it's in, and one loaf over is one loaf" {
+  set_time_limit(120s)
+  tab = open_tab("/")
+  for bread in ["Baguette", "Honey oat"] { mark(tab, bread) }
+
+  unmark(tab, "White levain")
+  expect tab.has_text(
+    css(".toast"),
+    "White levain stays made, since some of it is in Baguette and Honey oat. Take back those marks first.",
+  )
+  fill(tab, "Baguette: Loaves ordered", "79")
+  expect tab.texts(css(".over-order")) == ["What’s made of Baguette is 1 loaf over the order."]
+}

@@ -163,3 +163,26 @@ test "a bowl that goes short of its levain still says that others go short of it
   expect verdicts(tab, "3-1", tub: "Seed soaker")
     == ["Seed soaker won’t stretch: other bowls go 1,366 g short."]
 }
+
+test "a soaker stretches once its own rescue has made more of it" {
+  set_time_limit(120s)
+  tab = open_tab("/")
+  fill(tab, "Seeded tin: Water, actual", "6,500")
+  expect verdicts(tab, "3-1", tub: "Seed soaker")
+    == ["Seed soaker won’t stretch: this bowl goes 92 g short. The dough will be a little plainer."]
+  fill(tab, "Seed soaker: Water, actual", "1,800")
+  expect tab.texts(css("#bowl-8-1 .note p"))[1]
+    == "That makes 196 g more than planned, which joins the spare."
+  expect verdicts(tab, "3-1", tub: "Seed soaker")
+    == ["Seed soaker will stretch, with 104 g to spare."]
+}
+
+test "a dough that draws on two tubs is told of each" {
+  tab = open_tab("/")
+  fill(tab, "Honey oat: Water, actual", "4,500")
+  expect tab.texts(css("#bowl-5-1 .note p"))[1..] == [
+    "That makes 260 g of spare dough, which is less than a loaf.",
+    "White levain will stretch, with 341 g to spare.",
+    "Oat porridge will stretch, with 17 g to spare.",
+  ]
+}

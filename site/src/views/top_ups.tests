@@ -91,3 +91,20 @@ test "a bowl that's over in one box can still end below its plan" {
   fill(tab, "Honey oat: Water, actual", "4,440")
   expect tab.texts(css("#bowl-5-1 .note p"))[1].ends_with("g, which is still less than planned.")
 }
+
+test "a levain that goes short of starter is overdrawn for its doughs, and no plan moves" {
+  set_time_limit(120s)
+  tab = open_tab("/")
+  planned = tab.texts(css(".weight"))
+  fill(tab, "Rye sour: Starter, actual", "900")
+  fill(tab, starter, "535")
+  expect tab.has_text(css("#bowl-7-1"), "Starter won’t stretch: other bowls go 603 g short.")
+  expect tab.has_text(css("#bowl-6-1"), "Starter won’t stretch: this bowl goes 603 g short.")
+  expect tab.is_visible("White levain: Makes in the end, 11,919 g")
+  for dough in ["1-1", "1-2", "2-1", "3-1", "5-1"] {
+    expect tab.texts(css("#bowl-{dough} .overdrawn"))
+      == ["White levain is overdrawn, at −239 g. The last dough that’s weighed will go short."]
+  }
+
+  expect tab.texts(css(".weight")) == planned
+}
