@@ -71,7 +71,8 @@ pub fn work_out(book: Book, written: [Weighing]) -> Bake {
   // potted up: the two only overlap by starter that she has written was overpoured.
   spec pot = potted(book, result)
   spec poured = total_drawn(result.bowls, :starter, :poured)
-  claim pot == 0 or result.feed.made() - book.tub_scrapings - poured - pot >= book.starter.kept
+  claim pot == 0
+    or result.feed.target_total() - book.tub_scrapings - poured - pot >= book.starter.kept
   claim if is_well_formed(book) and pot > 0 { left >= book.starter.kept + pot - over }
 
   // The shop comes first. It only goes short by an overpour, or by what a made feed can't give.
@@ -238,17 +239,17 @@ pub spec fn holds_all_that_is_written(bowl: Bowl, weighings: [Weighing]) -> Bool
 
 // The fed starter that's there once every bowl has had all that the sheet gives it.
 pub spec fn starter_left(book: Book, bake: Bake) -> Int {
-  bake.feed.made()
+  bake.feed.target_total()
     - book.tub_scrapings
     - total_drawn(bake.bowls, :starter, :planned)
     - total_drawn(bake.bowls, :starter, :over)
     - total_drawn(bake.bowls, :starter, :extra)
-    + total_drawn(bake.bowls, :starter, :unfilled)
+    + total_drawn(bake.bowls, :starter, :short_in_top_up)
 }
 
 // The fed starter that made levains have left, and boxes that are over their share.
 pub spec fn starter_not_taken(book: Book, bake: Bake) -> Int {
-  bake.feed.made() - book.tub_scrapings - total_drawn(bake.bowls, :starter, :taken)
+  bake.feed.target_total() - book.tub_scrapings - total_drawn(bake.bowls, :starter, :taken)
 }
 
 // Whatever she writes in an empty bowl's boxes, clearing them leaves the sheet as it was before.
@@ -288,7 +289,7 @@ fn starter_unpoured(book: Book, bake: Bake) -> Int {
 fn usable(book: Book, tub: Bowl) -> Int {
   claim result == tub_gives(book, tub)
 
-  max(0, tub.made() - book.tub_scrapings)
+  max(0, tub.target_total() - book.tub_scrapings)
 }
 
 // Shares out each levain and soaker in turn.
@@ -329,7 +330,7 @@ fn share_tubs(book: Book, seeded: [Bowl], queue: [Turn]) -> List<Bowl> {
 
 // What the bowls hold has left `supply` already. Top-ups come next, and rescues get what's spare.
 fn share(bowls: [Bowl], queue: [Turn], kind: Kind, supply: Int) -> List<Bowl> {
-  proved require kind.is_made() and is_queue_of(bowls, queue)
+  proved require kind.is_from_tub() and is_queue_of(bowls, queue)
   claim are_rationings_of(result, bowls, kind) and is_queue_of(result, queue)
   claim every other: Kind { other == kind or draw_alike(result, bowls, other) }
   claim is_shared(result, queue, kind, supply)
@@ -338,9 +339,9 @@ fn share(bowls: [Bowl], queue: [Turn], kind: Kind, supply: Int) -> List<Bowl> {
   left = spare + drawn(bowls, kind, :under)
   topped = top_up(bowls, kind, left)
   proof rationing_keeps_the_queue(topped, bowls, queue)
-  unfilled = drawn(topped, kind, :unfilled)
+  short = drawn(topped, kind, :short_in_top_up)
   spec before = topped
-  served = ration(topped, queue, kind, spare + unfilled)
+  served = ration(topped, queue, kind, spare + short)
   proof rationing_keeps_the_top_ups(served, before, kind, left)
   proof rationing_keeps_other_draws(served, bowls, kind)
   served

@@ -9,7 +9,7 @@ fn poured(formula: Id, line: Id, grams: Grams) -> Weighing {
 // What a row is told to add, and what it goes short.
 fn outcome(bake: Bake, formula: Id, line: Id) -> (Int, Int) {
   row = bake.bowls_of(formula)[0].rows.first_where(it => it.line.id == line) else panic("no row")
-  (row.to_add(), row.shortfall())
+  (row.to_add(), row.short_in_additions())
 }
 
 test "the spare levain covers a small overpour" {

@@ -22,11 +22,11 @@ pub type Scrapings = Int where 0 <= it <= 1_000
 pub type JarWeight = Int where 1 <= it <= 999_999
 pub type SaleWeight = Int where 0 <= it <= 20_000
 
-// The first three are poured from the stores. The others are made in the bakehouse, so there's only
-// so much of each: a levain or a soaker, tonight's fed starter, and the old starter in the jar.
+// The first three are poured from the stores. The others come from a tub, so there's only so much
+// of each: a levain or a soaker, tonight's fed starter, and the old starter in the jar.
 pub type Kind = flour | water | other | prep(Id) | starter | jar
 
-pub fn Kind.is_made(self) -> Bool { self is :prep(_) | :starter | :jar }
+pub fn Kind.is_from_tub(self) -> Bool { self is :prep(_) | :starter | :jar }
 
 // One ingredient of a formula, as a baker's percentage of the flour that's poured.
 pub data Line { key id: Id, name: Text, kind: Kind, percent: Percent }
@@ -143,15 +143,15 @@ fn Book.has_place_for(self, mark: Mark) -> Bool {
 }
 
 fn Book.are_for_a_dough(self, lines: [Line]) -> Bool {
-  lines.all(line => not line.kind.is_made() or @preps.any(prep => line.kind == :prep(prep.id)))
+  lines.all(line => not line.kind.is_from_tub() or @preps.any(prep => line.kind == :prep(prep.id)))
 }
 
 fn are_for_a_prep(lines: [Line]) -> Bool {
-  lines.all(line => not line.kind.is_made() or line.kind == :starter)
+  lines.all(line => not line.kind.is_from_tub() or line.kind == :starter)
 }
 
 fn are_for_the_feed(lines: [Line]) -> Bool {
-  lines[0].kind == :jar and lines[1..].all(line => not line.kind.is_made())
+  lines[0].kind == :jar and lines[1..].all(line => not line.kind.is_from_tub())
 }
 
 // As much of being sound as the claims about the sheet rely on. It leaves out the lines' ids.
@@ -185,17 +185,17 @@ pub spec fn has_own_ids(book: Book) -> Bool {
 
 pub spec fn suits_a_dough(lines: [Line], preps: [Prep]) -> Bool {
   every line in lines {
-    not line.kind.is_made() or any prep in preps { line.kind == :prep(prep.id) }
+    not line.kind.is_from_tub() or any prep in preps { line.kind == :prep(prep.id) }
   }
 }
 
 pub spec fn suits_a_prep(lines: [Line]) -> Bool {
-  every line in lines { not line.kind.is_made() or line.kind == :starter }
+  every line in lines { not line.kind.is_from_tub() or line.kind == :starter }
 }
 
 pub spec fn suits_the_feed(lines: [Line]) -> Bool {
   every at, line in lines {
-    if at == 0 { line.kind == :jar } else { not line.kind.is_made() }
+    if at == 0 { line.kind == :jar } else { not line.kind.is_from_tub() }
   }
 }
 

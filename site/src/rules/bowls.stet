@@ -27,7 +27,7 @@ pub type Row {
   claim (@written else @planned) <= @target <= @wanted
   // Only what comes from the stores grows to make up for a shortage.
   claim if @needed is some(grams) {
-    grams >= if @line.kind.is_made() { @planned } else { 0 }
+    grams >= if @line.kind.is_from_tub() { @planned } else { 0 }
   }
 
 pub fn Row.new(line: Line, grams: Int) -> Row {
@@ -42,15 +42,18 @@ pub fn Row.already_made(line: Line, grams: Int) -> Row {
   Row { ..Row(line, grams), needed: none }
 }
 
+// Whether its bowl is marked as made.
+pub fn Row.is_made(self) -> Bool { @needed is none }
+
 pub fn Row.planned_at(self, grams: Int) -> Row {
-  proved require grams >= 0 and (not @line.kind.is_made() or grams <= (@needed else 0))
+  proved require grams >= 0 and (not @line.kind.is_from_tub() or grams <= (@needed else 0))
 
   least = max(grams, @written else 0)
   Row { ..self, planned: grams, wanted: least, target: least }
 }
 
 // Whether it takes a share of what a made tub has left, and hasn't had its weight already.
-pub fn Row.is_sharing(self) -> Bool { @needed is not none and not @is_over_share }
+pub fn Row.is_sharing(self) -> Bool { not @is_made() and not @is_over_share }
 
 // A box that holds more than its share is planned at what it holds, up to its full need.
 pub fn Row.keeping_its_box(self) -> Row {
@@ -58,17 +61,12 @@ pub fn Row.keeping_its_box(self) -> Row {
   Row { ..@planned_at(min(@in_bowl(), @needed else 0)), is_over_share: true }
 }
 
-// What a made tub can't supply of its share.
-pub fn Row.lack(self) -> Int {
-  if @line.kind.is_made() { (@needed else @planned) - @planned } else { 0 }
-}
-
 pub fn Row.from_tubs(self) -> Int {
-  if @line.kind.is_made() { @planned } else { 0 }
+  if @line.kind.is_from_tub() { @planned } else { 0 }
 }
 
 pub fn Row.stores_percent(self) -> Int {
-  if @line.kind.is_made() { 0 } else { @line.percent }
+  if @line.kind.is_from_tub() { 0 } else { @line.percent }
 }
 
 pub fn Row.with_written(self, written: Grams?) -> Row {
@@ -98,7 +96,7 @@ pub fn Row.in_bowl(self) -> Int { @written else @planned }
 
 // What's certainly in the bowl, because she wrote that or marked it as made.
 pub fn Row.known_weight(self) -> Int {
-  if @needed is none { @planned } else { @written else 0 }
+  if @is_made() { @planned } else { @written else 0 }
 }
 
 pub fn Row.to_add(self) -> Int {
@@ -112,13 +110,13 @@ pub fn Row.is_overpoured(self) -> Bool { @in_bowl() > @planned }
 
 // Whether that weight would be an overpour in its box. Of a made tub, only what's beyond its full
 // need is.
-pub fn Row.is_too_much(self, grams: Grams?) -> Bool { (grams else 0) > @planned + @lack() }
+pub fn Row.is_too_much(self, grams: Grams?) -> Bool { (grams else 0) > @planned + @short_in_plan() }
 
 // What no rescue may take. A row that's only partly weighed is still owed its planned weight.
 pub fn Row.spoken_for(self) -> Int { max(@planned, @in_bowl()) }
 
 // Whether a rescue wants more of something that there's only so much of.
-pub fn Row.needs_ration(self) -> Bool { @line.kind.is_made() and @wanted > @spoken_for() }
+pub fn Row.needs_ration(self) -> Bool { @line.kind.is_from_tub() and @wanted > @spoken_for() }
 
 // What it would have to come to, with this as the worst overpour in its bowl.
 pub fn Row.to_match(self, overpour: Row?) -> Int {
@@ -129,13 +127,22 @@ pub fn Row.to_match(self, overpour: Row?) -> Int {
 // What a top-up asks for, to bring it to its planned weight.
 pub fn Row.underpour(self) -> Int { @spoken_for() - @in_bowl() }
 
-// As much of that as its tub can't give.
-pub fn Row.unfilled(self) -> Int { max(0, @spoken_for() - @target) }
-
 // What a rescue adds, beyond what's spoken for.
 pub fn Row.extra(self) -> Int { max(0, @target - @spoken_for()) }
 
-pub fn Row.shortfall(self) -> Int { @wanted - @target }
+// A row can go short of its tub at three points. First, a made tub may not cover what it needs.
+pub fn Row.short_in_plan(self) -> Int {
+  if @line.kind.is_from_tub() { (@needed else @planned) - @planned } else { 0 }
+}
+
+// Then any tub may have too little left to top the row up to its plan.
+pub fn Row.short_in_top_up(self) -> Int { max(0, @spoken_for() - @target) }
+
+// Last, it may have too little for a rescue. This counts the top-up and the rescue together.
+pub fn Row.short_in_additions(self) -> Int { @wanted - @target }
+
+// The first two together, which leaves out whatever more a rescue wants.
+pub fn Row.short_of_need(self) -> Int { @short_in_plan() + @short_in_top_up() }
 
 // `total` is what the plan has it make.
 pub type Bowl { pub readonly id: BowlId, pub readonly total: Int, pub readonly rows: List<Row> }
@@ -149,30 +156,27 @@ pub fn Bowl.new(id: BowlId, total: Int, take rows: List<Row>) -> Bowl {
 }
 
 // What it makes in the end, with any rescue, and without what it goes short.
-pub fn Bowl.made(self) -> Int { @rows.sum(row => row.target) }
+pub fn Bowl.target_total(self) -> Int { @rows.sum(row => row.target) }
 
-pub fn Bowl.goes_short(self) -> Bool { @rows.any(row => row.lack() > 0) }
+pub fn Bowl.is_short_in_plan(self) -> Bool { @rows.any(row => row.short_in_plan() > 0) }
 
 pub fn Bowl.has_writing(self) -> Bool { @rows.any(row => row.written is not none) }
 
 pub fn Bowl.has_additions(self) -> Bool { @rows.any(row => row.to_add() > 0) }
 
-// A row's target is what's planned, what was poured over that and what a rescue adds, less what's
-// left `unfilled` of a weight that's `under` its plan. A made bowl has `taken` what it holds. So
-// has a box that's over its share, which has `forgone` the rest of its need. Any other row has
-// `needed` its share of the formula, and is `shared` its planned weight. What's `poured` is
-// certainly in the bowl by now.
+// The parts of a row's weight that are added up over a tub. Its target is the first three, less
+// what it's short in a top-up. The last four are only for the sharing of a made tub.
 pub type Part =
-  | planned
-  | over
-  | extra
-  | under
-  | unfilled
-  | taken
-  | forgone
-  | needed
-  | shared
-  | poured
+  | planned           // What's under Weigh.
+  | over              // What was poured above the plan.
+  | extra             // What a rescue adds.
+  | under             // What a top-up asks for.
+  | short_in_top_up   // As much of that as can't be had.
+  | poured            // What's certainly in the bowl by now.
+  | taken             // What a made bowl holds, or a box that's over its share.
+  | short_over_share  // What such a box is still short of its need.
+  | needed            // What any other row needs.
+  | shared            // What that row is planned at.
 
 pub fn Row.draw(self, kind: Kind, part: Part) -> Int {
   claim result >= 0
@@ -183,9 +187,9 @@ pub fn Row.draw(self, kind: Kind, part: Part) -> Int {
     :over => @spoken_for() - @planned
     :extra => @extra()
     :under => @underpour()
-    :unfilled => @unfilled()
+    :short_in_top_up => @short_in_top_up()
     :taken => if @is_sharing() { 0 } else { @known_weight() }
-    :forgone => if @is_over_share { @lack() } else { 0 }
+    :short_over_share => if @is_over_share { @short_in_plan() } else { 0 }
     :needed => if @is_sharing() { @needed else 0 } else { 0 }
     :shared => if @is_sharing() { @planned } else { 0 }
     :poured => @known_weight()
@@ -195,7 +199,8 @@ pub fn Row.draw(self, kind: Kind, part: Part) -> Int {
 // The claims about tubs add up `draw`, so here is what it means.
 pub proof fn draws_make_up_the_target(row: Row, kind: Kind) {
   spec taken = row.draw(kind, :planned) + row.draw(kind, :over) + row.draw(kind, :extra)
-  claim taken - row.draw(kind, :unfilled) == if row.line.kind == kind { row.target } else { 0 }
+  claim taken - row.draw(kind, :short_in_top_up)
+    == if row.line.kind == kind { row.target } else { 0 }
   claim row.draw(row.line.kind, :planned) == row.planned
   claim [Part.taken, :needed, :shared].map(part => row.draw(row.line.kind, part))
     == match row.needed {
@@ -205,8 +210,8 @@ pub proof fn draws_make_up_the_target(row: Row, kind: Kind) {
     }
 
   claim row.draw(row.line.kind, :over) == max(0, (row.written else 0) - row.planned)
-  claim row.draw(row.line.kind, :forgone)
-    == if row.is_over_share and row.line.kind.is_made() {
+  claim row.draw(row.line.kind, :short_over_share)
+    == if row.is_over_share and row.line.kind.is_from_tub() {
       (row.needed else row.planned) - row.planned
     } else {
       0

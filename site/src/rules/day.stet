@@ -7,14 +7,14 @@ import ./edit_promises {
   begins_rescue, has_filled, has_gone_back, has_marked, has_more_to_add, has_overpour, has_recorded,
   has_recorded_emptying, has_recorded_weight, has_turned_over, has_undone, has_unmarked,
   is_box_over, is_latest_start, is_likely_start, is_over_plan, is_settled, is_to_the_book,
-  is_under_way, keeps_the_sale_from_the_jar,
+  has_rescue_under_way, keeps_the_sale_from_the_jar,
 }
 import ./fields { Cell, Field }
 import ./formulas { Ingredient, Template }
 import ./marking
 import ./plan { plan_bake }
 import ./weighings {
-  Role, Weighing, dropping_restores_the_boxes, is_mid_rescue, latest_rescue, without_bowl,
+  Role, Weighing, dropping_restores_the_boxes, is_rescue_open, latest_rescue, without_bowl,
   written_in,
 }
 
@@ -57,32 +57,32 @@ pub fn Edit.bowl_written(self) -> BowlId? {
 // An edit to something that's no longer there does nothing, and nor does one to a made bowl's
 // boxes.
 pub fn Day.apply(edit self, change: Edit) {
-  spec is_open = not (change.bowl_written() is some(bowl) and (old @book).is_marked(bowl))
-  claim is_open or identical(self, old self)
-  claim if is_open and change is :set(:written(cell), grams) {
+  spec is_unmade = not (change.bowl_written() is some(bowl) and (old @book).is_marked(bowl))
+  claim is_unmade or identical(self, old self)
+  claim if is_unmade and change is :set(:written(cell), grams) {
     has_filled(old self, self, cell, grams)
   }
 
-  claim if is_open and change is :top_up(cell, grams) { has_filled(old self, self, cell, grams) }
-  claim if is_open and change is :rub_out(cell) { has_filled(old self, self, cell, none) }
+  claim if is_unmade and change is :top_up(cell, grams) { has_filled(old self, self, cell, grams) }
+  claim if is_unmade and change is :rub_out(cell) { has_filled(old self, self, cell, none) }
 
   // Each of those goes on record with what it means to its bowl's rescues.
-  claim if is_open and change is :set(:written(cell), grams) {
+  claim if is_unmade and change is :set(:written(cell), grams) {
     has_recorded_weight(old self, self, cell, grams)
   }
 
-  claim if is_open and change is :top_up(cell, grams) {
+  claim if is_unmade and change is :top_up(cell, grams) {
     has_recorded(old self, self, cell, grams, :addition)
   }
 
-  claim if is_open and change is :rub_out(cell) { has_recorded_emptying(old self, self, cell) }
+  claim if is_unmade and change is :rub_out(cell) { has_recorded_emptying(old self, self, cell) }
 
   // Undoing takes back a bowl's latest rescue, and clearing all that's written there.
-  claim if is_open and change is :undo_rescue(bowl) and is_well_formed(old @book) {
+  claim if is_unmade and change is :undo_rescue(bowl) and is_well_formed(old @book) {
     has_undone(old self, self, bowl)
   }
 
-  claim if is_open and change is :rub_out_bowl(bowl) { has_gone_back(old self, self, bowl, 0) }
+  claim if is_unmade and change is :rub_out_bowl(bowl) { has_gone_back(old self, self, bowl, 0) }
 
   claim if change is :new_day { has_turned_over(old self, self) }
   claim if change is :new_day { keeps_the_sale_from_the_jar(old self, self) }
@@ -174,7 +174,7 @@ fn Day.write(edit self, cell: Cell, grams: Grams) {
   @record(cell, grams, if @would_begin_rescue(cell, grams) { :begins_rescue } else { :plain })
 
   // The finish is a weighing of its own, since one weight can both begin a rescue and finish it.
-  if is_mid_rescue(@weighings, cell.bowl) and not @has_additions(cell.bowl) {
+  if is_rescue_open(@weighings, cell.bowl) and not @has_additions(cell.bowl) {
     @record(cell, grams, :addition)
   }
 }
@@ -184,7 +184,7 @@ fn Day.would_begin_rescue(self, cell: Cell, grams: Grams) -> Bool {
   proved require not @book.is_marked(cell.bowl)
   claim result == begins_rescue(self, cell, grams)
 
-  if written_in(@weighings, cell.bowl, cell.line) == grams or @is_rescuing(cell.bowl) {
+  if written_in(@weighings, cell.bowl, cell.line) == grams or @is_rescue_under_way(cell.bowl) {
     return false
   }
 
@@ -197,10 +197,10 @@ fn Day.would_begin_rescue(self, cell: Cell, grams: Grams) -> Bool {
 }
 
 // Whether another overpour would join the bowl's latest rescue.
-pub fn Day.is_rescuing(self, id: BowlId) -> Bool {
-  claim result == is_under_way(self, id)
+pub fn Day.is_rescue_under_way(self, id: BowlId) -> Bool {
+  claim result == has_rescue_under_way(self, id)
 
-  is_mid_rescue(@weighings, id) and @is_over(id) and @has_additions(id)
+  is_rescue_open(@weighings, id) and @is_over(id) and @has_additions(id)
 }
 
 pub fn Day.is_over(self, id: BowlId) -> Bool {

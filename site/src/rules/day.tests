@@ -39,17 +39,17 @@ fn boxes_of(bowl: Bowl) -> List<Grams?> { bowl.rows.map(row => row.written) }
 data Memory {
   boxes: List<Grams?>,
   starts: List<Int> = [],
-  is_rescuing: Bool = false,
+  is_rescue_open: Bool = false,
   past: Map<Int, (List<Grams?>, List<Int>, Bool)> = Map(),
 }
 
 fn count_in(day: Day, id: BowlId) -> Int { day.weighings.count(it => it.bowl == id) }
 
-fn Memory.note(edit self, count: Int) { @past[count] = (@boxes, @starts, @is_rescuing) }
+fn Memory.note(edit self, count: Int) { @past[count] = (@boxes, @starts, @is_rescue_open) }
 
 fn Memory.go_back(edit self, count: Int) {
-  (boxes, starts, is_rescuing) = @past.get(count) else panic("no weight was written then")
-  self = Memory { ..self, boxes, starts, is_rescuing }
+  (boxes, starts, is_rescue_open) = @past.get(count) else panic("no weight was written then")
+  self = Memory { ..self, boxes, starts, is_rescue_open }
 }
 
 fn Memory.has_overpour(self, bowl: Bowl) -> Bool {
@@ -66,14 +66,14 @@ fn write_in(edit day: Day, edit memory: Memory, id: BowlId, at: Int, grams: Gram
   (bowl, count) = (bowl_in(day, id), count_in(day, id))
   memory.note(count)
   day.apply(:set(:written(cell_of(bowl, bowl.rows[at])), grams))
-  is_under_way = memory.is_rescuing and memory.has_overpour(bowl) and shows_additions(bowl)
+  is_under_way = memory.is_rescue_open and memory.has_overpour(bowl) and shows_additions(bowl)
   if grams > bowl.rows[at].planned and memory.boxes[at] != grams and not is_under_way {
     memory.starts.push(count)
-    memory.is_rescuing = true
+    memory.is_rescue_open = true
   }
 
   memory.boxes[at] = grams
-  if not shows_additions(bowl_in(day, id)) { memory.is_rescuing = false }
+  if not shows_additions(bowl_in(day, id)) { memory.is_rescue_open = false }
 }
 
 // Does one thing as the page does, both to the day and to what she remembers.
@@ -117,7 +117,7 @@ fn perform(edit day: Day, edit memory: Memory, id: BowlId, act: Act) {
       memory.note(count_in(day, id))
       day.apply(:top_up(cell_of(bowl, row), target))
       memory.boxes[at] = target
-      memory.is_rescuing = false
+      memory.is_rescue_open = false
     }
     :undo if memory.has_overpour(bowl) => {
       count = day.weighings.size

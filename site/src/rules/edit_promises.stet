@@ -7,7 +7,7 @@ import ./fields { Cell }
 import ./marks { Mark }
 import ./plan { plan_bake }
 import ./promises { potted, tub_gives }
-import ./weighings { Role, Weighing, is_in_box, is_recorded_start, is_rescuing, written_in }
+import ./weighings { Role, Weighing, is_in_box, is_recorded_start, has_open_rescue, written_in }
 
 // Whether one box now holds `grams`, while the book and every other box are as they were.
 pub spec fn has_filled(before: Day, after: Day, cell: Cell, grams: Int?) -> Bool {
@@ -33,7 +33,7 @@ pub spec fn has_recorded_weight(before: Day, after: Day, cell: Cell, grams: Gram
   (all, at) = (after.weighings, before.weighings.size)
   if all.size <= at { return false }
   role: Role = if begins_rescue(before, cell, grams) { :begins_rescue } else { :plain }
-  is_finished = is_rescuing(all[..at + 1], cell.bowl)
+  is_finished = has_open_rescue(all[..at + 1], cell.bowl)
     and not has_more_to_add(after.book, all[..at + 1], cell.bowl)
   all[..at] == before.weighings
     and all[at].role == role
@@ -85,7 +85,7 @@ spec fn starter_in(bowls: [Bowl]) -> Int {
 
   bowls.sum(bowl => {
     bowl.rows.sum(row => if row.line.kind == :starter {
-      if row.needed is none { row.planned } else { row.written else 0 }
+      if row.is_made() { row.planned } else { row.written else 0 }
     } else {
       0
     })
@@ -142,7 +142,7 @@ pub spec fn is_to_the_book(change: Edit) -> Bool {
 pub spec fn is_over_plan(day: Day, bowl: BowlId, line: Id, grams: Int?) -> Bool {
   planned = plan_bake(day.book, day.weighings).bowl(bowl) else return false
   any row in planned.rows {
-    row.line.id == line and (grams else 0) > row.planned + row.lack()
+    row.line.id == line and (grams else 0) > row.planned + row.short_in_plan()
   }
 }
 
@@ -155,7 +155,7 @@ pub spec fn is_box_over(day: Day, bowl: BowlId, line: Id) -> Bool {
 pub spec fn begins_rescue(day: Day, cell: Cell, grams: Grams) -> Bool {
   not day.book.is_marked(cell.bowl)
     and written_in(day.weighings, cell.bowl, cell.line) != grams
-    and not is_under_way(day, cell.bowl)
+    and not has_rescue_under_way(day, cell.bowl)
     and any line: Id {
       is_box_over(day.with_box(cell, grams), cell.bowl, line)
         and (line == cell.line or not is_box_over(day, cell.bowl, line))
@@ -163,8 +163,8 @@ pub spec fn begins_rescue(day: Day, cell: Cell, grams: Grams) -> Bool {
 }
 
 // The bowl's latest rescue is unfinished, with something still over and more to add.
-pub spec fn is_under_way(day: Day, bowl: BowlId) -> Bool {
-  is_rescuing(day.weighings, bowl)
+pub spec fn has_rescue_under_way(day: Day, bowl: BowlId) -> Bool {
+  has_open_rescue(day.weighings, bowl)
     and has_overpour(day, bowl)
     and has_more_to_add(day.book, day.weighings, bowl)
 }

@@ -113,13 +113,13 @@ pub fn add_line(edit book: Book, formula: Id, ingredient: Ingredient) {
 
 // The sheet would make none of something from the stores, though she would scoop it from her tub.
 fn can_add(book: Book, formula: Id, ingredient: Ingredient) -> Bool {
-  if ingredient.kind.is_made() { return preps_for(book, formula).has(ingredient) }
-  not is_made_here(book, ingredient.name)
+  if ingredient.kind.is_from_tub() { return preps_for(book, formula).has(ingredient) }
+  not names_a_tub(book, ingredient.name)
 }
 
 // Whether it's the name of the starter, or of one of her levains or soakers.
-pub fn is_made_here(book: Book, name: Str) -> Bool {
-  (book.preps.map(prep => prep.name) + ["Starter"]).any(made => name_key(made) == name_key(name))
+pub fn names_a_tub(book: Book, name: Str) -> Bool {
+  (book.preps.map(prep => prep.name) + ["Starter"]).any(tub => name_key(tub) == name_key(name))
 }
 
 table usual_percent(kind: Kind) -> Percent {
@@ -188,6 +188,6 @@ fn pantry(book: Book) -> List<Ingredient> {
     + book.preps.flat_map(prep => prep.lines)
     + book.starter.lines
   lines
-    .filter(line => not line.kind.is_made())
+    .filter(line => not line.kind.is_from_tub())
     .map(line => Ingredient { name: line.name, kind: line.kind })
 }

@@ -31,7 +31,7 @@ test "a levain keeps its starter and its last flour" {
 test "only a dough is offered levains, and nothing is offered twice" {
   expect offers(bakery(), baguette, "rye sour")
     == [Ingredient { name: "Rye sour", kind: :prep(rye_sour) }]
-  expect offers(bakery(), white_levain, "").all(it => not it.kind.is_made())
+  expect offers(bakery(), white_levain, "").all(it => not it.kind.is_from_tub())
   expect offers(bakery(), baguette, " SALT ") == []
   expect offers(bakery(), baguette, "Spelt").map(it => it.kind) == [:flour, :water, :other]
 }
@@ -48,7 +48,7 @@ test "a feed keeps something to eat, even if none of it counts as flour" {
 test "whatever its ingredients count as, a book stays sound when all that can go is taken out" {
   kind = each(Kind.flour, Kind.water, Kind.other)
   var book = bakery()
-  book.change_lines(line => if not line.kind.is_made() { line.kind = kind })
+  book.change_lines(line => if not line.kind.is_from_tub() { line.kind = kind })
   for formula in 0..book.next_id {
     for line in copy (lines_of(book, formula) else continue) {
       remove_line(edit book, formula, line.id)
@@ -84,7 +84,7 @@ test "nothing from the stores is offered or added under the name of starter, a l
   if is_in_the_book { book.breads[3].lines[5].name = typed }
   for count in 0..=typed.size {
     for offer in offers(book, id, typed[..count]) + offers(book, id, " {typed} ") {
-      expect offer.kind.is_made() or not offer.name.equals_no_case_ascii(name)
+      expect offer.kind.is_from_tub() or not offer.name.equals_no_case_ascii(name)
     }
   }
 

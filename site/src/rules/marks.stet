@@ -1,4 +1,5 @@
 // What a bowl held when she marked it as made. The rest of the bake is planned around that.
+// In the code, "made" always means marked like this.
 import json { Json }
 import ./book { Id, Kind, Lines, starter_id }
 import ./bowls { Bowl, BowlId, Row }

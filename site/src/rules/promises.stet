@@ -28,14 +28,18 @@ pub spec fn is_in_full(rows: [Row]) -> Bool {
 // A bowl that goes short of a tub makes up for it from the stores, and any other is planned in
 // full.
 pub spec fn makes_up_its_weight(bowl: Bowl) -> Bool {
-  if bowl.goes_short() { shares_out_the_rest(bowl.total, bowl.rows) } else { is_in_full(bowl.rows) }
+  if bowl.is_short_in_plan() {
+    shares_out_the_rest(bowl.total, bowl.rows)
+  } else {
+    is_in_full(bowl.rows)
+  }
 }
 
 pub spec fn shares_out_the_rest(total: Int, rows: [Row]) -> Bool {
   rest = total - rows.sum(row => row.from_tubs())
   whole = rows.sum(row => row.stores_percent())
   every row in rows {
-    row.line.kind.is_made() or is_near_share(row.planned, rest, row.line.percent, whole)
+    row.line.kind.is_from_tub() or is_near_share(row.planned, rest, row.line.percent, whole)
   }
 }
 
@@ -47,8 +51,9 @@ pub spec fn keeps_within_made_tubs(book: Book, bowls: [Bowl]) -> Bool {
       or is_eked_out(bowls, scooped_from(mark.bowl.formula), made_tub_gives(book, mark))
   })
     and every bowl in bowls {
-      makes_up_its_weight(bowl)
-        and every row in bowl.rows { row.lack() == 0 or has_made_tub(book, row.line.kind) }
+      makes_up_its_weight(bowl) and every row in bowl.rows {
+        row.short_in_plan() == 0 or has_made_tub(book, row.line.kind)
+      }
     }
 }
 
@@ -177,7 +182,7 @@ pub spec fn is_as_marked(mark: Mark, bowl: Bowl) -> Bool {
     and bowl.total == mark.weights.sum()
     and bowl.rows.size == mark.lines.size
     and every at, row in bowl.rows {
-      row.line == mark.lines[at] and row.planned == mark.weights[at] and row.needed is none
+      row.line == mark.lines[at] and row.planned == mark.weights[at] and row.is_made()
     }
 }
 
@@ -305,7 +310,7 @@ pub spec fn has_same_needs(bowl: Bowl, other: Bowl) -> Bool {
     and every at, row in bowl.rows {
       row.line == other.rows[at].line
         and row.needed == other.rows[at].needed
-        and (row.needed is not none or row.planned == other.rows[at].planned)
+        and (not row.is_made() or row.planned == other.rows[at].planned)
     }
 }
 
@@ -367,7 +372,7 @@ pub spec fn spare_of(bowls: [Bowl], kind: Kind, supply: Int) -> Int {
   supply
     - total_drawn(bowls, kind, :planned)
     - total_drawn(bowls, kind, :over)
-    + total_drawn(bowls, kind, :unfilled)
+    + total_drawn(bowls, kind, :short_in_top_up)
 }
 
 // What's left of `supply` after what the bowls hold.
@@ -388,7 +393,7 @@ pub spec fn are_topped_up_in_order(bowls: [Bowl], kind: Kind, left: Int) -> Bool
 
 pub spec fn is_topped_up(rows: [Row], kind: Kind, left: Int) -> Bool {
   every at, row in rows {
-    row.draw(kind, :unfilled)
+    row.draw(kind, :short_in_top_up)
       == beyond(row.draw(kind, :under), left - rows_drawn(rows[..at], kind, :under))
   }
 }
@@ -401,7 +406,7 @@ pub spec fn beyond(asked: Int, left: Int) -> Int { max(0, asked - max(0, left)) 
 pub spec fn is_rationed(bowls: [Bowl], kind: Kind, supply: Int) -> Bool {
   left = for_top_ups(bowls, kind, supply)
   (spare, given) = (max(0, spare_of(bowls, kind, supply)), total_drawn(bowls, kind, :extra))
-  total_drawn(bowls, kind, :unfilled) == beyond(total_drawn(bowls, kind, :under), left)
+  total_drawn(bowls, kind, :short_in_top_up) == beyond(total_drawn(bowls, kind, :under), left)
     and given <= spare
     and (given == spare or every bowl in bowls { gets_all_it_wants(bowl, kind) })
 }
@@ -561,12 +566,12 @@ pub spec fn is_in_stages(book: Book, bake: Bake) -> Bool {
 }
 
 pub spec fn takes_only(bowl: Bowl, kind: Kind) -> Bool {
-  every row in bowl.rows { not row.line.kind.is_made() or row.line.kind == kind }
+  every row in bowl.rows { not row.line.kind.is_from_tub() or row.line.kind == kind }
 }
 
 pub spec fn takes_only_preps(book: Book, bowl: Bowl) -> Bool {
   every row in bowl.rows {
-    not row.line.kind.is_made() or any prep in book.preps { row.line.kind == :prep(prep.id) }
+    not row.line.kind.is_from_tub() or any prep in book.preps { row.line.kind == :prep(prep.id) }
   }
 }
 
@@ -575,6 +580,6 @@ pub proof fn bowls_keep_to_their_stages(book: Book, bake: Bake) {
   claim is_in_stages(book, bake)
 
   prove bake.feed.rows.size > 0 and bake.feed.rows[0].line.kind == :jar
-  prove every at, row in bake.feed.rows { at == 0 or not row.line.kind.is_made() }
+  prove every at, row in bake.feed.rows { at == 0 or not row.line.kind.is_from_tub() }
   prove rows_drawn(bake.feed.rows[1..], :jar, :planned) == 0
 }

@@ -2,17 +2,17 @@
 import ./book { Kind }
 import ./bowls { Bowl, Part, Row, no_row_draws_any, rows_drawn, total_drawn }
 import ./promises { are_given_their_turns, gets_all_it_wants }
-import ./top_ups { are_as_unfilled, has_no_extra }
+import ./top_ups { are_as_short_in_top_ups, has_no_extra }
 import ./turns { Spot, Turn, asked_by, asked_of, given_to, is_queue_of, serving_one_more }
 
 // Turns are served in order, until `spare` runs out.
 pub fn ration(take bowls: List<Bowl>, queue: [Turn], kind: Kind, spare: Int) -> List<Bowl> {
-  proved require kind.is_made() and is_queue_of(bowls, queue)
+  proved require kind.is_from_tub() and is_queue_of(bowls, queue)
   proved require every bowl in bowls { has_no_extra(bowl.rows, kind) }
-  proved require spare <= 0 or total_drawn(bowls, kind, :unfilled) == 0
+  proved require spare <= 0 or total_drawn(bowls, kind, :short_in_top_up) == 0
   claim are_rationings_of(result, old bowls, kind)
     and are_given_their_turns(result, queue, kind, spare)
-  claim are_as_unfilled(result, old bowls, kind)
+  claim are_as_short_in_top_ups(result, old bowls, kind)
 
   // No more is given than is spare, and nobody goes short while some is.
   claim total_drawn(result, kind, :extra) <= max(spare, 0)
@@ -21,11 +21,11 @@ pub fn ration(take bowls: List<Bowl>, queue: [Turn], kind: Kind, spare: Int) -> 
   }
 
   prove every bowl in bowls { rows_drawn(bowl.rows, kind, :extra) == 0 }
-  proof if spare > 0 { no_row_draws_any(bowls, kind, :unfilled) }
+  proof if spare > 0 { no_row_draws_any(bowls, kind, :short_in_top_up) }
   var served = bowls, left = max(spare, 0)
   for at, turn in queue {
     invariant are_rationings_of(served, old bowls, kind)
-      and are_as_unfilled(served, old bowls, kind)
+      and are_as_short_in_top_ups(served, old bowls, kind)
     invariant are_given_their_turns(served, queue[..at], kind, spare)
     invariant left == max(0, spare - asked_of(queue[..at], kind))
     invariant left == max(spare, 0) - total_drawn(served, kind, :extra)
@@ -51,8 +51,8 @@ pub fn ration(take bowls: List<Bowl>, queue: [Turn], kind: Kind, spare: Int) -> 
 }
 
 fn with_more(bowl: Bowl, at: Int, grams: Int) -> Bowl {
-  proved require 0 <= at < bowl.rows.size and 0 <= grams <= bowl.rows[at].shortfall()
-  proved require grams == 0 or bowl.rows[at].unfilled() == 0
+  proved require 0 <= at < bowl.rows.size and 0 <= grams <= bowl.rows[at].short_in_additions()
+  proved require grams == 0 or bowl.rows[at].short_in_top_up() == 0
   spec kind = bowl.rows[at].line.kind
   claim differs_only_in_targets(result, bowl)
   claim every count, row in result.rows {
@@ -101,13 +101,13 @@ pub spec fn keeps_other_targets(bowl: Bowl, other: Bowl, kind: Kind) -> Bool {
 pub proof fn rationing_keeps_other_draws(bowls: [Bowl], others: [Bowl], kind: Kind) {
   require are_rationings_of(bowls, others, kind)
   claim every other: Kind, part: Part {
-    if other != kind or part is not :extra | :unfilled {
+    if other != kind or part is not :extra | :short_in_top_up {
       total_drawn(bowls, other, part) == total_drawn(others, other, part)
     }
   }
 
   prove every other: Kind, part: Part {
-    if other != kind or part is not :extra | :unfilled {
+    if other != kind or part is not :extra | :short_in_top_up {
       every at, bowl in bowls {
         rows_drawn(bowl.rows, other, part) == rows_drawn(others[at].rows, other, part)
       }

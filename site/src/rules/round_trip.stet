@@ -37,7 +37,7 @@ pub fn overpour_and_undo(
     is_part_of_it = if slip is :rub_out(box) {
       day.with_box(box, none).is_over(cell.bowl)
     } else {
-      day.is_rescuing(cell.bowl)
+      day.is_rescue_under_way(cell.bowl)
     }
 
     if is_part_of_it { day.apply(slip) }

@@ -10,7 +10,7 @@ part proofs/sharing
 // is over its share. `rows` are in the sheet's order, which settles ties.
 pub fn share_around_boxes(rows: [Row], kind: Kind, supply: Int) -> List<Row> {
   spec is_fresh = every row in rows { not row.is_over_share }
-  proved require kind.is_made() and every row in rows { row.line.kind == kind }
+  proved require kind.is_from_tub() and every row in rows { row.line.kind == kind }
   claim are_recut(result, rows) and are_shared_by_need(result, kind, supply)
   claim if is_fresh {
     every row in result {
@@ -34,7 +34,7 @@ pub fn share_around_boxes(rows: [Row], kind: Kind, supply: Int) -> List<Row> {
 }
 
 fn share_by_need(rows: [Row], kind: Kind, supply: Int) -> List<Row> {
-  proved require kind.is_made() and every row in rows { row.line.kind == kind }
+  proved require kind.is_from_tub() and every row in rows { row.line.kind == kind }
   claim are_recut(result, rows) and are_shared_by_need(result, kind, supply)
   claim if keep_their_boxes(rows, kind, supply) { keep_their_boxes(result, kind, supply) }
 
@@ -66,7 +66,7 @@ pub spec fn is_recut(row: Row, other: Row) -> Bool {
   row.line == other.line
     and row.needed == other.needed
     and row.written == other.written
-    and (row.needed is not none or row == other)
+    and (not row.is_made() or row == other)
 }
 
 pub spec fn left_of(rows: [Row], kind: Kind, supply: Int) -> Int {

@@ -18,7 +18,7 @@ pub fn eke_out(book: Book, bowls: [Bowl], weighings: [Weighing]) -> List<Bowl> {
   proved require every bowl in bowls { is_all_alike(bowl) and is_in_full(bowl.rows) }
   claim are_replanned(result, bowls) and every bowl in result { has_its_boxes(bowl, weighings) }
   claim every kind: Kind {
-    not kind.is_made() or has_made_tub(book, kind) or plan_alike(result, bowls, kind)
+    not kind.is_from_tub() or has_made_tub(book, kind) or plan_alike(result, bowls, kind)
   }
 
   claim if is_well_formed(book) { keeps_within_made_tubs(book, result) }
@@ -33,7 +33,7 @@ pub fn eke_out(book: Book, bowls: [Bowl], weighings: [Weighing]) -> List<Bowl> {
     }
 
     invariant every kind: Kind {
-      not kind.is_made()
+      not kind.is_from_tub()
         or (any done in 0..at { kind == scooped_from(tubs[done].bowl.formula) })
         or share_alike(eked, unshared, kind)
     }
@@ -77,8 +77,7 @@ fn with_boxes(bowl: Bowl, weighings: [Weighing]) -> Bowl {
 
 // A bowl is made or not as a whole.
 pub spec fn is_all_alike(bowl: Bowl) -> Bool {
-  (every row in bowl.rows { row.needed is none })
-    or every row in bowl.rows { row.needed is not none }
+  (every row in bowl.rows { row.is_made() }) or every row in bowl.rows { not row.is_made() }
 }
 
 // What a made tub has for all the bowls that take it. It's below zero if too much is set aside.
@@ -91,7 +90,7 @@ fn supply_of(book: Book, tub: Mark) -> Int {
 
 fn eke_out_tub(bowls: [Bowl], kind: Kind, supply: Int) -> List<Bowl> {
   spec is_untouched = every bowl in bowls { is_unshared(bowl, kind) and makes_up_its_weight(bowl) }
-  proved require kind.is_made() and every bowl in bowls { is_all_alike(bowl) }
+  proved require kind.is_from_tub() and every bowl in bowls { is_all_alike(bowl) }
   claim result.size == bowls.size
   claim every at, bowl in result { is_cut_back(bowl, bowls[at], kind) }
   claim if is_untouched {
@@ -143,13 +142,13 @@ fn rows_taking(rows: [Row], kind: Kind) -> List<Row> {
 
 // `shares` are to take the places of the rows that take `kind`.
 fn cut_back(bowl: Bowl, kind: Kind, shares: [Row]) -> Bowl {
-  proved require kind.is_made() and is_all_alike(bowl)
+  proved require kind.is_from_tub() and is_all_alike(bowl)
   proved require are_recut(shares, takers_in(bowl.rows, kind))
   claim is_cut_back(result, bowl, kind) and takes_the_shares(result.rows, kind, shares)
   claim if is_unshared(bowl, kind) and makes_up_its_weight(bowl) { makes_up_its_weight(result) }
 
   rows = with_shares(bowl.rows, kind, shares)
-  if not bowl.goes_short() and rows.all(row => row.lack() == 0) {
+  if not bowl.is_short_in_plan() and rows.all(row => row.short_in_plan() == 0) {
     prove every at, row in rows { row.planned == bowl.rows[at].planned }
     return Bowl(bowl.id, bowl.total, rows)
   }
@@ -193,7 +192,7 @@ fn make_up(total: Int, rows: [Row]) -> List<Row> {
     row.line == rows[at].line
       and row.needed == rows[at].needed
       and row.written == rows[at].written
-      and (not row.line.kind.is_made() or row == rows[at])
+      and (not row.line.kind.is_from_tub() or row == rows[at])
   }
 
   claim shares_out_the_rest(total, result)
@@ -204,7 +203,7 @@ fn make_up(total: Int, rows: [Row]) -> List<Row> {
   for at, row in rows {
     invariant filled.size == at and every done, it in filled {
       it
-        == if rows[done].line.kind.is_made() {
+        == if rows[done].line.kind.is_from_tub() {
           rows[done]
         } else {
           rows[done].planned_at(shares[done])
@@ -214,7 +213,7 @@ fn make_up(total: Int, rows: [Row]) -> List<Row> {
     invariant filled.sum(it => it.planned)
       == rows[..at].sum(it => it.from_tubs()) + shares[..at].sum()
 
-    filled.push(if row.line.kind.is_made() { row } else { row.planned_at(shares[at]) })
+    filled.push(if row.line.kind.is_from_tub() { row } else { row.planned_at(shares[at]) })
   }
 
   prove filled.sum(row => row.from_tubs()) == rows.sum(row => row.from_tubs())

@@ -3,7 +3,8 @@ import ./book { Kind }
 import ./bowls { Bowl, Row }
 import ./promises { gets_all_it_wants }
 
-pub type Verdict = this_bowl_goes_short | others_go_short | will_stretch
+// The first is about the bowl itself, and the second about the other bowls that draw on the tub.
+pub type Verdict = short_in_additions | others_short_of_need | will_stretch
 
 // What the card of `bowl` says about the tub that `row` draws on, if anything. `bowls` are all that
 // may share that tub.
@@ -17,16 +18,16 @@ pub fn verdict_on(row: Row, bowl: Bowl, bowls: [Bowl], is_overdrawn: Bool) -> Ve
 
   // A bowl that goes short says only that. One that's rescued in full is told just when others go
   // without, however the tub stands.
-  spec is_served = kind.is_made() and is_rescued_in_full(bowl, kind)
-  claim (result == :this_bowl_goes_short) == (kind.is_made() and row.target < row.wanted)
-  claim (result == :others_go_short) == (is_served and not is_enough)
+  spec is_served = kind.is_from_tub() and is_rescued_in_full(bowl, kind)
+  claim (result == :short_in_additions) == (kind.is_from_tub() and row.target < row.wanted)
+  claim (result == :others_short_of_need) == (is_served and not is_enough)
   claim (result == :will_stretch)
     == (is_served and is_enough and not is_overdrawn and row.wanted > row.planned)
 
-  if not row.line.kind.is_made() { return none }
-  if row.shortfall() > 0 { return :this_bowl_goes_short }
+  if not row.line.kind.is_from_tub() { return none }
+  if row.short_in_additions() > 0 { return :short_in_additions }
   if not is_rescued_in_full(bowl, row.line.kind) { return none }
-  if any_goes_without(bowls, row.line.kind) { return :others_go_short }
+  if any_is_short_of_need(bowls, row.line.kind) { return :others_short_of_need }
   if row.wanted > row.planned and not is_overdrawn { :will_stretch } else { none }
 }
 
@@ -34,19 +35,21 @@ pub fn verdict_on(row: Row, bowl: Bowl, bowls: [Bowl], is_overdrawn: Bool) -> Ve
 pub fn is_rescued_in_full(bowl: Bowl, kind: Kind) -> Bool {
   spec is_over = any row in bowl.rows { (row.written else 0) > row.planned }
   spec draws_on_it = any row in bowl.rows { row.line.kind == kind }
-  claim if kind.is_made() {
+  claim if kind.is_from_tub() {
     result
       == (is_over and draws_on_it and has_its_need(bowl, kind) and gets_all_it_wants(bowl, kind))
   }
 
   bowl.rows.any(row => row.is_overpoured())
     and bowl.rows.any(row => row.line.kind == kind)
-    and bowl.rows.all(row => row.line.kind != kind or (row.lack() == 0 and row.shortfall() == 0))
+    and bowl.rows.all(
+      row => row.line.kind != kind or (row.short_in_plan() == 0 and row.short_in_additions() == 0)
+    )
 }
 
-pub fn any_goes_without(bowls: [Bowl], kind: Kind) -> Bool {
+pub fn any_is_short_of_need(bowls: [Bowl], kind: Kind) -> Bool {
   bowls.any(bowl => {
-    bowl.rows.any(row => row.line.kind == kind and (row.lack() > 0 or row.unfilled() > 0))
+    bowl.rows.any(row => row.line.kind == kind and row.short_of_need() > 0)
   })
 }
 

@@ -11,7 +11,8 @@ import ./rations {
 pub fn top_up(bowls: [Bowl], kind: Kind, left: Int) -> List<Bowl> {
   claim are_rationings_of(result, bowls, kind)
   claim every bowl in result { has_no_extra(bowl.rows, kind) }
-  claim total_drawn(result, kind, :unfilled) == beyond(total_drawn(bowls, kind, :under), left)
+  claim total_drawn(result, kind, :short_in_top_up)
+    == beyond(total_drawn(bowls, kind, :under), left)
   claim are_topped_up_in_order(result, kind, left)
 
   var topped = List<Bowl>(), asked = 0
@@ -20,7 +21,7 @@ pub fn top_up(bowls: [Bowl], kind: Kind, left: Int) -> List<Bowl> {
     invariant asked == total_drawn(bowls[..at], kind, :under)
     invariant are_rationings_of(topped, bowls[..at], kind)
     invariant every it in topped { has_no_extra(it.rows, kind) }
-    invariant total_drawn(topped, kind, :unfilled) == beyond(asked, left)
+    invariant total_drawn(topped, kind, :short_in_top_up) == beyond(asked, left)
     invariant every done, it in topped {
       is_topped_up(it.rows, kind, left - total_drawn(bowls[..done], kind, :under))
     }
@@ -36,7 +37,7 @@ pub fn top_up(bowls: [Bowl], kind: Kind, left: Int) -> List<Bowl> {
 fn top_up_bowl(bowl: Bowl, kind: Kind, left: Int) -> Bowl {
   claim differs_only_in_targets(result, bowl) and keeps_other_targets(result, bowl, kind)
   claim has_no_extra(result.rows, kind) and is_topped_up(result.rows, kind, left)
-  claim rows_drawn(result.rows, kind, :unfilled)
+  claim rows_drawn(result.rows, kind, :short_in_top_up)
     == beyond(rows_drawn(bowl.rows, kind, :under), left)
 
   var rows = List<Row>(), asked = 0
@@ -47,9 +48,10 @@ fn top_up_bowl(bowl: Bowl, kind: Kind, left: Int) -> Bowl {
         and (it.line.kind == kind or it.target == bowl.rows[done].target)
     }
 
-    invariant has_no_extra(rows, kind) and rows_drawn(rows, kind, :unfilled) == beyond(asked, left)
+    invariant has_no_extra(rows, kind)
+      and rows_drawn(rows, kind, :short_in_top_up) == beyond(asked, left)
     invariant every done, it in rows {
-      it.draw(kind, :unfilled)
+      it.draw(kind, :short_in_top_up)
         == beyond(it.draw(kind, :under), left - rows_drawn(bowl.rows[..done], kind, :under))
     }
 
@@ -68,18 +70,19 @@ pub spec fn has_no_extra(rows: [Row], kind: Kind) -> Bool {
 }
 
 // Whether each row goes as short of its top-up as in the other bowls.
-pub spec fn are_as_unfilled(bowls: [Bowl], others: [Bowl], kind: Kind) -> Bool {
+pub spec fn are_as_short_in_top_ups(bowls: [Bowl], others: [Bowl], kind: Kind) -> Bool {
   differ_only_in_targets(bowls, others) and every at, bowl in bowls {
     every count, row in bowl.rows {
-      row.draw(kind, :unfilled) == others[at].rows[count].draw(kind, :unfilled)
+      row.draw(kind, :short_in_top_up) == others[at].rows[count].draw(kind, :short_in_top_up)
     }
   }
 }
 
 pub proof fn rationing_keeps_the_top_ups(bowls: [Bowl], others: [Bowl], kind: Kind, left: Int) {
-  require are_as_unfilled(bowls, others, kind) and are_topped_up_in_order(others, kind, left)
+  require are_as_short_in_top_ups(bowls, others, kind)
+    and are_topped_up_in_order(others, kind, left)
   claim are_topped_up_in_order(bowls, kind, left)
-  claim total_drawn(bowls, kind, :unfilled) == total_drawn(others, kind, :unfilled)
+  claim total_drawn(bowls, kind, :short_in_top_up) == total_drawn(others, kind, :short_in_top_up)
 
   rationing_keeps_the_underpours(bowls, others, kind)
   prove every at, bowl in bowls {
@@ -89,7 +92,8 @@ pub proof fn rationing_keeps_the_top_ups(bowls: [Bowl], others: [Bowl], kind: Ki
   }
 
   prove every at, bowl in bowls {
-    rows_drawn(bowl.rows, kind, :unfilled) == rows_drawn(others[at].rows, kind, :unfilled)
+    rows_drawn(bowl.rows, kind, :short_in_top_up)
+      == rows_drawn(others[at].rows, kind, :short_in_top_up)
   }
 }
 

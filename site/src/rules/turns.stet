@@ -143,7 +143,7 @@ pub spec fn is_queue_of(bowls: [Bowl], queue: [Turn]) -> Bool {
   })
     and every at, bowl in bowls {
       every count, row in bowl.rows {
-        not row.line.kind.is_made()
+        not row.line.kind.is_from_tub()
           or asked_by(queue, Spot { bowl: at, row: count }) == row.wanted - row.spoken_for()
       }
     }
@@ -183,7 +183,7 @@ spec fn has_its_turns(bowl: Bowl, position: Int, queue: [Turn], weighings: [Weig
 // A row's turns from before any weighing come to just what it has needed ever since.
 spec fn follows_need(bowl: Bowl, spot: Spot, queue: [Turn], weighings: [Weighing]) -> Bool {
   row = bowl.rows.get(spot.row) else return false
-  if not row.line.kind.is_made() { return true }
+  if not row.line.kind.is_from_tub() { return true }
   asked_by(queue, spot) == row.wanted - row.spoken_for() and every count in 0..=weighings.size {
     has_needed(bowl, row, row.spoken_for() + asked_before(queue, spot, count), weighings, count)
   }

@@ -88,8 +88,9 @@ fn tickets_for(day: Day, kind: Kind) -> List<Cell> {
 
 fn supply_of(book: Book, bake: Bake, kind: Kind) -> Int {
   match kind {
-    :prep(id) => bake.tub(id).made() - book.tub_scrapings
-    :starter => bake.feed.made() - book.tub_scrapings - book.starter.kept - book.starter.to_sell
+    :prep(id) => bake.tub(id).target_total() - book.tub_scrapings
+    :starter =>
+      bake.feed.target_total() - book.tub_scrapings - book.starter.kept - book.starter.to_sell
     else => book.starter.in_jar
   }
 }
@@ -127,7 +128,7 @@ test "a heavier weight from the stores never lowers what another bowl is told to
   before = work_out(day.book, day.weighings)
   for here in 0..benches.size {
     bowl = bench(before, here)
-    for slip in bowl.rows.filter(row => not row.line.kind.is_made()) {
+    for slip in bowl.rows.filter(row => not row.line.kind.is_from_tub()) {
       grams = slip.in_bowl() + 1 + slip.planned * size / 500
       slipped = day.after([:set(:written(cell_of(bowl, slip)), grams)])
       after = work_out(slipped.book, slipped.weighings)

@@ -67,16 +67,16 @@ pub proof fn dropping_restores_the_boxes(all: [Weighing], dropped: BowlId, start
   }
 }
 
-// Whether another overpour would join the bowl's latest rescue, if something is still over and
-// there's more to add.
-pub fn is_mid_rescue(weighings: [Weighing], bowl: BowlId) -> Bool {
-  claim result == is_rescuing(weighings, bowl)
+// This goes by the record alone. An open rescue is only under way while something is still over and
+// there's more to add, which `Day.is_rescue_under_way` asks too.
+pub fn is_rescue_open(weighings: [Weighing], bowl: BowlId) -> Bool {
+  claim result == has_open_rescue(weighings, bowl)
 
   weighings.last_where(it => it.bowl == bowl and it.role != :plain)?.role == :begins_rescue
 }
 
 // A rescue has begun in the bowl, and hasn't been finished or called off.
-pub spec fn is_rescuing(weighings: [Weighing], bowl: BowlId) -> Bool {
+pub spec fn has_open_rescue(weighings: [Weighing], bowl: BowlId) -> Bool {
   any start, first in weighings {
     first.bowl == bowl
       and first.role == :begins_rescue

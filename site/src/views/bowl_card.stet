@@ -47,7 +47,9 @@ view Contents(bowl: Bowl) {
     <tbody>
       for row in bowl.rows key row.line.id {
         <tr>
-          <th scope="row"><span class.homemade={row.line.kind.is_made()}>{row.line.name}</span></th>
+          <th scope="row">
+            <span class.homemade={row.line.kind.is_from_tub()}>{row.line.name}</span>
+          </th>
           <td class="weight"><Number of={:weight(cell_of(bowl, row))}/></td>
         </tr>
         <Tucked cell={cell_of(bowl, row)} columns={2}/>
@@ -87,7 +89,9 @@ view Weights(bowl: Bowl, place: Str) {
         <td class="percent"><Number of={:total_percent(bowl.id.formula)}/></td>
         <td class="weight"><Number of={:total(bowl.id)}/></td>
         <td class="made" colspan={if has_additions { 2 } else { 1 }}>
-          if bowl.made() != bowl.total { "in the end " <Number of={:made(bowl.id)}/> }
+          if bowl.target_total() != bowl.total {
+            "in the end " <Number of={:target_total(bowl.id)}/>
+          }
         </td>
       </tr>
     </tfoot>
@@ -100,7 +104,7 @@ pub view Remainder(kind: Kind) {
 }
 
 view Ingredient(row: Row, cell: Cell, place: Str) {
-  <th scope="row"><span class.homemade={row.line.kind.is_made()}>{row.line.name}</span></th>
+  <th scope="row"><span class.homemade={row.line.kind.is_from_tub()}>{row.line.name}</span></th>
   <td class="percent"><Number of={:typed(:percent(cell.line))}/></td>
   <td class="weight"><Number of={:weight(cell)}/></td>
   <td>

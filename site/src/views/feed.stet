@@ -37,7 +37,8 @@ pub view Feed() {
 }
 
 view Accounts() {
-  tubs = desk.book.preps.map(prep => desk.sheet.bake.tub(prep.id)).filter(tub => tub.made() > 0)
+  tubs =
+    desk.book.preps.map(prep => desk.sheet.bake.tub(prep.id)).filter(tub => tub.target_total() > 0)
   is_short = desk.sheet.ledger.number(:left(:starter)) < 0
 
   <dl class="accounts" aria-label="Where the feed goes">
@@ -48,9 +49,9 @@ view Accounts() {
     if desk.sheet.ledger.has(:to_pot) {
       <div><dt>"To sell "</dt><dd><Number of={:to_pot}/></dd></div>
     }
-    if desk.sheet.ledger.has(:shop_lack) {
+    if desk.sheet.ledger.has(:shop_short) {
       <div class="short">
-        <dt>"Ordered, but not there to sell "</dt><dd><Number of={:shop_lack}/></dd>
+        <dt>"Ordered, but not there to sell "</dt><dd><Number of={:shop_short}/></dd>
       </div>
     }
     for cell in cells_of(tubs, :starter) key cell.line {

@@ -169,10 +169,10 @@ test "the feed's working counts a sale, if there is one" {
   expect tab.texts(css("#sum-0 .line"))[3..] == ["+ Kept back for tomorrow 250 g", "= 1,725 g"]
 }
 
-fn expect_shop_short(tab: BrowserTab, potted: Str, lack: Str) {
-  expect accounts(tab)[1..3] == ["To sell {potted}", "Ordered, but not there to sell {lack}"]
+fn expect_shop_short(tab: BrowserTab, potted: Str, short: Str) {
+  expect accounts(tab)[1..3] == ["To sell {potted}", "Ordered, but not there to sell {short}"]
   expect on_the_jar(tab)
-    == [keep_250, "Pot up {potted} to sell", "That’s {lack} short of the order"]
+    == [keep_250, "Pot up {potted} to sell", "That’s {short} short of the order"]
 }
 
 test "a late sale doesn't spend the starter that's kept back from a made feed" {

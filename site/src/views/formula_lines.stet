@@ -3,7 +3,7 @@ import unicode { name_key }
 import widgets/combobox
 import ../rules/amounts { Amount }
 import ../rules/book { Id, Kind, Line }
-import ../rules/formulas { Ingredient, can_remove_line, is_made_here, offers }
+import ../rules/formulas { Ingredient, can_remove_line, names_a_tub, offers }
 import ../rules/plan { total_percent }
 import ../state/desk
 import ./box { takes_back_typing }
@@ -22,7 +22,7 @@ pub view FormulaLines(formula: Id, name: Str, lines: [Line]) {
   <ul tabindex="-1">
     for line in lines {
       <li>
-        <span class="ingredient" class.homemade={line.kind.is_made()}>{line.name}</span>
+        <span class="ingredient" class.homemade={line.kind.is_from_tub()}>{line.name}</span>
         <Entry field={:percent(line.id)}/>
         <button
           class="ghost icon small"
@@ -47,8 +47,8 @@ pub view FormulaLines(formula: Id, name: Str, lines: [Line]) {
 view AddIngredient(formula: Id, name: Str, lines: [Line]) {
   var typed = ""
   live options = offers(desk.book, formula, @typed)
-  live is_refused = is_made_here(desk.book, @typed)
-    and not @options.any(it => name_key(it.name) == name_key(@typed))
+  live is_refused =
+    names_a_tub(desk.book, @typed) and not @options.any(it => name_key(it.name) == name_key(@typed))
   live is_here = lines.any(line => name_key(line.name) == name_key(@typed))
 
   fn add(ingredient: Ingredient) {

@@ -86,8 +86,8 @@ view Tonight() {
     if desk.sheet.ledger.has(:to_pot) {
       <small>" Pot up " <Number of={:to_pot}/> " to sell"</small>
     }
-    if desk.sheet.ledger.has(:shop_lack) {
-      <small class="short">" That’s " <Number of={:shop_lack}/> " short of the order"</small>
+    if desk.sheet.ledger.has(:shop_short) {
+      <small class="short">" That’s " <Number of={:shop_short}/> " short of the order"</small>
     }
   </div>
 }

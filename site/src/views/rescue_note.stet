@@ -29,7 +29,7 @@ pub view RescueNote(bowl: Bowl) {
         <Surplus bowl={bowl}/>
       } else if @is_pending {
         <p>"Nothing is over. Top up what’s in red."</p>
-      } else if bowl.made() < bowl.total {
+      } else if bowl.target_total() < bowl.total {
         <p>"Nothing is over, and there’s nothing more to add."</p>
       } else {
         <p>"What’s written is just as planned."</p>
@@ -67,8 +67,8 @@ fn additions(bowl: Bowl) -> List<Edit>? {
 }
 
 view Surplus(bowl: Bowl) {
-  if bowl.made() < bowl.total {
-    <p>"It makes " <Number of={:made(bowl.id)}/> ", which is still less than planned."</p>
+  if bowl.target_total() < bowl.total {
+    <p>"It makes " <Number of={:target_total(bowl.id)}/> ", which is still less than planned."</p>
   } else if desk.sheet.ledger.entries.get(:spare_loaves(bowl.id))?.amount.number is some(loaves) {
     <p>
       "That makes " <Number of={:surplus(bowl.id)}/> " of spare dough, "
@@ -79,7 +79,7 @@ view Surplus(bowl: Bowl) {
         if loaves == 1 { " more loaf." } else { " more loaves." }
       }
     </p>
-    if bowl.made() > desk.book.mixer {
+    if bowl.target_total() > desk.book.mixer {
       <p class="trouble">"It’s now more than the mixer holds, so mix it in parts."</p>
     }
   } else {
@@ -95,11 +95,13 @@ view Stretch(bowl: Bowl, row: Row) {
   verdict = verdict_on(row, bowl, desk.sheet.bake.bowls, is_overdrawn(kind)) else return
 
   match verdict {
-    :this_bowl_goes_short => <p class="trouble">
+    :short_in_additions => <p class="trouble">
       <strong>"{name} won’t stretch: "</strong>
-      "this bowl goes " <Number of={:shortfall(cell_of(bowl, row))}/> " short. {consolation(kind)}"
+      "this bowl goes "
+      <Number of={:short_in_additions(cell_of(bowl, row))}/>
+      " short. {consolation(kind)}"
     </p>
-    :others_go_short => <p class="trouble">
+    :others_short_of_need => <p class="trouble">
       <strong>"{name} won’t stretch: "</strong>
       "other bowls go " <Number of={:others_short(kind)}/> " short."
     </p>

@@ -18,9 +18,9 @@ pub view TubShortage(kind: Kind) {
       }
     </p>
   }
-  if desk.sheet.ledger.has(:tub_lack(kind)) {
+  if desk.sheet.ledger.has(:tub_short(kind)) {
     <p class="shortage" role="status">
-      <strong>"It’s " <Number of={:tub_lack(kind)}/> " short "</strong>
+      <strong>"It’s " <Number of={:tub_short(kind)}/> " short "</strong>
       if has_box_over_its_share(kind) {
         "of what unmade bowls need, after what’s in their boxes."
       } else {
@@ -46,11 +46,11 @@ pub fn is_overtaken(kind: Kind) -> Bool {
 }
 
 pub view BowlShortage(bowl: Bowl) {
-  if not bowl.goes_short() { return }
+  if not bowl.is_short_in_plan() { return }
   <p class="shortage">
-    for row in bowl.rows.filter(it => it.lack() > 0) key row.line.id {
+    for row in bowl.rows.filter(it => it.short_in_plan() > 0) key row.line.id {
       <strong>
-        "Planned " <Number of={:lack(cell_of(bowl, row))}/> " short of {row.line.name}. "
+        "Planned " <Number of={:short_in_plan(cell_of(bowl, row))}/> " short of {row.line.name}. "
       </strong>
     }
     "The stores make up the weight."

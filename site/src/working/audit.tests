@@ -50,7 +50,7 @@ fn share_of(book: Book, lines: [Line], kind: Kind) -> F64 {
 // A formula's hydration, poured and true, in tenths of a percent.
 pub fn hydrations_of(book: Book, lines: [Line]) -> List<Int> {
   if not lines.any(line => line.kind == :flour) { return [] }
-  [lines.filter(line => not line.kind.is_made()), lines].map(counted => {
+  [lines.filter(line => not line.kind.is_from_tub()), lines].map(counted => {
     tenths = 1_000.0 * share_of(book, counted, :water) / share_of(book, counted, :flour)
 
     // An exact half goes up, though floats can leave it a hair under.

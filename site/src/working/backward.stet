@@ -15,9 +15,9 @@ import ../rules/promises {
 }
 import ../rules/shares { is_near_share }
 import ./entered {
-  shows_bakehouse, shows_book, shows_boxes, shows_bread, shows_formula, shows_lacks, shows_mark,
-  shows_need, shows_needs, shows_percents, shows_piece, shows_prep, shows_remainder, shows_row_need,
-  shows_shortages, shows_weight, shows_weights,
+  shows_bakehouse, shows_book, shows_boxes, shows_bread, shows_formula, shows_short_in_plan,
+  shows_mark, shows_need, shows_needs, shows_percents, shows_piece, shows_prep, shows_remainder,
+  shows_row_need, shows_shortages, shows_weight, shows_weights,
 }
 import ./figures { Figure }
 import ./ledger { Ledger, Step, at_most, constant, minus, over, plus, times }
@@ -149,17 +149,17 @@ fn enter_shortages(edit ledger: Ledger, book: Book, bowls: [Bowl], takers: [Bowl
   }
 
   prove every bowl in bowls {
-    every row in bowl.rows { row.lack() == 0 or shows_ration(ledger, row) }
+    every row in bowl.rows { row.short_in_plan() == 0 or shows_ration(ledger, row) }
   }
 
   spec shared = ledger
   for at, bowl in bowls {
     invariant ledger.keeps(shared)
     invariant every done in bowls[..at] {
-      shows_weights(ledger, done) and shows_lacks(ledger, done)
+      shows_weights(ledger, done) and shows_short_in_plan(ledger, done)
     }
 
-    if bowl.goes_short() { enter_short_bowl(edit ledger, bowl) }
+    if bowl.is_short_in_plan() { enter_short_bowl(edit ledger, bowl) }
   }
 
   spec weighed = ledger
@@ -416,19 +416,19 @@ fn enter_shares(edit ledger: Ledger, bowl: Bowl, rows: [Row], total: Figure, who
       row.needed is some(share) and is_near_share(share, grams, row.line.percent, percent)
     }
 
-  proved require shows_percents(ledger, rows) and (bowl.goes_short() or is_in_full(rows))
+  proved require shows_percents(ledger, rows) and (bowl.is_short_in_plan() or is_in_full(rows))
   claim ledger.keeps(old ledger)
   claim every row in rows { shows_row_need(ledger, bowl, row) }
 
-  is_short = bowl.goes_short()
+  is_short = bowl.is_short_in_plan()
   for at, row in rows {
     invariant ledger.keeps(old ledger)
     invariant every done in rows[..at] { shows_row_need(ledger, bowl, done) }
 
-    if is_short and not row.line.kind.is_made() { continue }
-    name = if row.lack() > 0 { "{row.line.name} needed" } else { row.line.name }
+    if is_short and not row.line.kind.is_from_tub() { continue }
+    name = if row.short_in_plan() > 0 { "{row.line.name} needed" } else { row.line.name }
     steps = [plus(total), times(:typed(:percent(row.line.id))), over(whole)]
-    ledger.record(need_of(bowl, row), name, row.planned + row.lack(), steps, :shared)
+    ledger.record(need_of(bowl, row), name, row.planned + row.short_in_plan(), steps, :shared)
   }
 }
 

@@ -56,7 +56,7 @@ type Prominence = cause | total | mismatch | stores | detail
 table prominence(figure: Figure) -> Prominence {
   :typed(_)  => :cause
   :all_loaves or :all_dough or :all_loads or :all_levain or :all_soaker => :total
-  :tub_lack(_) or :loaves_over(_) or :shop_lack => :mismatch
+  :tub_short(_) or :loaves_over(_) or :shop_short => :mismatch
   :stores(_) => :stores
   else       => :detail
 }

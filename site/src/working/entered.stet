@@ -80,35 +80,39 @@ pub spec fn shows_percents(ledger: Ledger, rows: [Row]) -> Bool {
 // All that's known of a bowl before the made tubs are shared out.
 pub spec fn shows_needs(ledger: Ledger, bowl: Bowl) -> Bool {
   ledger.shown(:total(bowl.id)) == bowl.total
-    and (shows_percents(ledger, bowl.rows) or not (bowl.has_writing() or bowl.goes_short()))
+    and (shows_percents(ledger, bowl.rows) or not (bowl.has_writing() or bowl.is_short_in_plan()))
     and every row in bowl.rows { shows_row_need(ledger, bowl, row) }
 }
 
 pub spec fn shows_row_need(ledger: Ledger, bowl: Bowl, row: Row) -> Bool {
-  if row.lack() > 0 {
-    ledger.shown(:need(Cell { bowl: bowl.id, line: row.line.id })) == row.planned + row.lack()
+  if row.short_in_plan() > 0 {
+    ledger.shown(:need(Cell { bowl: bowl.id, line: row.line.id }))
+      == row.planned + row.short_in_plan()
   } else {
-    shows_weight(ledger, bowl.id, row) or (bowl.goes_short() and not row.line.kind.is_made())
+    shows_weight(ledger, bowl.id, row)
+      or (bowl.is_short_in_plan() and not row.line.kind.is_from_tub())
   }
 }
 
 // What a made tub has left, what's needed of it, and how short it is.
 pub spec fn shows_remainder(ledger: Ledger, bowls: [Bowl], kind: Kind, supply: Int) -> Bool {
   (left, asked) = (supply - total_drawn(bowls, kind, :taken), total_drawn(bowls, kind, :needed))
-  lack = beyond(asked, left) + total_drawn(bowls, kind, :forgone)
+  short = beyond(asked, left) + total_drawn(bowls, kind, :short_over_share)
   ledger.shown(:remainder(kind)) == left
     and ledger.shown(:asked(kind)) == asked
-    and (lack == 0 or ledger.shown(:tub_lack(kind)) == lack)
+    and (short == 0 or ledger.shown(:tub_short(kind)) == short)
 }
 
-pub spec fn shows_lacks(ledger: Ledger, bowl: Bowl) -> Bool {
+pub spec fn shows_short_in_plan(ledger: Ledger, bowl: Bowl) -> Bool {
   every row in bowl.rows {
-    row.lack() == 0 or ledger.shown(:lack(Cell { bowl: bowl.id, line: row.line.id })) == row.lack()
+    row.short_in_plan() == 0
+      or ledger.shown(:short_in_plan(Cell { bowl: bowl.id, line: row.line.id }))
+        == row.short_in_plan()
   }
 }
 
 pub spec fn shows_shortages(ledger: Ledger, book: Book, bowls: [Bowl]) -> Bool {
-  (every bowl in bowls { shows_lacks(ledger, bowl) }) and every tub in book.marks {
+  (every bowl in bowls { shows_short_in_plan(ledger, bowl) }) and every tub in book.marks {
     not is_a_tub(book, tub)
       or shows_remainder(ledger, bowls, scooped_from(tub.bowl.formula), made_tub_gives(book, tub))
   }
@@ -161,7 +165,7 @@ pub spec fn shows_top_ups(ledger: Ledger, bowl: Bowl, kind: Kind) -> Bool {
 }
 
 pub spec fn shows_top_up(ledger: Ledger, cell: Cell, row: Row) -> Bool {
-  row.unfilled() == 0 or ledger.shown(:top_up(cell)) == row.to_add()
+  row.short_in_top_up() == 0 or ledger.shown(:top_up(cell)) == row.to_add()
 }
 
 // What's spare before any rescue, and what's left after them. Both are below zero if it's
@@ -181,7 +185,7 @@ pub spec fn shows_spare_starter(ledger: Ledger, book: Book, bake: Bake) -> Bool 
 pub spec fn shows_sale(ledger: Ledger, book: Book, bake: Bake) -> Bool {
   (ordered, grams) = (book.starter.to_sell, potted(book, bake))
   (ordered == 0 or ledger.shown(:to_pot) == grams)
-    and (grams == ordered or ledger.shown(:shop_lack) == ordered - grams)
+    and (grams == ordered or ledger.shown(:shop_short) == ordered - grams)
 }
 
 pub spec fn shows_spare_prep(ledger: Ledger, book: Book, bake: Bake, id: Id) -> Bool {
@@ -194,11 +198,11 @@ pub spec fn shows_spare_prep(ledger: Ledger, book: Book, bake: Bake, id: Id) -> 
 pub spec fn shows_others_short(ledger: Ledger, bowls: [Bowl], kind: Kind) -> Bool {
   (every bowl in bowls { has_its_need(bowl, kind) })
     or (every bowl in bowls { not is_rescued_in_full(bowl, kind) })
-    or ledger.shown(:others_short(kind)) == bowls.sum(bowl => gone_without(bowl.rows, kind))
+    or ledger.shown(:others_short(kind)) == bowls.sum(bowl => rows_short_of_need(bowl.rows, kind))
 }
 
 // All that the rows are planned short of a tub, and all that they can't be topped up with.
-pub spec fn gone_without(rows: [Row], kind: Kind) -> Int {
+pub spec fn rows_short_of_need(rows: [Row], kind: Kind) -> Int {
   rows.sum(row => if row.line.kind == kind {
     (row.needed else row.planned) - min(row.planned, row.target)
   } else {
@@ -209,9 +213,10 @@ pub spec fn gone_without(rows: [Row], kind: Kind) -> Int {
 // Only a bowl that has been written on has an outcome.
 pub spec fn shows_outcome(ledger: Ledger, bowl: Bowl) -> Bool {
   if bowl.has_writing() {
-    ledger.shown(:made(bowl.id)) == bowl.rows.sum(row => row.target) and every row in bowl.rows {
-      shows_addition(ledger, Cell { bowl: bowl.id, line: row.line.id }, row)
-    }
+    ledger.shown(:target_total(bowl.id)) == bowl.rows.sum(row => row.target)
+      and every row in bowl.rows {
+        shows_addition(ledger, Cell { bowl: bowl.id, line: row.line.id }, row)
+      }
   } else {
     true
   }
@@ -220,5 +225,6 @@ pub spec fn shows_outcome(ledger: Ledger, bowl: Bowl) -> Bool {
 pub spec fn shows_addition(ledger: Ledger, cell: Cell, row: Row) -> Bool {
   ledger.shown(:target(cell)) == row.target
     and ledger.shown(:to_add(cell)) == row.target - (row.written else row.planned)
-    and (row.target == row.wanted or ledger.shown(:shortfall(cell)) == row.wanted - row.target)
+    and (row.target == row.wanted
+      or ledger.shown(:short_in_additions(cell)) == row.wanted - row.target)
 }

@@ -22,9 +22,9 @@ pub type Figure =
   | loads_to_mix(bread: Id)
   | remainder(Kind)
   | asked(Kind)
-  | tub_lack(Kind)
+  | tub_short(Kind)
   | need(Cell)
-  | lack(Cell)
+  | short_in_plan(Cell)
   | from_stores(BowlId)
   | stores_percent(BowlId)
   // The plan.
@@ -59,17 +59,17 @@ pub type Figure =
   | extra(Cell)
   | target(Cell)
   | to_add(Cell)
-  | shortfall(Cell)
-  | made(BowlId)
+  | short_in_additions(Cell)
+  | target_total(BowlId)
   | surplus(BowlId)
   | spare_loaves(BowlId)
   | spare(Kind)
   | left(Kind)
-  | unfilled(Cell)
+  | short_in_top_up(Cell)
   | others_short(Kind)
   // Starter for the shop.
   | to_pot
-  | shop_lack
+  | shop_short
   // Hydration.
   | food_poured
   | poured(Mix, Traced)

@@ -110,7 +110,7 @@ fn enter_sale(edit ledger: Ledger, book: Book, bake: Bake) {
   grams = starter_to_pot(book, bake)
   ledger.record(:to_pot, "To pot up", grams, steps + [at_most(:typed(:to_sell))])
   if grams < book.starter.to_sell {
-    ledger.work(:shop_lack, "Short for the shop", [plus(:typed(:to_sell)), minus(:to_pot)])
+    ledger.work(:shop_short, "Short for the shop", [plus(:typed(:to_sell)), minus(:to_pot)])
   }
 }
 
@@ -133,7 +133,7 @@ fn less_starter_poured(ledger: Ledger, supply: [Step], bowls: [Bowl]) -> List<St
 
       if row.draw(:starter, :poured) == 0 { continue }
       cell = cell_of(bowl, row)
-      steps.push(minus(if row.needed is none { :weight(cell) } else { :typed(:written(cell)) }))
+      steps.push(minus(if row.is_made() { :weight(cell) } else { :typed(:written(cell)) }))
     }
   }
 
@@ -194,7 +194,7 @@ spec fn is_ready(ledger: Ledger, bowl: Bowl) -> Bool {
 }
 
 spec fn is_supplied(ledger: Ledger, cell: Cell, row: Row) -> Bool {
-  if row.line.kind.is_made() {
+  if row.line.kind.is_from_tub() {
     shows_top_up(ledger, cell, row) and shows_extra(ledger, cell, row)
   } else {
     row.target == row.wanted
@@ -211,7 +211,7 @@ pub fn final_weight(ledger: Ledger, cell: Cell) -> Figure {
 }
 
 pub fn final_total(ledger: Ledger, bowl: BowlId) -> Figure {
-  if ledger.has(:made(bowl)) { :made(bowl) } else { :total(bowl) }
+  if ledger.has(:target_total(bowl)) { :target_total(bowl) } else { :total(bowl) }
 }
 
 // What can be got out of a tub. Only the claims read `ledger` and `book`.
@@ -220,8 +220,8 @@ fn usable(ledger: Ledger, book: Book, tub: Bowl) -> List<Step> {
   proved require shows_writing(ledger, tub) and shows_outcome(ledger, tub)
   claim ledger.comes_to(result, tub_gives(book, tub))
 
-  made: Figure = if tub.has_writing() { :made(tub.id) } else { :total(tub.id) }
-  [plus(made), minus(:typed(:tub_scrapings)), not_below_zero()]
+  holds: Figure = if tub.has_writing() { :target_total(tub.id) } else { :total(tub.id) }
+  [plus(holds), minus(:typed(:tub_scrapings)), not_below_zero()]
 }
 
 // Enters a bowl's overpours, and what the formula then asks for.
@@ -306,10 +306,10 @@ fn enter_rations(
   claim ledger.shown(:spare(kind)) == spare
   claim ledger.shown(:left(kind)) == spare - total_drawn(bowls, kind, :extra)
 
-  steps = if drawn(bowls, kind, :unfilled) > 0 {
+  steps = if drawn(bowls, kind, :short_in_top_up) > 0 {
     enter_top_ups(edit ledger, tub, kind, supply, bowls)
   } else {
-    proof no_row_draws_any(bowls, kind, :unfilled)
+    proof no_row_draws_any(bowls, kind, :short_in_top_up)
     unplanned = supply + [minus(planned)]
     prove ledger.comes_to(unplanned, in_all - total_drawn(bowls, kind, :planned))
     less_overpours(ledger, unplanned, bowls, kind)
@@ -385,11 +385,11 @@ fn enter_outcome(edit ledger: Ledger, book: Book, bowl: Bowl) {
     ledger.comes_to(targets[..count], bowl.rows[..count].sum(row => row.target))
   }
 
-  ledger.record(:made(id), "Makes in the end", bowl.made(), targets)
-  ledger.work(:surplus(id), "More than planned", [plus(:made(id)), minus(:total(id))])
+  ledger.record(:target_total(id), "Makes in the end", bowl.target_total(), targets)
+  ledger.work(:surplus(id), "More than planned", [plus(:target_total(id)), minus(:total(id))])
   if book.bread(id.formula) is some(bread) {
     var dough: List<Step> = [plus(:surplus(id))]
-    if bowl.made() < bowl.total { dough.push(not_below_zero()) }
+    if bowl.target_total() < bowl.total { dough.push(not_below_zero()) }
     ledger.work(:spare_loaves(id), "Spare loaves", dough + [over(:piece(bread.id))], :down)
   }
 }
@@ -400,7 +400,7 @@ fn enter_addition(edit ledger: Ledger, cell: Cell, row: Row, is_over: Bool) {
 
   name = row.line.name
   wanted: Figure = if is_over { :wanted(cell) } else { :weight(cell) }
-  steps: List<Step> = if row.unfilled() > 0 {
+  steps: List<Step> = if row.short_in_top_up() > 0 {
     [plus(:top_up(cell)), plus(:typed(:written(cell)))]
   } else if row.needs_ration() {
     [plus(:extra(cell)), plus(spoken_for(cell, row))]
@@ -413,8 +413,8 @@ fn enter_addition(edit ledger: Ledger, cell: Cell, row: Row, is_over: Bool) {
     plus(:target(cell)),
     minus(in_bowl(cell, row)),
   ])
-  if row.shortfall() > 0 {
+  if row.short_in_additions() > 0 {
     missing = [plus(wanted), minus(:target(cell))]
-    ledger.record(:shortfall(cell), "{name} short", row.shortfall(), missing)
+    ledger.record(:short_in_additions(cell), "{name} short", row.short_in_additions(), missing)
   }
 }

@@ -209,8 +209,10 @@ fn expect_as_modeled(day: Day) {
   // Each made tub is short by just what its bowls are.
   for tub in day.book.made_tubs() {
     kind: Kind = if tub.bowl.formula == starter_id { :starter } else { :prep(tub.bowl.formula) }
-    lack = unmade.sum(bowl => bowl.rows.filter(row => row.line.kind == kind).sum(row => row.lack()))
-    expect (sheet.ledger.entries.get(:tub_lack(kind))?.amount.number else 0) == lack
+    short = unmade.sum(
+      bowl => bowl.rows.filter(row => row.line.kind == kind).sum(row => row.short_in_plan())
+    )
+    expect (sheet.ledger.entries.get(:tub_short(kind))?.amount.number else 0) == short
   }
 }
 
@@ -264,7 +266,9 @@ test "the shop gets what it can of its order, and never what's kept back or give
 
   Sheet { bake, ledger } = Sheet(day.book, day.weighings)
   (kept, ordered) = (day.book.starter.kept, day.book.starter.to_sell)
-  var in_tub = max(0, bake.feed.made() - day.book.tub_scrapings), to_come = 0, is_over = false
+  var in_tub = max(0, bake.feed.target_total() - day.book.tub_scrapings)
+  var to_come = 0
+  var is_over = false
   for bowl in bake.bowls {
     for row in bowl.rows.filter(it => it.line.kind == :starter) {
       gone = if day.book.is_marked(bowl.id) { row.planned } else { row.written else 0 }
@@ -279,7 +283,7 @@ test "the shop gets what it can of its order, and never what's kept back or give
   while potted < ordered and in_tub - potted > kept { potted += 1 }
 
   expect ledger.entries.get(:to_pot)?.amount.number == if ordered > 0 { potted } else { none }
-  expect ledger.entries.get(:shop_lack)?.amount.number
+  expect ledger.entries.get(:shop_short)?.amount.number
     == if potted < ordered { ordered - potted } else { none }
   expect to_come <= max(0, in_tub - kept - ordered)
     or (is_over and not day.book.is_marked(feed_id) and ledger.number(:spare(:starter)) < 0)

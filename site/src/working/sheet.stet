@@ -6,7 +6,7 @@ import ../rules/promises { bowls_keep_to_their_stages, promises_hold_by_formula 
 import ../rules/weighings { Weighing }
 import ./backward { enter_plan }
 import ./entered {
-  shows_book, shows_lacks, shows_others_short, shows_outcome, shows_sale, shows_shortages,
+  shows_book, shows_short_in_plan, shows_others_short, shows_outcome, shows_sale, shows_shortages,
   shows_spare_prep, shows_spare_starter, shows_weights,
 }
 import ./formula_hydration { enter_formula_hydration }
@@ -46,7 +46,7 @@ pub fn Sheet.new(book: Book, weighings: [Weighing]) -> Sheet {
   spec planned = ledger
   enter_rescues(edit ledger, book, bake, weighings)
   spec rescued = ledger
-  prove ledger.keeps(planned) and every bowl in bake.bowls { shows_lacks(ledger, bowl) }
+  prove ledger.keeps(planned) and every bowl in bake.bowls { shows_short_in_plan(ledger, bowl) }
   prove every bowl in bake.bowls { shows_weights(ledger, bowl) }
   enter_others_short(edit ledger, book, bake.bowls)
   spec warned = ledger

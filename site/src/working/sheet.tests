@@ -31,7 +31,7 @@ fn poured(formula: Id, line: Id, grams: Grams) -> Weighing {
 test "a rescue's figures, for 10,000 g of water where 9,195 g was planned" {
   ledger = Sheet(bakery(), [poured(country, 22, 10_000)]).ledger
   load = BowlId { formula: country }
-  expect ledger.number(:made(load)) == 11_805 + 2_083 + 10_000 + 2_777 + 305
+  expect ledger.number(:target_total(load)) == 11_805 + 2_083 + 10_000 + 2_777 + 305
   expect ledger.number(:surplus(load)) == 26_970 - 24_802
   expect ledger.number(:spare_loaves(load)) == 2
   expect ledger.number(:left(:prep(white_levain))) == 364 - 223
@@ -69,15 +69,16 @@ test "after any edits, no rescue overdraws a tub, or goes short while it has som
   for kind in today.book.preps.map(prep => Kind.prep(prep.id)) + [Kind.starter, :jar] {
     left = sheet.ledger.number(:left(kind))
     takers = rows.filter(row => row.line.kind == kind)
-    if left > 0 { expect takers.all(row => row.shortfall() == 0) }
+    if left > 0 { expect takers.all(row => row.short_in_additions() == 0) }
     if left < 0 {
       expect takers.all(row => row.to_add() == 0)
 
       // Only an overpour can overdraw it, or all that's planned being in the bowls already, or
       // the tub going short itself.
-      ends_short = kind is :prep(id) and sheet.bake.tub(id).made() < sheet.bake.tub(id).total
+      ends_short =
+        kind is :prep(id) and sheet.bake.tub(id).target_total() < sheet.bake.tub(id).total
       is_overtaken = (kind == :jar or sheet.ledger.has(:remainder(kind)))
-        and takers.all(row => row.needed is none or row.planned == (row.written else 0))
+        and takers.all(row => row.is_made() or row.planned == (row.written else 0))
       expect takers.any(row => row.is_overpoured()) or is_overtaken or ends_short
     }
   }
@@ -145,10 +146,10 @@ fn traced_in(bake: Bake, bowl: Bowl, kind: Kind) -> F64 {
   var grams = 0.0
   for row in bowl.rows {
     share = match row.line.kind {
-      :prep(id) => traced_in(bake, bake.tub(id), kind) / F64(bake.tub(id).made())
-      :starter => traced_in(bake, bake.feed, kind) / F64(bake.feed.made())
+      :prep(id) => traced_in(bake, bake.tub(id), kind) / F64(bake.tub(id).target_total())
+      :starter => traced_in(bake, bake.feed, kind) / F64(bake.feed.target_total())
       :jar => F64(bowl.rows.filter(it => it.line.kind == kind).sum(it => it.target))
-        / F64(bowl.made() - row.target)
+        / F64(bowl.target_total() - row.target)
       else => if row.line.kind == kind { 1.0 } else { 0.0 }
     }
 
@@ -175,7 +176,7 @@ test "flour and water are traced to within rounding, however wet the starter and
     row = bowl.rows[Int(which_row) % bowl.rows.size]
 
     // A scoop that's larger than its tub would multiply the tub's rounding.
-    if row.line.kind.is_made() { continue }
+    if row.line.kind.is_from_tub() { continue }
     weighings.push(Weighing {
       bowl: bowl.id,
       line: row.line.id,

@@ -16,9 +16,9 @@ pub type Steps = List<Step> where 6 <= it.size <= 20
 // Scoops are from 70% to 130% of the plan, so that a tub is as often short as not.
 pub fn take_step(edit day: Day, step: Step) {
   bake = work_out(day.book, day.weighings)
-  bowls = ([bake.feed] + bake.bowls).filter(it => it.rows.any(row => row.line.kind.is_made()))
+  bowls = ([bake.feed] + bake.bowls).filter(it => it.rows.any(row => row.line.kind.is_from_tub()))
   (bowl, size) = (bowls[Int(step.place) % bowls.size], Int(step.size))
-  rows = bowl.rows.filter(row => row.line.kind.is_made() == (step.act != :pour))
+  rows = bowl.rows.filter(row => row.line.kind.is_from_tub() == (step.act != :pour))
   row = rows[Int(step.place) / bowls.size % rows.size]
   match step.act {
     :scoop | :scoop_again =>
@@ -42,10 +42,10 @@ fn day_after(steps: [Step]) -> Day {
 
 // What the jar and each tub can give.
 fn supplies(book: Book, bake: Bake) -> List<(Kind, Int)> {
-  fed = bake.feed.made() - book.tub_scrapings - book.starter.kept - book.starter.to_sell
+  fed = bake.feed.target_total() - book.tub_scrapings - book.starter.kept - book.starter.to_sell
   var all: List<(Kind, Int)> = [(:jar, book.starter.in_jar), (:starter, fed)]
   for prep in book.preps {
-    all.push((:prep(prep.id), max(0, bake.tub(prep.id).made() - book.tub_scrapings)))
+    all.push((:prep(prep.id), max(0, bake.tub(prep.id).target_total() - book.tub_scrapings)))
   }
 
   all

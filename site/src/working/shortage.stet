@@ -7,7 +7,7 @@ import ../rules/promises { beyond, made_tub_gives, shares_out_the_rest }
 import ../rules/shares { is_near_share }
 import ./arithmetic { Exact }
 import ./entered {
-  shows_bakehouse, shows_boxes, shows_lacks, shows_mark, shows_needs, shows_percents,
+  shows_bakehouse, shows_boxes, shows_short_in_plan, shows_mark, shows_needs, shows_percents,
   shows_remainder, shows_weight, shows_weights, shows_written,
 }
 import ./figures { Figure }
@@ -16,7 +16,7 @@ import ./sums { has_sources, later_entries_change_no_sum, value_in }
 
 // The figure for a row's share of its formula, which is its weight unless it goes short.
 pub fn need_of(bowl: Bowl, row: Row) -> Figure {
-  if row.lack() > 0 { :need(cell_of(bowl, row)) } else { :weight(cell_of(bowl, row)) }
+  if row.short_in_plan() > 0 { :need(cell_of(bowl, row)) } else { :weight(cell_of(bowl, row)) }
 }
 
 pub fn enter_remainder(edit ledger: Ledger, book: Book, tub: Mark, takers: [Bowl]) {
@@ -25,7 +25,7 @@ pub fn enter_remainder(edit ledger: Ledger, book: Book, tub: Mark, takers: [Bowl
   proved require every bowl in takers { shows_needs(ledger, bowl) and shows_boxes(ledger, bowl) }
   proved require every bowl in takers {
     every row in bowl.rows {
-      row.draw(scooped_from(tub.bowl.formula), :forgone) == 0 or row.written == row.planned
+      row.draw(scooped_from(tub.bowl.formula), :short_over_share) == 0 or row.written == row.planned
     }
   }
 
@@ -56,7 +56,7 @@ pub fn enter_remainder(edit ledger: Ledger, book: Book, tub: Mark, takers: [Bowl
       if row.line.kind != kind { continue }
       if row.is_sharing() {
         needs.push(plus(need_of(bowl, row)))
-      } else if row.needed is none {
+      } else if row.is_made() {
         left.push(minus(:weight(cell_of(bowl, row))))
       } else if row.written is not none {
         left.push(minus(:typed(:written(cell_of(bowl, row)))))
@@ -69,22 +69,24 @@ pub fn enter_remainder(edit ledger: Ledger, book: Book, tub: Mark, takers: [Bowl
   ledger.work(:remainder(kind), "Left for unmade bowls", left)
   proof later_entries_change_no_sum(ledger.entries, before.entries, needs)
   ledger.work(:asked(kind), "Needed by unmade bowls", needs)
-  enter_tub_lack(edit ledger, kind, takers)
+  enter_tub_short(edit ledger, kind, takers)
 }
 
 // A made tub is short by what the bowls that share it can't have, and what the others go without.
-fn enter_tub_lack(edit ledger: Ledger, kind: Kind, takers: [Bowl]) {
+fn enter_tub_short(edit ledger: Ledger, kind: Kind, takers: [Bowl]) {
   spec unshared =
     beyond((old ledger).shown(:asked(kind)) else 0, (old ledger).shown(:remainder(kind)) else 0)
-  spec lack = unshared + total_drawn(takers, kind, :forgone)
+  spec short = unshared + total_drawn(takers, kind, :short_over_share)
   proved require ledger.shown(:remainder(kind)) is not none
     and ledger.shown(:asked(kind)) is not none
   proved require every bowl in takers { shows_needs(ledger, bowl) and shows_boxes(ledger, bowl) }
   proved require every bowl in takers {
-    every row in bowl.rows { row.draw(kind, :forgone) == 0 or row.written == row.planned }
+    every row in bowl.rows {
+      row.draw(kind, :short_over_share) == 0 or row.written == row.planned
+    }
   }
 
-  claim ledger.keeps(old ledger) and (lack == 0 or ledger.shown(:tub_lack(kind)) == lack)
+  claim ledger.keeps(old ledger) and (short == 0 or ledger.shown(:tub_short(kind)) == short)
 
   var steps = List<Step>()
   if ledger.number(:asked(kind)) > max(0, ledger.number(:remainder(kind))) {
@@ -92,39 +94,41 @@ fn enter_tub_lack(edit ledger: Ledger, kind: Kind, takers: [Bowl]) {
   }
 
   for at, bowl in takers {
-    invariant ledger.comes_to(steps, unshared + total_drawn(takers[..at], kind, :forgone))
+    invariant ledger.comes_to(steps, unshared + total_drawn(takers[..at], kind, :short_over_share))
 
     for count, row in bowl.rows {
       invariant ledger.comes_to(
         steps,
         unshared
-          + total_drawn(takers[..at], kind, :forgone)
-          + rows_drawn(bowl.rows[..count], kind, :forgone),
+          + total_drawn(takers[..at], kind, :short_over_share)
+          + rows_drawn(bowl.rows[..count], kind, :short_over_share),
       )
 
-      if row.draw(kind, :forgone) == 0 { continue }
+      if row.draw(kind, :short_over_share) == 0 { continue }
       steps.push(plus(:need(cell_of(bowl, row))))
       steps.push(minus(:typed(:written(cell_of(bowl, row)))))
     }
   }
 
-  if not steps.is_empty() { ledger.work(:tub_lack(kind), "Short", steps) }
+  if not steps.is_empty() { ledger.work(:tub_short(kind), "Short", steps) }
 }
 
 // Enters the weights that aren't their share of the formula.
 pub fn enter_short_bowl(edit ledger: Ledger, bowl: Bowl) {
-  proved require bowl.goes_short()
+  proved require bowl.is_short_in_plan()
     and shows_needs(ledger, bowl)
     and shows_boxes(ledger, bowl)
     and shares_out_the_rest(bowl.total, bowl.rows)
-  proved require every row in bowl.rows { row.lack() == 0 or shows_ration(ledger, row) }
-  claim ledger.keeps(old ledger) and shows_weights(ledger, bowl) and shows_lacks(ledger, bowl)
+  proved require every row in bowl.rows { row.short_in_plan() == 0 or shows_ration(ledger, row) }
+  claim ledger.keeps(old ledger)
+    and shows_weights(ledger, bowl)
+    and shows_short_in_plan(ledger, bowl)
 
   ledger.turn_to_bowl(bowl.id)
   for row in bowl.rows {
     invariant ledger.keeps(old ledger)
 
-    if row.lack() > 0 { enter_short_row(edit ledger, bowl, row) }
+    if row.short_in_plan() > 0 { enter_short_row(edit ledger, bowl, row) }
   }
 
   enter_rest(edit ledger, bowl)
@@ -133,7 +137,7 @@ pub fn enter_short_bowl(edit ledger: Ledger, bowl: Bowl) {
     invariant ledger.keeps(supplied)
     invariant every done in bowl.rows[..at] { shows_weight(ledger, bowl.id, done) }
 
-    if row.line.kind.is_made() { continue }
+    if row.line.kind.is_from_tub() { continue }
     steps = [
       plus(:from_stores(bowl.id)),
       times(:typed(:percent(row.line.id))),
@@ -149,17 +153,18 @@ pub spec fn shows_ration(ledger: Ledger, row: Row) -> Bool {
   if row.is_over_share { return row.written == row.planned }
   ledger.shown(:remainder(row.line.kind)) is some(left)
     and ledger.shown(:asked(row.line.kind)) is some(asked)
-    and is_near_share(row.planned, max(0, left), row.planned + row.lack(), asked)
+    and is_near_share(row.planned, max(0, left), row.planned + row.short_in_plan(), asked)
 }
 
 spec fn shows_short_row(ledger: Ledger, bowl: Bowl, row: Row) -> Bool {
-  shows_weight(ledger, bowl.id, row) and ledger.shown(:lack(cell_of(bowl, row))) == row.lack()
+  shows_weight(ledger, bowl.id, row)
+    and ledger.shown(:short_in_plan(cell_of(bowl, row))) == row.short_in_plan()
 }
 
 fn enter_short_row(edit ledger: Ledger, bowl: Bowl, row: Row) {
   proved require shows_ration(ledger, row)
     and shows_written(ledger, cell_of(bowl, row), row)
-    and ledger.shown(:need(cell_of(bowl, row))) == row.planned + row.lack()
+    and ledger.shown(:need(cell_of(bowl, row))) == row.planned + row.short_in_plan()
   claim ledger.keeps(old ledger) and shows_short_row(ledger, bowl, row)
 
   (cell, kind, name) = (cell_of(bowl, row), row.line.kind, row.line.name)
@@ -171,14 +176,14 @@ fn enter_short_row(edit ledger: Ledger, bowl: Bowl, row: Row) {
   }
 
   missing = [plus(:need(cell)), minus(:weight(cell))]
-  ledger.record(:lack(cell), "{name} short in the plan", row.lack(), missing)
+  ledger.record(:short_in_plan(cell), "{name} short in the plan", row.short_in_plan(), missing)
 }
 
 // Enters what the tubs don't supply, and the percentages that share it out.
 fn enter_rest(edit ledger: Ledger, bowl: Bowl) {
   proved require ledger.shown(:total(bowl.id)) == bowl.total and shows_percents(ledger, bowl.rows)
   proved require every row in bowl.rows {
-    not row.line.kind.is_made() or shows_weight(ledger, bowl.id, row)
+    not row.line.kind.is_from_tub() or shows_weight(ledger, bowl.id, row)
   }
 
   claim ledger.keeps(old ledger)
@@ -194,7 +199,7 @@ fn enter_rest(edit ledger: Ledger, bowl: Bowl) {
         bottom: if percents.is_empty() { 1 } else { 100_00 },
       }
 
-    if row.line.kind.is_made() {
+    if row.line.kind.is_from_tub() {
       rest.push(minus(:weight(cell_of(bowl, row))))
     } else {
       percents.push(plus(:typed(:percent(row.line.id))))

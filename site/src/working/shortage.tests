@@ -25,7 +25,7 @@ test "doughs share a made levain by their needs, and the stores make up their we
   expect weights(sheet, baguette)
     == [[8_272, 5_460, 2_045, 182, 41], [8_272, 5_460, 2_045, 182, 41]]
   expect weights(sheet, country)[0] == [10_868, 1_918, 9_205, 2_530, 281]
-  expect sheet.ledger.number(:tub_lack(:prep(white_levain))) == 120 and faults(sheet.ledger) == []
+  expect sheet.ledger.number(:tub_short(:prep(white_levain))) == 120 and faults(sheet.ledger) == []
 }
 
 test "a dough can go short of two tubs at once" {
@@ -61,7 +61,7 @@ test "if made bowls took more than the feed can give, the other levains get none
   sheet = Sheet(book, [])
   expect weights(sheet, rye_sour) == [[2_686, 2_418, 0]] and faults(sheet.ledger) == []
   expect sheet.ledger.number(:remainder(:starter)) == 1_725 - 40 - 600 - 1_138
-  expect sheet.ledger.number(:tub_lack(:starter)) == 255
+  expect sheet.ledger.number(:tub_short(:starter)) == 255
 }
 
 test "a rescue gets nothing from a tub that's short" {
@@ -69,7 +69,8 @@ test "a rescue gets nothing from a tub that's short" {
   book.breads[1].ordered = 90
   sheet = Sheet(book, [Weighing { bowl: BowlId { formula: baguette }, line: 31, grams: 6_600 }])
   levain = sheet.bake.bowls_of(baguette)[0].rows[2]
-  expect (levain.to_add(), levain.shortfall()) == (0, 2_500 - 2_045) and faults(sheet.ledger) == []
+  expect (levain.to_add(), levain.short_in_additions()) == (0, 2_500 - 2_045)
+    and faults(sheet.ledger) == []
 }
 
 test "a book isn't sound if something is made while a dough has no flour" {

@@ -18,7 +18,7 @@ pub fn enter_stores(edit ledger: Ledger, book: Book, bake: Bake) {
   for bowl in formulas.flat_map(id => bake.bowls_of(id)) + [bake.feed] {
     is_made = book.is_marked(bowl.id)
     for row in bowl.rows {
-      if row.line.kind.is_made() or row.target == 0 { continue }
+      if row.line.kind.is_from_tub() or row.target == 0 { continue }
       edit pile = piles.get_or_insert(unicode.name_key(row.line.name), Pile { name: row.line.name })
       step = plus(final_weight(ledger, cell_of(bowl, row)))
       pile.steps.push(step)

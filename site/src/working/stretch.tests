@@ -37,12 +37,12 @@ test "a card says whether a tub will stretch, and how short the others go, as th
     for bowl in sheet.bake.bowls {
       row = bowl.rows.first_where(it => it.line.kind == kind) else continue
       expected: Verdict? = if row.target < row.wanted {
-        :this_bowl_goes_short
+        :short_in_additions
       } else if bowl.rows.all(it => (it.written else 0) <= it.planned)
           or row.planned < (row.needed else 0) {
         none
       } else if short > 0 {
-        :others_go_short
+        :others_short_of_need
       } else if row.wanted > row.planned and sheet.ledger.number(:spare(kind)) >= 0 {
         :will_stretch
       } else {
@@ -50,7 +50,7 @@ test "a card says whether a tub will stretch, and how short the others go, as th
       }
 
       expect verdicts(sheet, bowl, kind) == [expected]
-      if expected == :others_go_short { is_shown = true }
+      if expected == :others_short_of_need { is_shown = true }
     }
 
     expect sheet.ledger.entries.get(:others_short(kind))?.amount.number
@@ -74,7 +74,7 @@ test "a bowl that names a tub twice, and goes short on one line, says only that"
   book.breads[1].lines.push(line(35, "White levain", :prep(white_levain), 25_00))
   made = Day { book }.after([:mark(BowlId { formula: white_levain })]).book
   expect baguette_verdicts(each(book, made), [(32, each(3_600, 4_500))])
-    == [none, some(:this_bowl_goes_short)]
+    == [none, some(:short_in_additions)]
 }
 
 test "a bowl that's planned short doesn't speak of the others, though its rescue wants no more" {
@@ -85,6 +85,6 @@ test "a bowl that's planned short doesn't speak of the others, though its rescue
   // That takes the tub's margin, and three grams more.
   day.apply(:set(:tub_scrapings, 40 + 344 + 3))
   rows = Sheet(day.book, []).bake.bowls_of(baguette)[0].rows
-  expect (rows[0].planned, rows[2].planned, rows[2].lack()) == (11_874, 2_968, 1)
+  expect (rows[0].planned, rows[2].planned, rows[2].short_in_plan()) == (11_874, 2_968, 1)
   expect baguette_verdicts(day.book, [(30, 11_875)]) == [none]
 }

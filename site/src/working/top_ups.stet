@@ -19,7 +19,7 @@ pub fn enter_top_ups(
   spec in_all = value_in((old ledger).entries, supply).top
   spec unpoured = for_top_ups(bowls, kind, in_all)
   proved require ledger.comes_to(supply, in_all) and are_topped_up_in_order(bowls, kind, unpoured)
-  proved require total_drawn(bowls, kind, :unfilled)
+  proved require total_drawn(bowls, kind, :short_in_top_up)
     == beyond(total_drawn(bowls, kind, :under), unpoured)
   proved require every bowl in bowls { shows_writing(ledger, bowl) }
   claim ledger.keeps(old ledger) and ledger.comes_to(result, spare_of(bowls, kind, in_all))

@@ -150,7 +150,7 @@ proof fn made_tubs_are_never_overspent(book: Book, bake: Bake) {
 
 spec fn is_within_supply(bowls: [Bowl], kind: Kind, supply: Int) -> Bool {
   spoken_for = total_drawn(bowls, kind, :planned) + total_drawn(bowls, kind, :over)
-  given = spoken_for + total_drawn(bowls, kind, :extra) - total_drawn(bowls, kind, :unfilled)
+  given = spoken_for + total_drawn(bowls, kind, :extra) - total_drawn(bowls, kind, :short_in_top_up)
   taken = total_drawn(bowls, kind, :taken)
   given == in_bowls(bowls, kind) + to_add(bowls, kind)
     and max(given, spoken_for) <= max(taken, supply)
@@ -160,7 +160,7 @@ spec fn is_within_supply(bowls: [Bowl], kind: Kind, supply: Int) -> Bool {
 proof fn made_tub_is_never_overspent(bowls: [Bowl], kind: Kind, supply: Int) {
   require is_eked_out(bowls, kind, supply) and is_rationed(bowls, kind, supply)
   require every bowl in bowls {
-    every row in bowl.rows { row.needed is not none or row.written is none }
+    every row in bowl.rows { not row.is_made() or row.written is none }
   }
 
   claim is_within_supply(bowls, kind, supply)
@@ -222,7 +222,7 @@ proof fn draws_come_to_the_boxes(bowls: [Bowl], kind: Kind) {
   claim in_bowls(bowls, kind)
     == total_drawn(bowls, kind, :planned) + total_drawn(bowls, kind, :over) - under
   claim to_add(bowls, kind)
-    == under - total_drawn(bowls, kind, :unfilled) + total_drawn(bowls, kind, :extra)
+    == under - total_drawn(bowls, kind, :short_in_top_up) + total_drawn(bowls, kind, :extra)
 
   if bowls.last() is some(last) {
     draws_come_to_the_boxes(bowls[..bowls.size - 1], kind)
@@ -235,7 +235,7 @@ proof fn draws_come_to_its_boxes(rows: [Row], kind: Kind) {
   claim rows.sum(row => if row.line.kind == kind { row.written else row.planned } else { 0 })
     == rows_drawn(rows, kind, :planned) + rows_drawn(rows, kind, :over) - under
   claim rows.sum(row => if row.line.kind == kind { row.to_add() } else { 0 })
-    == under - rows_drawn(rows, kind, :unfilled) + rows_drawn(rows, kind, :extra)
+    == under - rows_drawn(rows, kind, :short_in_top_up) + rows_drawn(rows, kind, :extra)
 
   if rows.size > 0 { draws_come_to_its_boxes(rows[..rows.size - 1], kind) }
 }
@@ -246,13 +246,13 @@ proof fn jar_fills_the_feed(book: Book, feed: Bowl) {
   require is_rationed([feed], :jar, book.starter.in_jar)
   claim feed.rows.sum(row => row.target) >= feed.total
 
-  prove every at, row in feed.rows { at == 0 or not row.line.kind.is_made() }
+  prove every at, row in feed.rows { at == 0 or not row.line.kind.is_from_tub() }
   prove every part: Part { rows_drawn(feed.rows[1..], :jar, part) == 0 }
   prove every part: Part {
     total_drawn([feed], :jar, part) == feed.rows[0].draw(:jar, part)
   }
 
-  prove feed.rows[0].unfilled() == 0
+  prove feed.rows[0].short_in_top_up() == 0
   prove every row in feed.rows { row.target >= row.planned }
 }
 

@@ -3,14 +3,14 @@ part of sharing
 
 spec fn keep_their_boxes(rows: [Row], kind: Kind, supply: Int) -> Bool {
   every row in rows {
-    row.needed is none
+    row.is_made()
       or not row.is_over_share
       or keeps_its_box(row, left_of(rows, kind, supply), rows_drawn(rows, kind, :needed))
   }
 }
 
 proof fn keeping_boxes_lowers_the_shares(kept: [Row], rows: [Row], kind: Kind, supply: Int) {
-  require kind.is_made() and every row in rows { row.line.kind == kind }
+  require kind.is_from_tub() and every row in rows { row.line.kind == kind }
   require kept.size == rows.size and every at, row in kept { row == rows[at].keeping_its_box() }
   require are_shared_by_need(rows, kind, supply) and keep_their_boxes(rows, kind, supply)
   claim keep_their_boxes(kept, kind, supply)
@@ -20,7 +20,7 @@ proof fn keeping_boxes_lowers_the_shares(kept: [Row], rows: [Row], kind: Kind, s
 
   kept_boxes_hold_their_shares(kept, rows, kind, left, asked)
   prove every row in kept {
-    if row.needed is not none and row.is_over_share {
+    if not row.is_made() and row.is_over_share {
       is_at_least_a_share(row.in_bowl(), row.needed else 0, left - held, asked - freed)
     }
   } by {

@@ -10,7 +10,7 @@ pub spec fn are_replanned(bowls: [Bowl], others: [Bowl]) -> Bool {
 spec fn is_cut_back(bowl: Bowl, other: Bowl, kind: Kind) -> Bool {
   has_same_needs(bowl, other) and every at, row in bowl.rows {
     row.written == other.rows[at].written
-      and (row.line.kind == kind or not row.line.kind.is_made() or row == other.rows[at])
+      and (row.line.kind == kind or not row.line.kind.is_from_tub() or row == other.rows[at])
   }
 }
 
@@ -106,7 +106,7 @@ proof fn sharing_alike_keeps_a_draw(bowls: [Bowl], others: [Bowl], kind: Kind, p
 
 spec fn is_unshared(bowl: Bowl, kind: Kind) -> Bool {
   every row in bowl.rows {
-    row.line.kind != kind or (row.lack() == 0 and not row.is_over_share)
+    row.line.kind != kind or (row.short_in_plan() == 0 and not row.is_over_share)
   }
 }
 

@@ -129,12 +129,12 @@ pub proof fn queue_serves_in_turn(
   weighings: [Weighing],
 ) {
   require is_queue_of(bowls, queue) and is_in_order_of_need(bowls, queue, weighings)
-  require kind.is_made() and is_shared(bowls, queue, kind, supply)
+  require kind.is_from_tub() and is_shared(bowls, queue, kind, supply)
   claim are_served_in_turn(bowls, kind, weighings)
 
   spare = spare_of(bowls, kind, supply)
   if spare > 0 {
-    no_row_draws_any(bowls, kind, :unfilled)
+    no_row_draws_any(bowls, kind, :short_in_top_up)
   } else {
     no_row_draws_any(bowls, kind, :extra)
   }
