@@ -1,28 +1,26 @@
 // Works the whole sheet out: backward to the plan, and then forward through what was weighed.
+import ./additions/rations { differ_only_in_targets, differs_only_in_targets }
+import ./additions/rescue { rescue }
+import ./additions/serving {
+  draw_alike, drawing_alike_is_served_alike, no_tub_takes_another, serve, serve_preps, usable,
+}
+import ./additions/turns {
+  Turn, is_in_order_of_need, is_queue_of, queue_serves_in_turn, queue_up, rationing_keeps_the_order,
+}
 import ./book { Book, Id, Kind, is_well_formed }
 import ./bowls { Bake, Bowl, BowlId, Part, Row, drawn, feed_id, rows_drawn, total_drawn }
+import ./made_tubs/replanning {
+  replanning_fills_the_book, replanning_keeps_the_draws, replanning_keeps_the_promises,
+  sharing_alike_keeps_the_shares,
+}
 import ./marks { Mark, scooped_from }
 import ./plan { plan_bake }
 import ./promises {
   adds_only_what_is_left, are_served_in_turn, asks_for_its_formula, feed_gives, fills_the_book,
-  follows_a_formula, for_top_ups, gets_all_it_wants, has_all_from_the_stores, has_its_boxes,
-  has_same_plan, in_bowls, is_a_tub, is_as_marked, is_blank_if_made, is_eked_out, is_feed_of,
-  is_rationed, is_shared, is_tonights_feed, keeps_within_made_tubs, made_tub_gives,
-  makes_up_its_weight, moves_only_for_made_tubs, potted, stays_within_tub, to_add, tub_gives,
-}
-import ./rations {
-  are_rationings_of, differ_only_in_targets, differs_only_in_targets, keeps_other_targets, ration,
-  rationing_keeps_other_draws,
-}
-import ./rescue { rescue }
-import ./shortage {
-  replanning_fills_the_book, replanning_keeps_the_draws, replanning_keeps_the_promises,
-  sharing_alike_keeps_the_shares,
-}
-import ./top_ups { rationing_keeps_the_top_ups, top_up }
-import ./turns {
-  Turn, is_in_order_of_need, is_queue_of, queue_serves_in_turn, queue_up, rationing_keeps_the_order,
-  rationing_keeps_the_queue,
+  follows_a_formula, gets_all_it_wants, has_all_from_the_stores, has_its_boxes, has_same_plan,
+  in_bowls, is_a_tub, is_as_marked, is_blank_if_made, is_feed_of, is_prep_served, is_rationed,
+  is_served, is_tonights_feed, is_tub_shared, keeps_within_made_tubs, made_tub_gives,
+  makes_up_its_weight, moves_only_for_made_tubs, potted, to_add, tub_gives,
 }
 import ./weighings { Weighing, without_bowl, written_in }
 
@@ -105,16 +103,16 @@ pub fn work_out(book: Book, written: [Weighing]) -> Bake {
 
   // Top-ups and rescues stay within the jar, the feed and each levain or soaker, and use them up if
   // need be.
-  claim is_shared([result.feed], result.feed_queue, :jar, book.starter.in_jar)
+  claim is_served([result.feed], result.feed_queue, :jar, book.starter.in_jar)
   claim if is_well_formed(book) {
     every bowl in result.bowls {
       every row in bowl.rows { row.line.kind != :jar }
     }
   }
 
-  claim is_shared(result.bowls, result.queue, :starter, feed_gives(book, result.feed))
+  claim is_served(result.bowls, result.queue, :starter, feed_gives(book, result.feed))
   claim if is_well_formed(book) {
-    every prep in book.preps { stays_within_tub(book, result.bowls, result.queue, prep.id) }
+    every prep in book.preps { is_prep_served(book, result.bowls, result.queue, prep.id) }
   }
 
   // Nobody is told to add what isn't there, in a top-up or in a rescue.
@@ -147,17 +145,17 @@ pub fn work_out(book: Book, written: [Weighing]) -> Bake {
   weighings = in_unmade_bowls(book, written)
   feeds = [rescue(plan.feed, weighings)]
   feed_queue = queue_up(feeds, weighings)
-  feed = share(feeds, feed_queue, :jar, book.starter.in_jar)[0]
+  feed = serve(feeds, feed_queue, :jar, book.starter.in_jar)[0]
   rescued = rescue_each(plan.bowls, weighings)
   queue = queue_up(rescued, weighings)
-  seeded = share(rescued, queue, :starter, usable(book, feed) - book.starter.set_aside())
-  bowls = share_tubs(book, seeded, queue)
+  seeded = serve(rescued, queue, :starter, usable(book, feed) - book.starter.set_aside())
+  bowls = serve_preps(book, seeded, queue)
   prove every bowl in seeded { has_all_from_the_stores(bowl) }
   prove draw_alike(bowls, seeded, :flour)
     and draw_alike(bowls, seeded, :water)
     and draw_alike(bowls, seeded, :other)
   prove every bowl in bowls { has_all_from_the_stores(bowl) }
-  proof drawing_alike_keeps_the_shares(bowls, seeded, queue, :starter, feed_gives(book, feed))
+  proof drawing_alike_is_served_alike(bowls, seeded, queue, :starter, feed_gives(book, feed))
   prove feed.total == plan.feed.total
   prove differ_only_in_targets(bowls, rescued)
   proof {
@@ -283,68 +281,6 @@ pub fn starter_to_pot(book: Book, bake: Bake) -> Int {
 
 fn starter_unpoured(book: Book, bake: Bake) -> Int {
   usable(book, bake.feed) - drawn(bake.bowls, :starter, :poured)
-}
-
-// What can be got out of a tub.
-fn usable(book: Book, tub: Bowl) -> Int {
-  claim result == tub_gives(book, tub)
-
-  max(0, tub.target_total() - book.tub_scrapings)
-}
-
-// Shares out each levain and soaker in turn.
-fn share_tubs(book: Book, seeded: [Bowl], queue: [Turn]) -> List<Bowl> {
-  proved require is_queue_of(seeded, queue)
-  claim differ_only_in_targets(result, seeded) and is_queue_of(result, queue)
-  claim every kind: Kind { kind is :prep(_) or draw_alike(result, seeded, kind) }
-  claim if is_well_formed(book) and no_tub_takes_another(book, result) {
-    every prep in book.preps { stays_within_tub(book, result, queue, prep.id) }
-  }
-
-  var bowls: List<Bowl> = seeded
-  for at, prep in book.preps {
-    // Sharing out one tub leaves what's drawn from every other as it was.
-    invariant differ_only_in_targets(bowls, seeded) and is_queue_of(bowls, queue)
-    invariant every kind: Kind {
-      (any done in 0..at { kind == :prep(book.preps[done].id) }) or draw_alike(bowls, seeded, kind)
-    }
-
-    invariant if is_well_formed(book) and no_tub_takes_another(book, seeded) {
-      every done in 0..at { stays_within_tub(book, bowls, queue, book.preps[done].id) }
-    }
-
-    tub = bowls.first_where(bowl => bowl.id.formula == prep.id) else panic("a prep has no bowl")
-    spec before = bowls
-    bowls = share(bowls, queue, :prep(prep.id), usable(book, tub))
-    proof if is_well_formed(book) and no_tub_takes_another(book, seeded) {
-      prove no_tub_takes_another(book, before)
-      tubs_give_as_much(book, bowls, before, prep.id)
-      prove every done in 0..at { stays_within_tub(book, bowls, queue, book.preps[done].id) } by {
-        drawing_alike_stays_within_tub(book, bowls, before, queue, book.preps[done].id)
-      }
-    }
-  }
-
-  bowls
-}
-
-// What the bowls hold has left `supply` already. Top-ups come next, and rescues get what's spare.
-fn share(bowls: [Bowl], queue: [Turn], kind: Kind, supply: Int) -> List<Bowl> {
-  proved require kind.is_from_tub() and is_queue_of(bowls, queue)
-  claim are_rationings_of(result, bowls, kind) and is_queue_of(result, queue)
-  claim every other: Kind { other == kind or draw_alike(result, bowls, other) }
-  claim is_shared(result, queue, kind, supply)
-
-  spare = supply - drawn(bowls, kind, :planned) - drawn(bowls, kind, :over)
-  left = spare + drawn(bowls, kind, :under)
-  topped = top_up(bowls, kind, left)
-  proof rationing_keeps_the_queue(topped, bowls, queue)
-  short = drawn(topped, kind, :short_in_top_up)
-  spec before = topped
-  served = ration(topped, queue, kind, spare + short)
-  proof rationing_keeps_the_top_ups(served, before, kind, left)
-  proof rationing_keeps_other_draws(served, bowls, kind)
-  served
 }
 
 fn rescue_each(bowls: [Bowl], weighings: [Weighing]) -> List<Bowl> {

@@ -1,5 +1,4 @@
 import ./book { Grams, Id, starter_id }
-import ./bowls { Row }
 import ./sample { baguette, bakery, country, rye_sour, white_levain }
 
 fn poured(formula: Id, line: Id, grams: Grams) -> Weighing {

@@ -1,7 +1,7 @@
 // A bowl is anything that's weighed up in one go: a mixer load, a levain, a soaker or the feed.
 import json { Json }
+import ./additions/turns { Turn }
 import ./book { Grams, Id, Kind, Line, starter_id }
-import ./turns { Turn }
 
 // Loads count from 1, and only a bread has more than one.
 pub data BowlId { formula: Id, load: Int = 1 }
@@ -9,7 +9,7 @@ pub BowlId is Json
 
 pub const feed_id = BowlId { formula: starter_id }
 
-// One ingredient of a bowl. `needed` is its share of the formula, and none once the bowl is made.
+// One ingredient of a bowl. `needed` is its part of the formula, and none once the bowl is made.
 // That's what's planned, unless a made tub is short. `written` is the actual weight, if she has
 // written one in its box. If that `is_over_share` of a made tub, the box keeps it. `wanted` is what
 // the formula asks for after any overpour, and `target` is as much of that as can be had.
@@ -75,7 +75,7 @@ pub fn Row.with_written(self, written: Grams?) -> Row {
 }
 
 // The row with that in its box, before any made tub is shared out.
-pub fn Row.unshared(self, written: Grams?) -> Row {
+pub fn Row.before_sharing(self, written: Grams?) -> Row {
   Row { ..@with_written(written), is_over_share: false }
 }
 
@@ -175,8 +175,8 @@ pub type Part =
   | poured            // What's certainly in the bowl by now.
   | taken             // What a made bowl holds, or a box that's over its share.
   | short_over_share  // What such a box is still short of its need.
-  | needed            // What any other row needs.
-  | shared            // What that row is planned at.
+  | asked             // What any other row needs.
+  | share             // What that row is planned at.
 
 pub fn Row.draw(self, kind: Kind, part: Part) -> Int {
   claim result >= 0
@@ -190,8 +190,8 @@ pub fn Row.draw(self, kind: Kind, part: Part) -> Int {
     :short_in_top_up => @short_in_top_up()
     :taken => if @is_sharing() { 0 } else { @known_weight() }
     :short_over_share => if @is_over_share { @short_in_plan() } else { 0 }
-    :needed => if @is_sharing() { @needed else 0 } else { 0 }
-    :shared => if @is_sharing() { @planned } else { 0 }
+    :asked => if @is_sharing() { @needed else 0 } else { 0 }
+    :share => if @is_sharing() { @planned } else { 0 }
     :poured => @known_weight()
   }
 }
@@ -202,7 +202,7 @@ pub proof fn draws_make_up_the_target(row: Row, kind: Kind) {
   claim taken - row.draw(kind, :short_in_top_up)
     == if row.line.kind == kind { row.target } else { 0 }
   claim row.draw(row.line.kind, :planned) == row.planned
-  claim [Part.taken, :needed, :shared].map(part => row.draw(row.line.kind, part))
+  claim [Part.taken, :asked, :share].map(part => row.draw(row.line.kind, part))
     == match row.needed {
       none => [row.planned, 0, 0]
       some(_) if row.is_over_share => [row.written else 0, 0, 0]

@@ -7,7 +7,7 @@ import ./fields { Cell }
 import ./marks { Mark }
 import ./plan { plan_bake }
 import ./promises { potted, tub_gives }
-import ./weighings { Role, Weighing, is_in_box, is_recorded_start, has_open_rescue, written_in }
+import ./weighings { Role, Weighing, has_open_rescue, is_in_box, is_recorded_start, written_in }
 
 // Whether one box now holds `grams`, while the book and every other box are as they were.
 pub spec fn has_filled(before: Day, after: Day, cell: Cell, grams: Int?) -> Bool {

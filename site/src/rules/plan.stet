@@ -5,17 +5,18 @@ import ./book {
   starter_id,
 }
 import ./bowls { Bake, Bowl, BowlId, Row, drawn, feed_id, rows_drawn, total_drawn }
+import ./made_tubs/replanning {
+  replanning_fills_the_book, replanning_keeps_the_draws, replanning_keeps_the_promises,
+  share_made_tubs,
+}
 import ./promises {
   bowl_count, covers_its_doughs, fewest_loads, fills_the_book, follows_a_formula, has_its_boxes,
   has_made_tub, is_even_load, is_fed_for, is_feed_of, is_in_full, is_load_in, is_load_of,
-  is_planned_tub, is_shared_out, is_tonights_feed, is_tub_of, keeps_within_made_tubs, loads_made,
-  loaves_made, meets_order, moves_only_for_made_tubs, planned_yield, rest_of_order, whole_loaves,
-  with_margin,
+  is_planned_tub, is_tonights_feed, is_tub_of, is_weighed_by_formula, keeps_within_made_tubs,
+  loads_made, loaves_made, meets_order, moves_only_for_made_tubs, planned_yield, rest_of_order,
+  whole_loaves, with_margin,
 }
-import ./shares { is_near_share, share_out }
-import ./shortage {
-  eke_out, replanning_fills_the_book, replanning_keeps_the_draws, replanning_keeps_the_promises,
-}
+import ./rounding { divide_up, is_rounded_part }
 import ./weighings { Weighing }
 
 // What's written only matters to the sharing of a made tub.
@@ -32,7 +33,7 @@ pub fn plan_bake(book: Book, weighings: [Weighing]) -> Bake {
   claim if is_well_formed(book) { moves_only_for_made_tubs(book, result) }
 
   full = plan_in_full(book)
-  bowls = eke_out(book, full, in_unmade_bowls(book, weighings))
+  bowls = share_made_tubs(book, full, in_unmade_bowls(book, weighings))
   proof replanning_keeps_the_promises(book, bowls, full)
   proof if is_well_formed(book) {
     prove every prep in book.preps {
@@ -176,12 +177,12 @@ pub fn loaves_by_load(book: Book, bread: Bread) -> List<Int> {
   claim every loaves in result { 0 <= loaves <= most_per_load(book, bread) }
   claim result.size == fewest_loads(book, bread)
   claim every loaves in result {
-    is_near_share(loaves, rest_of_order(book, bread), 1, result.size)
+    is_rounded_part(loaves, rest_of_order(book, bread), 1, result.size)
   }
 
   rest = loaves_to_mix(book, bread)
   if rest == 0 { return [] }
-  share_out(rest, List.filled(rest.ceil_div(most_per_load(book, bread)), 1))
+  divide_up(rest, List.filled(rest.ceil_div(most_per_load(book, bread)), 1))
 }
 
 fn plan_loads(book: Book, bread: Bread) -> List<Bowl> {
@@ -307,9 +308,9 @@ pub fn margin(needed: Int, spare: Allowance) -> Int { (needed * spare).ceil_div(
 fn weigh_up(total: Int, lines: [Line]) -> List<Row> {
   require total >= 0 and lines.size > 0
   claim result.size == lines.size and result.sum(row => row.planned) == total
-  claim is_shared_out(total, result, lines) and is_in_full(result)
+  claim is_weighed_by_formula(total, result, lines) and is_in_full(result)
 
-  shares = share_out(total, lines.map(line => Int(line.percent)))
+  shares = divide_up(total, lines.map(line => Int(line.percent)))
   var rows = List<Row>()
   for at, grams in shares { rows.push(Row(lines[at], grams)) }
 

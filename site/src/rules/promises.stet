@@ -1,22 +1,22 @@
 // What a finished sheet promises her. Nothing here runs: these are the words of `work_out`'s
 // claims.
+import ./additions/turns { Spot, Turn, given_to, is_queue_of }
 import ./book {
   Allowance, Book, Bread, Id, Kind, Line, Prep, is_well_formed, starter_id, suits_a_prep,
 }
 import ./bowls { Bake, Bowl, BowlId, Row, feed_id, rows_drawn, total_drawn }
 import ./marks { Mark, scooped_from }
 import ./plan { piece_weight, plan_feed, plan_in_full }
-import ./shares { is_near_share }
-import ./turns { Spot, Turn, given_to, is_queue_of }
+import ./rounding { is_rounded_part }
 import ./weighings { Weighing, written_in }
 
 // The rows are the formula's lines, and each one's need is less than a gram from its share of
 // `total`.
-pub spec fn is_shared_out(total: Int, rows: [Row], lines: [Line]) -> Bool {
+pub spec fn is_weighed_by_formula(total: Int, rows: [Row], lines: [Line]) -> Bool {
   rows.size == lines.size and every at, row in rows {
     row.line == lines[at]
       and row.needed is some(grams)
-      and is_near_share(grams, total, row.line.percent, lines.sum(line => line.percent))
+      and is_rounded_part(grams, total, row.line.percent, lines.sum(line => line.percent))
   }
 }
 
@@ -29,17 +29,17 @@ pub spec fn is_in_full(rows: [Row]) -> Bool {
 // full.
 pub spec fn makes_up_its_weight(bowl: Bowl) -> Bool {
   if bowl.is_short_in_plan() {
-    shares_out_the_rest(bowl.total, bowl.rows)
+    stores_make_up_the_rest(bowl.total, bowl.rows)
   } else {
     is_in_full(bowl.rows)
   }
 }
 
-pub spec fn shares_out_the_rest(total: Int, rows: [Row]) -> Bool {
+pub spec fn stores_make_up_the_rest(total: Int, rows: [Row]) -> Bool {
   rest = total - rows.sum(row => row.from_tubs())
   whole = rows.sum(row => row.stores_percent())
   every row in rows {
-    row.line.kind.is_from_tub() or is_near_share(row.planned, rest, row.line.percent, whole)
+    row.line.kind.is_from_tub() or is_rounded_part(row.planned, rest, row.line.percent, whole)
   }
 }
 
@@ -48,7 +48,7 @@ pub spec fn keeps_within_made_tubs(book: Book, bowls: [Bowl]) -> Bool {
   opaque
   (every mark in book.marks {
     not is_a_tub(book, mark)
-      or is_eked_out(bowls, scooped_from(mark.bowl.formula), made_tub_gives(book, mark))
+      or is_tub_shared(bowls, scooped_from(mark.bowl.formula), made_tub_gives(book, mark))
   })
     and every bowl in bowls {
       makes_up_its_weight(bowl) and every row in bowl.rows {
@@ -74,28 +74,28 @@ pub spec fn made_tub_gives(book: Book, tub: Mark) -> Int {
 
 // The bowls that share a made tub get all that they need, or else all that the others have left of
 // `supply`.
-pub spec fn is_eked_out(bowls: [Bowl], kind: Kind, supply: Int) -> Bool {
-  (left, asked) = (supply - total_drawn(bowls, kind, :taken), total_drawn(bowls, kind, :needed))
-  total_drawn(bowls, kind, :shared) == min(max(0, left), asked)
-    and every bowl in bowls { gets_its_ration(bowl, kind, left, asked) }
+pub spec fn is_tub_shared(bowls: [Bowl], kind: Kind, supply: Int) -> Bool {
+  (left, asked) = (supply - total_drawn(bowls, kind, :taken), total_drawn(bowls, kind, :asked))
+  total_drawn(bowls, kind, :share) == min(max(0, left), asked)
+    and every bowl in bowls { gets_its_shares(bowl, kind, left, asked) }
 }
 
-pub spec fn gets_its_ration(bowl: Bowl, kind: Kind, left: Int, asked: Int) -> Bool {
-  every row in bowl.rows { row.line.kind != kind or has_its_ration(row, left, asked) }
+pub spec fn gets_its_shares(bowl: Bowl, kind: Kind, left: Int, asked: Int) -> Bool {
+  every row in bowl.rows { row.line.kind != kind or has_its_share(row, left, asked) }
 }
 
 // A box either holds no more than its share, or keeps what it holds.
-pub spec fn has_its_ration(row: Row, left: Int, asked: Int) -> Bool {
+pub spec fn has_its_share(row: Row, left: Int, asked: Int) -> Bool {
   need = row.needed else return true
   if row.is_over_share { return keeps_its_box(row, left, asked) }
-  (row.written else 0) <= row.planned and is_share_of(row.planned, need, left, asked)
+  (row.written else 0) <= row.planned and is_share_by_need(row.planned, need, left, asked)
 }
 
-pub spec fn is_share_of(grams: Int, need: Int, left: Int, asked: Int) -> Bool {
+pub spec fn is_share_by_need(grams: Int, need: Int, left: Int, asked: Int) -> Bool {
   if asked <= max(0, left) {
     grams == need
   } else {
-    is_near_share(grams, max(0, left), need, asked)
+    is_rounded_part(grams, max(0, left), need, asked)
   }
 }
 
@@ -149,7 +149,7 @@ pub spec fn fewest_loads(book: Book, bread: Bread) -> Int {
 pub spec fn is_load_of(book: Book, bread: Bread, bowl: Bowl) -> Bool {
   bowl.id.formula == bread.id
     and is_even_load(book, bread, bowl.total)
-    and is_shared_out(bowl.total, bowl.rows, bread.lines)
+    and is_weighed_by_formula(bowl.total, bowl.rows, bread.lines)
     and bowl.total <= max(book.mixer, piece_weight(bread) + book.bowl_scrapings)
 }
 
@@ -157,11 +157,12 @@ pub spec fn is_even_load(book: Book, bread: Bread, total: Int) -> Bool {
   opaque
   loaves = (total - book.bowl_scrapings) / piece_weight(bread)
   total == loaves * piece_weight(bread) + book.bowl_scrapings
-    and is_near_share(loaves, rest_of_order(book, bread), 1, fewest_loads(book, bread))
+    and is_rounded_part(loaves, rest_of_order(book, bread), 1, fewest_loads(book, bread))
 }
 
 pub spec fn is_tub_of(prep: Prep, bowl: Bowl) -> Bool {
-  bowl.id == BowlId { formula: prep.id } and is_shared_out(bowl.total, bowl.rows, prep.lines)
+  bowl.id == BowlId { formula: prep.id }
+    and is_weighed_by_formula(bowl.total, bowl.rows, prep.lines)
 }
 
 // The old starter is its share rounded up, or all that the jar holds. Its food makes up the rest.
@@ -173,7 +174,7 @@ pub spec fn is_feed_of(book: Book, bowl: Bowl) -> Bool {
     and is_in_full(bowl.rows)
     and bowl.rows[0].line == lines[0]
     and bowl.rows[0].planned == min(usual, book.starter.in_jar)
-    and is_shared_out(bowl.total - bowl.rows[0].planned, bowl.rows[1..], lines[1..])
+    and is_weighed_by_formula(bowl.total - bowl.rows[0].planned, bowl.rows[1..], lines[1..])
 }
 
 // It's planned at just what it held when it was marked.
@@ -427,9 +428,9 @@ pub spec fn to_add(bowls: [Bowl], kind: Kind) -> Int {
   bowls.sum(bowl => bowl.rows.sum(row => if row.line.kind == kind { row.to_add() } else { 0 }))
 }
 
-pub spec fn stays_within_tub(book: Book, bowls: [Bowl], queue: [Turn], prep: Id) -> Bool {
+pub spec fn is_prep_served(book: Book, bowls: [Bowl], queue: [Turn], prep: Id) -> Bool {
   any tub in bowls {
-    tub.id.formula == prep and is_shared(bowls, queue, :prep(prep), tub_gives(book, tub))
+    tub.id.formula == prep and is_served(bowls, queue, :prep(prep), tub_gives(book, tub))
   }
 }
 
@@ -528,16 +529,16 @@ pub spec fn is_rescued(book: Book, bake: Bake) -> Bool {
     and (every bowl in bake.bowls { is_restored(bowl) })
     and is_queue_of([bake.feed], bake.feed_queue)
     and is_queue_of(bake.bowls, bake.queue)
-    and is_shared([bake.feed], bake.feed_queue, :jar, book.starter.in_jar)
-    and is_shared(bake.bowls, bake.queue, :starter, feed_gives(book, bake.feed))
-    and every prep in book.preps { stays_within_tub(book, bake.bowls, bake.queue, prep.id) }
+    and is_served([bake.feed], bake.feed_queue, :jar, book.starter.in_jar)
+    and is_served(bake.bowls, bake.queue, :starter, feed_gives(book, bake.feed))
+    and every prep in book.preps { is_prep_served(book, bake.bowls, bake.queue, prep.id) }
 }
 
 pub spec fn is_restored(bowl: Bowl) -> Bool {
   asks_for_its_formula(bowl.rows) and has_all_from_the_stores(bowl)
 }
 
-pub spec fn is_shared(bowls: [Bowl], queue: [Turn], kind: Kind, supply: Int) -> Bool {
+pub spec fn is_served(bowls: [Bowl], queue: [Turn], kind: Kind, supply: Int) -> Bool {
   is_rationed(bowls, kind, supply)
     and are_topped_up_in_order(bowls, kind, for_top_ups(bowls, kind, supply))
     and are_given_their_turns(bowls, queue, kind, spare_of(bowls, kind, supply))

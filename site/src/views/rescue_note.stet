@@ -1,10 +1,10 @@
 // What the sheet says about a bowl once something has been written in its boxes.
+import ../rules/additions/rescue { worst_overpour }
+import ../rules/additions/stretch { verdict_on }
 import ../rules/book { Grams, Kind }
 import ../rules/bowls { Bowl, Row }
 import ../rules/day { Edit }
 import ../rules/fields { cell_of }
-import ../rules/rescue { worst_overpour }
-import ../rules/stretch { verdict_on }
 import ../state/desk
 import ./number { Number }
 

@@ -64,10 +64,10 @@ view Answer(working: Working) {
 }
 
 table rounding_words(rounding: Rounding, went_up: Bool) -> Str {
-  :shared | true  => "rounded up, so that the shares add up"
-  :shared | false => "rounded down, so that the shares add up"
-  _       | true  => "rounded up"
-  _       | false => "rounded down"
+  :to_add_up | true  => "rounded up, so that the shares add up"
+  :to_add_up | false => "rounded down, so that the shares add up"
+  _          | true  => "rounded up"
+  _          | false => "rounded down"
 }
 
 // A line that names a figure, and its place too unless that's `within`.

@@ -10,8 +10,8 @@ pub table Operation | sign: Str {
   at_least          | "at least"
 }
 
-// A figure that's `shared` goes up or down, whichever makes it and its fellows add up.
-pub type Rounding = up | down | nearest | shared
+// A figure that's rounded `to_add_up` goes up or down, whichever makes it and its fellows add up.
+pub type Rounding = up | down | nearest | to_add_up
 
 pub data Fraction { top: i128, bottom: i128 } where bottom > 0
 
@@ -44,7 +44,7 @@ pub spec fn Exact.rounds_to(self, number: Int, unit: Unit, rounding: Rounding) -
     :up => -@bottom < lost <= 0
     :down => 0 <= lost < @bottom
     :nearest => -@bottom <= 2 * lost < @bottom
-    :shared => -@bottom < lost < @bottom
+    :to_add_up => -@bottom < lost < @bottom
   }
 }
 
@@ -82,7 +82,7 @@ pub fn Fraction.rounded(self, unit: Unit, rounding: Rounding) -> Int {
   match rounding {
     :up => @ceiling(unit)
     :down => @floor(unit)
-    :nearest | :shared => Int((2 * @top * unit.scale + @bottom).floor_div(2 * @bottom))
+    :nearest | :to_add_up => Int((2 * @top * unit.scale + @bottom).floor_div(2 * @bottom))
   }
 }
 

@@ -18,7 +18,7 @@ pub fn faults(ledger: Ledger) -> List<Text> {
     (number, unit) = (working.amount.number, working.amount.unit)
     exact = ledger.exact(working.steps)
     is_right = match working.rounding {
-      :shared => exact.floor(unit) <= number <= exact.ceiling(unit)
+      :to_add_up => exact.floor(unit) <= number <= exact.ceiling(unit)
       else => exact.rounded(unit, working.rounding) == number
     }
 

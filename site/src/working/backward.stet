@@ -13,18 +13,18 @@ import ../rules/promises {
   is_load_of, is_planned, is_tub_of, keeps_within_made_tubs, loaves_made, made_tub_gives,
   makes_up_its_weight, rest_of_order, with_margin,
 }
-import ../rules/shares { is_near_share }
+import ../rules/rounding { is_rounded_part }
 import ./entered {
-  shows_bakehouse, shows_book, shows_boxes, shows_bread, shows_formula, shows_short_in_plan,
-  shows_mark, shows_need, shows_needs, shows_percents, shows_piece, shows_prep, shows_remainder,
-  shows_row_need, shows_shortages, shows_weight, shows_weights,
+  shows_bakehouse, shows_book, shows_boxes, shows_bread, shows_formula, shows_mark, shows_need,
+  shows_needs, shows_percents, shows_piece, shows_prep, shows_remainder, shows_row_need,
+  shows_short_in_plan, shows_shortages, shows_weight, shows_weights,
 }
 import ./figures { Figure }
 import ./ledger { Ledger, Step, at_most, constant, minus, over, plus, times }
 import ./made {
   enter_made, enter_made_load, enter_rest_of_order, loaves_of, mark_shows_its_bowl, shows_made_load,
 }
-import ./shortage { enter_remainder, enter_short_bowl, need_of, shows_ration }
+import ./shares { enter_remainder, enter_short_bowl, need_of, shows_share }
 import ./typed { enter_boxes, feed_place }
 
 pub fn enter_plan(edit ledger: Ledger, book: Book, bake: Bake) {
@@ -149,7 +149,7 @@ fn enter_shortages(edit ledger: Ledger, book: Book, bowls: [Bowl], takers: [Bowl
   }
 
   prove every bowl in bowls {
-    every row in bowl.rows { row.short_in_plan() == 0 or shows_ration(ledger, row) }
+    every row in bowl.rows { row.short_in_plan() == 0 or shows_share(ledger, row) }
   }
 
   spec shared = ledger
@@ -302,10 +302,10 @@ fn enter_load(edit ledger: Ledger, book: Book, bread: Bread, load: Bowl, rest: (
 
   loaves = (load.total - book.bowl_scrapings) / plan.piece_weight(bread)
   spreading = [plus(rest.0), over(rest.1)]
-  ledger.record(:loaves(load.id), "Loaves in the load", loaves, spreading, :shared)
+  ledger.record(:loaves(load.id), "Loaves in the load", loaves, spreading, :to_add_up)
   steps = [plus(:loaves(load.id)), times(:piece(bread.id)), plus(:typed(:bowl_scrapings))]
   ledger.record(:total(load.id), "Dough to mix", load.total, steps)
-  enter_shares(edit ledger, load, load.rows, :total(load.id), :total_percent(bread.id))
+  enter_formula_weights(edit ledger, load, load.rows, :total(load.id), :total_percent(bread.id))
 }
 
 fn enter_prep(edit ledger: Ledger, book: Book, prep: Prep, tub: Bowl, takers: [Bowl]) {
@@ -320,7 +320,7 @@ fn enter_prep(edit ledger: Ledger, book: Book, prep: Prep, tub: Bowl, takers: [B
   // A tub that isn't used has no scrapings.
   if tub.total == 0 { steps.truncate(1) }
   ledger.record(:total(tub.id), "Amount to make", tub.total, steps)
-  enter_shares(edit ledger, tub, tub.rows, :total(tub.id), :total_percent(prep.id))
+  enter_formula_weights(edit ledger, tub, tub.rows, :total(tub.id), :total_percent(prep.id))
 }
 
 fn enter_feed(edit ledger: Ledger, book: Book, feed: Bowl, takers: [Bowl]) {
@@ -343,7 +343,7 @@ fn enter_feed(edit ledger: Ledger, book: Book, feed: Bowl, takers: [Bowl]) {
 
   ledger.work(:fresh_feed, "Fresh food", [plus(total), minus(weight)])
   enter_fresh_percent(edit ledger, book)
-  enter_shares(edit ledger, feed, feed.rows[1..], :fresh_feed, :fresh_percent)
+  enter_formula_weights(edit ledger, feed, feed.rows[1..], :fresh_feed, :fresh_percent)
 }
 
 fn enter_fresh_percent(edit ledger: Ledger, book: Book) {
@@ -408,12 +408,18 @@ fn enter_need(edit ledger: Ledger, kind: Kind, name: Str, takers: [Bowl]) {
   ledger.work(:needed(kind), name, weights)
 }
 
-fn enter_shares(edit ledger: Ledger, bowl: Bowl, rows: [Row], total: Figure, whole: Figure) {
+fn enter_formula_weights(
+  edit ledger: Ledger,
+  bowl: Bowl,
+  rows: [Row],
+  total: Figure,
+  whole: Figure,
+) {
   proved require total.unit() == :grams and whole.unit() == :percent
   proved require ledger.shown(total) is some(grams)
     and ledger.shown(whole) is some(percent)
     and every row in rows {
-      row.needed is some(share) and is_near_share(share, grams, row.line.percent, percent)
+      row.needed is some(share) and is_rounded_part(share, grams, row.line.percent, percent)
     }
 
   proved require shows_percents(ledger, rows) and (bowl.is_short_in_plan() or is_in_full(rows))
@@ -428,7 +434,7 @@ fn enter_shares(edit ledger: Ledger, bowl: Bowl, rows: [Row], total: Figure, who
     if is_short and not row.line.kind.is_from_tub() { continue }
     name = if row.short_in_plan() > 0 { "{row.line.name} needed" } else { row.line.name }
     steps = [plus(total), times(:typed(:percent(row.line.id))), over(whole)]
-    ledger.record(need_of(bowl, row), name, row.planned + row.short_in_plan(), steps, :shared)
+    ledger.record(need_of(bowl, row), name, row.planned + row.short_in_plan(), steps, :to_add_up)
   }
 }
 

@@ -1,4 +1,5 @@
 // What the ledger holds once each part of the sheet is entered. Nothing here runs.
+import ../rules/additions/stretch { has_its_need, is_rescued_in_full }
 import ../rules/book { Book, Bread, Id, Kind, Line, Prep, starter_id }
 import ../rules/bowls { Bake, Bowl, BowlId, Row, total_drawn }
 import ../rules/fields { Cell }
@@ -7,7 +8,6 @@ import ../rules/plan { most_per_load, piece_weight }
 import ../rules/promises {
   beyond, feed_gives, is_a_tub, made_tub_gives, potted, spare_of, tub_gives,
 }
-import ../rules/stretch { has_its_need, is_rescued_in_full }
 import ./ledger { Ledger }
 
 pub spec fn shows_book(ledger: Ledger, book: Book) -> Bool {
@@ -96,7 +96,7 @@ pub spec fn shows_row_need(ledger: Ledger, bowl: Bowl, row: Row) -> Bool {
 
 // What a made tub has left, what's needed of it, and how short it is.
 pub spec fn shows_remainder(ledger: Ledger, bowls: [Bowl], kind: Kind, supply: Int) -> Bool {
-  (left, asked) = (supply - total_drawn(bowls, kind, :taken), total_drawn(bowls, kind, :needed))
+  (left, asked) = (supply - total_drawn(bowls, kind, :taken), total_drawn(bowls, kind, :asked))
   short = beyond(asked, left) + total_drawn(bowls, kind, :short_over_share)
   ledger.shown(:remainder(kind)) == left
     and ledger.shown(:asked(kind)) == asked

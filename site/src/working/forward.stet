@@ -1,4 +1,6 @@
 // Explains the rescues, going forward from the jar to the mixer.
+import ../rules/additions/rescue { furthest_leads_the_rescue, worst_overpour }
+import ../rules/additions/turns { Turn, is_queue_of }
 import ../rules/amounts { Amount }
 import ../rules/bake { starter_to_pot }
 import ../rules/book { Book, Id, Kind }
@@ -6,10 +8,8 @@ import ../rules/bowls { Bake, Bowl, BowlId, Row, drawn, no_row_draws_any, rows_d
 import ../rules/fields { Cell, cell_of }
 import ../rules/promises {
   asks_for_its_formula, feed_gives, has_all_from_the_stores, is_in_stages, is_laid_out, is_rescued,
-  is_shared, spare_of, takes_only_preps, tub_gives,
+  is_served, spare_of, takes_only_preps, tub_gives,
 }
-import ../rules/rescue { furthest_leads_the_rescue, worst_overpour }
-import ../rules/turns { Turn, is_queue_of }
 import ../rules/weighings { Weighing }
 import ./arithmetic { Exact }
 import ./entered {
@@ -156,7 +156,7 @@ fn enter_tub(edit ledger: Ledger, book: Book, bake: Bake, id: Id) {
   (tub, kind) = (bake.tub(id), Kind.prep(id))
   enter_outcome(edit ledger, book, tub)
   built = usable(ledger, book, tub)
-  prove is_shared(bake.bowls, bake.queue, kind, tub_gives(book, tub))
+  prove is_served(bake.bowls, bake.queue, kind, tub_gives(book, tub))
   enter_rations(edit ledger, tub.id, kind, built, :needed(kind), bake.bowls, bake.queue)
 }
 
@@ -297,7 +297,7 @@ fn enter_rations(
 ) {
   spec in_all = value_in((old ledger).entries, supply).top
   spec spare = spare_of(bowls, kind, in_all)
-  proved require ledger.comes_to(supply, in_all) and is_shared(bowls, queue, kind, in_all)
+  proved require ledger.comes_to(supply, in_all) and is_served(bowls, queue, kind, in_all)
   proved require planned.unit() == :grams
     and ledger.shown(planned) == total_drawn(bowls, kind, :planned)
   proved require is_queue_of(bowls, queue)

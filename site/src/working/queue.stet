@@ -1,10 +1,10 @@
 // Explains the queue at one tub: what each turn gets, and what a bowl's turns come to.
+import ../rules/additions/turns { Spot, Turn, asked_of, given_to, is_from, is_queue_of, is_turn_of }
 import ../rules/amounts { Amount }
 import ../rules/book { Kind }
 import ../rules/bowls { Bowl, Row, rows_drawn }
 import ../rules/fields { Cell, cell_of }
 import ../rules/promises { are_given_their_turns }
-import ../rules/turns { Spot, Turn, asked_of, given_to, is_from, is_queue_of, is_turn_of }
 import ./entered { shows_extras, shows_weights, shows_writing }
 import ./figures { Figure }
 import ./ledger { Ledger, Step, at_most, constant, minus, not_below_zero, over, plus, times }

@@ -6,7 +6,7 @@ import ../rules/promises { bowls_keep_to_their_stages, promises_hold_by_formula 
 import ../rules/weighings { Weighing }
 import ./backward { enter_plan }
 import ./entered {
-  shows_book, shows_short_in_plan, shows_others_short, shows_outcome, shows_sale, shows_shortages,
+  shows_book, shows_others_short, shows_outcome, shows_sale, shows_short_in_plan, shows_shortages,
   shows_spare_prep, shows_spare_starter, shows_weights,
 }
 import ./formula_hydration { enter_formula_hydration }

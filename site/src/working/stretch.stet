@@ -1,10 +1,10 @@
 // Explains how short the other bowls go, for a card that says that a tub won't stretch to them.
+import ../rules/additions/stretch { any_is_short_of_need, is_rescued_in_full }
 import ../rules/book { Book, Kind }
 import ../rules/bowls { Bowl, BowlId, feed_id }
 import ../rules/fields { cell_of }
-import ../rules/stretch { any_is_short_of_need, is_rescued_in_full }
 import ./entered {
-  rows_short_of_need, shows_short_in_plan, shows_others_short, shows_outcome, shows_weights,
+  rows_short_of_need, shows_others_short, shows_outcome, shows_short_in_plan, shows_weights,
 }
 import ./ledger { Ledger, Step, minus, plus }
 import ./sums { later_entries_change_no_sum, value_in }

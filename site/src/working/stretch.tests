@@ -1,10 +1,10 @@
 // What each card says of each tub, against a plain model of the ticket's words.
+import ../rules/additions/stretch { Verdict, verdict_on }
 import ../rules/book { Book, Kind }
 import ../rules/bowls { BowlId, feed_id }
 import ../rules/day { Day }
 import ../rules/fields { Cell }
 import ../rules/sample { baguette, bakery, line, seeded, white_levain }
-import ../rules/stretch { Verdict, verdict_on }
 import ./audit { faults }
 import ./sheet { Sheet }
 import ./short_tubs { Steps, take_step }

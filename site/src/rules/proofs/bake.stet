@@ -31,7 +31,7 @@ proof fn same_plans_keep_within_made_tubs(
 
   prove every mark in book.marks {
     if is_a_tub(book, mark) {
-      is_eked_out(bowls, scooped_from(mark.bowl.formula), made_tub_gives(book, mark))
+      is_tub_shared(bowls, scooped_from(mark.bowl.formula), made_tub_gives(book, mark))
     }
   } by {
     sharing_alike_keeps_the_shares(
@@ -95,8 +95,8 @@ proof fn made_tubs_are_never_overspent(book: Book, bake: Bake) {
     follows_a_formula(book, bowl) and is_blank_if_made(book, bowl)
   }
 
-  require is_shared(bake.bowls, bake.queue, :starter, feed_gives(book, bake.feed))
-  require every prep in book.preps { stays_within_tub(book, bake.bowls, bake.queue, prep.id) }
+  require is_served(bake.bowls, bake.queue, :starter, feed_gives(book, bake.feed))
+  require every prep in book.preps { is_prep_served(book, bake.bowls, bake.queue, prep.id) }
   claim every tub in book.marks {
     not is_a_tub(book, tub) or gives_only_what_is_left(book, tub, bake.bowls)
   }
@@ -158,7 +158,7 @@ spec fn is_within_supply(bowls: [Bowl], kind: Kind, supply: Int) -> Bool {
 }
 
 proof fn made_tub_is_never_overspent(bowls: [Bowl], kind: Kind, supply: Int) {
-  require is_eked_out(bowls, kind, supply) and is_rationed(bowls, kind, supply)
+  require is_tub_shared(bowls, kind, supply) and is_rationed(bowls, kind, supply)
   require every bowl in bowls {
     every row in bowl.rows { not row.is_made() or row.written is none }
   }
@@ -174,12 +174,12 @@ proof fn taken_and_shared_are_spoken_for(bowls: [Bowl], kind: Kind) {
   require every bowl in bowls {
     every row in bowl.rows {
       row.draw(kind, :planned) + row.draw(kind, :over)
-        == row.draw(kind, :taken) + row.draw(kind, :shared)
+        == row.draw(kind, :taken) + row.draw(kind, :share)
     }
   }
 
   claim total_drawn(bowls, kind, :planned) + total_drawn(bowls, kind, :over)
-    == total_drawn(bowls, kind, :taken) + total_drawn(bowls, kind, :shared)
+    == total_drawn(bowls, kind, :taken) + total_drawn(bowls, kind, :share)
 }
 
 proof fn rations_add_only_what_is_left(bowls: [Bowl], kind: Kind, supply: Int) {
@@ -192,7 +192,7 @@ proof fn rations_add_only_what_is_left(bowls: [Bowl], kind: Kind, supply: Int) {
 proof fn tubs_give_only_what_is_left(book: Book, bowls: [Bowl], queue: [Turn]) {
   require is_well_formed(book) and fills_the_book(book, bowls)
   require every bowl in bowls { follows_a_formula(book, bowl) }
-  require every prep in book.preps { stays_within_tub(book, bowls, queue, prep.id) }
+  require every prep in book.preps { is_prep_served(book, bowls, queue, prep.id) }
   claim every prep in book.preps {
     every tub in bowls {
       tub.id.formula != prep.id
@@ -282,65 +282,6 @@ proof fn rationing_keeps_what_is_asked(bowl: Bowl, other: Bowl) {
   claim asks_for_its_formula(bowl.rows)
 }
 
-// Whether they take as much of one kind of thing, row by row.
-spec fn draw_alike(bowls: [Bowl], others: [Bowl], kind: Kind) -> Bool {
-  differ_only_in_targets(bowls, others)
-    and (every part: Part {
-      total_drawn(bowls, kind, part) == total_drawn(others, kind, part)
-    })
-    and every at, bowl in bowls {
-      every count, row in bowl.rows {
-        row.line.kind != kind or row.target == others[at].rows[count].target
-      }
-    }
-}
-
-proof fn drawing_alike_keeps_the_shares(
-  bowls: [Bowl],
-  others: [Bowl],
-  queue: [Turn],
-  kind: Kind,
-  supply: Int,
-) {
-  require draw_alike(bowls, others, kind) and is_shared(others, queue, kind, supply)
-  claim is_shared(bowls, queue, kind, supply)
-
-  rationing_keeps_the_top_ups(bowls, others, kind, for_top_ups(others, kind, supply))
-}
-
-// A tub stays within what it holds while another is shared out.
-proof fn drawing_alike_stays_within_tub(
-  book: Book,
-  bowls: [Bowl],
-  others: [Bowl],
-  queue: [Turn],
-  prep: Id,
-) {
-  require draw_alike(bowls, others, :prep(prep)) and stays_within_tub(book, others, queue, prep)
-  require every at, tub in others {
-    tub.id.formula != prep or tub_gives(book, bowls[at]) == tub_gives(book, tub)
-  }
-
-  claim stays_within_tub(book, bowls, queue, prep)
-
-  prove every at, tub in others {
-    if tub.id.formula == prep and is_shared(others, queue, :prep(prep), tub_gives(book, tub)) {
-      bowls[at].id.formula == prep
-        and is_shared(bowls, queue, :prep(prep), tub_gives(book, bowls[at]))
-    }
-  } by {
-    drawing_alike_keeps_the_shares(bowls, others, queue, :prep(prep), tub_gives(book, tub))
-  }
-}
-
-spec fn no_tub_takes_another(book: Book, bowls: [Bowl]) -> Bool {
-  every prep in book.preps {
-    every tub in bowls {
-      tub.id.formula != prep.id or every row in tub.rows { row.line.kind is not :prep(_) }
-    }
-  }
-}
-
 proof fn formulas_keep_to_their_stages(book: Book, bowls: [Bowl]) {
   require is_well_formed(book) and every bowl in bowls { follows_a_formula(book, bowl) }
   claim no_tub_takes_another(book, bowls)
@@ -349,25 +290,14 @@ proof fn formulas_keep_to_their_stages(book: Book, bowls: [Bowl]) {
   }
 }
 
-// Sharing out one tub doesn't change how much any tub holds.
-proof fn tubs_give_as_much(book: Book, bowls: [Bowl], before: [Bowl], shared: Id) {
-  require no_tub_takes_another(book, before) and differ_only_in_targets(bowls, before)
-  require every at, bowl in bowls { keeps_other_targets(bowl, before[at], :prep(shared)) }
-  claim every prep in book.preps {
-    every at, tub in before {
-      tub.id.formula != prep.id or tub_gives(book, bowls[at]) == tub_gives(book, tub)
-    }
-  }
-}
-
 proof fn tubs_serve_in_turn(book: Book, bowls: [Bowl], queue: [Turn], weighings: [Weighing]) {
   require is_queue_of(bowls, queue) and is_in_order_of_need(bowls, queue, weighings)
-  require every prep in book.preps { stays_within_tub(book, bowls, queue, prep.id) }
+  require every prep in book.preps { is_prep_served(book, bowls, queue, prep.id) }
   claim every prep in book.preps { are_served_in_turn(bowls, :prep(prep.id), weighings) }
 
   prove every prep in book.preps {
     every tub in bowls {
-      if is_shared(bowls, queue, :prep(prep.id), tub_gives(book, tub)) {
+      if is_served(bowls, queue, :prep(prep.id), tub_gives(book, tub)) {
         are_served_in_turn(bowls, :prep(prep.id), weighings)
       }
     }

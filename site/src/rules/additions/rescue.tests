@@ -1,6 +1,6 @@
-import ./book { Grams }
-import ./bowls { BowlId }
-import ./sample { line }
+import ../book { Grams }
+import ../bowls { BowlId }
+import ../sample { line }
 
 const id = BowlId { formula: 1 }
 

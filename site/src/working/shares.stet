@@ -3,18 +3,18 @@ import ../rules/book { Book, Kind }
 import ../rules/bowls { Bowl, Row, rows_drawn, total_drawn }
 import ../rules/fields { cell_of }
 import ../rules/marks { Mark, scooped_from }
-import ../rules/promises { beyond, made_tub_gives, shares_out_the_rest }
-import ../rules/shares { is_near_share }
+import ../rules/promises { beyond, made_tub_gives, stores_make_up_the_rest }
+import ../rules/rounding { is_rounded_part }
 import ./arithmetic { Exact }
 import ./entered {
-  shows_bakehouse, shows_boxes, shows_short_in_plan, shows_mark, shows_needs, shows_percents,
-  shows_remainder, shows_weight, shows_weights, shows_written,
+  shows_bakehouse, shows_boxes, shows_mark, shows_needs, shows_percents, shows_remainder,
+  shows_short_in_plan, shows_weight, shows_weights, shows_written,
 }
 import ./figures { Figure }
 import ./ledger { Ledger, Step, at_most, minus, not_below_zero, over, plus, times }
 import ./sums { has_sources, later_entries_change_no_sum, value_in }
 
-// The figure for a row's share of its formula, which is its weight unless it goes short.
+// The figure for a row's part of its formula, which is its weight unless it goes short.
 pub fn need_of(bowl: Bowl, row: Row) -> Figure {
   if row.short_in_plan() > 0 { :need(cell_of(bowl, row)) } else { :weight(cell_of(bowl, row)) }
 }
@@ -39,7 +39,7 @@ pub fn enter_remainder(edit ledger: Ledger, book: Book, tub: Mark, takers: [Bowl
   var needs = List<Step>()
   for at, bowl in takers {
     invariant ledger.comes_to(left, supply - total_drawn(takers[..at], kind, :taken))
-    invariant ledger.comes_to(needs, total_drawn(takers[..at], kind, :needed))
+    invariant ledger.comes_to(needs, total_drawn(takers[..at], kind, :asked))
 
     for count, row in bowl.rows {
       invariant ledger.comes_to(
@@ -50,7 +50,7 @@ pub fn enter_remainder(edit ledger: Ledger, book: Book, tub: Mark, takers: [Bowl
       )
       invariant ledger.comes_to(
         needs,
-        total_drawn(takers[..at], kind, :needed) + rows_drawn(bowl.rows[..count], kind, :needed),
+        total_drawn(takers[..at], kind, :asked) + rows_drawn(bowl.rows[..count], kind, :asked),
       )
 
       if row.line.kind != kind { continue }
@@ -74,9 +74,9 @@ pub fn enter_remainder(edit ledger: Ledger, book: Book, tub: Mark, takers: [Bowl
 
 // A made tub is short by what the bowls that share it can't have, and what the others go without.
 fn enter_tub_short(edit ledger: Ledger, kind: Kind, takers: [Bowl]) {
-  spec unshared =
+  spec beyond_shares =
     beyond((old ledger).shown(:asked(kind)) else 0, (old ledger).shown(:remainder(kind)) else 0)
-  spec short = unshared + total_drawn(takers, kind, :short_over_share)
+  spec short = beyond_shares + total_drawn(takers, kind, :short_over_share)
   proved require ledger.shown(:remainder(kind)) is not none
     and ledger.shown(:asked(kind)) is not none
   proved require every bowl in takers { shows_needs(ledger, bowl) and shows_boxes(ledger, bowl) }
@@ -94,12 +94,15 @@ fn enter_tub_short(edit ledger: Ledger, kind: Kind, takers: [Bowl]) {
   }
 
   for at, bowl in takers {
-    invariant ledger.comes_to(steps, unshared + total_drawn(takers[..at], kind, :short_over_share))
+    invariant ledger.comes_to(
+      steps,
+      beyond_shares + total_drawn(takers[..at], kind, :short_over_share),
+    )
 
     for count, row in bowl.rows {
       invariant ledger.comes_to(
         steps,
-        unshared
+        beyond_shares
           + total_drawn(takers[..at], kind, :short_over_share)
           + rows_drawn(bowl.rows[..count], kind, :short_over_share),
       )
@@ -113,13 +116,13 @@ fn enter_tub_short(edit ledger: Ledger, kind: Kind, takers: [Bowl]) {
   if not steps.is_empty() { ledger.work(:tub_short(kind), "Short", steps) }
 }
 
-// Enters the weights that aren't their share of the formula.
+// Enters the weights that aren't their part of the formula.
 pub fn enter_short_bowl(edit ledger: Ledger, bowl: Bowl) {
   proved require bowl.is_short_in_plan()
     and shows_needs(ledger, bowl)
     and shows_boxes(ledger, bowl)
-    and shares_out_the_rest(bowl.total, bowl.rows)
-  proved require every row in bowl.rows { row.short_in_plan() == 0 or shows_ration(ledger, row) }
+    and stores_make_up_the_rest(bowl.total, bowl.rows)
+  proved require every row in bowl.rows { row.short_in_plan() == 0 or shows_share(ledger, row) }
   claim ledger.keeps(old ledger)
     and shows_weights(ledger, bowl)
     and shows_short_in_plan(ledger, bowl)
@@ -143,17 +146,17 @@ pub fn enter_short_bowl(edit ledger: Ledger, bowl: Bowl) {
       times(:typed(:percent(row.line.id))),
       over(:stores_percent(bowl.id)),
     ]
-    ledger.record(:weight(cell_of(bowl, row)), row.line.name, row.planned, steps, :shared)
+    ledger.record(:weight(cell_of(bowl, row)), row.line.name, row.planned, steps, :to_add_up)
   }
 }
 
 // The row's weight is what its box holds, or its share of what the ledger says that its tub has
 // left.
-pub spec fn shows_ration(ledger: Ledger, row: Row) -> Bool {
+pub spec fn shows_share(ledger: Ledger, row: Row) -> Bool {
   if row.is_over_share { return row.written == row.planned }
   ledger.shown(:remainder(row.line.kind)) is some(left)
     and ledger.shown(:asked(row.line.kind)) is some(asked)
-    and is_near_share(row.planned, max(0, left), row.planned + row.short_in_plan(), asked)
+    and is_rounded_part(row.planned, max(0, left), row.planned + row.short_in_plan(), asked)
 }
 
 spec fn shows_short_row(ledger: Ledger, bowl: Bowl, row: Row) -> Bool {
@@ -162,7 +165,7 @@ spec fn shows_short_row(ledger: Ledger, bowl: Bowl, row: Row) -> Bool {
 }
 
 fn enter_short_row(edit ledger: Ledger, bowl: Bowl, row: Row) {
-  proved require shows_ration(ledger, row)
+  proved require shows_share(ledger, row)
     and shows_written(ledger, cell_of(bowl, row), row)
     and ledger.shown(:need(cell_of(bowl, row))) == row.planned + row.short_in_plan()
   claim ledger.keeps(old ledger) and shows_short_row(ledger, bowl, row)
@@ -172,7 +175,7 @@ fn enter_short_row(edit ledger: Ledger, bowl: Bowl, row: Row) {
     ledger.record(:weight(cell), name, row.planned, [plus(:typed(:written(cell)))])
   } else {
     steps = [plus(:remainder(kind)), not_below_zero(), times(:need(cell)), over(:asked(kind))]
-    ledger.record(:weight(cell), name, row.planned, steps, :shared)
+    ledger.record(:weight(cell), name, row.planned, steps, :to_add_up)
   }
 
   missing = [plus(:need(cell)), minus(:weight(cell))]

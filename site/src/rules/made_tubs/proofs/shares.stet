@@ -1,11 +1,11 @@
 // Lemmas that show that a box which was over its share stays so, since the shares only fall.
-part of sharing
+part of shares
 
 spec fn keep_their_boxes(rows: [Row], kind: Kind, supply: Int) -> Bool {
   every row in rows {
     row.is_made()
       or not row.is_over_share
-      or keeps_its_box(row, left_of(rows, kind, supply), rows_drawn(rows, kind, :needed))
+      or keeps_its_box(row, left_of(rows, kind, supply), rows_drawn(rows, kind, :asked))
   }
 }
 
@@ -15,8 +15,8 @@ proof fn keeping_boxes_lowers_the_shares(kept: [Row], rows: [Row], kind: Kind, s
   require are_shared_by_need(rows, kind, supply) and keep_their_boxes(rows, kind, supply)
   claim keep_their_boxes(kept, kind, supply)
 
-  (left, asked) = (left_of(rows, kind, supply), rows_drawn(rows, kind, :needed))
-  (held, freed) = (left - left_of(kept, kind, supply), asked - rows_drawn(kept, kind, :needed))
+  (left, asked) = (left_of(rows, kind, supply), rows_drawn(rows, kind, :asked))
+  (held, freed) = (left - left_of(kept, kind, supply), asked - rows_drawn(kept, kind, :asked))
 
   kept_boxes_hold_their_shares(kept, rows, kind, left, asked)
   prove every row in kept {
@@ -39,14 +39,14 @@ proof fn kept_boxes_hold_their_shares(kept: [Row], rows: [Row], kind: Kind, left
   }
 
   spec held = rows_drawn(kept, kind, :taken) - rows_drawn(rows, kind, :taken)
-  spec freed = rows_drawn(rows, kind, :needed) - rows_drawn(kept, kind, :needed)
+  spec freed = rows_drawn(rows, kind, :asked) - rows_drawn(kept, kind, :asked)
   claim held >= 0 and freed >= 0 and holds_its_part(held, freed, left, asked)
 
   if rows.last() is some(last) {
     at = rows.size - 1
     kept_boxes_hold_their_shares(kept[..at], rows[..at], kind, left, asked)
     grams = kept[at].draw(kind, :taken) - last.draw(kind, :taken)
-    need = last.draw(kind, :needed) - kept[at].draw(kind, :needed)
+    need = last.draw(kind, :asked) - kept[at].draw(kind, :asked)
     parts_add_up(held - grams, freed - need, grams, need, left, asked)
   }
 }

@@ -1,10 +1,10 @@
 // Shares a made tub among the rows that take it. What's written in a box has left the tub.
-import ./book { Kind }
-import ./bowls { Row, rows_drawn }
-import ./promises { has_its_ration, is_at_least_a_share, is_share_of, keeps_its_box }
-import ./shares { share_out }
+import ../book { Kind }
+import ../bowls { Row, rows_drawn }
+import ../promises { has_its_share, is_at_least_a_share, is_share_by_need, keeps_its_box }
+import ../rounding { divide_up }
 
-part proofs/sharing
+part proofs/shares
 
 // Each box that holds more than its share keeps that, and the others share the rest, until no box
 // is over its share. `rows` are in the sheet's order, which settles ties.
@@ -14,7 +14,7 @@ pub fn share_around_boxes(rows: [Row], kind: Kind, supply: Int) -> List<Row> {
   claim are_recut(result, rows) and are_shared_by_need(result, kind, supply)
   claim if is_fresh {
     every row in result {
-      has_its_ration(row, left_of(result, kind, supply), rows_drawn(result, kind, :needed))
+      has_its_share(row, left_of(result, kind, supply), rows_drawn(result, kind, :asked))
     }
   }
 
@@ -39,12 +39,12 @@ fn share_by_need(rows: [Row], kind: Kind, supply: Int) -> List<Row> {
   claim if keep_their_boxes(rows, kind, supply) { keep_their_boxes(result, kind, supply) }
 
   left = max(0, supply - rows.sum(row => row.draw(kind, :taken)))
-  needs = rows.map(row => row.draw(kind, :needed))
-  shares = if needs.sum() <= left { copy needs } else { share_out(left, needs) }
+  needs = rows.map(row => row.draw(kind, :asked))
+  shares = if needs.sum() <= left { copy needs } else { divide_up(left, needs) }
   prove every at, share in shares { 0 <= share <= needs[at] }
   var shared = List<Row>()
   for at, row in rows {
-    invariant shared.size == at and rows_drawn(shared, kind, :shared) == shares[..at].sum()
+    invariant shared.size == at and rows_drawn(shared, kind, :share) == shares[..at].sum()
     invariant every done, it in shared {
       it == if rows[done].is_sharing() { rows[done].planned_at(shares[done]) } else { rows[done] }
     }
@@ -53,7 +53,7 @@ fn share_by_need(rows: [Row], kind: Kind, supply: Int) -> List<Row> {
   }
 
   prove rows_drawn(shared, kind, :taken) == rows_drawn(rows, kind, :taken)
-  prove rows_drawn(shared, kind, :needed) == needs.sum()
+  prove rows_drawn(shared, kind, :asked) == needs.sum()
   shared
 }
 
@@ -74,8 +74,8 @@ pub spec fn left_of(rows: [Row], kind: Kind, supply: Int) -> Int {
 }
 
 pub spec fn are_shared_by_need(rows: [Row], kind: Kind, supply: Int) -> Bool {
-  (left, asked) = (left_of(rows, kind, supply), rows_drawn(rows, kind, :needed))
-  rows_drawn(rows, kind, :shared) == min(max(0, left), asked) and every row in rows {
-    not row.is_sharing() or is_share_of(row.planned, row.needed else 0, left, asked)
+  (left, asked) = (left_of(rows, kind, supply), rows_drawn(rows, kind, :asked))
+  rows_drawn(rows, kind, :share) == min(max(0, left), asked) and every row in rows {
+    not row.is_sharing() or is_share_by_need(row.planned, row.needed else 0, left, asked)
   }
 }

@@ -1,5 +1,5 @@
-// Lemmas that carry the plan's promises through a shortage.
-part of shortage
+// Lemmas that carry the plan's promises through the sharing of made tubs.
+part of replanning
 
 // They're the same bowls, apart from what's planned for those that are still to make.
 pub spec fn are_replanned(bowls: [Bowl], others: [Bowl]) -> Bool {
@@ -85,18 +85,18 @@ pub proof fn sharing_alike_keeps_the_shares(
   supply: Int,
 ) {
   require are_replanned(bowls, others) and share_alike(bowls, others, kind)
-  require is_eked_out(others, kind, supply)
-  claim is_eked_out(bowls, kind, supply)
+  require is_tub_shared(others, kind, supply)
+  claim is_tub_shared(bowls, kind, supply)
 
   // The sharing rests on just these three sums.
   sharing_alike_keeps_a_draw(bowls, others, kind, :taken)
-  sharing_alike_keeps_a_draw(bowls, others, kind, :needed)
-  sharing_alike_keeps_a_draw(bowls, others, kind, :shared)
+  sharing_alike_keeps_a_draw(bowls, others, kind, :asked)
+  sharing_alike_keeps_a_draw(bowls, others, kind, :share)
 }
 
 proof fn sharing_alike_keeps_a_draw(bowls: [Bowl], others: [Bowl], kind: Kind, part: Part) {
   require are_replanned(bowls, others) and share_alike(bowls, others, kind)
-  require part is :taken | :needed | :shared
+  require part is :taken | :asked | :share
   claim total_drawn(bowls, kind, part) == total_drawn(others, kind, part)
 
   prove every at, bowl in bowls {
@@ -104,7 +104,7 @@ proof fn sharing_alike_keeps_a_draw(bowls: [Bowl], others: [Bowl], kind: Kind, p
   }
 }
 
-spec fn is_unshared(bowl: Bowl, kind: Kind) -> Bool {
+spec fn awaits_sharing(bowl: Bowl, kind: Kind) -> Bool {
   every row in bowl.rows {
     row.line.kind != kind or (row.short_in_plan() == 0 and not row.is_over_share)
   }

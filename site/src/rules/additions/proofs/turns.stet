@@ -129,7 +129,7 @@ pub proof fn queue_serves_in_turn(
   weighings: [Weighing],
 ) {
   require is_queue_of(bowls, queue) and is_in_order_of_need(bowls, queue, weighings)
-  require kind.is_from_tub() and is_shared(bowls, queue, kind, supply)
+  require kind.is_from_tub() and is_served(bowls, queue, kind, supply)
   claim are_served_in_turn(bowls, kind, weighings)
 
   spare = spare_of(bowls, kind, supply)

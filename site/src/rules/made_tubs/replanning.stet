@@ -1,20 +1,21 @@
-// A tub that's made can't grow, so the bowls that need more than it has left go short.
-import ./book { Book, Id, Kind, is_well_formed, starter_id }
-import ./bowls { Bowl, BowlId, Part, Row, rows_drawn, total_drawn }
-import ./marks { Mark, scooped_from }
-import ./promises {
-  bowl_count, fills_the_book, follows_a_formula, gets_its_ration, has_its_boxes, has_made_tub,
-  has_same_needs, is_eked_out, is_in_full, is_planned_tub, keeps_within_made_tubs, made_tub_gives,
-  makes_up_its_weight, planned_yield, shares_out_the_rest,
+// A tub that's made can't grow, so the bowls that need more than it has left are replanned around
+// their shares of it. This moves planned weights, as the serving in ../additions never does.
+import ../book { Book, Id, Kind, is_well_formed, starter_id }
+import ../bowls { Bowl, BowlId, Part, Row, rows_drawn, total_drawn }
+import ../marks { Mark, scooped_from }
+import ../promises {
+  bowl_count, fills_the_book, follows_a_formula, gets_its_shares, has_its_boxes, has_made_tub,
+  has_same_needs, is_in_full, is_planned_tub, is_tub_shared, keeps_within_made_tubs, made_tub_gives,
+  makes_up_its_weight, planned_yield, stores_make_up_the_rest,
 }
-import ./shares { share_out }
-import ./sharing { are_recut, is_recut, left_of, share_around_boxes }
-import ./weighings { Weighing, written_in }
+import ../rounding { divide_up }
+import ../weighings { Weighing, written_in }
+import ./shares { are_recut, is_recut, left_of, share_around_boxes }
 
-part proofs/shortage
+part proofs/replanning
 
 // `bowls` are in the sheet's order, which settles ties.
-pub fn eke_out(book: Book, bowls: [Bowl], weighings: [Weighing]) -> List<Bowl> {
+pub fn share_made_tubs(book: Book, bowls: [Bowl], weighings: [Weighing]) -> List<Bowl> {
   proved require every bowl in bowls { is_all_alike(bowl) and is_in_full(bowl.rows) }
   claim are_replanned(result, bowls) and every bowl in result { has_its_boxes(bowl, weighings) }
   claim every kind: Kind {
@@ -24,36 +25,45 @@ pub fn eke_out(book: Book, bowls: [Bowl], weighings: [Weighing]) -> List<Bowl> {
   claim if is_well_formed(book) { keeps_within_made_tubs(book, result) }
 
   tubs = book.made_tubs()
-  var eked = bowls.map(bowl => with_boxes(bowl, weighings))
-  spec unshared = eked
+  var replanned = bowls.map(bowl => with_boxes(bowl, weighings))
+  spec in_full = replanned
   for at, tub in tubs {
-    invariant are_replanned(eked, bowls) and every bowl in eked { has_its_boxes(bowl, weighings) }
+    invariant are_replanned(replanned, bowls)
+      and every bowl in replanned { has_its_boxes(bowl, weighings) }
     invariant if is_well_formed(book) {
-      every bowl in eked { makes_up_its_weight(bowl) }
+      every bowl in replanned { makes_up_its_weight(bowl) }
     }
 
     invariant every kind: Kind {
       not kind.is_from_tub()
         or (any done in 0..at { kind == scooped_from(tubs[done].bowl.formula) })
-        or share_alike(eked, unshared, kind)
+        or share_alike(replanned, in_full, kind)
     }
 
     invariant if is_well_formed(book) {
       every done in 0..at {
-        is_eked_out(eked, scooped_from(tubs[done].bowl.formula), made_tub_gives(book, tubs[done]))
+        is_tub_shared(
+          replanned,
+          scooped_from(tubs[done].bowl.formula),
+          made_tub_gives(book, tubs[done]),
+        )
       }
     }
 
-    spec before = eked
-    eked = eke_out_tub(eked, scooped_from(tub.bowl.formula), supply_of(book, tub))
+    spec before = replanned
+    replanned = share_made_tub(replanned, scooped_from(tub.bowl.formula), supply_of(book, tub))
     proof if is_well_formed(book) {
-      prove share_alike(before, unshared, scooped_from(tub.bowl.formula))
-      prove every bowl in before { is_unshared(bowl, scooped_from(tub.bowl.formula)) }
+      prove share_alike(before, in_full, scooped_from(tub.bowl.formula))
+      prove every bowl in before { awaits_sharing(bowl, scooped_from(tub.bowl.formula)) }
       prove every done in 0..at {
-        is_eked_out(eked, scooped_from(tubs[done].bowl.formula), made_tub_gives(book, tubs[done]))
+        is_tub_shared(
+          replanned,
+          scooped_from(tubs[done].bowl.formula),
+          made_tub_gives(book, tubs[done]),
+        )
       } by {
         sharing_alike_keeps_the_shares(
-          eked,
+          replanned,
           before,
           scooped_from(tubs[done].bowl.formula),
           made_tub_gives(book, tubs[done]),
@@ -62,7 +72,7 @@ pub fn eke_out(book: Book, bowls: [Bowl], weighings: [Weighing]) -> List<Bowl> {
     }
   }
 
-  eked
+  replanned
 }
 
 fn with_boxes(bowl: Bowl, weighings: [Weighing]) -> Bowl {
@@ -71,7 +81,7 @@ fn with_boxes(bowl: Bowl, weighings: [Weighing]) -> Bowl {
     row.planned == bowl.rows[at].planned and not row.is_over_share
   }
 
-  rows = bowl.rows.map(row => row.unshared(written_in(weighings, bowl.id, row.line.id)))
+  rows = bowl.rows.map(row => row.before_sharing(written_in(weighings, bowl.id, row.line.id)))
   Bowl(bowl.id, bowl.total, rows)
 }
 
@@ -88,8 +98,11 @@ fn supply_of(book: Book, tub: Mark) -> Int {
   max(0, tub.total() - book.tub_scrapings) - set_aside
 }
 
-fn eke_out_tub(bowls: [Bowl], kind: Kind, supply: Int) -> List<Bowl> {
-  spec is_untouched = every bowl in bowls { is_unshared(bowl, kind) and makes_up_its_weight(bowl) }
+fn share_made_tub(bowls: [Bowl], kind: Kind, supply: Int) -> List<Bowl> {
+  spec is_untouched = every bowl in bowls {
+    awaits_sharing(bowl, kind) and makes_up_its_weight(bowl)
+  }
+
   proved require kind.is_from_tub() and every bowl in bowls { is_all_alike(bowl) }
   claim result.size == bowls.size
   claim every at, bowl in result { is_cut_back(bowl, bowls[at], kind) }
@@ -97,41 +110,43 @@ fn eke_out_tub(bowls: [Bowl], kind: Kind, supply: Int) -> List<Bowl> {
     every bowl in result { makes_up_its_weight(bowl) }
   }
 
-  claim if is_untouched { is_eked_out(result, kind, supply) }
+  claim if is_untouched { is_tub_shared(result, kind, supply) }
 
   takers = bowls.flat_map(bowl => rows_taking(bowl.rows, kind))
   prove takers == all_takers(bowls, kind)
   shares = share_around_boxes(takers, kind, supply)
   spec left = left_of(shares, kind, supply)
-  spec asked = rows_drawn(shares, kind, :needed)
+  spec asked = rows_drawn(shares, kind, :asked)
   prove if is_untouched {
     every row in takers { not row.is_over_share }
   }
 
-  var eked = List<Bowl>(), next = 0
+  var replanned = List<Bowl>(), next = 0
   for at, bowl in bowls {
-    invariant eked.size == at and next == all_takers(bowls[..at], kind).size and next <= takers.size
-    invariant every done, cut in eked { is_cut_back(cut, bowls[done], kind) }
+    invariant replanned.size == at
+      and next == all_takers(bowls[..at], kind).size
+      and next <= takers.size
+    invariant every done, cut in replanned { is_cut_back(cut, bowls[done], kind) }
     invariant if is_untouched {
-      every cut in eked {
-        makes_up_its_weight(cut) and gets_its_ration(cut, kind, left, asked)
+      every cut in replanned {
+        makes_up_its_weight(cut) and gets_its_shares(cut, kind, left, asked)
       }
     }
 
     invariant every part: Part {
-      total_drawn(eked, kind, part) == rows_drawn(shares[..next], kind, part)
+      total_drawn(replanned, kind, part) == rows_drawn(shares[..next], kind, part)
     }
 
     count = bowl.rows.count(row => row.line.kind == kind)
     proof bowls_come_in_order(bowls, kind, at)
     prove takers[next..next + count] == takers_in(bowl.rows, kind)
     cut = cut_back(bowl, kind, shares[next..next + count])
-    prove if is_untouched { gets_its_ration(cut, kind, left, asked) }
-    eked.push(cut)
+    prove if is_untouched { gets_its_shares(cut, kind, left, asked) }
+    replanned.push(cut)
     next += count
   }
 
-  eked
+  replanned
 }
 
 fn rows_taking(rows: [Row], kind: Kind) -> List<Row> {
@@ -145,7 +160,7 @@ fn cut_back(bowl: Bowl, kind: Kind, shares: [Row]) -> Bowl {
   proved require kind.is_from_tub() and is_all_alike(bowl)
   proved require are_recut(shares, takers_in(bowl.rows, kind))
   claim is_cut_back(result, bowl, kind) and takes_the_shares(result.rows, kind, shares)
-  claim if is_unshared(bowl, kind) and makes_up_its_weight(bowl) { makes_up_its_weight(result) }
+  claim if awaits_sharing(bowl, kind) and makes_up_its_weight(bowl) { makes_up_its_weight(result) }
 
   rows = with_shares(bowl.rows, kind, shares)
   if not bowl.is_short_in_plan() and rows.all(row => row.short_in_plan() == 0) {
@@ -195,10 +210,10 @@ fn make_up(total: Int, rows: [Row]) -> List<Row> {
       and (not row.line.kind.is_from_tub() or row == rows[at])
   }
 
-  claim shares_out_the_rest(total, result)
+  claim stores_make_up_the_rest(total, result)
 
   rest = total - rows.sum(row => row.from_tubs())
-  shares = share_out(rest, rows.map(row => row.stores_percent()))
+  shares = divide_up(rest, rows.map(row => row.stores_percent()))
   var filled = List<Row>()
   for at, row in rows {
     invariant filled.size == at and every done, it in filled {

@@ -1,7 +1,7 @@
 // Whether a levain, a soaker or the starter will stretch to what a bowl asks of it.
-import ./book { Kind }
-import ./bowls { Bowl, Row }
-import ./promises { gets_all_it_wants }
+import ../book { Kind }
+import ../bowls { Bowl, Row }
+import ../promises { gets_all_it_wants }
 
 // The first is about the bowl itself, and the second about the other bowls that draw on the tub.
 pub type Verdict = short_in_additions | others_short_of_need | will_stretch
@@ -18,11 +18,11 @@ pub fn verdict_on(row: Row, bowl: Bowl, bowls: [Bowl], is_overdrawn: Bool) -> Ve
 
   // A bowl that goes short says only that. One that's rescued in full is told just when others go
   // without, however the tub stands.
-  spec is_served = kind.is_from_tub() and is_rescued_in_full(bowl, kind)
+  spec gets_its_rescue = kind.is_from_tub() and is_rescued_in_full(bowl, kind)
   claim (result == :short_in_additions) == (kind.is_from_tub() and row.target < row.wanted)
-  claim (result == :others_short_of_need) == (is_served and not is_enough)
+  claim (result == :others_short_of_need) == (gets_its_rescue and not is_enough)
   claim (result == :will_stretch)
-    == (is_served and is_enough and not is_overdrawn and row.wanted > row.planned)
+    == (gets_its_rescue and is_enough and not is_overdrawn and row.wanted > row.planned)
 
   if not row.line.kind.is_from_tub() { return none }
   if row.short_in_additions() > 0 { return :short_in_additions }

@@ -1,9 +1,9 @@
-import ./bake { work_out }
-import ./book { Book, starter_id }
-import ./bowls { Bake, BowlId }
-import ./day { Day, Edit }
-import ./fields { Cell, cell_of }
-import ./sample { baguette, bakery, country, line, rye_sour, seed_soaker, seeded, white_levain }
+import ../bake { work_out }
+import ../book { Book, starter_id }
+import ../bowls { Bake, BowlId }
+import ../day { Day, Edit }
+import ../fields { Cell, cell_of }
+import ../sample { baguette, bakery, country, line, rye_sour, seed_soaker, seeded, white_levain }
 
 // These share a levain, a soaker and the feed. The last draws on the jar.
 const benches: List<BowlId> = [

@@ -1,8 +1,8 @@
 // Restores the formula of a bowl in which something was overpoured, by adding to everything else.
-import ./book { Kind }
-import ./bowls { Bowl, BowlId, Row, rows_drawn }
-import ./promises { asks_for_its_formula, leads_the_rescue }
-import ./weighings { Weighing, written_in }
+import ../book { Kind }
+import ../bowls { Bowl, BowlId, Row, rows_drawn }
+import ../promises { asks_for_its_formula, leads_the_rescue }
+import ../weighings { Weighing, written_in }
 
 pub fn rescue(bowl: Bowl, weighings: [Weighing]) -> Bowl {
   claim result.id == bowl.id and result.total == bowl.total and result.rows.size == bowl.rows.size

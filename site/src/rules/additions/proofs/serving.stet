@@ -1,0 +1,72 @@
+// Lemmas that show that serving one tub leaves the others as they were served.
+part of serving
+
+// Whether they take as much of one kind of thing, row by row.
+pub spec fn draw_alike(bowls: [Bowl], others: [Bowl], kind: Kind) -> Bool {
+  differ_only_in_targets(bowls, others)
+    and (every part: Part {
+      total_drawn(bowls, kind, part) == total_drawn(others, kind, part)
+    })
+    and every at, bowl in bowls {
+      every count, row in bowl.rows {
+        row.line.kind != kind or row.target == others[at].rows[count].target
+      }
+    }
+}
+
+pub proof fn drawing_alike_is_served_alike(
+  bowls: [Bowl],
+  others: [Bowl],
+  queue: [Turn],
+  kind: Kind,
+  supply: Int,
+) {
+  require draw_alike(bowls, others, kind) and is_served(others, queue, kind, supply)
+  claim is_served(bowls, queue, kind, supply)
+
+  rationing_keeps_the_top_ups(bowls, others, kind, for_top_ups(others, kind, supply))
+}
+
+// A tub stays within what it holds while another is served.
+proof fn drawing_alike_keeps_a_prep_served(
+  book: Book,
+  bowls: [Bowl],
+  others: [Bowl],
+  queue: [Turn],
+  prep: Id,
+) {
+  require draw_alike(bowls, others, :prep(prep)) and is_prep_served(book, others, queue, prep)
+  require every at, tub in others {
+    tub.id.formula != prep or tub_gives(book, bowls[at]) == tub_gives(book, tub)
+  }
+
+  claim is_prep_served(book, bowls, queue, prep)
+
+  prove every at, tub in others {
+    if tub.id.formula == prep and is_served(others, queue, :prep(prep), tub_gives(book, tub)) {
+      bowls[at].id.formula == prep
+        and is_served(bowls, queue, :prep(prep), tub_gives(book, bowls[at]))
+    }
+  } by {
+    drawing_alike_is_served_alike(bowls, others, queue, :prep(prep), tub_gives(book, tub))
+  }
+}
+
+pub spec fn no_tub_takes_another(book: Book, bowls: [Bowl]) -> Bool {
+  every prep in book.preps {
+    every tub in bowls {
+      tub.id.formula != prep.id or every row in tub.rows { row.line.kind is not :prep(_) }
+    }
+  }
+}
+
+// Serving one tub doesn't change how much any tub holds.
+proof fn tubs_give_as_much(book: Book, bowls: [Bowl], before: [Bowl], served: Id) {
+  require no_tub_takes_another(book, before) and differ_only_in_targets(bowls, before)
+  require every at, bowl in bowls { keeps_other_targets(bowl, before[at], :prep(served)) }
+  claim every prep in book.preps {
+    every at, tub in before {
+      tub.id.formula != prep.id or tub_gives(book, bowls[at]) == tub_gives(book, tub)
+    }
+  }
+}
