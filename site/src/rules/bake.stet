@@ -15,12 +15,20 @@ import ./made_tubs/replanning {
 }
 import ./marks { Mark, scooped_from }
 import ./plan { plan_bake }
-import ./promises {
-  adds_only_what_is_left, are_served_in_turn, asks_for_its_formula, feed_gives, fills_the_book,
-  follows_a_formula, gets_all_it_wants, has_all_from_the_stores, has_its_boxes, has_same_plan,
-  in_bowls, is_a_tub, is_as_marked, is_blank_if_made, is_feed_of, is_prep_served, is_rationed,
-  is_served, is_tonights_feed, is_tub_shared, keeps_within_made_tubs, made_tub_gives,
-  makes_up_its_weight, moves_only_for_made_tubs, potted, to_add, tub_gives,
+import ./promises/planning {
+  fills_the_book, follows_a_formula, has_same_plan, is_as_marked, is_blank_if_made, is_feed_of,
+  is_tonights_feed,
+}
+import ./promises/queueing { are_served_in_turn }
+import ./promises/rescues { asks_for_its_formula, gets_all_it_wants, has_all_from_the_stores }
+import ./promises/sharing {
+  has_its_boxes, is_a_tub, is_tub_shared, keeps_within_made_tubs, made_tub_gives,
+  makes_up_its_weight, moves_only_for_made_tubs,
+}
+import ./promises/starter { potted }
+import ./promises/supplies {
+  adds_only_what_is_left, feed_gives, in_bowls, is_prep_served, is_rationed, is_served, to_add,
+  tub_gives,
 }
 import ./weighings { Weighing, without_bowl, written_in }
 

@@ -3,16 +3,16 @@ import json { Json }
 import ./bake { starter_to_keep, work_out }
 import ./book { Book, Grams, Id, Shape, is_well_formed, starter_id }
 import ./bowls { BowlId, Row }
-import ./edit_promises {
+import ./fields { Cell, Field }
+import ./formulas { Ingredient, Template }
+import ./marking
+import ./plan { plan_bake }
+import ./promises/edits {
   begins_rescue, has_filled, has_gone_back, has_marked, has_more_to_add, has_overpour, has_recorded,
   has_recorded_emptying, has_recorded_weight, has_rescue_under_way, has_turned_over, has_undone,
   has_unmarked, is_box_over, is_latest_start, is_likely_start, is_over_plan, is_settled,
   is_to_the_book, keeps_the_sale_from_the_jar,
 }
-import ./fields { Cell, Field }
-import ./formulas { Ingredient, Template }
-import ./marking
-import ./plan { plan_bake }
 import ./weighings {
   Role, Weighing, dropping_restores_the_boxes, is_rescue_open, latest_rescue, without_bowl,
   written_in,

@@ -2,9 +2,9 @@
 import ./bake { work_out }
 import ./book { Book, is_well_formed, suits_its_bowl }
 import ./bowls { Bake, Bowl, BowlId }
-import ./edit_promises { has_marked, has_unmarked, holds_all_of }
 import ./marks { Mark }
-import ./promises { follows_a_formula, is_tonights_feed }
+import ./promises/edits { has_marked, has_unmarked, holds_all_of }
+import ./promises/planning { follows_a_formula, is_tonights_feed }
 import ./weighings { Weighing }
 
 pub type Refusal = has_additions(List<BowlId>) | flourless(formula: Text)

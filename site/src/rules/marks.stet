@@ -3,7 +3,7 @@
 import json { Json }
 import ./book { Id, Kind, Lines, starter_id }
 import ./bowls { Bowl, BowlId, Row }
-import ./promises { is_as_marked }
+import ./promises/planning { is_as_marked }
 
 // A planned weight can be more than a box takes.
 pub type Held = Int where it >= 0

@@ -9,12 +9,14 @@ import ./made_tubs/replanning {
   replanning_fills_the_book, replanning_keeps_the_draws, replanning_keeps_the_promises,
   share_made_tubs,
 }
-import ./promises {
-  bowl_count, covers_its_doughs, fewest_loads, fills_the_book, follows_a_formula, has_its_boxes,
-  has_made_tub, is_even_load, is_fed_for, is_feed_of, is_in_full, is_load_in, is_load_of,
-  is_planned_tub, is_tonights_feed, is_tub_of, is_weighed_by_formula, keeps_within_made_tubs,
-  loads_made, loaves_made, meets_order, moves_only_for_made_tubs, planned_yield, rest_of_order,
+import ./promises/planning {
+  bowl_count, covers_its_doughs, fewest_loads, fills_the_book, follows_a_formula, is_even_load,
+  is_feed_of, is_in_full, is_load_in, is_load_of, is_planned_tub, is_tonights_feed, is_tub_of,
+  is_weighed_by_formula, loads_made, loaves_made, meets_order, planned_yield, rest_of_order,
   whole_loaves, with_margin,
+}
+import ./promises/sharing {
+  has_its_boxes, has_made_tub, is_fed_for, keeps_within_made_tubs, moves_only_for_made_tubs,
 }
 import ./rounding { divide_up, is_rounded_part }
 import ./weighings { Weighing }

@@ -2,8 +2,8 @@
 import ./bake { work_out }
 import ./book { Grams }
 import ./day { Day, Edit }
-import ./edit_promises { begins_rescue, has_more_to_add, has_overpour, is_box_over }
 import ./fields { Cell }
+import ./promises/edits { begins_rescue, has_more_to_add, has_overpour, is_box_over }
 import ./weighings { written_in }
 
 // Whatever the day held before, she overpours, goes on working at that bowl, records any additions

@@ -7,12 +7,14 @@ import ../rules/bowls { Bake, Bowl, BowlId, Row, rows_drawn, total_drawn }
 import ../rules/fields { cell_of }
 import ../rules/marks { Mark, scooped_from }
 import ../rules/plan
-import ../rules/promises {
-  covers_its_doughs, covers_its_levains, fewest_loads, has_its_loads, has_made_tub, is_a_tub,
-  is_as_marked, is_blank_if_made, is_feed_of, is_in_full, is_in_stages, is_laid_out, is_load_in,
-  is_load_of, is_planned, is_tub_of, keeps_within_made_tubs, loaves_made, made_tub_gives,
-  makes_up_its_weight, rest_of_order, with_margin,
+import ../rules/promises/planning {
+  covers_its_doughs, covers_its_levains, fewest_loads, is_as_marked, is_blank_if_made, is_feed_of,
+  is_in_full, is_load_in, is_load_of, is_tub_of, loaves_made, rest_of_order, with_margin,
 }
+import ../rules/promises/sharing {
+  has_made_tub, is_a_tub, keeps_within_made_tubs, made_tub_gives, makes_up_its_weight,
+}
+import ../rules/promises/stages { has_its_loads, is_in_stages, is_laid_out, is_planned }
 import ../rules/rounding { is_rounded_part }
 import ./entered {
   shows_bakehouse, shows_book, shows_boxes, shows_bread, shows_formula, shows_mark, shows_need,

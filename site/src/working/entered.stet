@@ -5,9 +5,9 @@ import ../rules/bowls { Bake, Bowl, BowlId, Row, total_drawn }
 import ../rules/fields { Cell }
 import ../rules/marks { Mark, scooped_from }
 import ../rules/plan { most_per_load, piece_weight }
-import ../rules/promises {
-  beyond, feed_gives, is_a_tub, made_tub_gives, potted, spare_of, tub_gives,
-}
+import ../rules/promises/sharing { is_a_tub, made_tub_gives }
+import ../rules/promises/starter { potted }
+import ../rules/promises/supplies { beyond, feed_gives, spare_of, tub_gives }
 import ./ledger { Ledger }
 
 pub spec fn shows_book(ledger: Ledger, book: Book) -> Bool {

@@ -6,10 +6,9 @@ import ../rules/bake { starter_to_pot }
 import ../rules/book { Book, Id, Kind }
 import ../rules/bowls { Bake, Bowl, BowlId, Row, drawn, no_row_draws_any, rows_drawn, total_drawn }
 import ../rules/fields { Cell, cell_of }
-import ../rules/promises {
-  asks_for_its_formula, feed_gives, has_all_from_the_stores, is_in_stages, is_laid_out, is_rescued,
-  is_served, spare_of, takes_only_preps, tub_gives,
-}
+import ../rules/promises/rescues { asks_for_its_formula, has_all_from_the_stores }
+import ../rules/promises/stages { is_in_stages, is_laid_out, is_rescued, takes_only_preps }
+import ../rules/promises/supplies { feed_gives, is_served, spare_of, tub_gives }
 import ../rules/weighings { Weighing }
 import ./arithmetic { Exact }
 import ./entered {

@@ -5,7 +5,9 @@ import ../rules/bowls { Bowl }
 import ../rules/fields { Cell }
 import ../rules/marks { Mark }
 import ../rules/plan { loaves_in, piece_weight }
-import ../rules/promises { fewest_loads, is_as_marked, loaves_made, rest_of_order, whole_loaves }
+import ../rules/promises/planning {
+  fewest_loads, is_as_marked, loaves_made, rest_of_order, whole_loaves,
+}
 import ./entered {
   shows_bakehouse, shows_bread, shows_mark, shows_needs, shows_piece, shows_weights,
 }

@@ -4,7 +4,7 @@ import ../rules/amounts { Amount }
 import ../rules/book { Kind }
 import ../rules/bowls { Bowl, Row, rows_drawn }
 import ../rules/fields { Cell, cell_of }
-import ../rules/promises { are_given_their_turns }
+import ../rules/promises/queueing { are_given_their_turns }
 import ./entered { shows_extras, shows_weights, shows_writing }
 import ./figures { Figure }
 import ./ledger { Ledger, Step, at_most, constant, minus, not_below_zero, over, plus, times }

@@ -3,7 +3,8 @@ import ../rules/book { Book, Kind }
 import ../rules/bowls { Bowl, Row, rows_drawn, total_drawn }
 import ../rules/fields { cell_of }
 import ../rules/marks { Mark, scooped_from }
-import ../rules/promises { beyond, made_tub_gives, stores_make_up_the_rest }
+import ../rules/promises/sharing { made_tub_gives, stores_make_up_the_rest }
+import ../rules/promises/supplies { beyond }
 import ../rules/rounding { is_rounded_part }
 import ./arithmetic { Exact }
 import ./entered {

@@ -2,7 +2,7 @@
 import ../rules/bake { work_out }
 import ../rules/book { Book }
 import ../rules/bowls { Bake }
-import ../rules/promises { bowls_keep_to_their_stages, promises_hold_by_formula }
+import ../rules/promises/stages { bowls_keep_to_their_stages, promises_hold_by_formula }
 import ../rules/weighings { Weighing }
 import ./backward { enter_plan }
 import ./entered {

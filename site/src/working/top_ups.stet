@@ -2,7 +2,9 @@
 import ../rules/book { Kind }
 import ../rules/bowls { Bowl, BowlId, Row, rows_drawn, total_drawn }
 import ../rules/fields { Cell, cell_of }
-import ../rules/promises { are_topped_up_in_order, beyond, for_top_ups, is_topped_up, spare_of }
+import ../rules/promises/supplies {
+  are_topped_up_in_order, beyond, for_top_ups, is_topped_up, spare_of,
+}
 import ./entered { shows_actual, shows_top_up, shows_top_ups, shows_writing }
 import ./figures { Figure }
 import ./ledger { Ledger, Step, at_most, minus, not_below_zero, plus }

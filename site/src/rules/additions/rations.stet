@@ -1,7 +1,8 @@
 // Rations what's spare of a levain, a soaker or the starter among the rescues that want more of it.
 import ../book { Kind }
 import ../bowls { Bowl, Part, Row, no_row_draws_any, rows_drawn, total_drawn }
-import ../promises { are_given_their_turns, gets_all_it_wants }
+import ../promises/queueing { are_given_their_turns }
+import ../promises/rescues { gets_all_it_wants }
 import ./top_ups { are_as_short_in_top_ups, has_no_extra }
 import ./turns { Spot, Turn, asked_by, asked_of, given_to, is_queue_of, serving_one_more }
 

@@ -1,7 +1,7 @@
 // Restores the formula of a bowl in which something was overpoured, by adding to everything else.
 import ../book { Kind }
 import ../bowls { Bowl, BowlId, Row, rows_drawn }
-import ../promises { asks_for_its_formula, leads_the_rescue }
+import ../promises/rescues { asks_for_its_formula, leads_the_rescue }
 import ../weighings { Weighing, written_in }
 
 pub fn rescue(bowl: Bowl, weighings: [Weighing]) -> Bowl {

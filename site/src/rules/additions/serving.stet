@@ -2,7 +2,7 @@
 // moves a planned weight, as the sharing in ../made_tubs does.
 import ../book { Book, Id, Kind, is_well_formed }
 import ../bowls { Bowl, Part, drawn, total_drawn }
-import ../promises { for_top_ups, is_prep_served, is_served, tub_gives }
+import ../promises/supplies { for_top_ups, is_prep_served, is_served, tub_gives }
 import ./rations {
   are_rationings_of, differ_only_in_targets, keeps_other_targets, ration,
   rationing_keeps_other_draws,

@@ -1,7 +1,7 @@
 // Whether a levain, a soaker or the starter will stretch to what a bowl asks of it.
 import ../book { Kind }
 import ../bowls { Bowl, Row }
-import ../promises { gets_all_it_wants }
+import ../promises/rescues { gets_all_it_wants }
 
 // The first is about the bowl itself, and the second about the other bowls that draw on the tub.
 pub type Verdict = short_in_additions | others_short_of_need | will_stretch

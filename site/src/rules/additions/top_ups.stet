@@ -1,7 +1,7 @@
 // Brings short scoops up to their planned weights, for as long as their tub has any left.
 import ../book { Kind }
 import ../bowls { Bowl, Row, rows_drawn, total_drawn }
-import ../promises { are_topped_up_in_order, beyond, is_topped_up }
+import ../promises/supplies { are_topped_up_in_order, beyond, is_topped_up }
 import ./rations {
   are_rationings_of, differ_only_in_targets, differs_only_in_targets, is_same_but_for_target,
   keeps_other_targets,

@@ -1,9 +1,9 @@
 // The queue for what's spare, in which each overpour takes a turn for whatever more it calls for.
 import ../book { Kind, Line }
 import ../bowls { Bowl, Row, no_row_draws_any }
-import ../promises {
-  are_served_in_turn, asks_for_its_formula, calls_for_more, has_needed_more, is_served, spare_of,
-}
+import ../promises/queueing { are_served_in_turn, calls_for_more, has_needed_more }
+import ../promises/rescues { asks_for_its_formula }
+import ../promises/supplies { is_served, spare_of }
 import ../weighings { Weighing, written_in }
 import ./rations { differ_only_in_targets, differs_only_in_targets }
 import ./rescue { furthest_leads_the_rescue, furthest_over, is_furthest, rescue, worst_overpour }

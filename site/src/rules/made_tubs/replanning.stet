@@ -3,10 +3,13 @@
 import ../book { Book, Id, Kind, is_well_formed, starter_id }
 import ../bowls { Bowl, BowlId, Part, Row, rows_drawn, total_drawn }
 import ../marks { Mark, scooped_from }
-import ../promises {
-  bowl_count, fills_the_book, follows_a_formula, gets_its_shares, has_its_boxes, has_made_tub,
-  has_same_needs, is_in_full, is_planned_tub, is_tub_shared, keeps_within_made_tubs, made_tub_gives,
-  makes_up_its_weight, planned_yield, stores_make_up_the_rest,
+import ../promises/planning {
+  bowl_count, fills_the_book, follows_a_formula, has_same_needs, is_in_full, is_planned_tub,
+  planned_yield,
+}
+import ../promises/sharing {
+  gets_its_shares, has_its_boxes, has_made_tub, is_tub_shared, keeps_within_made_tubs,
+  made_tub_gives, makes_up_its_weight, stores_make_up_the_rest,
 }
 import ../rounding { divide_up }
 import ../weighings { Weighing, written_in }

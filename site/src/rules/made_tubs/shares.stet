@@ -1,7 +1,7 @@
 // Shares a made tub among the rows that take it. What's written in a box has left the tub.
 import ../book { Kind }
 import ../bowls { Row, rows_drawn }
-import ../promises { has_its_share, is_at_least_a_share, is_share_by_need, keeps_its_box }
+import ../promises/sharing { has_its_share, is_at_least_a_share, is_share_by_need, keeps_its_box }
 import ../rounding { divide_up }
 
 part proofs/shares

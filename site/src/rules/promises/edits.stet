@@ -1,13 +1,14 @@
 // What an edit promises her. Nothing here runs: these are the words of `Day.apply`'s claims.
-import ./bake { work_out }
-import ./book { Book, Grams, Id, Starter }
-import ./bowls { Bake, Bowl, BowlId, total_drawn }
-import ./day { Day, Edit }
-import ./fields { Cell }
-import ./marks { Mark }
-import ./plan { plan_bake }
-import ./promises { potted, tub_gives }
-import ./weighings { Role, Weighing, has_open_rescue, is_in_box, is_recorded_start, written_in }
+import ../bake { work_out }
+import ../book { Book, Grams, Id, Starter }
+import ../bowls { Bake, Bowl, BowlId, total_drawn }
+import ../day { Day, Edit }
+import ../fields { Cell }
+import ../marks { Mark }
+import ../plan { plan_bake }
+import ../weighings { Role, Weighing, has_open_rescue, is_in_box, is_recorded_start, written_in }
+import ./starter { potted }
+import ./supplies { tub_gives }
 
 // Whether one box now holds `grams`, while the book and every other box are as they were.
 pub spec fn has_filled(before: Day, after: Day, cell: Cell, grams: Int?) -> Bool {
