@@ -7,9 +7,10 @@ import ../rules/bowls { Bake, Bowl, BowlId, Row, rows_drawn, total_drawn }
 import ../rules/fields { cell_of }
 import ../rules/marks { Mark, scooped_from }
 import ../rules/plan
+import ../rules/promises/made_bowls { is_blank_if_made }
 import ../rules/promises/planning {
-  covers_its_doughs, covers_its_levains, fewest_loads, is_as_marked, is_blank_if_made, is_feed_of,
-  is_in_full, is_load_in, is_load_of, is_tub_of, loaves_made, rest_of_order, with_margin,
+  covers_its_doughs, covers_its_levains, fewest_loads, is_as_marked, is_feed_of, is_in_full,
+  is_load_in, is_load_of, is_tub_of, loaves_made, rest_of_order, with_margin,
 }
 import ../rules/promises/sharing {
   has_made_tub, is_a_tub, keeps_within_made_tubs, made_tub_gives, makes_up_its_weight,

@@ -1,11 +1,17 @@
 // What the plan promises: every bowl follows its formula or its mark, and they fill the orders.
 import ../book { Allowance, Book, Bread, Id, Line, Prep, starter_id }
-import ../bowls { Bowl, BowlId, Row, feed_id, total_drawn }
+import ../bowls { Bake, Bowl, BowlId, Row, feed_id, total_drawn }
 import ../marks { Mark }
 import ../plan { piece_weight }
 import ../rounding { is_rounded_part }
 
-// The rows are the formula's lines, and each one's need is less than a gram from its share of
+// Each bowl is weighed out by its formula or its mark. An unmade feed covers its levains too.
+pub spec fn ingredients_add_up(book: Book, bake: Bake) -> Bool {
+  is_tonights_feed(book, bake.feed, bake.bowls)
+    and every bowl in bake.bowls { follows_a_formula(book, bowl) }
+}
+
+// The rows are the formula's lines, and each one's need is less than a gram from its part of
 // `total`.
 pub spec fn is_weighed_by_formula(total: Int, rows: [Row], lines: [Line]) -> Bool {
   rows.size == lines.size and every at, row in rows {
@@ -52,7 +58,7 @@ pub spec fn fewest_loads(book: Book, bread: Bread) -> Int {
     .ceil_div(max(1, (book.mixer - book.bowl_scrapings) / piece_weight(bread)))
 }
 
-// A load that's still to mix is a whole number of loaves, and an even share of the rest of the
+// A load that's still to mix is a whole number of loaves, and an even part of the rest of the
 // order. It fits the mixer, unless a single loaf doesn't.
 pub spec fn is_load_of(book: Book, bread: Bread, bowl: Bowl) -> Bool {
   bowl.id.formula == bread.id
@@ -73,7 +79,7 @@ pub spec fn is_tub_of(prep: Prep, bowl: Bowl) -> Bool {
     and is_weighed_by_formula(bowl.total, bowl.rows, prep.lines)
 }
 
-// The old starter is its share rounded up, or all that the jar holds. Its food makes up the rest.
+// The old starter is its part rounded up, or all that the jar holds. Its food makes up the rest.
 pub spec fn is_feed_of(book: Book, bowl: Bowl) -> Bool {
   lines = book.starter.lines
   usual = (bowl.total * lines[0].percent).ceil_div(lines.sum(line => line.percent))
@@ -93,10 +99,6 @@ pub spec fn is_as_marked(mark: Mark, bowl: Bowl) -> Bool {
     and every at, row in bowl.rows {
       row.line == mark.lines[at] and row.planned == mark.weights[at] and row.is_made()
     }
-}
-
-pub spec fn is_blank_if_made(book: Book, bowl: Bowl) -> Bool {
-  not book.is_marked(bowl.id) or not bowl.has_writing()
 }
 
 pub spec fn follows_a_mark(book: Book, bowl: Bowl) -> Bool {
@@ -214,4 +216,9 @@ pub spec fn has_same_plan(bowl: Bowl, other: Bowl) -> Bool {
         and row.planned == other.rows[at].planned
         and row.is_over_share == other.rows[at].is_over_share
     }
+}
+
+// Whether they're the same bowls as planned.
+pub spec fn have_same_plans(bowls: [Bowl], others: [Bowl]) -> Bool {
+  bowls.size == others.size and every at, bowl in bowls { has_same_plan(bowl, others[at]) }
 }

@@ -1,11 +1,48 @@
 // What the sharing of a made tub promises, and the plans of the bowls that go short of it.
 import ../book { Book, Kind, starter_id }
-import ../bowls { Bake, Bowl, Row, feed_id, total_drawn }
+import ../bowls { Bake, Bowl, BowlId, Row, feed_id, total_drawn }
 import ../marks { Mark, scooped_from }
-import ../plan { plan_feed, plan_in_full }
+import ../plan { plan_bake, plan_feed, plan_in_full }
 import ../rounding { is_rounded_part }
 import ../weighings { Weighing, written_in }
 import ./planning { has_same_needs, has_same_plan, is_in_full }
+import ./supplies { in_bowls, to_add }
+
+// A made tub that's short is shared by need, around any box that holds more than its share. Only
+// what's beyond a full need is an overpour.
+pub spec fn shares_made_tubs_by_need(book: Book, bake: Bake) -> Bool {
+  keeps_within_made_tubs(book, bake.bowls) and every bowl in bake.bowls {
+    every row in bowl.rows { row.is_overpoured() == row.is_too_much(row.written) }
+  }
+}
+
+// This is the harm that the sharing and the serving have to rule out between them. It's the only
+// term that counts plans, top-ups and rescues together.
+pub spec fn never_overspends_a_made_tub(book: Book, bake: Bake) -> Bool {
+  every tub in book.marks {
+    not is_a_tub(book, tub) or is_not_overspent(book, tub, bake.bowls)
+  }
+}
+
+// What's in a made bowl or written in a box has left the tub. All that she's still to weigh from it
+// is there to give.
+pub spec fn is_not_overspent(book: Book, tub: Mark, bowls: [Bowl]) -> Bool {
+  kind = scooped_from(tub.bowl.formula)
+  poured = total_drawn(bowls, kind, :poured)
+  in_bowls(bowls, kind) + to_add(bowls, kind) - poured <= max(0, made_tub_gives(book, tub) - poured)
+}
+
+// What she writes only moves planned weights in bowls that draw on a made tub, and no top-up or
+// rescue moves any.
+pub spec fn writing_moves_only_shares(book: Book, written: [Weighing], bake: Bake) -> Bool {
+  moves_only_for_made_tubs(book, bake)
+    and every id: BowlId { shows_plan(bake, plan_bake(book, written), id) }
+}
+
+pub spec fn shows_plan(bake: Bake, plan: Bake, id: BowlId) -> Bool {
+  planned = plan.bowl(id) else return bake.bowl(id) is none
+  bake.bowl(id) is some(bowl) and has_same_plan(bowl, planned)
+}
 
 // Bowls only go short of tubs that are made, and each of those is shared as it should be.
 pub spec fn keeps_within_made_tubs(book: Book, bowls: [Bowl]) -> Bool {

@@ -5,7 +5,7 @@ import ../bowls { Bake, Bowl, rows_drawn }
 import ./planning {
   fills_the_book, follows_a_formula, is_load_in, is_planned_tub, is_tonights_feed,
 }
-import ./rescues { is_restored }
+import ./rescues { rescues_ask_for_the_formula }
 import ./supplies { feed_gives, is_prep_served, is_served }
 
 // Going through the book's formulas finds every bowl.
@@ -55,8 +55,7 @@ pub proof fn promises_hold_by_formula(book: Book, bake: Bake) {
 
 // The rescues' promises, as they're met by going forward from the jar.
 pub spec fn is_rescued(book: Book, bake: Bake) -> Bool {
-  is_restored(bake.feed)
-    and (every bowl in bake.bowls { is_restored(bowl) })
+  rescues_ask_for_the_formula(bake)
     and is_queue_of([bake.feed], bake.feed_queue)
     and is_queue_of(bake.bowls, bake.queue)
     and is_served([bake.feed], bake.feed_queue, :jar, book.starter.in_jar)

@@ -1,9 +1,45 @@
 // What a tub can give, and how much of that the top-ups and the rescues get.
-import ../additions/turns { Turn }
+import ../additions/turns { Turn, is_queue_of }
 import ../book { Book, Id, Kind }
-import ../bowls { Bowl, Row, rows_drawn, total_drawn }
-import ./queueing { are_given_their_turns }
+import ../bowls { Bake, Bowl, Row, rows_drawn, total_drawn }
+import ../weighings { Weighing }
+import ./queueing { are_given_their_turns, are_served_in_turn }
 import ./rescues { gets_all_it_wants }
+
+pub spec fn serves_the_starter(book: Book, bake: Bake, weighings: [Weighing]) -> Bool {
+  is_served_fairly([bake.feed], bake.feed_queue, :jar, book.starter.in_jar, weighings)
+    and is_served_fairly(bake.bowls, bake.queue, :starter, feed_gives(book, bake.feed), weighings)
+}
+
+// Every levain and soaker is served likewise. Only the feed draws on the jar, so no tub is missed.
+pub spec fn serves_the_preps(book: Book, bake: Bake, weighings: [Weighing]) -> Bool {
+  (every prep in book.preps { is_prep_served_fairly(book, bake, prep.id, weighings) })
+    and every bowl in bake.bowls {
+      every row in bowl.rows { row.line.kind != :jar }
+    }
+}
+
+pub spec fn is_prep_served_fairly(book: Book, bake: Bake, prep: Id, weighings: [Weighing]) -> Bool {
+  is_prep_served(book, bake.bowls, bake.queue, prep) and every tub in bake.bowls {
+    tub.id.formula != prep
+      or is_served_fairly(bake.bowls, bake.queue, :prep(prep), tub_gives(book, tub), weighings)
+  }
+}
+
+// `is_served` is the exact rule, by a queue that the working shows too. The last two follow from
+// it, and are in her own terms: nobody is told to add what isn't there, and nobody is passed over.
+pub spec fn is_served_fairly(
+  bowls: [Bowl],
+  queue: [Turn],
+  kind: Kind,
+  supply: Int,
+  weighings: [Weighing],
+) -> Bool {
+  is_queue_of(bowls, queue)
+    and is_served(bowls, queue, kind, supply)
+    and adds_only_what_is_left(bowls, kind, supply)
+    and are_served_in_turn(bowls, kind, weighings)
+}
 
 // What can be got out of a tub in the end, with any rescue of its own.
 pub spec fn tub_gives(book: Book, tub: Bowl) -> Int {

@@ -1,9 +1,99 @@
 // Lemmas that carry the plan's promises through the rescues and the rations.
 part of bake
 
-// Whether they're the same bowls as planned.
-spec fn have_same_plans(bowls: [Bowl], others: [Bowl]) -> Bool {
-  bowls.size == others.size and every at, bowl in bowls { has_same_plan(bowl, others[at]) }
+// What `work_out` knows of its bake once every bowl is settled.
+spec fn is_settled_from(book: Book, bake: Bake, plan: Bake, weighings: [Weighing]) -> Bool {
+  ingredients_add_up(book, plan)
+    and are_settled([bake.feed], bake.feed_queue, [plan.feed], weighings)
+    and are_settled(bake.bowls, bake.queue, plan.bowls, weighings)
+    and is_served([bake.feed], bake.feed_queue, :jar, book.starter.in_jar)
+    and is_served(bake.bowls, bake.queue, :starter, feed_gives(book, bake.feed))
+    and every bowl: BowlId, line: Id {
+      not book.is_marked(bowl) or written_in(weighings, bowl, line) is none
+    }
+}
+
+// These are the rules that hold of any book.
+proof fn settling_keeps_the_rules(book: Book, bake: Bake, plan: Bake, weighings: [Weighing]) {
+  require is_settled_from(book, bake, plan, weighings)
+  claim ingredients_add_up(book, bake) and rescues_remove_nothing(book, bake, weighings)
+  claim rescues_ask_for_the_formula(bake) and serves_the_starter(book, bake, weighings)
+  claim never_gives_away_kept_starter(book, bake)
+
+  same_plans_keep_the_promises(book, bake.bowls, plan.bowls)
+  same_plan_is_tonights_feed(book, bake.feed, plan.feed, bake.bowls)
+  serving_is_fair([bake.feed], bake.feed_queue, :jar, book.starter.in_jar, weighings)
+  serving_is_fair(bake.bowls, bake.queue, :starter, feed_gives(book, bake.feed), weighings)
+}
+
+// These need a book that's well formed.
+proof fn settling_keeps_the_other_rules(book: Book, bake: Bake, plan: Bake, weighings: [Weighing]) {
+  require is_well_formed(book) and is_settled_from(book, bake, plan, weighings)
+  require fills_the_book(book, plan.bowls) and keeps_within_made_tubs(book, plan.bowls)
+  require moves_only_for_made_tubs(book, plan)
+  require every bowl in plan.bowls { has_its_boxes(bowl, weighings) }
+  require if no_tub_takes_another(book, bake.bowls) {
+    every prep in book.preps { is_prep_served(book, bake.bowls, bake.queue, prep.id) }
+  }
+
+  claim sets_the_starter_aside(book, bake) and serves_the_preps(book, bake, weighings)
+  claim fills_the_book(book, bake.bowls) and leaves_made_bowls_alone(book, bake)
+  claim shares_made_tubs_by_need(book, bake) and never_overspends_a_made_tub(book, bake)
+  claim moves_only_for_made_tubs(book, bake) and every id: BowlId { shows_plan(bake, plan, id) }
+
+  settling_keeps_the_rules(book, bake, plan, weighings)
+  same_plans_keep_the_promises(book, bake.bowls, plan.bowls)
+  finds_the_same_plans(bake, plan)
+  formulas_keep_to_their_stages(book, bake.bowls)
+  preps_are_served_fairly(book, bake, weighings)
+  same_plans_keep_within_made_tubs(book, bake.bowls, plan.bowls, weighings)
+  only_more_than_a_need_is_over(book, bake.bowls)
+  made_bowls_are_left_alone(book, bake)
+  made_tubs_are_never_overspent(book, bake)
+  if not book.is_marked(feed_id) { jar_fills_the_feed(book, bake.feed) }
+  poured_is_spoken_for(bake.bowls, :starter)
+  taken_is_poured(bake.bowls, :starter)
+}
+
+proof fn serving_is_fair(
+  bowls: [Bowl],
+  queue: [Turn],
+  kind: Kind,
+  supply: Int,
+  weighings: [Weighing],
+) {
+  require kind.is_from_tub() and is_served(bowls, queue, kind, supply)
+  require is_queue_of(bowls, queue) and is_in_order_of_need(bowls, queue, weighings)
+  claim is_served_fairly(bowls, queue, kind, supply, weighings)
+
+  draws_come_to_the_boxes(bowls, kind)
+  queue_serves_in_turn(bowls, queue, kind, supply, weighings)
+}
+
+proof fn preps_are_served_fairly(book: Book, bake: Bake, weighings: [Weighing]) {
+  require is_well_formed(book) and fills_the_book(book, bake.bowls)
+  require every bowl in bake.bowls { follows_a_formula(book, bowl) }
+  require is_queue_of(bake.bowls, bake.queue)
+    and is_in_order_of_need(bake.bowls, bake.queue, weighings)
+  require every prep in book.preps { is_prep_served(book, bake.bowls, bake.queue, prep.id) }
+  claim every prep in book.preps { is_prep_served_fairly(book, bake, prep.id, weighings) }
+
+  // A levain or a soaker has just one bowl.
+  prove every prep in book.preps {
+    every tub in bake.bowls {
+      tub.id.formula != prep.id or tub.id == BowlId { formula: prep.id }
+    }
+  }
+
+  prove every prep in book.preps {
+    every tub in bake.bowls {
+      if tub.id.formula == prep.id {
+        is_served_fairly(bake.bowls, bake.queue, :prep(prep.id), tub_gives(book, tub), weighings)
+      }
+    }
+  } by {
+    serving_is_fair(bake.bowls, bake.queue, :prep(prep.id), tub_gives(book, tub), weighings)
+  }
 }
 
 proof fn same_plans_keep_the_promises(book: Book, bowls: [Bowl], others: [Bowl]) {
@@ -76,7 +166,7 @@ proof fn made_bowls_are_left_alone(book: Book, bake: Bake) {
 
   require asks_for_its_formula(bake.feed.rows) and is_blank_if_made(book, bake.feed)
   require every bowl in bake.bowls { is_blank_if_made(book, bowl) }
-  claim every mark in book.marks { shows_as_made(bake, mark) }
+  claim leaves_made_bowls_alone(book, bake)
 
   prove every mark in book.marks {
     bake.feed.id != mark.bowl or is_left_as_made(mark, bake.feed)
@@ -89,7 +179,7 @@ proof fn made_bowls_are_left_alone(book: Book, bake: Bake) {
 
 proof fn made_tubs_are_never_overspent(book: Book, bake: Bake) {
   require is_well_formed(book) and keeps_within_made_tubs(book, bake.bowls)
-  require every mark in book.marks { shows_as_made(bake, mark) }
+  require leaves_made_bowls_alone(book, bake)
   require is_tonights_feed(book, bake.feed, bake.bowls) and fills_the_book(book, bake.bowls)
   require every bowl in bake.bowls {
     follows_a_formula(book, bowl) and is_blank_if_made(book, bowl)
@@ -97,10 +187,7 @@ proof fn made_tubs_are_never_overspent(book: Book, bake: Bake) {
 
   require is_served(bake.bowls, bake.queue, :starter, feed_gives(book, bake.feed))
   require every prep in book.preps { is_prep_served(book, bake.bowls, bake.queue, prep.id) }
-  claim every tub in book.marks {
-    not is_a_tub(book, tub) or gives_only_what_is_left(book, tub, bake.bowls)
-  }
-
+  claim never_overspends_a_made_tub(book, bake)
   claim if book.is_marked(feed_id) {
     starter_left(book, bake)
       >= min(book.starter.kept + book.starter.to_sell, starter_not_taken(book, bake))
@@ -182,41 +269,6 @@ proof fn taken_and_shared_are_spoken_for(bowls: [Bowl], kind: Kind) {
     == total_drawn(bowls, kind, :taken) + total_drawn(bowls, kind, :share)
 }
 
-proof fn rations_add_only_what_is_left(bowls: [Bowl], kind: Kind, supply: Int) {
-  require is_rationed(bowls, kind, supply)
-  claim adds_only_what_is_left(bowls, kind, supply)
-
-  draws_come_to_the_boxes(bowls, kind)
-}
-
-proof fn tubs_give_only_what_is_left(book: Book, bowls: [Bowl], queue: [Turn]) {
-  require is_well_formed(book) and fills_the_book(book, bowls)
-  require every bowl in bowls { follows_a_formula(book, bowl) }
-  require every prep in book.preps { is_prep_served(book, bowls, queue, prep.id) }
-  claim every prep in book.preps {
-    every tub in bowls {
-      tub.id.formula != prep.id
-        or adds_only_what_is_left(bowls, :prep(prep.id), tub_gives(book, tub))
-    }
-  }
-
-  prove every prep in book.preps {
-    every tub in bowls {
-      tub.id.formula != prep.id or tub.id == BowlId { formula: prep.id }
-    }
-  }
-
-  prove every prep in book.preps {
-    every tub in bowls {
-      if tub.id.formula == prep.id {
-        adds_only_what_is_left(bowls, :prep(prep.id), tub_gives(book, tub))
-      }
-    }
-  } by {
-    rations_add_only_what_is_left(bowls, :prep(prep.id), tub_gives(book, tub))
-  }
-}
-
 proof fn draws_come_to_the_boxes(bowls: [Bowl], kind: Kind) {
   spec under = total_drawn(bowls, kind, :under)
   claim in_bowls(bowls, kind)
@@ -277,31 +329,10 @@ proof fn finds_the_same_plans(bake: Bake, plan: Bake) {
   claim every id: BowlId { shows_plan(bake, plan, id) }
 }
 
-proof fn rationing_keeps_what_is_asked(bowl: Bowl, other: Bowl) {
-  require differs_only_in_targets(bowl, other) and asks_for_its_formula(other.rows)
-  claim asks_for_its_formula(bowl.rows)
-}
-
 proof fn formulas_keep_to_their_stages(book: Book, bowls: [Bowl]) {
   require is_well_formed(book) and every bowl in bowls { follows_a_formula(book, bowl) }
   claim no_tub_takes_another(book, bowls)
   claim every bowl in bowls {
     every row in bowl.rows { row.line.kind != :jar }
-  }
-}
-
-proof fn tubs_serve_in_turn(book: Book, bowls: [Bowl], queue: [Turn], weighings: [Weighing]) {
-  require is_queue_of(bowls, queue) and is_in_order_of_need(bowls, queue, weighings)
-  require every prep in book.preps { is_prep_served(book, bowls, queue, prep.id) }
-  claim every prep in book.preps { are_served_in_turn(bowls, :prep(prep.id), weighings) }
-
-  prove every prep in book.preps {
-    every tub in bowls {
-      if is_served(bowls, queue, :prep(prep.id), tub_gives(book, tub)) {
-        are_served_in_turn(bowls, :prep(prep.id), weighings)
-      }
-    }
-  } by {
-    queue_serves_in_turn(bowls, queue, :prep(prep.id), tub_gives(book, tub), weighings)
   }
 }

@@ -2,7 +2,7 @@
 part of serving
 
 // Whether they take as much of one kind of thing, row by row.
-pub spec fn draw_alike(bowls: [Bowl], others: [Bowl], kind: Kind) -> Bool {
+spec fn draw_alike(bowls: [Bowl], others: [Bowl], kind: Kind) -> Bool {
   differ_only_in_targets(bowls, others)
     and (every part: Part {
       total_drawn(bowls, kind, part) == total_drawn(others, kind, part)
@@ -14,7 +14,7 @@ pub spec fn draw_alike(bowls: [Bowl], others: [Bowl], kind: Kind) -> Bool {
     }
 }
 
-pub proof fn drawing_alike_is_served_alike(
+proof fn drawing_alike_is_served_alike(
   bowls: [Bowl],
   others: [Bowl],
   queue: [Turn],
@@ -52,14 +52,6 @@ proof fn drawing_alike_keeps_a_prep_served(
   }
 }
 
-pub spec fn no_tub_takes_another(book: Book, bowls: [Bowl]) -> Bool {
-  every prep in book.preps {
-    every tub in bowls {
-      tub.id.formula != prep.id or every row in tub.rows { row.line.kind is not :prep(_) }
-    }
-  }
-}
-
 // Serving one tub doesn't change how much any tub holds.
 proof fn tubs_give_as_much(book: Book, bowls: [Bowl], before: [Bowl], served: Id) {
   require no_tub_takes_another(book, before) and differ_only_in_targets(bowls, before)
@@ -69,4 +61,30 @@ proof fn tubs_give_as_much(book: Book, bowls: [Bowl], before: [Bowl], served: Id
       tub.id.formula != prep.id or tub_gives(book, bowls[at]) == tub_gives(book, tub)
     }
   }
+}
+
+proof fn serving_settles_the_rescues(
+  bowls: [Bowl],
+  rescued: [Bowl],
+  queue: [Turn],
+  planned: [Bowl],
+  weighings: [Weighing],
+) {
+  require differ_only_in_targets(bowls, rescued) and have_same_plans(rescued, planned)
+  require is_queue_of(bowls, queue) and is_in_order_of_need(rescued, queue, weighings)
+  require every bowl in rescued { is_rescued_by(bowl, weighings) }
+  require every bowl in bowls { has_all_from_the_stores(bowl) }
+  claim are_settled(bowls, queue, planned, weighings)
+
+  rationing_keeps_the_order(bowls, rescued, queue, weighings)
+  prove every at, bowl in bowls { asks_for_its_formula(bowl.rows) } by {
+    rationing_keeps_what_is_asked(bowl, rescued[at])
+  }
+
+  prove every bowl in bowls { holds_all_that_is_written(bowl, weighings) }
+}
+
+proof fn rationing_keeps_what_is_asked(bowl: Bowl, other: Bowl) {
+  require differs_only_in_targets(bowl, other) and asks_for_its_formula(other.rows)
+  claim asks_for_its_formula(bowl.rows)
 }
