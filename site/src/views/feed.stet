@@ -3,7 +3,7 @@ import icons { Icon }
 import ../rules/fields { cells_of }
 import ../rules/plan { usual_seed }
 import ../state/desk
-import ../working/forward { final_total, final_weight }
+import ../working/final_figures { final_total, final_weight }
 import ./bowl_card { BowlCard, Remainder }
 import ./entry { Entry }
 import ./number { Number }

@@ -3,8 +3,8 @@ import ../rules/bowls { BowlId }
 import ../rules/fields { cell_of }
 import ../state/desk
 import ../state/reading
+import ../working/final_figures { final_total, final_weight }
 import ../working/flow { Flow, Strand }
-import ../working/forward { final_total, final_weight }
 import ./loaf { Loaf }
 import ./marking { Stamp }
 import ./number { Number }

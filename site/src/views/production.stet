@@ -139,7 +139,7 @@ view Preps(are_levains: Bool) {
         if desk.book.is_marked(tub.id) {
           <Remainder kind={kind}/>
         } else {
-          <Number of={:needed(kind)}/> " needed, " <Number of={:left(kind)}/> " spare"
+          <Number of={:planned_from(kind)}/> " needed, " <Number of={:left(kind)}/> " spare"
         }
       </BowlCard>
     }

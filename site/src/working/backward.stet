@@ -18,16 +18,16 @@ import ../rules/promises/sharing {
 import ../rules/promises/stages { has_its_loads, is_in_stages, is_laid_out, is_planned }
 import ../rules/rounding { is_rounded_part }
 import ./entered {
-  shows_bakehouse, shows_book, shows_boxes, shows_bread, shows_formula, shows_mark, shows_need,
-  shows_needs, shows_percents, shows_piece, shows_prep, shows_remainder, shows_row_need,
-  shows_short_in_plan, shows_shortages, shows_weight, shows_weights,
+  is_ready_to_share, shows_bakehouse, shows_book, shows_boxes, shows_bread, shows_formula,
+  shows_full_need, shows_mark, shows_percents, shows_piece, shows_planned_from, shows_prep,
+  shows_remainder, shows_short_in_plan, shows_shortages, shows_weight, shows_weights,
 }
 import ./figures { Figure }
 import ./ledger { Ledger, Step, at_most, constant, minus, over, plus, times }
 import ./made {
   enter_made, enter_made_load, enter_rest_of_order, loaves_of, mark_shows_its_bowl, shows_made_load,
 }
-import ./shares { enter_remainder, enter_short_bowl, need_of, shows_share }
+import ./shares { enter_remainder, enter_short_bowl, full_need_of, shows_share }
 import ./typed { enter_boxes, feed_place }
 
 pub fn enter_plan(edit ledger: Ledger, book: Book, bake: Bake) {
@@ -41,8 +41,8 @@ pub fn enter_plan(edit ledger: Ledger, book: Book, bake: Bake) {
   claim shows_shortages(ledger, book, bake.bowls)
   claim shows_boxes(ledger, bake.feed) and every bowl in bake.bowls { shows_boxes(ledger, bowl) }
   claim every bowl in bake.bowls { shows_weights(ledger, bowl) }
-  claim shows_need(ledger, bake, :starter)
-  claim every prep in book.preps { shows_need(ledger, bake, :prep(prep.id)) }
+  claim shows_planned_from(ledger, bake, :starter)
+  claim every prep in book.preps { shows_planned_from(ledger, bake, :prep(prep.id)) }
 
   for at, bread in book.breads {
     invariant ledger.keeps(old ledger)
@@ -60,7 +60,7 @@ pub fn enter_plan(edit ledger: Ledger, book: Book, bake: Bake) {
 
     // Only doughs draw on it, and their needs are all entered.
     prove every bowl in bake.bowls {
-      shows_needs(ledger, bowl) or every row in bowl.rows { row.line.kind != :prep(prep.id) }
+      is_ready_to_share(ledger, bowl) or every row in bowl.rows { row.line.kind != :prep(prep.id) }
     }
 
     enter_tub(edit ledger, book, bake, prep, takers)
@@ -78,7 +78,7 @@ pub fn enter_plan(edit ledger: Ledger, book: Book, bake: Bake) {
 spec fn shows_tub(ledger: Ledger, book: Book, bake: Bake, formula: Id) -> Bool {
   (every mark in book.marks { mark.bowl.formula != formula or shows_mark(ledger, mark) })
     and (has_made_tub(book, scooped_from(formula))
-      or shows_need(ledger, bake, scooped_from(formula)))
+      or shows_planned_from(ledger, bake, scooped_from(formula)))
 }
 
 fn enter_tub(edit ledger: Ledger, book: Book, bake: Bake, prep: Prep, takers: [Bowl]) {
@@ -90,7 +90,8 @@ fn enter_tub(edit ledger: Ledger, book: Book, bake: Bake, prep: Prep, takers: [B
   proved require shows_bakehouse(ledger, book) and shows_prep(ledger, prep)
   proved require every bowl in bake.bowls {
     is_blank_if_made(book, bowl)
-      and (shows_needs(ledger, bowl) or every row in bowl.rows { row.line.kind != :prep(prep.id) })
+      and (is_ready_to_share(ledger, bowl)
+        or every row in bowl.rows { row.line.kind != :prep(prep.id) })
   }
 
   claim ledger.keeps(old ledger)
@@ -101,7 +102,7 @@ fn enter_tub(edit ledger: Ledger, book: Book, bake: Bake, prep: Prep, takers: [B
   ledger.turn_to(prep.name)
   if book.mark_of(tub.id) is some(mark) {
     enter_made(edit ledger, mark)
-    prove is_as_marked(mark, tub) and shows_needs(ledger, tub)
+    prove is_as_marked(mark, tub) and is_ready_to_share(ledger, tub)
   } else {
     prove not has_made_tub(book, :prep(prep.id))
     enter_prep(edit ledger, book, prep, tub, takers)
@@ -112,7 +113,7 @@ fn enter_starter(edit ledger: Ledger, book: Book, bake: Bake, takers: [Bowl]) {
   proved require is_well_formed(book) and is_planned(book, bake) and shows_book(ledger, book)
   proved require keeps_within_made_tubs(book, bake.bowls) and is_permutation(takers, bake.bowls)
   proved require is_blank_if_made(book, bake.feed)
-    and every bowl in bake.bowls { shows_needs(ledger, bowl) }
+    and every bowl in bake.bowls { is_ready_to_share(ledger, bowl) }
   claim ledger.keeps(old ledger)
     and shows_weights(ledger, bake.feed)
     and shows_tub(ledger, book, bake, starter_id)
@@ -131,14 +132,15 @@ fn enter_starter(edit ledger: Ledger, book: Book, bake: Bake, takers: [Bowl]) {
 // The weights in a bowl that goes short have had to wait until every bowl's need was entered.
 fn enter_shortages(edit ledger: Ledger, book: Book, bowls: [Bowl], takers: [Bowl]) {
   proved require keeps_within_made_tubs(book, bowls) and is_permutation(takers, bowls)
-  proved require shows_bakehouse(ledger, book) and every bowl in bowls { shows_needs(ledger, bowl) }
+  proved require shows_bakehouse(ledger, book)
+    and every bowl in bowls { is_ready_to_share(ledger, bowl) }
   proved require every bowl in bowls { shows_boxes(ledger, bowl) }
   proved require every tub in book.marks { not is_a_tub(book, tub) or shows_mark(ledger, tub) }
   claim ledger.keeps(old ledger) and shows_shortages(ledger, book, bowls)
   claim every bowl in bowls { shows_weights(ledger, bowl) }
   claim every kind: Kind {
     not has_made_tub(book, kind)
-      or ledger.shown(:needed(kind)) == total_drawn(bowls, kind, :planned)
+      or ledger.shown(:planned_from(kind)) == total_drawn(bowls, kind, :planned)
   }
 
   tubs = book.made_tubs()
@@ -169,17 +171,19 @@ fn enter_shortages(edit ledger: Ledger, book: Book, bowls: [Bowl], takers: [Bowl
   for at, tub in tubs {
     invariant ledger.keeps(weighed)
     invariant every done in tubs[..at] {
-      ledger.shown(:needed(scooped_from(done.bowl.formula)))
+      ledger.shown(:planned_from(scooped_from(done.bowl.formula)))
         == total_drawn(bowls, scooped_from(done.bowl.formula), :planned)
     }
 
     ledger.turn_to_bowl(tub.bowl)
-    enter_need(edit ledger, scooped_from(tub.bowl.formula), "Taken or planned for", takers)
+    enter_planned_from(edit ledger, scooped_from(tub.bowl.formula), "Taken or planned for", takers)
   }
 }
 
 spec fn shows_bowls_of(ledger: Ledger, bake: Bake, formula: Id) -> Bool {
-  every bowl in bake.bowls { bowl.id.formula != formula or shows_needs(ledger, bowl) }
+  every bowl in bake.bowls {
+    bowl.id.formula != formula or is_ready_to_share(ledger, bowl)
+  }
 }
 
 fn in_book_order(book: Book, bowls: [Bowl]) -> List<Bowl> {
@@ -216,7 +220,7 @@ fn enter_bread(edit ledger: Ledger, book: Book, bake: Bake, bread: Bread) {
   prove every load in loads { bake.bowls.has(load) and is_load_in(book, bread, load) }
   prove every load in loads {
     every mark in book.marks {
-      if is_as_marked(mark, load) { shows_needs(ledger, load) }
+      if is_as_marked(mark, load) { is_ready_to_share(ledger, load) }
     }
   } by {
     mark_shows_its_bowl(ledger, mark, load)
@@ -225,7 +229,7 @@ fn enter_bread(edit ledger: Ledger, book: Book, bake: Bake, bread: Bread) {
   spec ordered = ledger
   for at, load in loads {
     invariant ledger.keeps(ordered)
-    invariant every done in loads[..at] { shows_needs(ledger, done) }
+    invariant every done in loads[..at] { is_ready_to_share(ledger, done) }
 
     if book.is_marked(load.id) { continue }
     ledger.turn_to(load_name(bread, load.id, loads.size))
@@ -301,7 +305,7 @@ fn enter_load(edit ledger: Ledger, book: Book, bread: Bread, load: Bowl, rest: (
   proved require shows_piece(ledger, book, bread) and is_load_of(book, bread, load)
   proved require shows_bakehouse(ledger, book) and shows_bread(ledger, bread)
   proved require shows_rest(ledger, book, bread, rest) and makes_up_its_weight(load)
-  claim ledger.keeps(old ledger) and shows_needs(ledger, load)
+  claim ledger.keeps(old ledger) and is_ready_to_share(ledger, load)
 
   loaves = (load.total - book.bowl_scrapings) / plan.piece_weight(bread)
   spreading = [plus(rest.0), over(rest.1)]
@@ -312,11 +316,11 @@ fn enter_load(edit ledger: Ledger, book: Book, bread: Bread, load: Bowl, rest: (
 }
 
 fn enter_prep(edit ledger: Ledger, book: Book, prep: Prep, tub: Bowl, takers: [Bowl]) {
-  claim ledger.shown(:needed(:prep(prep.id))) == total_drawn(takers, :prep(prep.id), :planned)
+  claim ledger.shown(:planned_from(:prep(prep.id))) == total_drawn(takers, :prep(prep.id), :planned)
   proved require shows_bakehouse(ledger, book) and shows_draws(ledger, takers, :prep(prep.id))
   proved require covers_its_doughs(book, prep, tub, takers)
   proved require shows_prep(ledger, prep) and is_tub_of(prep, tub) and makes_up_its_weight(tub)
-  claim ledger.keeps(old ledger) and shows_needs(ledger, tub)
+  claim ledger.keeps(old ledger) and is_ready_to_share(ledger, tub)
 
   var steps = enter_demand(edit ledger, prep.id, :prep(prep.id), takers)
 
@@ -327,7 +331,7 @@ fn enter_prep(edit ledger: Ledger, book: Book, prep: Prep, tub: Bowl, takers: [B
 }
 
 fn enter_feed(edit ledger: Ledger, book: Book, feed: Bowl, takers: [Bowl]) {
-  claim ledger.shown(:needed(:starter)) == total_drawn(takers, :starter, :planned)
+  claim ledger.shown(:planned_from(:starter)) == total_drawn(takers, :starter, :planned)
   proved require shows_bakehouse(ledger, book) and shows_draws(ledger, takers, :starter)
   proved require covers_its_levains(book, feed, takers)
   proved require shows_formula(ledger, starter_id, book.starter.lines) and is_feed_of(book, feed)
@@ -368,7 +372,7 @@ spec fn shows_draws(ledger: Ledger, takers: [Bowl], kind: Kind) -> Bool {
 fn enter_demand(edit ledger: Ledger, formula: Id, kind: Kind, takers: [Bowl]) -> List<Step> {
   spec needed = total_drawn(takers, kind, :planned)
   proved require shows_draws(ledger, takers, kind)
-  claim ledger.shown(:needed(kind)) == needed
+  claim ledger.shown(:planned_from(kind)) == needed
   claim every spare: Allowance {
     if (old ledger).shown(:typed(:spare(formula))) == spare {
       ledger.shown(:margin(kind)) == with_margin(needed, spare) - needed
@@ -380,19 +384,24 @@ fn enter_demand(edit ledger: Ledger, formula: Id, kind: Kind, takers: [Bowl]) ->
     ledger.comes_to(result, needed + margin + scrapings)
   }
 
-  claim result == [plus(:needed(kind)), plus(:margin(kind)), plus(:typed(:tub_scrapings))]
+  claim result == [plus(:planned_from(kind)), plus(:margin(kind)), plus(:typed(:tub_scrapings))]
   claim ledger.keeps(old ledger)
 
   name = if kind == :starter { "Needed by the levains" } else { "Needed by the doughs" }
-  enter_need(edit ledger, kind, name, takers)
-  ledger.work(:margin(kind), "Margin", [plus(:needed(kind)), times(:typed(:spare(formula)))], :up)
-  [plus(:needed(kind)), plus(:margin(kind)), plus(:typed(:tub_scrapings))]
+  enter_planned_from(edit ledger, kind, name, takers)
+  ledger.work(
+    :margin(kind),
+    "Margin",
+    [plus(:planned_from(kind)), times(:typed(:spare(formula)))],
+    :up,
+  )
+  [plus(:planned_from(kind)), plus(:margin(kind)), plus(:typed(:tub_scrapings))]
 }
 
-fn enter_need(edit ledger: Ledger, kind: Kind, name: Str, takers: [Bowl]) {
+fn enter_planned_from(edit ledger: Ledger, kind: Kind, name: Str, takers: [Bowl]) {
   proved require shows_draws(ledger, takers, kind)
   claim ledger.keeps(old ledger)
-    and ledger.shown(:needed(kind)) == total_drawn(takers, kind, :planned)
+    and ledger.shown(:planned_from(kind)) == total_drawn(takers, kind, :planned)
 
   var weights = List<Step>()
   for at, bowl in takers {
@@ -408,7 +417,7 @@ fn enter_need(edit ledger: Ledger, kind: Kind, name: Str, takers: [Bowl]) {
     }
   }
 
-  ledger.work(:needed(kind), name, weights)
+  ledger.work(:planned_from(kind), name, weights)
 }
 
 fn enter_formula_weights(
@@ -427,17 +436,23 @@ fn enter_formula_weights(
 
   proved require shows_percents(ledger, rows) and (bowl.is_short_in_plan() or is_in_full(rows))
   claim ledger.keeps(old ledger)
-  claim every row in rows { shows_row_need(ledger, bowl, row) }
+  claim every row in rows { shows_full_need(ledger, bowl, row) }
 
   is_short = bowl.is_short_in_plan()
   for at, row in rows {
     invariant ledger.keeps(old ledger)
-    invariant every done in rows[..at] { shows_row_need(ledger, bowl, done) }
+    invariant every done in rows[..at] { shows_full_need(ledger, bowl, done) }
 
     if is_short and not row.line.kind.is_from_tub() { continue }
     name = if row.short_in_plan() > 0 { "{row.line.name} needed" } else { row.line.name }
     steps = [plus(total), times(:typed(:percent(row.line.id))), over(whole)]
-    ledger.record(need_of(bowl, row), name, row.planned + row.short_in_plan(), steps, :to_add_up)
+    ledger.record(
+      full_need_of(bowl, row),
+      name,
+      row.planned + row.short_in_plan(),
+      steps,
+      :to_add_up,
+    )
   }
 }
 

@@ -78,15 +78,15 @@ pub spec fn shows_percents(ledger: Ledger, rows: [Row]) -> Bool {
 }
 
 // All that's known of a bowl before the made tubs are shared out.
-pub spec fn shows_needs(ledger: Ledger, bowl: Bowl) -> Bool {
+pub spec fn is_ready_to_share(ledger: Ledger, bowl: Bowl) -> Bool {
   ledger.shown(:total(bowl.id)) == bowl.total
     and (shows_percents(ledger, bowl.rows) or not (bowl.has_writing() or bowl.is_short_in_plan()))
-    and every row in bowl.rows { shows_row_need(ledger, bowl, row) }
+    and every row in bowl.rows { shows_full_need(ledger, bowl, row) }
 }
 
-pub spec fn shows_row_need(ledger: Ledger, bowl: Bowl, row: Row) -> Bool {
+pub spec fn shows_full_need(ledger: Ledger, bowl: Bowl, row: Row) -> Bool {
   if row.short_in_plan() > 0 {
-    ledger.shown(:need(Cell { bowl: bowl.id, line: row.line.id }))
+    ledger.shown(:full_need(Cell { bowl: bowl.id, line: row.line.id }))
       == row.planned + row.short_in_plan()
   } else {
     shows_weight(ledger, bowl.id, row)
@@ -122,8 +122,8 @@ pub spec fn shows_weight(ledger: Ledger, bowl: BowlId, row: Row) -> Bool {
   ledger.shown(:weight(Cell { bowl, line: row.line.id })) == row.planned
 }
 
-pub spec fn shows_need(ledger: Ledger, bake: Bake, kind: Kind) -> Bool {
-  ledger.shown(:needed(kind)) == total_drawn(bake.bowls, kind, :planned)
+pub spec fn shows_planned_from(ledger: Ledger, bake: Bake, kind: Kind) -> Bool {
+  ledger.shown(:planned_from(kind)) == total_drawn(bake.bowls, kind, :planned)
 }
 
 pub spec fn shows_writing(ledger: Ledger, bowl: Bowl) -> Bool {

@@ -23,7 +23,7 @@ pub type Figure =
   | remainder(Kind)
   | asked(Kind)
   | tub_short(Kind)
-  | need(Cell)
+  | full_need(Cell)
   | short_in_plan(Cell)
   | from_stores(BowlId)
   | stores_percent(BowlId)
@@ -37,7 +37,7 @@ pub type Figure =
   | loaves(BowlId)
   | total(BowlId)
   | weight(Cell)
-  | needed(Kind)
+  | planned_from(Kind)
   | margin(Kind)
   | fresh_feed
   | fresh_percent

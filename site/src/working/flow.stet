@@ -2,7 +2,7 @@
 import ../rules/book { Book, Bread, Id }
 import ../rules/bowls { Bowl, BowlId }
 import ../rules/fields { Cell, cells_of }
-import ./forward { final_weight }
+import ./final_figures { final_weight }
 import ./sheet { Sheet }
 
 // `from` and `to` are percentages of the map's height.

@@ -3,7 +3,7 @@ import ../rules/book { Book, Kind }
 import ../rules/bowls { Bake, Bowl, BowlId, feed_id }
 import ../rules/fields { Cell, cell_of, cells_of }
 import ./figures { Figure, Mix, Traced }
-import ./forward { final_total, final_weight }
+import ./final_figures { final_total, final_weight }
 import ./ledger { Ledger, Step, minus, over, plus, times }
 
 pub fn enter_hydration(edit ledger: Ledger, book: Book, bake: Bake) {

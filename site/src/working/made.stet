@@ -9,7 +9,7 @@ import ../rules/promises/planning {
   fewest_loads, is_as_marked, loaves_made, rest_of_order, whole_loaves,
 }
 import ./entered {
-  shows_bakehouse, shows_bread, shows_mark, shows_needs, shows_piece, shows_weights,
+  is_ready_to_share, shows_bakehouse, shows_bread, shows_mark, shows_piece, shows_weights,
 }
 import ./ledger { Ledger, constant, minus, not_below_zero, over, plus }
 
@@ -54,7 +54,7 @@ pub fn enter_made_load(edit ledger: Ledger, book: Book, bread: Bread, mark: Mark
 
 pub proof fn mark_shows_its_bowl(ledger: Ledger, mark: Mark, bowl: Bowl) {
   require shows_mark(ledger, mark) and is_as_marked(mark, bowl) and not bowl.has_writing()
-  claim shows_needs(ledger, bowl) and shows_weights(ledger, bowl)
+  claim is_ready_to_share(ledger, bowl) and shows_weights(ledger, bowl)
 }
 
 pub spec fn shows_made_load(ledger: Ledger, book: Book, bread: Bread, mark: Mark) -> Bool {

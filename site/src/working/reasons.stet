@@ -16,7 +16,7 @@ pub fn reason(figure: Figure, first: Figure?) -> Str? {
 table usual_reason(figure: Figure) -> Str? {
   :piece(_)                              => "A loaf loses water in the oven, so it goes in heavier than it’s sold."
   :most_per_load(_)                      => "A loaf is never split between two loads."
-  :weight(_) or :need(_)                 => "Its share of the bowl is its share of the whole formula."
+  :weight(_) or :full_need(_)            => "Its share of the bowl is its share of the whole formula."
   :from_stores(_)                        => "A bowl that goes short still makes its full weight."
   :remainder(_)                          => "What made bowls took, what’s in a box that’s over its share, and any starter that’s kept back or to sell, comes off first."
   :asked(_)                              => "A box that’s over its share keeps what it holds, so it isn’t counted here."

@@ -8,7 +8,7 @@ import ../rules/promises/supplies { beyond }
 import ../rules/rounding { is_rounded_part }
 import ./arithmetic { Exact }
 import ./entered {
-  shows_bakehouse, shows_boxes, shows_mark, shows_needs, shows_percents, shows_remainder,
+  is_ready_to_share, shows_bakehouse, shows_boxes, shows_mark, shows_percents, shows_remainder,
   shows_short_in_plan, shows_weight, shows_weights, shows_written,
 }
 import ./figures { Figure }
@@ -16,14 +16,17 @@ import ./ledger { Ledger, Step, at_most, minus, not_below_zero, over, plus, time
 import ./sums { has_sources, later_entries_change_no_sum, value_in }
 
 // The figure for a row's part of its formula, which is its weight unless it goes short.
-pub fn need_of(bowl: Bowl, row: Row) -> Figure {
-  if row.short_in_plan() > 0 { :need(cell_of(bowl, row)) } else { :weight(cell_of(bowl, row)) }
+pub fn full_need_of(bowl: Bowl, row: Row) -> Figure {
+  if row.short_in_plan() > 0 { :full_need(cell_of(bowl, row)) } else { :weight(cell_of(bowl, row)) }
 }
 
 pub fn enter_remainder(edit ledger: Ledger, book: Book, tub: Mark, takers: [Bowl]) {
   spec supply = made_tub_gives(book, tub)
   proved require shows_bakehouse(ledger, book) and shows_mark(ledger, tub)
-  proved require every bowl in takers { shows_needs(ledger, bowl) and shows_boxes(ledger, bowl) }
+  proved require every bowl in takers {
+    is_ready_to_share(ledger, bowl) and shows_boxes(ledger, bowl)
+  }
+
   proved require every bowl in takers {
     every row in bowl.rows {
       row.draw(scooped_from(tub.bowl.formula), :short_over_share) == 0 or row.written == row.planned
@@ -56,7 +59,7 @@ pub fn enter_remainder(edit ledger: Ledger, book: Book, tub: Mark, takers: [Bowl
 
       if row.line.kind != kind { continue }
       if row.is_sharing() {
-        needs.push(plus(need_of(bowl, row)))
+        needs.push(plus(full_need_of(bowl, row)))
       } else if row.is_made() {
         left.push(minus(:weight(cell_of(bowl, row))))
       } else if row.written is not none {
@@ -80,7 +83,10 @@ fn enter_tub_short(edit ledger: Ledger, kind: Kind, takers: [Bowl]) {
   spec short = beyond_shares + total_drawn(takers, kind, :short_over_share)
   proved require ledger.shown(:remainder(kind)) is not none
     and ledger.shown(:asked(kind)) is not none
-  proved require every bowl in takers { shows_needs(ledger, bowl) and shows_boxes(ledger, bowl) }
+  proved require every bowl in takers {
+    is_ready_to_share(ledger, bowl) and shows_boxes(ledger, bowl)
+  }
+
   proved require every bowl in takers {
     every row in bowl.rows {
       row.draw(kind, :short_over_share) == 0 or row.written == row.planned
@@ -109,7 +115,7 @@ fn enter_tub_short(edit ledger: Ledger, kind: Kind, takers: [Bowl]) {
       )
 
       if row.draw(kind, :short_over_share) == 0 { continue }
-      steps.push(plus(:need(cell_of(bowl, row))))
+      steps.push(plus(:full_need(cell_of(bowl, row))))
       steps.push(minus(:typed(:written(cell_of(bowl, row)))))
     }
   }
@@ -120,7 +126,7 @@ fn enter_tub_short(edit ledger: Ledger, kind: Kind, takers: [Bowl]) {
 // Enters the weights that aren't their part of the formula.
 pub fn enter_short_bowl(edit ledger: Ledger, bowl: Bowl) {
   proved require bowl.is_short_in_plan()
-    and shows_needs(ledger, bowl)
+    and is_ready_to_share(ledger, bowl)
     and shows_boxes(ledger, bowl)
     and stores_make_up_the_rest(bowl.total, bowl.rows)
   proved require every row in bowl.rows { row.short_in_plan() == 0 or shows_share(ledger, row) }
@@ -168,18 +174,18 @@ spec fn shows_short_row(ledger: Ledger, bowl: Bowl, row: Row) -> Bool {
 fn enter_short_row(edit ledger: Ledger, bowl: Bowl, row: Row) {
   proved require shows_share(ledger, row)
     and shows_written(ledger, cell_of(bowl, row), row)
-    and ledger.shown(:need(cell_of(bowl, row))) == row.planned + row.short_in_plan()
+    and ledger.shown(:full_need(cell_of(bowl, row))) == row.planned + row.short_in_plan()
   claim ledger.keeps(old ledger) and shows_short_row(ledger, bowl, row)
 
   (cell, kind, name) = (cell_of(bowl, row), row.line.kind, row.line.name)
   if row.is_over_share {
     ledger.record(:weight(cell), name, row.planned, [plus(:typed(:written(cell)))])
   } else {
-    steps = [plus(:remainder(kind)), not_below_zero(), times(:need(cell)), over(:asked(kind))]
+    steps = [plus(:remainder(kind)), not_below_zero(), times(:full_need(cell)), over(:asked(kind))]
     ledger.record(:weight(cell), name, row.planned, steps, :to_add_up)
   }
 
-  missing = [plus(:need(cell)), minus(:weight(cell))]
+  missing = [plus(:full_need(cell)), minus(:weight(cell))]
   ledger.record(:short_in_plan(cell), "{name} short in the plan", row.short_in_plan(), missing)
 }
 

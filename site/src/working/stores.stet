@@ -4,7 +4,7 @@ import ../rules/book { Book }
 import ../rules/bowls { Bake }
 import ../rules/fields { cell_of }
 import ./figures { Figure }
-import ./forward { final_weight }
+import ./final_figures { final_weight }
 import ./ledger { Ledger, Step, plus }
 
 data Pile { name: Text, steps: List<Step> = [], unmade: List<Step> = [] }
