@@ -172,6 +172,8 @@ pub type Part =
   | extra             // What a rescue adds.
   | under             // What a top-up asks for.
   | short_in_top_up   // As much of that as can't be had.
+  | short_of_need     // That, and what it's short in the plan.
+  | in_bowl           // What's written, or else what's planned.
   | poured            // What's certainly in the bowl by now.
   | taken             // What a made bowl holds, or a box that's over its share.
   | short_over_share  // What such a box is still short of its need.
@@ -188,6 +190,8 @@ pub fn Row.draw(self, kind: Kind, part: Part) -> Int {
     :extra => @extra()
     :under => @underpour()
     :short_in_top_up => @short_in_top_up()
+    :short_of_need => @short_of_need()
+    :in_bowl => @in_bowl()
     :taken => if @is_sharing() { 0 } else { @known_weight() }
     :short_over_share => if @is_over_share { @short_in_plan() } else { 0 }
     :asked => if @is_sharing() { @needed else 0 } else { 0 }
@@ -218,6 +222,7 @@ pub proof fn draws_make_up_the_target(row: Row, kind: Kind) {
     }
 
   claim row.draw(row.line.kind, :under) == max(0, row.planned - (row.written else row.planned))
+  claim row.draw(row.line.kind, :in_bowl) == (row.written else row.planned)
   claim row.draw(row.line.kind, :poured)
     == if row.needed is none { row.planned } else { row.written else 0 }
 }
@@ -246,6 +251,16 @@ pub spec fn rows_drawn(rows: [Row], kind: Kind, part: Part) -> Int {
   claim result >= 0
 
   rows.sum(row => row.draw(kind, part))
+}
+
+pub proof fn bowls_hold_their_draws(bowls: [Bowl], kind: Kind) {
+  spec spoken_for = total_drawn(bowls, kind, :planned) + total_drawn(bowls, kind, :over)
+  claim total_drawn(bowls, kind, :in_bowl) == spoken_for - total_drawn(bowls, kind, :under)
+
+  prove every bowl in bowls {
+    rows_drawn(bowl.rows, kind, :in_bowl) + rows_drawn(bowl.rows, kind, :under)
+      == rows_drawn(bowl.rows, kind, :planned) + rows_drawn(bowl.rows, kind, :over)
+  }
 }
 
 pub proof fn no_row_draws_any(bowls: [Bowl], kind: Kind, part: Part) {

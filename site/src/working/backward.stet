@@ -3,7 +3,7 @@ import ../rules/amounts { Amount }
 import ../rules/book {
   Allowance, Book, Bread, Id, Kind, Prep, hundred_percent, is_well_formed, starter_id,
 }
-import ../rules/bowls { Bake, Bowl, BowlId, Row, rows_drawn, total_drawn }
+import ../rules/bowls { Bake, Bowl, BowlId, Row, total_drawn }
 import ../rules/fields { cell_of }
 import ../rules/marks { Mark, scooped_from }
 import ../rules/plan
@@ -27,7 +27,9 @@ import ./ledger { Ledger, Step, at_most, constant, minus, over, plus, times }
 import ./made {
   enter_made, enter_made_load, enter_rest_of_order, loaves_of, mark_shows_its_bowl, shows_made_load,
 }
-import ./shares { enter_remainder, enter_short_bowl, full_need_of, shows_share }
+import ./row_figures { full_need }
+import ./shares { enter_remainder, enter_short_bowl, shows_share }
+import ./tallies { tallied }
 import ./typed { enter_boxes, feed_place }
 
 pub fn enter_plan(edit ledger: Ledger, book: Book, bake: Bake) {
@@ -403,21 +405,7 @@ fn enter_planned_from(edit ledger: Ledger, kind: Kind, name: Str, takers: [Bowl]
   claim ledger.keeps(old ledger)
     and ledger.shown(:planned_from(kind)) == total_drawn(takers, kind, :planned)
 
-  var weights = List<Step>()
-  for at, bowl in takers {
-    invariant ledger.comes_to(weights, total_drawn(takers[..at], kind, :planned))
-
-    for count, row in bowl.rows {
-      invariant ledger.comes_to(
-        weights,
-        total_drawn(takers[..at], kind, :planned) + rows_drawn(bowl.rows[..count], kind, :planned),
-      )
-
-      if row.line.kind == kind { weights.push(plus(:weight(cell_of(bowl, row)))) }
-    }
-  }
-
-  ledger.work(:planned_from(kind), name, weights)
+  ledger.work(:planned_from(kind), name, tallied(ledger, [], :plus_planned, takers, kind))
 }
 
 fn enter_formula_weights(
@@ -447,7 +435,7 @@ fn enter_formula_weights(
     name = if row.short_in_plan() > 0 { "{row.line.name} needed" } else { row.line.name }
     steps = [plus(total), times(:typed(:percent(row.line.id))), over(whole)]
     ledger.record(
-      full_need_of(bowl, row),
+      full_need(cell_of(bowl, row), row),
       name,
       row.planned + row.short_in_plan(),
       steps,

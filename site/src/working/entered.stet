@@ -168,6 +168,10 @@ pub spec fn shows_top_up(ledger: Ledger, cell: Cell, row: Row) -> Bool {
   row.short_in_top_up() == 0 or ledger.shown(:top_up(cell)) == row.to_add()
 }
 
+pub spec fn shows_short_in_top_up(ledger: Ledger, cell: Cell, row: Row) -> Bool {
+  row.short_in_top_up() == 0 or ledger.shown(:short_in_top_up(cell)) == row.short_in_top_up()
+}
+
 // What's spare before any rescue, and what's left after them. Both are below zero if it's
 // overdrawn.
 pub spec fn shows_spare(ledger: Ledger, bowls: [Bowl], kind: Kind, supply: Int) -> Bool {

@@ -7,8 +7,7 @@ import ./entered {
 }
 import ./figures { Figure }
 import ./ledger { Ledger, Step, minus, not_below_zero, over, plus }
-import ./queue { spoken_for }
-import ./top_ups { in_bowl }
+import ./row_figures { in_bowl, spoken_for }
 
 pub fn enter_outcome(edit ledger: Ledger, book: Book, bowl: Bowl) {
   proved require is_ready_for_outcome(ledger, bowl)

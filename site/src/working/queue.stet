@@ -3,11 +3,12 @@ import ../rules/additions/turns { Spot, Turn, asked_of, given_to, is_from, is_qu
 import ../rules/amounts { Amount }
 import ../rules/book { Kind }
 import ../rules/bowls { Bowl, Row, rows_drawn }
-import ../rules/fields { Cell, cell_of }
+import ../rules/fields { cell_of }
 import ../rules/promises/queueing { are_given_their_turns }
 import ./entered { shows_extras, shows_weights, shows_writing }
 import ./figures { Figure }
 import ./ledger { Ledger, Step, at_most, constant, minus, not_below_zero, over, plus, times }
+import ./row_figures { spoken_for }
 import ./sums { later_entries_change_no_sum, value_in }
 
 pub fn enter_queue(edit ledger: Ledger, bowls: [Bowl], queue: [Turn], kind: Kind) {
@@ -51,10 +52,6 @@ spec fn shows_turns(
 
 fn ration_of(bowl: Bowl, turn: Turn) -> Figure {
   :ration(cell_of(bowl, bowl.rows[turn.spot.row]), turn.since)
-}
-
-pub fn spoken_for(cell: Cell, row: Row) -> Figure {
-  if row.is_overpoured() { :typed(:written(cell)) } else { :weight(cell) }
 }
 
 // `left` has a line for what's spare, and one for each turn before this.

@@ -1,14 +1,14 @@
 // Explains what's spare of a tub, and which top-ups and rescues get it.
 import ../rules/additions/turns { Turn, is_queue_of }
 import ../rules/book { Kind }
-import ../rules/bowls { Bowl, BowlId, drawn, no_row_draws_any, rows_drawn, total_drawn }
-import ../rules/fields { cell_of }
+import ../rules/bowls { Bowl, BowlId, drawn, no_row_draws_any, total_drawn }
 import ../rules/promises/supplies { is_served, spare_of }
 import ./entered { shows_extras, shows_top_ups, shows_weights, shows_writing }
 import ./figures { Figure }
 import ./ledger { Ledger, Step, minus, plus }
 import ./queue { enter_extras, enter_queue }
 import ./sums { later_entries_change_no_sum, value_in }
+import ./tallies { tallied }
 import ./top_ups { enter_top_ups }
 
 // Enters what's spare of one kind of thing, who gets it, and what's left. `supply` comes to what
@@ -39,7 +39,7 @@ pub fn enter_rations(
     proof no_row_draws_any(bowls, kind, :short_in_top_up)
     unplanned = supply + [minus(planned)]
     prove ledger.comes_to(unplanned, in_all - total_drawn(bowls, kind, :planned))
-    less_overpours(ledger, unplanned, bowls, kind)
+    tallied(ledger, unplanned, :less_over, bowls, kind)
   }
 
   spec topped = ledger
@@ -69,30 +69,4 @@ pub spec fn shows_rations(ledger: Ledger, bowls: [Bowl], kind: Kind) -> Bool {
   every bowl in bowls {
     shows_top_ups(ledger, bowl, kind) and shows_extras(ledger, bowl, kind)
   }
-}
-
-// Takes each overpour of this kind off `supply`. Only the claims read `ledger`.
-fn less_overpours(ledger: Ledger, supply: [Step], bowls: [Bowl], kind: Kind) -> List<Step> {
-  spec unplanned = value_in(ledger.entries, supply).top
-  proved require ledger.comes_to(supply, unplanned)
-  proved require every bowl in bowls { shows_writing(ledger, bowl) }
-  claim ledger.comes_to(result, unplanned - total_drawn(bowls, kind, :over))
-
-  var steps: List<Step> = supply
-  for at, bowl in bowls {
-    for count, row in bowl.rows {
-      invariant ledger.comes_to(
-        steps,
-        unplanned
-          - total_drawn(bowls[..at], kind, :over)
-          - rows_drawn(bowl.rows[..count], kind, :over),
-      )
-
-      if row.line.kind == kind and row.is_overpoured() {
-        steps.push(minus(:overpour(cell_of(bowl, row))))
-      }
-    }
-  }
-
-  steps
 }

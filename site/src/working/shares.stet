@@ -1,6 +1,6 @@
 // Explains what a made tub has left, and the weights in the bowls that go short of it.
 import ../rules/book { Book, Kind }
-import ../rules/bowls { Bowl, Row, rows_drawn, total_drawn }
+import ../rules/bowls { Bowl, Row, total_drawn }
 import ../rules/fields { cell_of }
 import ../rules/marks { Mark, scooped_from }
 import ../rules/promises/sharing { made_tub_gives, stores_make_up_the_rest }
@@ -11,14 +11,9 @@ import ./entered {
   is_ready_to_share, shows_bakehouse, shows_boxes, shows_mark, shows_percents, shows_remainder,
   shows_short_in_plan, shows_weight, shows_weights, shows_written,
 }
-import ./figures { Figure }
 import ./ledger { Ledger, Step, at_most, minus, not_below_zero, over, plus, times }
 import ./sums { has_sources, later_entries_change_no_sum, value_in }
-
-// The figure for a row's part of its formula, which is its weight unless it goes short.
-pub fn full_need_of(bowl: Bowl, row: Row) -> Figure {
-  if row.short_in_plan() > 0 { :full_need(cell_of(bowl, row)) } else { :weight(cell_of(bowl, row)) }
-}
+import ./tallies { tallied }
 
 pub fn enter_remainder(edit ledger: Ledger, book: Book, tub: Mark, takers: [Bowl]) {
   spec supply = made_tub_gives(book, tub)
@@ -40,34 +35,8 @@ pub fn enter_remainder(edit ledger: Ledger, book: Book, tub: Mark, takers: [Bowl
   var left: List<Step> = [plus(:total(tub.bowl)), minus(:typed(:tub_scrapings)), not_below_zero()]
   if kind == :starter { left.push(minus(:typed(:kept))) }
   if kind == :starter and book.starter.to_sell > 0 { left.push(minus(:typed(:to_sell))) }
-  var needs = List<Step>()
-  for at, bowl in takers {
-    invariant ledger.comes_to(left, supply - total_drawn(takers[..at], kind, :taken))
-    invariant ledger.comes_to(needs, total_drawn(takers[..at], kind, :asked))
-
-    for count, row in bowl.rows {
-      invariant ledger.comes_to(
-        left,
-        supply
-          - total_drawn(takers[..at], kind, :taken)
-          - rows_drawn(bowl.rows[..count], kind, :taken),
-      )
-      invariant ledger.comes_to(
-        needs,
-        total_drawn(takers[..at], kind, :asked) + rows_drawn(bowl.rows[..count], kind, :asked),
-      )
-
-      if row.line.kind != kind { continue }
-      if row.is_sharing() {
-        needs.push(plus(full_need_of(bowl, row)))
-      } else if row.is_made() {
-        left.push(minus(:weight(cell_of(bowl, row))))
-      } else if row.written is not none {
-        left.push(minus(:typed(:written(cell_of(bowl, row)))))
-      }
-    }
-  }
-
+  left = tallied(ledger, left, :less_taken, takers, kind)
+  needs = tallied(ledger, [], :plus_asked, takers, kind)
   spec before = ledger
   ledger.turn_to_bowl(tub.bowl)
   ledger.work(:remainder(kind), "Left for unmade bowls", left)
@@ -100,26 +69,7 @@ fn enter_tub_short(edit ledger: Ledger, kind: Kind, takers: [Bowl]) {
     steps = [plus(:asked(kind)), minus(:remainder(kind)), at_most(:asked(kind))]
   }
 
-  for at, bowl in takers {
-    invariant ledger.comes_to(
-      steps,
-      beyond_shares + total_drawn(takers[..at], kind, :short_over_share),
-    )
-
-    for count, row in bowl.rows {
-      invariant ledger.comes_to(
-        steps,
-        beyond_shares
-          + total_drawn(takers[..at], kind, :short_over_share)
-          + rows_drawn(bowl.rows[..count], kind, :short_over_share),
-      )
-
-      if row.draw(kind, :short_over_share) == 0 { continue }
-      steps.push(plus(:full_need(cell_of(bowl, row))))
-      steps.push(minus(:typed(:written(cell_of(bowl, row)))))
-    }
-  }
-
+  steps = tallied(ledger, steps, :plus_short_over_share, takers, kind)
   if not steps.is_empty() { ledger.work(:tub_short(kind), "Short", steps) }
 }
 

@@ -1,13 +1,14 @@
 // Explains how short the other bowls go, for a card that says that a tub won't stretch to them.
 import ../rules/additions/stretch { any_is_short_of_need, is_rescued_in_full }
 import ../rules/book { Book, Kind }
-import ../rules/bowls { Bowl, BowlId, feed_id }
+import ../rules/bowls { Bowl, BowlId, feed_id, rows_drawn }
 import ../rules/fields { cell_of }
 import ./entered {
-  rows_short_of_need, shows_others_short, shows_outcome, shows_short_in_plan, shows_weights,
+  rows_short_of_need, shows_others_short, shows_outcome, shows_short_in_plan, shows_short_in_top_up,
+  shows_weights,
 }
-import ./ledger { Ledger, Step, minus, plus }
-import ./sums { later_entries_change_no_sum, value_in }
+import ./ledger { Ledger, minus, plus }
+import ./tallies { tallied }
 
 pub fn enter_others_short(edit ledger: Ledger, book: Book, bowls: [Bowl]) {
   proved require every bowl in bowls { is_entered(ledger, bowl) }
@@ -36,45 +37,42 @@ fn enter_others_short_of(edit ledger: Ledger, tub: BowlId, kind: Kind, bowls: [B
     return
   }
 
-  var steps = List<Step>()
   for at, bowl in bowls {
     invariant ledger.keeps(old ledger)
-    invariant ledger.comes_to(steps, bowls[..at].sum(done => rows_short_of_need(done.rows, kind)))
+    invariant every done in bowls[..at] { shows_short_top_ups(ledger, done, kind) }
 
-    enter_short_of_need(edit ledger, bowl, kind, edit steps)
+    enter_short_top_ups(edit ledger, bowl, kind)
   }
 
-  spec before = ledger
   ledger.turn_to_bowl(tub)
-  proof later_entries_change_no_sum(ledger.entries, before.entries, steps)
+  steps = tallied(ledger, [], :plus_short_of_need, bowls, kind)
+  prove every bowl in bowls {
+    rows_drawn(bowl.rows, kind, :short_of_need) == rows_short_of_need(bowl.rows, kind)
+  }
+
   ledger.work(:others_short(kind), "Short in plans and top-ups", steps)
 }
 
-// Enters what a bowl's top-ups go short, and adds that to `steps` with what it's planned short.
-fn enter_short_of_need(edit ledger: Ledger, bowl: Bowl, kind: Kind, edit steps: List<Step>) {
-  spec so_far = value_in((old ledger).entries, old steps).top
-  proved require kind.is_from_tub() and is_entered(ledger, bowl) and ledger.comes_to(steps, so_far)
-  claim ledger.keeps(old ledger)
-    and ledger.comes_to(steps, so_far + rows_short_of_need(bowl.rows, kind))
+spec fn shows_short_top_ups(ledger: Ledger, bowl: Bowl, kind: Kind) -> Bool {
+  every row in bowl.rows {
+    row.line.kind != kind or shows_short_in_top_up(ledger, cell_of(bowl, row), row)
+  }
+}
+
+fn enter_short_top_ups(edit ledger: Ledger, bowl: Bowl, kind: Kind) {
+  proved require is_entered(ledger, bowl)
+  claim ledger.keeps(old ledger) and shows_short_top_ups(ledger, bowl, kind)
 
   for at, row in bowl.rows {
     invariant ledger.keeps(old ledger)
-    invariant ledger.comes_to(steps, so_far + rows_short_of_need(bowl.rows[..at], kind))
+    invariant every done in bowl.rows[..at] {
+      done.line.kind != kind or shows_short_in_top_up(ledger, cell_of(bowl, done), done)
+    }
 
-    if row.line.kind != kind { continue }
-    cell = cell_of(bowl, row)
-    if row.short_in_plan() > 0 { steps.push(plus(:short_in_plan(cell))) }
-    if row.short_in_top_up() == 0 { continue }
-    spec before = ledger
+    if row.draw(kind, :short_in_top_up) == 0 { continue }
+    (cell, name) = (cell_of(bowl, row), "{row.line.name} short in the top-up")
     ledger.turn_to_bowl(bowl.id)
     missing = [plus(:weight(cell)), minus(:target(cell))]
-    ledger.record(
-      :short_in_top_up(cell),
-      "{row.line.name} short in the top-up",
-      row.short_in_top_up(),
-      missing,
-    )
-    proof later_entries_change_no_sum(ledger.entries, before.entries, steps)
-    steps.push(plus(:short_in_top_up(cell)))
+    ledger.record(:short_in_top_up(cell), name, row.short_in_top_up(), missing)
   }
 }

@@ -1,14 +1,14 @@
 // Explains the top-ups at a tub that can't give them all.
 import ../rules/book { Kind }
-import ../rules/bowls { Bowl, BowlId, Row, rows_drawn, total_drawn }
+import ../rules/bowls { Bowl, BowlId, Row, bowls_hold_their_draws, rows_drawn, total_drawn }
 import ../rules/fields { Cell, cell_of }
 import ../rules/promises/supplies {
   are_topped_up_in_order, beyond, for_top_ups, is_topped_up, spare_of,
 }
 import ./entered { shows_actual, shows_top_up, shows_top_ups, shows_writing }
-import ./figures { Figure }
 import ./ledger { Ledger, Step, at_most, minus, not_below_zero, plus }
 import ./sums { later_entries_change_no_sum, value_in }
+import ./tallies { tallied }
 
 // Returns the steps for what's spare after them.
 pub fn enter_top_ups(
@@ -27,7 +27,8 @@ pub fn enter_top_ups(
   claim ledger.keeps(old ledger) and ledger.comes_to(result, spare_of(bowls, kind, in_all))
   claim every bowl in bowls { shows_top_ups(ledger, bowl, kind) }
 
-  steps = less_what_is_held(ledger, supply, bowls, kind)
+  steps = tallied(ledger, supply, :less_in_bowl, bowls, kind)
+  proof bowls_hold_their_draws(bowls, kind)
   ledger.turn_to_bowl(tub)
   ledger.work(:for_top_ups(kind), "Left for top-ups", steps)
   var left: List<Step> = [plus(:for_top_ups(kind))]
@@ -46,37 +47,6 @@ pub fn enter_top_ups(
 
 // What's `left` once top-ups that `asked` for so much have had what they can.
 spec fn after(left: Int, asked: Int) -> Int { left - min(asked, max(0, left)) }
-
-// Takes what each bowl holds of this kind off `supply`. Only the claims read `ledger`.
-fn less_what_is_held(ledger: Ledger, supply: [Step], bowls: [Bowl], kind: Kind) -> List<Step> {
-  spec in_all = value_in(ledger.entries, supply).top
-  proved require ledger.comes_to(supply, in_all)
-  proved require every bowl in bowls { shows_writing(ledger, bowl) }
-  claim ledger.comes_to(result, for_top_ups(bowls, kind, in_all))
-
-  var steps: List<Step> = supply
-  for at, bowl in bowls {
-    invariant ledger.comes_to(steps, for_top_ups(bowls[..at], kind, in_all))
-
-    for count, row in bowl.rows {
-      invariant ledger.comes_to(
-        steps,
-        for_top_ups(bowls[..at], kind, in_all)
-          - rows_drawn(bowl.rows[..count], kind, :planned)
-          - rows_drawn(bowl.rows[..count], kind, :over)
-          + rows_drawn(bowl.rows[..count], kind, :under),
-      )
-
-      if row.line.kind == kind { steps.push(minus(in_bowl(cell_of(bowl, row), row))) }
-    }
-  }
-
-  steps
-}
-
-pub fn in_bowl(cell: Cell, row: Row) -> Figure {
-  if row.written is none { :weight(cell) } else { :typed(:written(cell)) }
-}
 
 // Enters what a bowl's top-ups get, and takes that off what's `left`.
 fn enter_bowl(edit ledger: Ledger, bowl: Bowl, kind: Kind, edit left: List<Step>) {

@@ -102,13 +102,13 @@ pub spec fn keeps_other_targets(bowl: Bowl, other: Bowl, kind: Kind) -> Bool {
 pub proof fn rationing_keeps_other_draws(bowls: [Bowl], others: [Bowl], kind: Kind) {
   require are_rationings_of(bowls, others, kind)
   claim every other: Kind, part: Part {
-    if other != kind or part is not :extra | :short_in_top_up {
+    if other != kind or part is not :extra | :short_in_top_up | :short_of_need {
       total_drawn(bowls, other, part) == total_drawn(others, other, part)
     }
   }
 
   prove every other: Kind, part: Part {
-    if other != kind or part is not :extra | :short_in_top_up {
+    if other != kind or part is not :extra | :short_in_top_up | :short_of_need {
       every at, bowl in bowls {
         rows_drawn(bowl.rows, other, part) == rows_drawn(others[at].rows, other, part)
       }
