@@ -11,12 +11,12 @@ import ./entered {
   shows_spare_starter, shows_weights, shows_writing,
 }
 import ./figures { Figure }
-import ./ledger { Ledger, minus, plus }
+import ./ledger { Ledger, plus }
 import ./outcomes { enter_outcome, is_ready_for_outcome }
 import ./overpours { enter_writing }
 import ./rations { enter_rations, shows_rations }
 import ./sale { enter_sale }
-import ./tub_supply { usable_steps }
+import ./tub_supply { contents_of, for_the_bowls }
 
 pub fn enter_rescues(edit ledger: Ledger, book: Book, bake: Bake, weighings: [Weighing]) {
   proved require is_laid_out(book, bake) and is_in_stages(book, bake) and is_rescued(book, bake)
@@ -83,8 +83,7 @@ fn enter_starter(edit ledger: Ledger, book: Book, bake: Bake) {
   enter_rations(edit ledger, feed.id, :jar, in_jar, seed, [feed], bake.feed_queue)
   enter_outcome(edit ledger, book, feed)
 
-  var fed = usable_steps(ledger, book, feed) + [minus(:typed(:kept))]
-  if book.starter.to_sell > 0 { fed.push(minus(:typed(:to_sell))) }
+  fed = for_the_bowls(ledger, book, :starter, contents_of(ledger, feed))
   prove ledger.comes_to(fed, feed_gives(book, feed))
   enter_rations(
     edit ledger,
@@ -113,7 +112,7 @@ fn enter_tub(edit ledger: Ledger, book: Book, bake: Bake, id: Id) {
 
   (tub, kind) = (bake.tub(id), Kind.prep(id))
   enter_outcome(edit ledger, book, tub)
-  built = usable_steps(ledger, book, tub)
+  built = for_the_bowls(ledger, book, kind, contents_of(ledger, tub))
   prove is_served(bake.bowls, bake.queue, kind, tub_gives(book, tub))
   enter_rations(edit ledger, tub.id, kind, built, :planned_from(kind), bake.bowls, bake.queue)
 }

@@ -6,7 +6,7 @@ import ../rules/promises/supplies { tub_gives }
 import ./entered { shows_bakehouse, shows_outcome, shows_sale, shows_weights, shows_writing }
 import ./ledger { Ledger, at_most, minus, not_below_zero, plus }
 import ./tallies { tallied }
-import ./tub_supply { usable_steps }
+import ./tub_supply { contents_of, for_the_shop }
 
 // Enters the weight to pot up for the shop, and any of its order that can't be had.
 pub fn enter_sale(edit ledger: Ledger, book: Book, bake: Bake) {
@@ -17,7 +17,7 @@ pub fn enter_sale(edit ledger: Ledger, book: Book, bake: Bake) {
   claim ledger.keeps(old ledger) and shows_sale(ledger, book, bake)
 
   ledger.turn_to_bowl(bake.feed.id)
-  supply = usable_steps(ledger, book, bake.feed) + [minus(:typed(:kept))]
+  supply = for_the_shop(ledger, book, contents_of(ledger, bake.feed))
   steps = tallied(ledger, supply, :less_poured, bake.bowls, :starter) + [not_below_zero()]
   prove ledger.comes_to(steps, max(0, unkept - total_drawn(bake.bowls, :starter, :poured)))
   grams = starter_to_pot(book, bake)

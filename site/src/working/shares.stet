@@ -14,6 +14,7 @@ import ./entered {
 import ./ledger { Ledger, Step, at_most, minus, not_below_zero, over, plus, times }
 import ./sums { has_sources, later_entries_change_no_sum, value_in }
 import ./tallies { tallied }
+import ./tub_supply { for_the_bowls }
 
 pub fn enter_remainder(edit ledger: Ledger, book: Book, tub: Mark, takers: [Bowl]) {
   spec supply = made_tub_gives(book, tub)
@@ -32,10 +33,8 @@ pub fn enter_remainder(edit ledger: Ledger, book: Book, tub: Mark, takers: [Bowl
     and shows_remainder(ledger, takers, scooped_from(tub.bowl.formula), supply)
 
   kind = scooped_from(tub.bowl.formula)
-  var left: List<Step> = [plus(:total(tub.bowl)), minus(:typed(:tub_scrapings)), not_below_zero()]
-  if kind == :starter { left.push(minus(:typed(:kept))) }
-  if kind == :starter and book.starter.to_sell > 0 { left.push(minus(:typed(:to_sell))) }
-  left = tallied(ledger, left, :less_taken, takers, kind)
+  to_give = for_the_bowls(ledger, book, kind, :total(tub.bowl))
+  left = tallied(ledger, to_give, :less_taken, takers, kind)
   needs = tallied(ledger, [], :plus_asked, takers, kind)
   spec before = ledger
   ledger.turn_to_bowl(tub.bowl)
