@@ -100,6 +100,15 @@ pub fn Book.made_tubs(self) -> List<Mark> {
 
 pub fn Book.is_marked(self, bowl: BowlId) -> Bool { @marks.any(mark => mark.bowl == bowl) }
 
+// Whether the levain, the soaker or the feed that it's scooped from is made. The jar never is.
+pub fn Book.is_tub_made(self, kind: Kind) -> Bool {
+  match kind {
+    :prep(formula) => @is_marked(BowlId { formula })
+    :starter => @is_marked(feed_id)
+    else => false
+  }
+}
+
 // Whether every id is its own, and each formula draws only on the stage before it: a dough on
 // levains and soakers, a levain on the starter, and the feed on the jar.
 pub fn Book.is_sound(self) -> Bool {

@@ -1,6 +1,7 @@
 // What's on the baker's desk: the day in ink, any changes in pencil, and the way back through them.
 import storage
 import extra/undo
+import ../rules/additions/overdrafts { overdrawn_tubs }
 import ../rules/day { Day, Edit }
 import ../rules/sample
 import ../rules/trial { Trial }
@@ -31,6 +32,7 @@ live today = @saved.value.after(@penciled)
 pub live book = @today.book
 pub live weighings = @today.weighings
 pub live sheet = Sheet(@today.book, @today.weighings)
+pub live overdrawn = overdrawn_tubs(@today.book, @sheet.bake)
 pub live is_in_pencil = @pencil is not none
 
 // The figures that are under the pencil.

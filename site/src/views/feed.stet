@@ -7,7 +7,6 @@ import ../working/final_figures { final_total, final_weight }
 import ./bowl_card { BowlCard, Remainder }
 import ./entry { Entry }
 import ./number { Number }
-import ./shortage_note { is_overtaken }
 
 pub view Feed() {
   feed = desk.sheet.bake.feed
@@ -39,7 +38,7 @@ pub view Feed() {
 view Accounts() {
   tubs =
     desk.book.preps.map(prep => desk.sheet.bake.tub(prep.id)).filter(tub => tub.target_total() > 0)
-  is_short = desk.sheet.ledger.number(:left(:starter)) < 0
+  is_overdrawn = desk.overdrawn.has(:starter)
 
   <dl class="accounts" aria-label="Where the feed goes">
     <div class="kept">
@@ -60,11 +59,11 @@ view Accounts() {
         <dd><Number of={final_weight(desk.sheet.ledger, cell)}/></dd>
       </div>
     }
-    <div class.short={is_short}>
+    <div class.short={is_overdrawn}>
       <dt>
-        if is_overtaken(:starter) {
+        if is_overdrawn and desk.book.is_tub_made(:starter) {
           "More than the feed can give "
-        } else if is_short {
+        } else if is_overdrawn {
           "Overpoured, so the last levain goes short "
         } else {
           "Spare, for a rescue "

@@ -92,7 +92,7 @@ view Surplus(bowl: Bowl) {
 // Whether there's enough of a levain, a soaker or the starter for what a top-up or a rescue asks.
 view Stretch(bowl: Bowl, row: Row) {
   (kind, name) = (row.line.kind, row.line.name)
-  verdict = verdict_on(row, bowl, desk.sheet.bake.bowls, is_overdrawn(kind)) else return
+  verdict = verdict_on(row, bowl, desk.book, desk.sheet.bake) else return
 
   match verdict {
     :short_in_additions => <p class="trouble">
@@ -119,16 +119,12 @@ fn consolation(kind: Kind) -> Text {
   }
 }
 
-fn is_overdrawn(kind: Kind) -> Bool {
-  desk.sheet.ledger.has(:spare(kind)) and desk.sheet.ledger.number(:spare(kind)) < 0
-}
-
 // Warns every bowl that shares a tub when more has been poured from it than it can give.
 pub view Overdrawn(row: Row) {
   kind = row.line.kind
 
   // A made tub says so itself, and its bowls are planned around that.
-  if not is_overdrawn(kind) or desk.sheet.ledger.has(:remainder(kind)) { return }
+  if not desk.overdrawn.has(kind) or desk.book.is_tub_made(kind) { return }
   <p class="note pending trouble overdrawn">
     <strong>"{row.line.name} is overdrawn, at " <Number of={:spare(kind)}/> ". "</strong>
     match kind {

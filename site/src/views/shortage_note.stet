@@ -6,7 +6,7 @@ import ../state/desk
 import ./number { Number }
 
 pub view TubShortage(kind: Kind) {
-  if is_overtaken(kind) {
+  if desk.overdrawn.has(kind) {
     <p class="shortage" role="status">
       <strong>"It’s overdrawn, at " <Number of={:remainder(kind)}/> ". "</strong>
       if kind == :starter and desk.book.starter.to_sell > 0 {
@@ -38,11 +38,6 @@ fn has_box_over_its_share(kind: Kind) -> Bool {
   desk.sheet.bake.bowls.any(bowl => {
     bowl.rows.any(row => row.line.kind == kind and row.is_over_share)
   })
-}
-
-// Whether bowls already hold more than a made tub can give.
-pub fn is_overtaken(kind: Kind) -> Bool {
-  desk.sheet.ledger.has(:remainder(kind)) and desk.sheet.ledger.number(:remainder(kind)) < 0
 }
 
 pub view BowlShortage(bowl: Bowl) {

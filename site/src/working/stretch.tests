@@ -1,21 +1,30 @@
 // What each card says of each tub, against a plain model of the ticket's words.
+import ../rules/additions/overdrafts { overdrawn_tubs }
 import ../rules/additions/stretch { Verdict, verdict_on }
 import ../rules/book { Book, Kind }
-import ../rules/bowls { BowlId, feed_id }
+import ../rules/bowls { Bake, BowlId, feed_id }
 import ../rules/day { Day }
 import ../rules/fields { Cell }
 import ../rules/sample { baguette, bakery, line, seeded, white_levain }
 import ./audit { faults }
+import ./figures { Figure }
 import ./sheet { Sheet }
 import ./short_tubs { Steps, take_step }
 
 const levain = Kind.prep(white_levain)
 
-fn verdicts(sheet: Sheet, bowl: Bowl, kind: Kind) -> List<Verdict?> {
-  is_overdrawn = sheet.ledger.number(:spare(kind)) < 0
-  bowl.rows
-    .filter(row => row.line.kind == kind)
-    .map(row => verdict_on(row, bowl, sheet.bake.bowls, is_overdrawn))
+fn verdicts(book: Book, bake: Bake, bowl: Bowl, kind: Kind) -> List<Verdict?> {
+  bowl.rows.filter(row => row.line.kind == kind).map(row => verdict_on(row, bowl, book, bake))
+}
+
+// Two days in five have nothing made to begin with.
+fn day_with_a_tub_made(made: u8, steps: Steps) -> Day {
+  var day = Day { book: bakery() }
+  tubs = [feed_id, BowlId { formula: white_levain }, BowlId { formula: seeded }]
+  if tubs.get(made % 5) is some(id) { day.apply(:mark(id)) }
+  for step in steps { take_step(edit day, step) }
+
+  day
 }
 
 test "a card says whether a tub will stretch, and how short the others go, as the model has it" (
@@ -23,11 +32,7 @@ test "a card says whether a tub will stretch, and how short the others go, as th
   made: u8,
 ) {
   set_time_limit(120s)
-  var day = Day { book: bakery() }
-  tubs = [feed_id, BowlId { formula: white_levain }, BowlId { formula: seeded }]
-  if tubs.get(made % 5) is some(id) { day.apply(:mark(id)) }
-  for step in steps { take_step(edit day, step) }
-
+  day = day_with_a_tub_made(made, steps)
   sheet = Sheet(day.book, day.weighings)
   for kind in day.book.preps.map(prep => Kind.prep(prep.id)) + [Kind.starter] {
     rows = sheet.bake.bowls.flat_map(bowl => bowl.rows).filter(row => row.line.kind == kind)
@@ -49,7 +54,7 @@ test "a card says whether a tub will stretch, and how short the others go, as th
         none
       }
 
-      expect verdicts(sheet, bowl, kind) == [expected]
+      expect verdicts(day.book, sheet.bake, bowl, kind) == [expected]
       if expected == :others_short_of_need { is_shown = true }
     }
 
@@ -60,13 +65,30 @@ test "a card says whether a tub will stretch, and how short the others go, as th
   expect faults(sheet.ledger) == []
 }
 
+test "a tub is overdrawn just when the figures that its warnings print are below zero" (
+  steps: Steps,
+  made: u8,
+) {
+  set_time_limit(120s)
+  day = day_with_a_tub_made(made, steps)
+  Sheet { bake, ledger } = Sheet(day.book, day.weighings)
+  for kind in day.book.preps.map(prep => Kind.prep(prep.id)) + [Kind.starter, :jar] {
+    var figures: List<Figure> = [:spare(kind), :left(kind)]
+    if day.book.is_tub_made(kind) { figures.push(:remainder(kind)) }
+    expect day.book.is_tub_made(kind) == ledger.has(:remainder(kind))
+    for figure in figures {
+      expect (ledger.number(figure) < 0) == overdrawn_tubs(day.book, bake).has(kind)
+    }
+  }
+}
+
 fn baguette_verdicts(book: Book, written: [(Int, Int)]) -> List<Verdict?> {
   id = BowlId { formula: baguette }
   day = Day { book }.after(
     written.map(((line, grams)) => :set(:written(Cell { bowl: id, line }), grams))
   )
   sheet = Sheet(day.book, day.weighings)
-  verdicts(sheet, sheet.bake.bowls_of(baguette)[0], levain)
+  verdicts(day.book, sheet.bake, sheet.bake.bowls_of(baguette)[0], levain)
 }
 
 test "a bowl that names a tub twice, and goes short on one line, says only that" {

@@ -1,7 +1,7 @@
 // What a tub can give, and how much of that the top-ups and the rescues get.
 import ../additions/turns { Turn, is_queue_of }
 import ../book { Book, Id, Kind }
-import ../bowls { Bake, Bowl, Row, rows_drawn, total_drawn }
+import ../bowls { Bake, Bowl, BowlId, Row, rows_drawn, total_drawn }
 import ../weighings { Weighing }
 import ./queueing { are_given_their_turns, are_served_in_turn }
 import ./rescues { gets_all_it_wants }
@@ -122,4 +122,16 @@ pub spec fn in_bowls(bowls: [Bowl], kind: Kind) -> Int {
 
 pub spec fn to_add(bowls: [Bowl], kind: Kind) -> Int {
   bowls.sum(bowl => bowl.rows.sum(row => if row.line.kind == kind { row.to_add() } else { 0 }))
+}
+
+// The bowls hold more of it than its tub can give.
+pub spec fn has_given_too_much(book: Book, bake: Bake, kind: Kind) -> Bool {
+  if kind == :jar { return in_bowls([bake.feed], kind) > book.starter.in_jar }
+  if kind == :starter {
+    return in_bowls(bake.bowls, kind) > feed_gives(book, bake.feed)
+  }
+
+  kind is :prep(formula)
+    and bake.bowl(BowlId { formula }) is some(tub)
+    and in_bowls(bake.bowls, kind) > tub_gives(book, tub)
 }
