@@ -3,6 +3,7 @@ import ../rules/bowls { Bowl, Row }
 import ../rules/fields { Cell, cell_of }
 import ../rules/marks { scooped_from }
 import ../state/desk
+import ./anchors { anchor_of }
 import ./entry { NumberBox }
 import ./hydration { Hydration, Tucked }
 import ./marking { MarkButton, Stamp }
@@ -15,13 +16,7 @@ pub view BowlCard(bowl: Bowl, children: view(), ...article) {
   place = desk.sheet.ledger.entries.get(:total(bowl.id))?.place else return
   is_made = desk.book.is_marked(bowl.id)
 
-  <article
-    class="ruled-box"
-    class.done={is_made}
-    id="bowl-{bowl.id.formula}-{bowl.id.load}"
-    aria-label={place}
-    ...
-  >
+  <article class="ruled-box" class.done={is_made} id={anchor_of(bowl.id)} aria-label={place} ...>
     <header>
       <h3>{place}</h3> if is_made { <Stamp>"Made"</Stamp> } <p>children()</p>
     </header>

@@ -7,6 +7,7 @@ import ../working/final_figures { final_total, final_weight }
 import ./bowl_card { BowlCard, Remainder }
 import ./entry { Entry }
 import ./number { Number }
+import ./tub_words { leftover_title }
 
 pub view Feed() {
   feed = desk.sheet.bake.feed
@@ -60,15 +61,7 @@ view Accounts() {
       </div>
     }
     <div class.short={is_overdrawn}>
-      <dt>
-        if is_overdrawn and desk.book.is_tub_made(:starter) {
-          "More than the feed can give "
-        } else if is_overdrawn {
-          "Overpoured, so the last levain goes short "
-        } else {
-          "Spare, for a rescue "
-        }
-      </dt>
+      <dt>"{leftover_title(is_overdrawn, desk.book.is_tub_made(:starter))} "</dt>
       <dd><Number of={:left(:starter)}/></dd>
     </div>
     <div><dt>"Left on the tub "</dt><dd><Number of={:typed(:tub_scrapings)}/></dd></div>

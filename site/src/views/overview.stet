@@ -5,6 +5,7 @@ import ../state/desk
 import ../state/reading
 import ../working/final_figures { final_total, final_weight }
 import ../working/flow { Flow, Strand }
+import ./anchors { anchor_of }
 import ./loaf { Loaf }
 import ./marking { Stamp }
 import ./number { Number }
@@ -20,7 +21,7 @@ pub view Overview() {
         <li>
           <Loaf shape={bread.shape}/>
           <span class="named">
-            <a href="#bowl-{bread.id}-{first.id.load}">"{bread.name} "</a>
+            <a href="#{anchor_of(first.id)}">"{bread.name} "</a>
             if desk.sheet.ledger.has(:loaves_made(bread.id)) {
               <Stamp><Number of={:loaves_made(bread.id)}/> " made "</Stamp>
             }
@@ -36,7 +37,7 @@ pub view Overview() {
         tub = BowlId { formula }
         <li>
           <span class="named">
-            <a href="#bowl-{formula}-1">"{desk.book.prep(formula)?.name else ""} "</a>
+            <a href="#{anchor_of(tub)}">"{desk.book.prep(formula)?.name else ""} "</a>
             if desk.book.is_marked(tub) { <Stamp>"Made "</Stamp> }
           </span>
           <Number of={final_total(desk.sheet.ledger, tub)}/>

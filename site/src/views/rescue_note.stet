@@ -1,12 +1,13 @@
 // What the sheet says about a bowl once something has been written in its boxes.
 import ../rules/additions/rescue { worst_overpour }
 import ../rules/additions/stretch { verdict_on }
-import ../rules/book { Grams, Kind }
+import ../rules/book { Grams }
 import ../rules/bowls { Bowl, Row }
 import ../rules/day { Edit }
 import ../rules/fields { cell_of }
 import ../state/desk
 import ./number { Number }
+import ./tub_words { consolation, overdraft_advice, sort_of }
 
 pub view RescueNote(bowl: Bowl) {
   live lead = worst_overpour(bowl, desk.weighings)
@@ -99,7 +100,7 @@ view Stretch(bowl: Bowl, row: Row) {
       <strong>"{name} won’t stretch: "</strong>
       "this bowl goes "
       <Number of={:short_in_additions(cell_of(bowl, row))}/>
-      " short. {consolation(kind)}"
+      " short. {consolation(sort_of(desk.book, kind))}"
     </p>
     :others_short_of_need => <p class="trouble">
       <strong>"{name} won’t stretch: "</strong>
@@ -111,14 +112,6 @@ view Stretch(bowl: Bowl, row: Row) {
   }
 }
 
-fn consolation(kind: Kind) -> Text {
-  match kind {
-    :starter => "The starter that’s kept back isn’t touched, so give it longer."
-    :prep(id) if desk.book.prep(id)?.is_levain() == false => "The dough will be a little plainer."
-    else => "Give it longer to rise."
-  }
-}
-
 // Warns every bowl that shares a tub when more has been poured from it than it can give.
 pub view Overdrawn(row: Row) {
   kind = row.line.kind
@@ -127,13 +120,6 @@ pub view Overdrawn(row: Row) {
   if not desk.overdrawn.has(kind) or desk.book.is_tub_made(kind) { return }
   <p class="note pending trouble overdrawn">
     <strong>"{row.line.name} is overdrawn, at " <Number of={:spare(kind)}/> ". "</strong>
-    match kind {
-      :jar => "That’s more than you said the jar held."
-      :starter
-        if desk.book.starter.to_sell
-          > 0 => "Set the kept-back starter aside first, then what’s to sell, and let the last levain that’s weighed go short."
-      :starter => "Set the kept-back starter aside first, and let the last levain that’s weighed go short."
-      else => "The last dough that’s weighed will go short."
-    }
+    {overdraft_advice(sort_of(desk.book, kind))}
   </p>
 }

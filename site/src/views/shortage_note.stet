@@ -4,18 +4,15 @@ import ../rules/bowls { Bowl }
 import ../rules/fields { cell_of }
 import ../state/desk
 import ./number { Number }
+import ./tub_words { overdraft_outcome, sort_of, withholding }
 
 pub view TubShortage(kind: Kind) {
+  sort = sort_of(desk.book, kind)
+
   if desk.overdrawn.has(kind) {
     <p class="shortage" role="status">
       <strong>"It’s overdrawn, at " <Number of={:remainder(kind)}/> ". "</strong>
-      if kind == :starter and desk.book.starter.to_sell > 0 {
-        "It can’t give all that’s in levains and that’s kept back or to sell, so the others get none."
-      } else if kind == :starter {
-        "It can’t give all that’s in levains and that’s kept back, so the others get none."
-      } else {
-        "Doughs hold more than it can give, so the others get none."
-      }
+      {overdraft_outcome(sort)}
     </p>
   }
   if desk.sheet.ledger.has(:tub_short(kind)) {
@@ -26,10 +23,7 @@ pub view TubShortage(kind: Kind) {
       } else {
         "of the " <Number of={:asked(kind)}/> " that unmade bowls need."
       }
-      if kind == :starter {
-        " They get none of what’s kept back"
-        if desk.book.starter.to_sell > 0 { " or to sell." } else { "." }
-      }
+      if withholding(sort) is some(words) { " {words}" }
     </p>
   }
 }

@@ -5,6 +5,7 @@ import ../rules/bowls { BowlId }
 import ../rules/fields { Cell }
 import ../rules/weighings { Weighing, bowls_written }
 import ../state/desk
+import ./anchors { anchor_of }
 
 pub view Weighed() {
   live counted = in_unmade_bowls(desk.book, desk.weighings)
@@ -25,7 +26,7 @@ pub view Weighed() {
       }
       for at, bowl in @written key at {
         if at > 0 { " · " }
-        <a href="#bowl-{bowl.formula}-{bowl.load}">{desk.sheet.ledger.name_of(bowl)}</a>
+        <a href="#{anchor_of(bowl)}">{desk.sheet.ledger.name_of(bowl)}</a>
       }
     </p>
     <button class="small" disabled={desk.is_in_pencil} on.click={await begin_day()}>
