@@ -1,7 +1,7 @@
 // Serves the additions from a tub, made or not: first the top-ups, and then the rescues. This never
 // moves a planned weight, as the sharing in ../made_tubs does.
 import ../book { Book, Id, Kind, is_well_formed }
-import ../bowls { Bowl, Part, drawn, total_drawn }
+import ../bowls { Bowl, Part, bowls_hold_their_draws, drawn, total_drawn }
 import ../promises/planning { have_same_plans }
 import ../promises/rescues {
   asks_for_its_formula, gets_all_it_wants, has_all_from_the_stores, holds_all_that_is_written,
@@ -136,13 +136,13 @@ fn serve(bowls: [Bowl], queue: [Turn], kind: Kind, supply: Int) -> List<Bowl> {
   claim every other: Kind { other == kind or draw_alike(result, bowls, other) }
   claim is_served(result, queue, kind, supply)
 
-  spare = supply - drawn(bowls, kind, :planned) - drawn(bowls, kind, :over)
-  left = spare + drawn(bowls, kind, :under)
+  left = supply - drawn(bowls, kind, :in_bowl)
+  proof bowls_hold_their_draws(bowls, kind)
   topped = top_up(bowls, kind, left)
   proof rationing_keeps_the_queue(topped, bowls, queue)
-  short = drawn(topped, kind, :short_in_top_up)
+  spare = left - drawn(bowls, kind, :under) + drawn(topped, kind, :short_in_top_up)
   spec before = topped
-  served = ration(topped, queue, kind, spare + short)
+  served = ration(topped, queue, kind, spare)
   proof rationing_keeps_the_top_ups(served, before, kind, left)
   proof rationing_keeps_other_draws(served, bowls, kind)
   served
