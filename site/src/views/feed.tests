@@ -1,4 +1,3 @@
-// The numbered tests are the cases of the ticket "Starter for the shop".
 import json
 import test_tabs { BrowserTab, css, open_tab }
 import ../rules/day { Day }
@@ -29,7 +28,7 @@ fn expect_to_pot(tab: BrowserTab, weight: Str) {
   expect on_the_jar(tab) == [keep_250, "Pot up {weight} to sell"]
 }
 
-test "1. the feed makes just that much more, and no levain or dough changes" {
+test "the feed makes just that much more, and no levain or dough changes" {
   set_time_limit(120s)
   tab = open_tab("/")
   others = css("#loads, #soakers, #levains")
@@ -53,13 +52,13 @@ test "1. the feed makes just that much more, and no levain or dough changes" {
   expect not tab.has_text(css(".accounts"), "sell")
 }
 
-test "2. a sale can be typed in kilograms, and can leave the jar low" {
+test "a sale can be typed in kilograms, and can leave the jar low" {
   tab = selling("1.5 kg")
   expect weights(tab, "0-1") == "250 1,488 1,487" and feed_makes(tab) == "3,225 g"
   expect tab.has_text(css("#feed .alert"), "The jar has less")
 }
 
-test "3. starter is made for the shop even if no loaves are ordered" {
+test "starter is made for the shop even if no loaves are ordered" {
   set_time_limit(120s)
   tab = selling("600")
   for bread in bakery().breads { fill(tab, "{bread.name}: Loaves ordered", "0") }
@@ -67,7 +66,7 @@ test "3. starter is made for the shop even if no loaves are ordered" {
   expect weights(tab, "0-1") == "81 405 404" and feed_makes(tab) == "890 g"
 }
 
-test "4. a rescue gets none of what's to sell" {
+test "a rescue gets none of what's to sell" {
   tab = selling("600")
   fill(tab, "White levain: Water, actual", "6,000")
   expect tab.texts(css(".add > .figure")) == ["308 g", "42 g"]
@@ -75,7 +74,7 @@ test "4. a rescue gets none of what's to sell" {
   expect_to_pot(tab, "600 g")
 }
 
-test "5. a made feed serves the shop ahead of the levains" {
+test "a made feed serves the shop ahead of the levains" {
   set_time_limit(120s)
   tab = selling("600")
   tab.click("Mark as made: Starter feed")
@@ -91,7 +90,7 @@ test "5. a made feed serves the shop ahead of the levains" {
   expect_to_pot(tab, "400 g")
 }
 
-test "6. a sale can be penciled, and outlasts a reload, a new day and a copy" {
+test "a sale can be penciled, and outlasts a reload, a new day and a copy" {
   set_time_limit(120s)
   tab = open_tab("/")
   tab.click("What if…")
@@ -121,7 +120,7 @@ fn open_copy(tab: BrowserTab, file: [u8]) {
   tab.click("Production sheet")
 }
 
-test "7. the box takes whole grams up to 20,000" {
+test "the box takes whole grams up to 20,000" {
   set_time_limit(120s)
   tab = selling(each("20,001", "-5", "12.5"))
   expect tab.has_text(css(".toast"), "Write whole grams from 0 g to 20,000 g.")

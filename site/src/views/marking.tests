@@ -1,4 +1,3 @@
-// The numbered tests are the ticket's cases.
 import test_tabs { BrowserTab, css, open_tab }
 import ./baker { fill, open_real_tab, press_in_place, shortage, weights }
 
@@ -14,7 +13,7 @@ fn made(tab: BrowserTab) -> List<Text> { tab.texts(css(".done h3")) }
 
 fn heading(tab: BrowserTab, bowl: Str) -> Text { tab.texts(css("#bowl-{bowl} header p"))[0] }
 
-test "1. a made levain doesn't grow for ten more baguettes, so the doughs share it" {
+test "a made levain doesn't grow for ten more baguettes, so the doughs share it" {
   set_time_limit(120s)
   tab = open_tab("/")
   before = tab.texts(css(".weight"))
@@ -37,7 +36,7 @@ test "1. a made levain doesn't grow for ten more baguettes, so the doughs share 
   expect tab.is_visible("{load_1}: Dough to mix, 24,802 g")
 }
 
-test "2. made baguettes count toward a larger order, and stay as they are for a smaller" {
+test "made baguettes count toward a larger order, and stay as they are for a smaller" {
   set_time_limit(120s)
   tab = open_tab("/")
   mark(tab, "Baguette")
@@ -65,7 +64,7 @@ fn rescue_and_mark_load_1(tab: BrowserTab) {
   mark(tab, load_1)
 }
 
-test "3. a rescued load is marked once its additions are in, and counts with its spare dough" {
+test "a rescued load is marked once its additions are in, and counts with its spare dough" {
   set_time_limit(120s)
   tab = open_tab("/")
   rescue_and_mark_load_1(tab)
@@ -80,7 +79,7 @@ test "3. a rescued load is marked once its additions are in, and counts with its
   expect tab.texts(css(".fine")) == ["White levain will stretch, with 278 g to spare."]
 }
 
-test "4. a load that's not made after all has its boxes, its rescue and its turn back" {
+test "a load that's not made after all has its boxes, its rescue and its turn back" {
   set_time_limit(120s)
   tab = open_tab("/")
   rescue_and_mark_load_1(tab)
@@ -103,7 +102,7 @@ test "4. a load that's not made after all has its boxes, its rescue and its turn
   expect tab.is_visible("Baguette: White levain to add, 354 g")
 }
 
-test "5. a late order doesn't spend the starter that's kept back from a made feed" {
+test "a late order doesn't spend the starter that's kept back from a made feed" {
   set_time_limit(120s)
   tab = open_tab("/")
   mark(tab, "Starter feed")
@@ -120,7 +119,7 @@ test "5. a late order doesn't spend the starter that's kept back from a made fee
   expect tab.value("Starter feed: In the jar now") == "250"
 }
 
-test "6. a made load keeps its number and its levain, whatever the order" {
+test "a made load keeps its number and its levain, whatever the order" {
   set_time_limit(120s)
   tab = open_tab("/")
   mark(tab, "Country loaf, load 2")
@@ -136,7 +135,7 @@ test "6. a made load keeps its number and its levain, whatever the order" {
   expect heading(tab, "6-1").ends_with(", 2,918 g spare")
 }
 
-test "7. a made load keeps its ingredients and hydration when its formula changes" {
+test "a made load keeps its ingredients and hydration when its formula changes" {
   set_time_limit(120s)
   tab = open_tab("/")
   mark(tab, load_1)
@@ -154,7 +153,7 @@ test "7. a made load keeps its ingredients and hydration when its formula change
   expect weights(tab, "1-2") == "9,817 7,363 1,964 216"
 }
 
-test "8. a dough goes short of a made levain and a made soaker at once" {
+test "a dough goes short of a made levain and a made soaker at once" {
   set_time_limit(120s)
   tab = open_tab("/")
   mark(tab, "White levain")

@@ -1,4 +1,4 @@
-// Generated days on which bowls get marked, against a plain model of the ticket's words.
+// Generated days on which bowls get marked, against a plain model of the rules in README.md.
 import json
 import ../rules/bake { work_out }
 import ../rules/book { Kind, Line, SaleWeight, starter_id }

@@ -1,4 +1,4 @@
-// What each card says of each tub, against a plain model of the ticket's words.
+// What each card says of each tub, against a plain model of the rules in README.md.
 import ../rules/additions/overdrafts { overdrawn_tubs }
 import ../rules/additions/stretch { Verdict, verdict_on }
 import ../rules/book { Book, Kind }
