@@ -2,7 +2,8 @@ import json
 import ./bake { work_out }
 import ./bowls { Bowl }
 import ./fields { cell_of }
-import ./sample { baguette, bakery, country, white_levain }
+import ./sample { baguette, bakery, country, porridge, white_levain }
+import ./sample_days { bowl_in, cell_in, flour, line_in, load, pour, salt, sample_after, water }
 import ./weighings { bowls_written }
 
 // Two loads of one bread, another that shares their levain, and the two tubs behind them.
@@ -27,10 +28,6 @@ type Act =
 
 type Step = here(Act) | twice_here(Act, Act) | anywhere(bowl: u8, act: Act) | order(u8) | reload
 type Steps = List<Step> where it.size <= 40
-
-fn bowl_in(day: Day, id: BowlId) -> Bowl {
-  work_out(day.book, day.weighings).bowl(id) else panic("the bowl has left the sheet")
-}
 
 fn boxes_of(bowl: Bowl) -> List<Grams?> { bowl.rows.map(row => row.written) }
 
@@ -198,15 +195,7 @@ test "undoing a rescue restores the whole bake, whatever the bowls held before" 
   expect work_out(day.book, day.weighings) == work_out(before.book, before.weighings)
 }
 
-const load = BowlId { formula: country }
-const flour = Cell { bowl: load, line: 20 }
-const water = Cell { bowl: load, line: 22 }
-const salt = Cell { bowl: load, line: 24 }
-const baguette_water = Cell { bowl: BowlId { formula: baguette }, line: 31 }
-
-fn pour(cell: Cell, grams: Int) -> Edit { :set(:written(cell), grams) }
-
-fn sample_after(changes: [Edit]) -> Day { Day { book: bakery() }.after(changes) }
+const baguette_water = cell_in(baguette, "Water")
 
 test "an emptied box gives up its turn at the levain, and its bowl is no longer listed" {
   day = sample_after([pour(water, 10_000), pour(baguette_water, 10_560), :rub_out(water)])
@@ -234,8 +223,8 @@ test "when a smaller order makes an overpour, its rescue began with the weight t
 }
 
 test "a bowl keeps its turn at the levain through a second slip, and once that's undone or emptied" {
-  levain = Cell { bowl: load, line: 23 }
-  tub_flour = Cell { bowl: BowlId { formula: white_levain }, line: 70 }
+  levain = cell_in(country, "White levain")
+  tub_flour = cell_in(white_levain, "White flour")
 
   // The loaves have had all 364 g and want more, and so do the baguettes. Then the tub grows by 110
   // g.
@@ -264,7 +253,7 @@ test "a rescue that she finished by hand stays finished when there comes to be m
   // One more gram of flour begins a rescue, and finishes it too.
   if each(false, true) { day.apply(pour(flour, 14_167)) }
   expect not shows_additions(bowl_in(day, load))
-  tub_water = Cell { bowl: BowlId { formula: white_levain }, line: 71 }
+  tub_water = cell_in(white_levain, "Water")
   day.apply(each(pour(tub_water, 5_810), Edit.set(:percent(salt.line), 2_30)))
   expect shows_additions(bowl_in(day, load))
   expect day.after([pour(salt, 400), :undo_rescue(load)]) == day
@@ -274,9 +263,9 @@ test "an overpour is undone by itself if another bowl took the last thing that t
   day = sample_after([
     pour(water, 10_000),
     pour(flour, 11_805),
-    pour(Cell { bowl: load, line: 21 }, 2_083),
+    pour(cell_in(country, "Whole wheat flour"), 2_083),
     pour(salt, 305),
-    pour(Cell { bowl: baguette_water.bowl, line: 32 }, 3_646 + 364),
+    pour(cell_in(baguette, "White levain"), 3_646 + 364),
   ])
   expect not shows_additions(bowl_in(day, load))
   expect day.after([pour(salt, 330), :undo_rescue(load)]) == day
@@ -337,7 +326,7 @@ test "a copy doesn't open if it repeats an id, or draws on the wrong stage" {
   match each(0..7) {
     0 => book.breads[1].lines[0].id = flour.line
     1 => book.preps[3].id = country
-    2 => book.next_id = 101
+    2 => book.next_id = line_in(porridge, "Water")
     3 => book.breads[0].lines[3].kind = :starter
     4 => book.preps[1].lines[2].kind = :prep(white_levain)
     5 => book.starter.lines[0].kind = :flour

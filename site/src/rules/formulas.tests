@@ -23,7 +23,7 @@ test "a levain can only go once no dough calls for it" {
 
 test "a levain keeps its starter and its last flour" {
   var book = bakery()
-  for line in 70..=72 { remove_line(edit book, white_levain, line) }
+  for line in bakery().preps[0].lines { remove_line(edit book, white_levain, line.id) }
 
   expect names(book, white_levain) == ["White flour", "Starter"]
 }
@@ -40,7 +40,7 @@ test "a feed keeps something to eat, even if none of it counts as flour" {
   var book = bakery()
   book.starter.lines[1].kind = :other
   expect book.is_sound()
-  for line in 10..=12 { remove_line(edit book, starter_id, line) }
+  for line in bakery().starter.lines { remove_line(edit book, starter_id, line.id) }
 
   expect names(book, starter_id) == ["Starter from the jar", "Water"]
 }

@@ -1,19 +1,12 @@
 import json
-import ./book { Id }
+import ./book { Id, starter_id }
 import ./bowls { feed_id }
 import ./day { Day, Edit }
-import ./fields { Cell }
-import ./sample { bakery, country, rye, rye_sour, seed_soaker, seeded, white_levain }
+import ./sample { country, rye, rye_sour, seed_soaker, seeded, white_levain }
+import ./sample_days { cell_in, line_in, load, pour, sample_after, water }
 
-const load = BowlId { formula: country }
 const levain = BowlId { formula: white_levain }
-const water = Cell { bowl: load, line: 22 }
-
-fn sample_after(changes: [Edit]) -> Day { Day { book: bakery() }.after(changes) }
-
 fn marked(day: Day) -> List<Id> { day.book.marks.map(mark => mark.bowl.formula).sorted() }
-
-fn pour(cell: Cell, grams: Int) -> Edit { :set(:written(cell), grams) }
 
 test "a bowl is marked with the tubs behind it, and no others" {
   expect marked(sample_after([:mark(BowlId { formula: seeded })]))
@@ -31,8 +24,8 @@ test "a bowl that's planned at nothing, or isn't on the sheet, can't be marked" 
 
 test "nothing is marked while any bowl behind it has something to add" {
   day = sample_after([
-    pour(Cell { bowl: levain, line: 71 }, 5_000),
-    pour(Cell { bowl: feed_id, line: 11 }, 800),
+    pour(cell_in(white_levain, "Water"), 5_000),
+    pour(cell_in(starter_id, "White flour"), 800),
   ])
   expect day.after([:mark(load)]) == day
   expect refusal_to_mark(day.book, work_out(day.book, day.weighings), load)
@@ -66,15 +59,15 @@ test "a made bowl's boxes can't be changed, as another tab might try to" {
 }
 
 test "a made bowl's formula stays in the book, and so does a tub that it names" {
-  day = sample_after([:mark(BowlId { formula: rye }), :remove_line(rye, 53)])
+  day = sample_after([:mark(BowlId { formula: rye }), :remove_line(rye, line_in(rye, "Rye sour"))])
   expect day.after([:remove_formula(each(rye, rye_sour))]) == day
 
   // The seeded tin holds none of its soaker, which isn't marked with it.
   tin = sample_after([
     :set(:ordered(seeded), 1),
-    :set(:percent(44), 1),
+    :set(:percent(line_in(seeded, "Seed soaker")), 1),
     :mark(BowlId { formula: seeded }),
-    :remove_line(seeded, 44),
+    :remove_line(seeded, line_in(seeded, "Seed soaker")),
   ])
   expect marked(tin) == [0, seeded, white_levain]
   expect tin.after([:remove_formula(seed_soaker)]) == tin

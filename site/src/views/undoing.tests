@@ -1,7 +1,8 @@
 // What "Undo this rescue" and "Clear these boxes" take back.
 import json
 import test_tabs { BrowserTab, css, open_tab }
-import ../rules/sample { bakery }
+import ../rules/sample { bakery, country }
+import ../rules/sample_days { line_in }
 import ./baker { fill, open_real_tab, press_in_place }
 import ./slips { boxes, expect_levain, flour, make_first_rescue, salt, water }
 
@@ -119,9 +120,14 @@ test "with nothing over, the button clears every box" {
 }
 
 test "a sheet that was saved without its rescues opens, and they're undone one at a time" {
-  weighings = [(22, 10_000), (20, 11_805), (21, 2_083), (23, 2_777), (24, 305), (24, 330)].map(
-    it => json.fill(`{"bowl":{"formula":1,"load":1},"line":?,"grams":?}`, it.0, it.1)
-  )
+  written = [
+    ("Water", 10_000), ("White flour", 11_805), ("Whole wheat flour", 2_083),
+    ("White levain", 2_777), ("Salt", 305), ("Salt", 330),
+  ]
+  weighings = written.map(((name, grams)) => {
+    json.fill(`{"bowl":{"formula":1,"load":1},"line":?,"grams":?}`, line_in(country, name), grams)
+  })
+
   tab = open_tab("/")
   tab.store(
     :local,

@@ -3,6 +3,7 @@ import ../rules/bowls { BowlId, feed_id }
 import ../rules/marks { Mark }
 import ../rules/plan { plan_bake }
 import ../rules/sample { baguette, bakery, country, white_levain }
+import ../rules/sample_days { line_in }
 import ./audit { faults }
 import ./sheet { Sheet }
 
@@ -55,7 +56,7 @@ test "a book isn't sound if a mark is there twice, or has no place on the sheet"
     0 => book.marks.push(copy book.marks[0])
     1 => book.marks[0].bowl.formula = 77
     2 => book.marks[0].lines[2].kind = :prep(77)
-    3 => book.marks[0].lines[1].id = 30
+    3 => book.marks[0].lines[1].id = line_in(baguette, "White flour")
     4 => book.marks[1].bowl.load = 2
     5 => book.marks[1].lines[0].kind = :jar
     else => book.marks[2].lines[0].kind = :flour

@@ -1,10 +1,7 @@
 import ../rules/book { Book, Id }
-import ../rules/bowls { BowlId }
 import ../rules/plan { plan_bake }
-import ../rules/sample {
-  baguette, bakery, country, line, rye_sour, seed_soaker, seeded, white_levain,
-}
-import ../rules/weighings { Weighing }
+import ../rules/sample { baguette, bakery, country, rye_sour, seed_soaker, seeded, white_levain }
+import ../rules/sample_days { poured }
 import ./audit { faults }
 import ./sheet { Sheet }
 
@@ -67,7 +64,7 @@ test "if made bowls took more than the feed can give, the other levains get none
 test "a rescue gets nothing from a tub that's short" {
   var book = with_made(bakery(), [white_levain])
   book.breads[1].ordered = 90
-  sheet = Sheet(book, [Weighing { bowl: BowlId { formula: baguette }, line: 31, grams: 6_600 }])
+  sheet = Sheet(book, [poured(baguette, "Water", 6_600)])
   levain = sheet.bake.bowls_of(baguette)[0].rows[2]
   expect (levain.to_add(), levain.short_in_additions()) == (0, 2_500 - 2_045)
     and faults(sheet.ledger) == []
@@ -75,6 +72,6 @@ test "a rescue gets nothing from a tub that's short" {
 
 test "a book isn't sound if something is made while a dough has no flour" {
   var book = bakery()
-  book.breads[1].lines = [line(32, "White levain", :prep(white_levain), 25_00)]
+  book.breads[1].lines = book.breads[1].lines.filter(it => it.name == "White levain")
   expect book.is_sound() and not with_made(book, []).is_sound()
 }

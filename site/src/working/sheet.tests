@@ -1,10 +1,11 @@
 import json
 import unicode
-import ../rules/book { Grams, Id, Kind, starter_id }
+import ../rules/book { Grams, Kind, starter_id }
 import ../rules/bowls { Bowl, BowlId }
 import ../rules/day { Day }
 import ../rules/fields { Field, cell_of }
 import ../rules/sample { baguette, bakery, country, white_levain }
+import ../rules/sample_days { poured }
 import ./any_day { Choice, day_after }
 import ./audit { faults }
 import ./stores { still_to_weigh }
@@ -24,12 +25,8 @@ test "the day's totals" {
   expect ledger.number(:all_soaker) == 3_604 + 3_315
 }
 
-fn poured(formula: Id, line: Id, grams: Grams) -> Weighing {
-  Weighing { bowl: BowlId { formula }, line, grams }
-}
-
 test "a rescue's figures, for 10,000 g of water where 9,195 g was planned" {
-  ledger = Sheet(bakery(), [poured(country, 22, 10_000)]).ledger
+  ledger = Sheet(bakery(), [poured(country, "Water", 10_000)]).ledger
   load = BowlId { formula: country }
   expect ledger.number(:target_total(load)) == 11_805 + 2_083 + 10_000 + 2_777 + 305
   expect ledger.number(:surplus(load)) == 26_970 - 24_802
@@ -44,8 +41,11 @@ test "every figure is what its steps come to, with a rescue at each stage" (
   feed: Grams,
 ) {
   weighings = [
-    poured(baguette, 31, water), poured(country, 23, levain), poured(country, 24, 300),
-    poured(white_levain, 70, flour), poured(starter_id, 11, feed),
+    poured(baguette, "Water", water),
+    poured(country, "White levain", levain),
+    poured(country, "Salt", 300),
+    poured(white_levain, "White flour", flour),
+    poured(starter_id, "White flour", feed),
   ]
   expect faults(Sheet(bakery(), weighings).ledger) == []
 }

@@ -1,10 +1,11 @@
 // Generated days on which the tubs run short, against a plain model of who gets what.
 import ../rules/bake { work_out }
-import ../rules/book { Book, Kind }
-import ../rules/bowls { Bake, BowlId, Row }
+import ../rules/book { Kind }
+import ../rules/bowls { BowlId }
 import ../rules/day { Day }
 import ../rules/fields { cell_of }
 import ../rules/sample { bakery, white_levain }
+import ../rules/sample_days { rows_taking, supply_of }
 import ./audit { faults }
 import ./sheet { Sheet }
 
@@ -40,33 +41,14 @@ fn day_after(steps: [Step]) -> Day {
   day
 }
 
-// What the jar and each tub can give.
-fn supplies(book: Book, bake: Bake) -> List<(Kind, Int)> {
-  fed = bake.feed.target_total() - book.tub_scrapings - book.starter.kept - book.starter.to_sell
-  var all: List<(Kind, Int)> = [(:jar, book.starter.in_jar), (:starter, fed)]
-  for prep in book.preps {
-    all.push((:prep(prep.id), max(0, bake.tub(prep.id).target_total() - book.tub_scrapings)))
-  }
-
-  all
-}
-
-// In the sheet's order.
-fn rows_taking(book: Book, bake: Bake, kind: Kind) -> List<Row> {
-  formulas = book.breads.map(it => it.id) + book.preps.map(it => it.id) + [bake.feed.id.formula]
-  formulas
-    .flat_map(id => bake.bowls_of(id))
-    .flat_map(bowl => bowl.rows.filter(row => row.line.kind == kind))
-}
-
 test "a tub gives what it has left to top-ups in the sheet's order, and then to rescues" (
   steps: Steps,
 ) {
   set_time_limit(120s)
   day = day_after(steps)
   Sheet { bake, ledger } = Sheet(day.book, day.weighings)
-  for (kind, supply) in supplies(day.book, bake) {
-    rows = rows_taking(day.book, bake, kind)
+  for kind in day.book.preps.map(prep => Kind.prep(prep.id)) + [Kind.starter, :jar] {
+    (supply, rows) = (supply_of(day.book, bake, kind), rows_taking(day.book, bake, kind).values())
     var left = supply - rows.sum(row => row.written else row.planned), to_rescues = 0
     for row in rows {
       var holds: Int = row.written else row.planned

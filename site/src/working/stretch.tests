@@ -4,8 +4,8 @@ import ../rules/additions/stretch { Verdict, verdict_on }
 import ../rules/book { Book, Kind }
 import ../rules/bowls { Bake, BowlId, feed_id }
 import ../rules/day { Day }
-import ../rules/fields { Cell }
 import ../rules/sample { baguette, bakery, line, seeded, white_levain }
+import ../rules/sample_days { add_tub_to_baguette, cell_in, pour }
 import ./audit { faults }
 import ./figures { Figure }
 import ./sheet { Sheet }
@@ -82,20 +82,17 @@ test "a tub is overdrawn just when the figures that its warnings print are below
   }
 }
 
-fn baguette_verdicts(book: Book, written: [(Int, Int)]) -> List<Verdict?> {
-  id = BowlId { formula: baguette }
-  day = Day { book }.after(
-    written.map(((line, grams)) => :set(:written(Cell { bowl: id, line }), grams))
-  )
+fn baguette_verdicts(book: Book, ingredient: Str, grams: Int) -> List<Verdict?> {
+  day = Day { book }.after([pour(cell_in(baguette, ingredient), grams)])
   sheet = Sheet(day.book, day.weighings)
   verdicts(day.book, sheet.bake, sheet.bake.bowls_of(baguette)[0], levain)
 }
 
 test "a bowl that names a tub twice, and goes short on one line, says only that" {
   var book = bakery()
-  book.breads[1].lines.push(line(35, "White levain", :prep(white_levain), 25_00))
+  add_tub_to_baguette(edit book, white_levain, 25_00)
   made = Day { book }.after([:mark(BowlId { formula: white_levain })]).book
-  expect baguette_verdicts(each(book, made), [(32, each(3_600, 4_500))])
+  expect baguette_verdicts(each(book, made), "White levain", each(3_600, 4_500))
     == [none, some(:short_in_additions)]
 }
 
@@ -108,5 +105,5 @@ test "a bowl that's planned short doesn't speak of the others, though its rescue
   day.apply(:set(:tub_scrapings, 40 + 344 + 3))
   rows = Sheet(day.book, []).bake.bowls_of(baguette)[0].rows
   expect (rows[0].planned, rows[2].planned, rows[2].short_in_plan()) == (11_874, 2_968, 1)
-  expect baguette_verdicts(day.book, [(30, 11_875)]) == [none]
+  expect baguette_verdicts(day.book, "White flour", 11_875) == [none]
 }

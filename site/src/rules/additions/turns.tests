@@ -3,7 +3,8 @@ import ../book { Book, starter_id }
 import ../bowls { Bake, BowlId }
 import ../day { Day, Edit }
 import ../fields { Cell, cell_of }
-import ../sample { baguette, bakery, country, line, rye_sour, seed_soaker, seeded, white_levain }
+import ../sample { baguette, bakery, country, rye_sour, seed_soaker, seeded, white_levain }
+import ../sample_days { add_tub_to_baguette, rows_taking, supply_of }
 
 // These share a levain, a soaker and the feed. The last draws on the jar.
 const benches: List<BowlId> = [
@@ -18,9 +19,7 @@ const benches: List<BowlId> = [
 // The baguettes take some soaker too, and name it twice, as two tabs can make them do.
 fn crowded_bakery() -> Book {
   var book = bakery()
-  for id in [35, 36] {
-    book.breads[1].lines.push(line(id, "Seed soaker", :prep(seed_soaker), 2_00))
-  }
+  for _ in 0..2 { add_tub_to_baguette(edit book, seed_soaker, 2_00) }
 
   book.starter.in_jar = 170
   book
@@ -58,22 +57,11 @@ fn day_after(steps: [Step]) -> Day {
   day
 }
 
-fn rows_taking(bake: Bake, kind: Kind) -> Map<Cell, Row> {
-  var rows = Map<Cell, Row>()
-  for bowl in [bake.feed] + bake.bowls {
-    for row in bowl.rows {
-      if row.line.kind == kind { rows[cell_of(bowl, row)] = row }
-    }
-  }
-
-  rows
-}
-
 // A plain queue, with a ticket for each gram that a cell needs beyond its plan.
 fn tickets_for(day: Day, kind: Kind) -> List<Cell> {
   var tickets = List<Cell>()
   for count in 1..=day.weighings.size {
-    for cell, row in rows_taking(work_out(day.book, day.weighings[..count]), kind) {
+    for cell, row in rows_taking(day.book, work_out(day.book, day.weighings[..count]), kind) {
       more = row.wanted - row.planned - tickets.count(it => it == cell)
       for _ in 0..more { tickets.push(cell) }
 
@@ -86,21 +74,12 @@ fn tickets_for(day: Day, kind: Kind) -> List<Cell> {
   tickets
 }
 
-fn supply_of(book: Book, bake: Bake, kind: Kind) -> Int {
-  match kind {
-    :prep(id) => bake.tub(id).target_total() - book.tub_scrapings
-    :starter =>
-      bake.feed.target_total() - book.tub_scrapings - book.starter.kept - book.starter.to_sell
-    else => book.starter.in_jar
-  }
-}
-
 test "each tub goes gram by gram to whatever has been needed longest" (steps: Steps) {
   set_time_limit(120s)
   day = day_after(steps)
   bake = work_out(day.book, day.weighings)
   for kind in [Kind.prep(white_levain), :prep(seed_soaker), :starter, :jar] {
-    rows = rows_taking(bake, kind)
+    rows = rows_taking(day.book, bake, kind)
     var left = supply_of(day.book, bake, kind) - rows.values().sum(row => row.spoken_for())
     var called = Map<Cell, Int>(), given = Map<Cell, Int>()
     for cell in tickets_for(day, kind) {
