@@ -1,6 +1,7 @@
 import json
 import ./bake { work_out }
 import ./bowls { Bowl }
+import ./drawn_days { Act, Choice, Habits, Move, counting, edits_for, edits_in, repeated }
 import ./fields { cell_of }
 import ./sample { baguette, bakery, country, porridge, white_levain }
 import ./sample_days { bowl_in, cell_in, flour, line_in, load, pour, salt, sample_after, water }
@@ -15,19 +16,29 @@ const benches: List<BowlId> = [
   BowlId { formula: starter_id },
 ]
 
-// `write` is for a weight from a little under the plan to well over it.
-// `nudge` is for a gram more than is asked, which may leave nothing to add.
-type Act =
-  | write(row: u8, size: u8)
-  | write_and_add(row: u8, size: u8)
-  | write_and_add_by_hand(row: u8, size: u8)
-  | nudge(row: u8)
-  | empty(row: u8)
-  | add
-  | undo
+// It's from a little under the plan to well over it.
+const weigh = Act.write(:all, counting(90, 120, apart: 5).reversed())
 
-type Step = here(Act) | twice_here(Act, Act) | anywhere(bowl: u8, act: Act) | order(u8) | reload
-type Steps = List<Step> where it.size <= 40
+const moves_at_a_bowl: List<Move> = [
+  [weigh],
+  [weigh, :add],
+  [weigh, :add_by_hand],
+  [:nudge],
+  [:empty],
+  [:add],
+  [:undo_or_clear],
+]
+
+// Two moves in three are at a bowl, and four in five of those are `here`.
+fn working_at(here: BowlId) -> Habits {
+  others: List<Move> = [[:set(:ordered(country), counting(40, 54))], [:reload]]
+  Habits {
+    bowls: :these(benches.flat_map(bench => [here, here, here, bench])),
+    moves: repeated(4, moves_at_a_bowl) + repeated(7, others),
+  }
+}
+
+type Steps = List<Choice> where it.size <= 48
 
 fn boxes_of(bowl: Bowl) -> List<Grams?> { bowl.rows.map(row => row.written) }
 
@@ -59,105 +70,88 @@ fn Memory.has_overpour(self, bowl: Bowl) -> Bool {
 
 fn shows_additions(bowl: Bowl) -> Bool { bowl.rows.any(row => row.to_add() > 0) }
 
-fn write_in(edit day: Day, edit memory: Memory, id: BowlId, at: Int, grams: Grams) {
-  (bowl, count) = (bowl_in(day, id), count_in(day, id))
-  memory.note(count)
-  day.apply(:set(:written(cell_of(bowl, bowl.rows[at])), grams))
-  is_under_way = memory.is_rescue_open and memory.has_overpour(bowl) and shows_additions(bowl)
-  if grams > bowl.rows[at].planned and memory.boxes[at] != grams and not is_under_way {
-    memory.starts.push(count)
-    memory.is_rescue_open = true
-  }
-
-  memory.boxes[at] = grams
-  if not shows_additions(bowl_in(day, id)) { memory.is_rescue_open = false }
-}
-
-// Does one thing as the page does, both to the day and to what she remembers.
-fn perform(edit day: Day, edit memory: Memory, id: BowlId, act: Act) {
-  bowl = bowl_in(day, id)
-  match act {
-    :write(row, size) => {
-      at = Int(row) % bowl.rows.size
-      write_in(
-        edit day,
-        edit memory,
-        id,
-        at,
-        bowl.rows[at].planned * (120 - Int(size) % 7 * 5) / 100,
-      )
-    }
-    :nudge(row) => {
-      at = Int(row) % bowl.rows.size
-      write_in(edit day, edit memory, id, at, bowl.rows[at].target + 1)
-    }
-    :write_and_add_by_hand(row, size) => {
-      perform(edit day, edit memory, id, :write(row, size))
-      for at, asked in bowl_in(day, id).rows {
-        if asked.to_add() > 0 { write_in(edit day, edit memory, id, at, asked.target) }
+// `before` and `after` are how the sheet has the bowl on each side of the change, and `counts` are
+// how many weighings it has.
+fn Memory.follow(edit self, change: Edit, before: Bowl, after: Bowl, counts: (Int, Int)) {
+  match change {
+    :set(:written(cell), number) => {
+      (at, grams): (Int, Grams) = (place_of(cell, before), number)
+      @note(counts.0)
+      is_under_way = @is_rescue_open and @has_overpour(before) and shows_additions(before)
+      if grams > before.rows[at].planned and @boxes[at] != grams and not is_under_way {
+        @starts.push(counts.0)
+        @is_rescue_open = true
       }
+
+      @boxes[at] = grams
+      if not shows_additions(after) { @is_rescue_open = false }
     }
-    :write_and_add(row, size) => {
-      perform(edit day, edit memory, id, :write(row, size))
-      perform(edit day, edit memory, id, :add)
+    :top_up(cell, grams) => {
+      @note(counts.0)
+      @boxes[place_of(cell, before)] = grams
+      @is_rescue_open = false
     }
-    :empty(row) => {
-      at = Int(row) % bowl.rows.size
-      day.apply(:rub_out(cell_of(bowl, bowl.rows[at])))
-      if memory.boxes[at].take() is not none and not memory.has_overpour(bowl) {
-        memory = Memory { boxes: memory.boxes, past: memory.past }
-      }
+    :rub_out(cell) => if @boxes[place_of(cell, before)].take() is not none
+        and not @has_overpour(before) {
+      self = Memory { boxes: @boxes, past: @past }
     }
-    :add => for at, row in bowl.rows {
-      if row.to_add() == 0 { continue }
-      target: Grams = row.target
-      memory.note(count_in(day, id))
-      day.apply(:top_up(cell_of(bowl, row), target))
-      memory.boxes[at] = target
-      memory.is_rescue_open = false
-    }
-    :undo if memory.has_overpour(bowl) => {
-      count = day.weighings.size
-      day.apply(:undo_rescue(id))
-      expect day.weighings.size < count
+    :undo_rescue(_) => {
+      expect @has_overpour(before) and counts.1 < counts.0
 
       // If she wrote no overpour, then an order made one, and the sheet says where it began.
-      start = memory.starts.last() else count_in(day, id)
-      memory.go_back(start)
+      start = @starts.last() else counts.1
+      @go_back(start)
     }
-    :undo => {
-      day.apply(:rub_out_bowl(id))
-      memory = Memory { boxes: bowl.rows.map(_ => none) }
+    else => {
+      expect change is :rub_out_bowl(_) and not @has_overpour(before)
+      self = Memory { boxes: before.rows.map(_ => none) }
     }
   }
 }
 
-// Checks every box of every bowl after each step.
-fn day_after(here: Int, steps: [Step]) -> Day {
-  var day = Day { book: bakery() }, ordered = 47
-  var memories = benches.map(id => Memory { boxes: boxes_of(bowl_in(day, id)) })
-  for step in steps {
-    match step {
-      :here(act) => perform(edit day, edit memories[here], benches[here], act)
-      :twice_here(first, second) => for act in [first, second] {
-        perform(edit day, edit memories[here], benches[here], act)
+fn place_of(cell: Cell, bowl: Bowl) -> Int {
+  bowl.rows.find_where(row => row.line.id == cell.line) else panic("the cell is in the bowl")
+}
+
+// A day, with what she remembers of each bench.
+data Diary { day: Day, memories: List<Memory>, ordered: Int = 47 }
+
+fn Diary.new() -> Diary {
+  day = sample_after([])
+  Diary { day, memories: benches.map(id => Memory { boxes: boxes_of(bowl_in(day, id)) }) }
+}
+
+// Checks every box of every bowl after each change.
+fn Diary.follow(edit self, changes: [Edit]) {
+  for change in changes {
+    earlier = copy @day
+    @day.apply(change)
+    if change is :set(:ordered(_), loaves) { @ordered = loaves }
+    for at, id in benches {
+      bowl = bowl_in(@day, id)
+      if change.bowl_written() == id {
+        counts = (count_in(earlier, id), count_in(@day, id))
+        @memories[at].follow(change, bowl_in(earlier, id), bowl, counts)
       }
-      :anywhere(bowl, act) => {
-        there = Int(bowl) % benches.size
-        perform(edit day, edit memories[there], benches[there], act)
-      }
-      :order(loaves) => {
-        ordered = 40 + Int(loaves) % 15
-        day.apply(:set(:ordered(country), ordered))
-      }
-      :reload => day = Day.read(json.encode(day)) else panic("the day couldn't be read back")
+
+      expect boxes_of(bowl) == @memories[at].boxes
     }
 
-    expect day.book == Day { book: bakery() }.after([:set(:ordered(country), ordered)]).book
-    for at, id in benches { expect boxes_of(bowl_in(day, id)) == memories[at].boxes }
+    expect @day.book == sample_after([:set(:ordered(country), @ordered)]).book
   }
+}
 
-  day
+fn Diary.act(edit self, id: BowlId, acts: [Act], row: u8 = 0) {
+  for act in acts {
+    changes = edits_for(@day, id, act, Choice { row })
+    @follow(changes)
+  }
+}
+
+fn diary_of(here: BowlId, steps: [Choice]) -> Diary {
+  var diary = Diary()
+  diary.follow(edits_in(steps, working_at(here)))
+  diary
 }
 
 test "each undo puts one bowl's boxes back as they stood before its latest rescue" (
@@ -165,7 +159,9 @@ test "each undo puts one bowl's boxes back as they stood before its latest rescu
   steps: Steps,
 ) {
   set_time_limit(120s)
-  _ = day_after(Int(bowl) % benches.size, steps + List.filled(4, Step.here(:undo)))
+  here = benches[Int(bowl) % benches.size]
+  var diary = diary_of(here, steps)
+  diary.act(here, List.filled(4, Act.undo_or_clear))
 }
 
 test "undoing a rescue restores the whole bake, whatever the bowls held before" (
@@ -176,11 +172,12 @@ test "undoing a rescue restores the whole bake, whatever the bowls held before" 
   is_added: Bool,
 ) {
   set_time_limit(120s)
-  here = Int(bowl) % benches.size
-  id = benches[here]
+  id = benches[Int(bowl) % benches.size]
+  var diary = diary_of(id, steps)
 
   // Topping up a short pour ends any rescue that the steps left unfinished.
-  before = day_after(here, steps + [Step.here(:write_and_add(0, 6))])
+  diary.act(id, [:write(:all, [90]), :add])
+  before = diary.day
   held = bowl_in(before, id)
   row = held.rows[Int(slip) % held.rows.size]
   var day = before.after([:set(:written(cell_of(held, row)), row.target + 50)])
@@ -278,15 +275,13 @@ test "an unfinished rescue is under way again once the one after it is undone" {
 }
 
 test "undoing a rescue that an order made brings back the one that was called off since" {
-  _ = day_after(3, [
-    :twice_here(:write(0, 0), :write(0, 5)),
-    :twice_here(:write_and_add_by_hand(1, 4), :empty(0)),
-    :order(2),
-    :twice_here(:undo, :write_and_add(0, 0)),
-    :order(0),
-    :twice_here(:undo, :nudge(0)),
-    :here(:undo),
-  ])
+  (id, over) = (BowlId { formula: white_levain }, Act.write(:all, [120]))
+  var diary = Diary()
+  diary.act(id, [over, :write(:all, [95])])
+  diary.act(id, [:write(:all, [100]), :add_by_hand], row: 1)
+  diary.act(id, [:empty, :set(:ordered(country), [42])])
+  diary.act(id, [:undo_or_clear, over, :add, :set(:ordered(country), [40])])
+  diary.act(id, [:undo_or_clear, :nudge, :undo_or_clear])
 }
 
 test "with nothing on record, a second slip in an unfinished rescue is undone with the first" {
@@ -307,7 +302,7 @@ test "an overpour that begins a rescue takes nothing that another bowl was told 
   here = Int(bowl) % 3
 
   // This dough has finished a small rescue, and another has one under way.
-  var day = day_after(here, steps)
+  var day = diary_of(benches[here], steps).day
   held = bowl_in(day, benches[here])
   day.apply(pour(cell_of(held, held.rows[0]), held.rows[0].target + 100))
   for row in bowl_in(day, held.id).rows { day.apply(:top_up(cell_of(held, row), row.target)) }

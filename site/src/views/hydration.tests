@@ -1,9 +1,10 @@
 import json
 import random
 import test_tabs { BrowserTab, css, open_tab }
+import ../rules/drawn_days { Act, Choice, bowl_for, counting, edits_for }
 import ../rules/formulas { Template }
 import ../rules/sample { country, rye, rye_sour }
-import ../working/any_day { Choice, day_after }
+import ../rules/sample_days { sample_after }
 import ../working/audit { hydrations_of }
 import ./baker { fill }
 
@@ -78,22 +79,21 @@ test "a bread and its levain show their hydration whatever is ordered" {
 test "on any day, each card's hydration is what its percentages come to" {
   set_time_limit(120s)
   var rng = random.new(each(0..6))
-  var choices = List<Choice>()
+  var today = sample_after([])
+  acts: List<Act> = [
+    :add_line, :remove_line, :remove_formula, :set_any, :set_any_to_most,
+    :write(:all, counting(0, 255)), :write_any_weight,
+  ]
   for template in Template.all {
-    picks = List.filled_by(8, _ => u8(rng.below(256)))
-    choices += [
-      :add_formula(template),
-      :add_line(picks[0], picks[1]),
-      :remove_line(picks[1], picks[2]),
-      :remove_formula(picks[2]),
-      :set(picks[3], picks[4], picks[5]),
-      :set_to_most(picks[4], picks[5]),
-      :pour(picks[5], picks[6], picks[7]),
-      :pour_grams(picks[6], picks[7], 9_000),
-    ]
+    today.apply(:add_formula(template))
+    for act in acts {
+      picks = List.filled_by(4, _ => u8(rng.below(256)))
+      number: u32 = if act == :write_any_weight { 9_000 } else { picks[3] }
+      choice = Choice { bowl: picks[0], row: picks[1], size: picks[2], number }
+      today = today.after(edits_for(today, bowl_for(today, :all, choice), act, choice))
+    }
   }
 
-  today = day_after(choices)
   tab = open_tab("/")
   tab.click("Formulas")
   tab.store(:unsent, "day", json.encode(today))

@@ -1,6 +1,6 @@
 import ../rules/book { Percent, Prep }
+import ../rules/drawn_days { Choice, any_edits, day_after }
 import ../rules/sample { bakery, line, rye }
-import ./any_day { Choice, day_after }
 import ./audit { hydrations_of }
 import ./sheet { Sheet }
 
@@ -24,10 +24,10 @@ fn expect_right_cards(book: Book, ledger: Ledger) {
 }
 
 test "after any edits, a formula's hydration is worked from percentages alone" (
-  choices: List<Choice>,
+  steps: List<Choice>,
 ) {
   set_time_limit(120s)
-  today = day_after(choices)
+  today = day_after(steps, any_edits)
   expect_right_cards(today.book, Sheet(today.book, today.weighings).ledger)
 }
 

@@ -1,55 +1,36 @@
 // Generated days on which bowls get marked, against a plain model of the rules in README.md.
 import json
-import ../rules/bake { work_out }
 import ../rules/book { Kind, Line, SaleWeight, starter_id }
 import ../rules/bowls { BowlId, feed_id }
 import ../rules/day { Day }
-import ../rules/fields { cell_of }
+import ../rules/drawn_days {
+  Choice, Habits, Move, ScoopingSteps, any_edits, counting, day_after, edits_in, repeated, scooping,
+}
 import ../rules/plan { plan_bake }
 import ../rules/sample { bakery, seeded, white_levain }
+import ../rules/sample_days { sample_after }
 import ../rules/weighings { written_in }
-import ./any_day { Choice, edit_for }
 import ./audit { faults }
 import ./figures { Figure }
 import ./sheet { Sheet }
-import ./short_tubs
 
-// Orders stay near the sample's, so that a tub is as often a little short as spare.
-type Step =
-  | any(Choice)
-  | mark(u8)
-  | unmark(u8)
-  | order(bread: u8, loaves: u8)
-  | rescue_and_mark(bowl: u8, size: u8)
-  | keep(u8)
-  | sell(u8)
-
-type Steps = List<Step> where 4 <= it.size <= 16
-
-fn take_step(edit day: Day, step: Step) {
-  match step {
-    :any(choice) => day.apply(edit_for(day, choice))
-    :mark(bowl) => day.apply(edit_for(day, :mark(bowl)))
-    :unmark(mark) => day.apply(edit_for(day, :unmark(mark)))
-    :order(which, loaves) => {
-      bread = day.book.breads.get(Int(which) % 5) else return
-      day.apply(:set(:ordered(bread.id), Int(loaves) % 100))
-    }
-    :keep(tens) => day.apply(:set(:kept, Int(tens) * 10))
-    :sell(tens) => day.apply(:set(:to_sell, Int(tens) * 10))
-    :rescue_and_mark(which, size) => {
-      pour = edit_for(day, :pour(which, 1, 100 + size % 30))
-      day.apply(pour)
-      id = pour.bowl_written() else panic("a pour is in a bowl")
-      bowl = work_out(day.book, day.weighings).bowl(id) else panic("it was picked from the sheet")
-      for row in bowl.rows.filter(it => it.to_add() > 0 and it.target <= 999_999) {
-        day.apply(:top_up(cell_of(bowl, row), row.target))
-      }
-
-      day.apply(:mark(id))
-    }
-  }
+// Orders stay near the sample's, so that a tub is as often a little short as spare. One move in
+// seven is any edit at all.
+const marking = Habits {
+  bowls: :all,
+  moves: any_edits.moves + repeated(any_edits.moves.size, usual_moves),
 }
+
+const usual_moves: List<Move> = [
+  [:mark],
+  [:unmark],
+  [:order(counting(0, 99))],
+  [:write(:from_stores, counting(100, 129)), :add, :mark],
+  [:set(:kept, counting(0, 2_550, apart: 10))],
+  [:set(:to_sell, counting(0, 2_550, apart: 10))],
+]
+
+type Steps = List<Choice> where 4 <= it.size <= 16
 
 // Each share is rounded down, and the odd grams go to those that lost most, the earlier first.
 fn apportion(total: Int, parts: [Int]) -> List<Int> {
@@ -181,22 +162,16 @@ fn modeled(day: Day) -> List<Batch> {
 
 test "the bowls that are still to make are planned as the model has them" (steps: Steps) {
   set_time_limit(120s)
-  var day = Day { book: bakery() }
-  for step in steps { take_step(edit day, step) }
-
-  expect_as_modeled(day)
+  expect_as_modeled(day_after(steps, marking))
 }
 
 test "a made tub is shared as the model has it, whatever is written in the boxes" (
-  steps: short_tubs.Steps,
+  steps: ScoopingSteps,
   tub: u8,
 ) {
   set_time_limit(120s)
   first = [feed_id, BowlId { formula: white_levain }, BowlId { formula: seeded }][tub % 3]
-  var day = Day { book: bakery() }.after([:mark(first)])
-  for step in steps { short_tubs.take_step(edit day, step) }
-
-  expect_as_modeled(day)
+  expect_as_modeled(day_after(steps, scooping, start: sample_after([:mark(first)])))
 }
 
 fn expect_as_modeled(day: Day) {
@@ -234,11 +209,11 @@ fn contents_of(sheet: Sheet, id: BowlId) -> (List<(Line, Int)>, List<Int?>) {
 test "marking a bowl changes nothing in it, and nor does anything after that" (steps: Steps) {
   set_time_limit(120s)
   var day = Day { book: bakery() }, before = Sheet(bakery(), [])
-  for step in steps {
+  for change in edits_in(steps, marking) {
     marks = copy day.book.marks
-    take_step(edit day, step)
+    day.apply(change)
     after = Sheet(day.book, day.weighings)
-    expect step is :unmark(_) | :any(:unmark(_)) or marks.all(mark => day.book.marks.has(mark))
+    expect change is :unmark(_) or marks.all(mark => day.book.marks.has(mark))
     for mark in day.book.marks {
       bowl = after.bake.bowl(mark.bowl) else panic("a made bowl has left the sheet")
       expect not bowl.has_additions() and not bowl.has_writing()
@@ -247,8 +222,6 @@ test "marking a bowl changes nothing in it, and nor does anything after that" (s
         if row.line.kind == :starter { expect day.book.is_marked(feed_id) }
       }
 
-      // That step pours before it marks.
-      if step is :rescue_and_mark(_, _) and not marks.has(mark) { continue }
       expect contents_of(after, mark.bowl) == contents_of(before, mark.bowl)
     }
 
@@ -261,9 +234,7 @@ test "the shop gets what it can of its order, and never what's kept back or give
   tens: u8,
 ) {
   set_time_limit(120s)
-  var day = Day { book: bakery() }
-  for step in steps + [Step.sell(tens)] { take_step(edit day, step) }
-
+  day = day_after(steps, marking).after([:set(:to_sell, Int(tens) * 10)])
   Sheet { bake, ledger } = Sheet(day.book, day.weighings)
   (kept, ordered) = (day.book.starter.kept, day.book.starter.to_sell)
   var in_tub = max(0, bake.feed.target_total() - day.book.tub_scrapings)
@@ -298,9 +269,7 @@ test "until the feed is made, a sale moves no planned weight but the feed's" (
   grams: SaleWeight,
 ) {
   set_time_limit(120s)
-  var day = Day { book: bakery() }
-  for step in steps { take_step(edit day, step) }
-
+  day = day_after(steps, marking)
   unmade = day.without_marks()
   before = plan_bake(unmade.after([:set(:to_sell, 0)]).book, day.weighings)
   after = plan_bake(unmade.after([:set(:to_sell, grams)]).book, day.weighings)

@@ -3,10 +3,10 @@ import unicode
 import ../rules/book { Grams, Kind, starter_id }
 import ../rules/bowls { Bowl, BowlId }
 import ../rules/day { Day }
+import ../rules/drawn_days { Choice, any_edits, day_after }
 import ../rules/fields { Field, cell_of }
 import ../rules/sample { baguette, bakery, country, white_levain }
 import ../rules/sample_days { poured }
-import ./any_day { Choice, day_after }
 import ./audit { faults }
 import ./stores { still_to_weigh }
 
@@ -51,19 +51,19 @@ test "every figure is what its steps come to, with a rescue at each stage" (
 }
 
 test "after any edits, the day can be saved and every figure is what its steps come to" (
-  choices: List<Choice>,
+  steps: List<Choice>,
 ) {
   set_time_limit(120s)
-  today = day_after(choices)
+  today = day_after(steps, any_edits)
   expect Day.read(json.encode(today)) == today
   expect faults(Sheet(today.book, today.weighings).ledger) == []
 }
 
 test "after any edits, no rescue overdraws a tub, or goes short while it has some" (
-  choices: List<Choice>,
+  steps: List<Choice>,
 ) {
   set_time_limit(120s)
-  today = day_after(choices)
+  today = day_after(steps, any_edits)
   sheet = Sheet(today.book, today.weighings)
   rows = sheet.bake.feed.rows + sheet.bake.bowls.flat_map(bowl => bowl.rows)
   for kind in today.book.preps.map(prep => Kind.prep(prep.id)) + [Kind.starter, :jar] {
@@ -92,10 +92,10 @@ test "the stores take no notice of capitals" {
 
 // The proofs hold each figure to its steps. These check the figures whose steps could be wrong.
 test "after any edits, the stores, the totals and the spare dough are what the bowls come to" (
-  choices: List<Choice>,
+  steps: List<Choice>,
 ) {
   set_time_limit(120s)
-  today = day_after(choices)
+  today = day_after(steps, any_edits)
   Sheet { bake, ledger } = Sheet(today.book, today.weighings)
   var to_weigh = Map<Text, Int>()
   var sacks = Map<Text, Int>(), dough = 0, loads = 0, levain = 0, soaker = 0

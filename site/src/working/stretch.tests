@@ -4,12 +4,12 @@ import ../rules/additions/stretch { Verdict, verdict_on }
 import ../rules/book { Book, Kind }
 import ../rules/bowls { Bake, BowlId, feed_id }
 import ../rules/day { Day }
+import ../rules/drawn_days { ScoopingSteps, day_after, scooping }
 import ../rules/sample { baguette, bakery, line, seeded, white_levain }
-import ../rules/sample_days { add_tub_to_baguette, cell_in, pour }
+import ../rules/sample_days { add_tub_to_baguette, cell_in, pour, sample_after }
 import ./audit { faults }
 import ./figures { Figure }
 import ./sheet { Sheet }
-import ./short_tubs { Steps, take_step }
 
 const levain = Kind.prep(white_levain)
 
@@ -18,17 +18,14 @@ fn verdicts(book: Book, bake: Bake, bowl: Bowl, kind: Kind) -> List<Verdict?> {
 }
 
 // Two days in five have nothing made to begin with.
-fn day_with_a_tub_made(made: u8, steps: Steps) -> Day {
-  var day = Day { book: bakery() }
+fn day_with_a_tub_made(made: u8, steps: ScoopingSteps) -> Day {
   tubs = [feed_id, BowlId { formula: white_levain }, BowlId { formula: seeded }]
-  if tubs.get(made % 5) is some(id) { day.apply(:mark(id)) }
-  for step in steps { take_step(edit day, step) }
-
-  day
+  start = sample_after(if tubs.get(made % 5) is some(id) { [:mark(id)] } else { [] })
+  day_after(steps, scooping, start: start)
 }
 
 test "a card says whether a tub will stretch, and how short the others go, as the model has it" (
-  steps: Steps,
+  steps: ScoopingSteps,
   made: u8,
 ) {
   set_time_limit(120s)
@@ -66,7 +63,7 @@ test "a card says whether a tub will stretch, and how short the others go, as th
 }
 
 test "a tub is overdrawn just when the figures that its warnings print are below zero" (
-  steps: Steps,
+  steps: ScoopingSteps,
   made: u8,
 ) {
   set_time_limit(120s)

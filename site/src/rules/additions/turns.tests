@@ -1,7 +1,8 @@
 import ../bake { work_out }
 import ../book { Book, starter_id }
 import ../bowls { Bake, BowlId }
-import ../day { Day, Edit }
+import ../day { Day }
+import ../drawn_days { Choice, Habits, counting, day_after }
 import ../fields { Cell, cell_of }
 import ../sample { baguette, bakery, country, rye_sour, seed_soaker, seeded, white_levain }
 import ../sample_days { add_tub_to_baguette, rows_taking, supply_of }
@@ -25,36 +26,26 @@ fn crowded_bakery() -> Book {
   book
 }
 
-type Act = pour | pour_water | empty | add | undo | order | sell
-data Step { act: Act, bowl: u8, row: u8, size: u8 }
-type Steps = List<Step> where 8 <= it.size <= 24
+// A pour is from a little under the plan to 14% over, so a tub's margin lasts for a few.
+const percents = List.filled_by(16, at => 99 + (at + 7) % 16)
+
+const overpouring = Habits {
+  bowls: :these(benches),
+  moves: [
+    [:write(:all, percents)],
+    [:write(:of_water, percents)],
+    [:empty],
+    [:add],
+    [:undo_rescue],
+    [:set(:ordered(country), counting(44, 50))],
+    [:set(:to_sell, counting(0, 255))],
+  ],
+}
+
+type Steps = List<Choice> where 8 <= it.size <= 24
 
 fn bench(bake: Bake, which: Int) -> Bowl {
   bake.bowl(benches[which % benches.size]) else panic("the bowl has left the sheet")
-}
-
-// A pour is from a little under the plan to 14% over, so a tub's margin lasts for a few.
-fn edits_for(day: Day, step: Step) -> List<Edit> {
-  bowl = bench(work_out(day.book, day.weighings), step.bowl)
-  rows = bowl.rows.filter(it => step.act != :pour_water or it.line.kind == :water)
-  row = rows[Int(step.row) % rows.size]
-  match step.act {
-    :pour | :pour_water => [
-      :set(:written(cell_of(bowl, row)), row.planned * (99 + (Int(step.size) + 7) % 16) / 100),
-    ]
-    :empty => [:rub_out(cell_of(bowl, row))]
-    :add => rows.filter(it => it.to_add() > 0).map(it => Edit.top_up(cell_of(bowl, it), it.target))
-    :undo => [:undo_rescue(bowl.id)]
-    :order => [:set(:ordered(country), 44 + Int(step.size) % 7)]
-    :sell => [:set(:to_sell, step.size)]
-  }
-}
-
-fn day_after(steps: [Step]) -> Day {
-  var day = Day { book: crowded_bakery() }
-  for step in steps { day = day.after(edits_for(day, step)) }
-
-  day
 }
 
 // A plain queue, with a ticket for each gram that a cell needs beyond its plan.
@@ -76,7 +67,7 @@ fn tickets_for(day: Day, kind: Kind) -> List<Cell> {
 
 test "each tub goes gram by gram to whatever has been needed longest" (steps: Steps) {
   set_time_limit(120s)
-  day = day_after(steps)
+  day = day_after(steps, overpouring, start: Day { book: crowded_bakery() })
   bake = work_out(day.book, day.weighings)
   for kind in [Kind.prep(white_levain), :prep(seed_soaker), :starter, :jar] {
     rows = rows_taking(day.book, bake, kind)
@@ -103,7 +94,7 @@ test "a heavier weight from the stores never lowers what another bowl is told to
   size: u8,
 ) {
   set_time_limit(120s)
-  day = day_after(steps)
+  day = day_after(steps, overpouring, start: Day { book: crowded_bakery() })
   before = work_out(day.book, day.weighings)
   for here in 0..benches.size {
     bowl = bench(before, here)
