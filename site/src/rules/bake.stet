@@ -1,5 +1,7 @@
 // Works the whole sheet out: backward to the plan, and then forward through what was weighed.
-import ./additions/serving { are_settled, no_tub_takes_another, settle_bowls, settle_feed, usable }
+import ./additions/serving {
+  add_to_bowls, add_to_feed, have_their_additions, no_tub_takes_another, usable,
+}
 import ./additions/turns { Turn, is_in_order_of_need, is_queue_of, queue_serves_in_turn }
 import ./book { Book, Id, Kind, is_well_formed }
 import ./bowls { Bake, Bowl, BowlId, Part, Row, drawn, feed_id, rows_drawn, total_drawn }
@@ -58,13 +60,13 @@ pub fn work_out(book: Book, written: [Weighing]) -> Bake {
   plan = plan_bake(book, written)
   weighings = in_unmade_bowls(book, written)
 
-  // The feed is settled first, since a rescued feed has more to give to the levains.
-  (feed, feed_queue) = settle_feed(book, plan.feed, weighings)
-  (bowls, queue) = settle_bowls(book, plan.bowls, feed, weighings)
+  // The feed comes first, since a rescued feed has more to give to the levains.
+  (feed, feed_queue) = add_to_feed(book, plan.feed, weighings)
+  (bowls, queue) = add_to_bowls(book, plan.bowls, feed, weighings)
   bake = Bake { feed, bowls, feed_queue, queue }
   proof {
-    settling_keeps_the_rules(book, bake, plan, weighings)
-    if is_well_formed(book) { settling_keeps_the_other_rules(book, bake, plan, weighings) }
+    additions_keep_the_rules(book, bake, plan, weighings)
+    if is_well_formed(book) { additions_keep_the_other_rules(book, bake, plan, weighings) }
   }
 
   bake

@@ -45,8 +45,8 @@ pub data Bread {
   lines: Lines,
 }
 
-// A levain or a soaker, which is made once and shared by the doughs that call for it. `spare` is
-// how much more is made than they need.
+// A levain or a soaker, which is one tub for all the doughs that call for it. `spare` is
+// how much more it makes than they need.
 pub data Prep { key id: Id, name: Text, spare: Allowance, lines: Lines }
 
 pub fn Prep.is_levain(self) -> Bool { @lines.any(line => line.kind == :starter) }

@@ -270,7 +270,7 @@ pub proof fn no_row_draws_any(bowls: [Bowl], kind: Kind, part: Part) {
   }
 }
 
-// `bowls` has the mixer loads, the levains and the soakers, and those that share a tub are in
+// `bowls` has the mixer loads, the levains and the soakers, and those that draw on one tub are in
 // the sheet's order. `queue` has their turns at every tub, and `feed_queue` has the feed's at the
 // jar.
 pub data Bake { feed: Bowl, bowls: List<Bowl>, feed_queue: List<Turn> = [], queue: List<Turn> = [] }

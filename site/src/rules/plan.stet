@@ -312,9 +312,9 @@ fn weigh_up(total: Int, lines: [Line]) -> List<Row> {
   claim result.size == lines.size and result.sum(row => row.planned) == total
   claim is_weighed_by_formula(total, result, lines) and is_in_full(result)
 
-  shares = divide_up(total, lines.map(line => Int(line.percent)))
+  weights = divide_up(total, lines.map(line => Int(line.percent)))
   var rows = List<Row>()
-  for at, grams in shares { rows.push(Row(lines[at], grams)) }
+  for at, grams in weights { rows.push(Row(lines[at], grams)) }
 
   rows
 }

@@ -112,7 +112,7 @@ view Stretch(bowl: Bowl, row: Row) {
   }
 }
 
-// Warns every bowl that shares a tub when more has been poured from it than it can give.
+// Warns every bowl that draws on a tub when more has been poured from it than it can give.
 pub view Overdrawn(row: Row) {
   kind = row.line.kind
 

@@ -419,7 +419,7 @@ fn enter_formula_weights(
   proved require ledger.shown(total) is some(grams)
     and ledger.shown(whole) is some(percent)
     and every row in rows {
-      row.needed is some(share) and is_rounded_part(share, grams, row.line.percent, percent)
+      row.needed is some(need) and is_rounded_part(need, grams, row.line.percent, percent)
     }
 
   proved require shows_percents(ledger, rows) and (bowl.is_short_in_plan() or is_in_full(rows))

@@ -4,7 +4,6 @@ import ../rules/fields { Cell }
 import ./figures { Figure }
 import ./ledger { Ledger }
 
-// The figure for what a cell holds in the end, whether or not its bowl was rescued.
 pub fn final_weight(ledger: Ledger, cell: Cell) -> Figure {
   if ledger.has(:target(cell)) { :target(cell) } else { :weight(cell) }
 }

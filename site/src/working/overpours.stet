@@ -64,7 +64,7 @@ pub fn enter_writing(edit ledger: Ledger, bowl: Bowl, weighings: [Weighing]) {
 proof fn proportion_rounds_down(product: Int, percent: Int, least: Int) {
   require product >= 0 and percent > 0 and 0 <= least <= Int.max_value()
 
-  spec share = Exact { top: product * 100_00, bottom: percent * 100_00 }
-  claim share.then(:at_least, Amount { number: least, unit: :grams })
+  spec exact = Exact { top: product * 100_00, bottom: percent * 100_00 }
+  claim exact.then(:at_least, Amount { number: least, unit: :grams })
     .rounds_to(max(least, product / percent), :grams, :down)
 }

@@ -138,7 +138,7 @@ fn enter_short_row(edit ledger: Ledger, bowl: Bowl, row: Row) {
   ledger.record(:short_in_plan(cell), "{name} short in the plan", row.short_in_plan(), missing)
 }
 
-// Enters what the tubs don't supply, and the percentages that share it out.
+// Enters what the tubs don't supply, and the percentages that divide it up.
 fn enter_rest(edit ledger: Ledger, bowl: Bowl) {
   proved require ledger.shown(:total(bowl.id)) == bowl.total and shows_percents(ledger, bowl.rows)
   proved require every row in bowl.rows {

@@ -23,26 +23,26 @@ import ./turns {
 part proofs/serving
 
 // Rescues the feed, and serves it from the jar.
-pub fn settle_feed(book: Book, planned: Bowl, weighings: [Weighing]) -> (Bowl, List<Turn>) {
-  claim are_settled([result.0], result.1, [planned], weighings)
+pub fn add_to_feed(book: Book, planned: Bowl, weighings: [Weighing]) -> (Bowl, List<Turn>) {
+  claim have_their_additions([result.0], result.1, [planned], weighings)
   claim is_served([result.0], result.1, :jar, book.starter.in_jar)
 
   rescued = [rescue(planned, weighings)]
   queue = queue_up(rescued, weighings)
   feed = serve(rescued, queue, :jar, book.starter.in_jar)[0]
-  proof serving_settles_the_rescues([feed], rescued, queue, [planned], weighings)
+  proof serving_gives_the_additions([feed], rescued, queue, [planned], weighings)
   (feed, queue)
 }
 
 // Rescues the other bowls. The levains are served from the feed before the doughs are served from
 // them, since a rescued levain has more to give.
-pub fn settle_bowls(
+pub fn add_to_bowls(
   book: Book,
   planned: [Bowl],
   feed: Bowl,
   weighings: [Weighing],
 ) -> (List<Bowl>, List<Turn>) {
-  claim are_settled(result.0, result.1, planned, weighings)
+  claim have_their_additions(result.0, result.1, planned, weighings)
   claim is_served(result.0, result.1, :starter, feed_gives(book, feed))
   claim if is_well_formed(book) and no_tub_takes_another(book, result.0) {
     every prep in book.preps { is_prep_served(book, result.0, result.1, prep.id) }
@@ -59,14 +59,14 @@ pub fn settle_bowls(
       and draw_alike(bowls, seeded, :other)
     prove every bowl in bowls { has_all_from_the_stores(bowl) }
     drawing_alike_is_served_alike(bowls, seeded, queue, :starter, feed_gives(book, feed))
-    serving_settles_the_rescues(bowls, rescued, queue, planned, weighings)
+    serving_gives_the_additions(bowls, rescued, queue, planned, weighings)
   }
 
   (bowls, queue)
 }
 
 // They're the bowls that were `planned`, each with its rescue and its turns in the queue.
-pub spec fn are_settled(
+pub spec fn have_their_additions(
   bowls: [Bowl],
   queue: [Turn],
   planned: [Bowl],

@@ -203,7 +203,7 @@ fn with_shares(rows: [Row], kind: Kind, shares: [Row]) -> List<Row> {
   cut
 }
 
-// The ingredients from the stores share out all that the tubs don't supply.
+// The ingredients from the stores divide up all that the tubs don't supply.
 fn make_up(total: Int, rows: [Row]) -> List<Row> {
   claim result.size == rows.size and result.sum(row => row.planned) == total
   claim every at, row in result {
@@ -216,7 +216,7 @@ fn make_up(total: Int, rows: [Row]) -> List<Row> {
   claim stores_make_up_the_rest(total, result)
 
   rest = total - rows.sum(row => row.from_tubs())
-  shares = divide_up(rest, rows.map(row => row.stores_percent()))
+  weights = divide_up(rest, rows.map(row => row.stores_percent()))
   var filled = List<Row>()
   for at, row in rows {
     invariant filled.size == at and every done, it in filled {
@@ -224,14 +224,14 @@ fn make_up(total: Int, rows: [Row]) -> List<Row> {
         == if rows[done].line.kind.is_from_tub() {
           rows[done]
         } else {
-          rows[done].planned_at(shares[done])
+          rows[done].planned_at(weights[done])
         }
     }
 
     invariant filled.sum(it => it.planned)
-      == rows[..at].sum(it => it.from_tubs()) + shares[..at].sum()
+      == rows[..at].sum(it => it.from_tubs()) + weights[..at].sum()
 
-    filled.push(if row.line.kind.is_from_tub() { row } else { row.planned_at(shares[at]) })
+    filled.push(if row.line.kind.is_from_tub() { row } else { row.planned_at(weights[at]) })
   }
 
   prove filled.sum(row => row.from_tubs()) == rows.sum(row => row.from_tubs())

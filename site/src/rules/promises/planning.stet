@@ -159,7 +159,7 @@ pub spec fn with_margin(needed: Int, spare: Allowance) -> Int {
   needed + (needed * spare).ceil_div(100_00)
 }
 
-// A tub makes what its doughs need, its margin and its scrapings. If they need none, it isn't made.
+// A tub makes what its doughs need, its margin and its scrapings. If they need none, it's empty.
 pub spec fn covers_its_doughs(book: Book, prep: Prep, tub: Bowl, bowls: [Bowl]) -> Bool {
   needed = total_drawn(bowls, :prep(prep.id), :planned)
   if needed > 0 {

@@ -1,11 +1,11 @@
-// Lemmas that carry the plan's promises through the rescues and the rations.
+// Lemmas that carry the plan's promises through the top-ups and the rescues.
 part of bake
 
-// What `work_out` knows of its bake once every bowl is settled.
-spec fn is_settled_from(book: Book, bake: Bake, plan: Bake, weighings: [Weighing]) -> Bool {
+// What `work_out` knows of its bake once every bowl has its additions.
+spec fn is_worked_out_from(book: Book, bake: Bake, plan: Bake, weighings: [Weighing]) -> Bool {
   ingredients_add_up(book, plan)
-    and are_settled([bake.feed], bake.feed_queue, [plan.feed], weighings)
-    and are_settled(bake.bowls, bake.queue, plan.bowls, weighings)
+    and have_their_additions([bake.feed], bake.feed_queue, [plan.feed], weighings)
+    and have_their_additions(bake.bowls, bake.queue, plan.bowls, weighings)
     and is_served([bake.feed], bake.feed_queue, :jar, book.starter.in_jar)
     and is_served(bake.bowls, bake.queue, :starter, feed_gives(book, bake.feed))
     and every bowl: BowlId, line: Id {
@@ -14,8 +14,8 @@ spec fn is_settled_from(book: Book, bake: Bake, plan: Bake, weighings: [Weighing
 }
 
 // These are the rules that hold of any book.
-proof fn settling_keeps_the_rules(book: Book, bake: Bake, plan: Bake, weighings: [Weighing]) {
-  require is_settled_from(book, bake, plan, weighings)
+proof fn additions_keep_the_rules(book: Book, bake: Bake, plan: Bake, weighings: [Weighing]) {
+  require is_worked_out_from(book, bake, plan, weighings)
   claim ingredients_add_up(book, bake) and rescues_remove_nothing(book, bake, weighings)
   claim rescues_ask_for_the_formula(bake) and serves_the_starter(book, bake, weighings)
   claim never_gives_away_kept_starter(book, bake)
@@ -27,8 +27,8 @@ proof fn settling_keeps_the_rules(book: Book, bake: Bake, plan: Bake, weighings:
 }
 
 // These need a book that's well formed.
-proof fn settling_keeps_the_other_rules(book: Book, bake: Bake, plan: Bake, weighings: [Weighing]) {
-  require is_well_formed(book) and is_settled_from(book, bake, plan, weighings)
+proof fn additions_keep_the_other_rules(book: Book, bake: Bake, plan: Bake, weighings: [Weighing]) {
+  require is_well_formed(book) and is_worked_out_from(book, bake, plan, weighings)
   require fills_the_book(book, plan.bowls) and keeps_within_made_tubs(book, plan.bowls)
   require moves_only_for_made_tubs(book, plan)
   require every bowl in plan.bowls { has_its_boxes(bowl, weighings) }
@@ -41,7 +41,7 @@ proof fn settling_keeps_the_other_rules(book: Book, bake: Bake, plan: Bake, weig
   claim shares_made_tubs_by_need(book, bake) and never_overspends_a_made_tub(book, bake)
   claim moves_only_for_made_tubs(book, bake) and every id: BowlId { shows_plan(bake, plan, id) }
 
-  settling_keeps_the_rules(book, bake, plan, weighings)
+  additions_keep_the_rules(book, bake, plan, weighings)
   same_plans_keep_the_promises(book, bake.bowls, plan.bowls)
   finds_the_same_plans(bake, plan)
   formulas_keep_to_their_stages(book, bake.bowls)

@@ -63,7 +63,7 @@ proof fn tubs_give_as_much(book: Book, bowls: [Bowl], before: [Bowl], served: Id
   }
 }
 
-proof fn serving_settles_the_rescues(
+proof fn serving_gives_the_additions(
   bowls: [Bowl],
   rescued: [Bowl],
   queue: [Turn],
@@ -74,7 +74,7 @@ proof fn serving_settles_the_rescues(
   require is_queue_of(bowls, queue) and is_in_order_of_need(rescued, queue, weighings)
   require every bowl in rescued { is_rescued_by(bowl, weighings) }
   require every bowl in bowls { has_all_from_the_stores(bowl) }
-  claim are_settled(bowls, queue, planned, weighings)
+  claim have_their_additions(bowls, queue, planned, weighings)
 
   rationing_keeps_the_order(bowls, rescued, queue, weighings)
   prove every at, bowl in bowls { asks_for_its_formula(bowl.rows) } by {
