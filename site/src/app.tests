@@ -116,3 +116,31 @@ test "what she writes is saved where a killed browser doesn't lose it" {
   fill(tab, "Baguette: Water, actual", "9,900")
   expect tab.stored(:unsent, "day")?.contains(`"grams":9900`) == true
 }
+
+test "the example in README.md runs as shown" {
+  set_time_limit(120s)
+  tab = open_tab("/")
+  fill(tab, "Baguette: Loaves ordered", "90")
+  for load in ["2-1", "2-2"] {
+    expect tab.texts(css("#bowl-{load} header p")) == ["divide 45 × 350 g"]
+    expect tab.texts(css("#bowl-{load} tfoot .weight")) == ["16,000 g"]
+  }
+
+  expect tab.texts(css(".tubs li"))[0] == "White levain 13,021 g"
+  expect tab.texts(css(".tonight p, .tonight small"))
+    == ["162 g Starter", "806 g White flour", "805 g Water", "and keep 250 g of it back"]
+  tab.click("Baguette, load 1: Dough to mix, 16,000 g")
+  expect tab.texts(css("#sum-0 .amount")) == ["45", "350 g", "250 g", "16,000 g"]
+  before = tab.texts(css("main section"))
+  expect tab.is_visible("Baguette, load 1: Water, 5,452 g")
+  fill(tab, "Baguette, load 1: Water, actual", "5,800")
+  expect tab.texts(css(".add > .figure")) == ["527 g", "131 g", "11 g", "2 g"]
+  expect tab.texts(css(".note p"))[1..] == [
+    "That makes 1,019 g of spare dough, enough for 2 more loaves.",
+    "White levain will stretch, with 248 g to spare.",
+  ]
+  tab.click("I’ve added these")
+  expect tab.value("Baguette, load 1: White flour, actual") == "8,787"
+  tab.click("Undo this rescue")
+  expect tab.texts(css("main section")) == before
+}
