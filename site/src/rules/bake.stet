@@ -69,6 +69,8 @@ pub fn work_out(book: Book, written: [Weighing]) -> Bake {
     if is_well_formed(book) { additions_keep_the_other_rules(book, bake, plan, weighings) }
   }
 
+  // The lemma speaks of `plan`, and the claim of the call that made it.
+  prove if is_well_formed(book) { writing_moves_only_shares(book, written, bake) }
   bake
 }
 
