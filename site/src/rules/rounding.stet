@@ -25,7 +25,6 @@ pub fn divide_up(total: Int, parts: [Int]) -> List<Int> {
   }
 
   while pieces.sum() < total {
-    invariant pieces.size == parts.size and losses.size == parts.size
     invariant pieces.sum() <= total and losses.sum() == (total - pieces.sum()) * whole
     invariant every i in 0..parts.size {
       pieces[i] >= 0

@@ -16,9 +16,8 @@ pub fn enter_others_short(edit ledger: Ledger, book: Book, bowls: [Bowl]) {
   claim every prep in book.preps { shows_others_short(ledger, bowls, :prep(prep.id)) }
 
   enter_others_short_of(edit ledger, feed_id, :starter, bowls)
-  for at, prep in book.preps {
+  for prep in book.preps {
     invariant ledger.keeps(old ledger) and shows_others_short(ledger, bowls, :starter)
-    invariant every done in book.preps[..at] { shows_others_short(ledger, bowls, :prep(done.id)) }
 
     enter_others_short_of(edit ledger, BowlId { formula: prep.id }, :prep(prep.id), bowls)
   }

@@ -35,6 +35,7 @@ pub fn tallied(
   for at, bowl in bowls {
     spec before = carried(so_far, tally, total_drawn(bowls[..at], kind, tally.part))
 
+    // The bowls so far have all their lines.
     invariant ledger.comes_to(steps, before)
 
     for count, row in bowl.rows {

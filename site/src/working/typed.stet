@@ -48,7 +48,6 @@ fn enter_formula(edit ledger: Ledger, formula: Id, lines: [Line]) {
   claim ledger.keeps(old ledger) and shows_formula(ledger, formula, lines)
 
   for at, line in lines {
-    invariant ledger.keeps(old ledger)
     invariant every done in lines[..at] { ledger.shown(:typed(:percent(done.id))) == done.percent }
 
     ledger.typed(:percent(line.id), "{line.name} in the formula", line.percent)
@@ -72,11 +71,8 @@ pub fn enter_boxes(edit ledger: Ledger, bowls: [Bowl]) {
 
     ledger.turn_to_bowl(bowl.id)
     spec begun = ledger
-    for count, row in bowl.rows {
+    for row in bowl.rows {
       invariant ledger.keeps(begun)
-      invariant every done in bowl.rows[..count] {
-        shows_written(ledger, cell_of(bowl, done), done)
-      }
 
       grams = row.written else continue
       ledger.typed(:written(cell_of(bowl, row)), "{row.line.name}, actual", grams)

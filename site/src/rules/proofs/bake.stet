@@ -23,6 +23,8 @@ proof fn additions_keep_the_rules(book: Book, bake: Bake, plan: Bake, weighings:
   same_plans_keep_the_promises(book, bake.bowls, plan.bowls)
   same_plan_is_tonights_feed(book, bake.feed, plan.feed, bake.bowls)
   serving_is_fair([bake.feed], bake.feed_queue, :jar, book.starter.in_jar, weighings)
+
+  // The feed serves the levains just as the jar serves the feed.
   serving_is_fair(bake.bowls, bake.queue, :starter, feed_gives(book, bake.feed), weighings)
 }
 

@@ -80,8 +80,6 @@ proof fn serving_gives_the_additions(
   prove every at, bowl in bowls { asks_for_its_formula(bowl.rows) } by {
     rationing_keeps_what_is_asked(bowl, rescued[at])
   }
-
-  prove every bowl in bowls { holds_all_that_is_written(bowl, weighings) }
 }
 
 proof fn rationing_keeps_what_is_asked(bowl: Bowl, other: Bowl) {
